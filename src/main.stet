@@ -1,0 +1,44 @@
+// A service that cuts haul truck telemetry into cycles.
+
+import cores
+import settings
+import system
+import server/auth
+import server/config
+import server/http
+import server/saved_state
+import ./setup
+import ./state { database, dispatcher_role }
+
+fn add_routes(edit router: http.Router<Text>) {
+  setup.add_routes(edit router)
+  router.health("/healthz", () => true)
+}
+
+fn sign_in(request: http.SignInRequest, dispatchers: config.Tokens) -> auth.SignIn<Text> {
+  auth.by_proof(auth.verify_token(request.bearer(), dispatchers), dispatcher_role)
+}
+
+fn main() {
+  system.private_file_modes()  // so that this machine's other users can't read what it saves
+  host = settings.host("HOST") else "127.0.0.1"
+  port = settings.port("PORT") else 8080
+  dispatchers = config.tokens_from_env("DISPATCHERS")
+  http_config = http.Config { max_body: 65_536, staff_role: dispatcher_role, logged_params: ["id"] }
+
+  // Check the settings first, since opening the data may upgrade it, and that can't be undone.
+  http_config.validate(host)
+  with saved_state.Store = database.open() {
+    cores.each(config.core_count(port), _ => {
+      http.serve(
+        host,
+        port,
+        http_config,
+        request => sign_in(request, dispatchers),
+        http.coded_errors,
+        add_routes,
+        store: database.upkeep(),
+      )
+    })
+  }
+}
