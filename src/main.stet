@@ -1,5 +1,6 @@
 // A service that cuts haul truck telemetry into cycles.
 
+import codec
 import cores
 import settings
 import system
@@ -16,7 +17,14 @@ fn add_routes(edit router: http.Router<Text>) {
 }
 
 fn sign_in(request: http.SignInRequest, dispatchers: config.Tokens) -> auth.SignIn<Text> {
-  auth.by_proof(auth.verify_token(request.bearer(), dispatchers), dispatcher_role)
+  if auth.verify_token(request.bearer(), dispatchers) is some(proof) {
+    return auth.by_proof(proof, dispatcher_role)
+  }
+
+  auth.by_hash(request.bearer(), hash => {
+    (id, _) = database.state().keys.find(it => it.hash, codec.hex(hash)) else return :unknown
+    :found(id, 0)
+  })
 }
 
 fn main() {

@@ -46,3 +46,47 @@ test "an approach has to lead to a shovel or a dump" {
     }
   })
 }
+
+// `kind` is "truck" or "contractor".
+fn issue_key(kind: Str, name: Str) -> Reply {
+  dispatcher().post("/keys", json.object().object("holder", json.object().put(kind, name)).finish())
+}
+
+fn contractor(name: Str) -> TestClient {
+  bearer(name, issue_key("contractor", name).text_at("token"))
+}
+
+fn put_truck(name: Str, owner: Str, capacity: Int = 200) {
+  truck = json.object().put("capacity_tonnes", capacity).put("contractor", owner).finish()
+  expect dispatcher().put("/trucks/{name}", truck).status() == 200
+}
+
+// Registers a truck, and returns a client that has its key.
+fn add_truck(name: Str, owner: Str) -> TestClient {
+  put_truck(name, owner)
+  bearer(name, issue_key("truck", name).text_at("token"))
+}
+
+test "a contractor lists only their own trucks, until their key is revoked" {
+  with_server(() => {
+    truck = add_truck("T1", "acme")
+    put_truck("T2", "bolt")
+    expect dispatcher().put("/trucks/T3", `{"capacity_tonnes":90.5}`).status() == 200
+    key = issue_key("contractor", "acme")
+    acme = bearer("acme", key.text_at("token"))
+
+    expect dispatcher().get("/trucks").int_at("trucks.size") == 3
+    expect acme.get("/trucks").body
+      == `{"trucks":[{"id":"T1","capacity_tonnes":200.0,"contractor":"acme"}]}`
+    expect truck.get("/trucks").status() == 403
+    expect acme.put("/trucks/T2", `{"capacity_tonnes":200,"contractor":"acme"}`).status() == 403
+    expect not dispatcher().get("/keys").contains(key.text_at("token"))
+
+    expect dispatcher().delete("/keys/{key.text_at("id")}").status() == 204
+    expect acme.get("/trucks").status() == 401
+  })
+}
+
+test "an unregistered truck gets no key" {
+  with_server(() => { expect issue_key("truck", "T9").status() == 400 })
+}

@@ -1,8 +1,8 @@
-// The places in the mine.
+// The places in the mine, and its trucks.
 
 import json
 
-// The name of a zone. It can go in a URL as it is.
+// The name of a zone, a truck or a contractor. It can go in a URL as it is.
 pub type Name = Text where is_name(it), "must be 1 to 64 letters, digits, hyphens or underscores"
 
 fn is_name(text: Str) -> Bool {
@@ -13,3 +13,9 @@ fn is_name(text: Str) -> Bool {
 pub type Zone = shovel | dump | approach(Approach) | road
 pub data Approach is json.Json { to: Name }
 pub Zone is json.Json { tag = :member("kind") }
+
+pub type Tonnes = Decimal(1)
+pub type Capacity = Tonnes where 1 <= it <= 1_000
+
+// A truck with no contractor is the mine's own.
+pub data Truck { capacity: Capacity, contractor: Name? }

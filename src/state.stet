@@ -1,23 +1,48 @@
 // The stored data, and the rules that every change to it has to pass.
+import error
+import json
 import server/saved_state { Tx }
 import server/store
-import ./mine { Zone }
+import ./mine { Name, Truck, Zone }
 
 pub const dispatcher_role = 1
 
-pub type State { pub zones: store.Table<Text, Zone> = store.Table() }
+// A bearer token that a dispatcher has issued. Whoever sends it is signed in under the key's id.
+pub data Key { hash: Text, holder: Holder }
+pub type Holder = truck(Name) | contractor(Name)
+pub Holder is json.Json
+
+pub data KeyIndexes { hash: store.Index<Text> }
+
+pub KeyIndexes is store.Indexes<Text, Key> {
+  fn add_keys(edit self, _id: Text, key: Key) { @hash.add_unique(key.hash) }
+}
+
+pub type State {
+  pub zones: store.Table<Text, Zone> = store.Table(),
+  pub trucks: store.Table<Text, Truck> = store.Table(),
+  pub keys: store.Table<Text, Key, store.InMemory, KeyIndexes> = store.Table(),
+}
+
 pub State is store.Tables
 
 pub const database = saved_state.Database<State>.new()
 
 pub State is saved_state.Stored {
+  // A key may be revoked while a request that used it is waiting to write.
+  fn check_caller(self, user: saved_state.AppUser, _now: Moment) {
+    if user.key_hash is not none and not @keys.has(user.id) {
+      fail error.new(401, code: "key_revoked")
+    }
+  }
+
   fn rules(before: State, after: State, edit tx: Tx) {
-    State { zones } = after  // A new table won't compile until it's listed here.
+    State { zones, trucks, keys } = after  // A new table won't compile until it's listed here.
 
     is_dispatcher = tx.role >= dispatcher_role
-    tx.guard_rule(
-      "only a dispatcher changes zones",
-      zones.all_changes(before.zones, (_, _, _) => is_dispatcher),
-    )
+    set_up_by_dispatcher = zones.all_changes(before.zones, (_, _, _) => is_dispatcher)
+      and trucks.all_changes(before.trucks, (_, _, _) => is_dispatcher)
+      and keys.all_changes(before.keys, (_, _, _) => is_dispatcher)
+    tx.guard_rule("only a dispatcher changes zones, trucks and keys", set_up_by_dispatcher)
   }
 }

@@ -1,0 +1,31 @@
+// Who may see what. Routes that are only for dispatchers take a `Staff`, and the rest ask here.
+import error
+import server/http { SignedIn }
+import ./mine { Truck }
+import ./state { State, dispatcher_role }
+
+// Someone who may read figures.
+pub check Viewer { pub readonly role: Role }
+pub type Role = dispatcher | contractor(Text)
+
+pub fn viewer_for(state: State, caller: SignedIn<Text>) -> Viewer {
+  claim if succeeds {
+    match result.role {
+      :dispatcher => caller.role >= dispatcher_role
+      :contractor(name) =>
+        state.keys.row(caller.id)?.holder is some(:contractor(holder)) and holder == name
+    }
+  }
+
+  if caller.role >= dispatcher_role { return Viewer { role: :dispatcher } }
+  some(:contractor(name)) = state.keys.get(caller.id)?.holder
+    else fail error.forbidden("only dispatchers and contractors can read figures")
+  Viewer { role: :contractor(name) }
+}
+
+pub fn Viewer.may_see(self, truck: Truck) -> Bool {
+  match @role {
+    :dispatcher => true
+    :contractor(name) => truck.contractor is some(owner) and owner == name
+  }
+}

@@ -1,0 +1,22 @@
+// These tests break each rule in `State.rules` on purpose, since the routes never do.
+
+// Returns whether the rules let the holder of the key `key_id` make this edit.
+fn is_allowed(key_id: Str, make_edit: fn(edit State)) -> Bool {
+  var before = State {}
+  before.keys.put("k1", Key { hash: "1", holder: :truck("T1") })
+  var after = copy before, tx = saved_state.fake_tx(key_id, Moment.epoch())
+  make_edit(edit after)
+  saved_state.run_rules(before, after, edit tx)
+  tx.broken_rule is none
+}
+
+test "only a dispatcher changes zones, trucks and keys" {
+  expect is_allowed("k1", _ => {})
+  expect not is_allowed("k1", state => state.zones.put("S1", :shovel))
+  expect not is_allowed("k1", state => state.trucks.put("T1", Truck {
+    capacity: 9,
+    contractor: none,
+  }))
+
+  expect not is_allowed("k1", state => state.keys.remove("k1"))
+}
