@@ -1,6 +1,7 @@
 // Who may see what. Routes that are only for dispatchers take a `Staff`, and the rest ask here.
 import error
 import server/http { SignedIn }
+import server/saved_state
 import ./mine { Truck }
 import ./state { State, dispatcher_role }
 
@@ -28,4 +29,9 @@ pub fn Viewer.may_see(self, truck: Truck) -> Bool {
     :dispatcher => true
     :contractor(name) => truck.contractor is some(owner) and owner == name
   }
+}
+
+// A truck is known by its key alone, so it can't post under another's name.
+pub fn sending_truck(state: State, tx: saved_state.Tx) -> Text {
+  state.truck_with_key(tx.user_id) else fail error.forbidden("only a truck can post readings")
 }

@@ -90,3 +90,46 @@ test "a contractor lists only their own trucks, until their key is revoked" {
 test "an unregistered truck gets no key" {
   with_server(() => { expect issue_key("truck", "T9").status() == 400 })
 }
+
+fn message(at: Str, payload: F64) -> Text {
+  json.object()
+    .put("at", at)
+    .put("speed_kph", 0)
+    .put("payload_tonnes", payload)
+    .put("tray_raised", false)
+    .finish()
+}
+
+fn post_messages(truck: TestClient, messages: [Text]) -> Reply {
+  truck.post("/readings", "\{\"readings\":[{messages.join(",")}]}")
+}
+
+// The server's clock starts at 09:00 on 1 March 2027.
+test "bad readings are rejected one by one, and the rest outlast a crash" {
+  with_server(() => {
+    truck = add_truck("T1", "acme")
+    good = message("2027-03-01T08:00:00Z", 12.34)
+    reply = post_messages(truck, [
+      message("2027-03-01T10:00:00Z", 0.0),
+      message("1970-01-01T00:00:09Z", 0.0),
+      message("2027-03-01T08:00:01Z", -9999.0),
+      good,
+      message("2027-03-01T08:00:00.5Z", 50.0),
+    ])
+    expect reply.int_at("accepted") == 1
+    expect List.filled_by(4, i => reply.text_at("rejected.{i}.reason"))
+      == ["wrong_clock", "wrong_clock", "out_of_range", "conflicting"]
+
+    kill()
+    start([])
+    expect post_messages(truck, [good]).body == `{"accepted":0,"repeated":1,"rejected":[]}`
+  })
+}
+
+test "only a truck posts readings" {
+  with_server(() => {
+    for client in [dispatcher(), contractor("acme")] {
+      expect post_messages(client, [message("2027-03-01T08:00:00Z", 0.0)]).status() == 403
+    }
+  })
+}

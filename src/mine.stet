@@ -1,4 +1,4 @@
-// The places in the mine, and its trucks.
+// The places in the mine, its trucks, and what they report.
 
 import json
 
@@ -19,3 +19,6 @@ pub type Capacity = Tonnes where 1 <= it <= 1_000
 
 // A truck with no contractor is the mine's own.
 pub data Truck { capacity: Capacity, contractor: Name? }
+
+pub type Kph = Decimal(1)
+pub data Reading { speed: Kph, payload: Tonnes, zone: Text?, is_tray_raised: Bool }

@@ -3,6 +3,7 @@ import error
 import json
 import server/saved_state { Tx }
 import server/store
+import ./logbook { Logbook }
 import ./mine { Name, Truck, Zone }
 
 pub const dispatcher_role = 1
@@ -22,11 +23,16 @@ pub type State {
   pub zones: store.Table<Text, Zone> = store.Table(),
   pub trucks: store.Table<Text, Truck> = store.Table(),
   pub keys: store.Table<Text, Key, store.InMemory, KeyIndexes> = store.Table(),
+  pub logbook: Logbook = Logbook(),
 }
 
 pub State is store.Tables
 
 pub const database = saved_state.Database<State>.new()
+
+pub fn State.truck_with_key(self, key_id: Str) -> Text? {
+  if @keys.get(key_id)?.holder is some(:truck(truck)) { truck } else { none }
+}
 
 pub State is saved_state.Stored {
   // A key may be revoked while a request that used it is waiting to write.
@@ -37,12 +43,16 @@ pub State is saved_state.Stored {
   }
 
   fn rules(before: State, after: State, edit tx: Tx) {
-    State { zones, trucks, keys } = after  // A new table won't compile until it's listed here.
+    // A new table won't compile until it's listed here.
+    State { zones, trucks, keys, logbook } = after
 
     is_dispatcher = tx.role >= dispatcher_role
     set_up_by_dispatcher = zones.all_changes(before.zones, (_, _, _) => is_dispatcher)
       and trucks.all_changes(before.trucks, (_, _, _) => is_dispatcher)
       and keys.all_changes(before.keys, (_, _, _) => is_dispatcher)
     tx.guard_rule("only a dispatcher changes zones, trucks and keys", set_up_by_dispatcher)
+
+    only_adds_own = logbook.only_adds_to(before.logbook, before.truck_with_key(tx.user_id))
+    tx.guard_rule("a reading is added by its own truck, and never changed", only_adds_own)
   }
 }

@@ -20,3 +20,20 @@ test "only a dispatcher changes zones, trucks and keys" {
 
   expect not is_allowed("k1", state => state.keys.remove("k1"))
 }
+
+fn add_reading(edit state: State, truck: Str) {
+  reading = mine.Reading { speed: 0, payload: 0, zone: none, is_tray_raised: false }
+  _ = state.logbook.add(truck, [(5, reading)])
+}
+
+test "a reading is added by its own truck" {
+  expect is_allowed("k1", state => add_reading(edit state, "T1"))
+  expect not is_allowed("k1", state => add_reading(edit state, "T2"))
+  expect not is_allowed("", state => add_reading(edit state, "T1"))
+}
+
+test "a reading is never removed" {
+  var before = State {}
+  add_reading(edit before, "T1")
+  expect not Logbook().only_adds_to(before.logbook, "T1")
+}

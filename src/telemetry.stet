@@ -1,0 +1,77 @@
+// The route by which a truck posts its readings.
+import json { Json }
+import time { Timestamp }
+import server/http { Request, Response, SignedIn }
+import server/verbs { Verbs }
+import ./access
+import ./mine { Kph, Name, Reading, Tonnes }
+import ./spans { Second, earliest_time }
+import ./state { database }
+
+const max_clock_error = 5m
+const max_speed = 200.0
+const max_payload = 2_000.0
+
+pub fn add_routes(edit router: http.Router<Text>) {
+  // A truck may drive out of range without retrying, so a write is finished even if it hangs up.
+  router.with(http.Options { max_body: 1 << 20, slow: :finish }, group => {
+    group.write("POST /readings", post_readings)
+  })
+}
+
+data Message is Json {
+  at: Timestamp,
+  speed_kph: F64,
+  payload_tonnes: F64,
+  zone: Name?,
+  tray_raised: Bool,
+}
+
+type Messages = List<Message> where it.size <= 1_000
+data Batch is Json { readings: Messages }
+
+type Fault = wrong_clock | out_of_range | conflicting
+data Rejection { at: Timestamp, reason: Fault }
+data Receipt is Json { accepted: Int = 0, repeated: Int = 0, rejected: List<Rejection> = [] }
+
+// A truck reverses, and an empty tray can weigh less than nothing, so both numbers may be negative.
+fn Message.to_reading(self, now: Moment) -> (Second, Reading) {
+  at = @at.moment()
+  if at.seconds() < earliest_time or at > now + max_clock_error { fail Fault.wrong_clock }
+  if not (@speed_kph.abs() <= max_speed and @payload_tonnes.abs() <= max_payload) {
+    fail Fault.out_of_range
+  }
+
+  speed = Kph.from_float(@speed_kph, :half_even) else panic("the speed is in range")
+  payload = Tonnes.from_float(@payload_tonnes, :half_even) else panic("the payload is in range")
+  (at.seconds(), Reading { speed, payload, zone: @zone, is_tray_raised: @tray_raised })
+}
+
+// A bad reading is rejected by itself, so that it doesn't cost a truck the rest of its backlog.
+fn post_readings(caller: SignedIn<Text>, request: Request, batch: Batch) -> Response {
+  database.write(request, caller, (state, tx) => {
+    truck = access.sending_truck(state, tx)
+    var receipt = Receipt {}, readings = List<(Second, Reading)>()
+    for message in batch.readings {
+      reading = message.to_reading(tx.now) catch reason {
+        receipt.rejected.push(Rejection { at: message.at, reason })
+        continue
+      }
+
+      readings.push(reading)
+    }
+
+    for index, filing in state.logbook.add(truck, readings) {
+      match filing {
+        :added => receipt.accepted += 1
+        :repeated => receipt.repeated += 1
+        :conflicting => {
+          at = spans.timestamp(readings[index].0)
+          receipt.rejected.push(Rejection { at, reason: :conflicting })
+        }
+      }
+    }
+
+    http.json_of(200, receipt)
+  })
+}
