@@ -1,0 +1,44 @@
+// Made-up telemetry, from a truck that carries 200 tonnes and reports every ten seconds.
+import ./mine { Capacity, Kph, Reading, Tonnes }
+import ./spans { Second }
+
+pub const capacity: Capacity = 200
+
+pub data Drive { now: Second = 0, readings: List<(Second, Reading)> = [] }
+
+fn Drive.report(take self, seconds: Int, reading: Reading) -> Drive {
+  for at in @now..@now + seconds by 10 { @readings.push((at, reading)) }
+  @silent(seconds)
+}
+
+pub fn Drive.silent(take self, seconds: Int) -> Drive {
+  @now += seconds
+  self
+}
+
+pub fn Drive.stand(take self, seconds: Int, zone: Str, payload: Tonnes) -> Drive {
+  @report(seconds, Reading { speed: 0, payload, zone, is_tray_raised: false })
+}
+
+pub fn Drive.travel(take self, seconds: Int, payload: Tonnes, zone: Str = "ramp") -> Drive {
+  @report(seconds, Reading { speed: 30, payload, zone, is_tray_raised: false })
+}
+
+pub fn Drive.raise_tray(take self, seconds: Int, zone: Str, payload: Tonnes) -> Drive {
+  @report(seconds, Reading { speed: 0, payload, zone, is_tray_raised: true })
+}
+
+// Four buckets, in 120 seconds.
+pub fn Drive.load(take self, zone: Str) -> Drive {
+  @stand(30, zone, 50).stand(30, zone, 100).stand(30, zone, 150).stand(30, zone, 200)
+}
+
+// This takes 60 seconds.
+pub fn Drive.dump(take self, zone: Str) -> Drive {
+  @raise_tray(20, zone, 200).raise_tray(20, zone, 90).raise_tray(20, zone, 0)
+}
+
+// Drives to a shovel, loads, and hauls. The truck is still loaded after these 1,050 seconds.
+pub fn Drive.fetch(take self, shovel: Str) -> Drive {
+  @travel(300, 0).stand(30, shovel, 0).load(shovel).travel(600, 200)
+}
