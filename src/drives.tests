@@ -1,8 +1,19 @@
 // Made-up telemetry, from a truck that carries 200 tonnes and reports every ten seconds.
-import ./mine { Capacity, Kph, Reading, Tonnes }
+import ./mine { Capacity, Kph, Plan, Reading, Tonnes, Zone }
 import ./spans { Second }
 
 pub const capacity: Capacity = 200
+
+pub const plan = Plan {
+  zones: Map.of_pairs([
+    ("S1", Zone.shovel),
+    ("S1-line", Zone.approach(mine.Approach { to: "S1" })),
+    ("S2", Zone.shovel),
+    ("crusher", Zone.dump),
+    ("crusher-line", Zone.approach(mine.Approach { to: "crusher" })),
+    ("waste", Zone.dump),
+  ]),
+}
 
 pub data Drive { now: Second = 0, readings: List<(Second, Reading)> = [] }
 

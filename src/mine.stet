@@ -14,6 +14,23 @@ pub type Zone = shovel | dump | approach(Approach) | road
 pub data Approach is json.Json { to: Name }
 pub Zone is json.Json { tag = :member("kind") }
 
+// A zone that isn't on the plan is a road.
+pub data Plan { zones: Map<Text, Zone> }
+
+fn Plan.zone(self, name: Text?) -> Zone { @zones.get(name else return :road) else :road }
+
+pub fn Plan.is_shovel(self, name: Text?) -> Bool { @zone(name) is :shovel }
+pub fn Plan.is_dump(self, name: Text?) -> Bool { @zone(name) is :dump }
+
+// A site is a shovel or a dump. A truck is near one in its own zone, or on an approach to it.
+pub fn Plan.site_near(self, name: Text?) -> Text? {
+  match @zone(name) {
+    :shovel | :dump => name
+    :approach(approach) => approach.to
+    :road => none
+  }
+}
+
 pub type Tonnes = Decimal(1)
 pub type Capacity = Tonnes where 1 <= it <= 1_000
 

@@ -1,0 +1,54 @@
+// Cuts a truck's stints into trips, each of which has at most one load.
+//
+// Whether a trip ends at a stint depends only on that stint and the two beside it. So any part of a
+// truck's history is cut in the same places as all of it, and a report needn't read all of it.
+import ./mine { Plan }
+import ./stints { Stint }
+
+// One low weight may be jitter, so it takes a second one, or a raised tray.
+pub fn is_surely_empty(stints: [Stint], index: Int) -> Bool {
+  stint = stints[index]
+  follows_sign =
+    stints.get(index - 1) is some(before) and (before.is_tray_raised or not before.is_laden)
+  not stint.is_laden and (stint.reading_count >= 2 or stint.is_tray_raised or follows_sign)
+}
+
+// Low weights alone never end a trip. If the weight comes back before the truck has had a chance to
+// load again, it's the same load.
+pub fn ends_trip(stints: [Stint], index: Int, plan: Plan) -> Bool {
+  stint = stints[index]
+  next = stints.get(index + 1) else return false
+  falls_silent = stint.is_silent_until(next)
+  leaves = next.zone != stint.zone
+  leaves_dump = leaves and plan.is_dump(stint.zone)
+
+  was_raised = stints.get(index - 1) is some(before) and before.is_tray_raised
+  has_lowered_empty_tray = was_raised and not stint.is_tray_raised and not stint.is_laden
+  is_lost_while_dumping = stint.is_tray_raised and leaves_dump and falls_silent
+
+  stands_at_shovel = stint.is_stopped and plan.is_shovel(stint.zone)
+  is_ready_to_load =
+    is_surely_empty(stints, index) and (stands_at_shovel or leaves_dump or falls_silent)
+
+  comes_unseen = falls_silent and plan.site_near(stint.zone) != next.zone
+  comes_back_to_shovel = leaves
+    and plan.is_shovel(next.zone)
+    and (not stint.is_laden or stint.is_tray_raised or comes_unseen)
+
+  has_lowered_empty_tray or is_lost_while_dumping or is_ready_to_load or comes_back_to_shovel
+}
+
+// The stints from `start` up to `end`. A truck's last trip is still under way.
+pub data Trip { start: Int, end: Int }
+
+pub fn cut(stints: [Stint], plan: Plan) -> List<Trip> {
+  var trips = List<Trip>(), start = 0
+  for index in 0..stints.size {
+    if index == stints.size - 1 or ends_trip(stints, index, plan) {
+      trips.push(Trip { start, end: index + 1 })
+      start = index + 1
+    }
+  }
+
+  trips
+}
