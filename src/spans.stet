@@ -9,3 +9,8 @@ pub type Second = Int
 pub const earliest_time: Second = 946_684_800
 
 pub fn timestamp(at: Second) -> time.Timestamp { time.Timestamp.of(Moment.from_seconds(at)) }
+
+// It includes its start, and not its end.
+pub data Span { start: Second, end: Second }
+
+pub fn Span.has(self, at: Second) -> Bool { @start <= at < @end }

@@ -1,6 +1,6 @@
 // Condenses a truck's readings into stints, in each of which it does one thing in one zone.
-import ./mine { Capacity, Kph, Reading, Tonnes }
-import ./spans { Second }
+import ./mine { Capacity, Kph, Plan, Reading, Tonnes }
+import ./spans { Second, Span }
 
 // A reading holds until the next, unless that's more than this many seconds later. A longer gap is
 // a silence.
@@ -38,6 +38,8 @@ fn Stint.new(at: Second, reading: Reading, capacity: Capacity) -> Stint {
 
 pub fn Stint.is_silent_until(self, next: Stint) -> Bool { next.first - @last > max_gap }
 
+pub fn Stint.stands_at_shovel(self, plan: Plan) -> Bool { @is_stopped and plan.is_shovel(@zone) }
+
 // Each bucket begins a new stint, which shows when the loading was over.
 fn Stint.goes_on_with(self, next: Stint, capacity: Capacity) -> Bool {
   is_new_bucket = @is_stopped and (next.payload - @payload).abs() * 100 >= capacity * bucket_percent
@@ -72,4 +74,15 @@ pub fn condense(readings: [(Second, Reading)], capacity: Capacity) -> List<Stint
   }
 
   stints
+}
+
+// The time that a stint accounts for. It lasts until the next, unless the truck falls silent.
+pub fn span_of(stints: [Stint], index: Int) -> Span {
+  stint = stints[index]
+  end = match stints.get(index + 1) {
+    some(next) if not stint.is_silent_until(next) => next.first
+    else => stint.last
+  }
+
+  Span { start: stint.first, end }
 }

@@ -26,16 +26,25 @@ pub fn ends_trip(stints: [Stint], index: Int, plan: Plan) -> Bool {
   has_lowered_empty_tray = was_raised and not stint.is_tray_raised and not stint.is_laden
   is_lost_while_dumping = stint.is_tray_raised and leaves_dump and falls_silent
 
-  stands_at_shovel = stint.is_stopped and plan.is_shovel(stint.zone)
   is_ready_to_load =
-    is_surely_empty(stints, index) and (stands_at_shovel or leaves_dump or falls_silent)
+    is_surely_empty(stints, index) and (stint.stands_at_shovel(plan) or leaves_dump or falls_silent)
 
   comes_unseen = falls_silent and plan.site_near(stint.zone) != next.zone
   comes_back_to_shovel = leaves
     and plan.is_shovel(next.zone)
     and (not stint.is_laden or stint.is_tray_raised or comes_unseen)
 
-  has_lowered_empty_tray or is_lost_while_dumping or is_ready_to_load or comes_back_to_shovel
+  // It was being loaded, and after a silence it's at an earlier bucket.
+  is_loading_anew = falls_silent
+    and plan.is_shovel(next.zone)
+    and next.reading_count >= 2
+    and next.payload * 5 < stint.payload * 4
+
+  is_loading_anew
+    or has_lowered_empty_tray
+    or is_lost_while_dumping
+    or is_ready_to_load
+    or comes_back_to_shovel
 }
 
 // The stints from `start` up to `end`. A truck's last trip is still under way.

@@ -1,0 +1,222 @@
+// Finds the load in each of a truck's trips: its weight, where it came from and where it went.
+import ./mine { Capacity, Plan, Tonnes }
+import ./spans { Second, Span }
+import ./stints { Stint, span_of }
+import ./trips { Trip }
+
+// Anything lighter than this percentage of the truck's capacity is mud or jitter.
+const min_load_percent = 25
+
+// A weight that nothing explains is put down to jitter, unless it lasts this many seconds.
+const max_jitter_seconds = 60
+
+// Loading and dumping go on for at most this many seconds after the weight has settled, so a truck
+// that's parked full, or with its tray up, doesn't occupy a site.
+const max_finishing_seconds = 120
+
+// A truck that turns up loaded within this many seconds of standing at a shovel was loaded there.
+const max_unseen_loading_seconds = 600
+
+pub type Fate =
+  | dumped(Text)
+  | tipped_outside_dump
+  | dump_missed  // The truck was next seen empty, or loading again.
+  | aboard       // as of the truck's last reading
+
+pub data Load {
+  tonnes: Tonnes,
+  shovel: Text?,
+  loading: Span?,
+  dumping: Span?,
+  fate: Fate,
+  // When it was dumped, or else first known to be gone, or else last seen. This decides its shift.
+  counted_at: Second,
+  last_seen_at: Second,
+  last_seen_in: Text?,
+}
+
+pub fn find(stints: [Stint], capacity: Capacity, plan: Plan) -> List<Load> {
+  trips.cut(stints, plan)
+    .filter_map(trip => load_in(stints, trip, plan))
+    .filter(load => load.tonnes * 100 >= capacity * min_load_percent)
+}
+
+// The indexes of a run's first and last stints.
+data Run { first: Int, last: Int }
+
+fn load_in(stints: [Stint], trip: Trip, plan: Plan) -> Load? {
+  laden = try laden_run(stints, trip, plan)
+  tip = tip_run(stints, trip, laden)
+  shovel = origin(stints, trip, laden, plan)
+  fate = fate_of(stints, trip, laden, tip, plan)
+  is_explained = shovel is not none or tip is not none or fate is :dumped(_)
+  if is_jitter(stints, laden, tip, is_explained, plan) { return none }
+
+  last = stints[laden.last]
+  tonnes = weigh(stints[laden.first..=laden.last], plan)
+  dumping = dumping_span(stints, laden, tip, fate)
+  Load {
+    tonnes,
+    shovel,
+    loading: loading_span(stints, laden, tonnes, plan),
+    dumping,
+    counted_at: dumping?.start
+      else if fate is :aboard { last.last } else { stints[laden.last + 1].first },
+    fate,
+    last_seen_at: last.last,
+    last_seen_in: last.zone,
+  }
+}
+
+// The run in which laden readings outnumber empty ones by the most. That bridges the weights that
+// dropped out, and leaves out the ones that jumped.
+fn mostly_laden_run(stints: [Stint], trip: Trip) -> Run? {
+  var best: Run? = none
+  var best_lead = 0, lead = 0, first = trip.start
+  for index in trip.start..trip.end {
+    stint = stints[index]
+    if lead <= 0 { (lead, first) = (0, index) }
+    lead += if stint.is_laden { stint.reading_count } else { -stint.reading_count }
+    if lead > best_lead {
+      best = Run { first, last: index }
+      best_lead = lead
+    }
+  }
+
+  best
+}
+
+// Where the load was aboard. A weight under a shovel, or as the tray rises, is believed even if
+// it's outnumbered.
+fn laden_run(stints: [Stint], trip: Trip, plan: Plan) -> Run? {
+  var run = try mostly_laden_run(stints, trip)
+  for index in run.last + 1..trip.end {
+    is_tipping = stints[index..trip.end].first_items(2).any(stint => stint.is_tray_raised)
+    if stints[index].is_laden and is_tipping { run.last = index }
+  }
+
+  before_end = stints[trip.start..=run.last]
+  if before_end.find_where(stint => stint.is_laden and stint.stands_at_shovel(plan))
+      is some(found) {
+    run.first = trip.start + found
+  }
+
+  run
+}
+
+// Where the tray was up as the weight went. One that's raised at any other time dumps nothing.
+fn tip_run(stints: [Stint], trip: Trip, laden: Run) -> Run? {
+  last_laden = stints[laden.last].last
+  first_empty = stints.get(laden.last + 1)?.first else last_laden
+  found = try stints[laden.first..trip.end].find_last_where(stint => {
+    stint.is_tray_raised
+      and stint.last >= last_laden - max_finishing_seconds
+      and stint.first <= first_empty + max_finishing_seconds
+  })
+
+  var run = Run { first: laden.first + found, last: laden.first + found }
+  while run.first > laden.first and stints[run.first - 1].is_tray_raised { run.first -= 1 }
+  run
+}
+
+fn origin(stints: [Stint], trip: Trip, laden: Run, plan: Plan) -> Text? {
+  first = stints[laden.first]
+  if plan.is_shovel(first.zone) { return first.zone }
+
+  // Standing empty at a shovel ends a trip, so the stint before this trip counts too.
+  earlier = stints[max(trip.start - 1, 0)..laden.first]
+  stood = try earlier.find_last_where(stint => stint.stands_at_shovel(plan))
+  limit = if stood == earlier.size - 1 { max_unseen_loading_seconds } else { max_jitter_seconds }
+  if first.first - earlier[stood].last <= limit { earlier[stood].zone } else { none }
+}
+
+fn fate_of(stints: [Stint], trip: Trip, laden: Run, tip: Run?, plan: Plan) -> Fate {
+  is_gone = trip.end < stints.size
+    or (tip is some(raised)
+      and raised.last >= laden.last
+      and plan.is_dump(stints[raised.last].zone))
+    or any index in laden.last + 1..trip.end { trips.is_surely_empty(stints, index) }
+  if not is_gone { return :aboard }
+  if destination(stints, laden, tip, plan) is some(dump) { return :dumped(dump) }
+  if tip is none { :dump_missed } else { :tipped_outside_dump }
+}
+
+// The dump in which the tray was up, or the weight went. It's never guessed from where the truck
+// was heading.
+fn destination(stints: [Stint], laden: Run, tip: Run?, plan: Plan) -> Text? {
+  if tip is some(run) and dump_among(stints[run.first..=run.last], plan) is some(dump) {
+    return dump
+  }
+
+  last = stints[laden.last]
+  next = try stints.get(laden.last + 1)
+  if last.is_silent_until(next) and last.zone != next.zone { return none }
+  dump_among(stints[laden.last..=laden.last + 1], plan)
+}
+
+fn dump_among(stints: [Stint], plan: Plan) -> Text? {
+  (try stints.first_where(stint => plan.is_dump(stint.zone))).zone
+}
+
+// A real load has more than one reading to show for it, and is taken somewhere.
+fn is_jitter(stints: [Stint], laden: Run, tip: Run?, is_explained: Bool, plan: Plan) -> Bool {
+  first = stints[laden.first]
+  last = max(laden.last, tip?.last else laden.last)
+  signs = stints[laden.first..=last].filter(stint => stint.is_laden or stint.is_tray_raised)
+
+  came_unseen = not plan.is_shovel(first.zone)
+    and (laden.first == 0 or stints[laden.first - 1].is_silent_until(first))
+  went_unseen = last == stints.size - 1 or stints[last].is_silent_until(stints[last + 1])
+  may_have_moved = first.zone != stints[last].zone or came_unseen or went_unseen
+
+  is_brief = stints[last].last - first.first < max_jitter_seconds
+  signs.sum(stint => stint.reading_count) < 2
+    or not may_have_moved
+    or (is_brief and not is_explained)
+}
+
+// The median weight on the haul. If the haul wasn't seen, it's the most that the truck weighed from
+// its last reading at the shovel on.
+fn weigh(carrying: [Stint], plan: Plan) -> Tonnes {
+  laden = carrying.filter(stint => stint.is_laden)
+  hauling = laden.filter(stint => not stint.is_tray_raised and not plan.is_shovel(stint.zone))
+  var to_skip = hauling.sum(stint => stint.reading_count) / 2
+  for stint in hauling.sorted_by(stint => stint.payload) {
+    if to_skip < stint.reading_count { return stint.payload }
+    to_skip -= stint.reading_count
+  }
+
+  full_from = laden.find_last_where(stint => plan.is_shovel(stint.zone)) else 0
+  laden[full_from..].map(stint => stint.payload).max() else panic("a load has a laden stint")
+}
+
+// From the first bucket until the truck pulls away.
+fn loading_span(stints: [Stint], laden: Run, tonnes: Tonnes, plan: Plan) -> Span? {
+  first = stints[laden.first]
+  if not first.stands_at_shovel(plan) { return none }
+
+  var end = first.first
+  var full_at: Second? = none
+  for index in laden.first..=laden.last {
+    stint = stints[index]
+    if not stint.is_stopped and stint.zone != first.zone { break }
+    if stint.is_stopped and stint.zone == first.zone { end = span_of(stints, index).end }
+    is_full = stint.reading_count >= 2 and stint.payload * 10 >= tonnes * 9
+    if is_full and full_at is none { full_at = stint.first }
+  }
+
+  if full_at is some(at) { end = min(end, at + max_finishing_seconds) }
+  Span { start: first.first, end }
+}
+
+// While the tray was up. If that was missed, it's between the readings on either side.
+fn dumping_span(stints: [Stint], laden: Run, tip: Run?, fate: Fate) -> Span? {
+  if fate is :aboard | :dump_missed { return none }
+  last_laden = stints[laden.last].last
+  run = tip else return Span { start: last_laden, end: span_of(stints, laden.last).end }
+  start = stints[run.first].first
+  Span {
+    start,
+    end: min(span_of(stints, run.last).end, max(start, last_laden) + max_finishing_seconds),
+  }
+}

@@ -1,0 +1,135 @@
+import random
+import ./drives { Drive, capacity, plan }
+
+fn loads_of(drive: Drive) -> List<Load> {
+  find(stints.condense(drive.readings, capacity), capacity, plan)
+}
+
+fn summary(drive: Drive) -> List<Text> {
+  loads_of(drive).map(load => {
+    fate = if load.fate is :dumped(dump) { dump } else { "{load.fate}" }
+    "{load.tonnes} {load.shovel else "?"} {fate}"
+  })
+}
+
+fn loaded() -> Drive { Drive {}.fetch("S1") }
+
+fn two_cycles() -> Drive {
+  loaded().dump("crusher").fetch("S2").dump("waste").travel(300, 0)
+}
+
+const two_loads: List<Text> = ["200.0 S1 crusher", "200.0 S2 waste"]
+
+test "a clean cycle has one load, counted as its tray rises" {
+  expect summary(two_cycles()) == two_loads
+  load = loads_of(two_cycles())[0]
+  expect load.loading == Span { start: 330, end: 450 }
+  expect load.dumping == Span { start: 1050, end: 1110 } and load.counted_at == 1050
+}
+
+test "no short burst of wrong weights adds, loses or changes a load" {
+  (wrong, length) = (Tonnes.units(each(-50, 0, 600, 3500)), each(1..=3))
+  for start in 0..two_cycles().readings.size - length {
+    var drive = two_cycles()
+    for index in start..start + length { drive.readings[index].1.payload = wrong }
+    expect (start, summary(drive)) == (start, two_loads)
+  }
+}
+
+test "no one wrong tray signal or zone adds, loses or changes a load" {
+  for index in 0..two_cycles().readings.size {
+    var wrong_tray = two_cycles(), wrong_zone = two_cycles()
+    wrong_tray.readings[index].1.is_tray_raised = not wrong_tray.readings[index].1.is_tray_raised
+    wrong_zone.readings[index].1.zone = none
+    expect (index, summary(wrong_tray), summary(wrong_zone)) == (index, two_loads, two_loads)
+  }
+}
+
+test "no silence of up to five minutes adds or loses a load, or gives it the wrong route" {
+  length = each(1..=30)
+  for start in 0..two_cycles().readings.size - length - 2 {
+    var drive = two_cycles()
+    drive.readings.remove_range(start, start + length)
+    found = loads_of(drive)
+    expect (start, found.size) == (start, 2)
+    expect found[0].shovel is some("S1") | none
+      and found[0].fate is :dumped("crusher") | :dump_missed
+    expect found[1].shovel is some("S2") | none and found[1].fate is :dumped("waste") | :dump_missed
+  }
+}
+
+test "loads come through constant jitter with a third of the messages lost" (seed: u32) {
+  var rng = random.new(seed), drive = Drive {}
+  for (at, reading) in two_cycles().readings {
+    payload = reading.payload + Tonnes.units(rng.below(301) - 150)
+    if rng.below(3) > 0 {
+      drive.readings.push((at, mine.Reading { ..reading, payload }))
+    }
+  }
+
+  found = loads_of(drive)
+  expect found.size == 2 and found.all(load => 190 <= load.tonnes <= 210)
+}
+
+test "a weight that drops out for most of the haul is still one load" {
+  drive = Drive {}.load("S1").travel(900, 0).travel(30, 200).dump("crusher").travel(60, 0)
+  expect summary(drive) == ["200.0 S1 crusher"]
+}
+
+test "a tray that's raised with nothing falling out dumps nothing" {
+  drive = loaded().raise_tray(30, "crusher", 200).travel(300, 200).dump("waste").travel(60, 0)
+  expect summary(drive) == ["200.0 S1 waste"]
+  expect summary(Drive {}.travel(60, 0).raise_tray(60, "crusher", 0).travel(60, 0)) == []
+}
+
+test "a load that takes two tips counts once" {
+  stuck = loaded().raise_tray(30, "crusher", 120).stand(30, "crusher", 80)
+  expect summary(stuck.raise_tray(30, "crusher", 0).travel(60, 0)) == ["200.0 S1 crusher"]
+}
+
+test "mud in the tray isn't a load" {
+  drive = Drive {}.travel(300, 35).stand(60, "S1", 35).travel(600, 35).raise_tray(60, "waste", 0)
+  expect summary(drive) == []
+}
+
+test "a weight that goes inside a dump was dumped there, even if the tray wasn't seen" {
+  arrived = loaded().stand(20, "crusher", 200).silent(each(60, 600))
+  expect summary(arrived.stand(20, "crusher", 0)) == ["200.0 S1 crusher"]
+}
+
+test "a destination is never guessed" {
+  expect summary(loaded().silent(600).travel(60, 0)) == ["200.0 S1 dump_missed"]
+  expect summary(loaded().stand(60, "crusher", 200).silent(600).travel(60, 0))
+    == ["200.0 S1 dump_missed"]
+  expect summary(loaded().dump("ramp").travel(60, 0)) == ["200.0 S1 tipped_outside_dump"]
+  expect summary(loaded().silent(900).load("S2")) == ["200.0 S1 dump_missed", "200.0 S2 aboard"]
+}
+
+test "a truck that's only heard at the shovel has a load for each visit" {
+  expect summary(Drive {}.load("S1").silent(1500).load("S1"))
+    == ["200.0 S1 dump_missed", "200.0 S1 aboard"]
+}
+
+test "a load whose loading was missed has a shovel only if the truck had just stood at one" {
+  waiting = Drive {}.stand(30, "S1", 0)
+  expect summary(waiting.silent(300).travel(60, 200).dump("waste")) == ["200.0 S1 waste"]
+  expect summary(waiting.silent(900).travel(60, 200).dump("waste")) == ["200.0 ? waste"]
+}
+
+test "one reading for each phase is enough" {
+  gap = each(50, 290)
+  var drive = Drive {}
+  for _ in 0..2 {
+    drive = drive.stand(10, "S1", 200).silent(gap).travel(10, 200).silent(gap)
+    drive = drive.raise_tray(10, "crusher", 0).silent(gap).travel(10, 0).silent(gap)
+  }
+
+  expect summary(drive) == ["200.0 S1 crusher", "200.0 S1 crusher"]
+}
+
+test "parking full, or with the tray up, isn't loading or dumping" {
+  parked = Drive {}.load("S1").stand(3600, "S1", 200).travel(60, 200)
+  load = loads_of(parked.dump("waste").raise_tray(3600, "waste", 0))[0]
+  expect load.loading == Span { start: 0, end: 210 }
+  expect load.dumping == Span { start: 3780, end: 3930 }
+}
