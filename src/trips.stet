@@ -29,7 +29,7 @@ pub fn ends_trip(stints: [Stint], index: Int, plan: Plan) -> Bool {
   is_ready_to_load =
     is_surely_empty(stints, index) and (stint.stands_at_shovel(plan) or leaves_dump or falls_silent)
 
-  comes_unseen = falls_silent and plan.site_near(stint.zone) != next.zone
+  comes_unseen = falls_silent and next.is_stopped and plan.site_near(stint.zone) != next.zone
   comes_back_to_shovel = leaves
     and plan.is_shovel(next.zone)
     and (not stint.is_laden or stint.is_tray_raised or comes_unseen)

@@ -18,6 +18,7 @@ test "a weight that drops out on the road or at the dump doesn't end a trip" {
 test "a silence ends a trip only if there's a sign that the load is gone" {
   hauling = Drive {}.travel(60, 200)
   expect trip_starts(hauling.silent(900).travel(60, 200)) == [0]
+  expect trip_starts(hauling.silent(900).travel(60, 200, "S2")) == [0]
   expect trip_starts(hauling.silent(900).stand(60, "S1", 200)) == [0, 960]
   expect trip_starts(hauling.travel(20, 0).silent(900).travel(60, 200)) == [0, 980]
   expect trip_starts(hauling.raise_tray(10, "crusher", 200).silent(900).travel(60, 200)) == [0, 970]
