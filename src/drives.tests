@@ -1,6 +1,9 @@
 // Made-up telemetry, from a truck that carries 200 tonnes and reports every ten seconds.
 import ./mine { Capacity, Kph, Plan, Reading, Tonnes, Zone }
 import ./spans { Second }
+import ./loads
+import ./stints
+import ./phases
 
 pub const capacity: Capacity = 200
 
@@ -52,4 +55,59 @@ pub fn Drive.dump(take self, zone: Str) -> Drive {
 // Drives to a shovel, loads, and hauls. The truck is still loaded after these 1,050 seconds.
 pub fn Drive.fetch(take self, shovel: Str) -> Drive {
   @travel(300, 0).stand(30, shovel, 0).load(shovel).travel(600, 200)
+}
+
+pub fn Drive.loads(self) -> List<loads.Load> {
+  loads.find(stints.condense(@readings, capacity), capacity, plan)
+}
+
+pub fn Drive.timeline(self) -> List<phases.Stretch> {
+  phases.timeline(stints.condense(@readings, capacity), @loads(), plan)
+}
+
+// For generated drives, which mix real work with readings that make no sense.
+pub type Step =
+  | fetch
+  | load
+  | dump
+  | silence(u8)
+  | odd(Place, Weight, is_stopped: Bool, is_raised: Bool, Count)
+
+pub type Count = Int where 1 <= it <= 20
+
+pub table Weight | tonnes: Tonnes {
+  empty          | 0
+  half           | 100
+  full           | 200
+}
+
+pub table Place | zone: Str {
+  shovel        | "S1"
+  shovel_line   | "S1-line"
+  ramp          | "ramp"
+  dump_line     | "crusher-line"
+  dump          | "crusher"
+}
+
+pub fn Drive.follow(take self, steps: [Step]) -> Drive {
+  var drive = self
+  for step in steps {
+    drive = match step {
+      :fetch => drive.fetch("S1")
+      :load => drive.load("S1")
+      :dump => drive.dump("crusher")
+      :silence(length) => drive.silent(Int(length) * 20)
+      :odd(place, weight, is_stopped, is_tray_raised, count) => {
+        speed: Kph = if is_stopped { 0 } else { 30 }
+        drive.report(count * 10, Reading {
+          speed,
+          payload: weight.tonnes,
+          zone: place.zone,
+          is_tray_raised,
+        })
+      }
+    }
+  }
+
+  drive
 }

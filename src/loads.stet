@@ -26,6 +26,7 @@ pub type Fate =
 pub data Load {
   tonnes: Tonnes,
   shovel: Text?,
+  carried: Span,  // from the start of its loading to the end of its dumping
   loading: Span?,
   dumping: Span?,
   fate: Fate,
@@ -55,13 +56,15 @@ fn load_in(stints: [Stint], trip: Trip, plan: Plan) -> Load? {
   last = stints[laden.last]
   tonnes = weigh(stints[laden.first..=laden.last], plan)
   dumping = dumping_span(stints, laden, tip, fate)
+  counted_at = dumping?.start
+    else if fate is :aboard { last.last } else { stints[laden.last + 1].first }
   Load {
     tonnes,
     shovel,
+    carried: Span { start: stints[laden.first].first, end: dumping?.end else counted_at },
     loading: loading_span(stints, laden, tonnes, plan),
     dumping,
-    counted_at: dumping?.start
-      else if fate is :aboard { last.last } else { stints[laden.last + 1].first },
+    counted_at,
     fate,
     last_seen_at: last.last,
     last_seen_in: last.zone,

@@ -1,12 +1,8 @@
 import random
-import ./drives { Drive, capacity, plan }
-
-fn loads_of(drive: Drive) -> List<Load> {
-  find(stints.condense(drive.readings, capacity), capacity, plan)
-}
+import ./drives { Drive }
 
 fn summary(drive: Drive) -> List<Text> {
-  loads_of(drive).map(load => {
+  drive.loads().map(load => {
     fate = if load.fate is :dumped(dump) { dump } else { "{load.fate}" }
     "{load.tonnes} {load.shovel else "?"} {fate}"
   })
@@ -22,7 +18,7 @@ const two_loads: List<Text> = ["200.0 S1 crusher", "200.0 S2 waste"]
 
 test "a clean cycle has one load, counted as its tray rises" {
   expect summary(two_cycles()) == two_loads
-  load = loads_of(two_cycles())[0]
+  load = two_cycles().loads()[0]
   expect load.loading == Span { start: 330, end: 450 }
   expect load.dumping == Span { start: 1050, end: 1110 } and load.counted_at == 1050
 }
@@ -50,7 +46,7 @@ test "no silence of up to five minutes adds or loses a load, or gives it the wro
   for start in 0..two_cycles().readings.size - length - 2 {
     var drive = two_cycles()
     drive.readings.remove_range(start, start + length)
-    found = loads_of(drive)
+    found = drive.loads()
     expect (start, found.size) == (start, 2)
     expect found[0].shovel is some("S1") | none
       and found[0].fate is :dumped("crusher") | :dump_missed
@@ -67,7 +63,7 @@ test "loads come through constant jitter with a third of the messages lost" (see
     }
   }
 
-  found = loads_of(drive)
+  found = drive.loads()
   expect found.size == 2 and found.all(load => 190 <= load.tonnes <= 210)
 }
 
@@ -129,7 +125,7 @@ test "one reading for each phase is enough" {
 
 test "parking full, or with the tray up, isn't loading or dumping" {
   parked = Drive {}.load("S1").stand(3600, "S1", 200).travel(60, 200)
-  load = loads_of(parked.dump("waste").raise_tray(3600, "waste", 0))[0]
+  load = parked.dump("waste").raise_tray(3600, "waste", 0).loads()[0]
   expect load.loading == Span { start: 0, end: 210 }
   expect load.dumping == Span { start: 3780, end: 3930 }
 }

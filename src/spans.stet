@@ -14,3 +14,5 @@ pub fn timestamp(at: Second) -> time.Timestamp { time.Timestamp.of(Moment.from_s
 pub data Span { start: Second, end: Second }
 
 pub fn Span.has(self, at: Second) -> Bool { @start <= at < @end }
+pub fn Span.seconds(self) -> Int { @end - @start }
+pub fn Span.until(self, end: Second) -> Span { Span { start: @start, end: min(@end, end) } }

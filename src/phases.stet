@@ -1,0 +1,72 @@
+// What a truck was doing at each moment, as far as its own readings tell.
+import ./loads { Load }
+import ./mine { Plan }
+import ./spans { Second, Span }
+import ./stints { Stint, span_of }
+
+pub type Phase = returning | queuing | loading | hauling | dumping | stopped | unobserved
+
+// `site` is the shovel or dump that the truck is using, or may be waiting for.
+pub data Stretch { span: Span, phase: Phase, site: Text? = none }
+
+// Returns stretches in order, with gaps where the truck was silent. None of them is queuing, since
+// that depends on the other trucks.
+pub fn timeline(stints: [Stint], loads: [Load], plan: Plan) -> List<Stretch> {
+  var stretches = List<Stretch>()
+  for index, stint in stints {
+    var rest = span_of(stints, index)
+    while rest.start < rest.end {
+      stretch = match load_aboard(loads, rest.start) {
+        some(load) => first_with_load(rest, stint, load, plan)
+        none => between_sites(rest, stint, is_loaded: false, plan)
+      }
+
+      rest.start = stretch.span.end
+      extend(edit stretches, stretch)
+    }
+  }
+
+  stretches
+}
+
+fn load_aboard(loads: [Load], at: Second) -> read Load? {
+  load = try loads.get(loads.partition_point(it => it.carried.end <= at))
+  if load.carried.has(at) { load } else { none }
+}
+
+// The stretch that `span` begins with, which may be all of it.
+fn first_with_load(span: Span, stint: Stint, load: Load, plan: Plan) -> Stretch {
+  if load.dumping is some(dumping) and dumping.has(span.start) {
+    site: Text? = if load.fate is :dumped(dump) { dump } else { none }
+    return Stretch { span: span.until(dumping.end), phase: :dumping, site }
+  }
+
+  undumped = span.until(load.dumping?.start else load.carried.end)
+  if load.loading is some(loading) and loading.has(span.start) {
+    return Stretch { span: undumped.until(loading.end), phase: :loading, site: load.shovel }
+  }
+
+  between_sites(undumped, stint, is_loaded: true, plan)
+}
+
+fn between_sites(span: Span, stint: Stint, is_loaded: Bool, plan: Plan) -> Stretch {
+  if not stint.is_stopped {
+    return Stretch { span, phase: if is_loaded { :hauling } else { :returning } }
+  }
+
+  // A full truck isn't waiting for a shovel, nor an empty one for a dump.
+  near = plan.site_near(stint.zone)
+  is_needed = if is_loaded { plan.is_dump(near) } else { plan.is_shovel(near) }
+  Stretch { span, phase: :stopped, site: if is_needed { near } else { none } }
+}
+
+fn extend(edit stretches: List<Stretch>, take next: Stretch) {
+  if edit stretches.last() is some(last) {
+    if last.span.end == next.span.start and last.phase == next.phase and last.site == next.site {
+      last.span.end = next.span.end
+      return
+    }
+  }
+
+  stretches.push(next)
+}
