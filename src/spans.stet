@@ -16,3 +16,4 @@ pub data Span { start: Second, end: Second }
 pub fn Span.has(self, at: Second) -> Bool { @start <= at < @end }
 pub fn Span.seconds(self) -> Int { @end - @start }
 pub fn Span.until(self, end: Second) -> Span { Span { start: @start, end: min(@end, end) } }
+pub fn Span.covers(self, other: Span) -> Bool { @start <= other.start and other.end <= @end }
