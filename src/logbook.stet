@@ -1,11 +1,18 @@
 // Everything that the trucks have reported.
 import server/store
-import ./mine { Reading }
-import ./spans { Second }
+import ./mine { Capacity, Reading }
+import ./spans { Second, Span }
+import ./stints { Stint }
 
+const page_seconds = 600
+
+// The stints in ten minutes of a truck's readings, kept so that a report needn't read every one.
+data Page { capacity: Capacity, stints: List<Stint> }
+
+// Both tables go by truck and time.
 pub type Logbook {
-  // by truck and time
   readings: store.Table<(Text, Second), Reading, store.OnDisk> = store.Table(),
+  pages: store.Table<(Text, Second), Page, store.OnDisk> = store.Table(),
 }
 
 pub Logbook is store.Tables
@@ -17,18 +24,69 @@ pub fn Logbook.new() -> Logbook { Logbook {} }
 pub type Filing = added | repeated | conflicting
 
 // Returns what became of each reading.
-pub fn Logbook.add(edit self, truck: Str, readings: [(Second, Reading)]) -> List<Filing> {
-  var filings = List<Filing>()
+pub fn Logbook.add(
+  edit self,
+  truck: Str,
+  capacity: Capacity,
+  readings: [(Second, Reading)],
+) -> List<Filing> {
+  var filings = List<Filing>(), changed_pages = Set<Second>()
   for (at, reading) in readings {
     if @readings.get((truck, at)) is some(earlier) {
       filings.push(if earlier == reading { :repeated } else { :conflicting })
     } else {
       @readings.insert((truck, at), reading)
+      changed_pages.add(page_start(at))
       filings.push(:added)
     }
   }
 
+  for start in changed_pages {
+    @pages.put((truck, start), Page { capacity, stints: @condense(truck, capacity, start) })
+  }
+
   filings
+}
+
+fn page_start(at: Second) -> Second { at - at.floor_mod(page_seconds) }
+
+fn Logbook.condense(self, truck: Str, capacity: Capacity, start: Second) -> List<Stint> {
+  rows = @readings.all().from((truck, start)).before((truck, start + page_seconds))
+  stints.condense(rows.map(row => (row.key().1, row.value())), capacity)
+}
+
+// Part of a truck's stints, and whether it's known to have the first and the last of them.
+pub data Excerpt { stints: List<Stint>, has_first: Bool, has_last: Bool }
+
+// The pages that `span` touches, and some more on each side, however far off those are.
+pub fn Logbook.excerpt(
+  self,
+  truck: Str,
+  capacity: Capacity,
+  span: Span,
+  pages_before: Int,
+  pages_after: Int,
+) -> Excerpt {
+  start = (truck, page_start(span.start))
+  end = (truck, span.end)
+  before = @pages.all().under(truck).before(start).reversed().limit(pages_before).to_list()
+  within = @pages.all().from(start).before(end).to_list()
+  after = @pages.all().under(truck).from(end).limit(pages_after).to_list()
+
+  var excerpt = Excerpt {
+    stints: [],
+    has_first: before.size < pages_before,
+    has_last: after.size < pages_after,
+  }
+
+  for ((_, at), page) in before.reversed() + within + after {
+    // A page is out of date if the truck's capacity has been corrected since.
+    excerpt.stints.append(
+      if page.capacity == capacity { page.stints } else { @condense(truck, capacity, at) }
+    )
+  }
+
+  excerpt
 }
 
 // Whether the only change to the readings since `before` is that `sender` has new ones.

@@ -23,7 +23,7 @@ test "only a dispatcher changes zones, trucks and keys" {
 
 fn add_reading(edit state: State, truck: Str) {
   reading = mine.Reading { speed: 0, payload: 0, zone: none, is_tray_raised: false }
-  _ = state.logbook.add(truck, [(5, reading)])
+  _ = state.logbook.add(truck, 200, [(5, reading)])
 }
 
 test "a reading is added by its own truck" {

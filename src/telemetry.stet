@@ -51,6 +51,7 @@ fn Message.to_reading(self, now: Moment) -> (Second, Reading) {
 fn post_readings(caller: SignedIn<Text>, request: Request, batch: Batch) -> Response {
   database.write(request, caller, (state, tx) => {
     truck = access.sending_truck(state, tx)
+    capacity = state.trucks.get(truck)?.capacity else panic("a truck with a key is registered")
     var receipt = Receipt {}, readings = List<(Second, Reading)>()
     for message in batch.readings {
       reading = message.to_reading(tx.now) catch reason {
@@ -61,7 +62,7 @@ fn post_readings(caller: SignedIn<Text>, request: Request, batch: Batch) -> Resp
       readings.push(reading)
     }
 
-    for index, filing in state.logbook.add(truck, readings) {
+    for index, filing in state.logbook.add(truck, capacity, readings) {
       match filing {
         :added => receipt.accepted += 1
         :repeated => receipt.repeated += 1

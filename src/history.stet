@@ -1,0 +1,60 @@
+// Reads as much of a truck's logbook as it takes to be sure what it did in a span of time.
+import ./loads { Load }
+import ./logbook { Logbook }
+import ./mine { Capacity, Plan }
+import ./phases { Stretch }
+import ./spans { Second, Span }
+import ./stints { Stint }
+import ./trips
+
+// Within the span that it was read for, and the cycles of the loads counted there, this is just
+// what the whole logbook would give. It has nothing from before `since`.
+pub data History { since: Second, loads: List<Load>, timeline: List<Stretch> }
+
+pub fn History.read(
+  logbook: Logbook,
+  truck: Str,
+  capacity: Capacity,
+  plan: Plan,
+  span: Span,
+) -> History {
+  var pages_before = 8, pages_after = 4
+  loop {
+    excerpt = logbook.excerpt(truck, capacity, span, pages_before, pages_after)
+    stints = excerpt.stints
+    if stints.is_empty() {
+      return History { since: span.start, loads: [], timeline: [] }
+    }
+
+    starts = sure_trip_starts(stints, plan)
+    if not excerpt.has_last and not starts.any(start => stints[start - 1].last >= span.end) {
+      pages_after *= 4
+      continue
+    }
+
+    first_whole_trip: Int? = if excerpt.has_first { 0 } else { starts.first() }
+    if first_whole_trip is some(start) {
+      since = stints[start].first
+      found = loads.find(stints, capacity, plan).filter(load => load.carried.start >= since)
+      if excerpt.has_first or goes_back_far_enough(since, found, span) {
+        return History {
+          since,
+          timeline: phases.timeline(stints[start..], found, plan),
+          loads: found,
+        }
+      }
+    }
+
+    pages_before *= 4
+  }
+}
+
+// Whether a trip ends at an excerpt's first stint depends on the one before, which it doesn't have.
+fn sure_trip_starts(stints: [Stint], plan: Plan) -> List<Int> {
+  trips.cut(stints, plan).map(trip => trip.start).filter(start => start >= 2)
+}
+
+// The span's first cycle, if it has one, begins where the load before it was dumped.
+fn goes_back_far_enough(since: Second, found: [Load], span: Span) -> Bool {
+  since < span.start and not (found.first() is some(load) and span.has(load.counted_at))
+}

@@ -1,0 +1,72 @@
+import random
+import ./cycles
+import ./drives { Drive, Place, Step, Weight, capacity, plan }
+
+// Most of a day, so that an excerpt is a small part of it. It has long stops, which take many
+// pages.
+fn long_drive(edit rng: random.Rng) -> Drive {
+  var drive = Drive {}
+  for _ in 0..120 {
+    (place, weight) = (Place.all[rng.below(5)], Weight.all[rng.below(3)])
+    step: Step = match rng.below(12) {
+      0 => :fetch
+      1 => :load
+      2 => :dump
+      3 => :silence(u8(rng.below(100)))
+      else => :odd(place, weight, rng.below(2) == 0, rng.below(6) == 0, 1 + rng.below(3))
+    }
+
+    drive = drive.follow([step])
+    if rng.below(40) == 0 { drive = drive.stand(7_000, place.zone, weight.tonnes) }
+  }
+
+  drive
+}
+
+fn logbook_of(drive: Drive) -> Logbook {
+  var book = Logbook()
+  _ = book.add("T1", capacity, drive.readings)
+  book
+}
+
+fn History.cycles_in(self, span: Span) -> List<cycles.Cycle> {
+  cycles.cut(@since, @loads, @timeline).filter(cycle => span.has(cycle.load.counted_at))
+}
+
+fn History.doing_at(self, at: Second) -> List<(phases.Phase, Text?)> {
+  @timeline.filter(it => it.span.has(at)).map(it => (it.phase, it.site))
+}
+
+test "reading hour by hour finds each load once, and the same cycles as reading it all" (
+  seed: u32,
+) {
+  var rng = random.new(seed), counted = List<Load>()
+  drive = long_drive(edit rng)
+  book = logbook_of(drive)
+  whole = History.read(book, "T1", capacity, plan, Span { start: 0, end: drive.now })
+  for start in 0..drive.now by 3600 {
+    hour = Span { start, end: start + 3600 }
+    part = History.read(book, "T1", capacity, plan, hour)
+    counted.append(part.loads.filter(load => hour.has(load.counted_at)))
+    expect part.cycles_in(hour) == whole.cycles_in(hour)
+    for at in [hour.start, hour.end - 1] { expect part.doing_at(at) == whole.doing_at(at) }
+  }
+
+  expect counted == whole.loads
+}
+
+test "shuffled and repeated readings, and a corrected capacity, give the same history" (seed: u32) {
+  var rng = random.new(seed), book = Logbook()
+  drive = long_drive(edit rng)
+  var readings = drive.readings + drive.readings.first_items(100)
+  rng.shuffle(edit readings)
+  for batch in readings.chunks(500) {
+    _ = book.add("T1", if rng.below(2) == 0 { capacity } else { 900 }, batch)
+  }
+
+  _ = book.add("T0", capacity, drive.readings.first_items(50))
+  _ = book.add("T10", capacity, drive.readings.first_items(50))
+  all = Span { start: 0, end: drive.now }
+  expect History.read(book, "T1", capacity, plan, all)
+    == History.read(logbook_of(drive), "T1", capacity, plan, all)
+}
