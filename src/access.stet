@@ -24,7 +24,21 @@ pub fn viewer_for(state: State, caller: SignedIn<Text>) -> Viewer {
   Viewer { role: :contractor(name) }
 }
 
-pub fn Viewer.may_see(self, truck: Truck) -> Bool {
+pub spec fn Viewer.is_entitled_to(self, state: State, truck: Str) -> Bool {
+  match @role {
+    :dispatcher => true
+    :contractor(name) =>
+      state.trucks.row(truck) is some(row) and row.contractor is some(owner) and owner == name
+  }
+}
+
+pub fn Viewer.trucks(self, state: State) -> List<(Text, Truck)> {
+  claim every entry in result { @is_entitled_to(state, entry.0) }
+
+  state.trucks.all().to_list().filter(((_, truck)) => @may_see(truck))
+}
+
+fn Viewer.may_see(self, truck: Truck) -> Bool {
   match @role {
     :dispatcher => true
     :contractor(name) => truck.contractor is some(owner) and owner == name

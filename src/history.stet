@@ -1,4 +1,5 @@
 // Reads as much of a truck's logbook as it takes to be sure what it did in a span of time.
+import ./cycles { Cycle }
 import ./loads { Load }
 import ./logbook { Logbook }
 import ./mine { Capacity, Plan }
@@ -6,6 +7,7 @@ import ./phases { Stretch }
 import ./spans { Second, Span }
 import ./stints { Stint }
 import ./trips
+import ./queues
 
 // Within the span that it was read for, and the cycles of the loads counted there, this is just
 // what the whole logbook would give. It has nothing from before `since`.
@@ -57,4 +59,25 @@ fn sure_trip_starts(stints: [Stint], plan: Plan) -> List<Int> {
 // The span's first cycle, if it has one, begins where the load before it was dumped.
 fn goes_back_far_enough(since: Second, found: [Load], span: Span) -> Bool {
   since < span.start and not (found.first() is some(load) and span.has(load.counted_at))
+}
+
+pub fn History.during(self, span: Span) -> List<Stretch> {
+  @timeline.filter_map(stretch => Stretch { ..stretch, span: try stretch.span.overlap(span) })
+}
+
+// The cycles whose loads count in `shift`. `occupancy` is when trucks were using sites, in order.
+pub fn History.cycles_in(self, shift: Span, occupancy: [Stretch]) -> List<Cycle> {
+  claim every cycle in result { shift.start <= cycle.load.counted_at < shift.end }
+
+  cycles.cut(@since, @loads, queues.mark(@timeline, occupancy))
+    .filter(cycle => shift.has(cycle.load.counted_at))
+}
+
+// The stops in those cycles that may have been queuing.
+pub fn History.waits_of_cycles_in(self, shift: Span) -> List<Span> {
+  found = @cycles_in(shift, occupancy: [])
+  if found.is_empty() { return [] }
+  @during(Span { start: found[0].span.start, end: found[found.size - 1].span.end })
+    .filter(stretch => stretch.phase is :stopped and stretch.site is not none)
+    .map(stretch => stretch.span)
 }

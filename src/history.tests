@@ -1,5 +1,4 @@
 import random
-import ./cycles
 import ./drives { Drive, Place, Step, Weight, capacity, plan }
 
 // Most of a day, so that an excerpt is a small part of it. It has long stops, which take many
@@ -29,10 +28,6 @@ fn logbook_of(drive: Drive) -> Logbook {
   book
 }
 
-fn History.cycles_in(self, span: Span) -> List<cycles.Cycle> {
-  cycles.cut(@since, @loads, @timeline).filter(cycle => span.has(cycle.load.counted_at))
-}
-
 fn History.doing_at(self, at: Second) -> List<(phases.Phase, Text?)> {
   @timeline.filter(it => it.span.has(at)).map(it => (it.phase, it.site))
 }
@@ -48,7 +43,7 @@ test "reading hour by hour finds each load once, and the same cycles as reading 
     hour = Span { start, end: start + 3600 }
     part = History.read(book, "T1", capacity, plan, hour)
     counted.append(part.loads.filter(load => hour.has(load.counted_at)))
-    expect part.cycles_in(hour) == whole.cycles_in(hour)
+    expect part.cycles_in(hour, []) == whole.cycles_in(hour, [])
     for at in [hour.start, hour.end - 1] { expect part.doing_at(at) == whole.doing_at(at) }
   }
 

@@ -36,6 +36,10 @@ pub data Load {
   last_seen_in: Text?,
 }
 
+pub fn Load.dump(self) -> Text? {
+  if @fate is :dumped(dump) { dump } else { none }
+}
+
 pub fn find(stints: [Stint], capacity: Capacity, plan: Plan) -> List<Load> {
   trips.cut(stints, plan)
     .filter_map(trip => load_in(stints, trip, plan))

@@ -12,10 +12,13 @@ import server/saved_state_disk
 import ./setup
 import ./state { database, dispatcher_role }
 import ./telemetry
+import ./reports
+import ./shifts
 
 fn add_routes(edit router: http.Router<Text>) {
   setup.add_routes(edit router)
   telemetry.add_routes(edit router)
+  reports.add_routes(edit router)
   router.health("/healthz", () => true)
 }
 
@@ -35,11 +38,12 @@ fn main() {
   host = settings.host("HOST") else "127.0.0.1"
   port = settings.port("PORT") else 8080
   dispatchers = config.tokens_from_env("DISPATCHERS")
+  roster = shifts.Roster.from_settings()
   http_config = http.Config { max_body: 65_536, staff_role: dispatcher_role, logged_params: ["id"] }
 
   // Check the settings first, since opening the data may upgrade it, and that can't be undone.
   http_config.validate(host)
-  with saved_state.Store = saved_state_disk.open(database) {
+  with saved_state.Store = saved_state_disk.open(database), settings.Given = settings.give(roster) {
     cores.each(config.core_count(port), _ => {
       http.serve(
         host,

@@ -1,6 +1,10 @@
 // These tests run the real server on a simulated network, disk and clock.
 import json
+import time
 import server/scenarios { Reply, TestClient, anonymous, as_user, kill, start }
+import ./drives { Drive }
+import ./mine
+import ./spans
 
 with scenarios
 
@@ -130,6 +134,96 @@ test "only a truck posts readings" {
   with_server(() => {
     for client in [dispatcher(), contractor("acme")] {
       expect post_messages(client, [message("2027-03-01T08:00:00Z", 0.0)]).status() == 403
+    }
+  })
+}
+
+// The night shift before the server starts. It ends at 06:00 on 1 March.
+const night: Str = "at=2027-02-28T18:00:00Z"
+const night_start = 1_803_837_600
+const night_end = night_start + 12 * 3600
+
+data Sent is json.Json {
+  at: time.Timestamp,
+  speed_kph: mine.Kph,
+  payload_tonnes: mine.Tonnes,
+  zone: Text?,
+  tray_raised: Bool,
+}
+
+fn messages_of(drive: Drive) -> List<Text> {
+  drive.readings.map(((at, reading)) => json.encode(Sent {
+    at: spans.timestamp(at),
+    speed_kph: reading.speed,
+    payload_tonnes: reading.payload,
+    zone: reading.zone,
+    tray_raised: reading.is_tray_raised,
+  }))
+}
+
+fn send(truck: TestClient, drive: Drive) {
+  for batch in messages_of(drive).chunks(1_000) {
+    expect post_messages(truck, batch).int_at("rejected.size") == 0
+  }
+}
+
+// It loads 330 seconds after `from`, and dumps after 1,050.
+fn one_cycle(from: Int) -> Drive {
+  Drive { now: from }.fetch("S1").dump("crusher").travel(60, 0)
+}
+
+// It waits behind `one_cycle(from)` for all 120 seconds of its loading, and is then loaded.
+fn next_in_line(from: Int) -> Drive {
+  Drive { now: from }.travel(300, 0).stand(180, "S1-line", 0).load("S1")
+}
+
+test "a contractor's cycle shows its queuing, but not the truck that it waited behind" {
+  with_server(() => {
+    add_zones()
+    send(
+      add_truck("T2", "bolt"),
+      next_in_line(night_start).travel(600, 200).dump("crusher").travel(10, 0),
+    )
+    bolt = contractor("bolt")
+    expect bolt.get("/cycles?{night}").int_at("cycles.0.phase_seconds.queuing") == 0
+
+    send(add_truck("T1", "acme"), one_cycle(night_start))
+    reply = bolt.get("/cycles?{night}")
+    expect reply.int_at("cycles.size") == 1 and reply.text_at("cycles.0.truck") == "T2"
+    expect reply.int_at("cycles.0.seconds") == 1260
+    expect reply.json_at("cycles.0.phase_seconds")
+      == `{"returning":300,"queuing":120,"loading":120,"hauling":600,"dumping":60,"stopped":60,"unobserved":0}`
+
+    expect bolt.get("/cycles?{night}&truck=T1").status() == 404
+    expect dispatcher().get("/cycles?{night}").int_at("cycles.size") == 2
+    expect dispatcher().get("/cycles?{night}&truck=T1").int_at("cycles.size") == 1
+  })
+}
+
+test "a cycle keeps its queuing when the truck breaks down for days before it dumps" {
+  with_server(() => {
+    add_zones()
+    days_ago = night_start - 3 * 86_400
+    send(add_truck("T1", "acme"), one_cycle(days_ago).travel(20_000, 0).fetch("S1").dump("crusher"))
+    broken = next_in_line(days_ago).travel(60, 200).silent(3 * 86_400)
+    send(add_truck("T2", "acme"), broken.travel(60, 200).dump("crusher").travel(10, 0))
+    reply = dispatcher().get("/cycles?{night}")
+    expect reply.int_at("cycles.size") == 1
+      and reply.int_at("cycles.0.phase_seconds.queuing") == 120
+  })
+}
+
+test "shifts follow the settings, and a time far outside them is refused" {
+  given = [
+    "DISPATCHERS=dee:{dispatcher_token}",
+    "TIME_ZONE=Australia/Perth",
+    "SHIFT_STARTS=07:00,15:00,23:00",
+  ]
+  scenarios.run(main, settings: given, () => {
+    expect dispatcher().get("/cycles").json_at("shift")
+      == `{"start":"2027-03-01T07:00:00Z","end":"2027-03-01T15:00:00Z"}`
+    for at in ["0000-01-01T00:00:00Z", "9999-12-31T23:59:59Z"] {
+      expect dispatcher().get("/cycles?at={at}").status() == 400
     }
   })
 }

@@ -37,8 +37,7 @@ fn load_aboard(loads: [Load], at: Second) -> read Load? {
 // The stretch that `span` begins with, which may be all of it.
 fn first_with_load(span: Span, stint: Stint, load: Load, plan: Plan) -> Stretch {
   if load.dumping is some(dumping) and dumping.has(span.start) {
-    site: Text? = if load.fate is :dumped(dump) { dump } else { none }
-    return Stretch { span: span.until(dumping.end), phase: :dumping, site }
+    return Stretch { span: span.until(dumping.end), phase: :dumping, site: load.dump() }
   }
 
   undumped = span.until(load.dumping?.start else load.carried.end)

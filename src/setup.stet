@@ -59,8 +59,7 @@ data TruckList is Json { trucks: List<TruckReply> }
 
 fn list_trucks(caller: SignedIn<Text>, request: Request) -> TruckList {
   database.read(request, state => {
-    viewer = access.viewer_for(state, caller)
-    visible = state.trucks.all().to_list().filter(((_, truck)) => viewer.may_see(truck))
+    visible = access.viewer_for(state, caller).trucks(state)
     TruckList { trucks: visible.map(((id, truck)) => TruckReply(id, truck)) }
   })
 }

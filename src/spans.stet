@@ -17,3 +17,23 @@ pub fn Span.has(self, at: Second) -> Bool { @start <= at < @end }
 pub fn Span.seconds(self) -> Int { @end - @start }
 pub fn Span.until(self, end: Second) -> Span { Span { start: @start, end: min(@end, end) } }
 pub fn Span.covers(self, other: Span) -> Bool { @start <= other.start and other.end <= @end }
+
+pub fn Span.overlap(self, other: Span) -> Span? {
+  both = Span { start: max(@start, other.start), end: min(@end, other.end) }
+  if both.start < both.end { both } else { none }
+}
+
+// Returns the same times as spans that are in order and apart. Gaps of up to `bridging` seconds are
+// filled in.
+pub fn union(spans: [Span], bridging: Int = 0) -> List<Span> {
+  var joined = List<Span>()
+  for span in spans.sorted_by(it => it.start) {
+    if edit joined.last() is some(last) and span.start - last.end <= bridging {
+      last.end = max(last.end, span.end)
+    } else {
+      joined.push(span)
+    }
+  }
+
+  joined
+}

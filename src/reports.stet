@@ -1,0 +1,79 @@
+// The routes that give a shift's figures.
+import error
+import json { Json }
+import settings
+import time { Timestamp }
+import server/http { Request, SignedIn }
+import server/verbs { Verbs }
+import ./access
+import ./cycles { Cycle, PhaseSeconds }
+import ./mine { Tonnes }
+import ./shifts { Roster }
+import ./spans { Span, earliest_time, timestamp }
+import ./state { database }
+import ./survey
+
+const latest_time = 32_503_680_000  // the start of 3000
+
+pub fn add_routes(edit router: http.Router<Text>) { router.read("GET /cycles", list_cycles) }
+
+// The shift that has the time `at`, or else the one that's under way.
+fn shift_at(at: Timestamp?) -> Span {
+  second = (at?.moment() else Clock.now()).seconds()
+  error.check(earliest_time <= second < latest_time, "at has to be in the years 2000 to 2999")
+  settings.Given<Roster>.get().shift_at(second)
+}
+
+data ShiftReply { start: Timestamp, end: Timestamp }
+
+fn ShiftReply.new(shift: Span) -> ShiftReply {
+  ShiftReply { start: timestamp(shift.start), end: timestamp(shift.end) }
+}
+
+data CycleQuery is http.Query { at: Timestamp?, truck: Text? }
+
+data CycleReply {
+  truck: Text,
+  shovel: Text?,
+  dump: Text?,
+  tonnes: Tonnes,
+  counted_at: Timestamp,
+  start: Timestamp,
+  end: Timestamp,
+  seconds: Int,
+  phase_seconds: PhaseSeconds,
+}
+
+CycleReply is Json { writes_null = true }
+
+fn CycleReply.new(truck: Str, cycle: Cycle) -> CycleReply {
+  claim result.phase_seconds.total() == result.seconds
+
+  CycleReply {
+    truck,
+    shovel: cycle.load.shovel,
+    dump: cycle.load.dump(),
+    tonnes: cycle.load.tonnes,
+    counted_at: timestamp(cycle.load.counted_at),
+    start: timestamp(cycle.span.start),
+    end: timestamp(cycle.span.end),
+    seconds: cycle.span.seconds(),
+    phase_seconds: cycle.phases,
+  }
+}
+
+data CycleList is Json { shift: ShiftReply, cycles: List<CycleReply> }
+
+fn list_cycles(caller: SignedIn<Text>, request: Request, query: CycleQuery) -> CycleList {
+  shift = shift_at(query.at)
+  database.read(request, state => {
+    var by_truck = survey.cycles_in(state, access.viewer_for(state, caller), shift)
+    if query.truck is some(truck) {
+      by_truck.retain(entry => entry.truck == truck)
+      if by_truck.is_empty() { fail error.not_found("there's no such truck") }
+    }
+
+    replies = by_truck.flat_map(entry => entry.cycles.map(cycle => CycleReply(entry.truck, cycle)))
+    CycleList { shift: ShiftReply(shift), cycles: replies }
+  })
+}
