@@ -1,10 +1,11 @@
 // These tests run the real server on a simulated network, disk and clock.
 import json
 import time
-import server/scenarios { Reply, TestClient, anonymous, as_user, kill, start }
+import server/scenarios { Reply, TestClient, anonymous, as_user, kill, start, wait }
 import ./drives { Drive }
 import ./mine
 import ./spans
+import ./tonnage
 
 with scenarios
 
@@ -225,5 +226,72 @@ test "shifts follow the settings, and a time far outside them is refused" {
     for at in ["0000-01-01T00:00:00Z", "9999-12-31T23:59:59Z"] {
       expect dispatcher().get("/cycles?at={at}").status() == 400
     }
+  })
+}
+
+fn routes_of(client: TestClient, query: Str = night) -> List<Text> {
+  routes = json.decode<List<tonnage.Route>>(client.get("/tonnage?{query}").json_at("routes"))
+  routes.map(route => "{route.shovel else "?"} {route.dump} {route.loads} {route.tonnes}")
+}
+
+test "tonnage goes by route, and a contractor's is that of their own trucks" {
+  with_server(() => {
+    add_zones()
+    expect dispatcher().put("/zones/waste", `{"kind":"dump"}`).status() == 200
+    send(add_truck("T1", "acme"), one_cycle(night_start).fetch("S1").dump("waste"))
+    send(add_truck("T2", "bolt"), one_cycle(night_start + 200).fetch("stockpile").dump("waste"))
+    expect routes_of(dispatcher()) == ["S1 crusher 2 400.0", "S1 waste 1 200.0", "? waste 1 200.0"]
+    expect routes_of(contractor("acme")) == ["S1 crusher 1 200.0", "S1 waste 1 200.0"]
+    expect routes_of(contractor("cole")) == []
+  })
+}
+
+test "a load that's dumped at the change of shift counts in just one" {
+  offset = each(-1, 0)
+  with_server(() => {
+    add_zones()
+    send(add_truck("T1", "acme"), one_cycle(night_end + offset - 1050))
+    counts = [routes_of(dispatcher()).size, routes_of(dispatcher(), "").size]
+    expect counts == if offset < 0 { [1, 0] } else { [0, 1] }
+  })
+}
+
+test "a load is unresolved until the messages from its dump turn up" {
+  with_server(() => {
+    add_zones()
+    truck = add_truck("T1", "acme")
+    send(truck, Drive { now: night_end - 1200 }.fetch("S1").silent(300).travel(60, 0))
+    expect routes_of(dispatcher()) == [] and routes_of(dispatcher(), "") == []
+    expect dispatcher().get("/tonnage").text_at("unresolved.0.reason") == "dump_missed"
+    expect contractor("bolt").get("/tonnage").int_at("unresolved.size") == 0
+
+    send(truck, one_cycle(night_end - 1200))
+    expect routes_of(dispatcher()) == ["S1 crusher 1 200.0"]
+    for query in [night, ""] {
+      expect dispatcher().get("/tonnage?{query}").int_at("unresolved.size") == 0
+    }
+  })
+}
+
+test "a load that's tipped in an unknown zone is unresolved until that's made a dump" {
+  with_server(() => {
+    add_zones()
+    send(add_truck("T1", "acme"), Drive { now: night_start }.fetch("S1").dump("pad").travel(60, 0))
+    reply = dispatcher().get("/tonnage?{night}")
+    expect reply.text_at("unresolved.0.reason") == "tipped_outside_dump"
+    expect reply.text_at("unresolved.0.last_seen_in") == "pad"
+
+    expect dispatcher().put("/zones/pad", `{"kind":"dump"}`).status() == 200
+    expect routes_of(dispatcher()) == ["S1 pad 1 200.0"]
+  })
+}
+
+test "a load on its way becomes unresolved when its truck falls silent" {
+  with_server(() => {
+    add_zones()
+    send(add_truck("T1", "acme"), Drive { now: night_end + 3 * 3600 - 1050 }.fetch("S1"))
+    expect dispatcher().get("/tonnage").int_at("unresolved.size") == 0
+    wait(11m)
+    expect dispatcher().get("/tonnage").text_at("unresolved.0.reason") == "aboard"
   })
 }

@@ -12,10 +12,15 @@ import ./shifts { Roster }
 import ./spans { Span, earliest_time, timestamp }
 import ./state { database }
 import ./survey
+import ./tonnage { Haul, Route }
+import ./loads
 
 const latest_time = 32_503_680_000  // the start of 3000
 
-pub fn add_routes(edit router: http.Router<Text>) { router.read("GET /cycles", list_cycles) }
+pub fn add_routes(edit router: http.Router<Text>) {
+  router.read("GET /cycles", list_cycles)
+  router.read("GET /tonnage", show_tonnage)
+}
 
 // The shift that has the time `at`, or else the one that's under way.
 fn shift_at(at: Timestamp?) -> Span {
@@ -75,5 +80,50 @@ fn list_cycles(caller: SignedIn<Text>, request: Request, query: CycleQuery) -> C
 
     replies = by_truck.flat_map(entry => entry.cycles.map(cycle => CycleReply(entry.truck, cycle)))
     CycleList { shift: ShiftReply(shift), cycles: replies }
+  })
+}
+
+data ShiftQuery is http.Query { at: Timestamp? }
+
+data UnresolvedReply {
+  truck: Text,
+  shovel: Text?,
+  tonnes: Tonnes,
+  reason: loads.Fate,
+  counted_at: Timestamp,
+  last_seen_at: Timestamp,
+  last_seen_in: Text?,
+}
+
+UnresolvedReply is Json { writes_null = true }
+
+fn UnresolvedReply.new(haul: Haul) -> UnresolvedReply {
+  UnresolvedReply {
+    truck: haul.truck,
+    shovel: haul.load.shovel,
+    tonnes: haul.load.tonnes,
+    reason: haul.load.fate,
+    counted_at: timestamp(haul.load.counted_at),
+    last_seen_at: timestamp(haul.load.last_seen_at),
+    last_seen_in: haul.load.last_seen_in,
+  }
+}
+
+data TonnageReply is Json {
+  shift: ShiftReply,
+  routes: List<Route>,
+  unresolved: List<UnresolvedReply>,
+}
+
+fn show_tonnage(caller: SignedIn<Text>, request: Request, query: ShiftQuery) -> TonnageReply {
+  (shift, now) = (shift_at(query.at), Clock.now().seconds())
+  database.read(request, state => {
+    hauls = survey.hauls_in(state, access.viewer_for(state, caller), shift, now)
+    tally = tonnage.tally(hauls, shift)
+    TonnageReply {
+      shift: ShiftReply(shift),
+      routes: tally.routes,
+      unresolved: tally.unresolved.map(UnresolvedReply.new),
+    }
   })
 }

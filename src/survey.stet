@@ -6,11 +6,15 @@ import ./history { History }
 import ./mine { Plan }
 import ./phases { Stretch }
 import ./queues
-import ./spans { Span }
+import ./spans { Second, Span }
 import ./state { State }
+import ./tonnage { Haul }
 
 // Waits that are this close together share one reading of the fleet's logbook.
 const nearby_seconds = 3_600
+
+// A load is unresolved once its truck has been silent for more than this many seconds.
+const max_silence_aboard = 600
 
 fn plan_of(state: State) -> Plan { Plan { zones: state.zones.all().to_map() } }
 
@@ -40,4 +44,20 @@ pub fn cycles_in(state: State, viewer: Viewer, shift: Span) -> List<TruckCycles>
     truck,
     cycles: history.cycles_in(shift, occupancy),
   })
+}
+
+// The loads that count in the shift, in order. That leaves out those that are still on their way.
+pub fn hauls_in(state: State, viewer: Viewer, shift: Span, now: Second) -> List<Haul> {
+  claim every haul in result { viewer.is_entitled_to(state, haul.truck) }
+
+  plan = plan_of(state)
+  var hauls = List<Haul>()
+  for (id, truck) in viewer.trucks(state) {
+    for load in History.read(state.logbook, id, truck.capacity, plan, shift).loads {
+      is_on_its_way = load.fate is :aboard and now - load.last_seen_at <= max_silence_aboard
+      if shift.has(load.counted_at) and not is_on_its_way { hauls.push(Haul { truck: id, load }) }
+    }
+  }
+
+  hauls.sorted_by(haul => haul.load.counted_at)
 }

@@ -1,0 +1,48 @@
+// Adds up a shift's loads by route.
+import json
+import ./loads { Load }
+import ./mine { Tonnes }
+import ./spans { Span }
+
+pub data Haul { truck: Text, load: Load }
+
+// The shovel is none if the loading was missed.
+pub data Route { shovel: Text?, dump: Text, loads: Int, tonnes: Tonnes }
+pub Route is json.Json { writes_null = true }
+
+pub data Tally { routes: List<Route>, unresolved: List<Haul> }
+
+pub fn tally(hauls: [Haul], shift: Span) -> Tally {
+  spec in_shift = hauls.filter(haul => shift.start <= haul.load.counted_at < shift.end)
+  claim result.routes.sum(route => route.loads) + result.unresolved.size == in_shift.size
+  claim result.unresolved == in_shift.filter(haul => haul.load.fate is not :dumped(_))
+  claim result.routes.sum(route => route.tonnes.units) == in_shift.sum(delivered_units)
+
+  counted = hauls.filter(haul => shift.has(haul.load.counted_at))
+  Tally { routes: by_route(counted), unresolved: counted.filter(haul => haul.load.dump() is none) }
+}
+
+spec fn delivered_units(haul: Haul) -> Int {
+  if haul.load.fate is :dumped(_) { haul.load.tonnes.units } else { 0 }
+}
+
+fn by_route(hauls: [Haul]) -> List<Route> {
+  claim result.sum(route => route.loads) + hauls.count(haul => haul.load.fate is not :dumped(_))
+    == hauls.size
+  claim result.sum(route => route.tonnes.units) == hauls.sum(delivered_units)
+
+  var routes = List<Route>()
+  for haul in hauls {
+    load = haul.load
+    dump = load.dump() else continue
+    match routes.find_where(route => route.shovel == load.shovel and route.dump == dump) {
+      some(index) => {
+        routes[index].loads += 1
+        routes[index].tonnes += load.tonnes
+      }
+      none => routes.push(Route { shovel: load.shovel, dump, loads: 1, tonnes: load.tonnes })
+    }
+  }
+
+  routes
+}
