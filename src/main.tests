@@ -295,3 +295,25 @@ test "a load on its way becomes unresolved when its truck falls silent" {
     expect dispatcher().get("/tonnage").text_at("unresolved.0.reason") == "aboard"
   })
 }
+
+test "dispatchers see who waited for whom, on each side of a change of shift" {
+  with_server(() => {
+    add_zones()
+    send(add_truck("T1", "acme"), one_cycle(night_end - 700))
+    send(add_truck("T2", "bolt"), next_in_line(night_end - 700).travel(610, 200))
+
+    before = dispatcher().get("/shovels?{night}")
+    expect before.json_at("verdict")
+      == `{"held_up_by":"shovels","loading_seconds":240,"shovel_waited_seconds":100,"trucks_waited_seconds":180}`
+    expect before.int_at("shovels.0.truck_seconds_queuing") == 120
+
+    after = dispatcher().get("/shovels")
+    expect after.text_at("verdict.held_up_by") == "trucks"
+    expect after.json_at("shovels.0.periods.0")
+      == `{"start":"2027-03-01T06:00:00Z","end":"2027-03-01T06:08:20Z","activity":"waiting_for_trucks"}`
+
+    expect dispatcher().get("/shovels?at=2027-03-02T07:00:00Z").int_at("shovels.0.periods.size")
+      == 0
+    expect contractor("acme").get("/shovels").status() == 403
+  })
+}

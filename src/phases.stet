@@ -4,12 +4,15 @@ import ./mine { Plan }
 import ./spans { Second, Span }
 import ./stints { Stint, span_of }
 
+// For how many seconds a truck that falls silent near a shovel may still be loading there.
+const max_silent_stay = 600
+
 pub type Phase = returning | queuing | loading | hauling | dumping | stopped | unobserved
 
 // `site` is the shovel or dump that the truck is using, or may be waiting for.
 pub data Stretch { span: Span, phase: Phase, site: Text? = none }
 
-// Returns stretches in order, with gaps where the truck was silent. None of them is queuing, since
+// Returns stretches in order, which leave out most of a silence. None of them is queuing, since
 // that depends on the other trucks.
 pub fn timeline(stints: [Stint], loads: [Load], plan: Plan) -> List<Stretch> {
   var stretches = List<Stretch>()
@@ -24,9 +27,23 @@ pub fn timeline(stints: [Stint], loads: [Load], plan: Plan) -> List<Stretch> {
       rest.start = stretch.span.end
       extend(edit stretches, stretch)
     }
+
+    if silence_near_shovel(stints, index, plan) is some(silence) { stretches.push(silence) }
   }
 
   stretches
+}
+
+fn silence_near_shovel(stints: [Stint], index: Int, plan: Plan) -> Stretch? {
+  site = plan.site_near(stints[index].zone)
+  start = span_of(stints, index).end
+  var span = Span { start, end: start + max_silent_stay }
+  if stints.get(index + 1) is some(next) { span = span.until(next.first) }
+  if span.seconds() > 0 and plan.is_shovel(site) {
+    Stretch { span, phase: :unobserved, site }
+  } else {
+    none
+  }
 }
 
 fn load_aboard(loads: [Load], at: Second) -> read Load? {

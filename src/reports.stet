@@ -3,12 +3,13 @@ import error
 import json { Json }
 import settings
 import time { Timestamp }
-import server/http { Request, SignedIn }
+import server/http { Request, SignedIn, Staff }
 import server/verbs { Verbs }
 import ./access
 import ./cycles { Cycle, PhaseSeconds }
 import ./mine { Tonnes }
 import ./shifts { Roster }
+import ./shovels { Activity, Shovel, Verdict }
 import ./spans { Span, earliest_time, timestamp }
 import ./state { database }
 import ./survey
@@ -20,6 +21,7 @@ const latest_time = 32_503_680_000  // the start of 3000
 pub fn add_routes(edit router: http.Router<Text>) {
   router.read("GET /cycles", list_cycles)
   router.read("GET /tonnage", show_tonnage)
+  router.read("GET /shovels", show_shovels)
 }
 
 // The shift that has the time `at`, or else the one that's under way.
@@ -124,6 +126,43 @@ fn show_tonnage(caller: SignedIn<Text>, request: Request, query: ShiftQuery) -> 
       shift: ShiftReply(shift),
       routes: tally.routes,
       unresolved: tally.unresolved.map(UnresolvedReply.new),
+    }
+  })
+}
+
+data PeriodReply { start: Timestamp, end: Timestamp, activity: Activity }
+
+data ShovelReply {
+  id: Text,
+  verdict: Verdict,
+  truck_seconds_queuing: Int,
+  periods: List<PeriodReply>,
+}
+
+fn ShovelReply.new(shovel: Shovel) -> ShovelReply {
+  ShovelReply {
+    id: shovel.name,
+    verdict: shovels.judge(shovel.periods),
+    truck_seconds_queuing: shovel.truck_seconds_queuing,
+    periods: shovel.periods.map(period => PeriodReply {
+      start: timestamp(period.span.start),
+      end: timestamp(period.span.end),
+      activity: period.activity,
+    }),
+  }
+}
+
+data ShovelList is Json { shift: ShiftReply, verdict: Verdict, shovels: List<ShovelReply> }
+
+fn show_shovels(caller: Staff<Text>, request: Request, query: ShiftQuery) -> ShovelList {
+  shift = shift_at(query.at)
+  so_far = shift.until(max(Clock.now().seconds(), shift.start))
+  database.read(request, state => {
+    found = survey.shovels_in(state, caller, so_far)
+    ShovelList {
+      shift: ShiftReply(shift),
+      verdict: shovels.judge(found.flat_map(shovel => shovel.periods)),
+      shovels: found.map(ShovelReply.new),
     }
   })
 }

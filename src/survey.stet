@@ -1,5 +1,6 @@
 // Gathers a shift's figures from the trucks' histories. Reports reach the logbook only through
 // here.
+import server/http
 import ./access { Viewer }
 import ./cycles { Cycle }
 import ./history { History }
@@ -9,6 +10,7 @@ import ./queues
 import ./spans { Second, Span }
 import ./state { State }
 import ./tonnage { Haul }
+import ./shovels
 
 // Waits that are this close together share one reading of the fleet's logbook.
 const nearby_seconds = 3_600
@@ -60,4 +62,13 @@ pub fn hauls_in(state: State, viewer: Viewer, shift: Span, now: Second) -> List<
   }
 
   hauls.sorted_by(haul => haul.load.counted_at)
+}
+
+// These figures mix every contractor's trucks, so they're for dispatchers only.
+pub fn shovels_in(state: State, _dispatcher: http.Staff<Text>, span: Span) -> List<shovels.Shovel> {
+  plan = plan_of(state)
+  with_lead = Span { start: span.start - shovels.max_wait_seconds, end: span.end }
+  fleet = fleet_during(state, plan, with_lead).sorted_by(stretch => stretch.span.start)
+  marked = queues.mark(fleet, fleet.filter(queues.occupies_site))
+  shovels.study(plan.zones.keys().filter(name => plan.is_shovel(name)), marked, span)
 }

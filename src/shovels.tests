@@ -1,0 +1,44 @@
+import ./drives { Drive }
+import ./queues
+
+fn periods_of(trucks: [Drive], end: Int) -> List<Period> {
+  fleet = trucks.flat_map(it => it.timeline()).sorted_by(it => it.span.start)
+  study(["S1"], queues.mark(fleet, fleet), Span { start: 0, end })[0].periods
+}
+
+fn changes(trucks: [Drive], end: Int) -> Text {
+  periods_of(trucks, end).map(it => "{it.span.start} {it.activity}").join(", ")
+}
+
+// It only shows that the network is up.
+fn far_off() -> Drive { Drive {}.travel(9_000, 0) }
+
+test "a shovel's time is divided by who waited for whom" {
+  first = Drive {}.load("S1").travel(600, 200)
+  second = Drive {}.travel(60, 0).stand(90, "S1-line", 0).load("S1").travel(600, 200)
+  expect changes([first, second, far_off()], 5_000)
+    == "0 loading, 60 loading_with_queue, 120 idle_with_trucks, 150 loading, "
+      + "270 waiting_for_trucks, 3870 out_of_use"
+}
+
+test "missed messages aren't blamed on the trucks" {
+  lost_at_shovel = Drive {}.stand(30, "S1", 0).silent(300).travel(600, 200)
+  expect changes([lost_at_shovel, far_off()], 900)
+    == "0 idle_with_trucks, 20 unobserved, 330 waiting_for_trucks"
+
+  before_outage = Drive {}.load("S1").travel(70, 200)
+  expect changes([before_outage], 900) == "0 loading, 120 waiting_for_trucks, 180 unobserved"
+}
+
+test "one truck can't keep a shovel busy, and a broken shovel holds up its trucks" {
+  alone = Drive {}.fetch("S1").dump("crusher").fetch("S1")
+  expect judge(periods_of([alone], 2_000)).held_up_by == :trucks
+  expect judge(periods_of([alone, Drive {}.stand(2_000, "S1-line", 0)], 2_000)).held_up_by
+    == :shovels
+}
+
+test "nothing holds up a shovel whose trucks come just in time, or one that's out of use" {
+  trucks = List.filled_by(5, turn => Drive { now: turn * 125 }.load("S1").travel(600, 200))
+  expect judge(periods_of(trucks, 620)).held_up_by == :neither
+  expect judge(periods_of([far_off()], 620)).held_up_by == :neither
+}
