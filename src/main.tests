@@ -1,6 +1,9 @@
 // These tests run the real server on a simulated network, disk and clock.
 import json
+import tasks
 import time
+import server/access_test { Customer }
+import server/request_search
 import server/scenarios { Reply, TestClient, anonymous, as_user, kill, start, wait }
 import ./drives { Drive }
 import ./mine
@@ -316,4 +319,57 @@ test "dispatchers see who waited for whom, on each side of a change of shift" {
       == 0
     expect contractor("acme").get("/shovels").status() == 403
   })
+}
+
+// A third of a cycle's readings, which are interleaved with the other two thirds.
+fn post_third(truck: TestClient, which: Int) -> Reply {
+  all = messages_of(one_cycle(night_start))
+  post_messages(truck, List.filled_by(all.size / 3, index => all[index * 3 + which]))
+}
+
+test "whatever fails while batches race, accepted readings are kept and the load counts once" {
+  set_time_limit(5m)
+  with_server(() => {
+    add_zones()
+    truck = add_truck("T1", "acme")
+    replies = simulate(() => tasks.map_index(3, which => post_third(truck, which)))
+    for which, reply in replies {
+      retry = post_third(truck, which)
+      expect retry.status() == 200
+      if reply.end is :status(200) { expect retry.int_at("accepted") == 0 }
+    }
+
+    expect routes_of(dispatcher()) == ["S1 crusher 1 200.0"]
+    expect dispatcher().get("/cycles?{night}").json_at("cycles.0.phase_seconds")
+      == `{"returning":300,"queuing":0,"loading":120,"hauling":600,"dumping":60,"stopped":30,"unobserved":0}`
+  })
+}
+
+// A contractor whose truck has a finished load and an unresolved one in the current shift.
+fn set_up_contractor(name: Str) -> Customer {
+  add_zones()
+  truck = add_truck("truck-of-{name}", name)
+  send(
+    truck,
+    Drive { now: night_end }.load("S1").dump("crusher").load("S1").dump("pad").travel(20, 0),
+  )
+  (owner, spare_key) = (contractor(name), issue_key("contractor", name))
+  expect owner.get("/cycles?truck=truck-of-{name}").int_at("cycles.size") == 2
+  revoke = dispatcher().new_request("DELETE", "/keys/{spare_key.text_at("id")}", "")
+  Customer {
+    people: [owner, truck],
+    staff: [dispatcher()],
+    staff_only: ["/zones/*", "PUT /trucks/:id", "/keys/*", "/shovels"],
+    refused: [(owner, "/readings"), (truck, "GET /* except /healthz")],
+    leavers: [(bearer("{name}-spare", spare_key.text_at("token")), revoke)],
+  }
+}
+
+test "each route keeps contractors apart" {
+  set_time_limit(5m)
+  access_test.run(with_server, set_up_contractor)
+}
+
+test "no sequence of requests breaks a rule" (seed: request_search.Seed) {
+  request_search.run(with_server, seed, set_up_contractor)
 }
