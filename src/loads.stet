@@ -41,15 +41,25 @@ pub fn Load.dump(self) -> Text? {
 }
 
 pub fn find(stints: [Stint], capacity: Capacity, plan: Plan) -> List<Load> {
+  claim every load in result {
+    if load.fate is :dumped(dump) { is_observed_dump(dump, stints, plan) }
+  }
+
   trips.cut(stints, plan)
     .filter_map(trip => load_in(stints, trip, plan))
     .filter(load => load.tonnes * 100 >= capacity * min_load_percent)
+}
+
+spec fn is_observed_dump(dump: Text, stints: [Stint], plan: Plan) -> Bool {
+  plan.zones.get(dump) is some(:dump) and any stint in stints { stint.zone == some(dump) }
 }
 
 // The indexes of a run's first and last stints.
 data Run { first: Int, last: Int }
 
 fn load_in(stints: [Stint], trip: Trip, plan: Plan) -> Load? {
+  claim if result?.fate is some(:dumped(dump)) { is_observed_dump(dump, stints, plan) }
+
   laden = try laden_run(stints, trip, plan)
   tip = tip_run(stints, trip, laden)
   shovel = origin(stints, trip, laden, plan)
@@ -151,6 +161,8 @@ fn fate_of(stints: [Stint], trip: Trip, laden: Run, tip: Run?, plan: Plan) -> Fa
 // The dump in which the tray was up, or the weight went. It's never guessed from where the truck
 // was heading.
 fn destination(stints: [Stint], laden: Run, tip: Run?, plan: Plan) -> Text? {
+  claim if result is some(dump) { is_observed_dump(dump, stints, plan) }
+
   if tip is some(run) and dump_among(stints[run.first..=run.last], plan) is some(dump) {
     return dump
   }

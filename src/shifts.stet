@@ -26,6 +26,8 @@ fn parse_starts(text: Str) -> List<TimeOfDay>? {
 }
 
 pub fn Roster.shift_at(self, at: Second) -> Span {
+  claim result.start <= at < result.end
+
   today = @time_zone.to_local(Moment.from_seconds(at)).date
   var changes = List<Second>()
 
