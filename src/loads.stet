@@ -64,8 +64,7 @@ fn load_in(stints: [Stint], trip: Trip, plan: Plan) -> Load? {
   tip = tip_run(stints, trip, laden)
   shovel = origin(stints, trip, laden, plan)
   fate = fate_of(stints, trip, laden, tip, plan)
-  is_explained = shovel is not none or tip is not none or fate is :dumped(_)
-  if is_jitter(stints, laden, tip, is_explained, plan) { return none }
+  if is_jitter(stints, laden, tip, shovel, fate, plan) { return none }
 
   last = stints[laden.last]
   tonnes = weigh(stints[laden.first..=laden.last], plan)
@@ -177,8 +176,16 @@ fn dump_among(stints: [Stint], plan: Plan) -> Text? {
   (try stints.first_where(stint => plan.is_dump(stint.zone))).zone
 }
 
-// A real load has more than one reading to show for it, and is taken somewhere.
-fn is_jitter(stints: [Stint], laden: Run, tip: Run?, is_explained: Bool, plan: Plan) -> Bool {
+// A real load has more than one reading to show for it, and is taken somewhere. If it's brief,
+// the truck also needs to have had a chance to pick it up.
+fn is_jitter(
+  stints: [Stint],
+  laden: Run,
+  tip: Run?,
+  shovel: Text?,
+  fate: Fate,
+  plan: Plan,
+) -> Bool {
   first = stints[laden.first]
   last = max(laden.last, tip?.last else laden.last)
   signs = stints[laden.first..=last].filter(stint => stint.is_laden or stint.is_tray_raised)
@@ -188,6 +195,7 @@ fn is_jitter(stints: [Stint], laden: Run, tip: Run?, is_explained: Bool, plan: P
   went_unseen = last == stints.size - 1 or stints[last].is_silent_until(stints[last + 1])
   may_have_moved = first.zone != stints[last].zone or came_unseen or went_unseen
 
+  is_explained = shovel is not none or (came_unseen and fate is :dumped(_) | :tipped_outside_dump)
   is_brief = stints[last].last - first.first < max_jitter_seconds
   signs.sum(stint => stint.reading_count) < 2
     or not may_have_moved

@@ -83,6 +83,12 @@ test "a load that takes two tips counts once" {
   expect summary(stuck.raise_tray(30, "crusher", 0).travel(60, 0)) == ["200.0 S1 crusher"]
 }
 
+test "a zone that flickers and a weight that jumps, as the tray comes down, aren't another load" {
+  flickering = loaded().dump("crusher").raise_tray(10, "ramp", each(0, 350))
+  drive = flickering.raise_tray(10, "crusher", 350).raise_tray(10, "crusher", 0).travel(60, 0)
+  expect summary(drive) == ["200.0 S1 crusher"]
+}
+
 test "mud in the tray isn't a load" {
   drive = Drive {}.travel(300, 35).stand(60, "S1", 35).travel(600, 35).raise_tray(60, "waste", 0)
   expect summary(drive) == []
