@@ -9,6 +9,11 @@ import ./stints { Stint }
 import ./trips
 import ./queues
 
+// A truck makes a few thousand stints a day, but one that's parked with a flickering sensor makes
+// them without end. Past this many outside the span, reading stops as if the logbook ended there,
+// so that such a truck can't bring down every report.
+const max_stints_outside = 50_000
+
 // Within the span that it was read for, and the cycles of the loads counted there, this is just
 // what the whole logbook would give. It has nothing from before `since`.
 pub data History { since: Second, loads: List<Load>, timeline: List<Stretch> }
@@ -28,17 +33,19 @@ pub fn History.read(
       return History { since: span.start, loads: [], timeline: [] }
     }
 
+    has_first = excerpt.has_first or stints.count(it => it.last < span.start) > max_stints_outside
+    has_last = excerpt.has_last or stints.count(it => it.first >= span.end) > max_stints_outside
     starts = sure_trip_starts(stints, plan)
-    if not excerpt.has_last and not starts.any(start => stints[start - 1].last >= span.end) {
-      pages_after *= 4
+    if not has_last and not starts.any(start => stints[start - 1].last >= span.end) {
+      pages_after *= 2
       continue
     }
 
-    first_whole_trip: Int? = if excerpt.has_first { 0 } else { starts.first() }
+    first_whole_trip: Int? = if has_first { 0 } else { starts.first() }
     if first_whole_trip is some(start) {
       since = stints[start].first
       found = loads.find(stints, capacity, plan).filter(load => load.carried.start >= since)
-      if excerpt.has_first or goes_back_far_enough(since, found, span) {
+      if has_first or goes_back_far_enough(since, found, span) {
         return History {
           since,
           timeline: phases.timeline(stints[start..], found, plan),
@@ -47,7 +54,7 @@ pub fn History.read(
       }
     }
 
-    pages_before *= 4
+    pages_before *= 2
   }
 }
 

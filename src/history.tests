@@ -65,3 +65,15 @@ test "shuffled and repeated readings, and a corrected capacity, give the same hi
   expect History.read(book, "T1", capacity, plan, all)
     == History.read(logbook_of(drive), "T1", capacity, plan, all)
 }
+
+test "days of flickering aren't all read, and the load that sat through them counts once" {
+  var drive = Drive {}.fetch("S1")
+  for _ in 0..40_000 { drive = drive.stand(10, "yard", 200).stand(10, "ramp", 200) }
+  hour = Span { start: drive.now, end: drive.now + 3600 }
+  book = logbook_of(drive.dump("crusher").travel(60, 0))
+
+  late = History.read(book, "T1", capacity, plan, hour)
+  expect late.since > 86_400 and late.cycles_in(hour, []).map(it => it.load.dump()) == ["crusher"]
+  early = History.read(book, "T1", capacity, plan, Span { start: 0, end: 3600 })
+  expect early.loads.size == 1 and 86_400 < early.loads[0].counted_at < hour.start
+}
