@@ -28,6 +28,7 @@ fn add_zones() {
   for (name, zone) in [
     ("S1", `{"kind":"shovel"}`),
     ("S1-line", `{"kind":"approach","to":"S1"}`),
+    ("ramp", `{"kind":"road"}`),
     ("crusher", `{"kind":"dump"}`),
     ("crusher-line", `{"kind":"approach","to":"crusher"}`),
   ] {
