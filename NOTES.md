@@ -14,3 +14,31 @@
 5. A contractor reads figures only for their own vehicles.
 6. A reading that was accepted is never lost or changed, and only its own truck can send it.
 7. The figures are the same however late, repeated or out of order the readings arrive.
+
+## Other rules
+**Readings**
+- Times are kept to the second, and weights and speeds to a tenth. A different reading for a second that the truck already has is rejected as `conflicting`.
+- A reading from before 2000 or over 5 minutes ahead is rejected as `wrong_clock`, and one beyond ±200 km/h or ±2,000 t as `out_of_range`. The rest of its batch is kept. A malformed one, such as one whose zone isn't a name, gets the whole batch a 400.
+- A name is 1 to 64 letters, digits, hyphens or underscores. A reading's zone may be left out.
+- A reading holds until the next, if that's within 2 minutes. A longer silence is `unobserved`.
+- Readings are kept for good.
+
+**Loads**
+- A truck is stopped below 2 km/h, and laden from 15% of its capacity. A load is at least 25%.
+- A load weighs the median of its readings on the haul.
+- A weight that drops out and comes back is the same load, unless in between the truck lowered its tray, left a dump, fell silent or came to a shovel. A weight that lasts under a minute, with no chance to have been loaded, is jitter.
+- A destination is observed if the tray was up, or the weight went, inside a dump. A load counts at the moment its tray rose, or else at its last laden reading.
+- An unresolved load is `tipped_outside_dump`, `dump_missed`, or still `aboard` a truck that has been silent for 10 minutes. It's listed in the shift when it was tipped, first seen to be gone, or last seen, respectively.
+- A load whose loading was missed is credited to a shovel if the truck was last heard standing there, within 10 minutes. Otherwise its route's shovel is null.
+- A silence that hides both a dump and the next loading looks like one long haul, and counts as one load.
+
+**Cycles**
+- A cycle runs from the end of one dump to the end of the next, and is listed in its load's shift. A truck's first runs from its first reading. A load that's still aboard has none.
+- Loading runs from the first bucket until the truck pulls away, and dumping while the tray is up. Each ends at most 2 minutes after the weight settles.
+- Only an empty truck queues for a shovel, and only a loaded one for a dump.
+- A report follows a trip for about 50,000 changes of zone, motion, tray or weight beyond its shift. A longer one, from a sensor that flickers for days, has its cycle cut short and may lose its shovel.
+
+**Shovels**
+- Trucks wait for a shovel while it's `loading_with_queue` or `idle_with_trucks`. It's `waiting_for_trucks` while none is loading or standing there, and after an hour of that it's `out_of_use`.
+- A shovel is `unobserved` while no truck in the mine is reporting, and for up to 10 minutes after one falls silent near it, unless another is loading.
+- Production is held up by whichever was waited for longer by the clock, or by `neither` if they're within 5% of the working time.
