@@ -53,7 +53,7 @@ A report is for the current shift, or with `?at=` for the shift that has that ti
 
 **Proved**
 - A cycle's phases add up to its length in seconds.
-- Each load that's found for a shift is either counted on a route or listed as unresolved, the routes' tonnes add up to what was delivered, and no other shift's load is included. Finding each load just once, and which route it goes on, are only tested.
+- Each load that's found for a shift is either counted on a route or listed as unresolved, the routes' tonnes add up to what was delivered, and no other shift's load is included. Finding each load just once, when it was dumped, and which route it goes on, are only tested.
 - A load's destination is a registered dump in which its truck was seen, and a load without one is unresolved. That it's the right dump is only tested.
 - Queuing is always part of a stop, while a truck was loading or dumping at the same site. Telling stops, their sites, loading and dumping from the readings is only tested.
 - The trucks, loads and cycles that are gathered for a contractor are all under their own trucks' names. That the routes send nothing else is only tested.
