@@ -59,6 +59,7 @@ fn add_up(timeline: [Stretch], span: Span) -> PhaseSeconds {
 
   var seconds = PhaseSeconds {}, reached = span.start
   for stretch in timeline[timeline.partition_point(it => it.span.end <= span.start)..] {
+    // Every second before `reached` has been given to one phase.
     invariant seconds.total() == reached - span.start and reached <= span.end
 
     if stretch.span.start >= span.end { break }
