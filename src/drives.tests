@@ -57,6 +57,28 @@ pub fn Drive.fetch(take self, shovel: Str) -> Drive {
   @travel(300, 0).stand(30, shovel, 0).load(shovel).travel(600, 200)
 }
 
+fn Drive.payload(self) -> Tonnes { @readings.last()?.1.payload else 0 }
+
+// Tips what's aboard, and drives off with `left` stuck in the tray. The tray rises after 20
+// seconds, and it all takes 380.
+pub fn Drive.tip(take self, zone: Str, left: Tonnes) -> Drive {
+  aboard = @payload()
+  tipped = @stand(20, zone, aboard).raise_tray(20, zone, aboard).raise_tray(20, zone, left)
+  tipped.travel(20, left, zone).travel(300, left)
+}
+
+// Is loaded to `tonnes` on top of what's aboard, and hauls it. This takes 430 seconds.
+pub fn Drive.haul(take self, shovel: Str, tonnes: Tonnes) -> Drive {
+  aboard = @payload()
+  @stand(30, shovel, aboard).stand(40, shovel, 120).stand(60, shovel, tonnes).travel(300, tonnes)
+}
+
+// Loses the readings from `first` to `last`, including both.
+pub fn Drive.without(take self, first: Second, last: Second) -> Drive {
+  @readings.retain(((at, _)) => at < first or at > last)
+  self
+}
+
 pub fn Drive.loads(self) -> List<loads.Load> {
   loads.find(stints.condense(@readings, capacity), capacity, plan)
 }

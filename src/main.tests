@@ -322,6 +322,102 @@ test "dispatchers see who waited for whom, on each side of a change of shift" {
   })
 }
 
+// Registers a 220 t truck that makes this drive, in a mine with two shovels and two dumps.
+fn send_sticky(name: Str, drive: Drive) {
+  add_zones()
+  expect dispatcher().put("/zones/S2", `{"kind":"shovel"}`).status() == 200
+  expect dispatcher().put("/zones/waste", `{"kind":"dump"}`).status() == 200
+  truck = add_truck(name, "acme")
+  put_truck(name, "acme", capacity: 220)
+  send(truck, drive)
+}
+
+// The first of two trips leaves `left` in the tray. Each takes 810 seconds.
+fn two_trips(left: mine.Tonnes, from: Int = night_end, first_tip: Str = "crusher") -> Drive {
+  Drive { now: from }.haul("S1", 200).tip(first_tip, left).haul("S2", 230).tip("waste", 0)
+}
+
+// A shift's routes, and then its unresolved loads.
+fn tonnage_of(query: Str = "") -> List<Text> {
+  reply = dispatcher().get("/tonnage?{query}")
+  routes_of(dispatcher(), query) + List.filled_by(reply.int_at("unresolved.size"), index => {
+    "{reply.text_at("unresolved.{index}.reason")} {reply.json_at("unresolved.{index}.tonnes")}"
+  })
+}
+
+test "a load is dumped though under half of it sticks, and the truck is then empty" {
+  left = mine.Tonnes.units(each(300, 400, 600, 999))
+  with_server(() => {
+    send_sticky("T1", two_trips(left))
+    expect tonnage_of() == ["S1 crusher 1 200.0", "S2 waste 1 230.0"]
+    reply = dispatcher().get("/cycles")
+    expect reply.int_at("cycles.1.seconds") == 810
+    expect reply.json_at("cycles.1.phase_seconds")
+      == `{"returning":320,"queuing":0,"loading":100,"hauling":300,"dumping":40,"stopped":50,"unobserved":0}`
+  })
+}
+
+test "a truck that drives away with half of its load still has it aboard" {
+  with_server(() => {
+    send_sticky("T1", two_trips(100))
+    expect tonnage_of() == ["S1 waste 1 200.0"]
+  })
+}
+
+test "a truck that's never clean has all its loads counted" {
+  with_server(() => {
+    var drive = Drive { now: night_end }
+    for _ in 0..10 { drive = drive.haul("S1", 200).tip("crusher", 60) }
+    send_sticky("T1", drive)
+    expect tonnage_of() == ["S1 crusher 10 2000.0"]
+  })
+}
+
+test "a truck with only carryback queues for a shovel" {
+  with_server(() => {
+    send_sticky("T1", two_trips(40))
+    send_sticky("T2", Drive { now: night_end + 710 }.haul("S2", 200).tip("crusher", 0))
+    reply = dispatcher().get("/cycles?truck=T1")
+    expect reply.int_at("cycles.1.phase_seconds.queuing") == 30
+    expect reply.int_at("cycles.1.phase_seconds.stopped") == 20
+    shovels = dispatcher().get("/shovels")
+    expect shovels.text_at("shovels.1.id") == "S2"
+    expect shovels.int_at("shovels.1.truck_seconds_queuing") == 30
+  })
+}
+
+test "a load that leaves carryback outside a dump is unresolved" {
+  with_server(() => {
+    send_sticky("T1", two_trips(40, first_tip: "pad"))
+    expect tonnage_of() == ["S2 waste 1 230.0", "tipped_outside_dump 200.0"]
+  })
+}
+
+// The second gap is too short to be a silence, and the truck is on the ramp at both its ends.
+test "a load whose dump was missed is unresolved, though it left carryback" {
+  last_lost = each(620, 500)
+  with_server(() => {
+    send_sticky("T1", two_trips(40).without(night_end + 430, night_end + last_lost))
+    expect tonnage_of() == ["S2 waste 1 230.0", "dump_missed 200.0"]
+  })
+}
+
+test "a load that leaves carryback counts in the shift when it was tipped" {
+  with_server(() => {
+    send_sticky("T1", two_trips(40, from: night_end - 600))
+    expect tonnage_of(night) == ["S1 crusher 1 200.0"]
+    expect tonnage_of() == ["S2 waste 1 230.0"]
+  })
+}
+
+test "carryback that's tipped out later isn't a load" {
+  left: mine.Tonnes = each(60, 40)
+  with_server(() => {
+    send_sticky("T1", Drive { now: night_end }.haul("S1", 200).tip("crusher", left).tip("waste", 0))
+    expect tonnage_of() == ["S1 crusher 1 200.0"]
+  })
+}
+
 // A third of a cycle's readings, which are interleaved with the other two thirds.
 fn post_third(truck: TestClient, which: Int) -> Reply {
   all = messages_of(one_cycle(night_start))
