@@ -14,6 +14,15 @@ fn two_cycles() -> Drive {
   loaded().dump("crusher").fetch("S2").dump("waste").travel(300, 0)
 }
 
+// The same two loads, from a clean tray or from one in which material sticks. It may be tipped out.
+fn any_two_cycles() -> Drive {
+  left = Tonnes.units(each(0, 310, 600, 800))
+  if left == 0 { return two_cycles() }
+  var drive = Drive {}.haul("S1", 200).travel(300, 200).tip("crusher", left)
+  if each(false, true) { drive = drive.tip("waste", 0) }
+  drive.haul("S2", 200).travel(300, 200).tip("waste", left)
+}
+
 const two_loads: List<Text> = ["200.0 S1 crusher", "200.0 S2 waste"]
 
 test "a clean cycle has one load, counted as its tray rises" {
@@ -24,17 +33,19 @@ test "a clean cycle has one load, counted as its tray rises" {
 }
 
 test "no short burst of wrong weights adds, loses or changes a load" {
+  steady = any_two_cycles()
   (wrong, length) = (Tonnes.units(each(-50, 0, 600, 3500)), each(1..=3))
-  for start in 0..two_cycles().readings.size - length {
-    var drive = two_cycles()
+  for start in 0..steady.readings.size - length {
+    var drive = copy steady
     for index in start..start + length { drive.readings[index].1.payload = wrong }
     expect (start, summary(drive)) == (start, two_loads)
   }
 }
 
 test "no one wrong tray signal or zone adds, loses or changes a load" {
-  for index in 0..two_cycles().readings.size {
-    var wrong_tray = two_cycles(), wrong_zone = two_cycles()
+  steady = any_two_cycles()
+  for index in 0..steady.readings.size {
+    var wrong_tray = copy steady, wrong_zone = copy steady
     wrong_tray.readings[index].1.is_tray_raised = not wrong_tray.readings[index].1.is_tray_raised
     wrong_zone.readings[index].1.zone = none
     expect (index, summary(wrong_tray), summary(wrong_zone)) == (index, two_loads, two_loads)
@@ -42,9 +53,10 @@ test "no one wrong tray signal or zone adds, loses or changes a load" {
 }
 
 test "no silence of up to five minutes adds or loses a load, or gives it the wrong route" {
+  steady = any_two_cycles()
   length = each(1..=30)
-  for start in 0..two_cycles().readings.size - length - 2 {
-    var drive = two_cycles()
+  for start in 0..steady.readings.size - length - 2 {
+    var drive = copy steady
     drive.readings.remove_range(start, start + length)
     found = drive.loads()
     expect (start, found.size) == (start, 2)
@@ -55,8 +67,9 @@ test "no silence of up to five minutes adds or loses a load, or gives it the wro
 }
 
 test "loads come through constant jitter with a third of the messages lost" (seed: u32) {
+  steady = any_two_cycles()
   var rng = random.new(seed), drive = Drive {}
-  for (at, reading) in two_cycles().readings {
+  for (at, reading) in steady.readings {
     payload = reading.payload + Tonnes.units(rng.below(301) - 150)
     if rng.below(3) > 0 {
       drive.readings.push((at, mine.Reading { ..reading, payload }))
