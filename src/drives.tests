@@ -1,6 +1,7 @@
 // Made-up telemetry, from a truck that carries 200 tonnes and reports every ten seconds.
 import ./mine { Capacity, Kph, Plan, Reading, Tonnes, Zone }
 import ./spans { Second }
+import ./carryback
 import ./loads
 import ./stints
 import ./phases
@@ -80,7 +81,8 @@ pub fn Drive.without(take self, first: Second, last: Second) -> Drive {
 }
 
 pub fn Drive.loads(self) -> List<loads.Load> {
-  loads.find(stints.condense(@readings, capacity), capacity, plan)
+  marked = carryback.mark(stints.condense(@readings, capacity), capacity, plan)
+  loads.find(marked, capacity, plan)
 }
 
 pub fn Drive.timeline(self) -> List<phases.Stretch> {

@@ -1,4 +1,5 @@
 // Reads as much of a truck's logbook as it takes to be sure what it did in a span of time.
+import ./carryback
 import ./cycles { Cycle }
 import ./loads { Load }
 import ./logbook { Logbook }
@@ -28,13 +29,29 @@ pub fn History.read(
   var pages_before = 8, pages_after = 4
   loop {
     excerpt = logbook.excerpt(truck, capacity, span, pages_before, pages_after)
-    stints = excerpt.stints
-    if stints.is_empty() {
+    all = excerpt.stints
+    if all.is_empty() {
       return History { since: span.start, loads: [], timeline: [] }
     }
 
-    has_first = excerpt.has_first or stints.count(it => it.last < span.start) > max_stints_outside
-    has_last = excerpt.has_last or stints.count(it => it.first >= span.end) > max_stints_outside
+    has_first = excerpt.has_first or all.count(it => it.last < span.start) > max_stints_outside
+    has_last = excerpt.has_last or all.count(it => it.first >= span.end) > max_stints_outside
+
+    // Carryback is only known between fresh starts, so it takes one on each side of the span.
+    fresh = carryback.fresh_starts(all, capacity, plan)
+    from: Int? = if has_first { 0 } else { fresh.first_where(at => all[at].first < span.start) }
+    until: Int? = if has_last {
+      all.size
+    } else {
+      fresh.last_where(at => all[at].first >= span.end)
+    }
+
+    if from is none { pages_before *= 2 }
+    if until is none { pages_after *= 2 }
+    (some(first), some(end)) = (from, until) else continue
+    marked = carryback.mark(all, capacity, plan)
+    stints = marked[first..end]
+
     starts = sure_trip_starts(stints, plan)
     if not has_last and not starts.any(start => stints[start - 1].last >= span.end) {
       pages_after *= 2

@@ -140,7 +140,8 @@ test "each load counts once, where and when it went, and what sticks changes no 
     found = History.read(sticky_book, "T1", capacity, plan, hour)
     as_if_clean = History.read(clean_book, "T1", capacity, plan, hour)
     counted.append(found.loads.filter(load => hour.has(load.counted_at)))
-    expect found.cycles_in(hour, []) == as_if_clean.cycles_in(hour, [])
+    expect found.cycles_in(hour, []).map(cycle => (cycle.span, cycle.phases))
+      == as_if_clean.cycles_in(hour, []).map(cycle => (cycle.span, cycle.phases))
     expect found.during(hour) == as_if_clean.during(hour)
   }
 

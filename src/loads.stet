@@ -1,14 +1,11 @@
 // Finds the load in each of a truck's trips: its weight, where it came from and where it went.
 import ./mine { Capacity, Plan, Tonnes }
 import ./spans { Second, Span }
-import ./stints { Stint, span_of }
+import ./stints { Stint, max_jitter_seconds, median, span_of }
 import ./trips { Trip }
 
 // Anything lighter than this percentage of the truck's capacity is mud or jitter.
 const min_load_percent = 25
-
-// A weight that nothing explains is put down to jitter, unless it lasts this many seconds.
-const max_jitter_seconds = 60
 
 // Loading and dumping go on for at most this many seconds after the weight has settled, so a truck
 // that's parked full, or with its tray up, doesn't occupy a site.
@@ -47,7 +44,11 @@ pub fn find(stints: [Stint], capacity: Capacity, plan: Plan) -> List<Load> {
 
   trips.cut(stints, plan)
     .filter_map(trip => load_in(stints, trip, plan))
-    .filter(load => load.tonnes * 100 >= capacity * min_load_percent)
+    .filter(load => is_heavy_enough(load.tonnes, capacity))
+}
+
+pub fn is_heavy_enough(tonnes: Tonnes, capacity: Capacity) -> Bool {
+  tonnes * 100 >= capacity * min_load_percent
 }
 
 spec fn is_observed_dump(dump: Text, stints: [Stint], plan: Plan) -> Bool {
@@ -124,7 +125,7 @@ fn laden_run(stints: [Stint], trip: Trip, plan: Plan) -> Run? {
 fn tip_run(stints: [Stint], trip: Trip, laden: Run) -> Run? {
   last_laden = stints[laden.last].last
   first_empty = stints.get(laden.last + 1)?.first else last_laden
-  found = try stints[laden.first..trip.end].find_last_where(stint => {
+  found = try stints[laden.first..tip_limit(stints, trip, laden)].find_last_where(stint => {
     stint.is_tray_raised
       and stint.last >= last_laden - max_finishing_seconds
       and stint.first <= first_empty + max_finishing_seconds
@@ -133,6 +134,18 @@ fn tip_run(stints: [Stint], trip: Trip, laden: Run) -> Run? {
   var run = Run { first: laden.first + found, last: laden.first + found }
   while run.first > laden.first and stints[run.first - 1].is_tray_raised { run.first -= 1 }
   run
+}
+
+// A truck that turns up empty after a lapse, and drives on to another zone, can only tip out
+// carryback there.
+fn tip_limit(stints: [Stint], trip: Trip, laden: Run) -> Int {
+  next = laden.last + 1
+  turns_up_empty = next < trip.end
+    and stints[laden.last].has_lapse_until(stints[next])
+    and trips.is_surely_empty(stints, next)
+  if not turns_up_empty { return trip.end }
+  moved_on = stints[next..trip.end].find_where(stint => stint.zone != stints[next].zone)
+  next + (moved_on else return trip.end)
 }
 
 fn origin(stints: [Stint], trip: Trip, laden: Run, plan: Plan) -> Text? {
@@ -206,15 +219,24 @@ fn is_jitter(
 // its last reading at the shovel on.
 fn weigh(carrying: [Stint], plan: Plan) -> Tonnes {
   laden = carrying.filter(stint => stint.is_laden)
-  hauling = laden.filter(stint => not stint.is_tray_raised and not plan.is_shovel(stint.zone))
-  var to_skip = hauling.sum(stint => stint.reading_count) / 2
-  for stint in hauling.sorted_by(stint => stint.payload) {
-    if to_skip < stint.reading_count { return stint.payload }
-    to_skip -= stint.reading_count
-  }
+  hauling = before_tipping(laden, plan)
+    .filter(stint => not stint.is_tray_raised and not plan.is_shovel(stint.zone))
+  if median(hauling) is some(tonnes) { return tonnes }
 
   full_from = laden.find_last_where(stint => plan.is_shovel(stint.zone)) else 0
   laden[full_from..].map(stint => stint.payload).max() else panic("a load has a laden stint")
+}
+
+// What sticks between two tips in one visit isn't the load's weight, however long it sits there.
+fn before_tipping(laden: [Stint], plan: Plan) -> [Stint] {
+  zone = laden[laden.size - 1].zone
+  var end = laden.size
+  for index, stint in reverse laden {
+    if stint.zone != zone or not (stint.is_stopped or plan.is_dump(zone)) { break }
+    if stint.is_tray_raised { end = index }
+  }
+
+  laden[..end]
 }
 
 // From the first bucket until the truck pulls away.

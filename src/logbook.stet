@@ -6,13 +6,22 @@ import ./stints { Stint }
 
 const page_seconds = 600
 
+// Trucks' posts wait while this many pages are renewed.
+const renewal_batch = 20
+
 // The stints in ten minutes of a truck's readings, kept so that a report needn't read every one.
-data Page { capacity: Capacity, stints: List<Stint> }
+data Page { capacity: Capacity, stints: List<Stint>, edition: Int = 1 }
+
+// A page is out of date if the truck's capacity has been corrected since, or the rules for stints.
+fn Page.is_current(self, capacity: Capacity) -> Bool {
+  @capacity == capacity and @edition == stints.edition
+}
 
 // Both tables go by truck and time.
 pub type Logbook {
   readings: store.Table<(Text, Second), Reading, store.OnDisk> = store.Table(),
   pages: store.Table<(Text, Second), Page, store.OnDisk> = store.Table(),
+  oldest_edition: Int = 1,  // that any page may have
 }
 
 pub Logbook is store.Tables
@@ -41,11 +50,27 @@ pub fn Logbook.add(
     }
   }
 
-  for start in changed_pages {
-    @pages.put((truck, start), Page { capacity, stints: @condense(truck, capacity, start) })
-  }
+  for start in changed_pages { @write_page(truck, capacity, start) }
 
   filings
+}
+
+fn Logbook.write_page(edit self, truck: Str, capacity: Capacity, start: Second) {
+  page = Page { capacity, stints: @condense(truck, capacity, start), edition: stints.edition }
+  @pages.put((truck, start), page)
+}
+
+// Rewrites the pages of earlier editions, among the next few after `after`, so that reports needn't
+// condense them again. Returns where to go on from, or none once they're all done.
+pub fn Logbook.renew_pages(edit self, after: (Text, Second)) -> (Text, Second)? {
+  if @oldest_edition == stints.edition { return none }
+  batch = @pages.all().after(after).limit(renewal_batch).to_list()
+  for ((truck, start), page) in batch {
+    if page.edition != stints.edition { @write_page(truck, page.capacity, start) }
+  }
+
+  if batch.is_empty() { @oldest_edition = stints.edition }
+  batch.last()?.0
 }
 
 fn page_start(at: Second) -> Second { at - at.floor_mod(page_seconds) }
@@ -80,9 +105,8 @@ pub fn Logbook.excerpt(
   }
 
   for ((_, at), page) in before.reversed() + within + after {
-    // A page is out of date if the truck's capacity has been corrected since.
     excerpt.stints.append(
-      if page.capacity == capacity { page.stints } else { @condense(truck, capacity, at) }
+      if page.is_current(capacity) { page.stints } else { @condense(truck, capacity, at) }
     )
   }
 

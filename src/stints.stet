@@ -2,15 +2,24 @@
 import ./mine { Capacity, Kph, Plan, Reading, Tonnes }
 import ./spans { Second, Span }
 
+// Stints are stored, so add 1 to this whenever the same readings would give different ones.
+pub const edition = 2
+
 // A reading holds until the next, unless that's more than this many seconds later. A longer gap is
 // a silence.
 const max_gap = 120
+
+// A gap of more than this many seconds is a lapse, which may hide a tip or a bucket.
+const max_steady_gap = 30
+
+// A weight that nothing explains is put down to jitter, unless it lasts this many seconds.
+pub const max_jitter_seconds = 60
 
 const stopped_below: Kph = 2
 
 // These are percentages of a truck's capacity. An empty tray still has jitter and caked-on mud.
 const laden_from_percent = 15
-const bucket_percent = 10
+const bucket_percent = 9
 
 pub data Stint {
   first: Second,  // the times of its first and last readings
@@ -31,23 +40,34 @@ fn Stint.new(at: Second, reading: Reading, capacity: Capacity) -> Stint {
     zone: reading.zone,
     is_stopped: reading.speed.abs() < stopped_below,
     is_tray_raised: reading.is_tray_raised,
-    is_laden: reading.payload * 100 >= capacity * laden_from_percent,
+    is_laden: is_laden_at(reading.payload, capacity),
     payload: reading.payload,
   }
 }
 
 pub fn Stint.is_silent_until(self, next: Stint) -> Bool { next.first - @last > max_gap }
+pub fn Stint.has_lapse_until(self, next: Stint) -> Bool { next.first - @last > max_steady_gap }
 
 pub fn Stint.stands_at_shovel(self, plan: Plan) -> Bool { @is_stopped and plan.is_shovel(@zone) }
 
-// Each bucket begins a new stint, which shows when the loading was over.
+pub fn is_laden_at(weight: Tonnes, capacity: Capacity) -> Bool {
+  weight * 100 >= capacity * laden_from_percent
+}
+
+pub fn is_bucket_more(weight: Tonnes, than: Tonnes, capacity: Capacity) -> Bool {
+  (weight - than) * 100 >= capacity * bucket_percent
+}
+
+// Each bucket begins a new stint, which shows when the loading was over. So does a weight that
+// changed in a lapse, or one median would cover both a load and what it left in the tray.
 fn Stint.goes_on_with(self, next: Stint, capacity: Capacity) -> Bool {
-  is_new_bucket = @is_stopped and (next.payload - @payload).abs() * 100 >= capacity * bucket_percent
+  is_new_weight = (@is_stopped or @has_lapse_until(next))
+    and is_bucket_more(max(@payload, next.payload), than: min(@payload, next.payload), capacity)
   @zone == next.zone
     and @is_stopped == next.is_stopped
     and @is_tray_raised == next.is_tray_raised
     and @is_laden == next.is_laden
-    and not is_new_bucket
+    and not is_new_weight
     and not @is_silent_until(next)
 }
 
@@ -74,6 +94,19 @@ pub fn condense(readings: [(Second, Reading)], capacity: Capacity) -> List<Stint
   }
 
   stints
+}
+
+// The weight at the middle reading.
+pub fn median(stints: [Stint]) -> Tonnes? {
+  var weights = stints.map(stint => (stint.payload, stint.reading_count))
+  weights.sort_by_int(((payload, _)) => payload.units)
+  var to_skip = stints.sum(stint => stint.reading_count) / 2
+  for (payload, count) in weights {
+    if to_skip < count { return payload }
+    to_skip -= count
+  }
+
+  none
 }
 
 // The time that a stint accounts for. It lasts until the next, unless the truck falls silent.

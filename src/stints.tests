@@ -26,3 +26,9 @@ test "every reading is in one stint" (steps: List<(u8, u8, Bool)>) {
   expect stints.sum(it => it.reading_count) == drive.readings.size
   for (at, _) in drive.readings { expect stints.count(it => it.first <= at <= it.last) == 1 }
 }
+
+test "a weight that changed in a lapse begins a stint, even on the move" {
+  drive = Drive {}.travel(100, 200).silent(80).travel(50, 205).silent(80).travel(300, 40)
+  expect condense(drive.readings, capacity).map(it => (it.first, it.payload))
+    == [(0, 200), (310, 40)]
+}

@@ -2,6 +2,7 @@
 import json { Json }
 import time { Timestamp }
 import server/http { Request, Response, SignedIn }
+import server/rules
 import server/verbs { Verbs }
 import ./access
 import ./mine { Kph, Name, Reading, Tonnes }
@@ -17,6 +18,15 @@ pub fn add_routes(edit router: http.Router<Text>) {
   router.with(http.Options { max_body: 1 << 20, slow: :finish }, group => {
     group.write("POST /readings", post_readings)
   })
+
+  router.background(renew_pages)
+}
+
+fn renew_pages() {
+  var reached: (Text, Second)? = ("", 0)  // Every truck's name comes after this.
+  while reached is some(after) {
+    reached = database.change(rules.no_caller(), (state, _) => state.logbook.renew_pages(after))
+  }
 }
 
 data Message is Json {

@@ -1,0 +1,237 @@
+// Finds the stints in which a truck has only carryback, the material that stuck in its tray when it
+// dumped, and marks them as not laden. Later steps can then treat that truck as any empty one.
+//
+// Whether a weight is carryback depends on what the truck did earlier. So its stints are cut at
+// fresh starts, where nothing earlier matters, and each part is marked by itself.
+import ./loads
+import ./mine { Capacity, Plan, Tonnes }
+import ./stints { Stint, is_bucket_more, is_laden_at, max_jitter_seconds, median, span_of }
+import ./trips
+
+// A weight is judged by this many seconds of readings, so that jitter is outvoted. Fewer will do
+// once they've made this many stints, which keeps a flickering sensor from slowing a report.
+const settling_seconds = 120
+const max_settling_stints = 16
+
+// Until a load has been hauled for longer than jitter lasts, it's believed only up to this
+// percentage of the truck's capacity. Beside a wild weight, a real load would look like carryback.
+const max_unconfirmed_percent = 120
+
+pub fn mark(stints: [Stint], capacity: Capacity, plan: Plan) -> List<Stint> {
+  claim result.size == stints.size
+  claim every i in 0..stints.size {
+    result[i] == stints[i] or result[i] == Stint { ..stints[i], is_laden: false }
+  }
+
+  var marked = copy stints, start = 0
+  for end in fresh_starts(stints, capacity, plan) + [stints.size] {
+    for index in only_carryback(stints[start..end], capacity, plan) {
+      marked[start + index].is_laden = false
+    }
+
+    start = end
+  }
+
+  marked
+}
+
+// Each depends only on the few minutes around it. So between two of them, any part of a truck's
+// history is marked just as all of it would be.
+pub fn fresh_starts(stints: [Stint], capacity: Capacity, plan: Plan) -> List<Int> {
+  var starts = List<Int>()
+  for index in 1..stints.size {
+    if is_clean(stints, index, plan) or is_topped_up(stints, index, capacity) { starts.push(index) }
+  }
+
+  starts
+}
+
+// A trip has just ended with nothing in the tray.
+fn is_clean(stints: [Stint], index: Int, plan: Plan) -> Bool {
+  not stints[index - 1].is_laden
+    and trips.ends_trip(stints, index - 1, plan)
+    and just_before(stints, index) is some(before)
+    and before.all(stint => not stint.is_laden)
+}
+
+// The truck is taking on a load, on top of what it had.
+fn is_topped_up(stints: [Stint], index: Int, capacity: Capacity) -> Bool {
+  (last, stint) = (stints[index - 1], stints[index])
+  if last.is_tray_raised or not (stint.is_stopped or last.has_lapse_until(stint)) { return false }
+
+  var lightest = stint.payload
+  for later in stints[index..] {
+    lightest = min(lightest, later.payload)
+    if not is_bucket_more(lightest, than: last.payload, capacity) { break }
+    if later.last - stint.first >= max_jitter_seconds {
+      had = median(just_before(stints, index) else break) else break
+      return is_laden_at(had, capacity) and is_bucket_more(lightest, than: had, capacity)
+    }
+  }
+
+  false
+}
+
+// This is none if the stints may not go back far enough.
+fn just_before(stints: [Stint], index: Int) -> [Stint]? {
+  since = stints[index - 1].last - settling_seconds
+  start = try stints[..index].find_last_where(stint => stint.first <= since)
+  if start > 0 { stints[start..index] } else { none }
+}
+
+// The indexes of the stints with only carryback. `stints` go from one fresh start to the next.
+fn only_carryback(stints: [Stint], capacity: Capacity, plan: Plan) -> List<Int> {
+  var found = List<Int>(), tray = Tray { capacity }
+  for index, stint in stints {
+    if index > 0 and may_hide_dump(stints[index - 1], stint, plan) { tray.may_have_dumped = true }
+    if tray.left_by_dump(stints, index, plan) is some(left) {
+      gone_from = tray.unseen_from
+      tray = Tray { capacity, carryback: left }
+      for earlier in gone_from..index {
+        if tray.is_carryback(stints[earlier].payload, is_under_bucket: false) {
+          found.push(earlier)
+        }
+      }
+    }
+
+    if tray.is_carryback(stint.payload, is_under_bucket: stint.stands_at_shovel(plan)) {
+      found.push(index)
+      tray.follow_carryback(stints, index, plan)
+    } else {
+      tray.follow_load(stints, index, plan)
+    }
+  }
+
+  found
+}
+
+fn may_hide_dump(last: Stint, next: Stint, plan: Plan) -> Bool {
+  last.is_tray_raised or plan.is_dump(last.zone) or last.has_lapse_until(next)
+}
+
+// What's known to be in a truck's tray, since it last dumped.
+data Tray {
+  capacity: Capacity,
+  carryback: Tonnes = 0,                // until a load on top of it is confirmed
+  heaviest: Tonnes? = none,             // This is none until there's a load.
+  hauled_at: Map<Tonnes, Int> = Map(),  // how many readings of the load's haul had each weight
+  hauled_seconds: Int = 0,
+  unseen_from: Int = 0,           // the stint after the last that showed the load
+  may_have_dumped: Bool = false,  // since then
+}
+
+fn Tray.is_confirmed(self) -> Bool { @hauled_seconds >= max_jitter_seconds }
+
+// It has the same room for jitter as an empty tray, unless the truck may have been given a bucket.
+fn Tray.is_carryback(self, weight: Tonnes, is_under_bucket: Bool) -> Bool {
+  if is_under_bucket or @heaviest is not none {
+    not is_bucket_more(weight, than: @carryback, @capacity)
+  } else {
+    not is_laden_at(weight - @carryback, @capacity)
+  }
+}
+
+// Whether there's a load and this is less than half of its weight, the median of its haul so far.
+fn Tray.is_under_half(self, weight: Tonnes) -> Bool {
+  heaviest = @heaviest else return false
+  if not @is_confirmed() and weight * 200 >= @capacity * max_unconfirmed_percent { return false }
+  if @hauled_at.is_empty() { return weight * 2 < heaviest }
+
+  var lead = 0
+  for hauled, count in @hauled_at {
+    lead += if weight * 2 < hauled { count } else { -count }
+  }
+
+  lead >= 0
+}
+
+// Carryback may be tipped out, or fall off on the way to the shovel.
+fn Tray.follow_carryback(edit self, stints: [Stint], index: Int, plan: Plan) {
+  stint = stints[index]
+  has_tipped = index > 0 and stints[index - 1].is_tray_raised and not stint.is_tray_raised
+  is_weighed = stint.is_laden and stint.reading_count >= 2 and stint.stands_at_shovel(plan)
+  if not (has_tipped or is_weighed) { return }
+  left = if has_tipped { settled_weight(stints, index, plan) } else { stint.payload }
+  if is_bucket_more(@carryback, than: left, @capacity) { @carryback = left }
+}
+
+// Takes the stint's weight as the load's, unless it's too light or it's jitter.
+fn Tray.follow_load(edit self, stints: [Stint], index: Int, plan: Plan) {
+  stint = stints[index]
+  if @is_under_half(stint.payload) { return }
+
+  // A weight that just carries on from the load's last one needn't be checked against those ahead.
+  is_jump = is_bucket_more(stint.payload, than: @heaviest else 0, @capacity)
+  weight = if is_jump or @may_have_dumped or @unseen_from < index {
+    min(stint.payload, settled_weight(stints, index, plan))
+  } else {
+    stint.payload
+  }
+
+  is_under_bucket = stint.stands_at_shovel(plan)
+  if @is_under_half(weight) or @is_carryback(weight, is_under_bucket) { return }
+  if not loads.is_heavy_enough(weight, @capacity) { return }
+
+  @heaviest = max(@heaviest else weight, weight)
+  @unseen_from = index + 1
+  @may_have_dumped = false
+  if is_under_bucket {  // The haul hasn't begun yet.
+    @hauled_at.clear()
+    @hauled_seconds = 0
+  } else if not stint.is_tray_raised and not plan.is_shovel(stint.zone) {
+    @hauled_at.get_or_insert(weight, 0) += stint.reading_count
+    @hauled_seconds += span_of(stints, index).seconds()
+    if @is_confirmed() { @carryback = 0 }
+  }
+}
+
+// If this stint shows that the load has been dumped, returns what it left in the tray.
+fn Tray.left_by_dump(self, stints: [Stint], index: Int, plan: Plan) -> Tonnes? {
+  (last, stint) = (try stints.get(index - 1), stints[index])
+  if comes_to_shovel(last, stint, plan) {
+    brought = min(last.payload, stint.payload)
+    return if @is_under_half(brought) { brought } else { none }
+  }
+
+  if not ((@may_have_dumped or stint.is_tray_raised) and @is_under_half(stint.payload)) {
+    return none
+  }
+
+  is_last_heard = match stints.get(index + 1) {
+    some(next) => stint.is_silent_until(next) and not @is_under_half(next.payload)
+    none => true
+  }
+
+  if not (is_last_heard or drives_away(last, stint, plan)) { return none }
+  left = settled_weight(stints, index, plan)
+  if @is_under_half(left) { left } else { none }
+}
+
+// A truck may tip again until it has left the dump.
+fn drives_away(last: Stint, next: Stint, plan: Plan) -> Bool {
+  leaves = last.zone != next.zone
+  if next.is_tray_raised { return false }
+  if plan.is_dump(next.zone) {
+    leaves and plan.is_dump(last.zone)
+  } else {
+    leaves or not next.is_stopped
+  }
+}
+
+fn comes_to_shovel(last: Stint, next: Stint, plan: Plan) -> Bool {
+  (last.zone != next.zone or last.is_silent_until(next)) and plan.is_shovel(next.zone)
+}
+
+// The weight from `index` on, until the truck next has a chance to dump or to load.
+fn settled_weight(stints: [Stint], index: Int, plan: Plan) -> Tonnes {
+  ahead = stints[index..].first_items(max_settling_stints)
+  var end = 1
+  while ahead.get(end) is some(next) and next.first - ahead[0].first <= settling_seconds {
+    last = ahead[end - 1]
+    if last.is_tray_raised or next.is_tray_raised { break }
+    if last.is_silent_until(next) or comes_to_shovel(last, next, plan) { break }
+    end += 1
+  }
+
+  median(ahead[..end]) else panic("a stint has a reading")
+}
