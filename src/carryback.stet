@@ -39,7 +39,7 @@ pub fn mark(stints: [Stint], capacity: Capacity, plan: Plan) -> List<Stint> {
 // history is marked just as all of it would be.
 pub fn fresh_starts(stints: [Stint], capacity: Capacity, plan: Plan) -> List<Int> {
   var starts = List<Int>()
-  for index in 1..stints.size {
+  for index in 2..stints.size {  // Whether a trip starts at a stint depends on the two before.
     if is_clean(stints, index, plan) or is_topped_up(stints, index, capacity) { starts.push(index) }
   }
 
@@ -72,11 +72,11 @@ fn is_topped_up(stints: [Stint], index: Int, capacity: Capacity) -> Bool {
   false
 }
 
-// This is none if the stints may not go back far enough.
+// This is none if the stints don't go back far enough.
 fn just_before(stints: [Stint], index: Int) -> [Stint]? {
   since = stints[index - 1].last - settling_seconds
   start = try stints[..index].find_last_where(stint => stint.first <= since)
-  if start > 0 { stints[start..index] } else { none }
+  stints[start..index]
 }
 
 // The indexes of the stints with only carryback. `stints` go from one fresh start to the next.

@@ -101,6 +101,7 @@ pub type Count = Int where 1 <= it <= 20
 
 pub table Weight | tonnes: Tonnes {
   empty          | 0
+  stuck          | 60
   half           | 100
   full           | 200
 }

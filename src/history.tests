@@ -7,7 +7,7 @@ import ./drives { Drive, Place, Step, Weight, capacity, plan }
 fn long_drive(edit rng: random.Rng) -> Drive {
   var drive = Drive {}
   for _ in 0..120 {
-    (place, weight) = (Place.all[rng.below(5)], Weight.all[rng.below(3)])
+    (place, weight) = (Place.all[rng.below(5)], Weight.all[rng.below(4)])
     step: Step = match rng.below(12) {
       0 => :fetch
       1 => :load

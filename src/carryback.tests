@@ -1,0 +1,105 @@
+import ./drives { Drive, capacity, plan }
+
+fn summary(drive: Drive) -> List<Text> {
+  drive.loads().map(load => "{load.tonnes} {load.shovel else "?"} {load.dump() else "{load.fate}"}")
+}
+
+// It has hauled 200 t from S1 for five minutes, and the time is 430.
+fn hauling() -> Drive { Drive {}.haul("S1", 200) }
+
+const first_load: Text = "200.0 S1 crusher"
+
+test "the limit is half of the haul's median, even for an overloaded truck" {
+  uneven = Drive {}.haul("S1", 280).stand(10, "ramp", 260).travel(600, 260).stand(10, "ramp", 350)
+  arrived = uneven.stand(10, "crusher", 260)
+  expect summary(arrived.tip("crusher", 129.9)) == ["260.0 S1 crusher"]
+  expect summary(arrived.tip("crusher", 130)) == ["260.0 S1 aboard"]
+}
+
+test "a truck that's last heard at its tip has dumped" {
+  tipped = hauling().raise_tray(20, "crusher", 200).raise_tray(20, "crusher", 60)
+  expect summary(tipped.stand(each(0, 20, 3600), "crusher", 60)) == [first_load]
+  expect summary(tipped.stand(20, "crusher", 60).silent(900).travel(300, 180).tip("waste", 60))
+    == [first_load, "180.0 ? waste"]
+}
+
+test "two tips in one visit are one load, which weighs what was hauled" {
+  stuck = hauling().raise_tray(20, "crusher", 200).travel(20, 80, "crusher")
+  drive = stuck.stand(each(20, 900), "crusher", 80).tip("crusher", each(0, 40))
+  expect summary(drive) == [first_load]
+}
+
+test "a tip in the dump next door is another visit" {
+  stuck = hauling().raise_tray(20, "crusher", 200).stand(20, "crusher", 80)
+  expect summary(stuck.tip("waste", 0)) == [first_load]
+}
+
+test "a weight that halves inside a dump was dumped there, even if the tray wasn't seen" {
+  drive = hauling().stand(20, "crusher", 200).stand(20, "crusher", 60).travel(300, 60)
+  expect summary(drive.tip("waste", 0)) == [first_load]
+}
+
+test "a truck that brings under half of its load back to a shovel has a missed dump" {
+  at_shovel = Drive {}.load("S1")
+  for back in [
+    hauling().silent(900).stand(10, "S2", 60),
+    hauling().stand(20, "pad", 200).stand(20, "pad", 60).travel(900, 60),
+    at_shovel.silent(900).travel(900, 60),
+  ] {
+    expect summary(back.haul("S2", 180).tip("waste", 0))
+      == ["200.0 S1 dump_missed", "180.0 S2 waste"]
+  }
+}
+
+test "tipping out carryback gives a missed dump no destination" {
+  drive = hauling().silent(each(60, 900)).travel(each(30, 600), 60).tip("waste", 0)
+  expect summary(drive) == ["200.0 S1 dump_missed"]
+}
+
+test "carryback whose weight drops out and comes back isn't a load" {
+  drive = hauling().tip("crusher", 60).travel(900, 0).travel(300, 60).tip("waste", 0)
+  expect summary(drive) == [first_load]
+}
+
+test "a small load counts once carryback that weighed as much has gone" {
+  stuck = hauling().tip("crusher", 90)
+  for lighter in [stuck.tip("waste", 40), stuck.travel(200, 0), stuck.stand(30, "S2", 40)] {
+    drive = lighter.stand(100, "S2", 90).travel(300, 90).tip("waste", 0)
+    expect summary(drive) == [first_load, "90.0 S2 waste"]
+  }
+}
+
+test "a truck that's first heard with carryback has all its loads counted" {
+  var drive = Drive {}.travel(3000, 60)
+  zone = each("S1", "stockpile")
+  for _ in 0..3 { drive = drive.haul(zone, 200).tip("crusher", 60) }
+  expect drive.loads().map(load => load.dump()) == ["crusher", "crusher", "crusher"]
+}
+
+test "a wild weight just before a silence doesn't make a load look like carryback" {
+  drive = Drive {}.load("S1").stand(10, "S1", 2000).silent(300).travel(300, 200)
+  expect summary(drive.tip("crusher", 0)) == [first_load]
+}
+
+test "a low weight that comes back on the haul is the same load" {
+  drive = hauling().silent(each(0, 60, 600)).stand(300, "ramp", 60).stand(20, "ramp", 200)
+  expect summary(drive.travel(300, 200).tip("crusher", 60)) == [first_load]
+}
+
+test "one reading for each phase is enough" {
+  gap = each(50, 290)
+  var drive = Drive {}
+  for _ in 0..2 {
+    drive = drive.stand(10, "S1", 200).silent(gap).travel(10, 200).silent(gap)
+    drive = drive.raise_tray(10, "crusher", 60).silent(gap).travel(10, 60).silent(gap)
+  }
+
+  expect summary(drive) == [first_load, first_load]
+}
+
+test "a truck that's never clean has a fresh start in each cycle, so reports read little" {
+  var drive = hauling().tip("crusher", 60)
+  for _ in 0..5 { drive = drive.haul("S1", 200).tip("crusher", 60) }
+  all = stints.condense(drive.readings, capacity)
+  expect Set.of(fresh_starts(all, capacity, plan).map(index => all[index].first / 810)).size >= 5
+}
