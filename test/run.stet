@@ -1,5 +1,5 @@
 // Runs the built server: a fleet posts a whole shift in the largest batches, the server is killed,
-// and the reports still have every load.
+// and the reports still have every load. Two loads in three leave carryback.
 import exec
 import json { Json }
 import settings
@@ -42,10 +42,11 @@ fn reading_at(second: Int) -> Reading {
   into_cycle = second % cycle_seconds
   is_moving = into_cycle is 120..=719 | 780..=1_199
   jitter = second * 7 % 11 - 5
+  carryback = second / cycle_seconds % 3 * 40
   Reading {
     at: time.Timestamp.of(Moment.from_seconds(shift_start + second)),
     speed_kph: if is_moving { 30 } else { 0 },
-    payload_tonnes: jitter + if into_cycle < 750 { 200 } else { 0 },
+    payload_tonnes: jitter + if into_cycle < 750 { 200 } else { carryback },
     zone: if is_moving { "r".repeat(64) } else if into_cycle < 120 { "S1" } else { "crusher" },
     tray_raised: into_cycle is 720..=779,
   }
