@@ -17,22 +17,19 @@ const max_settling_stints = 16
 // percentage of the truck's capacity. Beside a wild weight, a real load would look like carryback.
 const max_unconfirmed_percent = 120
 
-pub fn mark(stints: [Stint], capacity: Capacity, plan: Plan) -> List<Stint> {
-  claim result.size == stints.size
+pub fn mark(edit stints: [Stint], capacity: Capacity, plan: Plan) {
   claim every i in 0..stints.size {
-    result[i] == stints[i] or result[i] == Stint { ..stints[i], is_laden: false }
+    stints[i] == (old stints)[i] or stints[i] == Stint { ..(old stints)[i], is_laden: false }
   }
 
-  var marked = copy stints, start = 0
+  var start = 0
   for end in fresh_starts(stints, capacity, plan) + [stints.size] {
     for index in only_carryback(stints[start..end], capacity, plan) {
-      marked[start + index].is_laden = false
+      stints[start + index].is_laden = false
     }
 
     start = end
   }
-
-  marked
 }
 
 // Each depends only on the few minutes around it. So between two of them, any part of a truck's

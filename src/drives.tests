@@ -81,8 +81,9 @@ pub fn Drive.without(take self, first: Second, last: Second) -> Drive {
 }
 
 pub fn Drive.loads(self) -> List<loads.Load> {
-  marked = carryback.mark(stints.condense(@readings, capacity), capacity, plan)
-  loads.find(marked, capacity, plan)
+  var all = stints.condense(@readings, capacity)
+  carryback.mark(edit all, capacity, plan)
+  loads.find(all, capacity, plan)
 }
 
 pub fn Drive.timeline(self) -> List<phases.Stretch> {

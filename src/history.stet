@@ -29,7 +29,7 @@ pub fn History.read(
   var pages_before = 8, pages_after = 4
   loop {
     excerpt = logbook.excerpt(truck, capacity, span, pages_before, pages_after)
-    all = excerpt.stints
+    var all = take excerpt.stints
     if all.is_empty() {
       return History { since: span.start, loads: [], timeline: [] }
     }
@@ -49,8 +49,8 @@ pub fn History.read(
     if from is none { pages_before *= 2 }
     if until is none { pages_after *= 2 }
     (some(first), some(end)) = (from, until) else continue
-    marked = carryback.mark(all, capacity, plan)
-    stints = marked[first..end]
+    carryback.mark(edit all, capacity, plan)
+    stints = all[first..end]
 
     starts = sure_trip_starts(stints, plan)
     if not has_last and not starts.any(start => stints[start - 1].last >= span.end) {

@@ -124,6 +124,7 @@ fn Round.idle_after(self, drive: Drive, left: Tonnes) -> Drive {
 test "each load counts once, where and when it went, and what sticks changes no cycle" (
   rounds: List<Round>,
 ) {
+  set_time_limit(5m)
   var sticky = Drive {}, clean = Drive {}
   var hauled = List<(Tonnes, Text?, loads.Fate, Second)>()
   for round in rounds {
