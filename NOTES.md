@@ -5,15 +5,18 @@
 - **Are five phases enough?** They can't add up to a cycle that has a breakdown or a radio outage without hiding it, so there are two more: `stopped` and `unobserved`.
 - **Should a finished shift be frozen?** Here it isn't. Figures follow from all the readings so far and from today's zones, trucks and shift times, so a late message or a corrected zone changes past shifts. Give a zone a new name when its use changes.
 - **Who sees a truck's past when it changes hands?** Its present contractor sees all of it. To keep the past apart, register the truck under a new name.
+- **Is a load dumped if under half of it turns up after missed messages, and is tipped before any shovel?** Here the load is `dump_missed`, and what's tipped is its carryback.
+- **Which of two tips in one visit decides the shift?** Here it's the last that lightens the truck, as it's the one that the truck drives away from.
 
 ## Rules that must always hold
-1. Each load counts once, in the shift when it was dumped.
+1. Each load counts once, on its own route and in the shift when it was dumped, or is listed as unresolved, whatever carryback under half of it stays behind.
 2. A cycle's phases add up to its length.
 3. A stop counts as queuing only near an occupied shovel or dump.
 4. A load with no observed destination is listed as unresolved, and adds to no route's tonnage.
 5. A contractor reads figures only for their own vehicles.
 6. A reading that was accepted is never lost or changed, and only its own truck can send it.
 7. The figures are the same however late, repeated or out of order the readings arrive.
+8. Carryback never counts as a load.
 
 ## Other rules
 **Readings**
@@ -21,22 +24,29 @@
 - A reading from before 2000 or over 5 minutes ahead is rejected as `wrong_clock`, and one beyond ±200 km/h or ±2,000 t as `out_of_range`. The rest of its batch is kept. A malformed one, such as one whose zone isn't a name, gets the whole batch a 400.
 - A name is 1 to 64 letters, digits, hyphens or underscores. A reading's zone may be left out.
 - A reading holds until the next, if that's within 2 minutes. A longer silence is `unobserved`.
-- Readings are kept for good.
+- Readings are kept for good. After an upgrade that changes how they're condensed, reports are right at once, but slower until the server has been through them in the background.
 
 **Loads**
 - A truck is stopped below 2 km/h, and laden from 15% of its capacity. A load is at least 25%.
-- A load weighs the median of its readings on the haul.
+- A load weighs the median of its readings on the haul, which ends at the first tip of its last visit.
 - A weight that drops out and comes back is the same load, unless in between the truck lowered its tray, left a dump, fell silent or came to a shovel. A weight that lasts under a minute, with no chance to have been loaded, is jitter.
-- A destination is observed if the tray was up, or the weight went, inside a dump. A load counts at the moment its tray rose, or else at its last laden reading.
+- A destination is observed if the tray was up, or the weight went, inside a dump. A load counts at the moment its tray rose, or else at its last laden reading. A truck that turns up empty after a gap of over 30 seconds, and tips in another zone, has a `dump_missed`.
 - An unresolved load is `tipped_outside_dump`, `dump_missed`, or still `aboard` a truck that has been silent for 10 minutes. It's listed in the shift when it was tipped, first seen to be gone, or last seen, respectively.
 - A load whose loading was missed is credited to a shovel if the truck was last heard standing there, within 10 minutes. Otherwise its route's shovel is null.
 - A silence that hides both a dump and the next loading looks like one long haul, and counts as one load.
+
+**Carryback**
+- What a truck drives away with is the median of its next 2 minutes of readings. In a dump, it drives away when it leaves the zone or is last heard, so two tips in one visit are one load.
+- A load has also gone if its weight falls under half inside a dump, across a gap of over 30 seconds, or by the time that the truck comes to a shovel. If the weight comes back, the rule for one that drops out applies.
+- A truck with carryback is laden again from a bucket on top of it at a shovel, which is 9% of its capacity, or from 15% elsewhere. One that's left with under 15% is empty, even if that's half of a small load.
+- The half is of the haul since the truck was last loaded or stood at a shovel. Until that has lasted a minute, a load is believed only up to 120% of capacity.
+- Carryback is known by the load that left it. If that load was never seen, as before a truck's first reading, it's taken for a load until the truck is next loaded.
 
 **Cycles**
 - A cycle runs from the end of one dump to the end of the next, and is listed in its load's shift. A truck's first runs from its first reading. A load that's still aboard has none.
 - Loading runs from the first bucket until the truck pulls away, and dumping while the tray is up. Each ends at most 2 minutes after the weight settles.
 - Only an empty truck queues for a shovel, and only a loaded one for a dump.
-- A report follows a trip for about 50,000 changes of zone, motion, tray or weight beyond its shift. A longer one, from a sensor that flickers for days, has its cycle cut short and may lose its shovel.
+- A report follows a trip for about 50,000 changes of zone, motion, tray or weight beyond its shift. A longer one, from a sensor that flickers for days, has its cycle cut short, and may lose its shovel or take carryback for a load.
 
 **Shovels**
 - Trucks wait for a shovel while it's `loading_with_queue` or `idle_with_trucks`. It's `waiting_for_trucks` while none is loading or standing there, and after an hour of that it's `out_of_use`.

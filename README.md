@@ -49,15 +49,22 @@ The last reply has `"routes":[{"shovel":"S1","dump":"crusher","loads":1,"tonnes"
 
 A report is for the current shift, or with `?at=` for the shift that has that time. NOTES.md says how phases and loads are inferred.
 
+## Material that sticks in the tray
+
+A truck that tips, and drives away with **less than half** of its load's weight, has dumped that load. One that drives away with half or more still has it aboard. If a truck falls silent with a load, and comes back to a shovel with less than half, the load is unresolved as `dump_missed`.
+
+What's left is carryback. It's never a load, even if it's tipped out later, and nothing is taken off a load's weight for it. A truck with only carryback is empty, and its loading begins with the first bucket on top.
+
 ## What's proved, and what isn't
 
 **Proved**
 - A cycle's phases add up to its length in seconds.
 - Each load that's found for a shift is either counted on a route or listed as unresolved, the routes' tonnes add up to what was delivered, and no other shift's load is included. Finding each load just once, when it was dumped, and which route it goes on, are only tested.
 - A load's destination is a registered dump in which its truck was seen, and a load without one is unresolved. That it's the right dump is only tested.
+- Allowing for carryback can only make a truck count as empty, and changes no time, zone or weight that it reported. Telling carryback from a load is only tested.
 - Queuing is always part of a stop, while a truck was loading or dumping at the same site. Telling stops, their sites, loading and dumping from the readings is only tested.
 - The trucks, loads and cycles that are gathered for a contractor are all under their own trucks' names. That the routes send nothing else is only tested.
 
 **Checked on every write:** only dispatchers change zones, trucks and keys, and a reading is added by its own truck and never changed.
 
-**Only tested:** tolerance of jitter and missed messages, that the order of arrival doesn't matter, shifts across clock changes, the shovel report, and that accepted readings outlast crashes and disk faults.
+**Only tested:** tolerance of jitter and missed messages, that the order of arrival doesn't matter, that readings stored by an earlier release give today's figures, shifts across clock changes, the shovel report, and that accepted readings outlast crashes and disk faults.
