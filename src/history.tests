@@ -1,6 +1,6 @@
 import random
-import ./mine { Tonnes }
 import ./drives { Drive, Place, Step, Weight, capacity, plan }
+import ./rounds { Hauled, Round, work }
 
 // Most of a day, so that an excerpt is a small part of it. It has long stops, which take many
 // pages.
@@ -79,61 +79,12 @@ test "days of flickering aren't all read, and the load that sat through them cou
   expect early.loads.size == 1 and 86_400 < early.loads[0].counted_at < hour.start
 }
 
-// One load's trip, and what the truck does before its next.
-data Round { is_from_s1: Bool, tonnes: LoadTonnes, left_share: Share, ending: Ending, idle: Idle }
-
-type LoadTonnes = Int where 130 <= it <= 200
-type Share = Int where 0 <= it <= 499  // in thousandths of the load
-type Ending = one_tip | two_tips | outside_dump | in_short_gap | in_silence
-type Idle = not_at_all | tips_out | passes_shovel | waits_at_dump | parks | switches_off
-
-fn Round.shovel(self) -> Str {
-  if @is_from_s1 { "S1" } else { "S2" }
-}
-
-fn Round.weight(self) -> Tonnes { Tonnes.units(@tonnes * 10) }
-fn Round.left(self) -> Tonnes { Tonnes.units(@tonnes * @left_share / 100) }
-
-// Returns the drive, and its load's fate and when that counts.
-fn Round.drive_on(self, before: Drive, left: Tonnes) -> (Drive, loads.Fate, Second) {
-  hauled = before.haul(@shovel(), @weight())
-  at = hauled.now
-  match @ending {
-    :one_tip => (hauled.tip("crusher", left), :dumped("crusher"), at + 20)
-    :two_tips => {
-      stuck = hauled.raise_tray(20, "waste", @weight()).stand(20, "waste", 110)
-      (stuck.tip("waste", left), :dumped("waste"), at + 60)
-    }
-    :outside_dump => (hauled.tip("pad", left), :tipped_outside_dump, at + 20)
-    :in_short_gap => (hauled.tip("crusher", left).without(at, at + 70), :dump_missed, at + 80)
-    :in_silence => (hauled.tip("crusher", left).without(at, at + 190), :dump_missed, at + 200)
-  }
-}
-
-fn Round.idle_after(self, drive: Drive, left: Tonnes) -> Drive {
-  match @idle {
-    :not_at_all => drive
-    :tips_out => drive.tip("waste", 0)
-    :passes_shovel => drive.stand(90, "S1", left).travel(300, left).tip("waste", left)
-    :waits_at_dump => drive.stand(200, "crusher-line", left).travel(100, left)
-    :parks => drive.stand(20_000, "yard", left).travel(100, left)
-    :switches_off => drive.silent(20_000).travel(100, left)
-  }
-}
-
 test "each load counts once, where and when it went, and what sticks changes no cycle" (
   rounds: List<Round>,
 ) {
   set_time_limit(5m)
-  var sticky = Drive {}, clean = Drive {}
-  var hauled = List<(Tonnes, Text?, loads.Fate, Second)>()
-  for round in rounds {
-    (dumped, fate, at) = round.drive_on(sticky, round.left())
-    hauled.push((round.weight(), round.shovel(), fate, at))
-    sticky = round.idle_after(dumped, round.left())
-    clean = round.idle_after(round.drive_on(clean, 0).0, 0)
-  }
-
+  (sticky, hauled) = work(rounds)
+  (clean, _) = work(rounds, is_clean: true)
   (sticky_book, clean_book) = (logbook_of(sticky), logbook_of(clean))
   var counted = List<Load>()
   for start in 0..sticky.now by 3600 {
@@ -146,5 +97,5 @@ test "each load counts once, where and when it went, and what sticks changes no 
     expect found.during(hour) == as_if_clean.during(hour)
   }
 
-  expect counted.map(load => (load.tonnes, load.shovel, load.fate, load.counted_at)) == hauled
+  expect counted.map(Hauled.new) == hauled
 }

@@ -1,0 +1,66 @@
+// Drawn shifts, which come with a record of what was really hauled in them.
+import ./drives { Drive }
+import ./loads
+import ./mine { Tonnes }
+import ./spans { Second }
+
+// One load's trip, and what the truck does before its next.
+pub data Round { is_from_s1: Bool, tonnes: LoadTonnes, left_share: Share, ending: Ending, idle: Idle }
+
+pub type LoadTonnes = Int where 130 <= it <= 200
+pub type Share = Int where 0 <= it <= 499  // in thousandths of the load
+pub type Ending = one_tip | two_tips | outside_dump | in_short_gap | in_silence
+pub type Idle = not_at_all | tips_out | passes_shovel | waits_at_dump | parks | switches_off
+
+fn Round.shovel(self) -> Str {
+  if @is_from_s1 { "S1" } else { "S2" }
+}
+
+fn Round.weight(self) -> Tonnes { Tonnes.units(@tonnes * 10) }
+fn Round.left(self) -> Tonnes { Tonnes.units(@tonnes * @left_share / 100) }
+
+// Returns the drive, and its load's fate and when that counts.
+fn Round.drive_on(self, before: Drive, left: Tonnes) -> (Drive, loads.Fate, Second) {
+  hauled = before.haul(@shovel(), @weight())
+  at = hauled.now
+  match @ending {
+    :one_tip => (hauled.tip("crusher", left), :dumped("crusher"), at + 20)
+    :two_tips => {
+      stuck = hauled.raise_tray(20, "waste", @weight()).stand(20, "waste", 110)
+      (stuck.tip("waste", left), :dumped("waste"), at + 60)
+    }
+    :outside_dump => (hauled.tip("pad", left), :tipped_outside_dump, at + 20)
+    :in_short_gap => (hauled.tip("crusher", left).without(at, at + 70), :dump_missed, at + 80)
+    :in_silence => (hauled.tip("crusher", left).without(at, at + 190), :dump_missed, at + 200)
+  }
+}
+
+fn Round.idle_after(self, drive: Drive, left: Tonnes) -> Drive {
+  match @idle {
+    :not_at_all => drive
+    :tips_out => drive.tip("waste", 0)
+    :passes_shovel => drive.stand(90, "S1", left).travel(300, left).tip("waste", left)
+    :waits_at_dump => drive.stand(200, "crusher-line", left).travel(100, left)
+    :parks => drive.stand(20_000, "yard", left).travel(100, left)
+    :switches_off => drive.silent(20_000).travel(100, left)
+  }
+}
+
+pub data Hauled { tonnes: Tonnes, shovel: Text?, fate: loads.Fate, counted_at: Second }
+
+pub fn Hauled.new(load: loads.Load) -> Hauled {
+  Hauled { tonnes: load.tonnes, shovel: load.shovel, fate: load.fate, counted_at: load.counted_at }
+}
+
+// What a truck reports as it works these rounds, and what it hauls. A clean one has no carryback.
+pub fn work(rounds: [Round], is_clean: Bool = false) -> (Drive, List<Hauled>) {
+  var drive = Drive {}, hauled = List<Hauled>()
+  for round in rounds {
+    left: Tonnes = if is_clean { 0 } else { round.left() }
+    (dumped, fate, counted_at) = round.drive_on(drive, left)
+    hauled.push(Hauled { tonnes: round.weight(), shovel: round.shovel(), fate, counted_at })
+    drive = round.idle_after(dumped, left)
+  }
+
+  (drive, hauled)
+}
