@@ -37,7 +37,9 @@ pub fn mark(edit stints: [Stint], capacity: Capacity, plan: Plan) {
 pub fn fresh_starts(stints: [Stint], capacity: Capacity, plan: Plan) -> List<Int> {
   var starts = List<Int>()
   for index in 2..stints.size {  // Whether a trip starts at a stint depends on the two before.
-    if is_clean(stints, index, plan) or is_topped_up(stints, index, capacity) { starts.push(index) }
+    if is_clean(stints, index, plan) or is_topped_up(stints, index, capacity, plan) {
+      starts.push(index)
+    }
   }
 
   starts
@@ -51,8 +53,9 @@ fn is_clean(stints: [Stint], index: Int, plan: Plan) -> Bool {
     and before.all(stint => not stint.is_laden)
 }
 
-// The truck is taking on a load, on top of what it had.
-fn is_topped_up(stints: [Stint], index: Int, capacity: Capacity) -> Bool {
+// The truck is taking on a load, on top of what it had. Away from a shovel, a bucket's weight may
+// be only jitter.
+fn is_topped_up(stints: [Stint], index: Int, capacity: Capacity, plan: Plan) -> Bool {
   (last, stint) = (stints[index - 1], stints[index])
   if last.is_tray_raised or not (stint.is_stopped or last.has_lapse_until(stint)) { return false }
 
@@ -62,7 +65,12 @@ fn is_topped_up(stints: [Stint], index: Int, capacity: Capacity) -> Bool {
     if not is_bucket_more(lightest, than: last.payload, capacity) { break }
     if later.last - stint.first >= max_jitter_seconds {
       had = median(just_before(stints, index) else break) else break
-      return is_laden_at(had, capacity) and is_bucket_more(lightest, than: had, capacity)
+      return is_laden_at(had, capacity)
+        and if stint.stands_at_shovel(plan) {
+          is_bucket_more(lightest, than: had, capacity)
+        } else {
+          is_laden_at(lightest - had, capacity)
+        }
     }
   }
 

@@ -103,3 +103,13 @@ test "a truck that's never clean has a fresh start in each cycle, so reports rea
   all = stints.condense(drive.readings, capacity)
   expect Set.of(fresh_starts(all, capacity, plan).map(index => all[index].first / 810)).size >= 5
 }
+
+test "carryback that seems a bucket heavier, away from any shovel, is still carryback" {
+  for (gone, load) in [
+    (hauling().tip("crusher", 60), first_load),
+    (hauling().silent(900).travel(300, 60), "200.0 S1 dump_missed"),
+  ] {
+    parked = gone.stand(600, "yard", 60).stand(90, "yard", 80).stand(600, "yard", 60)
+    expect summary(parked.travel(100, 60)) == [load]
+  }
+}

@@ -1,4 +1,5 @@
 // Made-up telemetry, from a truck that carries 200 tonnes and reports every ten seconds.
+import random
 import ./mine { Capacity, Kph, Plan, Reading, Tonnes, Zone }
 import ./spans { Second }
 import ./carryback
@@ -77,6 +78,15 @@ pub fn Drive.haul(take self, shovel: Str, tonnes: Tonnes) -> Drive {
 // Loses the readings from `first` to `last`, including both.
 pub fn Drive.without(take self, first: Second, last: Second) -> Drive {
   @readings.retain(((at, _)) => at < first or at > last)
+  self
+}
+
+// Moves every weight by up to `most`, either way.
+pub fn Drive.with_jitter(take self, most: Tonnes, edit rng: random.Rng) -> Drive {
+  for edit entry in @readings {
+    entry.1.payload += Tonnes.units(rng.below(2 * most.units + 1)) - most
+  }
+
   self
 }
 

@@ -84,7 +84,7 @@ test "each load counts once, where and when it went, and what sticks changes no 
 ) {
   set_time_limit(5m)
   (sticky, hauled) = work(rounds)
-  (clean, _) = work(rounds, is_clean: true)
+  (clean, _) = work(rounds, scraped: capacity)
   (sticky_book, clean_book) = (logbook_of(sticky), logbook_of(clean))
   var counted = List<Load>()
   for start in 0..sticky.now by 3600 {
@@ -98,4 +98,39 @@ test "each load counts once, where and when it went, and what sticks changes no 
   }
 
   expect counted.map(Hauled.new) == hauled
+}
+
+// The loads that hourly reports on the drive would have between them.
+fn counted_hourly(drive: Drive) -> List<Hauled> {
+  book = logbook_of(drive)
+  var counted = List<Load>()
+  for start in 0..drive.now by 3600 {
+    hour = Span { start, end: start + 3600 }
+    found = History.read(book, "T1", capacity, plan, hour).loads
+    counted.append(found.filter(load => hour.has(load.counted_at)))
+  }
+
+  counted.map(Hauled.new)
+}
+
+// Any more, and two weights could differ by a bucket, which at a shovel is taken for one.
+const max_jitter: mine.Tonnes = 8.9
+
+// This keeps carryback under half of its load, if jitter raises the one and lowers the other.
+const jitter_margin: mine.Tonnes = 13.4
+
+test "constant jitter changes nothing that was hauled, but each weight by as much" (
+  rounds: List<Round>,
+  seed: u32,
+) {
+  set_time_limit(5m)
+  var rng = random.new(seed)
+  (steady, hauled) = work(rounds, scraped: jitter_margin)
+  counted = counted_hourly(steady.with_jitter(max_jitter, edit rng))
+  expect counted.size == hauled.size
+  for index, load in counted {
+    real = hauled[index]
+    expect (load.tonnes - real.tonnes).abs() <= max_jitter
+    expect Hauled { ..load, tonnes: real.tonnes } == real
+  }
 }

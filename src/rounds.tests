@@ -5,7 +5,13 @@ import ./mine { Tonnes }
 import ./spans { Second }
 
 // One load's trip, and what the truck does before its next.
-pub data Round { is_from_s1: Bool, tonnes: LoadTonnes, left_share: Share, ending: Ending, idle: Idle }
+pub data Round {
+  is_from_s1: Bool,
+  tonnes: LoadTonnes,
+  left_share: Share,
+  ending: Ending,
+  idle: Idle,
+}
 
 pub type LoadTonnes = Int where 130 <= it <= 200
 pub type Share = Int where 0 <= it <= 499  // in thousandths of the load
@@ -52,11 +58,12 @@ pub fn Hauled.new(load: loads.Load) -> Hauled {
   Hauled { tonnes: load.tonnes, shovel: load.shovel, fate: load.fate, counted_at: load.counted_at }
 }
 
-// What a truck reports as it works these rounds, and what it hauls. A clean one has no carryback.
-pub fn work(rounds: [Round], is_clean: Bool = false) -> (Drive, List<Hauled>) {
+// What a truck reports as it works these rounds, and what it hauls. `scraped` comes off each
+// round's carryback.
+pub fn work(rounds: [Round], scraped: Tonnes = 0) -> (Drive, List<Hauled>) {
   var drive = Drive {}, hauled = List<Hauled>()
   for round in rounds {
-    left: Tonnes = if is_clean { 0 } else { round.left() }
+    left = max(round.left() - scraped, 0)
     (dumped, fate, counted_at) = round.drive_on(drive, left)
     hauled.push(Hauled { tonnes: round.weight(), shovel: round.shovel(), fate, counted_at })
     drive = round.idle_after(dumped, left)
