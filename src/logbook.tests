@@ -1,4 +1,8 @@
+import codec
+import random
+import sha256
 import ./drives { Drive, capacity }
+import ./mine { Kph, Tonnes }
 
 // The first edition ran a load together with the carryback that was seen after a lapse.
 fn first_edition_of(drive: Drive) -> Logbook {
@@ -24,4 +28,48 @@ test "pages of an earlier edition give today's stints, before and after they're 
   while reached is some(after) { reached = book.renew_pages(after) }
   expect book.pages.all().values().all(page => page.is_current(capacity))
   expect book.excerpt("T1", capacity, all, 0, 0) == before
+}
+
+// Mostly one field changes at a time, to any value near a threshold, so that moving a threshold by
+// its smallest step changes some stint.
+fn restless_readings() -> List<(Second, Reading)> {
+  var rng = random.new(1), at = 0
+  var reading = Reading { speed: 0, payload: 0, zone: none, is_tray_raised: false }
+  var readings = List<(Second, Reading)>()
+  for _ in 0..60_000 {
+    at += 1 + rng.below(if rng.below(8) == 0 { 150 } else { 5 })
+    match rng.below(12) {
+      0 => reading.speed = Kph.units(rng.below(81) - 40)
+      1 => reading.zone = if rng.below(3) == 0 { none } else { "zone-{rng.below(2)}" }
+      2 => reading.is_tray_raised = not reading.is_tray_raised
+      3 => reading.payload = Tonnes.units(rng.below(2_500) - 100)
+      4..=8 => reading.payload += Tonnes.units(rng.below(501) - 250)
+      else => {}
+    }
+
+    readings.push((at, reading))
+  }
+
+  readings
+}
+
+// What each edition, from the second on, stores for those readings. If the test below fails, add a
+// line here and raise `stints.edition`. Never change a line: a mine may have that edition's pages.
+const fingerprints: List<(Int, Text)> = [(2, "a5df8c807ca7f81e")]
+
+test "the edition goes up whenever the same readings give other pages" {
+  var book = Logbook(), hash = sha256.Sha256.new()
+  _ = book.add("T1", capacity, restless_readings())
+  for ((_, start), page) in book.pages.all().to_list() {
+    for stint in page.stints {
+      // A new field won't compile until it's listed here.
+      Stint { first, last, reading_count, zone, is_stopped, is_tray_raised, is_laden, payload } =
+        stint
+      hash.add("{start} {first} {last} {reading_count} {zone else "-"} ")
+      hash.add("{is_stopped} {is_tray_raised} {is_laden} {payload}\n")
+    }
+  }
+
+  expect fingerprints.last() == (stints.edition, codec.hex(hash.digest()[..8]))
+  expect every index, (edition, _) in fingerprints { edition == index + 2 }
 }

@@ -2,7 +2,8 @@
 import ./mine { Capacity, Kph, Plan, Reading, Tonnes }
 import ./spans { Second, Span }
 
-// Stints are stored, so add 1 to this whenever the same readings would give different ones.
+// Stints are stored, so add 1 to this whenever the same readings would give different ones. A
+// test in logbook.tests fails until you do.
 pub const edition = 2
 
 // A reading holds until the next, unless that's more than this many seconds later. A longer gap is
