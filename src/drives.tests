@@ -90,6 +90,32 @@ pub fn Drive.with_jitter(take self, most: Tonnes, edit rng: random.Rng) -> Drive
   self
 }
 
+// Replaces about one weight in ten with any that the server accepts, and leaves at least `apart`
+// true ones between each two.
+pub fn Drive.with_wild_weights(take self, apart: Int, edit rng: random.Rng) -> Drive {
+  var index = rng.below(10)
+  while index < @readings.size {
+    @readings[index].1.payload = match rng.below(4) {
+      0 => 0
+      1 => Tonnes.units(rng.below(40_001) - 20_000)
+      else => Tonnes.units(rng.below(3_500))
+    }
+
+    index += 1 + apart + rng.below(15)
+  }
+
+  self
+}
+
+// Has the readings at these times give another weight.
+pub fn Drive.with_weight(take self, payload: Tonnes, times: [Second]) -> Drive {
+  for edit entry in @readings {
+    if times.has(entry.0) { entry.1.payload = payload }
+  }
+
+  self
+}
+
 pub fn Drive.loads(self) -> List<loads.Load> {
   var all = stints.condense(@readings, capacity)
   carryback.mark(edit all, capacity, plan)

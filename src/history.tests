@@ -134,3 +134,30 @@ test "constant jitter changes nothing that was hauled, but each weight by as muc
     expect Hauled { ..load, tonnes: real.tonnes } == real
   }
 }
+
+// A weight beside the gap that hid a dump may be the load, or what it left. So that dump is listed
+// at the reading after the gap, or else at the wild one or its neighbor.
+fn is_beside_gap(at: Second, gap_end: Second, steady: Drive) -> Bool {
+  index = steady.readings.partition_point(((time, _)) => time < gap_end)
+  steady.readings[index - 2..=index + 2].any(((time, _)) => time == at)
+}
+
+test "wild weights that are scattered over a shift change nothing that was hauled" (
+  rounds: List<Round>,
+  seed: u32,
+) {
+  set_time_limit(5m)
+  var rng = random.new(seed)
+  (steady, hauled) = work(rounds)
+  counted = counted_hourly(steady.with_wild_weights(apart: 2, edit rng))
+  expect counted.size == hauled.size
+  for index, load in counted {
+    real = hauled[index]
+    if real.fate is :dump_missed {
+      expect Hauled { ..load, counted_at: real.counted_at } == real
+      expect is_beside_gap(load.counted_at, real.counted_at, steady)
+    } else {
+      expect load == real
+    }
+  }
+}

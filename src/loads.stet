@@ -14,6 +14,9 @@ const max_finishing_seconds = 120
 // A truck that turns up loaded within this many seconds of standing at a shovel was loaded there.
 const max_unseen_loading_seconds = 600
 
+// A weight that comes back for no more than this many seconds may be a few wild ones.
+const max_stray_seconds = 30
+
 pub type Fate =
   | dumped(Text)
   | tipped_outside_dump
@@ -109,7 +112,9 @@ fn laden_run(stints: [Stint], trip: Trip, plan: Plan) -> Run? {
   var run = try mostly_laden_run(stints, trip)
   for index in run.last + 1..trip.end {
     is_tipping = stints[index..trip.end].first_items(2).any(stint => stint.is_tray_raised)
-    if stints[index].is_laden and is_tipping { run.last = index }
+    if stints[index].is_laden and is_tipping and not is_stray(stints, run, index) {
+      run.last = index
+    }
   }
 
   before_end = stints[trip.start..=run.last]
@@ -119,6 +124,18 @@ fn laden_run(stints: [Stint], trip: Trip, plan: Plan) -> Run? {
   }
 
   run
+}
+
+// Whether the weight at `index` is a brief one, on a truck that may have dumped since it was
+// last seen with its load.
+fn is_stray(stints: [Stint], laden: Run, index: Int) -> Bool {
+  dropped = stints[laden.last..index].find_last_where(stint => not stint.is_laden) else return false
+  back_at = stints[laden.last + dropped + 1].first
+  span_of(stints, index).end - back_at <= max_stray_seconds
+    and any at in max(laden.last - 1, laden.first)..index {
+      stints[at].has_lapse_until(stints[at + 1])
+        or (stints[at].is_tray_raised and not stints[at + 1].is_tray_raised)
+    }
 }
 
 // Where the tray was up as the weight went. One that's raised at any other time dumps nothing.
@@ -190,7 +207,7 @@ fn dump_among(stints: [Stint], plan: Plan) -> Text? {
 }
 
 // A real load has more than one reading to show for it, and is taken somewhere. If it's brief,
-// the truck also needs to have had a chance to pick it up.
+// the truck also needs to have had a chance to pick it up, and to have kept it.
 fn is_jitter(
   stints: [Stint],
   laden: Run,
@@ -209,10 +226,29 @@ fn is_jitter(
   may_have_moved = first.zone != stints[last].zone or came_unseen or went_unseen
 
   is_explained = shovel is not none or (came_unseen and fate is :dumped(_) | :tipped_outside_dump)
-  is_brief = stints[last].last - first.first < max_jitter_seconds
+  spells = laden_spells(stints[laden.first..=laden.last])
+  is_brief = spells.sum() < max_jitter_seconds
+  is_scattered = spells.all(seconds => seconds < max_jitter_seconds)
+    and spells.sum() * 2 < stints[laden.last].last - first.first
   signs.sum(stint => stint.reading_count) < 2
     or not may_have_moved
+    or is_scattered
     or (is_brief and not is_explained)
+}
+
+// For how many seconds the truck was laden, each time that it was. The time in between doesn't
+// count, or two wild weights would last as long as they're apart.
+fn laden_spells(stints: [Stint]) -> List<Int> {
+  var spells: List<Int> = [0]
+  for index, stint in stints {
+    if stint.is_laden {
+      spells[spells.size - 1] += (stints.get(index + 1)?.first else stint.last) - stint.first
+    } else {
+      spells.push(0)
+    }
+  }
+
+  spells
 }
 
 // The median weight on the haul. If the haul wasn't seen, it's the most that the truck weighed from

@@ -148,3 +148,27 @@ test "parking full, or with the tray up, isn't loading or dumping" {
   expect load.loading == Span { start: 0, end: 210 }
   expect load.dumping == Span { start: 3780, end: 3930 }
 }
+
+test "wild weights aren't a load for an empty truck to tip, however many or far apart they are" {
+  empty = Drive {}.travel(30, 0).stand(30, each("S1", "yard"), 0).travel(600, 0).tip("waste", 0)
+  for times in [[690], [50, 680], [580, 690], List.filled_by(22, index => 50 + index * 30)] {
+    expect (times, summary(empty.with_weight(180, times))) == (times, [])
+  }
+}
+
+test "a wild weight at a later tip gives a missed dump no destination" {
+  drive = loaded().silent(each(60, 600)).travel(300, 0)
+  at = drive.now + each(10, 20, 30, 50)
+  expect summary(drive.tip("waste", 0).with_weight(180, [at])) == ["200.0 S1 dump_missed"]
+}
+
+test "a wild weight just after a lapse doesn't hide the dump that was missed in it" {
+  drive = Drive {}.haul("S1", 200).silent(80).travel(10, 200).travel(100, 60).tip("waste", 0)
+  expect summary(drive) == ["200.0 S1 dump_missed"]
+}
+
+test "one low weight between two tips doesn't make the first the dump" {
+  stuck = loaded().raise_tray(20, "crusher", 200).stand(10, "crusher", 0).stand(30, "crusher", 200)
+  expect stuck.dump("crusher").travel(60, 0).loads().map(it => it.counted_at) == [1110]
+  expect summary(stuck.travel(300, 200).dump("waste").travel(60, 0)) == ["200.0 S1 waste"]
+}

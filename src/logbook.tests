@@ -54,8 +54,8 @@ fn restless_readings() -> List<(Second, Reading)> {
 }
 
 // What each edition, from the second on, stores for those readings. If the test below fails, add a
-// line here and raise `stints.edition`. Never change a line: a mine may have that edition's pages.
-const fingerprints: List<(Int, Text)> = [(2, "a5df8c807ca7f81e")]
+// pair here and raise `stints.edition`. Never change a pair: a mine may have that edition's pages.
+const fingerprints: List<(Int, Text)> = [(2, "a5df8c807ca7f81e"), (3, "84a67ee8b0f11d73")]
 
 test "the edition goes up whenever the same readings give other pages" {
   var book = Logbook(), hash = sha256.Sha256.new()

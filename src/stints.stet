@@ -4,7 +4,7 @@ import ./spans { Second, Span }
 
 // Stints are stored, so add 1 to this whenever the same readings would give different ones. A
 // test in logbook.tests fails until you do.
-pub const edition = 2
+pub const edition = 3
 
 // A reading holds until the next, unless that's more than this many seconds later. A longer gap is
 // a silence.
@@ -59,16 +59,21 @@ pub fn is_bucket_more(weight: Tonnes, than: Tonnes, capacity: Capacity) -> Bool 
   (weight - than) * 100 >= capacity * bucket_percent
 }
 
-// Each bucket begins a new stint, which shows when the loading was over. So does a weight that
-// changed in a lapse, or one median would cover both a load and what it left in the tray.
+// Each bucket begins a new stint, which shows when the loading was over. So does a lapse on the
+// move, whatever the next weight is. That one may be wild, and one median would then cover both a
+// load and what it left in the tray.
 fn Stint.goes_on_with(self, next: Stint, capacity: Capacity) -> Bool {
-  is_new_weight = (@is_stopped or @has_lapse_until(next))
-    and is_bucket_more(max(@payload, next.payload), than: min(@payload, next.payload), capacity)
+  may_be_new_weight = if @is_stopped {
+    is_bucket_more(max(@payload, next.payload), than: min(@payload, next.payload), capacity)
+  } else {
+    @has_lapse_until(next)
+  }
+
   @zone == next.zone
     and @is_stopped == next.is_stopped
     and @is_tray_raised == next.is_tray_raised
     and @is_laden == next.is_laden
-    and not is_new_weight
+    and not may_be_new_weight
     and not @is_silent_until(next)
 }
 

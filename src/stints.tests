@@ -27,8 +27,8 @@ test "every reading is in one stint" (steps: List<(u8, u8, Bool)>) {
   for (at, _) in drive.readings { expect stints.count(it => it.first <= at <= it.last) == 1 }
 }
 
-test "a weight that changed in a lapse begins a stint, even on the move" {
+test "a lapse on the move begins a stint, whatever the next weight is" {
   drive = Drive {}.travel(100, 200).silent(80).travel(50, 205).silent(80).travel(300, 40)
   expect condense(drive.readings, capacity).map(it => (it.first, it.payload))
-    == [(0, 200), (310, 40)]
+    == [(0, 200), (180, 205), (310, 40)]
 }

@@ -13,6 +13,16 @@ pub fn is_surely_empty(stints: [Stint], index: Int) -> Bool {
   not stint.is_laden and (stint.reading_count >= 2 or stint.is_tray_raised or follows_sign)
 }
 
+// Whether this is one reading that disagrees with those on both sides about being laden.
+fn is_blip(stints: [Stint], index: Int) -> Bool {
+  stint = stints[index]
+  (some(before), some(next)) = (stints.get(index - 1), stints.get(index + 1)) else return false
+  stint.reading_count == 1
+    and before.is_laden != stint.is_laden
+    and next.is_laden != stint.is_laden
+    and not stint.has_lapse_until(next)
+}
+
 // Low weights alone never end a trip. If the weight comes back before the truck has had a chance to
 // load again, it's the same load.
 pub fn ends_trip(stints: [Stint], index: Int, plan: Plan) -> Bool {
@@ -23,7 +33,8 @@ pub fn ends_trip(stints: [Stint], index: Int, plan: Plan) -> Bool {
   leaves_dump = leaves and plan.is_dump(stint.zone)
 
   was_raised = stints.get(index - 1) is some(before) and before.is_tray_raised
-  has_lowered_empty_tray = was_raised and not stint.is_tray_raised and not stint.is_laden
+  has_lowered_empty_tray =
+    was_raised and not stint.is_tray_raised and not stint.is_laden and not is_blip(stints, index)
   is_lost_while_dumping = stint.is_tray_raised and leaves_dump and falls_silent
 
   is_ready_to_load =
