@@ -30,7 +30,7 @@
 - A truck is stopped below 2 km/h, and laden from 15% of its capacity. A load is at least 25%.
 - A load weighs the median of its readings on the haul, which ends at the first tip of its last visit.
 - A weight that drops out and comes back is the same load, unless in between the truck lowered its tray, left a dump, fell silent or came to a shovel. One low reading as the tray comes down doesn't count.
-- A weight that lasts under a minute in all, with no chance to have been loaded, is jitter. So is one that comes and goes, never stays for a minute, and is mostly gone. Once a truck may have dumped, a weight that's back for up to 30 seconds at a later tip is jitter too.
+- A weight that lasts under a minute in all is jitter if the truck had no chance to be loaded, or to lose it. So is one that comes and goes, never stays for a minute, and is mostly gone. Once a truck may have dumped, a weight that's back for up to 30 seconds at a later tip is jitter too.
 - A destination is observed if the tray was up, or the weight went, inside a dump. A load counts at the moment its tray rose, or else at its last laden reading. A truck that turns up empty after a gap of over 30 seconds, and tips in another zone, has a `dump_missed`.
 - An unresolved load is `tipped_outside_dump`, `dump_missed`, or still `aboard` a truck that has been silent for 10 minutes. It's listed in the shift when it was tipped, first seen to be gone, or last seen, respectively.
 - A load whose loading was missed is credited to a shovel if the truck was last heard standing there, within 10 minutes. Otherwise its route's shovel is null.
@@ -41,6 +41,7 @@
 - A load has also gone if its weight falls under half inside a dump, across a gap of over 30 seconds, or by the time that the truck comes to a shovel. If the weight comes back, the rule for one that drops out applies.
 - A truck with carryback is laden again from a bucket on top of it at a shovel, which is 9% of its capacity, or from 15% elsewhere. One that's left with under 15% is empty, even if that's half of a small load.
 - The half is of the haul since the truck was last loaded or stood at a shovel. Until that has lasted a minute, a load is believed only up to 120% of capacity.
+- Low readings at a shovel show that carryback has fallen off. If they were wrong, it's taken for a load when its weight comes back.
 - Carryback is known by the load that left it. If that load was never seen, as before a truck's first reading, it's taken for a load until the truck is next loaded.
 
 **Cycles**

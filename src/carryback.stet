@@ -194,7 +194,7 @@ fn Tray.follow_load(edit self, stints: [Stint], index: Int, plan: Plan) {
 fn Tray.left_by_dump(self, stints: [Stint], index: Int, plan: Plan) -> Tonnes? {
   (last, stint) = (try stints.get(index - 1), stints[index])
   if comes_to_shovel(last, stint, plan) {
-    brought = min(last.payload, stint.payload)
+    brought = min(max(last.payload, @carryback), stint.payload)
     return if @is_under_half(brought) { brought } else { none }
   }
 

@@ -113,3 +113,8 @@ test "carryback that seems a bucket heavier, away from any shovel, is still carr
     expect summary(parked.travel(100, 60)) == [load]
   }
 }
+
+test "a high weight and a low one on the way to the shovel don't turn carryback into a load" {
+  returning = hauling().tip("crusher", 70).travel(10, 900).travel(10, 0)
+  expect summary(returning.stand(90, "S1", 70).travel(300, 70)) == [first_load]
+}

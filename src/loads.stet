@@ -1,7 +1,7 @@
 // Finds the load in each of a truck's trips: its weight, where it came from and where it went.
 import ./mine { Capacity, Plan, Tonnes }
 import ./spans { Second, Span }
-import ./stints { Stint, max_jitter_seconds, median, span_of }
+import ./stints { Stint, max_jitter_seconds, max_stray_seconds, median, span_of }
 import ./trips { Trip }
 
 // Anything lighter than this percentage of the truck's capacity is mud or jitter.
@@ -13,9 +13,6 @@ const max_finishing_seconds = 120
 
 // A truck that turns up loaded within this many seconds of standing at a shovel was loaded there.
 const max_unseen_loading_seconds = 600
-
-// A weight that comes back for no more than this many seconds may be a few wild ones.
-const max_stray_seconds = 30
 
 pub type Fate =
   | dumped(Text)
@@ -127,15 +124,18 @@ fn laden_run(stints: [Stint], trip: Trip, plan: Plan) -> Run? {
 }
 
 // Whether the weight at `index` is a brief one, on a truck that may have dumped since it was
-// last seen with its load.
+// last seen with its load. That may be a little before the run ends, if it ends with wild weights.
 fn is_stray(stints: [Stint], laden: Run, index: Int) -> Bool {
   dropped = stints[laden.last..index].find_last_where(stint => not stint.is_laden) else return false
   back_at = stints[laden.last + dropped + 1].first
-  span_of(stints, index).end - back_at <= max_stray_seconds
-    and any at in max(laden.last - 1, laden.first)..index {
-      stints[at].has_lapse_until(stints[at + 1])
-        or (stints[at].is_tray_raised and not stints[at + 1].is_tray_raised)
-    }
+  if span_of(stints, index).end - back_at > max_stray_seconds { return false }
+
+  doubtful_from = stints[laden.last].last - max_jitter_seconds
+  sure = stints[laden.first..laden.last].find_last_where(stint => stint.last < doubtful_from) else 0
+  any at in laden.first + sure..index {
+    stints[at].has_lapse_until(stints[at + 1])
+      or (stints[at].is_tray_raised and not stints[at + 1].is_tray_raised)
+  }
 }
 
 // Where the tray was up as the weight went. One that's raised at any other time dumps nothing.
@@ -223,13 +223,17 @@ fn is_jitter(
   came_unseen = not plan.is_shovel(first.zone)
     and (laden.first == 0 or stints[laden.first - 1].is_silent_until(first))
   went_unseen = last == stints.size - 1 or stints[last].is_silent_until(stints[last + 1])
-  may_have_moved = first.zone != stints[last].zone or came_unseen or went_unseen
-
-  is_explained = shovel is not none or (came_unseen and fate is :dumped(_) | :tipped_outside_dump)
   spells = laden_spells(stints[laden.first..=laden.last])
   is_brief = spells.sum() < max_jitter_seconds
   is_scattered = spells.all(seconds => seconds < max_jitter_seconds)
     and spells.sum() * 2 < stints[laden.last].last - first.first
+
+  has_left_shovel = shovel is not none and shovel != stints[last].zone and not is_brief
+  may_have_moved = first.zone != stints[last].zone or came_unseen or went_unseen or has_left_shovel
+
+  vanished = fate is :dump_missed and not stints[last].has_lapse_until(stints[last + 1])
+  is_explained = (shovel is not none and not vanished)
+    or (came_unseen and fate is :dumped(_) | :tipped_outside_dump)
   signs.sum(stint => stint.reading_count) < 2
     or not may_have_moved
     or is_scattered

@@ -1,5 +1,6 @@
 import random
 import ./drives { Drive }
+import ./rounds
 
 fn summary(drive: Drive) -> List<Text> {
   drive.loads().map(load => {
@@ -171,4 +172,46 @@ test "one low weight between two tips doesn't make the first the dump" {
   stuck = loaded().raise_tray(20, "crusher", 200).stand(10, "crusher", 0).stand(30, "crusher", 200)
   expect stuck.dump("crusher").travel(60, 0).loads().map(it => it.counted_at) == [1110]
   expect summary(stuck.travel(300, 200).dump("waste").travel(60, 0)) == ["200.0 S1 waste"]
+}
+
+test "no burst of wild weights changes a load, however it ends and whatever the truck does next" {
+  set_time_limit(5m)
+  idle = each(rounds.Idle.not_at_all, :tips_out, :passes_shovel)
+  first = rounds.Round {
+    is_from_s1: true,
+    tonnes: 180,
+    left_share: each(0, 400),
+    ending: each(rounds.Ending.all),
+    idle,
+  }
+
+  (steady, _) = rounds.work([first, rounds.Round { ..first, is_from_s1: false, idle: :not_at_all }])
+  (wild, real) = (Tonnes.units(each(0, 3500)), summary(steady))
+  for start in 0..steady.readings.size - 3 {
+    for length in 2..=3 {
+      times = steady.readings[start..start + length].map(((at, _)) => at)
+      expect (times, summary(steady.with_weight(wild, times))) == (times, real)
+    }
+  }
+}
+
+test "a burst just after a missed dump doesn't carry the load on to a wild weight at a later tip" {
+  gone = Drive {}.haul("S1", 200).silent(80).travel(300, 0).tip("waste", 0)
+  expect summary(gone.with_weight(180, [520, 530, 840])) == ["200.0 S1 dump_missed"]
+}
+
+test "a load counts though both its loading and its dump are in lapses" {
+  drive = Drive {}.stand(30, "S1", 0).silent(90).travel(300, 200).silent(90).travel(60, 0)
+  expect summary(drive) == ["200.0 S1 dump_missed"]
+}
+
+test "wild weights as a truck comes to a shovel don't join its load to the last" {
+  back = Drive {}.haul("S1", 200).silent(200).travel(300, 50).haul("S2", 180).tip("waste", 0)
+  for wild in [
+    back.with_weight(300, [920, 930, 940]),
+    back.with_weight(300, [920, 940]),
+    back.with_weight(300, [920]).with_weight(0, [910, 930]),
+  ] {
+    expect summary(wild) == ["200.0 S1 dump_missed", "180.0 S2 waste"]
+  }
 }

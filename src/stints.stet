@@ -16,6 +16,9 @@ const max_steady_gap = 30
 // A weight that nothing explains is put down to jitter, unless it lasts this many seconds.
 pub const max_jitter_seconds = 60
 
+// A weight that lasts no more than this many seconds may be a few wild ones, wherever it is.
+pub const max_stray_seconds = 30
+
 const stopped_below: Kph = 2
 
 // These are percentages of a truck's capacity. An empty tray still has jitter and caked-on mud.

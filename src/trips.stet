@@ -3,7 +3,7 @@
 // Whether a trip ends at a stint depends only on that stint and the two beside it. So any part of a
 // truck's history is cut in the same places as all of it, and a report needn't read all of it.
 import ./mine { Plan }
-import ./stints { Stint }
+import ./stints { Stint, max_stray_seconds }
 
 // One low weight may be jitter, so it takes a second one, or a raised tray.
 pub fn is_surely_empty(stints: [Stint], index: Int) -> Bool {
@@ -21,6 +21,12 @@ fn is_blip(stints: [Stint], index: Int) -> Bool {
     and before.is_laden != stint.is_laden
     and next.is_laden != stint.is_laden
     and not stint.has_lapse_until(next)
+}
+
+// Whether the stint's weight is too brief to outweigh the empty tray before it.
+fn was_just_empty(stints: [Stint], index: Int) -> Bool {
+  (some(before), stint) = (stints.get(index - 1), stints[index]) else return false
+  not before.is_laden and stint.last - before.last <= max_stray_seconds
 }
 
 // Low weights alone never end a trip. If the weight comes back before the truck has had a chance to
@@ -41,9 +47,9 @@ pub fn ends_trip(stints: [Stint], index: Int, plan: Plan) -> Bool {
     is_surely_empty(stints, index) and (stint.stands_at_shovel(plan) or leaves_dump or falls_silent)
 
   comes_unseen = falls_silent and next.is_stopped and plan.site_near(stint.zone) != next.zone
-  comes_back_to_shovel = leaves
-    and plan.is_shovel(next.zone)
-    and (not stint.is_laden or stint.is_tray_raised or comes_unseen)
+  comes_empty = not stint.is_laden or (next.is_stopped and was_just_empty(stints, index))
+  comes_back_to_shovel =
+    leaves and plan.is_shovel(next.zone) and (comes_empty or stint.is_tray_raised or comes_unseen)
 
   // It was being loaded, and after a silence it's at an earlier bucket.
   is_loading_anew = falls_silent
