@@ -41,6 +41,12 @@ pub type Cycle {
 
 // `since` is when the truck was first heard. A load that's still aboard has no cycle yet.
 pub fn cut(since: Second, loads: [Load], timeline: [Stretch]) -> List<Cycle> {
+  claim result.map(cycle => cycle.load) == loads.filter(load => load.fate is not :aboard)
+  claim every i, cycle in result {
+    cycle.span.start == (if i == 0 { since } else { result[i - 1].span.end })
+      and cycle.span.end == cycle.load.carried.end
+  }
+
   var cycles = List<Cycle>(), start = since
   for load in loads {
     if load.fate is :aboard { continue }

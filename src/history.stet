@@ -17,7 +17,8 @@ const max_stints_outside = 50_000
 
 // Within the span that it was read for, and the cycles of the loads counted there, this is just
 // what the whole logbook would give. It has nothing from before `since`.
-pub data History { since: Second, loads: List<Load>, timeline: List<Stretch> }
+pub type History { since: Second, pub readonly loads: List<Load>, timeline: List<Stretch> }
+  claim loads.one_at_a_time(@loads)
 
 pub fn History.read(
   logbook: Logbook,
@@ -92,6 +93,9 @@ pub fn History.during(self, span: Span) -> List<Stretch> {
 // The cycles whose loads count in `shift`. `occupancy` is when trucks were using sites, in order.
 pub fn History.cycles_in(self, shift: Span, occupancy: [Stretch]) -> List<Cycle> {
   claim every cycle in result { shift.start <= cycle.load.counted_at < shift.end }
+  claim result.map(cycle => cycle.load) == @loads
+    .filter(load => load.fate is not :aboard)
+    .filter(load => shift.start <= load.counted_at < shift.end)
 
   cycles.cut(@since, @loads, queues.mark(@timeline, occupancy))
     .filter(cycle => shift.has(cycle.load.counted_at))

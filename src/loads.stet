@@ -1,7 +1,9 @@
 // Finds the load in each of a truck's trips: its weight, where it came from and where it went.
 import ./mine { Capacity, Plan, Tonnes }
 import ./spans { Second, Span }
-import ./stints { Stint, max_jitter_seconds, max_stray_seconds, median, span_of }
+import ./stints {
+  Stint, are_in_order, in_order, max_jitter_seconds, max_stray_seconds, median, span_of,
+}
 import ./trips { Trip }
 
 // Anything lighter than this percentage of the truck's capacity is mud or jitter.
@@ -38,13 +40,42 @@ pub fn Load.dump(self) -> Text? {
 }
 
 pub fn find(stints: [Stint], capacity: Capacity, plan: Plan) -> List<Load> {
+  require are_in_order(stints)
+  claim one_at_a_time(result)
   claim every load in result {
     if load.fate is :dumped(dump) { is_observed_dump(dump, stints, plan) }
   }
 
-  trips.cut(stints, plan)
-    .filter_map(trip => load_in(stints, trip, plan))
-    .filter(load => is_heavy_enough(load.tonnes, capacity))
+  all = trips.cut(stints, plan)
+  var found = List<Load>()
+  for index, trip in all {
+    invariant one_at_a_time(found)
+    invariant index == all.size or every load in found {
+      load.carried.start < stints[all[index].start].first
+        and load.carried.end <= stints[all[index].start].first
+    }
+
+    load = load_in(stints, trip, plan) else continue
+    if is_heavy_enough(load.tonnes, capacity) { found.push(load) }
+  }
+
+  found
+}
+
+// A truck is done with each load before it starts on the next, so no haul is found twice. A load
+// counts at a time when it was aboard, or had just gone.
+pub spec fn one_at_a_time(loads: [Load]) -> Bool {
+  every j, load in loads {
+    load.carried.start <= load.counted_at <= load.carried.end and every i in 0..j {
+      loads[i].carried.start < load.carried.start and loads[i].carried.end <= load.carried.start
+    }
+  }
+}
+
+spec fn is_within(load: Load, stints: [Stint], trip: Trip) -> Bool {
+  stints[trip.start].first <= load.carried.start <= stints[trip.end - 1].first
+    and load.carried.start <= load.counted_at <= load.carried.end
+    and (trip.end == stints.size or load.carried.end <= stints[trip.end].first)
 }
 
 pub fn is_heavy_enough(tonnes: Tonnes, capacity: Capacity) -> Bool {
@@ -59,6 +90,8 @@ spec fn is_observed_dump(dump: Text, stints: [Stint], plan: Plan) -> Bool {
 data Run { first: Int, last: Int }
 
 fn load_in(stints: [Stint], trip: Trip, plan: Plan) -> Load? {
+  proved require in_order(stints) and 0 <= trip.start < trip.end <= stints.size
+  claim if result is some(load) { is_within(load, stints, trip) }
   claim if result?.fate is some(:dumped(dump)) { is_observed_dump(dump, stints, plan) }
 
   laden = try laden_run(stints, trip, plan)
@@ -88,6 +121,8 @@ fn load_in(stints: [Stint], trip: Trip, plan: Plan) -> Load? {
 // The run in which laden readings outnumber empty ones by the most. That bridges the weights that
 // dropped out, and leaves out the ones that jumped.
 fn mostly_laden_run(stints: [Stint], trip: Trip) -> Run? {
+  claim if result is some(run) { trip.start <= run.first <= run.last < trip.end }
+
   var best: Run? = none
   var best_lead = 0, lead = 0, first = trip.start
   for index in trip.start..trip.end {
@@ -106,6 +141,8 @@ fn mostly_laden_run(stints: [Stint], trip: Trip) -> Run? {
 // Where the load was aboard. A weight under a shovel, or as the tray rises, is believed even if
 // it's outnumbered.
 fn laden_run(stints: [Stint], trip: Trip, plan: Plan) -> Run? {
+  claim if result is some(run) { trip.start <= run.first <= run.last < trip.end }
+
   var run = try mostly_laden_run(stints, trip)
   for index in run.last + 1..trip.end {
     is_tipping = stints[index..trip.end].first_items(2).any(stint => stint.is_tray_raised)
@@ -140,6 +177,9 @@ fn is_stray(stints: [Stint], laden: Run, index: Int) -> Bool {
 
 // Where the tray was up as the weight went. One that's raised at any other time dumps nothing.
 fn tip_run(stints: [Stint], trip: Trip, laden: Run) -> Run? {
+  proved require laden.last < trip.end
+  claim if result is some(run) { laden.first <= run.first <= run.last < trip.end }
+
   last_laden = stints[laden.last].last
   first_empty = stints.get(laden.last + 1)?.first else last_laden
   found = try stints[laden.first..tip_limit(stints, trip, laden)].find_last_where(stint => {

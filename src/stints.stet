@@ -80,13 +80,42 @@ fn Stint.goes_on_with(self, next: Stint, capacity: Capacity) -> Bool {
     and not @is_silent_until(next)
 }
 
+pub fn are_in_order(stints: [Stint]) -> Bool {
+  claim result == in_order(stints)
+
+  every i, stint in stints {
+    stint.first <= stint.last and (i == 0 or stints[i - 1].last < stint.first)
+  }
+}
+
+pub spec fn in_order(stints: [Stint]) -> Bool {
+  every j, later in stints {
+    later.first <= later.last and every i in 0..j { stints[i].last < later.first }
+  }
+}
+
 // `readings` are in order of time.
 pub fn condense(readings: [(Second, Reading)], capacity: Capacity) -> List<Stint> {
+  spec is_sorted = every j, later in readings {
+    every i in 0..j { readings[i].0 < later.0 }
+  }
+
+  claim result.sum(stint => stint.reading_count) == readings.size
+  claim if is_sorted { in_order(result) }
+
   var stints = List<Stint>(), start = 0
   while start < readings.size {
+    invariant if is_sorted { in_order(stints) }
+    invariant if is_sorted and start < readings.size {
+      every stint in stints { stint.last < readings[start].0 }
+    }
+
     var stint = Stint(readings[start].0, readings[start].1, capacity)
     var payloads: List<Tonnes> = [stint.payload]
-    for (at, reading) in readings[start + 1..] {
+    for done, (at, reading) in readings[start + 1..] {
+      invariant payloads.size == done + 1
+      invariant stint.first == readings[start].0 and stint.last == readings[start + done].0
+
       if not stint.goes_on_with(Stint(at, reading, capacity), capacity) { break }
       stint.last = at
       payloads.push(reading.payload)

@@ -67,9 +67,22 @@ pub fn ends_trip(stints: [Stint], index: Int, plan: Plan) -> Bool {
 // The stints from `start` up to `end`. A truck's last trip is still under way.
 pub data Trip { start: Int, end: Int }
 
+// Each of the first `count` stints is in just one trip, and the trips are in order.
+pub spec fn divides(trips: [Trip], count: Int) -> Bool {
+  (trips.last()?.end else 0) == count and every j, trip in trips {
+    trip.start == (if j == 0 { 0 } else { trips[j - 1].end })
+      and 0 <= trip.start < trip.end <= count
+      and every i in 0..j { trips[i].end <= trip.start }
+  }
+}
+
 pub fn cut(stints: [Stint], plan: Plan) -> List<Trip> {
+  claim divides(result, stints.size)
+
   var trips = List<Trip>(), start = 0
   for index in 0..stints.size {
+    invariant divides(trips, start) and start <= index and (start == index or index < stints.size)
+
     if index == stints.size - 1 or ends_trip(stints, index, plan) {
       trips.push(Trip { start, end: index + 1 })
       start = index + 1
