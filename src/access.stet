@@ -34,6 +34,7 @@ pub spec fn Viewer.is_entitled_to(self, state: State, truck: Str) -> Bool {
 
 pub fn Viewer.trucks(self, state: State) -> List<(Text, Truck)> {
   claim every entry in result { @is_entitled_to(state, entry.0) }
+  claim result == state.trucks.entries().filter(entry => @is_entitled_to(state, entry.0))
 
   state.trucks.all().to_list().filter(((_, truck)) => @may_see(truck))
 }

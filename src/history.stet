@@ -90,12 +90,16 @@ pub fn History.during(self, span: Span) -> List<Stretch> {
   @timeline.filter_map(stretch => Stretch { ..stretch, span: try stretch.span.overlap(span) })
 }
 
+pub spec fn History.finished_in(self, shift: Span) -> List<Load> {
+  @loads
+    .filter(load => load.fate is not :aboard)
+    .filter(load => shift.start <= load.counted_at < shift.end)
+}
+
 // The cycles whose loads count in `shift`. `occupancy` is when trucks were using sites, in order.
 pub fn History.cycles_in(self, shift: Span, occupancy: [Stretch]) -> List<Cycle> {
   claim every cycle in result { shift.start <= cycle.load.counted_at < shift.end }
-  claim result.map(cycle => cycle.load) == @loads
-    .filter(load => load.fate is not :aboard)
-    .filter(load => shift.start <= load.counted_at < shift.end)
+  claim result.map(cycle => cycle.load) == @finished_in(shift)
 
   cycles.cut(@since, @loads, queues.mark(@timeline, occupancy))
     .filter(cycle => shift.has(cycle.load.counted_at))

@@ -27,14 +27,36 @@ fn fleet_during(state: State, plan: Plan, span: Span) -> List<Stretch> {
   })
 }
 
+// One history for each truck that the viewer may see, which was read from that truck's own pages.
+fn histories_for(state: State, viewer: Viewer, plan: Plan, shift: Span) -> List<(Text, History)> {
+  claim result.map(entry => entry.0) == viewer.trucks(state).map(entry => entry.0)
+  claim every entry in result {
+    any History.read(_, truck, _, _, span) returned history {
+      truck == entry.0 and span == shift and identical(history, entry.1)
+    }
+  }
+
+  var histories = List<(Text, History)>()
+  for (id, truck) in viewer.trucks(state) {
+    histories.push((id, History.read(state.logbook, id, truck.capacity, plan, shift)))
+  }
+
+  histories
+}
+
 pub data TruckCycles { truck: Text, cycles: List<Cycle> }
 
 pub fn cycles_in(state: State, viewer: Viewer, shift: Span) -> List<TruckCycles> {
   claim every entry in result { viewer.is_entitled_to(state, entry.truck) }
+  claim any histories_for(_, _, _, span) returned histories {
+    span == shift and result.size == histories.size and every i, (truck, history) in histories {
+      result[i].truck == truck
+        and result[i].cycles.map(cycle => cycle.load) == history.finished_in(shift)
+    }
+  }
 
   plan = plan_of(state)
-  histories = viewer.trucks(state)
-    .map(((id, truck)) => (id, History.read(state.logbook, id, truck.capacity, plan, shift)))
+  histories = histories_for(state, viewer, plan, shift)
 
   // Any truck may have been the one ahead, and a cycle's waits may have been long before its shift.
   waits = histories.flat_map(((_, history)) => history.waits_of_cycles_in(shift))
@@ -51,17 +73,52 @@ pub fn cycles_in(state: State, viewer: Viewer, shift: Span) -> List<TruckCycles>
 // The loads that count in the shift, in order. That leaves out those that are still on their way.
 pub fn hauls_in(state: State, viewer: Viewer, shift: Span, now: Second) -> List<Haul> {
   claim every haul in result { viewer.is_entitled_to(state, haul.truck) }
+  claim any histories_for(_, _, _, span) returned histories {
+    span == shift
+      and is_permutation(result, histories.flat_map(entry => due_from(entry, shift, now)))
+  }
 
-  plan = plan_of(state)
+  hauls_among(histories_for(state, viewer, plan_of(state), shift), shift, now)
+}
+
+// What a shift's report owes for one truck: each load that counts in it, unless that's aboard and
+// was seen in the last ten minutes.
+spec fn due_from(entry: (Text, History), shift: Span, now: Second) -> List<Haul> {
+  entry.1.loads
+    .filter(
+      load => shift.start <= load.counted_at < shift.end
+        and (load.fate is not :aboard or load.last_seen_at + 600 < now)
+    )
+    .map(load => Haul { truck: entry.0, load })
+}
+
+fn hauls_among(histories: [(Text, History)], shift: Span, now: Second) -> List<Haul> {
+  claim is_permutation(result, histories.flat_map(entry => due_from(entry, shift, now)))
+  claim every haul in result {
+    any entry in histories { entry.0 == haul.truck }
+  }
+
   var hauls = List<Haul>()
-  for (id, truck) in viewer.trucks(state) {
-    for load in History.read(state.logbook, id, truck.capacity, plan, shift).loads {
-      is_on_its_way = load.fate is :aboard and now - load.last_seen_at <= max_silence_aboard
-      if shift.has(load.counted_at) and not is_on_its_way { hauls.push(Haul { truck: id, load }) }
-    }
+  for done, entry in histories {
+    invariant hauls == histories[..done].flat_map(each => due_from(each, shift, now))
+
+    hauls.append(hauls_of(entry, shift, now))
   }
 
   hauls.sorted_by(haul => haul.load.counted_at)
+}
+
+fn hauls_of(entry: (Text, History), shift: Span, now: Second) -> List<Haul> {
+  claim result == due_from(entry, shift, now)
+
+  (truck, history) = entry
+  var hauls = List<Haul>()
+  for load in history.loads {
+    is_on_its_way = load.fate is :aboard and now - load.last_seen_at <= max_silence_aboard
+    if shift.has(load.counted_at) and not is_on_its_way { hauls.push(Haul { truck, load }) }
+  }
+
+  hauls
 }
 
 // These figures mix every contractor's trucks, so they're for dispatchers only.
