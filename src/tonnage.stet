@@ -17,6 +17,7 @@ pub fn tally(hauls: [Haul], shift: Span) -> Tally {
   claim result.routes.sum(route => route.loads) + result.unresolved.size == in_shift.size
   claim result.unresolved == in_shift.filter(haul => haul.load.fate is not :dumped(_))
   claim result.routes.sum(route => route.tonnes.units) == in_shift.sum(delivered_units)
+  claim are_routes_of(result.routes, in_shift)
 
   counted = hauls.filter(haul => shift.has(haul.load.counted_at))
   Tally { routes: by_route(counted), unresolved: counted.filter(haul => haul.load.dump() is none) }
@@ -26,13 +27,42 @@ spec fn delivered_units(haul: Haul) -> Int {
   if haul.load.fate is :dumped(_) { haul.load.tonnes.units } else { 0 }
 }
 
+// Each delivered load has a route, no route is listed twice or unused, and a route's figures are
+// those of just the loads that went from its shovel to its dump.
+pub spec fn are_routes_of(routes: [Route], hauls: [Haul]) -> Bool {
+  every haul in hauls {
+    if haul.load.fate is :dumped(_) {
+      any route in routes { took(haul, route.shovel, route.dump) }
+    }
+  }
+    and every j, route in routes {
+      route.loads > 0
+        and route.loads == hauls.count(haul => took(haul, route.shovel, route.dump))
+        and route.tonnes.units == hauls.sum(haul => units_on(haul, route.shovel, route.dump))
+        and every i in 0..j {
+          routes[i].shovel != route.shovel or routes[i].dump != route.dump
+        }
+    }
+}
+
+spec fn took(haul: Haul, shovel: Text?, dump: Text) -> Bool {
+  haul.load.shovel == shovel and haul.load.fate is :dumped(place) and place == dump
+}
+
+spec fn units_on(haul: Haul, shovel: Text?, dump: Text) -> Int {
+  if took(haul, shovel, dump) { haul.load.tonnes.units } else { 0 }
+}
+
 fn by_route(hauls: [Haul]) -> List<Route> {
   claim result.sum(route => route.loads) + hauls.count(haul => haul.load.fate is not :dumped(_))
     == hauls.size
   claim result.sum(route => route.tonnes.units) == hauls.sum(delivered_units)
+  claim are_routes_of(result, hauls)
 
   var routes = List<Route>()
-  for haul in hauls {
+  for done, haul in hauls {
+    invariant are_routes_of(routes, hauls[..done])
+
     load = haul.load
     dump = load.dump() else continue
     match routes.find_where(route => route.shovel == load.shovel and route.dump == dump) {
