@@ -23,11 +23,45 @@ pub fn Span.overlap(self, other: Span) -> Span? {
   if both.start < both.end { both } else { none }
 }
 
+pub spec fn include(spans: [Span], at: Second) -> Bool {
+  any span in spans { span.start <= at < span.end }
+}
+
+pub spec fn are_apart(spans: [Span]) -> Bool {
+  every j, later in spans {
+    later.start <= later.end and every i in 0..j { spans[i].end < later.start }
+  }
+}
+
 // Returns the same times as spans that are in order and apart. Gaps of up to `bridging` seconds are
 // filled in.
-pub fn union(spans: [Span], bridging: Int = 0) -> List<Span> {
+pub fn union(spans: [Span], bridging: Size = 0) -> List<Span> {
+  require spans.all(span => span.start <= span.end)
+  claim are_apart(result)
+  claim every at: Second {
+    if include(spans, at) { include(result, at) }
+  }
+
+  claim every at: Second {
+    if bridging == 0 and include(result, at) { include(spans, at) }
+  }
+
+  sorted = spans.sorted_by(it => it.start)
   var joined = List<Span>()
-  for span in spans.sorted_by(it => it.start) {
+  for done, span in sorted {
+    invariant are_apart(joined)
+    invariant every earlier in joined {
+      every later in sorted[done..] { earlier.start <= later.start }
+    }
+
+    invariant every earlier in sorted[..done] {
+      any whole in joined { whole.start <= earlier.start and earlier.end <= whole.end }
+    }
+
+    invariant every at: Second {
+      if bridging == 0 and include(joined, at) { include(spans, at) }
+    }
+
     if edit joined.last() is some(last) and span.start - last.end <= bridging {
       last.end = max(last.end, span.end)
     } else {
