@@ -274,6 +274,24 @@ pub data Verdict is Json {
 }
 
 pub fn judge(periods: [Period]) -> Verdict {
+  require periods.all(period => period.span.start <= period.span.end)
+  spec for_trucks = time_in(periods, :waiting_for_trucks)
+  spec for_shovel = time_in(periods, :loading_with_queue) + time_in(periods, :idle_with_trucks)
+  spec work = for_trucks + for_shovel + time_in(periods, :loading)
+  claim result.shovel_waited_seconds == for_trucks and result.trucks_waited_seconds == for_shovel
+  claim result.loading_seconds == time_in(periods, :loading) + time_in(periods, :loading_with_queue)
+  claim (result.held_up_by is :trucks) == ((for_trucks - for_shovel) * 20 > work)
+  claim (result.held_up_by is :shovels) == ((for_shovel - for_trucks) * 20 > work)
+
+  // Nobody is sent more trucks for a shovel that never waited, nor the other way round.
+  claim if result.held_up_by is :trucks {
+    any it in periods { it.activity is :waiting_for_trucks }
+  }
+
+  claim if result.held_up_by is :shovels {
+    any it in periods { it.activity is :loading_with_queue | :idle_with_trucks }
+  }
+
   alone = seconds_of(periods, :loading)
   with_queue = seconds_of(periods, :loading_with_queue)
   shovel_waited = seconds_of(periods, :waiting_for_trucks)
@@ -294,6 +312,12 @@ pub fn judge(periods: [Period]) -> Verdict {
   }
 }
 
+spec fn time_in(periods: [Period], activity: Activity) -> Int {
+  periods.sum(it => if it.activity == activity { it.span.end - it.span.start } else { 0 })
+}
+
 fn seconds_of(periods: [Period], activity: Activity) -> Int {
+  claim result == time_in(periods, activity)
+
   periods.filter(period => period.activity == activity).sum(period => period.span.seconds())
 }
