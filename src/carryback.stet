@@ -3,6 +3,8 @@
 //
 // Whether a weight is carryback depends on what the truck did earlier. So its stints are cut at
 // fresh starts, where nothing earlier matters, and each part is marked by itself.
+part proofs/carryback
+
 import ./loads
 import ./mine { Capacity, Plan, Tonnes }
 import ./stints { Stint, is_bucket_more, is_laden_at, max_jitter_seconds, median, span_of }
@@ -18,23 +20,117 @@ const max_settling_stints = 16
 const max_unconfirmed_percent = 120
 
 pub fn mark(edit stints: [Stint], capacity: Capacity, plan: Plan) {
+  require stints.all(stint => stint.reading_count > 0)
   claim every i in 0..stints.size {
     stints[i] == (old stints)[i] or stints[i] == Stint { ..(old stints)[i], is_laden: false }
   }
 
-  var start = 0
-  for end in fresh_starts(stints, capacity, plan) + [stints.size] {
-    for index in only_carryback(stints[start..end], capacity, plan) {
-      stints[start + index].is_laden = false
+  claim every i in 0..stints.size {
+    if stints[i] != (old stints)[i] { may_be_carryback(old stints, i, capacity) }
+  }
+
+  claim every loaded in 0..stints.size {
+    every away in 0..stints.size {
+      if is_plain_dump(old stints, loaded, away, capacity, plan) { not stints[away].is_laden }
+    }
+  }
+
+  for index in find(stints, capacity, plan) { stints[index].is_laden = false }
+}
+
+// Its weight is under half of an earlier one, give or take the 15% that an empty tray may show. So
+// a truck that has never weighed over its capacity keeps any load of 65% of that.
+spec fn may_be_carryback(stints: [Stint], index: Int, capacity: Capacity) -> Bool {
+  0 <= index < stints.size
+    and (stints[index].payload.units * 100 < capacity.units * 15 or any i in 0..index {
+      stints[index].payload.units * 100 < stints[i].payload.units * 50 + capacity.units * 15
+    })
+}
+
+// Whatever came before, the truck stands at a shovel with a load at `loaded`, and is heard all the
+// way to a tip. At `away` it's driving off outside any dump, with under half of each weight on the
+// haul, and it's at least two minutes until the next stint.
+spec fn is_plain_dump(
+  stints: [Stint],
+  loaded: Int,
+  away: Int,
+  capacity: Capacity,
+  plan: Plan,
+) -> Bool {
+  if not (0 <= loaded < away < stints.size) { return false }
+  left = stints[away]
+  stints[loaded].stands_at_shovel(plan)
+    and every i in loaded..away {
+      carries_on(stints[i], stints[i + 1], left.payload.units, capacity, plan)
+    }
+    and stints[away - 1].is_tray_raised
+    and not (left.is_tray_raised or left.is_stopped or plan.is_dump(left.zone))
+    and left.payload.units * 100 < capacity.units * 60
+    and (away + 1 == stints.size or stints[away + 1].first - left.first > 120)
+}
+
+// The stint shows a load of over twice `left`, or a tip. The next follows with no silence, no new
+// bucket and no new shovel.
+spec fn carries_on(stint: Stint, next: Stint, left: Int, capacity: Capacity, plan: Plan) -> Bool {
+  stint.is_laden
+    and (if stint.is_tray_raised {
+      not plan.is_shovel(stint.zone)
+    } else {
+      outweighs(stint.payload.units, left, capacity)
+    })
+    and next.first - stint.last <= 120
+    and (next.payload.units - stint.payload.units) * 100 < capacity.units * 9
+    and (next.zone == stint.zone or not plan.is_shovel(next.zone))
+}
+
+spec fn outweighs(load: Int, left: Int, capacity: Capacity) -> Bool {
+  load > left * 2 and load * 4 >= capacity.units
+}
+
+// The indexes of the stints with only carryback.
+fn find(stints: [Stint], capacity: Capacity, plan: Plan) -> List<Int> {
+  proved require every stint in stints { stint.reading_count > 0 }
+  claim every index in result { may_be_carryback(stints, index, capacity) }
+  claim has_plain_dumps(result, stints, stints.size, capacity, plan)
+
+  ends = fresh_starts(stints, capacity, plan) + [stints.size]
+  var found = List<Int>(), start = 0
+  for done, end in ends {
+    invariant start == (if done == 0 { 0 } else { ends[done - 1] })
+    invariant every index in found { may_be_carryback(stints, index, capacity) }
+    invariant has_plain_dumps(found, stints, start, capacity, plan)
+
+    part = only_carryback(stints[start..end], capacity, plan)
+    spec before = found
+    found.append(part.map(index => start + index))
+    prove every index in part { may_be_carryback(stints, start + index, capacity) } by {
+      carryback_in_part(stints, start, end, index, capacity)
+    }
+
+    prove every i in 0..part.size { found[before.size + i] == start + part[i] }
+    prove every index in part { found.has(start + index) }
+    prove every index in before { found.has(index) }
+    prove every loaded in 0..stints.size {
+      every away in start..end {
+        if is_plain_dump(stints, loaded, away, capacity, plan) { part.has(away - start) }
+      }
+    } by {
+      dumps_in_part(stints, start, end, part, capacity, plan)
     }
 
     start = end
   }
+
+  found
 }
 
 // Each depends only on the few minutes around it. So between two of them, any part of a truck's
 // history is marked just as all of it would be.
 pub fn fresh_starts(stints: [Stint], capacity: Capacity, plan: Plan) -> List<Int> {
+  claim every index in result {
+    0 < index < stints.size and breaks_haul(stints, index, capacity)
+  }
+
   var starts = List<Int>()
   for index in 2..stints.size {  // Whether a trip starts at a stint depends on the two before.
     if is_clean(stints, index, plan) or is_topped_up(stints, index, capacity, plan) {
@@ -84,25 +180,59 @@ fn just_before(stints: [Stint], index: Int) -> [Stint]? {
   stints[start..index]
 }
 
-// The indexes of the stints with only carryback. `stints` go from one fresh start to the next.
+// `stints` go from one fresh start to the next.
 fn only_carryback(stints: [Stint], capacity: Capacity, plan: Plan) -> List<Int> {
+  proved require every stint in stints { stint.reading_count > 0 }
+  claim every index in result { may_be_carryback(stints, index, capacity) }
+  claim has_plain_dumps(result, stints, stints.size, capacity, plan)
+
   var found = List<Int>(), tray = Tray { capacity }
   for index, stint in stints {
+    invariant tray.capacity == capacity and tray.is_valid() and tray.is_from(stints, index)
+    invariant every earlier in found { may_be_carryback(stints, earlier, capacity) }
+    invariant has_plain_dumps(found, stints, index, capacity, plan)
+    invariant every loaded in 0..index {
+      every away in index..stints.size {
+        if is_plain_dump(stints, loaded, away, capacity, plan) {
+          tray.expects(stints[away].payload.units)
+        }
+      }
+    }
+
     if index > 0 and may_hide_dump(stints[index - 1], stint, plan) { tray.may_have_dumped = true }
     if tray.left_by_dump(stints, index, plan) is some(left) {
       gone_from = tray.unseen_from
       tray = Tray { capacity, carryback: left }
       for earlier in gone_from..index {
+        invariant has_plain_dumps(found, stints, index, capacity, plan)
+
         if tray.is_carryback(stints[earlier].payload, is_under_bucket: false) {
           found.push(earlier)
         }
       }
     }
 
+    prove tray.is_valid() and tray.is_from(stints, index)
+    prove every loaded in 0..index {
+      every away in index..stints.size {
+        if is_plain_dump(stints, loaded, away, capacity, plan) {
+          if away == index {
+            tray.is_carryback(stint.payload, false)
+          } else {
+            tray.expects(stints[away].payload.units)
+          }
+        }
+      }
+    }
+
+    prove has_plain_dumps(found, stints, index, capacity, plan)
     if tray.is_carryback(stint.payload, is_under_bucket: stint.stands_at_shovel(plan)) {
       found.push(index)
+      prove has_plain_dumps(found, stints, index + 1, capacity, plan)
       tray.follow_carryback(stints, index, plan)
     } else {
+      prove every loaded in 0..index { not is_plain_dump(stints, loaded, index, capacity, plan) }
+      prove has_plain_dumps(found, stints, index + 1, capacity, plan)
       tray.follow_load(stints, index, plan)
     }
   }
@@ -138,6 +268,10 @@ fn Tray.is_carryback(self, weight: Tonnes, is_under_bucket: Bool) -> Bool {
 
 // Whether there's a load and this is less than half of its weight, the median of its haul so far.
 fn Tray.is_under_half(self, weight: Tonnes) -> Bool {
+  proved require @is_valid()
+  claim result == @takes_for_under_half(weight.units)
+  claim if result { @heaviest is some(most) and weight.units * 2 < most.units }
+
   heaviest = @heaviest else return false
   if not @is_confirmed() and weight * 200 >= @capacity * max_unconfirmed_percent { return false }
   if @hauled_at.is_empty() { return weight * 2 < heaviest }
@@ -152,6 +286,19 @@ fn Tray.is_under_half(self, weight: Tonnes) -> Bool {
 
 // Carryback may be tipped out, or fall off on the way to the shovel.
 fn Tray.follow_carryback(edit self, stints: [Stint], index: Int, plan: Plan) {
+  proved require @is_valid() and @is_from(stints, index) and 0 <= index < stints.size
+  proved require stints[index].reading_count > 0
+  proved require @is_carryback(stints[index].payload, stints[index].stands_at_shovel(plan))
+  claim @capacity == old @capacity and @is_valid() and @is_from(stints, index + 1)
+  claim every loaded in 0..=index {
+    every away in index + 1..stints.size {
+      if is_plain_dump(stints, loaded, away, @capacity, plan)
+          and (loaded == index or (old self).expects(stints[away].payload.units)) {
+        @expects(stints[away].payload.units)
+      }
+    }
+  }
+
   stint = stints[index]
   has_tipped = index > 0 and stints[index - 1].is_tray_raised and not stint.is_tray_raised
   is_weighed = stint.is_laden and stint.reading_count >= 2 and stint.stands_at_shovel(plan)
@@ -162,6 +309,18 @@ fn Tray.follow_carryback(edit self, stints: [Stint], index: Int, plan: Plan) {
 
 // Takes the stint's weight as the load's, unless it's too light or it's jitter.
 fn Tray.follow_load(edit self, stints: [Stint], index: Int, plan: Plan) {
+  proved require @is_valid() and @is_from(stints, index) and 0 <= index < stints.size
+  proved require stints[index].reading_count > 0
+  claim @capacity == old @capacity and @is_valid() and @is_from(stints, index + 1)
+  claim every loaded in 0..=index {
+    every away in index + 1..stints.size {
+      if is_plain_dump(stints, loaded, away, @capacity, plan)
+          and (loaded == index or (old self).expects(stints[away].payload.units)) {
+        @expects(stints[away].payload.units)
+      }
+    }
+  }
+
   stint = stints[index]
   if @is_under_half(stint.payload) { return }
 
@@ -192,6 +351,9 @@ fn Tray.follow_load(edit self, stints: [Stint], index: Int, plan: Plan) {
 
 // If this stint shows that the load has been dumped, returns what it left in the tray.
 fn Tray.left_by_dump(self, stints: [Stint], index: Int, plan: Plan) -> Tonnes? {
+  proved require @is_valid()
+  claim if result is some(left) { @heaviest is some(most) and left.units * 2 < most.units }
+
   (last, stint) = (try stints.get(index - 1), stints[index])
   if comes_to_shovel(last, stint, plan) {
     brought = min(max(last.payload, @carryback), stint.payload)
@@ -229,6 +391,13 @@ fn comes_to_shovel(last: Stint, next: Stint, plan: Plan) -> Bool {
 
 // The weight from `index` on, until the truck next has a chance to dump or to load.
 fn settled_weight(stints: [Stint], index: Int, plan: Plan) -> Tonnes {
+  claim any at in index..stints.size {
+    stints[at].payload == result
+      and (at == index
+        or (stints[index + 1].first - stints[index].first <= 120
+          and every i in index..=at { not stints[i].is_tray_raised }))
+  }
+
   ahead = stints[index..].first_items(max_settling_stints)
   var end = 1
   while ahead.get(end) is some(next) and next.first - ahead[0].first <= settling_seconds {

@@ -118,3 +118,9 @@ test "a high weight and a low one on the way to the shovel don't turn carryback 
   returning = hauling().tip("crusher", 70).travel(10, 900).travel(10, 0)
   expect summary(returning.stand(90, "S1", 70).travel(300, 70)) == [first_load]
 }
+
+test "an everyday trip is a plain dump, so the claim on those isn't empty" {
+  tipped = hauling().raise_tray(20, "crusher", 200).raise_tray(20, "crusher", 60)
+  all = stints.condense(tipped.travel(300, 60).stand(30, "S1", 60).readings, capacity)
+  claim is_plain_dump(all, loaded: 2, away: 6, capacity, plan)
+}

@@ -136,6 +136,10 @@ pub fn condense(readings: [(Second, Reading)], capacity: Capacity) -> List<Stint
 
 // The weight at the middle reading.
 pub fn median(stints: [Stint]) -> Tonnes? {
+  claim if result is some(weight) {
+    any stint in stints { stint.payload == weight }
+  }
+
   var weights = stints.map(stint => (stint.payload, stint.reading_count))
   weights.sort_by_int(((payload, _)) => payload.units)
   var to_skip = stints.sum(stint => stint.reading_count) / 2
