@@ -119,3 +119,21 @@ pub fn Logbook.only_adds_to(self, before: Logbook, sender: Text?) -> Bool {
     earlier is none and sender == some(truck)
   })
 }
+
+// Whether each page that has changed since `before` is just what its readings give today, and no
+// reading has changed without its page. So a report can't lose a reading, or see one that wasn't
+// sent.
+pub fn Logbook.keeps_pages_true(self, before: Logbook) -> Bool {
+  var rewritten = Set<(Text, Second)>()
+  are_true = @pages.all_changes(before.pages, ((truck, start), _, after) => {
+    page = after else return false
+    rewritten.add((truck, start))
+    start == page_start(start)
+      and page.edition == stints.edition
+      and page.stints == @condense(truck, page.capacity, start)
+  })
+
+  are_true and @readings.all_changes(before.readings, ((truck, at), _, _) => {
+    rewritten.has((truck, page_start(at)))
+  })
+}

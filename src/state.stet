@@ -54,5 +54,6 @@ pub State is saved_state.Stored {
 
     only_adds_own = logbook.only_adds_to(before.logbook, before.truck_with_key(tx.user_id))
     tx.guard_rule("a reading is added by its own truck, and never changed", only_adds_own)
+    tx.guard_rule("a page says what its readings say", logbook.keeps_pages_true(before.logbook))
   }
 }
