@@ -9,7 +9,27 @@ import ./state { State, dispatcher_role }
 pub check Viewer { pub readonly role: Role }
 pub type Role = dispatcher | contractor(Text)
 
+// Dispatchers may, and so may whoever has a key that was issued to the truck's contractor.
+pub spec fn may_read(state: State, caller: SignedIn<Text>, truck: Str) -> Bool {
+  caller.role >= dispatcher_role
+    or (state.keys.row(caller.id)?.holder is some(:contractor(holder))
+      and state.trucks.row(truck) is some(row)
+      and row.contractor is some(owner)
+      and owner == holder)
+}
+
+pub spec fn is_reader(state: State, caller: SignedIn<Text>) -> Bool {
+  caller.role >= dispatcher_role or state.keys.row(caller.id)?.holder is some(:contractor(_))
+}
+
 pub fn viewer_for(state: State, caller: SignedIn<Text>) -> Viewer {
+  claim succeeds == is_reader(state, caller)
+  claim if succeeds {
+    every truck: Text {
+      result.is_entitled_to(state, truck) == may_read(state, caller, truck)
+    }
+  }
+
   claim if succeeds {
     match result.role {
       :dispatcher => caller.role >= dispatcher_role
@@ -32,8 +52,19 @@ pub spec fn Viewer.is_entitled_to(self, state: State, truck: Str) -> Bool {
   }
 }
 
+// `ids` are the names of all the trucks that the viewer may see, and no others, each once.
+pub spec fn Viewer.sees_just(self, state: State, ids: [Text]) -> Bool {
+  every id: Text {
+    ids.has(id) == (state.trucks.row(id) is not none and @is_entitled_to(state, id))
+  }
+    and every j, id in ids {
+      every i in 0..j { ids[i] != id }
+    }
+}
+
 pub fn Viewer.trucks(self, state: State) -> List<(Text, Truck)> {
   claim every entry in result { @is_entitled_to(state, entry.0) }
+  claim @sees_just(state, result.map(entry => entry.0))
   claim result == state.trucks.entries().filter(entry => @is_entitled_to(state, entry.0))
 
   state.trucks.all().to_list().filter(((_, truck)) => @may_see(truck))

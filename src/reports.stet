@@ -5,16 +5,17 @@ import settings
 import time { Timestamp }
 import server/http { Request, SignedIn, Staff }
 import server/verbs { Verbs }
-import ./access
+import ./access { is_reader, may_read }
 import ./cycles { Cycle, PhaseSeconds }
 import ./mine { Tonnes }
 import ./shifts { Roster }
 import ./shovels { Activity, Shovel, Verdict }
-import ./spans { Span, earliest_time, timestamp }
-import ./state { database }
+import ./spans { Second, Span, earliest_time, timestamp }
+import ./state { State, database }
 import ./survey
 import ./tonnage { Haul, Route }
 import ./loads
+import ./logbook
 
 const latest_time = 32_503_680_000  // the start of 3000
 
@@ -73,16 +74,52 @@ data CycleList is Json { shift: ShiftReply, cycles: List<CycleReply> }
 
 fn list_cycles(caller: SignedIn<Text>, request: Request, query: CycleQuery) -> CycleList {
   shift = shift_at(query.at)
-  database.read(request, state => {
-    var by_truck = survey.cycles_in(state, access.viewer_for(state, caller), shift)
-    if query.truck is some(truck) {
-      by_truck.retain(entry => entry.truck == truck)
-      if by_truck.is_empty() { fail error.not_found("there's no such truck") }
-    }
+  database.read(request, state => cycle_list(state, caller, shift, query.truck))
+}
 
-    replies = by_truck.flat_map(entry => entry.cycles.map(cycle => CycleReply(entry.truck, cycle)))
-    CycleList { shift: ShiftReply(shift), cycles: replies }
-  })
+fn cycle_list(state: State, caller: SignedIn<Text>, shift: Span, only: Text?) -> CycleList {
+  // Another contractor's truck is refused just as one that doesn't exist is.
+  claim succeeds
+    == (is_reader(state, caller)
+      and if only is some(truck) {
+        state.trucks.row(truck) is not none and may_read(state, caller, truck)
+      })
+
+  claim if succeeds {
+    every cycle in result.cycles { may_read(state, caller, cycle.truck) }
+  }
+
+  claim if succeeds {
+    any survey.cycles_in(_, _, span) returned all {
+      span == shift
+        and result.cycles
+          == replies_for(all.filter(entry => only is none or only == some(entry.truck)))
+    }
+  }
+
+  by_truck = survey.cycles_in(state, access.viewer_for(state, caller), shift)
+    .filter(entry => only is none or only == some(entry.truck))
+  if only is not none and by_truck.is_empty() { fail error.not_found("there's no such truck") }
+  CycleList { shift: ShiftReply(shift), cycles: replies_for(by_truck) }
+}
+
+fn replies_for(by_truck: [survey.TruckCycles]) -> List<CycleReply> {
+  claim result.size == by_truck.sum(entry => entry.cycles.size)
+  claim every reply in result {
+    any entry in by_truck {
+      entry.truck == reply.truck and any cycle in entry.cycles { shows(reply, cycle) }
+    }
+  }
+
+  by_truck.flat_map(entry => entry.cycles.map(cycle => CycleReply(entry.truck, cycle)))
+}
+
+spec fn shows(reply: CycleReply, cycle: Cycle) -> Bool {
+  reply.shovel == cycle.load.shovel
+    and reply.dump == cycle.load.dump()
+    and reply.seconds == cycle.span.end - cycle.span.start
+    and reply.tonnes == cycle.load.tonnes
+    and reply.phase_seconds == cycle.phases
 }
 
 data ShiftQuery is http.Query { at: Timestamp? }
@@ -119,15 +156,35 @@ data TonnageReply is Json {
 
 fn show_tonnage(caller: SignedIn<Text>, request: Request, query: ShiftQuery) -> TonnageReply {
   (shift, now) = (shift_at(query.at), Clock.now().seconds())
-  database.read(request, state => {
-    hauls = survey.hauls_in(state, access.viewer_for(state, caller), shift, now)
-    tally = tonnage.tally(hauls, shift)
-    TonnageReply {
-      shift: ShiftReply(shift),
-      routes: tally.routes,
-      unresolved: tally.unresolved.map(UnresolvedReply.new),
+  database.read(request, state => tonnage_reply(state, caller, shift, now))
+}
+
+fn tonnage_reply(state: State, caller: SignedIn<Text>, shift: Span, now: Second) -> TonnageReply {
+  claim succeeds == is_reader(state, caller)
+
+  // Nothing is even read of another contractor's trucks, so no total can include them.
+  claim before logbook.Logbook.excerpt(_, truck, _, _, _, _) { may_read(state, caller, truck) }
+  claim if succeeds {
+    every load in result.unresolved { may_read(state, caller, load.truck) }
+  }
+
+  claim if succeeds {
+    any survey.hauls_in(_, _, span, _) returned hauls {
+      span == shift
+        and tonnage.are_routes_of(result.routes, hauls)
+        and result.unresolved
+          == hauls.filter(haul => haul.load.fate is not :dumped(_)).map(UnresolvedReply.new)
     }
-  })
+  }
+
+  hauls = survey.hauls_in(state, access.viewer_for(state, caller), shift, now)
+  tally = tonnage.tally(hauls, shift)
+  proof filter_all(hauls, haul => shift.start <= haul.load.counted_at < shift.end)
+  TonnageReply {
+    shift: ShiftReply(shift),
+    routes: tally.routes,
+    unresolved: tally.unresolved.map(UnresolvedReply.new),
+  }
 }
 
 data PeriodReply { start: Timestamp, end: Timestamp, activity: Activity }

@@ -7,7 +7,7 @@ import server/http { Request, Response, SignedIn, Staff }
 import server/verbs { Verbs }
 import ./access
 import ./mine { Capacity, Name, Truck, Zone }
-import ./state { Holder, Key, database }
+import ./state { Holder, Key, State, database }
 
 pub fn add_routes(edit router: http.Router<Text>) {
   // allow(mass-assignment): a dispatcher sets all of a zone.
@@ -58,10 +58,24 @@ fn put_truck(caller: Staff<Text>, request: Request, id: Name, form: TruckForm) -
 data TruckList is Json { trucks: List<TruckReply> }
 
 fn list_trucks(caller: SignedIn<Text>, request: Request) -> TruckList {
-  database.read(request, state => {
-    visible = access.viewer_for(state, caller).trucks(state)
-    TruckList { trucks: visible.map(((id, truck)) => TruckReply(id, truck)) }
-  })
+  database.read(request, state => truck_list(state, caller))
+}
+
+fn truck_list(state: State, caller: SignedIn<Text>) -> TruckList {
+  claim succeeds == access.is_reader(state, caller)
+  claim if succeeds {
+    result.trucks
+      == state.trucks.entries()
+        .filter(entry => access.may_read(state, caller, entry.0))
+        .map(((id, truck)) => TruckReply {
+          id,
+          capacity_tonnes: truck.capacity,
+          contractor: truck.contractor,
+        })
+  }
+
+  visible = access.viewer_for(state, caller).trucks(state)
+  TruckList { trucks: visible.map(((id, truck)) => TruckReply(id, truck)) }
 }
 
 data KeyForm is Json { holder: Holder }

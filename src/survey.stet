@@ -29,15 +29,18 @@ fn fleet_during(state: State, plan: Plan, span: Span) -> List<Stretch> {
 
 // One history for each truck that the viewer may see, which was read from that truck's own pages.
 fn histories_for(state: State, viewer: Viewer, plan: Plan, shift: Span) -> List<(Text, History)> {
-  claim result.map(entry => entry.0) == viewer.trucks(state).map(entry => entry.0)
+  claim viewer.sees_just(state, result.map(entry => entry.0))
   claim every entry in result {
     any History.read(_, truck, _, _, span) returned history {
       truck == entry.0 and span == shift and identical(history, entry.1)
     }
   }
 
+  trucks = viewer.trucks(state)
   var histories = List<(Text, History)>()
-  for (id, truck) in viewer.trucks(state) {
+  for done, (id, truck) in trucks {
+    invariant histories.map(entry => entry.0) == trucks[..done].map(entry => entry.0)
+
     histories.push((id, History.read(state.logbook, id, truck.capacity, plan, shift)))
   }
 
@@ -48,6 +51,7 @@ pub data TruckCycles { truck: Text, cycles: List<Cycle> }
 
 pub fn cycles_in(state: State, viewer: Viewer, shift: Span) -> List<TruckCycles> {
   claim every entry in result { viewer.is_entitled_to(state, entry.truck) }
+  claim viewer.sees_just(state, result.map(entry => entry.truck))
   claim any histories_for(_, _, _, span) returned histories {
     span == shift and result.size == histories.size and every i, (truck, history) in histories {
       result[i].truck == truck
@@ -64,15 +68,19 @@ pub fn cycles_in(state: State, viewer: Viewer, shift: Span) -> List<TruckCycles>
     .flat_map(span => fleet_during(state, plan, span).filter(queues.occupies_site))
     .sorted_by(stretch => stretch.span.start)
 
-  histories.map(((truck, history)) => TruckCycles {
+  by_truck = histories.map(((truck, history)) => TruckCycles {
     truck,
     cycles: history.cycles_in(shift, occupancy),
   })
+
+  prove by_truck.map(entry => entry.truck) == histories.map(entry => entry.0)
+  by_truck
 }
 
 // The loads that count in the shift, in order. That leaves out those that are still on their way.
 pub fn hauls_in(state: State, viewer: Viewer, shift: Span, now: Second) -> List<Haul> {
   claim every haul in result { viewer.is_entitled_to(state, haul.truck) }
+  claim every haul in result { shift.start <= haul.load.counted_at < shift.end }
   claim any histories_for(_, _, _, span) returned histories {
     span == shift
       and is_permutation(result, histories.flat_map(entry => due_from(entry, shift, now)))
