@@ -5,6 +5,7 @@ import time
 import server/access_test { Customer }
 import server/request_search
 import server/scenarios { Reply, TestClient, anonymous, as_user, kill, start, wait }
+import server/two_worlds
 import ./drives { Drive }
 import ./mine
 import ./spans
@@ -465,6 +466,51 @@ fn set_up_contractor(name: Str) -> Customer {
 test "each route keeps contractors apart" {
   set_time_limit(5m)
   access_test.run(with_server, set_up_contractor)
+}
+
+// A finished load and an unresolved one. Each word that a scene sends is tried in each input, so
+// this has as few readings as it can.
+fn two_brief_loads(from: Int) -> Drive {
+  var drive = Drive { now: from }
+  for zone in ["crusher", "pad"] {
+    drive = drive.stand(10, "S1", 200).silent(60).raise_tray(10, zone, 200).travel(10, 0)
+  }
+
+  drive
+}
+
+// The loads share a route and a shift, but no truck waits for the other, which it would be told.
+test "a contractor can't tell what another's truck hauled" {
+  set_time_limit(5m)
+  two_worlds.run(with_server, worlds => {
+    add_zones()
+    (own, other) = (add_truck("T1", "acme"), add_truck("T2", "bolt"))
+    send(own, two_brief_loads(night_end + 1_000))
+    expect tonnage_of() == ["S1 crusher 1 200.0", "tipped_outside_dump 200.0"]
+    _ = worlds.secretly(
+      owner: contractor("bolt"),
+      outsiders: [contractor("acme")],
+      () => post_messages(other, messages_of(two_brief_loads(night_end))),
+    )
+
+    worlds.also_get(["/cycles?truck=T1", "/cycles?truck=T2"])
+  })
+}
+
+test "a contractor can't tell that another has a truck" {
+  set_time_limit(5m)
+  two_worlds.run(with_server, worlds => {
+    add_zones()
+    own = add_truck("T1", "acme")
+    send(own, two_brief_loads(night_end))
+    _ = worlds.secretly(
+      owner: contractor("bolt"),
+      outsiders: [contractor("acme")],
+      () => dispatcher().put("/trucks/T2", `{"capacity_tonnes":200,"contractor":"bolt"}`),
+    )
+
+    worlds.also_get(["/cycles?truck=T2"])
+  })
 }
 
 test "no sequence of requests breaks a rule" (seed: request_search.Seed) {
