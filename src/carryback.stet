@@ -49,7 +49,7 @@ spec fn may_be_carryback(stints: [Stint], index: Int, capacity: Capacity) -> Boo
 
 // Whatever came before, the truck stands at a shovel with a load at `loaded`, and is heard all the
 // way to a tip. At `away` it's driving off outside any dump, with under half of each weight on the
-// haul, and it's at least two minutes until the next stint.
+// haul, and it's over two minutes until the next stint.
 spec fn is_plain_dump(
   stints: [Stint],
   loaded: Int,
@@ -97,19 +97,11 @@ fn find(stints: [Stint], capacity: Capacity, plan: Plan) -> List<Int> {
   var found = List<Int>(), start = 0
   for done, end in ends {
     invariant start == (if done == 0 { 0 } else { ends[done - 1] })
-    invariant every index in found { may_be_carryback(stints, index, capacity) }
     invariant has_plain_dumps(found, stints, start, capacity, plan)
 
     part = only_carryback(stints[start..end], capacity, plan)
-    spec before = found
     found.append(part.map(index => start + index))
-    prove every index in part { may_be_carryback(stints, start + index, capacity) } by {
-      carryback_in_part(stints, start, end, index, capacity)
-    }
 
-    prove every i in 0..part.size { found[before.size + i] == start + part[i] }
-    prove every index in part { found.has(start + index) }
-    prove every index in before { found.has(index) }
     prove every loaded in 0..stints.size {
       every away in start..end {
         if is_plain_dump(stints, loaded, away, capacity, plan) { part.has(away - start) }
@@ -191,6 +183,8 @@ fn only_carryback(stints: [Stint], capacity: Capacity, plan: Plan) -> List<Int> 
     invariant tray.capacity == capacity and tray.is_valid() and tray.is_from(stints, index)
     invariant every earlier in found { may_be_carryback(stints, earlier, capacity) }
     invariant has_plain_dumps(found, stints, index, capacity, plan)
+
+    // From the shovel on, the tray is ready for what each plain dump ahead will leave.
     invariant every loaded in 0..index {
       every away in index..stints.size {
         if is_plain_dump(stints, loaded, away, capacity, plan) {

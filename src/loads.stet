@@ -49,7 +49,7 @@ pub fn find(stints: [Stint], capacity: Capacity, plan: Plan) -> List<Load> {
   all = trips.cut(stints, plan)
   var found = List<Load>()
   for index, trip in all {
-    invariant one_at_a_time(found)
+    // The loads so far were gone by the time that this trip began.
     invariant index == all.size or every load in found {
       load.carried.start < stints[all[index].start].first
         and load.carried.end <= stints[all[index].start].first

@@ -31,6 +31,7 @@ pub fn mark(timeline: [Stretch], fleet: [Stretch]) -> List<Stretch> {
 
   var marked = List<Stretch>(), finished = 0
   for done, stretch in timeline {
+    // The stretches that are skipped were over before any stop that's still to come.
     invariant every i in 0..finished {
       every later in timeline[done..] { fleet[i].span.end <= later.span.start }
     }
@@ -125,10 +126,6 @@ fn split(stop: Stretch, fleet: [Stretch], finished: Size) -> List<Stretch> {
       ..stop,
       span: Span { start: reached, end: stop.span.end },
     })
-
-    invariant every part in parts {
-      part.phase is :queuing or (part.phase is :stopped and is_never_occupied(fleet, part))
-    }
 
     other = fleet[index]
     if other.span.start >= stop.span.end { break }

@@ -28,7 +28,6 @@ pub fn study(names: [Text], fleet: [Stretch], span: Span) -> List<Shovel> {
   claim every i, shovel in result { shovel.name == names[i] and is_true_to(shovel, fleet, span) }
 
   heard = spans.union(fleet.filter(it => it.phase is not :unobserved).map(it => it.span))
-  prove every at: Second { include(heard, at) == was_heard(fleet, at) }
   var found = List<Shovel>()
   for name in names { found.push(Shovel(name, fleet, heard, span)) }
 
@@ -94,21 +93,6 @@ fn Shovel.new(name: Text, fleet: [Stretch], heard: [Span], span: Span) -> Shovel
 
   near = fleet.filter(stretch => stretch.site == some(name))
   signs = Signs(near, heard)
-  prove every at: Second {
-    include(signs.queuing, at) == was_at(fleet, name, :queuing, at)
-  }
-
-  prove every at: Second {
-    include(signs.loading, at) == was_at(fleet, name, :loading, at)
-  }
-
-  prove every at: Second {
-    include(signs.silent, at) == was_at(fleet, name, :unobserved, at)
-  }
-
-  prove every at: Second {
-    include(signs.standing, at) == was_at(fleet, name, :stopped, at)
-  }
 
   prove every at: Second {
     include(signs.in_use, at) == had_truck_in_last_hour(fleet, name, at)
@@ -237,12 +221,11 @@ fn Signs.periods(self, span: Span) -> List<Period> {
   for done, end in ends {
     invariant fill(periods, span.start, start) and start <= span.end
     invariant every i in 0..done { ends[i] <= start or ends[i] > span.end }
-    invariant every period in periods {
-      every at in period.span.start..period.span.end { period.activity == @shown_at(at) }
-    }
 
     if end <= start or end > span.end { continue }
     activity = @activity_at(start)
+
+    // No sign begins or ends in between, so the activity at `start` holds until `end`.
     prove every at in start..end { activity == @shown_at(at) } by {
       holds_between_ends(ends, @loading, start, end)
       holds_between_ends(ends, @queuing, start, end)

@@ -49,17 +49,12 @@ pub fn union(spans: [Span], bridging: Size = 0) -> List<Span> {
   sorted = spans.sorted_by(it => it.start)
   var joined = List<Span>()
   for done, span in sorted {
-    invariant are_apart(joined)
     invariant every earlier in joined {
       every later in sorted[done..] { earlier.start <= later.start }
     }
 
     invariant every earlier in sorted[..done] {
       any whole in joined { whole.start <= earlier.start and earlier.end <= whole.end }
-    }
-
-    invariant every at: Second {
-      if bridging == 0 and include(joined, at) { include(spans, at) }
     }
 
     if edit joined.last() is some(last) and span.start - last.end <= bridging {

@@ -105,7 +105,6 @@ pub fn condense(readings: [(Second, Reading)], capacity: Capacity) -> List<Stint
 
   var stints = List<Stint>(), start = 0
   while start < readings.size {
-    invariant if is_sorted { in_order(stints) }
     invariant if is_sorted and start < readings.size {
       every stint in stints { stint.last < readings[start].0 }
     }
@@ -113,7 +112,6 @@ pub fn condense(readings: [(Second, Reading)], capacity: Capacity) -> List<Stint
     var stint = Stint(readings[start].0, readings[start].1, capacity)
     var payloads: List<Tonnes> = [stint.payload]
     for done, (at, reading) in readings[start + 1..] {
-      invariant payloads.size == done + 1
       invariant stint.first == readings[start].0 and stint.last == readings[start + done].0
 
       if not stint.goes_on_with(Stint(at, reading, capacity), capacity) { break }

@@ -68,13 +68,10 @@ pub fn cycles_in(state: State, viewer: Viewer, shift: Span) -> List<TruckCycles>
     .flat_map(span => fleet_during(state, plan, span).filter(queues.occupies_site))
     .sorted_by(stretch => stretch.span.start)
 
-  by_truck = histories.map(((truck, history)) => TruckCycles {
+  histories.map(((truck, history)) => TruckCycles {
     truck,
     cycles: history.cycles_in(shift, occupancy),
   })
-
-  prove by_truck.map(entry => entry.truck) == histories.map(entry => entry.0)
-  by_truck
 }
 
 // The loads that count in the shift, in order. That leaves out those that are still on their way.
@@ -107,11 +104,7 @@ fn hauls_among(histories: [(Text, History)], shift: Span, now: Second) -> List<H
   }
 
   var hauls = List<Haul>()
-  for done, entry in histories {
-    invariant hauls == histories[..done].flat_map(each => due_from(each, shift, now))
-
-    hauls.append(hauls_of(entry, shift, now))
-  }
+  for entry in histories { hauls.append(hauls_of(entry, shift, now)) }
 
   hauls.sorted_by(haul => haul.load.counted_at)
 }

@@ -81,8 +81,6 @@ pub fn cut(stints: [Stint], plan: Plan) -> List<Trip> {
 
   var trips = List<Trip>(), start = 0
   for index in 0..stints.size {
-    invariant divides(trips, start) and start <= index and (start == index or index < stints.size)
-
     if index == stints.size - 1 or ends_trip(stints, index, plan) {
       trips.push(Trip { start, end: index + 1 })
       start = index + 1

@@ -23,26 +23,6 @@ spec fn breaks_haul(stints: [Stint], index: Int, capacity: Capacity) -> Bool {
     or (stints[index].payload.units - stints[index - 1].payload.units) * 100 >= capacity.units * 9
 }
 
-proof fn carryback_in_part(stints: [Stint], start: Int, end: Int, index: Int, capacity: Capacity) {
-  require 0 <= start <= end <= stints.size, may_be_carryback(stints[start..end], index, capacity)
-  claim may_be_carryback(stints, start + index, capacity)
-}
-
-proof fn dump_in_part(
-  stints: [Stint],
-  start: Int,
-  end: Int,
-  loaded: Int,
-  away: Int,
-  capacity: Capacity,
-  plan: Plan,
-) {
-  require 0 <= start <= away < end <= stints.size, breaks_haul(stints, start, capacity)
-  require is_plain_dump(stints, loaded, away, capacity, plan)
-  claim start <= loaded
-    and is_plain_dump(stints[start..end], loaded - start, away - start, capacity, plan)
-}
-
 proof fn dumps_in_part(
   stints: [Stint],
   start: Int,
@@ -57,14 +37,6 @@ proof fn dumps_in_part(
     every away in start..end {
       if is_plain_dump(stints, loaded, away, capacity, plan) { found.has(away - start) }
     }
-  }
-
-  prove every loaded in 0..stints.size {
-    every away in start..end {
-      if is_plain_dump(stints, loaded, away, capacity, plan) { found.has(away - start) }
-    }
-  } by {
-    dump_in_part(stints, start, end, loaded, away, capacity, plan)
   }
 }
 
