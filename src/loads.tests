@@ -215,3 +215,8 @@ test "wild weights as a truck comes to a shovel don't join its load to the last"
     expect summary(wild) == ["200.0 S1 dump_missed", "180.0 S2 waste"]
   }
 }
+
+test "a haul with a lapse in it weighs the median of all its readings" {
+  before = Drive {}.load("S1").travel(140, 204).travel(160, 211)
+  expect summary(before.silent(50).travel(100, 201).dump("waste")) == ["204.0 S1 waste"]
+}

@@ -33,14 +33,14 @@ test "pages of an earlier edition give today's stints, before and after they're 
 }
 
 // Mostly one field changes at a time, to any value near a threshold, so that moving a threshold by
-// its smallest step changes some stint.
+// its smallest step changes some stint. The second half is calmer, so it has longer stints.
 fn restless_readings() -> List<(Second, Reading)> {
   var rng = random.new(1), at = 0
   var reading = Reading { speed: 0, payload: 0, zone: none, is_tray_raised: false }
   var readings = List<(Second, Reading)>()
-  for _ in 0..60_000 {
+  for count in 0..120_000 {
     at += 1 + rng.below(if rng.below(8) == 0 { 150 } else { 5 })
-    match rng.below(12) {
+    match rng.below(if count < 60_000 { 12 } else { 80 }) {
       0 => reading.speed = Kph.units(rng.below(81) - 40)
       1 => reading.zone = if rng.below(3) == 0 { none } else { "zone-{rng.below(2)}" }
       2 => reading.is_tray_raised = not reading.is_tray_raised
@@ -57,7 +57,11 @@ fn restless_readings() -> List<(Second, Reading)> {
 
 // What each edition, from the second on, stores for those readings. If the test below fails, add a
 // pair here and raise `stints.edition`. Never change a pair: a mine may have that edition's pages.
-const fingerprints: List<(Int, Text)> = [(2, "a5df8c807ca7f81e"), (3, "84a67ee8b0f11d73")]
+const fingerprints: List<(Int, Text)> = [
+  (2, "16a72989b3db6ed8"),
+  (3, "a8ee605644cfae20"),
+  (4, "9412fa32c97ab54c"),
+]
 
 test "the edition goes up whenever the same readings give other pages" {
   var book = Logbook(), hash = sha256.Sha256.new()

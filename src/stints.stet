@@ -4,7 +4,7 @@ import ./spans { Second, Span }
 
 // Stints are stored, so add 1 to this whenever the same readings would give different ones. A
 // test in logbook.tests fails until you do.
-pub const edition = 3
+pub const edition = 4
 
 // A reading holds until the next, unless that's more than this many seconds later. A longer gap is
 // a silence.
@@ -67,17 +67,33 @@ pub fn is_bucket_more(weight: Tonnes, than: Tonnes, capacity: Capacity) -> Bool 
 // load and what it left in the tray.
 fn Stint.goes_on_with(self, next: Stint, capacity: Capacity) -> Bool {
   may_be_new_weight = if @is_stopped {
-    is_bucket_more(max(@payload, next.payload), than: min(@payload, next.payload), capacity)
+    @is_bucket_from(next, capacity)
   } else {
     @has_lapse_until(next)
   }
 
+  @does_same_as(next) and not may_be_new_weight
+}
+
+// Whether the weight on each side of a lapse turned out to be the same. They're then one stint,
+// since a median of all their readings is steadier than either's.
+fn Stint.is_resumed_by(self, next: Stint, capacity: Capacity) -> Bool {
+  not @is_stopped
+    and @does_same_as(next)
+    and min(@last - @first, next.last - next.first) > max_stray_seconds
+    and not @is_bucket_from(next, capacity)
+}
+
+fn Stint.does_same_as(self, next: Stint) -> Bool {
   @zone == next.zone
     and @is_stopped == next.is_stopped
     and @is_tray_raised == next.is_tray_raised
     and @is_laden == next.is_laden
-    and not may_be_new_weight
     and not @is_silent_until(next)
+}
+
+fn Stint.is_bucket_from(self, other: Stint, capacity: Capacity) -> Bool {
+  is_bucket_more(max(@payload, other.payload), than: min(@payload, other.payload), capacity)
 }
 
 pub fn are_in_order(stints: [Stint]) -> Bool {
@@ -109,27 +125,38 @@ pub fn condense(readings: [(Second, Reading)], capacity: Capacity) -> List<Stint
       every stint in stints { stint.last < readings[start].0 }
     }
 
-    var stint = Stint(readings[start].0, readings[start].1, capacity)
-    var payloads: List<Tonnes> = [stint.payload]
-    for done, (at, reading) in readings[start + 1..] {
-      invariant stint.first == readings[start].0 and stint.last == readings[start + done].0
-
-      if not stint.goes_on_with(Stint(at, reading, capacity), capacity) { break }
-      stint.last = at
-      payloads.push(reading.payload)
+    stint = first_stint(readings[start..], capacity)
+    start += stint.reading_count
+    if edit stints.last() is some(last) and last.is_resumed_by(stint, capacity) {
+      last.last = stint.last
+      last.reading_count += stint.reading_count
+      last.payload = median_payload(readings[start - last.reading_count..start])
+    } else {
+      stints.push(stint)
     }
-
-    payloads.sort()
-    stints.push(Stint {
-      ..stint,
-      reading_count: payloads.size,
-      payload: payloads[payloads.size / 2],
-    })
-
-    start += payloads.size
   }
 
   stints
+}
+
+fn first_stint(readings: [(Second, Reading)], capacity: Capacity) -> Stint {
+  claim 1 <= result.reading_count <= readings.size
+  claim result.first == readings[0].0 and result.last == readings[result.reading_count - 1].0
+
+  var stint = Stint(readings[0].0, readings[0].1, capacity)
+  for (at, reading) in readings[1..] {
+    if not stint.goes_on_with(Stint(at, reading, capacity), capacity) { break }
+    stint.last = at
+    stint.reading_count += 1
+  }
+
+  Stint { ..stint, payload: median_payload(readings[..stint.reading_count]) }
+}
+
+fn median_payload(readings: [(Second, Reading)]) -> Tonnes {
+  var payloads = readings.map(((_, reading)) => reading.payload)
+  payloads.sort()
+  payloads[payloads.size / 2]
 }
 
 // The weight at the middle reading.

@@ -27,8 +27,11 @@ test "every reading is in one stint" (steps: List<(u8, u8, Bool)>) {
   for (at, _) in drive.readings { expect stints.count(it => it.first <= at <= it.last) == 1 }
 }
 
-test "a lapse on the move begins a stint, whatever the next weight is" {
+test "a lapse on the move begins a stint, unless the weight is plainly the same" {
   drive = Drive {}.travel(100, 200).silent(80).travel(50, 205).silent(80).travel(300, 40)
   expect condense(drive.readings, capacity).map(it => (it.first, it.payload))
-    == [(0, 200), (180, 205), (310, 40)]
+    == [(0, 200), (310, 40)]
+
+  brief = Drive {}.travel(100, 200).silent(80).travel(40, 205).travel(300, 0)
+  expect condense(brief.readings, capacity).map(it => it.first) == [0, 180, 220]
 }
