@@ -5,6 +5,7 @@
 - **Are five phases enough?** They can't add up to a cycle that has a breakdown or a radio outage without hiding it, so there are two more: `stopped` and `unobserved`.
 - **Should a finished shift be frozen?** Here it isn't. Figures follow from all the readings so far and from today's zones, trucks and shift times, so a late message or a corrected zone changes past shifts. Give a zone a new name when its use changes.
 - **Who sees a truck's past when it changes hands?** Its present contractor sees all of it. To keep the past apart, register the truck under a new name.
+- **May a contractor learn that a site was occupied?** Here they may, while their own truck waits there, since that's what makes its stop `queuing`. They aren't told by whom.
 - **Is a load dumped if under half of it turns up after missed messages, and is tipped before any shovel?** Here the load is `dump_missed`, and what's tipped is its carryback.
 - **Which of two tips in one visit decides the shift?** Here it's the last that lightens the truck, as it's the one that the truck drives away from.
 
@@ -17,6 +18,7 @@
 6. A reading that was accepted is never lost or changed, and only its own truck can send it.
 7. The figures are the same however late, repeated or out of order the readings arrive.
 8. Carryback never counts as a load.
+9. Reports go by just the readings that were accepted, as today's rules condense them, whichever release stored them.
 
 ## Other rules
 **Readings**
@@ -29,7 +31,7 @@
 **Loads**
 - A truck is stopped below 2 km/h, and laden from 15% of its capacity. A load is at least 25%.
 - A load weighs the median of its readings on the haul, which ends at the first tip of its last visit.
-- A weight that drops out and comes back is the same load, unless in between the truck lowered its tray, left a dump, fell silent or came to a shovel. One low reading as the tray comes down doesn't count.
+- A weight that drops out and comes back is the same load, unless in between the truck lowered its tray, left a dump, fell silent or came to a shovel. One low reading as the tray comes down isn't enough to split it.
 - A weight that lasts under a minute in all is jitter if the truck had no chance to be loaded, or to lose it. So is one that comes and goes, never stays for a minute, and is mostly gone. Once a truck may have dumped, a weight that's back for up to 30 seconds at a later tip is jitter too.
 - A destination is observed if the tray was up, or the weight went, inside a dump. A load counts at the moment its tray rose, or else at its last laden reading. A truck that turns up empty after a gap of over 30 seconds, and tips in another zone, has a `dump_missed`.
 - An unresolved load is `tipped_outside_dump`, `dump_missed`, or still `aboard` a truck that has been silent for 10 minutes. It's listed in the shift when it was tipped, first seen to be gone, or last seen, respectively.

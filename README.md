@@ -57,14 +57,31 @@ What's left is carryback. It's never a load, even if it's tipped out later, and 
 
 ## What's proved, and what isn't
 
+The proofs cover calls that return, and take the store's word for its rows. A *stint* is a run of a truck's readings in which it does one thing, and a *page* is ten minutes of stints, stored for reports to read.
+
 **Proved**
-- A cycle's phases add up to its length in seconds.
-- Each load that's found for a shift is either counted on a route or listed as unresolved, the routes' tonnes add up to what was delivered, and no other shift's load is included. Finding each load just once, when it was dumped, and which route it goes on, are only tested.
-- A load's destination is a registered dump in which its truck was seen, and a load without one is unresolved. That it's the right dump is only tested.
-- Allowing for carryback can only make a truck count as empty, and changes no time, zone or weight that it reported. Telling carryback from a load is only tested.
-- Queuing is always part of a stop, while a truck was loading or dumping at the same site. Telling stops, their sites, loading and dumping from the readings is only tested.
-- The trucks, loads and cycles that are gathered for a contractor are all under their own trucks' names. That the routes send nothing else is only tested.
 
-**Checked on every write:** only dispatchers change zones, trucks and keys, and a reading is added by its own truck and never changed.
+| | Where the proof stops |
+|-|-|
+| The loads found in a truck's history are in order and don't overlap, and each counts at a time between its loading and the end of its dumping. | That they're the loads that were really hauled, with the right weights, shovels and times, is only tested. So is that neighboring shifts, which read different parts of the history, agree on them. |
+| A shift's tonnage has each load that was found for it once, for every truck that the caller may see, except those still on their way. Each is on the route from its shovel to its dump, or is listed as unresolved. A route is listed once, with just those loads and their tonnes. | Choosing the shift for a request is only tested. |
+| A load's destination is a registered dump in which its truck was seen, and a load without one is unresolved. | That it's the right dump is only tested. |
+| Each finished load that was found for a shift has one cycle, and a cycle's phases add up to its length in seconds. | Which phase a second belongs to is only tested. |
+| A stop is queuing for just the seconds in which a truck was loading or dumping at the same site. Marking it loses no time, and changes no other phase. | Telling stops, their sites, loading and dumping from the readings is only tested, as is gathering the other trucks' for the right times. |
+| A shovel's periods fill the span that's studied, and each has the activity that NOTES.md gives for what the trucks were doing at every second of it. The seconds of queuing and waiting add up, and the verdict follows from them. | What the trucks were doing, and putting those figures in the reply, are only tested. |
+| Allowing for carryback can only make a truck count as empty. It never does at a weight of at least 15% of capacity plus half of the most that the truck has weighed. It always does after a plain dump: the truck is heard, and laden, from its last bucket to the end of its tip, with no other shovel or rise in weight on the way. Its next stint is over two minutes of driving outside any dump, with under half of each weight on the haul and under 60% of its capacity. | Every other case is only tested, such as a missed dump, or a truck that lingers in the dump. |
+| `/trucks`, `/cycles` and `/tonnage` answer only dispatchers and contractors, and a contractor's reply is made from their own trucks alone. `/tonnage` doesn't even read another's pages. `/cycles` refuses to pick another's truck, as it does an unknown one. | The proofs are on the functions that make the replies. Signing in, passing them the caller, that a truck's pages are fetched with no other's, and that those two refusals read the same, are only tested. Other trucks do decide which of a contractor's stops were queuing. |
 
-**Only tested:** tolerance of jitter and missed messages, that the order of arrival doesn't matter, that readings stored by an earlier release give today's figures, shifts across clock changes, the shovel report, and that accepted readings outlast crashes and disk faults.
+**Checked on every write**
+- Only dispatchers change zones, trucks and keys.
+- A reading is added by its own truck, and never changed.
+- A page that's written is just what its readings give, none is removed, and no reading is added without its page.
+
+**Checked on every report:** that the stints and phases that it works from are in order of time, which the proofs rely on.
+
+**Only tested**
+- Drawn shifts give just what was hauled, with any carryback under half, and with either constant jitter or single wild weights in one reading of ten. Bursts of up to three wild weights are tried one at a time.
+- Missed messages are tolerated, and the order of arrival doesn't matter.
+- No reply to a contractor depends on whether another has a truck, or on what it hauled while theirs weren't waiting for it.
+- Readings stored by an earlier release give today's figures. A test fails if a fixed sample of readings gives other pages and `stints.edition` hasn't gone up.
+- Shifts are right across clock changes, and accepted readings outlast crashes and disk faults.
