@@ -220,3 +220,9 @@ test "a haul with a lapse in it weighs the median of all its readings" {
   before = Drive {}.load("S1").travel(140, 204).travel(160, 211)
   expect summary(before.silent(50).travel(100, 201).dump("waste")) == ["204.0 S1 waste"]
 }
+
+test "a part load that's topped up weighs what it then hauled" {
+  half_full = Drive {}.stand(30, "S1", 50).stand(30, "S1", 100).travel(700, 100)
+  full = half_full.stand(30, "S2", 100).stand(30, "S2", 150).stand(30, "S2", 200)
+  expect summary(full.travel(400, 200).tip("crusher", 0)) == ["200.0 S1 crusher"]
+}
