@@ -59,7 +59,7 @@ pub fn Drive.fetch(take self, shovel: Str) -> Drive {
   @travel(300, 0).stand(30, shovel, 0).load(shovel).travel(600, 200)
 }
 
-fn Drive.payload(self) -> Tonnes { @readings.last()?.1.payload else 0 }
+pub fn Drive.payload(self) -> Tonnes { @readings.last()?.1.payload else 0 }
 
 // Tips what's aboard, and drives off with `left` stuck in the tray. The tray rises after 20
 // seconds, and it all takes 380.

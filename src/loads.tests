@@ -180,6 +180,7 @@ test "no burst of wild weights changes a load, however it ends and whatever the 
   first = rounds.Round {
     is_from_s1: true,
     tonnes: 180,
+    filling: :at_once,
     left_share: each(0, 400),
     ending: each(rounds.Ending.all),
     idle,

@@ -8,6 +8,7 @@ import ./spans { Second }
 pub data Round {
   is_from_s1: Bool,
   tonnes: LoadTonnes,
+  filling: Filling,
   left_share: Share,
   ending: Ending,
   idle: Idle,
@@ -15,6 +16,7 @@ pub data Round {
 
 pub type LoadTonnes = Int where 130 <= it <= 200
 pub type Share = Int where 0 <= it <= 499  // in thousandths of the load
+pub type Filling = at_once | after_breakdown | after_pulling_out | at_other_shovel
 pub type Ending = one_tip | two_tips | outside_dump | in_short_gap | in_silence
 pub type Idle = not_at_all | tips_out | passes_shovel | waits_at_dump | parks | switches_off
 
@@ -25,9 +27,27 @@ fn Round.shovel(self) -> Str {
 fn Round.weight(self) -> Tonnes { Tonnes.units(@tonnes * 10) }
 fn Round.left(self) -> Tonnes { Tonnes.units(@tonnes * @left_share / 100) }
 
+// The shovel that gives it its last bucket.
+fn Round.last_shovel(self) -> Str {
+  if @is_from_s1 == (@filling is :at_other_shovel) { "S2" } else { "S1" }
+}
+
+// Takes on the load in two buckets, and hauls it.
+fn Round.fill_and_haul(self, before: Drive) -> Drive {
+  begun = before.stand(30, @shovel(), before.payload()).stand(40, @shovel(), 120)
+  ready = match @filling {
+    :at_once => begun
+    :after_breakdown => begun.stand(1_500, @shovel(), 120)
+    :after_pulling_out => begun.travel(20, 120).stand(900, "yard", 120).travel(20, 120)
+    :at_other_shovel => begun.travel(700, 120).stand(30, @last_shovel(), 120)
+  }
+
+  ready.stand(60, @last_shovel(), @weight()).travel(300, @weight())
+}
+
 // Returns the drive, and its load's fate and when that counts.
 fn Round.drive_on(self, before: Drive, left: Tonnes) -> (Drive, loads.Fate, Second) {
-  hauled = before.haul(@shovel(), @weight())
+  hauled = @fill_and_haul(before)
   at = hauled.now
   match @ending {
     :one_tip => (hauled.tip("crusher", left), :dumped("crusher"), at + 20)
