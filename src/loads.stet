@@ -299,12 +299,18 @@ fn laden_spells(stints: [Stint]) -> List<Int> {
 // its last reading at the shovel on.
 fn weigh(carrying: [Stint], plan: Plan) -> Tonnes {
   laden = carrying.filter(stint => stint.is_laden)
-  hauling = before_tipping(laden, plan)
+  hauling = before_tipping(since_filled(laden, plan), plan)
     .filter(stint => not stint.is_tray_raised and not plan.is_shovel(stint.zone))
   if median(hauling) is some(tonnes) { return tonnes }
 
   full_from = laden.find_last_where(stint => plan.is_shovel(stint.zone)) else 0
   laden[full_from..].map(stint => stint.payload).max() else panic("a load has a laden stint")
+}
+
+// A part load may be driven a long way before it's topped up.
+fn since_filled(laden: [Stint], plan: Plan) -> [Stint] {
+  untipped = laden[..laden.find_where(stint => stint.is_tray_raised) else laden.size]
+  laden[untipped.find_last_where(stint => stint.stands_at_shovel(plan)) else 0..]
 }
 
 // What sticks between two tips in one visit isn't the load's weight, however long it sits there.
