@@ -227,3 +227,9 @@ test "a part load that's topped up weighs what it then hauled" {
   full = half_full.stand(30, "S2", 100).stand(30, "S2", 150).stand(30, "S2", 200)
   expect summary(full.travel(400, 200).tip("crusher", 0)) == ["200.0 S1 crusher"]
 }
+
+test "one low weight as a laden truck comes to a shovel doesn't split its load" {
+  half_full = Drive {}.stand(60, "S1", 100).travel(300, 100)
+  drive = half_full.stand(30, "S2", 100).stand(60, "S2", 200).travel(400, 200).tip("crusher", 0)
+  expect summary(drive.with_weight(0, [each(320, 330, 340, 350)])) == ["200.0 S1 crusher"]
+}
