@@ -124,7 +124,7 @@ pub fn fresh_starts(stints: [Stint], capacity: Capacity, plan: Plan) -> List<Int
   }
 
   var starts = List<Int>()
-  for index in 2..stints.size {  // Whether a trip starts at a stint depends on the two before.
+  for index in trips.stints_needed..stints.size {
     if is_clean(stints, index, plan) or is_topped_up(stints, index, capacity, plan) {
       starts.push(index)
     }

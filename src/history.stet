@@ -76,9 +76,9 @@ pub fn History.read(
   }
 }
 
-// Whether a trip ends at an excerpt's first stint depends on the one before, which it doesn't have.
+// Whether a trip ends at an excerpt's first stints depends on earlier ones, which it doesn't have.
 fn sure_trip_starts(stints: [Stint], plan: Plan) -> List<Int> {
-  trips.cut(stints, plan).map(trip => trip.start).filter(start => start >= 2)
+  trips.cut(stints, plan).map(trip => trip.start).filter(start => start >= trips.stints_needed)
 }
 
 // The span's first cycle, if it has one, begins where the load before it was dumped.

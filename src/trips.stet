@@ -1,9 +1,13 @@
 // Cuts a truck's stints into trips, each of which has at most one load.
 //
-// Whether a trip ends at a stint depends only on that stint and the two beside it. So any part of a
-// truck's history is cut in the same places as all of it, and a report needn't read all of it.
+// Whether a trip ends at a stint depends only on that stint, the next and the two before. So any
+// part of a truck's history is cut in the same places as all of it, and a report needn't read all
+// of it.
 import ./mine { Plan }
 import ./stints { Stint, max_stray_seconds }
+
+// Whether a trip starts at a stint depends on this many before it.
+pub const stints_needed = 3
 
 // One low weight may be jitter, so it takes a second one, or a raised tray.
 pub fn is_surely_empty(stints: [Stint], index: Int) -> Bool {
@@ -23,10 +27,16 @@ fn is_blip(stints: [Stint], index: Int) -> Bool {
     and not stint.has_lapse_until(next)
 }
 
+// One low weight will do if it follows a lapse, or if one follows it, since it's all that there is.
+fn seems_empty(stints: [Stint], index: Int) -> Bool {
+  is_dropout = is_blip(stints, index) and not stints[index - 1].has_lapse_until(stints[index])
+  is_surely_empty(stints, index) or not (stints[index].is_laden or is_dropout)
+}
+
 // Whether the stint's weight is too brief to outweigh the empty tray before it.
 fn was_just_empty(stints: [Stint], index: Int) -> Bool {
   (some(before), stint) = (stints.get(index - 1), stints[index]) else return false
-  not before.is_laden and stint.last - before.last <= max_stray_seconds
+  seems_empty(stints, index - 1) and stint.last - before.last <= max_stray_seconds
 }
 
 // Low weights alone never end a trip. If the weight comes back before the truck has had a chance to
@@ -47,7 +57,7 @@ pub fn ends_trip(stints: [Stint], index: Int, plan: Plan) -> Bool {
     is_surely_empty(stints, index) and (stint.stands_at_shovel(plan) or leaves_dump or falls_silent)
 
   comes_unseen = falls_silent and next.is_stopped and plan.site_near(stint.zone) != next.zone
-  comes_empty = not stint.is_laden or (next.is_stopped and was_just_empty(stints, index))
+  comes_empty = seems_empty(stints, index) or (next.is_stopped and was_just_empty(stints, index))
   comes_back_to_shovel =
     leaves and plan.is_shovel(next.zone) and (comes_empty or stint.is_tray_raised or comes_unseen)
 
