@@ -42,3 +42,16 @@ test "nothing holds up a shovel whose trucks come just in time, or one that's ou
   expect judge(periods_of(trucks, 620)).held_up_by == :neither
   expect judge(periods_of([far_off()], 620)).held_up_by == :neither
 }
+
+test "a shovel that breaks down in the middle of a load holds up its truck" {
+  stuck = Drive {}.stand(30, "S1", 50).stand(3_000, "S1", 100).stand(30, "S1", 200).travel(600, 200)
+  expect changes([stuck], 3_600)
+    == "0 loading, 150 idle_with_trucks, 3030 loading, 3060 waiting_for_trucks"
+  expect judge(periods_of([stuck], 3_600)).held_up_by == :shovels
+}
+
+test "a shovel is loading while it tops up another's part load" {
+  half_full = Drive {}.stand(60, "S2", 100).travel(300, 100).stand(40, "S1-line", 100)
+  expect changes([half_full.stand(60, "S1", 200).travel(600, 200)], 900)
+    == "0 out_of_use, 360 idle_with_trucks, 400 loading, 460 waiting_for_trucks"
+}
