@@ -100,6 +100,27 @@ test "each load counts once, where and when it went, and what sticks changes no 
   expect counted.map(Hauled.new) == hauled
 }
 
+test "a truck waits for each bucket, and is loading only within two minutes of one" (
+  rounds: List<Round>,
+) {
+  set_time_limit(5m)
+  (drive, _) = work(rounds)
+  whole = History.read(logbook_of(drive), "T1", capacity, plan, Span { start: 0, end: drive.now })
+  var rose_at = 0
+  for index in 1..drive.readings.size {
+    ((earlier, before), (at, reading)) = (drive.readings[index - 1], drive.readings[index])
+    if not plan.is_shovel(reading.zone) { continue }
+    if reading.payload > before.payload { rose_at = at }
+    if at - rose_at >= 120 { expect whole.doing_at(at).map(it => it.0) == [:stopped] }
+    if (reading.payload - before.payload) * 100 >= capacity * 9 {
+      expect whole.doing_at(at) == [(:loading, reading.zone)]
+      if before.speed == 0 {
+        expect whole.doing_at(earlier).map(it => it.1) == [reading.zone]
+      }
+    }
+  }
+}
+
 // The loads that hourly reports on the drive would have between them.
 fn counted_hourly(drive: Drive) -> List<Hauled> {
   book = logbook_of(drive)
