@@ -2,7 +2,8 @@
 import ./mine { Capacity, Plan, Tonnes }
 import ./spans { Second, Span }
 import ./stints {
-  Stint, are_in_order, in_order, max_jitter_seconds, max_stray_seconds, median, span_of,
+  Stint, are_in_order, in_order, is_bucket_more, max_jitter_seconds, max_stray_seconds, median,
+  span_of,
 }
 import ./trips { Trip }
 
@@ -10,7 +11,7 @@ import ./trips { Trip }
 const min_load_percent = 25
 
 // Loading and dumping go on for at most this many seconds after the weight has settled, so a truck
-// that's parked full, or with its tray up, doesn't occupy a site.
+// that's parked full, under a broken shovel or with its tray up doesn't occupy a site.
 const max_finishing_seconds = 120
 
 // A truck that turns up loaded within this many seconds of standing at a shovel was loaded there.
@@ -22,11 +23,14 @@ pub type Fate =
   | dump_missed  // The truck was next seen empty, or loading again.
   | aboard       // as of the truck's last reading
 
+// A time in which a shovel was filling the truck. A breakdown or a top-up makes more than one.
+pub data Loading { shovel: Text, span: Span }
+
 pub data Load {
   tonnes: Tonnes,
   shovel: Text?,
-  carried: Span,  // from the start of its loading to the end of its dumping
-  loading: Span?,
+  carried: Span,            // from the start of its loading to the end of its dumping
+  loadings: List<Loading>,  // in order
   dumping: Span?,
   fate: Fate,
   // When it was dumped, or else first known to be gone, or else last seen. This decides its shift.
@@ -55,7 +59,7 @@ pub fn find(stints: [Stint], capacity: Capacity, plan: Plan) -> List<Load> {
         and load.carried.end <= stints[all[index].start].first
     }
 
-    load = load_in(stints, trip, plan) else continue
+    load = load_in(stints, trip, capacity, plan) else continue
     if is_heavy_enough(load.tonnes, capacity) { found.push(load) }
   }
 
@@ -89,7 +93,7 @@ spec fn is_observed_dump(dump: Text, stints: [Stint], plan: Plan) -> Bool {
 // The indexes of a run's first and last stints.
 data Run { first: Int, last: Int }
 
-fn load_in(stints: [Stint], trip: Trip, plan: Plan) -> Load? {
+fn load_in(stints: [Stint], trip: Trip, capacity: Capacity, plan: Plan) -> Load? {
   proved require in_order(stints) and 0 <= trip.start < trip.end <= stints.size
   claim if result is some(load) { is_within(load, stints, trip) }
   claim if result?.fate is some(:dumped(dump)) { is_observed_dump(dump, stints, plan) }
@@ -109,7 +113,7 @@ fn load_in(stints: [Stint], trip: Trip, plan: Plan) -> Load? {
     tonnes,
     shovel,
     carried: Span { start: stints[laden.first].first, end: dumping?.end else counted_at },
-    loading: loading_span(stints, laden, tonnes, plan),
+    loadings: loadings(stints, laden, tonnes, capacity, plan),
     dumping,
     counted_at,
     fate,
@@ -325,23 +329,46 @@ fn before_tipping(laden: [Stint], plan: Plan) -> [Stint] {
   laden[..end]
 }
 
-// From the first bucket until the truck pulls away.
-fn loading_span(stints: [Stint], laden: Run, tonnes: Tonnes, plan: Plan) -> Span? {
-  first = stints[laden.first]
-  if not first.stands_at_shovel(plan) { return none }
-
-  var end = first.first
-  var full_at: Second? = none
+// Each runs from a bucket until the truck pulls away, or the buckets stop coming.
+fn loadings(
+  stints: [Stint],
+  laden: Run,
+  tonnes: Tonnes,
+  capacity: Capacity,
+  plan: Plan,
+) -> List<Loading> {
+  var found = List<Loading>(), filled_to: Tonnes = 0
+  var ends_by = stints[laden.first].first
   for index in laden.first..=laden.last {
     stint = stints[index]
-    if not stint.is_stopped and stint.zone != first.zone { break }
-    if stint.is_stopped and stint.zone == first.zone { end = span_of(stints, index).end }
-    is_full = stint.reading_count >= 2 and stint.payload * 10 >= tonnes * 9
-    if is_full and full_at is none { full_at = stint.first }
+    is_bucket = stint.stands_at_shovel(plan)
+      and is_bucket_more(min(stint.payload, tonnes), than: filled_to, capacity)
+    filled_to = max(filled_to, sure_weight(stints, index))
+    if is_bucket {
+      shovel = stint.zone else panic("a shovel has a name")
+      if stint.first >= ends_by or found.last()?.shovel != some(shovel) {
+        found.push(Loading { shovel, span: Span { start: stint.first, end: stint.first } })
+      }
+
+      ends_by = stint.first + max_finishing_seconds
+    }
+
+    edit last = found.last() else continue
+    is_at_shovel = stint.zone == some(last.shovel)
+    if not (stint.is_stopped or is_at_shovel) { ends_by = stint.first }
+    if stint.is_stopped and is_at_shovel and stint.first < ends_by {
+      last.span.end = min(span_of(stints, index).end, ends_by)
+    }
   }
 
-  if full_at is some(at) { end = min(end, at + max_finishing_seconds) }
-  Span { start: first.first, end }
+  found
+}
+
+// One high weight may be jitter, so it's believed only as far as the next bears it out.
+fn sure_weight(stints: [Stint], index: Int) -> Tonnes {
+  stint = stints[index]
+  if stint.reading_count >= 2 { return stint.payload }
+  min(stint.payload, stints.get(index + 1)?.payload else stint.payload)
 }
 
 // While the tray was up. If that was missed, it's between the readings on either side.

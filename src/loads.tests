@@ -29,7 +29,7 @@ const two_loads: List<Text> = ["200.0 S1 crusher", "200.0 S2 waste"]
 test "a clean cycle has one load, counted as its tray rises" {
   expect summary(two_cycles()) == two_loads
   load = two_cycles().loads()[0]
-  expect load.loading == Span { start: 330, end: 450 }
+  expect load.loadings.map(it => it.span) == [Span { start: 330, end: 450 }]
   expect load.dumping == Span { start: 1050, end: 1110 } and load.counted_at == 1050
 }
 
@@ -146,7 +146,7 @@ test "one reading for each phase is enough" {
 test "parking full, or with the tray up, isn't loading or dumping" {
   parked = Drive {}.load("S1").stand(3600, "S1", 200).travel(60, 200)
   load = parked.dump("waste").raise_tray(3600, "waste", 0).loads()[0]
-  expect load.loading == Span { start: 0, end: 210 }
+  expect load.loadings.map(it => it.span) == [Span { start: 0, end: 210 }]
   expect load.dumping == Span { start: 3780, end: 3930 }
 }
 

@@ -21,7 +21,7 @@ pub fn timeline(stints: [Stint], loads: [Load], plan: Plan) -> List<Stretch> {
     while rest.start < rest.end {
       stretch = match load_aboard(loads, rest.start) {
         some(load) => first_with_load(rest, stint, load, plan)
-        none => between_sites(rest, stint, is_loaded: false, plan)
+        none => between_sites(rest, stint, :empty, plan)
       }
 
       rest.start = stretch.span.end
@@ -58,21 +58,26 @@ fn first_with_load(span: Span, stint: Stint, load: Load, plan: Plan) -> Stretch 
   }
 
   undumped = span.until(load.dumping?.start else load.carried.end)
-  if load.loading is some(loading) and loading.has(span.start) {
-    return Stretch { span: undumped.until(loading.end), phase: :loading, site: load.shovel }
+  loading = load.loadings.get(load.loadings.partition_point(it => it.span.end <= span.start))
+    else return between_sites(undumped, stint, :full, plan)
+  if loading.span.has(span.start) {
+    return Stretch { span: undumped.until(loading.span.end), phase: :loading, site: loading.shovel }
   }
 
-  between_sites(undumped, stint, is_loaded: true, plan)
+  between_sites(undumped, stint, :part_loaded, plan)
 }
 
-fn between_sites(span: Span, stint: Stint, is_loaded: Bool, plan: Plan) -> Stretch {
+// A truck is part loaded if it has more buckets to come.
+type Fill = empty | part_loaded | full
+
+fn between_sites(span: Span, stint: Stint, fill: Fill, plan: Plan) -> Stretch {
   if not stint.is_stopped {
-    return Stretch { span, phase: if is_loaded { :hauling } else { :returning } }
+    return Stretch { span, phase: if fill is :empty { :returning } else { :hauling } }
   }
 
   // A full truck isn't waiting for a shovel, nor an empty one for a dump.
   near = plan.site_near(stint.zone)
-  is_needed = if is_loaded { plan.is_dump(near) } else { plan.is_shovel(near) }
+  is_needed = if fill is :full { plan.is_dump(near) } else { plan.is_shovel(near) }
   Stretch { span, phase: :stopped, site: if is_needed { near } else { none } }
 }
 
