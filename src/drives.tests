@@ -44,6 +44,10 @@ pub fn Drive.raise_tray(take self, seconds: Int, zone: Str, payload: Tonnes) -> 
   @report(seconds, Reading { speed: 0, payload, zone, is_tray_raised: true })
 }
 
+pub fn Drive.travel_raised(take self, seconds: Int, payload: Tonnes, zone: Str = "ramp") -> Drive {
+  @report(seconds, Reading { speed: 30, payload, zone, is_tray_raised: true })
+}
+
 // Four buckets, in 120 seconds.
 pub fn Drive.load(take self, zone: Str) -> Drive {
   @stand(30, zone, 50).stand(30, zone, 100).stand(30, zone, 150).stand(30, zone, 200)

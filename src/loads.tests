@@ -233,3 +233,23 @@ test "one low weight as a laden truck comes to a shovel doesn't split its load" 
   drive = half_full.stand(30, "S2", 100).stand(60, "S2", 200).travel(400, 200).tip("crusher", 0)
   expect summary(drive.with_weight(0, [each(320, 330, 340, 350)])) == ["200.0 S1 crusher"]
 }
+
+test "a dump gets no load that was seen to be tipped somewhere else" {
+  for drive in [
+    loaded().dump("pad").raise_tray(10, "pad", 0).travel_raised(20, 0, "waste"),
+    loaded().raise_tray(20, "pad", 200).silent(100).travel(20, 0, "waste"),
+    loaded().travel(20, 200, "crusher").silent(60).raise_tray(30, "pad", 0),
+  ] {
+    expect summary(drive.travel(300, 0)) == ["200.0 S1 tipped_outside_dump"]
+  }
+}
+
+test "a load that went between two dumps is credited to neither" {
+  drive = loaded().travel(20, 200, "crusher").silent(100).travel(20, 0, "waste").travel(300, 0)
+  expect summary(drive) == ["200.0 S1 dump_missed"]
+}
+
+test "a tray that's up all the way isn't dumping until it's in the dump" {
+  drive = Drive {}.load("S1").travel_raised(600, 200).dump("crusher").travel(60, 0)
+  expect drive.loads().map(it => (it.counted_at, it.dumping?.end)) == [(720, some(780))]
+}
