@@ -33,7 +33,8 @@
 - A load weighs the median of its readings on the haul. That begins where the truck last stood at a shovel before any tip, and ends at the first tip of its last visit.
 - A weight that drops out and comes back is the same load, unless in between the truck lowered its tray, left a dump, fell silent or came to a shovel. One low reading as the tray comes down isn't enough to split it.
 - A weight that lasts under a minute in all is jitter if the truck had no chance to be loaded, or to lose it. So is one that comes and goes, never stays for a minute, and is mostly gone. Once a truck may have dumped, a weight that's back for up to 30 seconds at a later tip is jitter too.
-- A destination is observed if the tray was up, or the weight went, inside a dump. A load counts at the moment its tray rose, or else at its last laden reading. A truck that turns up empty after a gap of over 30 seconds, and tips in another zone, has a `dump_missed`.
+- A destination is observed if the tray was up, or the weight went, inside a dump. If the weight went in a gap of up to 2 minutes, a dump on either side will do. But after more than 30 seconds it won't if there's another dump on the other side, or if the truck stood tipping somewhere else.
+- A load counts at the moment its tray rose, or came into its dump already up, or else at its last laden reading. A truck that turns up empty after a gap of over 30 seconds, and tips in another zone, has a `dump_missed`.
 - An unresolved load is `tipped_outside_dump`, `dump_missed`, or still `aboard` a truck that has been silent for 10 minutes. It's listed in the shift when it was tipped, first seen to be gone, or last seen, respectively.
 - A load whose loading was missed is credited to a shovel if the truck was last heard standing there, within 10 minutes. Otherwise its route's shovel is null.
 - A silence that hides both a dump and the next loading looks like one long haul, and counts as one load.

@@ -236,12 +236,19 @@ fn fate_of(stints: [Stint], trip: Trip, laden: Run, tip: Run?, plan: Plan) -> Fa
 fn destination(stints: [Stint], laden: Run, tip: Run?, plan: Plan) -> Text? {
   claim if result is some(dump) { is_observed_dump(dump, stints, plan) }
 
-  if tip is some(run) and dump_among(stints[run.first..=run.last], plan) is some(dump) {
-    return dump
+  // A tray may be up on the way in or out, so where the truck stood says the most.
+  raised = if tip is some(run) { stints[run.first..=run.last] } else { stints[..0] }
+  if raised.first_where(it => it.is_stopped and plan.is_dump(it.zone)) is some(stood) {
+    return stood.zone
   }
 
   last = stints[laden.last]
-  next = try stints.get(laden.last + 1)
+  next = stints.get(laden.last + 1) else return dump_among(raised, plan)
+  stood_elsewhere = raised.any(stint => stint.is_stopped and stint.zone is not none)
+  has_rival = stood_elsewhere or (plan.is_dump(last.zone) and plan.is_dump(next.zone))
+  if has_rival and last.has_lapse_until(next) and last.zone != next.zone { return none }
+  if not stood_elsewhere and dump_among(raised, plan) is some(dump) { return dump }
+
   if last.is_silent_until(next) and last.zone != next.zone { return none }
   dump_among(stints[laden.last..=laden.last + 1], plan)
 }
@@ -376,9 +383,17 @@ fn dumping_span(stints: [Stint], laden: Run, tip: Run?, fate: Fate) -> Span? {
   if fate is :aboard | :dump_missed { return none }
   last_laden = stints[laden.last].last
   run = tip else return Span { start: last_laden, end: span_of(stints, laden.last).end }
-  start = stints[run.first].first
+  start = stints[arrival(stints, run, fate)].first
   Span {
     start,
     end: min(span_of(stints, run.last).end, max(start, last_laden) + max_finishing_seconds),
   }
+}
+
+// A truck that drives to its dump with the tray up is still hauling until it gets there.
+fn arrival(stints: [Stint], tip: Run, fate: Fate) -> Int {
+  :dumped(dump) = fate else return tip.first
+  raised = stints[tip.first..=tip.last]
+  on_the_way = raised[..raised.find_where(stint => stint.zone == some(dump)) else 0]
+  tip.first + 1 + (on_the_way.find_last_where(stint => not stint.is_stopped) else return tip.first)
 }
