@@ -286,3 +286,21 @@ test "wherever a truck tips, its load goes to that place or is unresolved" {
     if before != place { expect found[0].counted_at >= 1110 }
   }
 }
+
+test "a truck that drives back empty from a missed dump has a new load, wherever it gets it" {
+  back = loaded().silent(each(80, 300)).travel(600, 0)
+  for reloaded in [back.stand(300, "S1-line", 0).silent(100), back.load("stockpile")] {
+    expect summary(reloaded.travel(400, 180).tip("waste", 0))
+      == ["200.0 S1 dump_missed", "180.0 ? waste"]
+  }
+}
+
+test "a weight that drops out for minutes is one load, unless the truck could both dump and load" {
+  for drive in [
+    loaded().silent(80).travel(300, 0).travel(60, 200),
+    loaded().travel(300, 0).silent(80).travel(60, 200),
+    loaded().travel(300, 0).stand(60, "ramp", 200),
+  ] {
+    expect summary(drive.tip("waste", 0)) == ["200.0 S1 waste"]
+  }
+}
