@@ -16,7 +16,14 @@ pub data Round {
 
 pub type LoadTonnes = Int where 130 <= it <= 200
 pub type Share = Int where 0 <= it <= 499  // in thousandths of the load
-pub type Filling = at_once | after_breakdown | after_pulling_out | at_other_shovel
+pub type Filling =
+  | at_once
+  | after_breakdown
+  | after_pulling_out
+  | at_other_shovel
+  | at_stockpile
+  | unheard
+
 pub type Ending = one_tip | two_tips | outside_dump | in_short_gap | in_silence
 pub type Idle = not_at_all | tips_out | passes_shovel | waits_at_dump | parks | switches_off
 
@@ -32,7 +39,11 @@ fn Round.last_shovel(self) -> Str {
   if @is_from_s1 == (@filling is :at_other_shovel) { "S2" } else { "S1" }
 }
 
-// Takes on the load in two buckets, and hauls it.
+fn Round.known_shovel(self) -> Text? {
+  if @filling is :at_stockpile | :unheard { none } else { @shovel() }
+}
+
+// Takes on the load, and hauls it.
 fn Round.fill_and_haul(self, before: Drive) -> Drive {
   begun = before.stand(30, @shovel(), before.payload()).stand(40, @shovel(), 120)
   ready = match @filling {
@@ -40,6 +51,8 @@ fn Round.fill_and_haul(self, before: Drive) -> Drive {
     :after_breakdown => begun.stand(1_500, @shovel(), 120)
     :after_pulling_out => begun.travel(20, 120).stand(900, "yard", 120).travel(20, 120)
     :at_other_shovel => begun.travel(700, 120).stand(30, @last_shovel(), 120)
+    :at_stockpile => return before.haul("stockpile", @weight())
+    :unheard => return before.stand(60, "S1-line", before.payload()).silent(100).travel(300, @weight())
   }
 
   ready.stand(60, @last_shovel(), @weight()).travel(300, @weight())
@@ -85,7 +98,7 @@ pub fn work(rounds: [Round], scraped: Tonnes = 0) -> (Drive, List<Hauled>) {
   for round in rounds {
     left = max(round.left() - scraped, 0)
     (dumped, fate, counted_at) = round.drive_on(drive, left)
-    hauled.push(Hauled { tonnes: round.weight(), shovel: round.shovel(), fate, counted_at })
+    hauled.push(Hauled { tonnes: round.weight(), shovel: round.known_shovel(), fate, counted_at })
     drive = round.idle_after(dumped, left)
   }
 
