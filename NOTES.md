@@ -31,7 +31,8 @@
 **Loads**
 - A truck is stopped below 2 km/h, and laden from 15% of its capacity. A load is at least 25%.
 - A load weighs the median of its readings on the haul. That begins where the truck last stood at a shovel before any tip, and ends at the first tip of its last visit.
-- A weight that drops out and comes back is the same load, unless in between the truck lowered its tray, left a dump, fell silent or came to a shovel. One low reading as the tray comes down isn't enough to split it.
+- A weight that drops out and comes back is the same load, unless while it was out the truck lowered its tray, left a dump, fell silent or came to a shovel. One low reading as the tray comes down, or just before a shovel, isn't enough to split it.
+- It's also a new load if the truck had a chance to dump as the weight went, drove empty for over a minute and at least four readings, and had a chance to load as it came back. A gap of over 30 seconds is a chance for either, a dump or a raised tray for the first, and a stop for the second.
 - A weight that lasts under a minute in all is jitter if the truck had no chance to be loaded, or to lose it. So is one that comes and goes, never stays for a minute, and is mostly gone. Once a truck may have dumped, a weight that's back for up to 30 seconds at a later tip is jitter too.
 - A destination is observed if the tray was up, or the weight went, inside a dump. If the weight went in a gap of up to 2 minutes, a dump on either side will do. But after more than 30 seconds it won't if there's another dump on the other side, or if the truck stood tipping somewhere else.
 - A load counts at the moment its tray rose, or came into its dump already up, or else at its last laden reading. A truck that turns up empty after a gap of over 30 seconds, and tips in another zone, has a `dump_missed`.

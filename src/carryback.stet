@@ -193,7 +193,10 @@ fn only_carryback(stints: [Stint], capacity: Capacity, plan: Plan) -> List<Int> 
       }
     }
 
-    if index > 0 and may_hide_dump(stints[index - 1], stint, plan) { tray.may_have_dumped = true }
+    if index > 0 and trips.may_hide_dump(stints[index - 1], stint, plan) {
+      tray.may_have_dumped = true
+    }
+
     if tray.left_by_dump(stints, index, plan) is some(left) {
       gone_from = tray.unseen_from
       tray = Tray { capacity, carryback: left }
@@ -232,10 +235,6 @@ fn only_carryback(stints: [Stint], capacity: Capacity, plan: Plan) -> List<Int> 
   }
 
   found
-}
-
-fn may_hide_dump(last: Stint, next: Stint, plan: Plan) -> Bool {
-  last.is_tray_raised or plan.is_dump(last.zone) or last.has_lapse_until(next)
 }
 
 // What's known to be in a truck's tray, since it last dumped.

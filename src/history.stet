@@ -78,7 +78,12 @@ pub fn History.read(
 
 // Whether a trip ends at an excerpt's first stints depends on earlier ones, which it doesn't have.
 fn sure_trip_starts(stints: [Stint], plan: Plan) -> List<Int> {
-  trips.cut(stints, plan).map(trip => trip.start).filter(start => start >= trips.stints_needed)
+  var starts = List<Int>()
+  for start in trips.stints_needed..stints.size {
+    if trips.ends_trip(stints, start - 1, plan) { starts.push(start) }
+  }
+
+  starts
 }
 
 // The span's first cycle, if it has one, begins where the load before it was dumped.

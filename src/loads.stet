@@ -279,7 +279,8 @@ fn is_jitter(
   is_scattered = spells.all(seconds => seconds < max_jitter_seconds)
     and spells.sum() * 2 < stints[laden.last].last - first.first
 
-  has_left_shovel = shovel is not none and shovel != stints[last].zone and not is_brief
+  loaded_in = shovel else line_before_lapse(stints, laden.first, plan)
+  has_left_shovel = loaded_in is not none and loaded_in != stints[last].zone and not is_brief
   may_have_moved = first.zone != stints[last].zone or came_unseen or went_unseen or has_left_shovel
 
   vanished = fate is :dump_missed and not stints[last].has_lapse_until(stints[last + 1])
@@ -289,6 +290,19 @@ fn is_jitter(
     or not may_have_moved
     or is_scattered
     or (is_brief and not is_explained)
+}
+
+// The zone near a shovel in which the truck was last heard, if this stint comes just after a lapse.
+fn line_before_lapse(stints: [Stint], index: Int, plan: Plan) -> Text? {
+  for at in reverse 0..index {
+    (before, next) = (stints[at], stints[at + 1])
+    if stints[index].first - next.first > max_stray_seconds { break }
+    if before.has_lapse_until(next) and plan.is_shovel(plan.site_near(before.zone)) {
+      return before.zone
+    }
+  }
+
+  none
 }
 
 // For how many seconds the truck was laden, each time that it was. The time in between doesn't

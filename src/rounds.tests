@@ -16,6 +16,7 @@ pub data Round {
 
 pub type LoadTonnes = Int where 130 <= it <= 200
 pub type Share = Int where 0 <= it <= 499  // in thousandths of the load
+
 pub type Filling =
   | at_once
   | after_breakdown
@@ -52,7 +53,8 @@ fn Round.fill_and_haul(self, before: Drive) -> Drive {
     :after_pulling_out => begun.travel(20, 120).stand(900, "yard", 120).travel(20, 120)
     :at_other_shovel => begun.travel(700, 120).stand(30, @last_shovel(), 120)
     :at_stockpile => return before.haul("stockpile", @weight())
-    :unheard => return before.stand(60, "S1-line", before.payload()).silent(100).travel(300, @weight())
+    :unheard =>
+      return before.stand(60, "S1-line", before.payload()).silent(100).travel(300, @weight())
   }
 
   ready.stand(60, @last_shovel(), @weight()).travel(300, @weight())

@@ -1,13 +1,17 @@
 // Cuts a truck's stints into trips, each of which has at most one load.
 //
-// Whether a trip ends at a stint depends only on that stint, the next and the two before. So any
-// part of a truck's history is cut in the same places as all of it, and a report needn't read all
-// of it.
+// Whether `ends_trip` holds at a stint depends only on that stint, the next and the two before. So
+// from one such end on, any part of a truck's history is cut in the same places as all of it, and a
+// report needn't read all of it.
 import ./mine { Plan }
-import ./stints { Stint, max_stray_seconds }
+import ./spans { Second }
+import ./stints { Stint, max_jitter_seconds, max_stray_seconds, span_of }
 
 // Whether a trip starts at a stint depends on this many before it.
 pub const stints_needed = 3
+
+// A burst of wild weights may be this many readings long, however seldom a truck reports.
+const max_burst = 3
 
 // One low weight may be jitter, so it takes a second one, or a raised tray.
 pub fn is_surely_empty(stints: [Stint], index: Int) -> Bool {
@@ -74,6 +78,52 @@ pub fn ends_trip(stints: [Stint], index: Int, plan: Plan) -> Bool {
     or comes_back_to_shovel
 }
 
+pub fn may_hide_dump(last: Stint, next: Stint, plan: Plan) -> Bool {
+  last.is_tray_raised or plan.is_dump(last.zone) or last.has_lapse_until(next)
+}
+
+// What a truck has done since it last had a load for longer than a stray weight lasts.
+data Absence {
+  may_be_empty: Bool = true,  // It has had no load on this trip, or a chance to dump as that went.
+  empty_seconds: Int = 0,     // on the move
+  empty_readings: Int = 0,
+  laden_seconds: Int = 0,         // since it was last empty, or may have dumped
+  could_load_at: Second? = none,  // when it last stood, or came out of a lapse
+}
+
+// Takes in the stint at `index`, and the step from that to the next.
+fn Absence.follow(edit self, stints: [Stint], index: Int, plan: Plan) {
+  (stint, next, seconds) = (stints[index], stints[index + 1], span_of(stints, index).seconds())
+  @laden_seconds = if stint.is_laden { @laden_seconds + seconds } else { 0 }
+  if @laden_seconds > max_stray_seconds {
+    self = Absence { may_be_empty: false, laden_seconds: @laden_seconds }
+  }
+
+  drives_empty = not stint.is_laden and not stint.is_stopped
+  heard_empty = @empty_seconds + if drives_empty { stint.last - stint.first } else { 0 }
+  if heard_empty <= max_stray_seconds and may_hide_dump(stint, next, plan) {
+    @may_be_empty = true
+    @laden_seconds = 0
+  }
+
+  if next.is_stopped or stint.has_lapse_until(next) { @could_load_at = next.first }
+  if drives_empty {
+    @empty_seconds += seconds
+    @empty_readings += stint.reading_count
+  }
+}
+
+// No shovel was seen, but the truck has driven a way empty, and is laden after a chance to load.
+fn Absence.ends_with_new_load(self, stint: Stint, next: Stint) -> Bool {
+  @may_be_empty
+    and @empty_seconds > max_jitter_seconds
+    and @empty_readings > max_burst
+    and not stint.is_laden
+    and next.is_laden
+    and @could_load_at is some(at)
+    and next.first - at <= max_stray_seconds
+}
+
 // The stints from `start` up to `end`. A truck's last trip is still under way.
 pub data Trip { start: Int, end: Int }
 
@@ -89,12 +139,15 @@ pub spec fn divides(trips: [Trip], count: Int) -> Bool {
 pub fn cut(stints: [Stint], plan: Plan) -> List<Trip> {
   claim divides(result, stints.size)
 
-  var trips = List<Trip>(), start = 0
-  for index in 0..stints.size {
-    if index == stints.size - 1 or ends_trip(stints, index, plan) {
-      trips.push(Trip { start, end: index + 1 })
-      start = index + 1
+  var trips = List<Trip>(), start = 0, absence = Absence {}
+  for index, stint in stints {
+    if stints.get(index + 1) is some(next) and not ends_trip(stints, index, plan) {
+      absence.follow(stints, index, plan)
+      if not absence.ends_with_new_load(stint, next) { continue }
     }
+
+    trips.push(Trip { start, end: index + 1 })
+    (start, absence) = (index + 1, Absence {})
   }
 
   trips
