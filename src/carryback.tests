@@ -124,3 +124,8 @@ test "an everyday trip is a plain dump, so the claim on those isn't empty" {
   all = stints.condense(tipped.travel(300, 60).stand(30, "S1", 60).readings, capacity)
   claim is_plain_dump(all, loaded: 2, away: 6, capacity, plan)
 }
+
+test "wild weights just before a lapse don't make the next load look like carryback" {
+  waiting = Drive {}.travel(300, 0).stand(60, "S1-line", 0).with_weight(290, [320, 350])
+  expect summary(waiting.silent(100).travel(300, 130).tip("crusher", 0)) == ["130.0 ? crusher"]
+}
