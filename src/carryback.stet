@@ -7,7 +7,9 @@ part proofs/carryback
 
 import ./loads
 import ./mine { Capacity, Plan, Tonnes }
-import ./stints { Stint, is_bucket_more, is_laden_at, max_jitter_seconds, median, span_of }
+import ./stints {
+  Stint, is_bucket_more, is_laden_at, max_jitter_seconds, max_stray_seconds, median, span_of,
+}
 import ./trips
 
 // A weight is judged by this many seconds of readings, so that jitter is outvoted. Fewer will do
@@ -337,7 +339,9 @@ fn Tray.follow_load(edit self, stints: [Stint], index: Int, plan: Plan) {
     @hauled_seconds = 0
   } else if not stint.is_tray_raised and not plan.is_shovel(stint.zone) {
     @hauled_at.get_or_insert(weight, 0) += stint.reading_count
-    @hauled_seconds += span_of(stints, index).seconds()
+
+    // A wild weight is no more believable for coming just before a lapse.
+    @hauled_seconds += span_of(stints, index).until(stint.last + max_stray_seconds).seconds()
     if @is_confirmed() { @carryback = 0 }
   }
 }
