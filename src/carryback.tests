@@ -1,3 +1,5 @@
+import random
+import tasks
 import ./drives { Drive, capacity, plan }
 
 fn summary(drive: Drive) -> List<Text> {
@@ -128,4 +130,17 @@ test "an everyday trip is a plain dump, so the claim on those isn't empty" {
 test "wild weights just before a lapse don't make the next load look like carryback" {
   waiting = Drive {}.travel(300, 0).stand(60, "S1-line", 0).with_weight(290, [320, 350])
   expect summary(waiting.silent(100).travel(300, 130).tip("crusher", 0)) == ["130.0 ? crusher"]
+}
+
+test "a parked truck whose scale gives noise is quick to mark" {
+  set_time_limit(2m)
+  var rng = random.new(1), drive = hauling()
+  for at in drive.now..drive.now + 60_000 {
+    payload = Tonnes.units(rng.below(20_000))
+    drive.readings.push(
+      (at, mine.Reading { speed: 0, payload, zone: "yard", is_tray_raised: false })
+    )
+  }
+
+  expect tasks.isolated(limits: tasks.Limits { cpu: :total(3s) }, () => drive.loads()) succeeds
 }
