@@ -1,4 +1,5 @@
 import random
+import tasks
 import ./drives { Drive, Place, Step, Weight, capacity, plan }
 import ./rounds { Hauled, Round, work }
 
@@ -181,4 +182,39 @@ test "wild weights that are scattered over a shift change nothing that was haule
       expect load == real
     }
   }
+}
+
+type Scale = steady | on_and_off | any_weight
+
+// A test measures CPU time in steps, so this gives the same answer on any machine.
+test "however a truck's sensors flicker, a day of it is quick to read" {
+  set_time_limit(5m)
+  (scale, zones) = (each(Scale.all), each(["yard", "yard"], ["S1", "yard"], ["crusher", "yard"]))
+  (speeds, trays) = (each(1, 2), each(1, 2))
+  var rng = random.new(1), drive = Drive {}.fetch("S1")
+  for at in drive.now..drive.now + 80_000 by 2 {
+    payload: mine.Tonnes = match scale {
+      :steady => 200
+      :on_and_off => mine.Tonnes.units(2_000 * rng.below(2))
+      :any_weight => mine.Tonnes.units(rng.below(20_000))
+    }
+
+    drive.readings.push(
+      (
+        at,
+        mine.Reading {
+          speed: mine.Kph.units(300 * rng.below(speeds)),
+          payload,
+          zone: zones[rng.below(2)],
+          is_tray_raised: rng.below(trays) == 1,
+        },
+      )
+    )
+  }
+
+  (book, day) = (logbook_of(drive), Span { start: 0, end: 86_400 })
+  expect tasks.isolated(limits: tasks.Limits { cpu: :total(3s) }, () => {
+    found = History.read(book, "T1", capacity, plan, day)
+    found.cycles_in(day, found.during(day).filter(queues.occupies_site)).size
+  }) succeeds
 }
