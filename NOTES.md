@@ -44,7 +44,7 @@
 - What a truck drives away with is the median of its next 2 minutes of readings. In a dump, it drives away when it leaves the zone or is last heard, so two tips in one visit are one load.
 - A load has also gone if its weight falls under half inside a dump, across a gap of over 30 seconds, or by the time that the truck comes to a shovel. If the weight comes back, the rule for one that drops out applies.
 - A truck with carryback is laden again from a bucket on top of it at a shovel, which is 9% of its capacity, or from 15% elsewhere. One that's left with under 15% is empty, even if that's half of a small load.
-- The half is of the haul since the truck was last loaded or stood at a shovel. Until that has lasted a minute, a load is believed only up to 120% of capacity.
+- The half is of the haul since the truck was last loaded or stood at a shovel, as far as its first 50 different weights. Until that has lasted a minute, a load is believed only up to 120% of capacity.
 - Low readings at a shovel show that carryback has fallen off. If they were wrong, it's taken for a load when its weight comes back.
 - Carryback is known by the load that left it. If that load was never seen, as before a truck's first reading, it's taken for a load until the truck is next loaded.
 

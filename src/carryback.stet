@@ -17,6 +17,10 @@ import ./trips
 const settling_seconds = 120
 const max_settling_stints = 16
 
+// A haul's median is taken from its stints until they've had this many different weights. Each
+// later stint is compared with them all, so without a limit a broken scale would slow every report.
+const max_hauled_weights = 50
+
 // Until a load has been hauled for longer than jitter lasts, it's believed only up to this
 // percentage of the truck's capacity. Beside a wild weight, a real load would look like carryback.
 const max_unconfirmed_percent = 120
@@ -338,7 +342,9 @@ fn Tray.follow_load(edit self, stints: [Stint], index: Int, plan: Plan) {
     @hauled_at.clear()
     @hauled_seconds = 0
   } else if not stint.is_tray_raised and not plan.is_shovel(stint.zone) {
-    @hauled_at.get_or_insert(weight, 0) += stint.reading_count
+    if @hauled_at.size < max_hauled_weights {
+      @hauled_at.get_or_insert(weight, 0) += stint.reading_count
+    }
 
     // A wild weight is no more believable for coming just before a lapse.
     @hauled_seconds += span_of(stints, index).until(stint.last + max_stray_seconds).seconds()
