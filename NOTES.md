@@ -8,6 +8,13 @@
 - **May a contractor learn that a site was occupied?** Here they may, while their own truck waits there, since that's what makes its stop `queuing`. They aren't told by whom.
 - **Is a load dumped if under half of it turns up after missed messages, and is tipped before any shovel?** Here the load is `dump_missed`, and what's tipped is its carryback.
 - **Which of two tips in one visit decides the shift?** Here it's the last that lightens the truck, as it's the one that the truck drives away from.
+- **Should a long silence on the haul make a load unresolved?** Here it doesn't, as a truck may be parked loaded. So 150 t from S1, two hours of silence, and then 210 t tipped in waste are reported as one load from S1 to waste, with nothing unresolved. The alternative is `dump_missed` whenever the weight has changed by a bucket, or the silence is longer than a cycle.
+- **May a load that seems dumped turn out not to be?** Here it may not, so it counts twice if it's then hauled to another dump. That takes two low readings as the truck lowers its tray or leaves a dump, or a silence that begins with its tray up in one. The alternative is a least time in which a truck can be loaded again, which only the mine can give.
+- **Which shovel gets a load that two have filled?** Here the first gets all of it, though each is shown loading.
+- **Is a truck that gets no more buckets full?** Here it is. So a shovel that breaks down over a part load, with nobody in line, is `waiting_for_trucks` until its next bucket shows otherwise. The alternative is a weight at which a truck counts as full.
+- **Is a first bucket of under 15% of capacity loading?** Here it isn't, in a clean tray. With a small shovel, that's one bucket's time in each cycle as `idle_with_trucks`, which leans the verdict toward `shovels`. A lower limit would take more jitter for loading.
+- **Should a load of under 25% of capacity be listed?** Here it's taken for mud, and is in no report.
+- **Should one malformed reading cost a truck its batch?** Here it does, so a truck that names a zone `Haul Road 3` gets a 400 each time that it retries. The alternative is to reject just that reading.
 
 ## Rules that must always hold
 1. Each load counts once, on its own route and in the shift when it was dumped, or is listed as unresolved, whatever carryback under half of it stays behind.
@@ -26,11 +33,11 @@
 - A reading from before 2000 or over 5 minutes ahead is rejected as `wrong_clock`, and one beyond ±200 km/h or ±2,000 t as `out_of_range`. The rest of its batch is kept. A malformed one, such as one whose zone isn't a name, gets the whole batch a 400.
 - A name is 1 to 64 letters, digits, hyphens or underscores. A reading's zone may be left out.
 - A reading holds until the next, if that's within 2 minutes. A longer silence is `unobserved`.
-- Readings are kept for good. After an upgrade that changes how they're condensed, reports are right at once, but slower until the server has been through them in the background.
+- Readings are kept for good. After an upgrade that changes how they're condensed, reports are right at once, but slower until the server has been through them in the background. After a truck's capacity is corrected, reports on its earlier shifts stay slower.
 
 **Loads**
 - A truck is stopped below 2 km/h, and laden from 15% of its capacity. A load is at least 25%.
-- A load weighs the median of its readings on the haul. That begins where the truck last stood at a shovel before any tip, and ends at the first tip of its last visit.
+- A load weighs the median of its readings on the haul. That begins where the truck last stood at a shovel before any tip, and ends at the first tip of its last visit. It's worked out from each stint's median, so it may be off by part of the jitter.
 - A weight that drops out and comes back is the same load, unless while it was out the truck lowered its tray, left a dump, fell silent or came to a shovel. One low reading as the tray comes down, or just before a shovel, isn't enough to split it.
 - It's also a new load if the truck had a chance to dump as the weight went, drove empty for over a minute and at least four readings, and had a chance to load as it came back. A gap of over 30 seconds is a chance for either, a dump or a raised tray for the first, and a stop for the second.
 - A weight that lasts under a minute in all is jitter if the truck had no chance to be loaded, or to lose it. So is one that comes and goes, never stays for a minute, and is mostly gone. Once a truck may have dumped, a weight that's back for up to 30 seconds at a later tip is jitter too.
@@ -39,6 +46,7 @@
 - An unresolved load is `tipped_outside_dump`, `dump_missed`, or still `aboard` a truck that has been silent for 10 minutes. It's listed in the shift when it was tipped, first seen to be gone, or last seen, respectively.
 - A load whose loading was missed is credited to a shovel if the truck was last heard standing there, within 10 minutes. Otherwise its route's shovel is null.
 - A silence that hides both a dump and the next loading looks like one long haul, and counts as one load.
+- A reading with no zone is taken to be on a road. At a shovel, one that also has the tray up, or is the last before a silence, may list what's aboard as unresolved, and it then counts again.
 
 **Carryback**
 - What a truck drives away with is the median of its next 2 minutes of readings. In a dump, it drives away when it leaves the zone or is last heard, so two tips in one visit are one load.
@@ -55,6 +63,6 @@
 - A report follows a trip for about 50,000 changes of zone, motion, tray or weight beyond its shift. A longer one, from a sensor that flickers for days, has its cycle cut short, and may lose its shovel or take carryback for a load.
 
 **Shovels**
-- Trucks wait for a shovel while it's `loading_with_queue` or `idle_with_trucks`. It's `waiting_for_trucks` while none is loading or standing there, and after an hour of that it's `out_of_use`.
+- Trucks wait for a shovel while it's `loading_with_queue` or `idle_with_trucks`. It's `waiting_for_trucks` while none is loading, or standing there with buckets to come, and after an hour of that it's `out_of_use`.
 - A shovel is `unobserved` while no truck in the mine is reporting, and for up to 10 minutes after one falls silent near it, unless another is loading.
 - Production is held up by whichever was waited for longer by the clock, or by `neither` if they're within 5% of the working time.

@@ -80,7 +80,9 @@ The proofs cover calls that return, and take the store's word for its rows. A *s
 **Checked on every report:** that the stints and phases that it works from are in order of time, which the proofs rely on.
 
 **Only tested**
-- Drawn shifts give just what was hauled, with any carryback under half, and with either constant jitter or single wild weights in one reading of ten. Bursts of up to three wild weights are tried one at a time.
+- Drawn shifts give just what was hauled, whether a loading is interrupted, topped up or unheard, with any carryback under half, and with either constant jitter or single wild weights in one reading of ten. Bursts of up to three wild weights are tried one at a time.
+- A truck is loading at each bucket, and for no more than two minutes after one. A load whose tip was seen is credited to no other place.
+- A day of flickering sensors doesn't hold up a report.
 - Missed messages are tolerated, and the order of arrival doesn't matter.
 - No reply to a contractor depends on whether another has a truck, or on what it hauled while theirs weren't waiting for it.
 - Readings stored by an earlier release give today's figures. A test fails if a fixed sample of readings gives other pages and `stints.edition` hasn't gone up.
