@@ -14,6 +14,8 @@
 - **Is a truck that gets no more buckets full?** Here it is. So a shovel that breaks down over a part load, with nobody in line, is `waiting_for_trucks` until its next bucket shows otherwise. The alternative is a weight at which a truck counts as full.
 - **Is a first bucket of under 15% of capacity loading?** Here it isn't, in a clean tray. With a small shovel, that's one bucket's time in each cycle as `idle_with_trucks`, which leans the verdict toward `shovels`. A lower limit would take more jitter for loading.
 - **Should a load of under 25% of capacity be listed?** Here it's taken for mud, and is in no report.
+- **May carryback count as a load when the readings can't tell?** Here it may, if it's 25% of capacity or more and is tipped out. That takes wrong low readings at a shovel, a load from before the truck's first reading, or days of a flickering sensor. The alternative is to list every light load with no buckets seen as unresolved.
+- **Must a load's weight be the exact median of its readings?** Here it's the median of its stints' medians, since reports read only those. It's within the jitter: 4 t off at worst in 200 loads with 8 t of that, and 9 t in a rare one with 15 t. The alternative is to keep every weight in the pages, which makes reports slower.
 - **Should one malformed reading cost a truck its batch?** Here it does, so a truck that names a zone `Haul Road 3` gets a 400 each time that it retries. The alternative is to reject just that reading.
 
 ## Rules that must always hold
@@ -37,7 +39,7 @@
 
 **Loads**
 - A truck is stopped below 2 km/h, and laden from 15% of its capacity. A load is at least 25%.
-- A load weighs the median of its readings on the haul. That begins where the truck last stood at a shovel before any tip, and ends at the first tip of its last visit. It's worked out from each stint's median, so it may be off by part of the jitter.
+- A load weighs the median of its readings on the haul. That begins where the truck last stood at a shovel before any tip, and ends at the first tip of its last visit.
 - A weight that drops out and comes back is the same load, unless while it was out the truck lowered its tray, left a dump, fell silent or came to a shovel. One low reading as the tray comes down, or just before a shovel, isn't enough to split it.
 - It's also a new load if the truck had a chance to dump as the weight went, drove empty for over a minute and at least four readings, and had a chance to load as it came back. A gap of over 30 seconds is a chance for either, a dump or a raised tray for the first, and a stop for the second.
 - A weight that lasts under a minute in all is jitter if the truck had no chance to be loaded, or to lose it. So is one that comes and goes, never stays for a minute, and is mostly gone. Once a truck may have dumped, a weight that's back for up to 30 seconds at a later tip is jitter too.
@@ -53,7 +55,7 @@
 - A load has also gone if its weight falls under half inside a dump, across a gap of over 30 seconds, or by the time that the truck comes to a shovel. If the weight comes back, the rule for one that drops out applies.
 - A truck with carryback is laden again from a bucket on top of it at a shovel, which is 9% of its capacity, or from 15% elsewhere. One that's left with under 15% is empty, even if that's half of a small load.
 - The half is of the haul since the truck was last loaded or stood at a shovel, as far as its first 50 different weights. Until that has lasted a minute, a load is believed only up to 120% of capacity.
-- Low readings at a shovel show that carryback has fallen off. If they were wrong, it's taken for a load when its weight comes back.
+- Low readings at a shovel show that carryback has fallen off.
 - Carryback is known by the load that left it. If that load was never seen, as before a truck's first reading, it's taken for a load until the truck is next loaded.
 
 **Cycles**

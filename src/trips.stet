@@ -31,7 +31,7 @@ fn is_blip(stints: [Stint], index: Int) -> Bool {
     and not stint.has_lapse_until(next)
 }
 
-// One low weight will do if it follows a lapse, or if one follows it, since it's all that there is.
+// This also accepts one low weight beside a lapse, where there's no second to be had.
 fn seems_empty(stints: [Stint], index: Int) -> Bool {
   is_dropout = is_blip(stints, index) and not stints[index - 1].has_lapse_until(stints[index])
   is_surely_empty(stints, index) or not (stints[index].is_laden or is_dropout)
