@@ -136,6 +136,27 @@ test "bad readings are rejected one by one, and the rest outlast a crash" {
   })
 }
 
+test "a malformed reading is rejected by itself, each time that it's sent" {
+  batch: List<Text> = [
+    `{"at":"2027-03-01T06:00:00Z","speed_kph":0,"payload_tonnes":0,"tray_raised":false}`,
+    `{"at":"2027-03-01T06:00:10Z","speed_kph":0,"payload_tonnes":0,"zone":"Haul Road 3","tray_raised":false}`,
+    `{"at":"2027-03-01T06:00:20Z","speed_kph":0,"payload_tonnes":null,"tray_raised":false}`,
+    `{"at":"soon","speed_kph":0,"payload_tonnes":0,"tray_raised":false}`,
+    `{"at":"2027-03-01T06:00:40Z","speed_kph":0,"payload_tonnes":0,"tray_raised":false}`,
+  ]
+  rejected = `[{"at":"2027-03-01T06:00:10Z","reason":"malformed"},`
+    + `{"at":"2027-03-01T06:00:20Z","reason":"malformed"},{"at":null,"reason":"malformed"}]`
+  with_server(() => {
+    truck = add_truck("T1", "acme")
+    for counts in [(2, 0), (0, 2)] {
+      reply = post_messages(truck, batch)
+      expect reply.status() == 200
+      expect (reply.int_at("accepted"), reply.int_at("repeated")) == counts
+      expect reply.json_at("rejected") == rejected
+    }
+  })
+}
+
 test "only a truck posts readings" {
   with_server(() => {
     for client in [dispatcher(), contractor("acme")] {
