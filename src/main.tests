@@ -157,6 +157,125 @@ test "a malformed reading is rejected by itself, each time that it's sent" {
   })
 }
 
+// Each field of a reading, with a value that's right for it and one that's nearly so.
+table Field      | good: Str                | near_miss: Str {
+  at             | `"2027-03-01T06:00:09Z"` | `"2027-02-30T06:00:09Z"`
+  speed_kph      | "0"                      | `"NaN"`
+  payload_tonnes | "0"                      | `"12"`
+  zone           | `"S1"`                   | `"S1 "`
+  tray_raised    | "false"                  | "0"
+}
+
+type Flaw = left_out | null | misspelled | twice | near_miss | junk(Junk)
+type Junk = blank | huge | list | object | half_a_character | deep
+
+fn Junk.written(self) -> Text {
+  match self {
+    :blank => `""`
+    :huge => "1e999"
+    :list => "[0]"
+    :object => `{"a":1,"a":2}`
+    :half_a_character => `"\ud800"`
+    :deep => "[".repeat(300) + "]".repeat(300)
+  }
+}
+
+fn Field.with_flaw(self, flaw: Flaw) -> List<Text> {
+  match flaw {
+    :left_out | :null if self is :zone => [`"zone":7`]  // A reading needn't have a zone.
+    :left_out => []
+    :null => ["\"{@name}\":null"]
+    :misspelled => ["\"{@name}s\":{@good}"]
+    :twice => List.filled(2, "\"{@name}\":{@good}")
+    :near_miss => ["\"{@name}\":{@near_miss}"]
+    :junk(junk) => ["\"{@name}\":{junk.written()}"]
+  }
+}
+
+fn reading_with(member: fn(Field) -> List<Text>?) -> Text {
+  members = Field.all.flat_map(field => member(field) else ["\"{field.name}\":{field.good}"])
+  "\{{members.join(",")}}"
+}
+
+// With so few times and weights, well-formed readings often repeat, conflict or are out of range.
+type Few = Int where 0 <= it <= 2
+type Entry = well_formed(Few, Few) | flawed(Field, Flaw) | not_a_reading(Junk)
+
+fn Entry.written(self) -> Text {
+  match self {
+    :well_formed(second, size) => message("2027-03-01T06:00:0{second}Z", F64(size) * 1_500.0)
+    :flawed(field, flaw) => reading_with(it => if it == field { it.with_flaw(flaw) } else { none })
+    :not_a_reading(junk) => junk.written()
+  }
+}
+
+data Rejected is json.Json { at: Text?, reason: Text }
+
+// One truck sends the entries, and another just those that are well formed.
+fn expect_only_malformed_lost(entries: [Entry]) {
+  with_server(() => {
+    (truck, other) = (add_truck("T1", "acme"), add_truck("T2", "acme"))
+    good = entries.filter(entry => entry is :well_formed(_, _)).map(entry => entry.written())
+    mixed = post_messages(truck, entries.map(entry => entry.written()))
+    clean = post_messages(other, good)
+    expect mixed.status() == 200
+    for count in ["accepted", "repeated"] { expect mixed.int_at(count) == clean.int_at(count) }
+
+    rejected = json.decode<List<Rejected>>(mixed.json_at("rejected"))
+    expect rejected.filter(it => it.reason != "malformed")
+      == json.decode<List<Rejected>>(clean.json_at("rejected"))
+    expect rejected.filter(it => it.reason == "malformed").map(it => it.at is not none)
+      == entries
+        .filter(entry => entry is not :well_formed(_, _))
+        .map(entry => entry is :flawed(field, flaw) and (field is not :at or flaw is :twice))
+
+    // The same readings were stored for both, and none at the malformed ones' time.
+    expect post_messages(truck, good).body == post_messages(other, good).body
+    expect post_messages(truck, [reading_with(_ => none)]).int_at("accepted") == 1
+  })
+}
+
+test "no malformed reading is stored, or changes what becomes of the others" (
+  entries: List<Entry>,
+) {
+  expect_only_malformed_lost(entries)
+}
+
+test "each flaw in each field makes a reading malformed" {
+  var flaws: List<Flaw> = [:left_out, :null, :misspelled, :twice, :near_miss]
+  var entries: List<Entry> = [:well_formed(0, 0)]
+  for junk in Junk.all {
+    flaws.push(:junk(junk))
+    entries.push(:not_a_reading(junk))
+  }
+
+  for field in Field.all { entries.append(flaws.map(flaw => Entry.flawed(field, flaw))) }
+
+  expect_only_malformed_lost(entries + [:well_formed(1, 0)])
+}
+
+test "a batch that's malformed as a whole, or too long, is refused" {
+  with_server(() => {
+    truck = add_truck("T1", "acme")
+    for body in [
+      "",
+      `{"readings":[{]}`,
+      "[]",
+      `{}`,
+      `{"readings":null}`,
+      `{"readings":{}}`,
+      `{"readings":[],"readings":[]}`,
+      `{"readings":[],"truck":"T1"}`,
+    ] {
+      expect (body, truck.post("/readings", body).status()) == (body, 400)
+    }
+
+    most = List.filled(1_000, message("2027-03-01T06:00:00Z", 0.0))
+    expect post_messages(truck, most + ["null"]).status() == 400
+    expect post_messages(truck, most).body == `{"accepted":1,"repeated":999,"rejected":[]}`
+  })
+}
+
 test "only a truck posts readings" {
   with_server(() => {
     for client in [dispatcher(), contractor("acme")] {
