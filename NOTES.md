@@ -16,7 +16,6 @@
 - **Should a load of under 25% of capacity be listed?** Here it's taken for mud, and is in no report.
 - **May carryback count as a load when the readings can't tell?** Here it may, if it's 25% of capacity or more and is tipped out. That takes wrong low readings at a shovel, a load from before the truck's first reading, or days of a flickering sensor. The alternative is to list every light load with no buckets seen as unresolved.
 - **Must a load's weight be the exact median of its readings?** Here it's the median of its stints' medians, since reports read only those. It's within the jitter: 4 t off at worst in 200 loads with 8 t of that, and 9 t in a rare one with 15 t. The alternative is to keep every weight in the pages, which makes reports slower.
-- **Should one malformed reading cost a truck its batch?** Here it does, so a truck that names a zone `Haul Road 3` gets a 400 each time that it retries. The alternative is to reject just that reading.
 
 ## Rules that must always hold
 1. Each load counts once, on its own route and in the shift when it was dumped, or is listed as unresolved, whatever carryback under half of it stays behind.
@@ -28,11 +27,13 @@
 7. The figures are the same however late, repeated or out of order the readings arrive.
 8. Carryback never counts as a load.
 9. Reports go by just the readings that were accepted, as today's rules condense them, whichever release stored them.
+10. A malformed reading is never stored, and never changes what becomes of the others in its batch.
 
 ## Other rules
 **Readings**
 - Times are kept to the second, and weights and speeds to a tenth. A different reading for a second that the truck already has is rejected as `conflicting`.
-- A reading from before 2000 or over 5 minutes ahead is rejected as `wrong_clock`, and one beyond ±200 km/h or ±2,000 t as `out_of_range`. The rest of its batch is kept. A malformed one, such as one whose zone isn't a name, gets the whole batch a 400.
+- A reading from before 2000 or over 5 minutes ahead is rejected as `wrong_clock`, and one beyond ±200 km/h or ±2,000 t as `out_of_range`. One with a missing, unknown, repeated or ill-formed field is `malformed`, and its `at` in the reply is null if that can't be read. The rest of its batch is kept.
+- A body gets a 400 if it isn't JSON, has anything but one list of `readings`, or has over 1,000 of them, malformed or not.
 - A name is 1 to 64 letters, digits, hyphens or underscores. A reading's zone may be left out.
 - A reading holds until the next, if that's within 2 minutes. A longer silence is `unobserved`.
 - Readings are kept for good. After an upgrade that changes how they're condensed, reports are right at once, but slower until the server has been through them in the background. After a truck's capacity is corrected, reports on its earlier shifts stay slower.

@@ -40,7 +40,7 @@ The last reply has `"routes":[{"shovel":"S1","dump":"crusher","loads":1,"tonnes"
 | `PUT /zones/:id`, `GET /zones` | dispatchers | A zone is a `shovel`, a `dump`, an `approach` where trucks line up for one of those, or a `road`. Unlisted zones are roads |
 | `PUT /trucks/:id` | dispatchers | Leave out `contractor` for the mine's own trucks |
 | `POST /keys`, `GET /keys`, `DELETE /keys/:id` | dispatchers | The holder is `{"truck":"T1"}` or `{"contractor":"acme"}`. The token is shown once |
-| `POST /readings` | trucks | Up to 1,000, in any order. The reply counts those `accepted` and `repeated`, and lists those `rejected` |
+| `POST /readings` | trucks | Up to 1,000, in any order. The reply counts those `accepted` and `repeated`, and lists those `rejected`. A bad one, even if it's `malformed`, costs none of the others |
 | `GET /trucks` | dispatchers, contractors | The trucks that the caller may see |
 | `GET /tonnage` | dispatchers, contractors | Loads and tonnes by route, and the unresolved loads |
 | `GET /cycles` | dispatchers, contractors | Each cycle, with its seconds in each phase. `?truck=T1` picks one truck |

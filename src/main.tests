@@ -270,6 +270,7 @@ test "a batch that's malformed as a whole, or too long, is refused" {
       expect (body, truck.post("/readings", body).status()) == (body, 400)
     }
 
+    expect truck.post("/readings", `{"reading":[]}`).text_at("error") == "unknown_name"
     most = List.filled(1_000, message("2027-03-01T06:00:00Z", 0.0))
     expect post_messages(truck, most + ["null"]).status() == 400
     expect post_messages(truck, most).body == `{"accepted":1,"repeated":999,"rejected":[]}`

@@ -1,4 +1,5 @@
 // The route by which a truck posts its readings.
+import error
 import json { Json }
 import time { Timestamp }
 import server/http { Request, Response, SignedIn }
@@ -9,6 +10,7 @@ import ./mine { Kph, Name, Reading, Tonnes }
 import ./spans { Second, earliest_time }
 import ./state { database }
 
+const max_batch = 1_000
 const max_clock_error = 5m
 const max_speed = 200.0
 const max_payload = 2_000.0
@@ -37,11 +39,33 @@ data Message is Json {
   tray_raised: Bool,
 }
 
-type Messages = List<Message> where it.size <= 1_000
-data Batch is Json { readings: Messages }
+type Entry = well_formed(Message) | malformed(at: Timestamp?)
 
-type Fault = wrong_clock | out_of_range | conflicting
-data Rejection { at: Timestamp, reason: Fault }
+fn Entry.new(sent: json.Node) -> Entry {
+  message = sent.decode_strict<Message>(accepts_non_finite: false) catch _ {
+    return :malformed(sent.at("at").decode_strict<Timestamp?>() catch _ { none })
+  }
+
+  :well_formed(message)
+}
+
+// The router's own parser would refuse the whole body if one reading repeated a field.
+fn read_batch(body: [u8]) -> List<Entry> {
+  options = json.Options { allow_duplicates: true, keep_deeper_raw: true, from_request: true }
+  batch = json.parse_with(body, options)
+  for member in batch.root().entries() {
+    if member.name == "readings" { continue }
+    unknown = error.bad_request("isn't a known field", code: "unknown_name")
+    fail error.with_field(unknown, member.name)
+  }
+
+  error.check(batch.root().entries().count() <= 1, "readings: appears twice")
+  batch.at("readings").list(max_items: max_batch, sent => Entry(sent))
+}
+
+type Fault = malformed | wrong_clock | out_of_range | conflicting
+data Rejection { at: Timestamp?, reason: Fault }
+Rejection is Json { writes_null = true }
 data Receipt is Json { accepted: Int = 0, repeated: Int = 0, rejected: List<Rejection> = [] }
 
 // A truck reverses, and an empty tray can weigh less than nothing, so both numbers may be negative.
@@ -58,18 +82,19 @@ fn Message.to_reading(self, now: Moment) -> (Second, Reading) {
 }
 
 // A bad reading is rejected by itself, so that it doesn't cost a truck the rest of its backlog.
-fn post_readings(caller: SignedIn<Text>, request: Request, batch: Batch) -> Response {
+fn post_readings(caller: SignedIn<Text>, request: Request, body: http.Body) -> Response {
+  entries = read_batch(body.bytes)
   database.write(request, caller, (state, tx) => {
     truck = access.sending_truck(state, tx)
     capacity = state.trucks.get(truck)?.capacity else panic("a truck with a key is registered")
     var receipt = Receipt {}, readings = List<(Second, Reading)>()
-    for message in batch.readings {
-      reading = message.to_reading(tx.now) catch reason {
-        receipt.rejected.push(Rejection { at: message.at, reason })
-        continue
+    for entry in entries {
+      match entry {
+        :malformed(at) => receipt.rejected.push(Rejection { at, reason: :malformed })
+        :well_formed(message) => readings.push(message.to_reading(tx.now)) catch reason {
+          receipt.rejected.push(Rejection { at: message.at, reason })
+        }
       }
-
-      readings.push(reading)
     }
 
     for index, filing in state.logbook.add(truck, capacity, readings) {
