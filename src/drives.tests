@@ -32,6 +32,9 @@ pub fn Drive.silent(take self, seconds: Int) -> Drive {
   self
 }
 
+// The next reading comes this many seconds after the last.
+pub fn Drive.with_gap(take self, seconds: Int) -> Drive { @silent(seconds - 10) }
+
 pub fn Drive.stand(take self, seconds: Int, zone: Str, payload: Tonnes) -> Drive {
   @report(seconds, Reading { speed: 0, payload, zone, is_tray_raised: false })
 }

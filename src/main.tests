@@ -560,6 +560,35 @@ test "carryback that's tipped out later isn't a load" {
   })
 }
 
+// It has stood empty at S1 for 30 seconds, and the time is 06:01:30.
+fn under_shovel() -> Drive { Drive { now: night_end }.travel(60, 0).stand(30, "S1", 0) }
+
+fn hauling(tonnes: mine.Tonnes) -> Drive {
+  half = mine.Tonnes.units(tonnes.units / 2)
+  under_shovel().stand(40, "S1", half).stand(60, "S1", tonnes).travel(300, tonnes)
+}
+
+fn expect_tonnage(drive: Drive, expected: List<Text>) {
+  with_server(() => {
+    send_sticky("T1", drive)
+    expect tonnage_of() == expected
+  })
+}
+
+test "a truck that's back from a long silence with another weight has another load" {
+  silent = hauling(150).stand(each(0, 60), "ramp", 150).with_gap(7_200)
+  expect_tonnage(silent.travel(300, 210).tip("waste", 0), ["? waste 1 210.0", "dump_missed 150.0"])
+}
+
+test "the same weight is the same load after a long silence only if the truck was standing" {
+  (standing, gap) = each((0, 901), (0, 900), (60, 7_200))
+  silent = hauling(200).stand(standing, "ramp", 200).with_gap(gap)
+  expect_tonnage(
+    silent.travel(300, 200).tip("waste", 0),
+    if gap == 901 { ["? waste 1 200.0", "dump_missed 200.0"] } else { ["S1 waste 1 200.0"] },
+  )
+}
+
 // A third of a cycle's readings, which are interleaved with the other two thirds.
 fn post_third(truck: TestClient, which: Int) -> Reply {
   all = messages_of(one_cycle(night_start))
