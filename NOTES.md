@@ -8,7 +8,6 @@
 - **May a contractor learn that a site was occupied?** Here they may, while their own truck waits there, since that's what makes its stop `queuing`. They aren't told by whom.
 - **Is a load dumped if under half of it turns up after missed messages, and is tipped before any shovel?** Here the load is `dump_missed`, and what's tipped is its carryback.
 - **Which of two tips in one visit decides the shift?** Here it's the last that lightens the truck, as it's the one that the truck drives away from.
-- **Should a long silence on the haul make a load unresolved?** Here it doesn't, as a truck may be parked loaded. So 150 t from S1, two hours of silence, and then 210 t tipped in waste are reported as one load from S1 to waste, with nothing unresolved. The alternative is `dump_missed` whenever the weight has changed by a bucket, or the silence is longer than a cycle.
 - **May a load that seems dumped turn out not to be?** Here it may not, so it counts twice if it's then hauled to another dump. That takes two low readings as the truck lowers its tray or leaves a dump, or a silence that begins with its tray up in one. The alternative is a least time in which a truck can be loaded again, which only the mine can give.
 - **Which shovel gets a load that two have filled?** Here the first gets all of it, though each is shown loading.
 - **Is a truck that gets no more buckets full?** Here it is. So a shovel that breaks down over a part load, with nobody in line, is `waiting_for_trucks` until its next bucket shows otherwise. The alternative is a weight at which a truck counts as full.
@@ -48,14 +47,16 @@
 - A load counts at the moment its tray rose, or came into its dump already up, or else at its last laden reading. A truck that turns up empty after a gap of over 30 seconds, and tips in another zone, has a `dump_missed`.
 - An unresolved load is `tipped_outside_dump`, `dump_missed`, or still `aboard` a truck that has been silent for 10 minutes. It's listed in the shift when it was tipped, first seen to be gone, or last seen, respectively.
 - A load whose loading was missed is credited to a shovel if the truck was last heard standing there, within 10 minutes. Otherwise its route's shovel is null.
-- A silence that hides both a dump and the next loading looks like one long haul, and counts as one load.
+- Two weights are the same if they're less than a bucket apart, which is 9% of capacity.
+- A truck that falls silent on the haul for over 15 minutes, and comes back laden, has the same load only if it was last heard standing and has the same weight. Otherwise the first load is `dump_missed` as the silence ends, and the second is one whose loading was missed. That goes for a shovel's approach too, but not for its own zone.
+- If that silence began with the tray up in a dump, the load was dumped there. A truck that's next heard in the same dump has another only if it's a bucket heavier.
 - A reading with no zone is taken to be on a road. At a shovel, one that also has the tray up, or is the last before a silence, may list what's aboard as unresolved, and it then counts again.
 
 **Carryback**
 - What a truck drives away with is the median of its next 2 minutes of readings. In a dump, it drives away when it leaves the zone or is last heard, so two tips in one visit are one load.
 - A load has also gone if its weight falls under half inside a dump, across a gap of over 30 seconds, or by the time that the truck comes to a shovel. If the weight comes back, the rule for one that drops out applies.
-- A truck with carryback is laden again from a bucket on top of it at a shovel, which is 9% of its capacity, or from 15% elsewhere. One that's left with under 15% is empty, even if that's half of a small load.
-- The half is of the haul since the truck was last loaded or stood at a shovel, as far as its first 50 different weights. Until that has lasted a minute, a load is believed only up to 120% of capacity.
+- A truck with carryback is laden again from a bucket on top of it at a shovel, or from 15% of its capacity elsewhere. One that's left with under 15% is empty, even if that's half of a small load.
+- The half is of the haul since the truck was last loaded, even in a long silence, or stood at a shovel, as far as its first 50 different weights. Until that has lasted a minute, a load is believed only up to 120% of capacity.
 - Low readings at a shovel show that carryback has fallen off.
 - Carryback is known by the load that left it. If that load was never seen, as before a truck's first reading, it's taken for a load until the truck is next loaded.
 

@@ -8,7 +8,8 @@ part proofs/carryback
 import ./loads
 import ./mine { Capacity, Plan, Tonnes }
 import ./stints {
-  Stint, is_bucket_more, is_laden_at, max_jitter_seconds, max_stray_seconds, median, span_of,
+  Stint, is_bucket_more, is_laden_at, is_same_weight, max_jitter_seconds, max_stray_seconds, median,
+  span_of,
 }
 import ./trips
 
@@ -203,6 +204,10 @@ fn only_carryback(stints: [Stint], capacity: Capacity, plan: Plan) -> List<Int> 
       tray.may_have_dumped = true
     }
 
+    if tray.has_another_load(stints, index, plan) {
+      tray = Tray { capacity, carryback: tray.carryback }
+    }
+
     if tray.left_by_dump(stints, index, plan) is some(left) {
       gone_from = tray.unseen_from
       tray = Tray { capacity, carryback: left }
@@ -350,6 +355,20 @@ fn Tray.follow_load(edit self, stints: [Stint], index: Int, plan: Plan) {
     @hauled_seconds += span_of(stints, index).until(stint.last + max_stray_seconds).seconds()
     if @is_confirmed() { @carryback = 0 }
   }
+}
+
+// Whether the truck is back from a long silence with a load that needs a half of its own.
+fn Tray.has_another_load(self, stints: [Stint], index: Int, plan: Plan) -> Bool {
+  proved require @is_valid()
+  claim if result {
+    index > 0 and stints[index].first - stints[index - 1].last > 120
+  }
+
+  last = stints.get(index - 1) else return false
+  if not trips.may_hide_cycle(last, stints[index], plan) { return false }
+  weight = settled_weight(stints, index, plan)
+  is_kept = last.is_stopped and is_same_weight(weight, last.payload, @capacity)
+  not (is_kept or @is_under_half(weight))
 }
 
 // If this stint shows that the load has been dumped, returns what it left in the tray.

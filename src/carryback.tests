@@ -144,3 +144,10 @@ test "a parked truck whose scale gives noise is quick to mark" {
 
   expect tasks.isolated(limits: tasks.Limits { cpu: :total(3s) }, () => drive.loads()) succeeds
 }
+
+test "a load that comes out of a long silence has its own half" {
+  heavier = Drive {}.haul("S1", 130).silent(7_200).travel(100, 200)
+  expect summary(heavier.tip("waste", 99)) == ["130.0 S1 dump_missed", "200.0 ? waste"]
+  lighter = hauling().travel(600, 200).silent(7_200).travel(400, 130)
+  expect summary(lighter.tip("waste", 65)) == ["200.0 S1 dump_missed", "130.0 ? aboard"]
+}

@@ -20,7 +20,7 @@ const max_unseen_loading_seconds = 600
 pub type Fate =
   | dumped(Text)
   | tipped_outside_dump
-  | dump_missed  // The truck was next seen empty, or loading again.
+  | dump_missed  // The truck was next seen empty, loading again, or with another load.
   | aboard       // as of the truck's last reading
 
 // A time in which a shovel was filling the truck. A breakdown or a top-up makes more than one.
@@ -50,7 +50,7 @@ pub fn find(stints: [Stint], capacity: Capacity, plan: Plan) -> List<Load> {
     if load.fate is :dumped(dump) { is_observed_dump(dump, stints, plan) }
   }
 
-  all = trips.cut(stints, plan)
+  all = trips.cut(stints, capacity, plan)
   var found = List<Load>()
   for index, trip in all {
     // The loads so far were gone by the time that this trip began.
@@ -107,8 +107,8 @@ fn load_in(stints: [Stint], trip: Trip, capacity: Capacity, plan: Plan) -> Load?
   last = stints[laden.last]
   tonnes = weigh(stints[laden.first..=laden.last], plan)
   dumping = dumping_span(stints, laden, tip, fate)
-  counted_at = dumping?.start
-    else if fate is :aboard { last.last } else { stints[laden.last + 1].first }
+  gone_by = if trip.is_cut_off { trip.end } else { laden.last + 1 }
+  counted_at = dumping?.start else if fate is :aboard { last.last } else { stints[gone_by].first }
   Load {
     tonnes,
     shovel,
@@ -221,6 +221,7 @@ fn origin(stints: [Stint], trip: Trip, laden: Run, plan: Plan) -> Text? {
 }
 
 fn fate_of(stints: [Stint], trip: Trip, laden: Run, tip: Run?, plan: Plan) -> Fate {
+  if trip.is_cut_off { return :dump_missed }
   is_gone = trip.end < stints.size
     or (tip is some(raised)
       and raised.last >= laden.last
@@ -322,7 +323,7 @@ fn laden_spells(stints: [Stint]) -> List<Int> {
 
 // The median weight on the haul. If the haul wasn't seen, it's the most that the truck weighed from
 // its last reading at the shovel on.
-fn weigh(carrying: [Stint], plan: Plan) -> Tonnes {
+pub fn weigh(carrying: [Stint], plan: Plan) -> Tonnes {
   laden = carrying.filter(stint => stint.is_laden)
   hauling = before_tipping(since_filled(laden, plan), plan)
     .filter(stint => not stint.is_tray_raised and not plan.is_shovel(stint.zone))

@@ -352,7 +352,7 @@ test "a cycle keeps its queuing when the truck breaks down for days before it du
     add_zones()
     days_ago = night_start - 3 * 86_400
     send(add_truck("T1", "acme"), one_cycle(days_ago).travel(20_000, 0).fetch("S1").dump("crusher"))
-    broken = next_in_line(days_ago).travel(60, 200).silent(3 * 86_400)
+    broken = next_in_line(days_ago).travel(60, 200).stand(10, "ramp", 200).silent(3 * 86_400)
     send(add_truck("T2", "acme"), broken.travel(60, 200).dump("crusher").travel(10, 0))
     reply = dispatcher().get("/cycles?{night}")
     expect reply.int_at("cycles.size") == 1

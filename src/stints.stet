@@ -53,6 +53,7 @@ pub fn Stint.is_silent_until(self, next: Stint) -> Bool { next.first - @last > m
 pub fn Stint.has_lapse_until(self, next: Stint) -> Bool { next.first - @last > max_steady_gap }
 
 pub fn Stint.stands_at_shovel(self, plan: Plan) -> Bool { @is_stopped and plan.is_shovel(@zone) }
+pub fn Stint.tips_in_dump(self, plan: Plan) -> Bool { @is_tray_raised and plan.is_dump(@zone) }
 
 pub fn is_laden_at(weight: Tonnes, capacity: Capacity) -> Bool {
   weight * 100 >= capacity * laden_from_percent
@@ -60,6 +61,10 @@ pub fn is_laden_at(weight: Tonnes, capacity: Capacity) -> Bool {
 
 pub fn is_bucket_more(weight: Tonnes, than: Tonnes, capacity: Capacity) -> Bool {
   (weight - than) * 100 >= capacity * bucket_percent
+}
+
+pub fn is_same_weight(one: Tonnes, other: Tonnes, capacity: Capacity) -> Bool {
+  not is_bucket_more(max(one, other), than: min(one, other), capacity)
 }
 
 // Each bucket begins a new stint, which shows when the loading was over. So does a lapse on the
@@ -93,7 +98,7 @@ fn Stint.does_same_as(self, next: Stint) -> Bool {
 }
 
 fn Stint.is_bucket_from(self, other: Stint, capacity: Capacity) -> Bool {
-  is_bucket_more(max(@payload, other.payload), than: min(@payload, other.payload), capacity)
+  not is_same_weight(@payload, other.payload, capacity)
 }
 
 pub fn are_in_order(stints: [Stint]) -> Bool {

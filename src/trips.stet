@@ -3,15 +3,24 @@
 // Whether `ends_trip` holds at a stint depends only on that stint, the next and the two before. So
 // from one such end on, any part of a truck's history is cut in the same places as all of it, and a
 // report needn't read all of it.
-import ./mine { Plan }
+import ./loads
+import ./mine { Capacity, Plan, Tonnes }
 import ./spans { Second }
-import ./stints { Stint, max_jitter_seconds, max_stray_seconds, span_of }
+import ./stints {
+  Stint, is_bucket_more, is_same_weight, max_jitter_seconds, max_stray_seconds, span_of,
+}
 
 // Whether a trip starts at a stint depends on this many before it.
 pub const stints_needed = 3
 
 // A burst of wild weights may be this many readings long, however seldom a truck reports.
 const max_burst = 3
+
+// A silence of more than this many seconds has room for a dump and another loading.
+const max_haul_silence = 900
+
+// A weight is judged by at most this many stints, so that a flickering sensor can't slow a report.
+const max_weighed_stints = 50
 
 // One low weight may be jitter, so it takes a second one, or a raised tray.
 pub fn is_surely_empty(stints: [Stint], index: Int) -> Bool {
@@ -124,8 +133,76 @@ fn Absence.ends_with_new_load(self, stint: Stint, next: Stint) -> Bool {
     and next.first - at <= max_stray_seconds
 }
 
-// The stints from `start` up to `end`. A truck's last trip is still under way.
-pub data Trip { start: Int, end: Int }
+pub fn may_hide_cycle(last: Stint, next: Stint, plan: Plan) -> Bool {
+  next.first - last.last > max_haul_silence and not plan.is_shovel(last.zone)
+}
+
+// Whether the truck falls silent at `index` with the load of the trip that began at `start`, and
+// comes back with another.
+fn returns_with_new_load(
+  stints: [Stint],
+  start: Int,
+  index: Int,
+  capacity: Capacity,
+  plan: Plan,
+) -> Bool {
+  last = stints[index]
+  if not may_hide_cycle(last, stints[index + 1], plan) { return false }
+  before = stints[start..=index].last_items(max_weighed_stints)
+  after = until_tip(stints, index + 1, plan)
+  if not (prevails(before.reversed(), it => it.is_laden) and prevails(after, it => it.is_laden)) {
+    return false
+  }
+
+  // A truck that had begun to tip may have any part of its load left.
+  hauled = loads.weigh(before, plan)
+  if last.tips_in_dump(plan) {
+    return prevails(after, it => is_bucket_more(it.payload, than: hauled, capacity))
+  }
+
+  // It may have been topped up where it stood, as at a stockpile.
+  is_kept = has_weight(after, hauled, capacity)
+    or (last.reading_count >= 2 and has_weight(after, last.payload, capacity))
+  not (last.is_stopped and is_kept)
+}
+
+// The stint at `first`, and those after it until the tray is up or the trip ends.
+fn until_tip(stints: [Stint], first: Int, plan: Plan) -> [Stint] {
+  ahead = stints[first..].first_items(max_weighed_stints)
+  for count in 1..ahead.size {
+    if ahead[count].is_tray_raised or ends_trip(stints, first + count - 1, plan) {
+      return ahead[..count]
+    }
+  }
+
+  ahead
+}
+
+// Readings after a further silence can outvote a wild weight, but not show that this one had gone.
+fn has_weight(stints: [Stint], weight: Tonnes, capacity: Capacity) -> Bool {
+  var heard = 1
+  while heard < stints.size and not stints[heard - 1].is_silent_until(stints[heard]) { heard += 1 }
+  [heard, stints.size].any(count => {
+    prevails(stints[..count], it => is_same_weight(it.payload, weight, capacity))
+  })
+}
+
+// Whether `test` holds for most readings, counting from the first stint until one side is ahead by
+// more than a burst. The stints may run backward in time.
+fn prevails(stints: [Stint], test: fn(Stint) -> Bool) -> Bool {
+  var lead = 0
+  for stint in stints {
+    lead += if test(stint) { stint.reading_count } else { -stint.reading_count }
+    seconds = max(stint.last - stints[0].first, stints[0].last - stint.first)
+    if lead.abs() > max_burst and seconds > max_stray_seconds { break }
+  }
+
+  lead >= 0
+}
+
+// The stints from `start` up to `end`. A truck's last trip is still under way. A trip is cut off if
+// it ends in a silence that hid all of its dump, and the next loading.
+pub data Trip { start: Int, end: Int, is_cut_off: Bool }
 
 // Each of the first `count` stints is in just one trip, and the trips are in order.
 pub spec fn divides(trips: [Trip], count: Int) -> Bool {
@@ -136,17 +213,20 @@ pub spec fn divides(trips: [Trip], count: Int) -> Bool {
   }
 }
 
-pub fn cut(stints: [Stint], plan: Plan) -> List<Trip> {
+pub fn cut(stints: [Stint], capacity: Capacity, plan: Plan) -> List<Trip> {
   claim divides(result, stints.size)
 
   var trips = List<Trip>(), start = 0, absence = Absence {}
   for index, stint in stints {
+    var is_cut_off = false
     if stints.get(index + 1) is some(next) and not ends_trip(stints, index, plan) {
       absence.follow(stints, index, plan)
-      if not absence.ends_with_new_load(stint, next) { continue }
+      is_replaced = returns_with_new_load(stints, start, index, capacity, plan)
+      if not (is_replaced or absence.ends_with_new_load(stint, next)) { continue }
+      is_cut_off = is_replaced and not stint.tips_in_dump(plan)
     }
 
-    trips.push(Trip { start, end: index + 1 })
+    trips.push(Trip { start, end: index + 1, is_cut_off })
     (start, absence) = (index + 1, Absence {})
   }
 

@@ -2,7 +2,7 @@ import ./drives { Drive, capacity, plan }
 
 fn trip_starts(drive: Drive) -> List<Int> {
   all = stints.condense(drive.readings, capacity)
-  cut(all, plan).map(trip => all[trip.start].first)
+  cut(all, capacity, plan).map(trip => all[trip.start].first)
 }
 
 test "a trip ends when the truck is ready to load, and when it has dumped" {
@@ -15,11 +15,13 @@ test "a weight that drops out on the road or at the dump doesn't end a trip" {
   expect trip_starts(hauling.stand(60, "crusher", 0).stand(60, "crusher", 200)) == [0]
 }
 
-test "a silence ends a trip only if there's a sign that the load is gone" {
+test "a silence of up to 15 minutes ends a trip only if there's a sign that the load is gone" {
   hauling = Drive {}.travel(60, 200)
-  expect trip_starts(hauling.silent(900).travel(60, 200)) == [0]
-  expect trip_starts(hauling.silent(900).travel(60, 200, "S2")) == [0]
-  expect trip_starts(hauling.silent(900).stand(60, "S1", 200)) == [0, 960]
-  expect trip_starts(hauling.travel(20, 0).silent(900).travel(60, 200)) == [0, 980]
-  expect trip_starts(hauling.raise_tray(10, "crusher", 200).silent(900).travel(60, 200)) == [0, 970]
+  expect trip_starts(hauling.with_gap(900).travel(60, 200)) == [0]
+  expect trip_starts(hauling.with_gap(900).travel(60, 200, "S2")) == [0]
+  expect trip_starts(hauling.with_gap(901).travel(60, 200, each("ramp", "S2"))) == [0, 951]
+  expect trip_starts(hauling.with_gap(900).stand(60, "S1", 200)) == [0, 950]
+  expect trip_starts(hauling.travel(20, 0).with_gap(900).travel(60, 200)) == [0, 970]
+  expect trip_starts(hauling.raise_tray(10, "crusher", 200).with_gap(900).travel(60, 200))
+    == [0, 960]
 }
