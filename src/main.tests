@@ -589,6 +589,24 @@ test "the same weight is the same load after a long silence only if the truck wa
   )
 }
 
+test "a load that only seems dumped in the crusher counts once, in waste" {
+  raised = hauling(200).raise_tray(20, "crusher", 200)
+  passed = [
+    hauling(200).travel(30, 200, "crusher").travel(20, 0, "crusher"),
+    raised.stand(20, "crusher", 0),
+    raised.with_gap(180),
+  ][each(0..3)]
+  expect_tonnage(passed.travel(300, 200).tip("waste", 0), ["S1 waste 1 200.0"])
+}
+
+test "a load of the same weight, soon after a real dump, is another load" {
+  tipped = hauling(200).stand(20, "crusher", 200).raise_tray(20, "crusher", 200)
+  empty = tipped.raise_tray(20, "crusher", 0).travel(20, 0, "crusher").travel(60, 0)
+  expect_tonnage(empty.stand(60, "pad", 200).travel(300, 200).tip("waste", 0), [
+    "S1 crusher 1 200.0", "? waste 1 200.0",
+  ])
+}
+
 // A third of a cycle's readings, which are interleaved with the other two thirds.
 fn post_third(truck: TestClient, which: Int) -> Reply {
   all = messages_of(one_cycle(night_start))
