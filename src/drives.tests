@@ -22,7 +22,7 @@ pub const plan = Plan {
 
 pub data Drive { now: Second = 0, readings: List<(Second, Reading)> = [] }
 
-fn Drive.report(take self, seconds: Int, reading: Reading) -> Drive {
+pub fn Drive.report(take self, seconds: Int, reading: Reading) -> Drive {
   for at in @now..@now + seconds by 10 { @readings.push((at, reading)) }
   @silent(seconds)
 }

@@ -261,6 +261,52 @@ test "no burst of wild weights beside a long silence joins two loads, or splits 
   }
 }
 
+// A reading with any tray, speed and zone, which comes some seconds after the one before.
+data Glimpse { wait: Wait, place: Place, is_stopped: Bool, is_tray_raised: Bool }
+  where place is not :shovel
+
+table Wait | seconds: Int {
+  steady   | 10
+  lapse    | 40
+  silence  | 121
+}
+
+fn Glimpse.after(self, drive: Drive, payload: mine.Tonnes) -> Drive {
+  speed: mine.Kph = if @is_stopped { 0 } else { 30 }
+  reading = mine.Reading { speed, payload, zone: @place.zone, is_tray_raised: @is_tray_raised }
+  drive.with_gap(@wait.seconds).report(10, reading)
+}
+
+// On the way to waste, a load's weight drops out. It's back within five minutes.
+data Dropout {
+  offset: Offset,
+  tonnes: LoadTonnes,
+  last_laden: Glimpse,
+  low: List<Glimpse>,
+  low_share: Share,
+  back: Glimpse,
+  change: Change,
+}
+  where low.size <= 3
+    and low.sum(it => it.wait.seconds) + back.wait.seconds <= 300
+    and change.abs() < 180
+
+test "a weight that's soon back is the same load, whatever the tray, zone or radio did" (
+  dropout: Dropout,
+) {
+  tonnes = mine.Tonnes.units(dropout.tonnes * 10)
+  hauled = Drive { now: dropout.offset }.haul("S1", tonnes)
+  var drive = dropout.last_laden.after(hauled, tonnes)
+  for glimpse in dropout.low {
+    drive = glimpse.after(drive, mine.Tonnes.units(dropout.tonnes * dropout.low_share / 100))
+  }
+
+  weight = tonnes + mine.Tonnes.units(dropout.change)
+  back = dropout.back.after(drive, weight).travel(each(50, 200), weight)
+  expect counted_hourly(back.tip("waste", 0))
+    == [Hauled { tonnes, shovel: "S1", fate: :dumped("waste"), counted_at: back.now + 20 }]
+}
+
 type Scale = steady | on_and_off | any_weight
 
 // A test measures CPU time in steps, so this gives the same answer on any machine.

@@ -333,3 +333,36 @@ test "a parked truck keeps a load that it has just been given, or that's seldom 
   drive = parked.travel(300, 200).tip("waste", 0).with_weight(each(0, 120, 350), [wild_at])
   expect summary(drive) == ["200.0 S1 waste"]
 }
+
+test "a load that seems dumped was dumped, past any of the limits on its coming back" {
+  one: List<Text> = ["200.0 S1 waste"]
+  two: List<Text> = ["200.0 S1 crusher", "200.0 ? waste"]
+  raised = loaded().raise_tray(20, "crusher", 200)
+  for (low_seconds, gap, is_same) in [
+    (30, 10, true),
+    (40, 10, false),
+    (20, 280, true),
+    (20, 281, false),
+  ] {
+    drive = raised.stand(low_seconds, "crusher", 0).with_gap(gap).travel(300, 200).tip("waste", 0)
+    expect summary(drive) == if is_same { one } else { two }
+  }
+
+  low = raised.stand(20, "crusher", 0)
+  expect summary(low.travel(300, 182.1).tip("waste", 0)) == one
+  expect summary(low.travel(300, 182).tip("waste", 0)) == ["200.0 S1 crusher", "182.0 ? waste"]
+  expect summary(low.travel(30, 200).travel(30, 200, "waste").raise_tray(20, "waste", 0)) == one
+  expect summary(low.travel(20, 200).travel(30, 200, "waste").raise_tray(20, "waste", 0))
+    == ["200.0 S1 crusher"]
+  expect summary(low.travel(10, 0, "S2").travel(300, 200).tip("waste", 0)) == two
+}
+
+test "a wild weight doesn't bring back a load that has gone, nor hide one that's back" {
+  gone = loaded().silent(80).travel(50, 0).travel(10, 200).travel(20, 0).silent(150)
+  expect summary(gone.travel(300, 200).tip("waste", 0)) == ["200.0 S1 dump_missed", "200.0 ? waste"]
+
+  low = loaded().raise_tray(20, "crusher", 200).stand(20, "crusher", 0)
+  drive = low.stand(90, "crusher", 200).travel(300, 200).tip("waste", 0)
+  expect summary(drive.with_weight(each(0, 120, 350), [low.now + 10 * each(-6..9)]))
+    == ["200.0 S1 waste"]
+}
