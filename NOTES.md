@@ -8,7 +8,6 @@
 - **May a contractor learn that a site was occupied?** Here they may, while their own truck waits there, since that's what makes its stop `queuing`. They aren't told by whom.
 - **Is a load dumped if under half of it turns up after missed messages, and is tipped before any shovel?** Here the load is `dump_missed`, and what's tipped is its carryback.
 - **Which of two tips in one visit decides the shift?** Here it's the last that lightens the truck, as it's the one that the truck drives away from.
-- **May a load that seems dumped turn out not to be?** Here it may not, so it counts twice if it's then hauled to another dump. That takes two low readings as the truck lowers its tray or leaves a dump, or a silence that begins with its tray up in one. The alternative is a least time in which a truck can be loaded again, which only the mine can give.
 - **Which shovel gets a load that two have filled?** Here the first gets all of it, though each is shown loading.
 - **Is a truck that gets no more buckets full?** Here it is. So a shovel that breaks down over a part load, with nobody in line, is `waiting_for_trucks` until its next bucket shows otherwise. The alternative is a weight at which a truck counts as full.
 - **Is a first bucket of under 15% of capacity loading?** Here it isn't, in a clean tray. With a small shovel, that's one bucket's time in each cycle as `idle_with_trucks`, which leans the verdict toward `shovels`. A lower limit would take more jitter for loading.
@@ -41,7 +40,8 @@
 - A truck is stopped below 2 km/h, and laden from 15% of its capacity. A load is at least 25%.
 - A load weighs the median of its readings on the haul. That begins where the truck last stood at a shovel before any tip, and ends at the first tip of its last visit.
 - A weight that drops out and comes back is the same load, unless while it was out the truck lowered its tray, left a dump, fell silent or came to a shovel. One low reading as the tray comes down, or just before a shovel, isn't enough to split it.
-- It's also a new load if the truck had a chance to dump as the weight went, drove empty for over a minute and at least four readings, and had a chance to load as it came back. A gap of over 30 seconds is a chance for either, a dump or a raised tray for the first, and a stop for the second.
+- Whatever the tray, zone or radio did, it's the same load if its weight on the haul is back within 5 minutes of the last laden reading, and stays for a minute, give or take 30 seconds of stray weights. That takes at most three low readings in between, and no reading at a shovel.
+- It's a new load if the truck had a chance to dump as the weight went, drove empty for over a minute and at least four readings, and had a chance to load as it came back. A gap of over 30 seconds is a chance for either, a dump or a raised tray for the first, and a stop for the second.
 - A weight that lasts under a minute in all is jitter if the truck had no chance to be loaded, or to lose it. So is one that comes and goes, never stays for a minute, and is mostly gone. Once a truck may have dumped, a weight that's back for up to 30 seconds at a later tip is jitter too.
 - A destination is observed if the tray was up, or the weight went, inside a dump. If the weight went in a gap of up to 2 minutes, a dump on either side will do. But after more than 30 seconds it won't if there's another dump on the other side, or if the truck stood tipping somewhere else.
 - A load counts at the moment its tray rose, or came into its dump already up, or else at its last laden reading. A truck that turns up empty after a gap of over 30 seconds, and tips in another zone, has a `dump_missed`.

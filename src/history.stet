@@ -80,7 +80,7 @@ pub fn History.read(
 fn sure_trip_starts(stints: [Stint], plan: Plan) -> List<Int> {
   var starts = List<Int>()
   for start in trips.stints_needed..stints.size {
-    if trips.ends_trip(stints, start - 1, plan) { starts.push(start) }
+    if trips.surely_ends_trip(stints, start - 1, plan) { starts.push(start) }
   }
 
   starts

@@ -1,8 +1,8 @@
 // Cuts a truck's stints into trips, each of which has at most one load.
 //
-// Whether `ends_trip` holds at a stint depends only on that stint, the next and the two before. So
-// from one such end on, any part of a truck's history is cut in the same places as all of it, and a
-// report needn't read all of it.
+// Whether `surely_ends_trip` holds at a stint depends only on the few around it, and no other rule
+// looks past such an end. So between two of them, any part of a truck's history is cut in the same
+// places as all of it, and a report needn't read all of it.
 import ./loads
 import ./mine { Capacity, Plan, Tonnes }
 import ./spans { Second }
@@ -18,6 +18,9 @@ const max_burst = 3
 
 // A silence of more than this many seconds has room for a dump and another loading.
 const max_haul_silence = 900
+
+// A weight that's back within this many seconds of the last laden reading may never have gone.
+const max_dropout_seconds = 300
 
 // A weight is judged by at most this many stints, so that a flickering sensor can't slow a report.
 const max_weighed_stints = 50
@@ -87,6 +90,81 @@ pub fn ends_trip(stints: [Stint], index: Int, plan: Plan) -> Bool {
     or comes_back_to_shovel
 }
 
+// Any other end is taken back if the load turns out to be still aboard.
+pub fn surely_ends_trip(stints: [Stint], index: Int, plan: Plan) -> Bool {
+  ends_trip(stints, index, plan) and rules_out_dropout(stints, index, plan)
+}
+
+// Whether no dropout can span the step from `index` to the next stint, whatever the load weighed.
+fn rules_out_dropout(stints: [Stint], index: Int, plan: Plan) -> Bool {
+  var low_readings = 0
+  for stint in reverse stints[..=index].last_items(max_burst + 1) {
+    if stint.is_laden { break }
+    low_readings += stint.reading_count
+  }
+
+  for stint in stints[index + 1..].first_items(max_burst + 1) {
+    if stint.is_laden { break }
+    low_readings += stint.reading_count
+  }
+
+  next = stints[index + 1]
+  low_readings > max_burst
+    or next.first - stints[index].last > max_dropout_seconds
+    or plan.is_shovel(next.zone)
+}
+
+// Whether the load of the trip that began at `start` only seems to have gone by `index`, since its
+// weight is soon back.
+fn is_still_aboard(
+  stints: [Stint],
+  start: Int,
+  index: Int,
+  capacity: Capacity,
+  plan: Plan,
+) -> Bool {
+  if rules_out_dropout(stints, index, plan) { return false }
+  last = start + (stints[start..=index].find_last_where(it => it.is_laden) else return false)
+  hauled = weight_aboard(stints[start..=last], plan) else return false
+
+  var low_readings = 0
+  for at in last + 1..stints.size {
+    stint = stints[at]
+    is_late = stint.first - stints[last].last > max_dropout_seconds
+    if is_late or low_readings > max_burst or rules_out_dropout(stints, at - 1, plan) { break }
+    if shows(stint, hauled, capacity) { return stays(stints, at, hauled, capacity, plan) }
+    if stint.payload < hauled { low_readings += stint.reading_count }
+  }
+
+  false
+}
+
+// Whether the weight at `first` is still there a minute later, with only stray ones in between.
+fn stays(stints: [Stint], first: Int, weight: Tonnes, capacity: Capacity, plan: Plan) -> Bool {
+  var stray_seconds = 0
+  for at in first..stints.size {
+    if stray_seconds > max_stray_seconds or rules_out_dropout(stints, at - 1, plan) { break }
+    span = span_of(stints, at).until(stints[at].last + max_stray_seconds)
+    if not shows(stints[at], weight, capacity) {
+      stray_seconds += span.seconds()
+    } else if span.end - stints[first].first >= max_jitter_seconds {
+      return true
+    }
+  }
+
+  false
+}
+
+fn shows(stint: Stint, weight: Tonnes, capacity: Capacity) -> Bool {
+  stint.is_laden and is_same_weight(stint.payload, weight, capacity)
+}
+
+// What the truck is hauling at the end of these stints. It's none if any weight is only a wild one.
+fn weight_aboard(trip: [Stint], plan: Plan) -> Tonnes? {
+  latest = trip.last_items(max_weighed_stints)
+  if prevails(latest.reversed(), it => it.is_laden) { loads.weigh(latest, plan) } else { none }
+}
+
 pub fn may_hide_dump(last: Stint, next: Stint, plan: Plan) -> Bool {
   last.is_tray_raised or plan.is_dump(last.zone) or last.has_lapse_until(next)
 }
@@ -148,14 +226,11 @@ fn returns_with_new_load(
 ) -> Bool {
   last = stints[index]
   if not may_hide_cycle(last, stints[index + 1], plan) { return false }
-  before = stints[start..=index].last_items(max_weighed_stints)
+  hauled = weight_aboard(stints[start..=index], plan) else return false
   after = until_tip(stints, index + 1, plan)
-  if not (prevails(before.reversed(), it => it.is_laden) and prevails(after, it => it.is_laden)) {
-    return false
-  }
+  if not prevails(after, it => it.is_laden) { return false }
 
   // A truck that had begun to tip may have any part of its load left.
-  hauled = loads.weigh(before, plan)
   if last.tips_in_dump(plan) {
     return prevails(after, it => is_bucket_more(it.payload, than: hauled, capacity))
   }
@@ -182,9 +257,7 @@ fn until_tip(stints: [Stint], first: Int, plan: Plan) -> [Stint] {
 fn has_weight(stints: [Stint], weight: Tonnes, capacity: Capacity) -> Bool {
   var heard = 1
   while heard < stints.size and not stints[heard - 1].is_silent_until(stints[heard]) { heard += 1 }
-  [heard, stints.size].any(count => {
-    prevails(stints[..count], it => is_same_weight(it.payload, weight, capacity))
-  })
+  [heard, stints.size].any(count => prevails(stints[..count], it => shows(it, weight, capacity)))
 }
 
 // Whether `test` holds for most readings, counting from the first stint until one side is ahead by
@@ -219,11 +292,14 @@ pub fn cut(stints: [Stint], capacity: Capacity, plan: Plan) -> List<Trip> {
   var trips = List<Trip>(), start = 0, absence = Absence {}
   for index, stint in stints {
     var is_cut_off = false
-    if stints.get(index + 1) is some(next) and not ends_trip(stints, index, plan) {
+    if stints.get(index + 1) is some(next) {
       absence.follow(stints, index, plan)
-      is_replaced = returns_with_new_load(stints, start, index, capacity, plan)
-      if not (is_replaced or absence.ends_with_new_load(stint, next)) { continue }
-      is_cut_off = is_replaced and not stint.tips_in_dump(plan)
+      if ends_trip(stints, index, plan) or absence.ends_with_new_load(stint, next) {
+        if is_still_aboard(stints, start, index, capacity, plan) { continue }
+      } else {
+        if not returns_with_new_load(stints, start, index, capacity, plan) { continue }
+        is_cut_off = not stint.tips_in_dump(plan)
+      }
     }
 
     trips.push(Trip { start, end: index + 1, is_cut_off })
