@@ -123,6 +123,14 @@ pub fn Drive.with_weight(take self, payload: Tonnes, times: [Second]) -> Drive {
   self
 }
 
+pub fn Drive.without_zone(take self, times: [Second]) -> Drive {
+  for edit entry in @readings {
+    if times.has(entry.0) { entry.1.zone = none }
+  }
+
+  self
+}
+
 pub fn Drive.loads(self) -> List<loads.Load> {
   var all = stints.condense(@readings, capacity)
   carryback.mark(edit all, capacity, plan)

@@ -607,6 +607,18 @@ test "a load of the same weight, soon after a real dump, is another load" {
   ])
 }
 
+test "a reading with no zone, in the middle of a loading, doesn't list the load twice" {
+  half_full = under_shovel().stand(40, "S1", 100)
+  lost = if each(true, false) {
+    half_full.raise_tray(10, "S1", 100)
+  } else {
+    half_full.stand(10, "S1", 100).with_gap(180)
+  }
+
+  drive = lost.without_zone([half_full.now]).stand(60, "S1", 200).travel(300, 200)
+  expect_tonnage(drive.tip("crusher", 0), ["S1 crusher 1 200.0"])
+}
+
 // A third of a cycle's readings, which are interleaved with the other two thirds.
 fn post_third(truck: TestClient, which: Int) -> Reply {
   all = messages_of(one_cycle(night_start))
