@@ -4,7 +4,7 @@ import ./drives { Drive, Place, Step, Weight, capacity, plan }
 import ./rounds { Hauled, LoadTonnes, Round, Share, work }
 
 // Most of a day, so that an excerpt is a small part of it. It has long stops, which take many
-// pages.
+// pages, and times with no zone.
 fn long_drive(edit rng: random.Rng) -> Drive {
   var drive = Drive {}
   for _ in 0..120 {
@@ -17,8 +17,12 @@ fn long_drive(edit rng: random.Rng) -> Drive {
       else => :odd(place, weight, rng.below(2) == 0, rng.below(6) == 0, 1 + rng.below(3))
     }
 
+    told = drive.readings.size
     drive = drive.follow([step])
     if rng.below(40) == 0 { drive = drive.stand(7_000, place.zone, weight.tonnes) }
+    if rng.below(6) == 0 {
+      for edit entry in drive.readings[told..] { entry.1.zone = none }
+    }
   }
 
   drive
@@ -305,6 +309,55 @@ test "a weight that's soon back is the same load, whatever the tray, zone or rad
   back = dropout.back.after(drive, weight).travel(each(50, 200), weight)
   expect counted_hourly(back.tip("waste", 0))
     == [Hauled { tonnes, shovel: "S1", fate: :dumped("waste"), counted_at: back.now + 20 }]
+}
+
+fn whole_history(drive: Drive) -> History {
+  History.read(logbook_of(drive), "T1", capacity, plan, Span { start: 0, end: drive.now })
+}
+
+// Both drives have the same silences. In one, any of the readings that follow a laden truck's first
+// under a shovel may have no zone, and then may have the tray up too.
+test "a zone that drops out under a shovel changes no load and no phase" (
+  rounds: List<Round>,
+  seed: u32,
+) {
+  set_time_limit(5m)
+  var rng = random.new(seed), placed = Drive {}, unplaced = Drive {}
+  (steady, _) = work(rounds)
+  var delay = 0, silent_at = 0
+  for index, (at, reading) in steady.readings {
+    var lost = reading
+    stood = steady.readings[max(index - 1, 0)..=index]
+    if stood.all(((_, it)) => it.speed == 0 and it.payload >= 120 and plan.is_shovel(it.zone))
+        and index > silent_at + 1
+        and rng.below(2) == 0 {
+      lost = mine.Reading { ..reading, zone: none, is_tray_raised: rng.below(3) == 0 }
+    }
+
+    placed.readings.push((at + delay, reading))
+    unplaced.readings.push((at + delay, lost))
+    if lost != reading and rng.below(8) == 0 {
+      (delay, silent_at) = (delay + rng.below(2_000), index)
+    }
+  }
+
+  end = steady.now + delay
+  (found, real) = (whole_history(unplaced.silent(end)), whole_history(placed.silent(end)))
+  expect counted_hourly(unplaced.silent(end)) == real.loads.map(Hauled.new)
+  expect found == real
+}
+
+test "a truck whose zone is out for hours is at its shovel in every report" {
+  begun = Drive {}.travel(60, 0).stand(30, "S1", 0).stand(60, "S1", 100)
+  lost = mine.Reading { speed: 0, payload: 100, zone: none, is_tray_raised: false }
+  back = begun.report(20_000, lost).silent(2_000).stand(60, "S1", 200).travel(300, 200)
+  expect counted_hourly(back.tip("waste", 0))
+    == [Hauled { tonnes: 200, shovel: "S1", fate: :dumped("waste"), counted_at: back.now + 20 }]
+
+  waiting = Drive {}.stand(30, "S1", 0).report(40_000, mine.Reading { ..lost, payload: 0 })
+  hour = Span { start: 18_000, end: 21_600 }
+  expect History.read(logbook_of(waiting), "T1", capacity, plan, hour).during(hour)
+    == [Stretch { span: hour, phase: :stopped, site: "S1" }]
 }
 
 type Scale = steady | on_and_off | any_weight
