@@ -50,7 +50,7 @@
 - Two weights are the same if they're less than a bucket apart, which is 9% of capacity.
 - A truck that falls silent on the haul for over 15 minutes, and comes back laden, has the same load only if it was last heard standing and has the same weight. Otherwise the first load is `dump_missed` as the silence ends, and the second is one whose loading was missed. That goes for a shovel's approach too, but not for its own zone.
 - If that silence began with the tray up in a dump, the load was dumped there. A truck that's next heard in the same dump has another only if it's a bucket heavier.
-- A reading with no zone is taken to be on a road. At a shovel, one that also has the tray up, or is the last before a silence, may list what's aboard as unresolved, and it then counts again.
+- A standing truck whose zone drops out hasn't left its shovel, for its loading and waiting as well as its load. That lasts until it moves, tips out a bucket or more, or comes out of a gap that much lighter. After a silence, it holds only if the truck's next change is to be at a shovel again. Any other reading with no zone is taken to be on a road.
 
 **Carryback**
 - What a truck drives away with is the median of its next 2 minutes of readings. In a dump, it drives away when it leaves the zone or is last heard, so two tips in one visit are one load.

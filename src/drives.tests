@@ -4,6 +4,7 @@ import ./mine { Capacity, Kph, Plan, Reading, Tonnes, Zone }
 import ./spans { Second }
 import ./carryback
 import ./loads
+import ./lost_zones
 import ./stints
 import ./phases
 
@@ -131,15 +132,16 @@ pub fn Drive.without_zone(take self, times: [Second]) -> Drive {
   self
 }
 
-pub fn Drive.loads(self) -> List<loads.Load> {
+fn Drive.stints(self) -> List<stints.Stint> {
   var all = stints.condense(@readings, capacity)
+  lost_zones.restore(edit all, capacity, plan)
   carryback.mark(edit all, capacity, plan)
-  loads.find(all, capacity, plan)
+  all
 }
 
-pub fn Drive.timeline(self) -> List<phases.Stretch> {
-  phases.timeline(stints.condense(@readings, capacity), @loads(), plan)
-}
+pub fn Drive.loads(self) -> List<loads.Load> { loads.find(@stints(), capacity, plan) }
+
+pub fn Drive.timeline(self) -> List<phases.Stretch> { phases.timeline(@stints(), @loads(), plan) }
 
 // For generated drives, which mix real work with readings that make no sense.
 pub type Step =

@@ -3,6 +3,7 @@ import ./carryback
 import ./cycles { Cycle }
 import ./loads { Load }
 import ./logbook { Logbook }
+import ./lost_zones
 import ./mine { Capacity, Plan }
 import ./phases { Stretch }
 import ./spans { Second, Span }
@@ -37,6 +38,12 @@ pub fn History.read(
 
     has_first = excerpt.has_first or all.count(it => it.last < span.start) > max_stints_outside
     has_last = excerpt.has_last or all.count(it => it.first >= span.end) > max_stints_outside
+
+    // A lost zone is told from the stints on each side, so it isn't known at an excerpt's ends.
+    unsure = if has_first { 0 } else { lost_zones.unsure_count(all, capacity, plan) }
+    lost_zones.restore(edit all, capacity, plan)
+    all.remove_range(0, unsure)
+    if not has_last { _ = all.pop() }
 
     // Carryback is only known between fresh starts, so it takes one on each side of the span.
     fresh = carryback.fresh_starts(all, capacity, plan)

@@ -3,8 +3,8 @@
 // telemetry.stet files each reading in the logbook, which also keeps them condensed into stints.
 // Everything else is worked out when it's asked for, so a late reading has no totals to correct:
 //
-//     stints -> carryback -> trips -> loads -> tonnage
-//                                           -> phases -> queues -> cycles, shovels
+//     stints -> lost_zones -> carryback -> trips -> loads -> tonnage
+//                                                         -> phases -> queues -> cycles, shovels
 //
 // history.stet runs those steps for one truck, survey.stet for the fleet, and reports.stet replies.
 
