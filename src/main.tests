@@ -619,6 +619,26 @@ test "a reading with no zone, in the middle of a loading, doesn't list the load 
   expect_tonnage(drive.tip("crusher", 0), ["S1 crusher 1 200.0"])
 }
 
+test "a shovel that breaks down over a part load isn't waiting for trucks" {
+  tonnes = mine.Tonnes.units(each(1_000, 1_649, 1_650))
+  with_server(() => {
+    send_sticky("T1", under_shovel().stand(1_810, "S1", tonnes))
+    reply = dispatcher().get("/shovels")
+    expect reply.json_at("shovels.0.periods.2")
+      == `{"start":"2027-03-01T06:01:30Z","end":"2027-03-01T06:03:30Z","activity":"loading"}`
+    expect reply.text_at("shovels.0.periods.3.end") == "2027-03-01T06:31:30Z"
+    if tonnes < 165 {
+      expect reply.text_at("shovels.0.periods.3.activity") == "idle_with_trucks"
+      expect reply.json_at("shovels.0.verdict")
+        == `{"held_up_by":"shovels","loading_seconds":120,"shovel_waited_seconds":0,"trucks_waited_seconds":1710}`
+    } else {
+      expect reply.text_at("shovels.0.periods.3.activity") == "waiting_for_trucks"
+      expect reply.json_at("shovels.0.verdict")
+        == `{"held_up_by":"trucks","loading_seconds":120,"shovel_waited_seconds":1680,"trucks_waited_seconds":30}`
+    }
+  })
+}
+
 // A third of a cycle's readings, which are interleaved with the other two thirds.
 fn post_third(truck: TestClient, which: Int) -> Reply {
   all = messages_of(one_cycle(night_start))
