@@ -1,4 +1,5 @@
-import ./drives { Drive }
+import ./drives { Drive, Step, capacity }
+import ./mine { Tonnes }
 import ./queues
 
 fn periods_of(trucks: [Drive], end: Int) -> List<Period> {
@@ -54,4 +55,47 @@ test "a shovel is loading while it tops up another's part load" {
   half_full = Drive {}.stand(60, "S2", 100).travel(300, 100).stand(40, "S1-line", 100)
   expect changes([half_full.stand(60, "S1", 200).travel(600, 200)], 900)
     == "0 out_of_use, 360 idle_with_trucks, 400 loading, 460 waiting_for_trucks"
+}
+
+fn waits_for_trucks(drive: Drive) -> List<Span> {
+  periods_of([drive], drive.now).filter(it => it.activity is :waiting_for_trucks).map(it => it.span)
+}
+
+type PartLoad = Int where 0 <= it < 1_500  // in tenths of a tonne
+
+// Fifty seconds of one weight is more than a burst of wild ones.
+test "a shovel never waits for trucks while one stands there with room, whatever else that did" (
+  before: List<Step>,
+  weight: PartLoad,
+  after: List<Step>,
+) {
+  (arrived, tonnes, seconds) = (Drive {}.follow(before), Tonnes.units(weight), each(50, 600))
+  stood = if each(false, true) {
+    arrived.raise_tray(seconds, "S1", tonnes)
+  } else {
+    arrived.stand(seconds, "S1", tonnes)
+  }
+
+  stand = Span { start: arrived.now, end: stood.now }
+  expect waits_for_trucks(stood.follow(after)).filter_map(it => it.overlap(stand)) == []
+}
+
+test "no burst of wild weights makes a part load full, or a full one part loaded" {
+  (tonnes, wild) = each((100, 350), (100, 0), (200, 100), (200, 0))
+  steady =
+    Drive {}.stand(600, "S1", Tonnes.units(tonnes * 10)).travel(300, Tonnes.units(tonnes * 10))
+  length = each(1..=3)
+
+  // Two empty weights under a shovel say that the truck is ready for another load.
+  if (tonnes, wild) == (200, 0) and length > 1 { return }
+  for start in 120..=600 - length * 10 by 10 {
+    times = List.filled_by(length, index => start + index * 10)
+    expect (times, waits_for_trucks(steady.with_weight(Tonnes.units(wild * 10), times)))
+      == (times, waits_for_trucks(steady))
+  }
+}
+
+test "a truck with room waits for a shovel only in its zone, unless another bucket comes" {
+  drive = Drive {}.stand(60, "S1", 100).stand(600, "S1-line", 100).travel(300, 100)
+  expect changes([drive], 900) == "0 loading, 60 waiting_for_trucks"
 }
