@@ -9,7 +9,6 @@
 - **Is a load dumped if under half of it turns up after missed messages, and is tipped before any shovel?** Here the load is `dump_missed`, and what's tipped is its carryback.
 - **Which of two tips in one visit decides the shift?** Here it's the last that lightens the truck, as it's the one that the truck drives away from.
 - **Which shovel gets a load that two have filled?** Here the first gets all of it, though each is shown loading.
-- **Is a truck that gets no more buckets full?** Here it is. So a shovel that breaks down over a part load, with nobody in line, is `waiting_for_trucks` until its next bucket shows otherwise. The alternative is a weight at which a truck counts as full.
 - **Is a first bucket of under 15% of capacity loading?** Here it isn't, in a clean tray. With a small shovel, that's one bucket's time in each cycle as `idle_with_trucks`, which leans the verdict toward `shovels`. A lower limit would take more jitter for loading.
 - **Should a load of under 25% of capacity be listed?** Here it's taken for mud, and is in no report.
 - **May carryback count as a load when the readings can't tell?** Here it may, if it's 25% of capacity or more and is tipped out. That takes wrong low readings at a shovel, a load from before the truck's first reading, or days of a flickering sensor. The alternative is to list every light load with no buckets seen as unresolved.
@@ -26,6 +25,7 @@
 8. Carryback never counts as a load.
 9. Reports go by just the readings that were accepted, as today's rules condense them, whichever release stored them.
 10. A malformed reading is never stored, and never changes what becomes of the others in its batch.
+11. A shovel is never waiting for trucks while one is heard standing in its zone under 75% full.
 
 ## Other rules
 **Readings**
@@ -63,6 +63,7 @@
 **Cycles**
 - A cycle runs from the end of one dump to the end of the next, and is listed in its load's shift. A truck's first runs from its first reading. A load that's still aboard has none.
 - Loading runs from the first bucket until the truck pulls away, and dumping while the tray is up. Each ends at most 2 minutes after the weight settles. Loading begins again with the next bucket, at whichever shovel gives it.
+- A truck has buckets to come if another does come, or if it stands in a shovel's own zone with under 75% of its capacity. It's then waiting even if its tray is up. A weight that lasts three readings or fewer, or under 30 seconds, can be outvoted by those around it in the same stop.
 - A truck queues for a shovel only if it's empty or has more buckets to come, and for a dump only once it's full.
 - A report follows a trip for about 50,000 changes of zone, motion, tray or weight beyond its shift. A longer one, from a sensor that flickers for days, has its cycle cut short, and may lose its shovel or take carryback for a load.
 

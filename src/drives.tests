@@ -141,7 +141,9 @@ fn Drive.stints(self) -> List<stints.Stint> {
 
 pub fn Drive.loads(self) -> List<loads.Load> { loads.find(@stints(), capacity, plan) }
 
-pub fn Drive.timeline(self) -> List<phases.Stretch> { phases.timeline(@stints(), @loads(), plan) }
+pub fn Drive.timeline(self) -> List<phases.Stretch> {
+  phases.timeline(@stints(), @loads(), capacity, plan)
+}
 
 // For generated drives, which mix real work with readings that make no sense.
 pub type Step =

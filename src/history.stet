@@ -73,7 +73,7 @@ pub fn History.read(
       if has_first or goes_back_far_enough(since, found, span) {
         return History {
           since,
-          timeline: phases.timeline(stints[start..], found, plan),
+          timeline: phases.timeline(stints[start..], found, capacity, plan),
           loads: found,
         }
       }

@@ -1,11 +1,14 @@
 // What a truck was doing at each moment, as far as its own readings tell.
 import ./loads { Load }
-import ./mine { Plan }
+import ./mine { Capacity, Plan }
 import ./spans { Second, Span }
-import ./stints { Stint, span_of }
+import ./stints { Stint, is_full_at, max_burst, max_stray_seconds, span_of }
 
 // For how many seconds a truck that falls silent near a shovel may still be loading there.
 const max_silent_stay = 600
+
+// A brief weight is put to a vote of up to this many stints on each side of it.
+const max_voting_stints = 6
 
 pub type Phase = returning | queuing | loading | hauling | dumping | stopped | unobserved
 
@@ -14,13 +17,14 @@ pub data Stretch { span: Span, phase: Phase, site: Text? = none }
 
 // Returns stretches in order, which leave out most of a silence. None of them is queuing, since
 // that depends on the other trucks.
-pub fn timeline(stints: [Stint], loads: [Load], plan: Plan) -> List<Stretch> {
+pub fn timeline(stints: [Stint], loads: [Load], capacity: Capacity, plan: Plan) -> List<Stretch> {
   var stretches = List<Stretch>()
   for index, stint in stints {
     var rest = span_of(stints, index)
+    has_room = stands_with_room(stints, index, capacity, plan)
     while rest.start < rest.end {
       stretch = match load_aboard(loads, rest.start) {
-        some(load) => first_with_load(rest, stint, load, plan)
+        some(load) => first_with_load(rest, stint, load, has_room, plan)
         none => between_sites(rest, stint, :empty, plan)
       }
 
@@ -32,6 +36,42 @@ pub fn timeline(stints: [Stint], loads: [Load], plan: Plan) -> List<Stretch> {
   }
 
   stretches
+}
+
+// Whether the truck is standing at a shovel, and isn't full.
+fn stands_with_room(stints: [Stint], index: Int, capacity: Capacity, plan: Plan) -> Bool {
+  if not stints[index].stands_at_shovel(plan) { return false }
+  voters = voters_on(stints, index)
+  full = voters.sum(it => if is_full_at(it.payload, capacity) { it.reading_count } else { 0 })
+  full * 2 <= voters.sum(it => it.reading_count)
+}
+
+// The stint at `index`, and the rest of the same stop as far as a steady weight on each side.
+fn voters_on(stints: [Stint], index: Int) -> [Stint] {
+  var first = index, last = index
+  while index - first < max_voting_stints
+      and may_be_wild(stints[first])
+      and stands_on(stints, first - 1) {
+    first -= 1
+  }
+
+  while last - index < max_voting_stints and may_be_wild(stints[last]) and stands_on(stints, last) {
+    last += 1
+  }
+
+  stints[first..=last]
+}
+
+fn may_be_wild(stint: Stint) -> Bool {
+  stint.reading_count <= max_burst or stint.last - stint.first < max_stray_seconds
+}
+
+fn stands_on(stints: [Stint], index: Int) -> Bool {
+  (some(stint), some(next)) = (stints.get(index), stints.get(index + 1)) else return false
+  stint.is_stopped
+    and next.is_stopped
+    and stint.zone == next.zone
+    and not stint.is_silent_until(next)
 }
 
 fn silence_near_shovel(stints: [Stint], index: Int, plan: Plan) -> Stretch? {
@@ -52,14 +92,18 @@ fn load_aboard(loads: [Load], at: Second) -> read Load? {
 }
 
 // The stretch that `span` begins with, which may be all of it.
-fn first_with_load(span: Span, stint: Stint, load: Load, plan: Plan) -> Stretch {
+fn first_with_load(span: Span, stint: Stint, load: Load, has_room: Bool, plan: Plan) -> Stretch {
   if load.dumping is some(dumping) and dumping.has(span.start) {
+    if has_room {  // Its shovel mustn't seem to have no truck.
+      return between_sites(span.until(dumping.end), stint, :part_loaded, plan)
+    }
+
     return Stretch { span: span.until(dumping.end), phase: :dumping, site: load.dump() }
   }
 
   undumped = span.until(load.dumping?.start else load.carried.end)
   loading = load.loadings.get(load.loadings.partition_point(it => it.span.end <= span.start))
-    else return between_sites(undumped, stint, :full, plan)
+    else return between_sites(undumped, stint, if has_room { :part_loaded } else { :full }, plan)
   if loading.span.has(span.start) {
     return Stretch { span: undumped.until(loading.span.end), phase: :loading, site: loading.shovel }
   }

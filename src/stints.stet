@@ -19,11 +19,15 @@ pub const max_jitter_seconds = 60
 // A weight that lasts no more than this many seconds may be a few wild ones, wherever it is.
 pub const max_stray_seconds = 30
 
+// A burst of wild weights may be this many readings long, however seldom a truck reports.
+pub const max_burst = 3
+
 const stopped_below: Kph = 2
 
 // These are percentages of a truck's capacity. An empty tray still has jitter and caked-on mud.
 const laden_from_percent = 15
 const bucket_percent = 9
+const full_from_percent = 75
 
 pub data Stint {
   first: Second,  // the times of its first and last readings
@@ -57,6 +61,10 @@ pub fn Stint.tips_in_dump(self, plan: Plan) -> Bool { @is_tray_raised and plan.i
 
 pub fn is_laden_at(weight: Tonnes, capacity: Capacity) -> Bool {
   weight * 100 >= capacity * laden_from_percent
+}
+
+pub fn is_full_at(weight: Tonnes, capacity: Capacity) -> Bool {
+  weight * 100 >= capacity * full_from_percent
 }
 
 pub fn is_bucket_more(weight: Tonnes, than: Tonnes, capacity: Capacity) -> Bool {

@@ -7,14 +7,11 @@ import ./loads
 import ./mine { Capacity, Plan, Tonnes }
 import ./spans { Second }
 import ./stints {
-  Stint, is_bucket_more, is_same_weight, max_jitter_seconds, max_stray_seconds, span_of,
+  Stint, is_bucket_more, is_same_weight, max_burst, max_jitter_seconds, max_stray_seconds, span_of,
 }
 
 // Whether a trip starts at a stint depends on this many before it.
 pub const stints_needed = 3
-
-// A burst of wild weights may be this many readings long, however seldom a truck reports.
-const max_burst = 3
 
 // A silence of more than this many seconds has room for a dump and another loading.
 const max_haul_silence = 900
