@@ -360,6 +360,15 @@ test "a truck whose zone is out for hours is at its shovel in every report" {
     == [Stretch { span: hour, phase: :stopped, site: "S1" }]
 }
 
+test "a truck waits for its shovel until it's 75% full, however small the step that fills it" {
+  short = Drive {}.travel(60, 0).stand(10 * each(20..=90), "S1", 145)
+  whole = whole_history(short.stand(each(60, 600), "S1", 150).travel(300, 150))
+  expect whole.timeline
+      .filter(it => it.phase is :stopped and it.site is some("S1"))
+      .map(it => it.span)
+    == [Span { start: 180, end: short.now }]
+}
+
 type Scale = steady | on_and_off | any_weight
 
 // A test measures CPU time in steps, so this gives the same answer on any machine.
