@@ -61,6 +61,7 @@ const fingerprints: List<(Int, Text)> = [
   (2, "16a72989b3db6ed8"),
   (3, "a8ee605644cfae20"),
   (4, "9412fa32c97ab54c"),
+  (5, "0a79a9786143040a"),
 ]
 
 test "the edition goes up whenever the same readings give other pages" {

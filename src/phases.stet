@@ -2,7 +2,7 @@
 import ./loads { Load }
 import ./mine { Capacity, Plan }
 import ./spans { Second, Span }
-import ./stints { Stint, is_full_at, max_burst, max_stray_seconds, span_of }
+import ./stints { Stint, is_full_at, outlasts_burst, span_of }
 
 // For how many seconds a truck that falls silent near a shovel may still be loading there.
 const max_silent_stay = 600
@@ -38,32 +38,33 @@ pub fn timeline(stints: [Stint], loads: [Load], capacity: Capacity, plan: Plan) 
   stretches
 }
 
-// Whether the truck is standing at a shovel, and isn't full.
+// Whether the truck is standing at a shovel, and isn't full. If it's only briefly on this side of
+// full, the readings around decide.
 fn stands_with_room(stints: [Stint], index: Int, capacity: Capacity, plan: Plan) -> Bool {
-  if not stints[index].stands_at_shovel(plan) { return false }
-  voters = voters_on(stints, index)
-  full = voters.sum(it => if is_full_at(it.payload, capacity) { it.reading_count } else { 0 })
-  full * 2 <= voters.sum(it => it.reading_count)
-}
-
-// The stint at `index`, and the rest of the same stop as far as a steady weight on each side.
-fn voters_on(stints: [Stint], index: Int) -> [Stint] {
-  var first = index, last = index
-  while index - first < max_voting_stints
-      and may_be_wild(stints[first])
-      and stands_on(stints, first - 1) {
-    first -= 1
+  stint = stints[index]
+  if not stint.stands_at_shovel(plan) { return false }
+  around = stop_around(stints, index)
+  for run in around.chunks_by(it => is_full_at(it.payload, capacity)) {
+    if run.has(stint) and is_steady(run) { return not is_full_at(stint.payload, capacity) }
   }
 
-  while last - index < max_voting_stints and may_be_wild(stints[last]) and stands_on(stints, last) {
-    last += 1
+  full = around.sum(it => if is_full_at(it.payload, capacity) { it.reading_count } else { 0 })
+  full * 2 <= around.sum(it => it.reading_count)
+}
+
+// The stint at `index`, and the rest of the same stop as far as a steady one on each side.
+fn stop_around(stints: [Stint], index: Int) -> [Stint] {
+  var first = index, last = index
+  for _ in 0..max_voting_stints {
+    if not is_steady(stints[first..=first]) and stands_on(stints, first - 1) { first -= 1 }
+    if not is_steady(stints[last..=last]) and stands_on(stints, last) { last += 1 }
   }
 
   stints[first..=last]
 }
 
-fn may_be_wild(stint: Stint) -> Bool {
-  stint.reading_count <= max_burst or stint.last - stint.first < max_stray_seconds
+fn is_steady(run: [Stint]) -> Bool {
+  outlasts_burst(run.sum(it => it.reading_count), run[run.size - 1].last - run[0].first)
 }
 
 fn stands_on(stints: [Stint], index: Int) -> Bool {

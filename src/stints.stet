@@ -4,7 +4,7 @@ import ./spans { Second, Span }
 
 // Stints are stored, so add 1 to this whenever the same readings would give different ones. A
 // test in logbook.tests fails until you do.
-pub const edition = 4
+pub const edition = 5
 
 // A reading holds until the next, unless that's more than this many seconds later. A longer gap is
 // a silence.
@@ -73,6 +73,11 @@ pub fn is_bucket_more(weight: Tonnes, than: Tonnes, capacity: Capacity) -> Bool 
 
 pub fn is_same_weight(one: Tonnes, other: Tonnes, capacity: Capacity) -> Bool {
   not is_bucket_more(max(one, other), than: min(one, other), capacity)
+}
+
+// `seconds` is from the first of the readings to the last.
+pub fn outlasts_burst(reading_count: Int, seconds: Int) -> Bool {
+  reading_count > max_burst and seconds >= max_stray_seconds
 }
 
 // Each bucket begins a new stint, which shows when the loading was over. So does a lapse on the
@@ -157,13 +162,31 @@ fn first_stint(readings: [(Second, Reading)], capacity: Capacity) -> Stint {
   claim result.first == readings[0].0 and result.last == readings[result.reading_count - 1].0
 
   var stint = Stint(readings[0].0, readings[0].1, capacity)
+  var full_count = if is_full_at(stint.payload, capacity) { 1 } else { 0 }
   for (at, reading) in readings[1..] {
     if not stint.goes_on_with(Stint(at, reading, capacity), capacity) { break }
+    was_full = full_count * 2 > stint.reading_count
+    if stint.is_stopped and crosses_full(readings[stint.reading_count..], was_full, capacity) {
+      break
+    }
+
+    if is_full_at(reading.payload, capacity) { full_count += 1 }
     stint.last = at
     stint.reading_count += 1
   }
 
   Stint { ..stint, payload: median_payload(readings[..stint.reading_count]) }
+}
+
+// Whether the weight goes to the other side of full, and stays there for longer than a burst.
+// That may take less than a bucket, and it decides whether a shovel still has a truck to fill.
+fn crosses_full(readings: [(Second, Reading)], was_full: Bool, capacity: Capacity) -> Bool {
+  for index, (at, reading) in readings {
+    if is_full_at(reading.payload, capacity) == was_full { return false }
+    if outlasts_burst(index + 1, at - readings[0].0) { break }
+  }
+
+  true
 }
 
 fn median_payload(readings: [(Second, Reading)]) -> Tonnes {
