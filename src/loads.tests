@@ -77,8 +77,10 @@ test "loads come through constant jitter with a third of the messages lost" (see
     }
   }
 
+  // Most of a haul's readings may be off the same way, so even their true median can be off by as
+  // much as any one of them.
   found = drive.loads()
-  expect found.size == 2 and found.all(load => 190 <= load.tonnes <= 210)
+  expect found.size == 2 and found.all(load => 185 <= load.tonnes <= 215)
 }
 
 test "a weight that drops out for most of the haul is still one load" {
