@@ -336,6 +336,12 @@ test "a parked truck keeps a load that it has just been given, or that's seldom 
   expect summary(drive) == ["200.0 S1 waste"]
 }
 
+test "a parked load that's tipped as soon as it's heard again isn't split by a wild weight" {
+  silent = loaded().stand(60, "ramp", 200).silent(7_200)
+  drive = silent.travel(20, 200, "waste").dump("waste").travel(60, 0)
+  expect summary(drive.with_weight(each(0, 350), [silent.now + each(0, 10)])) == ["200.0 S1 waste"]
+}
+
 test "a load that seems dumped was dumped, past any of the limits on its coming back" {
   one: List<Text> = ["200.0 S1 waste"]
   two: List<Text> = ["200.0 S1 crusher", "200.0 ? waste"]

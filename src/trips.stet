@@ -224,7 +224,7 @@ fn returns_with_new_load(
   last = stints[index]
   if not may_hide_cycle(last, stints[index + 1], plan) { return false }
   hauled = weight_aboard(stints[start..=index], plan) else return false
-  after = until_tip(stints, index + 1, plan)
+  after = until_tipped(stints, index + 1, hauled, capacity, plan)
   if not prevails(after, it => it.is_laden) { return false }
 
   // A truck that had begun to tip may have any part of its load left.
@@ -238,13 +238,18 @@ fn returns_with_new_load(
   not (last.is_stopped and is_kept)
 }
 
-// The stint at `first`, and those after it until the tray is up or the trip ends.
-fn until_tip(stints: [Stint], first: Int, plan: Plan) -> [Stint] {
+// The stint at `first`, and those after it until the trip ends or a tip may have changed `weight`.
+fn until_tipped(
+  stints: [Stint],
+  first: Int,
+  weight: Tonnes,
+  capacity: Capacity,
+  plan: Plan,
+) -> [Stint] {
   ahead = stints[first..].first_items(max_weighed_stints)
   for count in 1..ahead.size {
-    if ahead[count].is_tray_raised or ends_trip(stints, first + count - 1, plan) {
-      return ahead[..count]
-    }
+    is_tipped = ahead[count].is_tray_raised and not shows(ahead[count], weight, capacity)
+    if is_tipped or ends_trip(stints, first + count - 1, plan) { return ahead[..count] }
   }
 
   ahead
