@@ -1,28 +1,17 @@
 # Notes
 
 ## Open questions
-- **Is a shovel occupied while a truck only stands under it?** Here it isn't: a shovel or dump is occupied while a truck is loading or dumping there. So a line at a broken shovel is `stopped`, not `queuing`, though the shovel report still counts it as trucks waiting.
-- **Are five phases enough?** They can't add up to a cycle that has a breakdown or a radio outage without hiding it, so there are two more: `stopped` and `unobserved`.
-- **Should a finished shift be frozen?** Here it isn't. Figures follow from all the readings so far and from today's zones, trucks and shift times, so a late message or a corrected zone changes past shifts. Give a zone a new name when its use changes.
-- **Who sees a truck's past when it changes hands?** Its present contractor sees all of it. To keep the past apart, register the truck under a new name.
-- **May a contractor learn that a site was occupied?** Here they may, while their own truck waits there, since that's what makes its stop `queuing`. They aren't told by whom.
-- **Is a load dumped if under half of it turns up after missed messages, and is tipped before any shovel?** Here the load is `dump_missed`, and what's tipped is its carryback.
-- **Which of two tips in one visit decides the shift?** Here it's the last that lightens the truck, as it's the one that the truck drives away from.
-- **Which shovel gets a load that two have filled?** Here the first gets all of it, though each is shown loading.
-- **Is a first bucket of under 15% of capacity loading?** Here it isn't, in a clean tray. With a small shovel, that's one bucket's time in each cycle as `idle_with_trucks`, which leans the verdict toward `shovels`. A lower limit would take more jitter for loading.
-- **Should a load of under 25% of capacity be listed?** Here it's taken for mud, and is in no report.
-- **May carryback count as a load when the readings can't tell?** Here it may, if it's 25% of capacity or more and is tipped out. That takes wrong low readings at a shovel, a load from before the truck's first reading, or days of a flickering sensor. The alternative is to list every light load with no buckets seen as unresolved.
-- **Must a load's weight be the exact median of its readings?** Here it's the median of its stints' medians, since reports read only those. It's within the jitter: 4 t off at worst in 200 loads with 8 t of that, and 9 t in a rare one with 15 t. The alternative is to keep every weight in the pages, which makes reports slower.
+None.
 
 ## Rules that must always hold
-1. Each load counts once, on its own route and in the shift when it was dumped, or is listed as unresolved, whatever carryback under half of it stays behind.
+1. Within the limits that README.md gives, each load counts once, on its own route and in the shift when it was dumped, or is listed once as unresolved, whatever carryback under half of it stays behind.
 2. A cycle's phases add up to its length.
 3. A stop counts as queuing only near an occupied shovel or dump.
 4. A load with no observed destination is listed as unresolved, and adds to no route's tonnage.
 5. A contractor reads figures only for their own vehicles.
 6. A reading that was accepted is never lost or changed, and only its own truck can send it.
 7. The figures are the same however late, repeated or out of order the readings arrive.
-8. Carryback never counts as a load.
+8. Carryback never counts as a load, except in the three cases in README.md where the readings can't tell.
 9. Reports go by just the readings that were accepted, as today's rules condense them, whichever release stored them.
 10. A malformed reading is never stored, and never changes what becomes of the others in its batch.
 11. A shovel is never waiting for trucks while one is heard standing in its zone under 75% full.
@@ -36,9 +25,15 @@
 - A reading holds until the next, if that's within 2 minutes. A longer silence is `unobserved`.
 - Readings are kept for good. After an upgrade that changes how they're condensed, reports are right at once, but slower until the server has been through them in the background. After a truck's capacity is corrected, reports on its earlier shifts stay slower.
 
+**Reports**
+- A finished shift isn't frozen. Figures follow from all the readings so far and from today's zones, trucks and shift times, so a late message or a corrected zone changes past shifts. Give a zone a new name when its use changes.
+- A truck's present contractor sees all of its past. To keep that apart when it changes hands, register it under a new name.
+- A contractor learns that a site was occupied while their own truck waited there, since that makes its stop `queuing`. They aren't told by whom.
+
 **Loads**
-- A truck is stopped below 2 km/h, and laden from 15% of its capacity. A load is at least 25%.
-- A load weighs the median of its readings on the haul. That begins where the truck last stood at a shovel before any tip, and ends at the first tip of its last visit.
+- A truck is stopped below 2 km/h, and laden from 15% of its capacity. A load is at least 25%. Anything lighter is taken for mud, and is in no report.
+- A load weighs the median of its stints' medians on the haul, which is within the scale's jitter. The haul begins where the truck last stood at a shovel before any tip, and ends at the first tip of its last visit.
+- Two weights are the same if they're less than a bucket apart, which is 9% of capacity.
 - A weight that drops out and comes back is the same load, unless while it was out the truck lowered its tray, left a dump, fell silent or came to a shovel. One low reading as the tray comes down, or just before a shovel, isn't enough to split it.
 - Whatever the tray, zone or radio did, it's the same load if its weight on the haul is back within 5 minutes of the last laden reading, and stays for a minute, give or take 30 seconds of stray weights. That takes at most three low readings in between, and no reading at a shovel.
 - It's a new load if the truck had a chance to dump as the weight went, drove empty for over a minute and at least four readings, and had a chance to load as it came back. A gap of over 30 seconds is a chance for either, a dump or a raised tray for the first, and a stop for the second.
@@ -47,14 +42,15 @@
 - A load counts at the moment its tray rose, or came into its dump already up, or else at its last laden reading. A truck that turns up empty after a gap of over 30 seconds, and tips in another zone, has a `dump_missed`.
 - An unresolved load is `tipped_outside_dump`, `dump_missed`, or still `aboard` a truck that has been silent for 10 minutes. It's listed in the shift when it was tipped, first seen to be gone, or last seen, respectively.
 - A load whose loading was missed is credited to a shovel if the truck was last heard standing there, within 10 minutes. Otherwise its route's shovel is null.
-- Two weights are the same if they're less than a bucket apart, which is 9% of capacity.
+- A load that two shovels filled is credited to the first, though each is shown loading.
 - A truck that falls silent on the haul for over 15 minutes, and comes back laden, has the same load only if it was last heard standing and has the same weight. Otherwise the first load is `dump_missed` as the silence ends, and the second is one whose loading was missed. That goes for a shovel's approach too, but not for its own zone.
 - If that silence began with the tray up in a dump, the load was dumped there. A truck that's next heard in the same dump has another only if it's a bucket heavier.
-- A standing truck whose zone drops out hasn't left its shovel, for its loading and waiting as well as its load. That lasts until it moves, tips out a bucket or more, or comes out of a gap that much lighter. After a silence, it holds only if the truck's next change is to be at a shovel again. Any other reading with no zone is taken to be on a road.
+- A standing truck whose zone drops out hasn't left its shovel, for its loading and waiting as well as its load. That lasts until it moves, tips out a bucket or more, or comes out of a gap that much lighter. It outlasts a silence only if the shovel's zone then comes back before anything else changes. Any other reading with no zone is taken to be on a road.
 
 **Carryback**
-- What a truck drives away with is the median of its next 2 minutes of readings. In a dump, it drives away when it leaves the zone or is last heard, so two tips in one visit are one load.
+- What a truck drives away with is the median of its next 2 minutes of readings. In a dump, it drives away when it leaves the zone or is last heard, so two tips in one visit are one load. The last that lightens the truck decides the shift.
 - A load has also gone if its weight falls under half inside a dump, across a gap of over 30 seconds, or by the time that the truck comes to a shovel. If the weight comes back, the rule for one that drops out applies.
+- If under half of a load turns up after missed messages, however long, the load is `dump_missed`. What's then tipped before any shovel is its carryback.
 - A truck with carryback is laden again from a bucket on top of it at a shovel, or from 15% of its capacity elsewhere. One that's left with under 15% is empty, even if that's half of a small load.
 - The half is of the haul since the truck was last loaded, even in a long silence, or stood at a shovel, as far as its first 50 different weights. Until that has lasted a minute, a load is believed only up to 120% of capacity.
 - Low readings at a shovel show that carryback has fallen off.
@@ -63,6 +59,8 @@
 **Cycles**
 - A cycle runs from the end of one dump to the end of the next, and is listed in its load's shift. A truck's first runs from its first reading. A load that's still aboard has none.
 - Loading runs from the first bucket until the truck pulls away, and dumping while the tray is up. Each ends at most 2 minutes after the weight settles. Loading begins again with the next bucket, at whichever shovel gives it.
+- In a clean tray, a first bucket of under 15% of capacity isn't loading. With a small shovel, that bucket's time is `idle_with_trucks`, which leans the verdict toward `shovels`.
+- A shovel or dump is occupied only while a truck is loading or dumping there. So a line at a broken shovel is `stopped`, not `queuing`, though the shovel report counts it as trucks waiting.
 - A truck has buckets to come if another does come, or if it stands in a shovel's own zone with under 75% of its capacity. It's then waiting even if its tray is up. A weight that lasts three readings or fewer, or under 30 seconds, can be outvoted by those around it in the same stop.
 - A truck queues for a shovel only if it's empty or has more buckets to come, and for a dump only once it's full.
 - A report follows a trip for about 50,000 changes of zone, motion, tray or weight beyond its shift. A longer one, from a sensor that flickers for days, has its cycle cut short, and may lose its shovel or take carryback for a load.

@@ -55,6 +55,19 @@ A truck that tips, and drives away with **less than half** of its load's weight,
 
 What's left is carryback. It's never a load, even if it's tipped out later, and nothing is taken off a load's weight for it. A truck with only carryback is empty, and its loading begins with the first bucket on top.
 
+Carryback of 25% of capacity or more can pass for a load, if it's tipped out, in three cases: wrong low readings at a shovel made it seem to have fallen off, the load that left it came before the truck's first reading, or a sensor has flickered for days since that load.
+
+## When the readings can't tell
+
+The service then goes by a simple rule, and each has its limit. *The same weight* is less than a bucket apart, which is 9% of the truck's capacity.
+
+| Rule | Its limit |
+|-|-|
+| **A long silence.** A truck that's silent on the haul for over 15 minutes, and comes back laden, has the same load only if it was last heard standing and has the same weight. Otherwise the first is `dump_missed`, and the second is a load whose loading was missed. | One load that's driven through such a silence is listed as two, as is a parked one whose last two readings said empty. Two loads are taken for one if the silence is shorter, begins in a shovel's zone, or lies between a stop and the same weight. A second load of under half of the first is taken for its carryback. |
+| **A load that seems dumped.** It's the same load if the same weight is back within 5 minutes of the last laden reading and stays for a minute, with at most three low readings between and none at a shovel. | Past any of those, a load that only seemed dumped counts twice. Within them, a real dump and an equal load from a stockpile count as one. |
+| **A zone that drops out.** A truck that was standing at a shovel is still there, until it moves or tips. | One that drives off unheard, and stands with no zone within 2 minutes, seems to be at the shovel. One that comes out of a silence with no zone has left, unless the shovel's zone comes back before anything else changes. |
+| **A part load.** A truck that stands in a shovel's zone with under 75% of its capacity has buckets to come, so the shovel isn't waiting for trucks. | A shovel that breaks down over a load of 75% or more, with nobody in line, is `waiting_for_trucks` unless another bucket comes. A light load that's finished, and parked there, blames the shovel. |
+
 ## What's proved, and what isn't
 
 The proofs cover calls that return, and take the store's word for its rows. A *stint* is a run of a truck's readings in which it does one thing, and a *page* is ten minutes of stints, stored for reports to read.
@@ -66,6 +79,7 @@ The proofs cover calls that return, and take the store's word for its rows. A *s
 | The loads found in a truck's history are in order and don't overlap, and each counts at a time between its loading and the end of its dumping. | That they're the loads that were really hauled, with the right weights, shovels and times, is only tested. So is that neighboring shifts, which read different parts of the history, agree on them. |
 | A shift's tonnage has each load that was found for it once, for every truck that the caller may see, except those still on their way. Each is on the route from its shovel to its dump, or is listed as unresolved. A route is listed once, with just those loads and their tonnes. | Choosing the shift for a request is only tested. |
 | A load's destination is a registered dump in which its truck was seen, and a load without one is unresolved. | That it's the right dump is only tested. |
+| Restoring a lost zone changes only stints that had none, and only ever puts them at a shovel. | Which stints those are, and which shovel, is only tested. |
 | Each finished load that was found for a shift has one cycle, and a cycle's phases add up to its length in seconds. | Which phase a second belongs to is only tested. |
 | A stop is queuing for just the seconds in which a truck was loading or dumping at the same site. Marking it loses no time, and changes no other phase. | Telling stops, their sites, loading and dumping from the readings is only tested, as is gathering the other trucks' for the right times. |
 | A shovel's periods fill the span that's studied, and each has the activity that NOTES.md gives for what the trucks were doing at every second of it. The seconds of queuing and waiting add up, and the verdict follows from them. | What the trucks were doing, and putting those figures in the reply, are only tested. |
@@ -82,6 +96,8 @@ The proofs cover calls that return, and take the store's word for its rows. A *s
 **Only tested**
 - Drawn shifts give just what was hauled, whether a loading is interrupted, topped up or unheard, with any carryback under half, and with either constant jitter or single wild weights in one reading of ten. Bursts of up to three wild weights are tried one at a time.
 - A truck is loading at each bucket, and for no more than two minutes after one. A load whose tip was seen is credited to no other place.
+- The four rules for when the readings can't tell, on drawn cases and on each side of their limits. No shovel waits for trucks while one stands in its zone under 75% full, unless that's only a burst of low weights.
+- A malformed reading is never stored, and changes nothing for the others in its batch.
 - A day of flickering sensors doesn't hold up a report.
 - Missed messages are tolerated, and the order of arrival doesn't matter.
 - No reply to a contractor depends on whether another has a truck, or on what it hauled while theirs weren't waiting for it.
