@@ -1,20 +1,24 @@
 # Notes
 
 ## Open questions
-None.
+- Late readings can show that a settled load is still `aboard`. Should its settled dump count meanwhile? For now it doesn't, since rule 1 counts a load in the shift when it was dumped. The settlement is `lapsed` until the load has gone.
+- Two of a truck's loads can have the same `counted_at`, as when it comes out of a long silence already tipping. Should a settlement be able to say which it means? For now it goes to the earlier of those that wouldn't refuse it, so the later can't be voided while the earlier has no settlement.
 
 ## Rules that must always hold
 1. Within the limits that README.md gives, each load counts once, on its own route and in the shift when it was dumped, or is listed once as unresolved, whatever carryback under half of it stays behind.
 2. A cycle's phases add up to its length.
 3. A stop counts as queuing only near an occupied shovel or dump.
-4. A load with no observed destination is listed as unresolved, and adds to no route's tonnage.
-5. A contractor reads figures only for their own vehicles.
+4. A load with no observed destination is listed as unresolved, and adds to no route's tonnage. Settlements change only statements.
+5. A contractor reads figures only for their own vehicles, and the signed lines that bear their name. Their statement shows none of another contractor's figures.
 6. A reading that was accepted is never lost or changed, and only its own truck can send it.
-7. The figures are the same however late, repeated or out of order the readings arrive.
+7. The observed figures are the same however late, repeated or out of order the readings arrive.
 8. Carryback never counts as a load, except in the three cases in README.md where the readings can't tell.
 9. Reports go by just the readings that were accepted, as today's rules condense them, whichever release stored them.
 10. A malformed reading is never stored, and never changes what becomes of the others in its batch.
 11. A shovel is never waiting for trucks while one is heard standing in its zone under 75% full.
+12. A signed revision is never lost, and its lines and totals never change.
+13. Over all statements, lines plus changes count each load once if it has an observed or settled dump and isn't void, and otherwise not at all.
+14. Only dispatchers settle, withdraw and sign.
 
 ## Other rules
 **Readings**
@@ -26,9 +30,24 @@ None.
 - Readings are kept for good. After an upgrade that changes how they're condensed, reports are right at once, but slower until the server has been through them in the background. After a truck's capacity is corrected, reports on its earlier shifts stay slower.
 
 **Reports**
-- A finished shift isn't frozen. Figures follow from all the readings so far and from today's zones, trucks and shift times, so a late message or a corrected zone changes past shifts. Give a zone a new name when its use changes.
-- A truck's present contractor sees all of its past. To keep that apart when it changes hands, register it under a new name.
+- Only a statement's signed lines and totals are frozen. Other figures follow from all the readings so far and from today's zones, trucks and shift times, so a late message or a corrected zone changes past shifts. Give a zone a new name when its use changes.
+- A truck's present contractor sees all of its past, with its settlements and their notes, but not the lines that were signed under another's name. To keep that apart when it changes hands, register it under a new name.
 - A contractor learns that a site was occupied while their own truck waited there, since that makes its stop `queuing`. They aren't told by whom.
+
+**Settlements**
+- A settlement's zones are checked when it's made, and it keeps their names if their use changes. A field that's null, or `"void":false`, is taken as left out, and isn't listed.
+- A `counted_at` with a fraction of a second names no load, and nor does an unknown truck.
+- A load is aboard from its first laden reading until its last, or until its tip ends if that's later.
+- A lapsed settlement still belongs to the load that it follows, so it has to be withdrawn before that can have another. It applies again if what made it lapse is undone.
+- A settled shovel or dump that's then observed has no effect, even if they agree. A settlement that gives both is `applied` while either has one.
+- Withdrawing a settlement again is a 204 that changes nothing. A withdrawn one is listed only in the shift that it was made for, which is the one that has the `counted_at` that was sent.
+
+**Statements**
+- Today's lines bear each truck's present contractor. Names are sorted by their bytes, so capitals come first.
+- Signing again is refused as the first time is, even if there are no changes. A load that's `aboard`, or only lacks a shovel, doesn't hold up signing.
+- Signing takes the figures from one moment during the request. Whatever arrives after that is in `changes`.
+- A contractor sees a statement's `signed`, even if the revision changed only another's lines.
+- Only statements are cut short by a signed one. The other reports go by today's shift times.
 
 **Loads**
 - A truck is stopped below 2 km/h, and laden from 15% of its capacity. A load is at least 25%. Anything lighter is taken for mud, and is in no report.
