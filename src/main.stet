@@ -5,8 +5,10 @@
 //
 //     stints -> lost_zones -> carryback -> trips -> loads -> tonnage
 //                                                         -> phases -> queues -> cycles, shovels
+//                                                         -> dockets -> lines
 //
-// history.stet runs those steps for one truck, survey.stet for the fleet, and reports.stet replies.
+// history.stet runs those steps for one truck, survey.stet for the fleet, and reports.stet and
+// statements.stet reply.
 
 import codec
 import cores
@@ -22,11 +24,13 @@ import ./state { database, dispatcher_role }
 import ./telemetry
 import ./reports
 import ./shifts
+import ./statements
 
 fn add_routes(edit router: http.Router<Text>) {
   setup.add_routes(edit router)
   telemetry.add_routes(edit router)
   reports.add_routes(edit router)
+  statements.add_routes(edit router)
   router.health("/healthz", () => true)
 }
 

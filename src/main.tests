@@ -15,15 +15,15 @@ with scenarios
 
 const dispatcher_token: Str = "token-of-dee-for-tests"
 
-fn with_server(scene: fn()) {
+pub fn with_server(scene: fn()) {
   scenarios.run(main, settings: ["DISPATCHERS=dee:{dispatcher_token}"], scene)
 }
 
-fn bearer(name: Str, token: Str) -> TestClient {
+pub fn bearer(name: Str, token: Str) -> TestClient {
   as_user(name).with_header("authorization", "Bearer {token}")
 }
 
-fn dispatcher() -> TestClient { bearer("dee", dispatcher_token) }
+pub fn dispatcher() -> TestClient { bearer("dee", dispatcher_token) }
 
 fn add_zones() {
   for (name, zone) in [
@@ -58,11 +58,11 @@ test "an approach has to lead to a shovel or a dump" {
 }
 
 // `kind` is "truck" or "contractor".
-fn issue_key(kind: Str, name: Str) -> Reply {
+pub fn issue_key(kind: Str, name: Str) -> Reply {
   dispatcher().post("/keys", json.object().object("holder", json.object().put(kind, name)).finish())
 }
 
-fn contractor(name: Str) -> TestClient {
+pub fn contractor(name: Str) -> TestClient {
   bearer(name, issue_key("contractor", name).text_at("token"))
 }
 
@@ -308,7 +308,7 @@ fn messages_of(drive: Drive) -> List<Text> {
   }))
 }
 
-fn send(truck: TestClient, drive: Drive) {
+pub fn send(truck: TestClient, drive: Drive) {
   for batch in messages_of(drive).chunks(1_000) {
     expect post_messages(truck, batch).int_at("rejected.size") == 0
   }

@@ -26,15 +26,15 @@ pub fn add_routes(edit router: http.Router<Text>) {
 }
 
 // The shift that has the time `at`, or else the one that's under way.
-fn shift_at(at: Timestamp?) -> Span {
+pub fn shift_at(at: Timestamp?) -> Span {
   second = (at?.moment() else Clock.now()).seconds()
   error.check(earliest_time <= second < latest_time, "at has to be in the years 2000 to 2999")
   settings.Given<Roster>.get().shift_at(second)
 }
 
-data ShiftReply { start: Timestamp, end: Timestamp }
+pub data ShiftReply { start: Timestamp, end: Timestamp }
 
-fn ShiftReply.new(shift: Span) -> ShiftReply {
+pub fn ShiftReply.new(shift: Span) -> ShiftReply {
   ShiftReply { start: timestamp(shift.start), end: timestamp(shift.end) }
 }
 

@@ -3,7 +3,9 @@
 import server/http
 import ./access { Viewer }
 import ./cycles { Cycle }
+import ./dockets { Docket }
 import ./history { History }
+import ./loads { Load }
 import ./mine { Plan }
 import ./phases { Stretch }
 import ./queues
@@ -120,6 +122,20 @@ fn hauls_of(entry: (Text, History), shift: Span, now: Second) -> List<Haul> {
   }
 
   hauls
+}
+
+// A docket for each load that counts in the shift, even if it's still aboard.
+pub fn dockets_in(state: State, viewer: Viewer, shift: Span) -> List<Docket> {
+  histories_for(state, viewer, plan_of(state), shift).flat_map(((truck, history)) => {
+    history.loads
+      .filter(load => shift.has(load.counted_at))
+      .map(load => docket_for(state, truck, load))
+  })
+}
+
+fn docket_for(state: State, truck: Str, load: Load) -> Docket {
+  registered = state.trucks.get(truck) else panic("a truck with a load is registered")
+  Docket { contractor: registered.contractor, truck, load }
 }
 
 // These figures mix every contractor's trucks, so they're for dispatchers only.

@@ -1,0 +1,66 @@
+// The routes for a shift's statement, by which contractors are paid.
+import json { Json }
+import time { Timestamp }
+import server/http { Request, SignedIn }
+import server/verbs { Verbs }
+import ./access { Viewer }
+import ./dockets { Docket }
+import ./lines { Line, Total }
+import ./mine { Tonnes }
+import ./reports { ShiftReply }
+import ./spans { Span, timestamp }
+import ./state { State, database }
+import ./survey
+
+pub fn add_routes(edit router: http.Router<Text>) { router.read("GET /statement", show_statement) }
+
+data IncompleteReply {
+  counted_at: Timestamp,
+  truck: Text,
+  shovel: Text?,
+  dump: Text?,
+  tonnes: Tonnes,
+}
+
+IncompleteReply is Json { writes_null = true }
+
+fn IncompleteReply.new(docket: Docket) -> IncompleteReply {
+  IncompleteReply {
+    counted_at: timestamp(docket.load.counted_at),
+    truck: docket.truck,
+    shovel: docket.shovel(),
+    dump: docket.dump(),
+    tonnes: docket.load.tonnes,
+  }
+}
+
+data Statement is Json {
+  shift: ShiftReply,
+  lines: List<Line>,
+  totals: List<Total>,
+  incomplete: List<IncompleteReply>,
+}
+
+fn unsigned_statement(state: State, viewer: Viewer, shift: Span) -> Statement {
+  found = survey.dockets_in(state, viewer, shift)
+  today = dockets.lines_of(found)
+  Statement {
+    shift: ShiftReply(shift),
+    lines: today,
+    totals: lines.totals(today),
+    incomplete: found
+      .filter(docket => docket.is_incomplete())
+      .sorted_by(docket => (docket.load.counted_at, docket.truck))
+      .map(IncompleteReply.new),
+  }
+}
+
+data StatementQuery is http.Query { at: Timestamp? }
+
+fn show_statement(caller: SignedIn<Text>, request: Request, query: StatementQuery) -> Statement {
+  shift = reports.shift_at(query.at)
+  database.read(
+    request,
+    state => unsigned_statement(state, access.viewer_for(state, caller), shift),
+  )
+}

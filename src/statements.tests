@@ -1,0 +1,124 @@
+// These tests run the real server. Their trucks carry 220 tonnes, and report on 4 January 2027.
+import server/scenarios { Reply, TestClient }
+import ./drives { Drive }
+import ./main { bearer, contractor, dispatcher, issue_key, send, with_server }
+import ./spans { Second }
+
+with scenarios
+
+fn on_the_day(clock: Str) -> Text { "2027-01-04T{clock}Z" }
+
+fn second(clock: Str) -> Second {
+  (time.parse(on_the_day(clock)) else panic("it's a time")).seconds()
+}
+
+fn with_mine(scene: fn()) {
+  with_server(() => {
+    for (name, kind) in [
+      ("S1", "shovel"),
+      ("S2", "shovel"),
+      ("crusher", "dump"),
+      ("waste", "dump"),
+    ] {
+      expect dispatcher().put("/zones/{name}", "\{\"kind\":\"{kind}\"}").status() == 200
+    }
+
+    scene()
+  })
+}
+
+fn register(truck: Str, owner: Text?) {
+  form = json.object().put("capacity_tonnes", 220).put("contractor", owner).finish()
+  expect dispatcher().put("/trucks/{truck}", form).status() == 200
+}
+
+fn as_truck(name: Str) -> TestClient { bearer(name, issue_key("truck", name).text_at("token")) }
+
+fn from(clock: Str) -> Drive { Drive { now: second(clock) } }
+
+// A return of 60 seconds, a loading of 130, the haul, and a tip of 140.
+fn Drive.trip(take self, shovel: Str, tonnes: Tonnes, dump: Str, haul: Int = 300) -> Drive {
+  half = Tonnes.units(tonnes.units / 2)
+  loaded = @travel(60, 0).stand(30, shovel, 0).stand(40, shovel, half).stand(60, shovel, tonnes)
+  raised = loaded.travel(haul, tonnes).stand(20, dump, tonnes).raise_tray(20, dump, tonnes)
+  raised.raise_tray(20, dump, 0).travel(20, 0, dump).travel(60, 0)
+}
+
+fn Drive.withholding(take self, first: Str, last: Str) -> Drive {
+  @without(second(first), second(last))
+}
+
+fn trips_of_a() -> Drive {
+  from("06:00:00").trip("S1", 200, "crusher").trip("S1", 210, "crusher").trip("S1", 190, "waste")
+}
+
+// A's second tip and its third loading are withheld.
+fn haul_with_outages() {
+  register("A", "acme")
+  register("B", "bolt")
+  register("C", none)
+  heard = trips_of_a().withholding("06:18:40", "06:20:50").withholding("06:22:00", "06:24:00")
+  send(as_truck("A"), heard)
+  send(as_truck("B"), from("06:00:00").trip("S2", 180, "waste"))
+  send(as_truck("C"), from("07:00:00").trip("S2", 220, "crusher"))
+}
+
+fn statement(client: TestClient = dispatcher(), at: Str = "06:00:00", more: Str = "") -> Reply {
+  client.get("/statement?at={on_the_day(at)}{more}")
+}
+
+// Each item of one of a statement's lists, as the values of all its fields.
+fn rows(reply: Reply, list: Str) -> List<Text> {
+  json.parse(reply.body).at(list).items().map(item => {
+    item.entries().map(field => field.value.json().replace("\"", "")).join(" ")
+  })
+}
+
+test "a statement has the loads with a dump as lines, and lists the incomplete ones" {
+  with_mine(() => {
+    haul_with_outages()
+    reply = statement()
+    expect reply.json_at("shift") == `{"start":"2027-01-04T06:00:00Z","end":"2027-01-04T18:00:00Z"}`
+    expect rows(reply, "lines") == [
+      "null C S2 crusher 1 220.0",
+      "acme A null waste 1 190.0",
+      "acme A S1 crusher 1 200.0",
+      "bolt B S2 waste 1 180.0",
+    ]
+    expect rows(reply, "totals") == ["null 1 220.0", "acme 2 390.0", "bolt 1 180.0"]
+    expect rows(reply, "incomplete")
+      == ["2027-01-04T06:21:00Z A S1 null 210.0", "2027-01-04T06:29:30Z A null waste 190.0"]
+
+    expect reply.json_at("lines.0")
+      == `{"contractor":null,"truck":"C","shovel":"S2","dump":"crusher","loads":1,"tonnes":220.0}`
+    expect reply.json_at("totals.0") == `{"contractor":null,"loads":1,"tonnes":220.0}`
+    expect reply.json_at("incomplete.0")
+      == `{"counted_at":"2027-01-04T06:21:00Z","truck":"A","shovel":"S1","dump":null,"tonnes":210.0}`
+  })
+}
+
+test "a contractor's statement has only their own loads, and a truck gets none" {
+  with_mine(() => {
+    haul_with_outages()
+    reply = statement(contractor("bolt"))
+    expect rows(reply, "lines") == ["bolt B S2 waste 1 180.0"]
+    expect rows(reply, "totals") == ["bolt 1 180.0"]
+    expect rows(reply, "incomplete") == []
+    expect statement(as_truck("A")).status() == 403
+  })
+}
+
+test "incomplete loads are in order of time and then truck, and leave out those aboard" {
+  with_mine(() => {
+    for (truck, start) in [("A", "06:01:00"), ("C", "06:00:00"), ("B", "06:00:00")] {
+      register(truck, "acme")
+      send(as_truck(truck), from(start).trip("S1", 200, "pad").haul("S1", 200))
+    }
+
+    expect rows(statement(), "incomplete") == [
+      "2027-01-04T06:08:30Z B S1 null 200.0",
+      "2027-01-04T06:08:30Z C S1 null 200.0",
+      "2027-01-04T06:09:30Z A S1 null 200.0",
+    ]
+  })
+}
