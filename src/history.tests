@@ -56,6 +56,22 @@ test "reading hour by hour finds each load once, and the same cycles as reading 
   expect counted == whole.loads
 }
 
+test "reading one second finds the loads that counted or were aboard then, as reading it all does" (
+  seed: u32,
+) {
+  var rng = random.new(seed)
+  drive = long_drive(edit rng)
+  book = logbook_of(drive)
+  whole = History.read(book, "T1", capacity, plan, Span { start: 0, end: drive.now })
+  for load in whole.loads {
+    for at in [load.carried.start, load.last_seen_at, load.counted_at, load.carried.end] {
+      part = History.read(book, "T1", capacity, plan, Span { start: at, end: at + 1 })
+      expect part.loads.filter(it => it.counted_at == at or it.time_aboard().has(at))
+        == whole.loads.filter(it => it.counted_at == at or it.time_aboard().has(at))
+    }
+  }
+}
+
 test "shuffled and repeated readings, and a corrected capacity, give the same history" (seed: u32) {
   var rng = random.new(seed), book = Logbook()
   drive = long_drive(edit rng)

@@ -43,6 +43,11 @@ pub fn Load.dump(self) -> Text? {
   if @fate is :dumped(dump) { dump } else { none }
 }
 
+// From its first laden reading through its last, or to the end of its tip if that's later.
+pub fn Load.time_aboard(self) -> Span {
+  Span { start: @carried.start, end: max(@carried.end, @last_seen_at + 1) }
+}
+
 pub fn find(stints: [Stint], capacity: Capacity, plan: Plan) -> List<Load> {
   require are_in_order(stints)
   claim one_at_a_time(result)

@@ -19,6 +19,7 @@ import server/config
 import server/http
 import server/saved_state
 import server/saved_state_disk
+import ./settling
 import ./setup
 import ./state { database, dispatcher_role }
 import ./telemetry
@@ -30,6 +31,7 @@ fn add_routes(edit router: http.Router<Text>) {
   setup.add_routes(edit router)
   telemetry.add_routes(edit router)
   reports.add_routes(edit router)
+  settling.add_routes(edit router)
   statements.add_routes(edit router)
   router.health("/healthz", () => true)
 }

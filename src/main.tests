@@ -663,7 +663,7 @@ test "whatever fails while batches race, accepted readings are kept and the load
   })
 }
 
-// A contractor whose truck has a finished load and an unresolved one in the current shift.
+// A contractor whose truck has a finished load and a settled one in the current shift.
 fn set_up_contractor(name: Str) -> Customer {
   add_zones()
   truck = add_truck("truck-of-{name}", name)
@@ -673,11 +673,17 @@ fn set_up_contractor(name: Str) -> Customer {
   )
   (owner, spare_key) = (contractor(name), issue_key("contractor", name))
   expect owner.get("/cycles?truck=truck-of-{name}").int_at("cycles.size") == 2
+  settlement = json.object()
+    .put("truck", "truck-of-{name}")
+    .put("counted_at", owner.get("/tonnage").text_at("unresolved.0.counted_at"))
+    .put("note", "radioed in by {name}")
+    .put("dump", "crusher")
+  expect dispatcher().post("/settlements", settlement.finish()).status() == 201
   revoke = dispatcher().new_request("DELETE", "/keys/{spare_key.text_at("id")}", "")
   Customer {
     people: [owner, truck],
     staff: [dispatcher()],
-    staff_only: ["/zones/*", "PUT /trucks/:id", "/keys/*", "/shovels"],
+    staff_only: ["/zones/*", "PUT /trucks/:id", "/keys/*", "/shovels", "/settlements/*"],
     refused: [(owner, "/readings"), (truck, "GET /* except /healthz")],
     leavers: [(bearer("{name}-spare", spare_key.text_at("token")), revoke)],
   }

@@ -5,6 +5,7 @@ import server/saved_state { Tx }
 import server/store
 import ./logbook { Logbook }
 import ./mine { Name, Truck, Zone }
+import ./settlements { Register }
 
 pub const dispatcher_role = 1
 
@@ -24,6 +25,7 @@ pub type State {
   pub trucks: store.Table<Text, Truck> = store.Table(),
   pub keys: store.Table<Text, Key, store.InMemory, KeyIndexes> = store.Table(),
   pub logbook: Logbook = Logbook(),
+  pub settlements: Register = Register(),
 }
 
 pub State is store.Tables
@@ -44,7 +46,7 @@ pub State is saved_state.Stored {
 
   fn rules(before: State, after: State, edit tx: Tx) {
     // A new table won't compile until it's listed here.
-    State { zones, trucks, keys, logbook } = after
+    State { zones, trucks, keys, logbook, settlements } = after
 
     is_dispatcher = tx.role >= dispatcher_role
     set_up_by_dispatcher = zones.all_changes(before.zones, (_, _, _) => is_dispatcher)
@@ -55,5 +57,8 @@ pub State is saved_state.Stored {
     only_adds_own = logbook.only_adds_to(before.logbook, before.truck_with_key(tx.user_id))
     tx.guard_rule("a reading is added by its own truck, and never changed", only_adds_own)
     tx.guard_rule("a page says what its readings say", logbook.keeps_pages_true(before.logbook))
+
+    settled_by_dispatcher = is_dispatcher or settlements.is_unchanged_since(before.settlements)
+    tx.guard_rule("only a dispatcher changes settlements", settled_by_dispatcher)
   }
 }

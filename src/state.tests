@@ -37,3 +37,17 @@ test "a reading is never removed" {
   add_reading(edit before, "T1")
   expect not Logbook().only_adds_to(before.logbook, "T1")
 }
+
+const settled = settlements.Settlement {
+  truck: "T1",
+  counted_at: 9,
+  last_laden_at: 5,
+  ruling: :fill_in(settlements.Ends { shovel: none, dump: "waste" }),
+  note: "radioed in",
+  by: "dee",
+  at: 20,
+}
+
+test "only a dispatcher changes settlements" {
+  expect not is_allowed("k1", state => state.settlements.add("s1", settled))
+}

@@ -122,3 +122,110 @@ test "incomplete loads are in order of time and then truck, and leave out those 
     ]
   })
 }
+
+const void: Str = `"void":true`
+const to_waste: Str = `"dump":"waste"`
+const from_s1: Str = `"shovel":"S1"`
+
+fn settle(
+  truck: Str,
+  clock: Str,
+  ruling: Str,
+  by: TestClient = dispatcher(),
+  note: Str = "radioed",
+) -> Reply {
+  load = "\"truck\":\"{truck}\",\"counted_at\":\"{on_the_day(clock)}\""
+  by.post("/settlements", "\{{load},\"note\":\"{note}\",{ruling}}")
+}
+
+// Returns the settlement's id.
+fn settled(truck: Str, clock: Str, ruling: Str) -> Text {
+  reply = settle(truck, clock, ruling)
+  expect reply.status() == 201
+  reply.text_at("id")
+}
+
+fn settle_outages() -> List<Text> {
+  [settled("A", "06:21:00", to_waste), settled("A", "06:29:30", from_s1)]
+}
+
+const settled_lines: List<Text> = [
+  "null C S2 crusher 1 220.0",
+  "acme A S1 crusher 1 200.0",
+  "acme A S1 waste 2 400.0",
+  "bolt B S2 waste 1 180.0",
+]
+
+fn observed_reports() -> List<Text> {
+  ["tonnage", "cycles", "shovels"].map(name => {
+    dispatcher().get("/{name}?at={on_the_day("06:00:00")}").body
+  })
+}
+
+test "settlements complete a statement, and change no other report" {
+  with_mine(() => {
+    haul_with_outages()
+    before = observed_reports()
+    _ = settle_outages()
+    reply = statement()
+    expect rows(reply, "lines") == settled_lines
+    expect rows(reply, "totals") == ["null 1 220.0", "acme 3 600.0", "bolt 1 180.0"]
+    expect rows(reply, "incomplete") == []
+    expect observed_reports() == before
+  })
+}
+
+test "a settlement is refused if it's ill-formed, then for no load, and then for a conflict" {
+  with_mine(() => {
+    haul_with_outages()
+    _ = settle_outages()
+    send(as_truck("C"), from("07:10:30").haul("S1", 200))
+    for (truck, clock, ruling, status) in [
+      ("A", "06:21:00", to_waste, 409),
+      ("A", "06:29:30", from_s1, 409),
+      ("A", "06:21:00", void, 409),
+      ("A", "06:08:30", to_waste, 409),
+      ("A", "06:08:30", from_s1, 409),
+      ("C", "07:17:30", void, 409),  // It's aboard.
+      ("A", "06:08:31", to_waste, 404),
+      ("A", "06:08:30.000001", void, 404),
+      ("Z", "06:08:30", void, 404),
+      ("A", "06:21:00", `"dump":"S1"`, 400),
+      ("A", "06:21:00", `"void":true,"dump":"waste"`, 400),
+      ("Z", "06:08:31", `"shovel":"waste"`, 400),
+      ("Z", "06:08:31", `"dump":"ramp"`, 400),
+      ("Z", "06:08:31", `"void":false`, 400),
+      ("A", "soon", void, 400),
+    ] {
+      expect (clock, ruling, settle(truck, clock, ruling).status()) == (clock, ruling, status)
+    }
+
+    for (length, status) in [(0, 400), (201, 400), (200, 201)] {
+      expect settle("B", "06:08:30", void, note: "é".repeat(length)).status() == status
+    }
+  })
+}
+
+test "a load that's settled with only a shovel still lacks its dump" {
+  with_mine(() => {
+    register("A", "acme")
+    send(as_truck("A"), from("06:00:00").trip("stockpile", 200, "pad"))
+    _ = settled("A", "06:08:30", from_s1)
+    expect rows(statement(), "incomplete") == ["2027-01-04T06:08:30Z A S1 null 200.0"]
+    expect rows(statement(), "lines") == []
+  })
+}
+
+test "two loads that count in the same second can both be settled" {
+  with_mine(() => {
+    register("A", "acme")
+    back = from("06:00:00").haul("S1", 150).with_gap(3_180).raise_tray(40, "crusher", 210)
+    send(as_truck("A"), back.raise_tray(20, "crusher", 0).travel(60, 0))
+    expect rows(statement(), "incomplete")
+      == ["2027-01-04T07:00:00Z A S1 null 150.0", "2027-01-04T07:00:00Z A null crusher 210.0"]
+
+    rulings: List<Str> = [from_s1, to_waste]
+    for ruling in each(rulings, rulings.reversed()) { _ = settled("A", "07:00:00", ruling) }
+    expect rows(statement(), "lines") == ["acme A S1 crusher 1 210.0", "acme A S1 waste 1 150.0"]
+  })
+}

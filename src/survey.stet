@@ -133,9 +133,28 @@ pub fn dockets_in(state: State, viewer: Viewer, shift: Span) -> List<Docket> {
   })
 }
 
+// The dockets of a truck's loads near a time. Any that counted then, or was aboard, is among them
+// and is as its shift has it. The others may be cut short.
+pub fn dockets_around(
+  state: State,
+  _dispatcher: http.Staff<Text>,
+  truck: Str,
+  at: Second,
+) -> List<Docket> {
+  capacity = state.trucks.get(truck)?.capacity else return []
+  history =
+    History.read(state.logbook, truck, capacity, plan_of(state), Span { start: at, end: at + 1 })
+  history.loads.map(load => docket_for(state, truck, load))
+}
+
 fn docket_for(state: State, truck: Str, load: Load) -> Docket {
   registered = state.trucks.get(truck) else panic("a truck with a load is registered")
-  Docket { contractor: registered.contractor, truck, load }
+  Docket {
+    contractor: registered.contractor,
+    truck,
+    load,
+    settlements: state.settlements.following(truck, load),
+  }
 }
 
 // These figures mix every contractor's trucks, so they're for dispatchers only.
