@@ -44,3 +44,17 @@ fn Docket.line(self) -> Line? {
 pub fn lines_of(dockets: [Docket]) -> List<Line> {
   lines.add_up(dockets.filter_map(docket => docket.line()))
 }
+
+pub type Status = applied | lapsed
+
+// A settlement as a statement lists it.
+pub data Listing { id: Text, settlement: Settlement, status: Status }
+
+// That of each settlement that follows the load.
+pub fn Docket.status(self) -> Status {
+  if @ruling() is none { :lapsed } else { :applied }
+}
+
+pub fn Docket.listings(self) -> List<Listing> {
+  @settlements.map(((id, settlement)) => Listing { id, settlement, status: @status() })
+}

@@ -1,7 +1,7 @@
 // What dispatchers have decided about doubtful loads.
 import server/store
 import ./loads { Load }
-import ./spans { Second }
+import ./spans { Second, Span }
 
 // Where a load came from and went, as far as that's known.
 pub data Ends { shovel: Text?, dump: Text? }
@@ -32,11 +32,12 @@ pub fn Settlement.affects(self, load: Load) -> Bool {
   }
 }
 
-data SettlementIndexes { last_laden: store.Index<(Text, Second)> }
+data SettlementIndexes { last_laden: store.Index<(Text, Second)>, made_for: store.Index<Second> }
 
 SettlementIndexes is store.Indexes<Text, Settlement> {
   fn add_keys(edit self, _id: Text, settlement: Settlement) {
     @last_laden.add((settlement.truck, settlement.last_laden_at))
+    @made_for.add(settlement.counted_at)
   }
 }
 
@@ -60,6 +61,10 @@ pub fn Register.following(self, truck: Str, load: Load) -> List<(Text, Settlemen
     .from((truck, aboard.start))
     .before((truck, aboard.end))
     .to_list()
+}
+
+pub fn Register.made_for(self, shift: Span) -> List<(Text, Settlement)> {
+  @by_id.all_by(it => it.made_for).from(shift.start).before(shift.end).to_list()
 }
 
 pub fn Register.is_unchanged_since(self, before: Register) -> Bool {

@@ -10,7 +10,6 @@ import ./mine { Name }
 import ./settlements { Ends, Ruling, Settlement, observed_ends }
 import ./state { State, database }
 import ./survey
-import ./spans
 
 pub fn add_routes(edit router: http.Router<Text>) { router.write("POST /settlements", settle) }
 
@@ -73,8 +72,13 @@ data Receipt is Json { id: Text }
 fn settle(caller: Staff<Text>, request: Request, form: SettlementForm) -> Response {
   database.write(request, caller, (state, tx) => {
     form.check(state)
-    named = survey.dockets_around(state, caller, form.truck, form.counted_at.moment().seconds())
-      .filter(docket => spans.timestamp(docket.load.counted_at) == form.counted_at)
+    (second, fraction) = form.counted_at.to_parts()
+    named: List<Docket> = if fraction == 0 {
+      survey.dockets_counted_at(state, caller, form.truck, second)
+    } else {
+      []
+    }
+
     load = form.choose_load(named)
 
     id = tx.new_id()

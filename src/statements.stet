@@ -4,7 +4,7 @@ import time { Timestamp }
 import server/http { Request, SignedIn }
 import server/verbs { Verbs }
 import ./access { Viewer }
-import ./dockets { Docket }
+import ./dockets { Docket, Listing }
 import ./lines { Line, Total }
 import ./mine { Tonnes }
 import ./reports { ShiftReply }
@@ -34,11 +34,44 @@ fn IncompleteReply.new(docket: Docket) -> IncompleteReply {
   }
 }
 
+// A field that wasn't sent is left out.
+data SettlementReply is Json {
+  id: Text,
+  truck: Text,
+  counted_at: Timestamp,
+  note: Text,
+  void: Bool? = none,
+  shovel: Text? = none,
+  dump: Text? = none,
+  by: Text,
+  at: Timestamp,
+  status: dockets.Status,
+}
+
+fn SettlementReply.new(listing: Listing) -> SettlementReply {
+  settlement = listing.settlement
+  reply = SettlementReply {
+    id: listing.id,
+    truck: settlement.truck,
+    counted_at: timestamp(settlement.counted_at),
+    note: settlement.note,
+    by: settlement.by,
+    at: timestamp(settlement.at),
+    status: listing.status,
+  }
+
+  match settlement.ruling {
+    :void(_) => SettlementReply { ..reply, void: true }
+    :fill_in(given) => SettlementReply { ..reply, shovel: given.shovel, dump: given.dump }
+  }
+}
+
 data Statement is Json {
   shift: ShiftReply,
   lines: List<Line>,
   totals: List<Total>,
   incomplete: List<IncompleteReply>,
+  settlements: List<SettlementReply>,
 }
 
 fn unsigned_statement(state: State, viewer: Viewer, shift: Span) -> Statement {
@@ -52,6 +85,7 @@ fn unsigned_statement(state: State, viewer: Viewer, shift: Span) -> Statement {
       .filter(docket => docket.is_incomplete())
       .sorted_by(docket => (docket.load.counted_at, docket.truck))
       .map(IncompleteReply.new),
+    settlements: survey.settlements_in(state, viewer, shift, found).map(SettlementReply.new),
   }
 }
 

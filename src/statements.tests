@@ -104,6 +104,9 @@ test "a contractor's statement has only their own loads, and a truck gets none" 
     expect rows(reply, "lines") == ["bolt B S2 waste 1 180.0"]
     expect rows(reply, "totals") == ["bolt 1 180.0"]
     expect rows(reply, "incomplete") == []
+    _ = settle_outages()
+    expect statuses(statement(contractor("bolt"))) == []
+    expect statuses(statement(contractor("acme"))) == ["applied", "applied"]
     expect statement(as_truck("A")).status() == 403
   })
 }
@@ -166,12 +169,21 @@ test "settlements complete a statement, and change no other report" {
   with_mine(() => {
     haul_with_outages()
     before = observed_reports()
-    _ = settle_outages()
+    ids = settle_outages()
     reply = statement()
     expect rows(reply, "lines") == settled_lines
     expect rows(reply, "totals") == ["null 1 220.0", "acme 3 600.0", "bolt 1 180.0"]
     expect rows(reply, "incomplete") == []
     expect observed_reports() == before
+    for index, sent in [
+      `"counted_at":"2027-01-04T06:21:00Z","note":"radioed","dump":"waste"`,
+      `"counted_at":"2027-01-04T06:29:30Z","note":"radioed","shovel":"S1"`,
+    ] {
+      at = reply.text_at("settlements.{index}.at")
+      expect at.starts_with("2027-03-01T09:0")
+      expect reply.json_at("settlements.{index}")
+        == "\{\"id\":\"{ids[index]}\",\"truck\":\"A\",{sent},\"by\":\"dee\",\"at\":\"{at}\",\"status\":\"applied\"}"
+    }
   })
 }
 
@@ -227,5 +239,105 @@ test "two loads that count in the same second can both be settled" {
     rulings: List<Str> = [from_s1, to_waste]
     for ruling in each(rulings, rulings.reversed()) { _ = settled("A", "07:00:00", ruling) }
     expect rows(statement(), "lines") == ["acme A S1 crusher 1 210.0", "acme A S1 waste 1 150.0"]
+  })
+}
+
+fn statuses(reply: Reply) -> List<Text> {
+  List.filled_by(reply.int_at("settlements.size"), index => {
+    reply.text_at("settlements.{index}.status")
+  })
+}
+
+fn Drive.only(take self, first: Str, last: Str) -> Drive {
+  @readings.retain(((at, _)) => second(first) <= at <= second(last))
+  self
+}
+
+test "a settlement follows its load to another time, until an observed dump outranks it" {
+  with_mine(() => {
+    haul_with_outages()
+    _ = settle_outages()
+    send(as_truck("A"), trips_of_a().only("06:20:50", "06:20:50"))
+    tonnage = dispatcher().get("/tonnage?at={on_the_day("06:00:00")}")
+    expect tonnage.text_at("unresolved.0.reason") == "dump_missed"
+    expect tonnage.text_at("unresolved.0.counted_at") == on_the_day("06:20:50")
+    expect statuses(statement()) == ["applied", "applied"]
+    expect rows(statement(), "lines") == settled_lines
+    expect settle("A", "06:20:50", void).status() == 409
+
+    send(as_truck("A"), trips_of_a().only("06:18:40", "06:20:50"))
+    expect statuses(statement()) == ["lapsed", "applied"]
+    expect rows(statement(contractor("acme")), "lines")
+      == ["acme A S1 crusher 2 410.0", "acme A S1 waste 1 190.0"]
+  })
+}
+
+test "a void lapses if its load's shovel, dump or time changes" {
+  (clock, first, last) =
+    each(("06:21:00", "06:20:50", "06:20:50"), ("06:29:30", "06:22:00", "06:24:00"))
+  with_mine(() => {
+    haul_with_outages()
+    _ = settled("A", clock, void)
+    expect statement().json_at("settlements.0.void") == "true"
+    expect statuses(statement()) == ["applied"] and statement().int_at("incomplete.size") == 1
+    send(as_truck("A"), trips_of_a().only(first, last))
+    expect statuses(statement()) == ["lapsed"]
+  })
+}
+
+fn long_haul() -> Drive { from("06:00:00").trip("S1", 200, "waste", haul: 1_600) }
+
+test "a load that was listed as two counts once when the readings between turn up" {
+  settles_both = each(true, false)
+  with_mine(() => {
+    register("A", "acme")
+    send(as_truck("A"), long_haul().withholding("06:08:10", "06:24:40"))
+    expect rows(statement(), "incomplete")
+      == ["2027-01-04T06:24:50Z A S1 null 200.0", "2027-01-04T06:30:10Z A null waste 200.0"]
+
+    _ = settled("A", "06:24:50", void)
+    if settles_both {
+      _ = settled("A", "06:30:10", from_s1)
+      expect rows(statement(), "lines") == ["acme A S1 waste 1 200.0"]
+    }
+
+    send(as_truck("A"), long_haul())
+    expect rows(statement(), "lines") == ["acme A S1 waste 1 200.0"]
+    expect statuses(statement()) == List.filled(if settles_both { 2 } else { 1 }, "lapsed")
+  })
+}
+
+test "a settlement doesn't apply while its load turns out to be still aboard" {
+  with_mine(() => {
+    register("A", "acme")
+    drive = from("06:00:00").trip("S1", 200, "pad", haul: 1_600)
+    send(as_truck("A"), drive.only("06:00:00", "06:29:00").withholding("06:08:10", "06:24:40"))
+    _ = settled("A", "06:24:50", to_waste)
+    send(as_truck("A"), drive.only("06:00:00", "06:29:00"))
+    expect rows(statement(), "lines") == [] and statuses(statement()) == ["lapsed"]
+
+    send(as_truck("A"), drive)
+    expect rows(statement(), "lines") == ["acme A S1 waste 1 200.0"]
+  })
+}
+
+test "a settlement is listed for the shift that it was made for, and for its load's" {
+  with_mine(() => {
+    register("A", "acme")
+    drive = from("17:50:00").trip("S1", 200, "crusher").travel(60, 0)
+    send(as_truck("A"), drive.withholding("17:58:10", "18:00:20"))
+    _ = settled("A", "18:00:30", to_waste)
+    expect statuses(statement()) == []
+
+    send(as_truck("A"), drive.only("17:59:50", "18:00:20"))
+    expect rows(statement(), "lines") == ["acme A S1 waste 1 200.0"]
+    expect rows(statement(at: "18:00:00"), "lines") == []
+    for at in ["06:00:00", "18:00:00"] {
+      expect statuses(statement(at: at)) == ["applied"]
+      expect statuses(statement(contractor("bolt"), at)) == []
+    }
+
+    send(as_truck("A"), drive)
+    for at in ["06:00:00", "18:00:00"] { expect statuses(statement(at: at)) == ["lapsed"] }
   })
 }

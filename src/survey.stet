@@ -3,12 +3,13 @@
 import server/http
 import ./access { Viewer }
 import ./cycles { Cycle }
-import ./dockets { Docket }
+import ./dockets { Docket, Listing }
 import ./history { History }
 import ./loads { Load }
 import ./mine { Plan }
 import ./phases { Stretch }
 import ./queues
+import ./settlements { Settlement }
 import ./spans { Second, Span }
 import ./state { State }
 import ./tonnage { Haul }
@@ -133,18 +134,45 @@ pub fn dockets_in(state: State, viewer: Viewer, shift: Span) -> List<Docket> {
   })
 }
 
-// The dockets of a truck's loads near a time. Any that counted then, or was aboard, is among them
-// and is as its shift has it. The others may be cut short.
-pub fn dockets_around(
+// The settlements that follow the shift's loads, which are in `found`, and any others that were
+// made for it. They're oldest first.
+pub fn settlements_in(state: State, viewer: Viewer, shift: Span, found: [Docket]) -> List<Listing> {
+  var listings = found.flat_map(docket => docket.listings())
+  listed = Set.of(listings.map(listing => listing.id))
+  visible = viewer.trucks(state).map(entry => entry.0)
+  for (id, settlement) in state.settlements.made_for(shift) {
+    if listed.has(id) or not visible.has(settlement.truck) { continue }
+    listings.push(Listing { id, settlement, status: status_of(state, settlement) })
+  }
+
+  listings.sorted_by(listing => listing.id)
+}
+
+// Its load may have moved to any shift, or have turned out not to be one.
+fn status_of(state: State, settlement: Settlement) -> dockets.Status {
+  at = settlement.last_laden_at
+  dockets_around(state, settlement.truck, at)
+      .first_where(docket => docket.load.time_aboard().has(at))
+      ?.status()
+    else :lapsed
+}
+
+pub fn dockets_counted_at(
   state: State,
   _dispatcher: http.Staff<Text>,
   truck: Str,
   at: Second,
 ) -> List<Docket> {
+  dockets_around(state, truck, at).filter(docket => docket.load.counted_at == at)
+}
+
+// Any load that counted at that time, or was aboard, is among these and is as its shift has it.
+// The others may be cut short.
+fn dockets_around(state: State, truck: Str, at: Second) -> List<Docket> {
   capacity = state.trucks.get(truck)?.capacity else return []
-  history =
-    History.read(state.logbook, truck, capacity, plan_of(state), Span { start: at, end: at + 1 })
-  history.loads.map(load => docket_for(state, truck, load))
+  second = Span { start: at, end: at + 1 }
+  History.read(state.logbook, truck, capacity, plan_of(state), second).loads
+    .map(load => docket_for(state, truck, load))
 }
 
 fn docket_for(state: State, truck: Str, load: Load) -> Docket {
