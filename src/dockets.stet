@@ -45,7 +45,7 @@ pub fn lines_of(dockets: [Docket]) -> List<Line> {
   lines.add_up(dockets.filter_map(docket => docket.line()))
 }
 
-pub type Status = applied | lapsed
+pub type Status = applied | lapsed | withdrawn
 
 // A settlement as a statement lists it.
 pub data Listing { id: Text, settlement: Settlement, status: Status }

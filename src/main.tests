@@ -678,7 +678,10 @@ fn set_up_contractor(name: Str) -> Customer {
     .put("counted_at", owner.get("/tonnage").text_at("unresolved.0.counted_at"))
     .put("note", "radioed in by {name}")
     .put("dump", "crusher")
-  expect dispatcher().post("/settlements", settlement.finish()).status() == 201
+    .finish()
+  mistaken = dispatcher().post("/settlements", settlement).text_at("id")
+  expect dispatcher().delete("/settlements/{mistaken}").status() == 204
+  expect dispatcher().post("/settlements", settlement).status() == 201
   revoke = dispatcher().new_request("DELETE", "/keys/{spare_key.text_at("id")}", "")
   Customer {
     people: [owner, truck],

@@ -18,6 +18,7 @@ pub data Settlement {
   note: Text,
   by: Text,
   at: Second,
+  is_withdrawn: Bool = false,
 }
 
 pub fn observed_ends(load: Load) -> Ends { Ends { shovel: load.shovel, dump: load.dump() } }
@@ -36,7 +37,10 @@ data SettlementIndexes { last_laden: store.Index<(Text, Second)>, made_for: stor
 
 SettlementIndexes is store.Indexes<Text, Settlement> {
   fn add_keys(edit self, _id: Text, settlement: Settlement) {
-    @last_laden.add((settlement.truck, settlement.last_laden_at))
+    if not settlement.is_withdrawn {
+      @last_laden.add((settlement.truck, settlement.last_laden_at))
+    }
+
     @made_for.add(settlement.counted_at)
   }
 }
@@ -54,6 +58,12 @@ pub fn Register.add(edit self, id: Str, take settlement: Settlement) {
   @by_id.insert(id, settlement)
 }
 
+// Returns false if there's no such settlement.
+pub fn Register.withdraw(edit self, id: Str) -> Bool {
+  @by_id.update(id, settlement => { settlement.is_withdrawn = true })
+}
+
+// A withdrawn settlement follows no load.
 pub fn Register.following(self, truck: Str, load: Load) -> List<(Text, Settlement)> {
   aboard = load.time_aboard()
   @by_id

@@ -11,7 +11,10 @@ import ./settlements { Ends, Ruling, Settlement, observed_ends }
 import ./state { State, database }
 import ./survey
 
-pub fn add_routes(edit router: http.Router<Text>) { router.write("POST /settlements", settle) }
+pub fn add_routes(edit router: http.Router<Text>) {
+  router.write("POST /settlements", settle)
+  router.write("DELETE /settlements/:id", withdraw)
+}
 
 type Note = Text where 1 <= it.char_count() <= 200, "must be 1 to 200 characters"
 
@@ -93,5 +96,12 @@ fn settle(caller: Staff<Text>, request: Request, form: SettlementForm) -> Respon
     })
 
     http.json_of(201, Receipt { id })
+  })
+}
+
+fn withdraw(caller: Staff<Text>, request: Request, id: Str) -> Response {
+  database.write(request, caller, (state, _) => {
+    if not state.settlements.withdraw(id) { fail error.not_found("there's no such settlement") }
+    http.empty(204)
   })
 }

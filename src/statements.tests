@@ -341,3 +341,36 @@ test "a settlement is listed for the shift that it was made for, and for its loa
     for at in ["06:00:00", "18:00:00"] { expect statuses(statement(at: at)) == ["lapsed"] }
   })
 }
+
+fn withdraw(id: Str, by: TestClient = dispatcher()) -> Int {
+  by.delete("/settlements/{id}").status()
+}
+
+test "a withdrawn settlement stays listed, and its load can be settled again" {
+  with_mine(() => {
+    haul_with_outages()
+    ids = settle_outages()
+    expect [ids[0], ids[0], "unknown"].map(id => withdraw(id)) == [204, 204, 404]
+    expect rows(statement(), "incomplete") == ["2027-01-04T06:21:00Z A S1 null 210.0"]
+
+    _ = settled("A", "06:21:00", to_waste)
+    expect statuses(statement()) == ["withdrawn", "applied", "applied"]
+    expect rows(statement(), "lines") == settled_lines
+  })
+}
+
+test "none of several settlements applies to one load, until the others are withdrawn" {
+  with_mine(() => {
+    register("A", "acme")
+    drive = from("06:00:00").trip("S1", 200, "pad", haul: 1_600)
+    send(as_truck("A"), drive.withholding("06:08:10", "06:24:40"))
+    ids = [settled("A", "06:24:50", to_waste), settled("A", "06:30:10", `"dump":"crusher"`)]
+    send(as_truck("A"), drive)
+    expect statuses(statement()) == ["lapsed", "lapsed"]
+    expect rows(statement(), "incomplete") == ["2027-01-04T06:30:10Z A S1 null 200.0"]
+
+    expect withdraw(ids[1]) == 204
+    expect statuses(statement()) == ["applied", "withdrawn"]
+    expect rows(statement(), "lines") == ["acme A S1 waste 1 200.0"]
+  })
+}

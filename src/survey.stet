@@ -150,6 +150,7 @@ pub fn settlements_in(state: State, viewer: Viewer, shift: Span, found: [Docket]
 
 // Its load may have moved to any shift, or have turned out not to be one.
 fn status_of(state: State, settlement: Settlement) -> dockets.Status {
+  if settlement.is_withdrawn { return :withdrawn }
   at = settlement.last_laden_at
   dockets_around(state, settlement.truck, at)
       .first_where(docket => docket.load.time_aboard().has(at))
