@@ -1,6 +1,6 @@
 // Who may see what. Routes that are only for dispatchers take a `Staff`, and the rest ask here.
 import error
-import server/http { SignedIn }
+import server/http { SignedIn, Staff }
 import server/saved_state
 import ./mine { Truck }
 import ./state { State, dispatcher_role }
@@ -44,6 +44,8 @@ pub fn viewer_for(state: State, caller: SignedIn<Text>) -> Viewer {
   Viewer { role: :contractor(name) }
 }
 
+pub fn dispatcher_view(_dispatcher: Staff<Text>) -> Viewer { Viewer { role: :dispatcher } }
+
 pub spec fn Viewer.is_entitled_to(self, state: State, truck: Str) -> Bool {
   match @role {
     :dispatcher => true
@@ -67,13 +69,14 @@ pub fn Viewer.trucks(self, state: State) -> List<(Text, Truck)> {
   claim @sees_just(state, result.map(entry => entry.0))
   claim result == state.trucks.entries().filter(entry => @is_entitled_to(state, entry.0))
 
-  state.trucks.all().to_list().filter(((_, truck)) => @may_see(truck))
+  state.trucks.all().to_list().filter(((_, truck)) => @may_see(truck.contractor))
 }
 
-fn Viewer.may_see(self, truck: Truck) -> Bool {
+// Whether the viewer may see a truck or a line that bears this name, which is none for the mine's.
+pub fn Viewer.may_see(self, contractor: Text?) -> Bool {
   match @role {
     :dispatcher => true
-    :contractor(name) => truck.contractor is some(owner) and owner == name
+    :contractor(name) => contractor is some(owner) and owner == name
   }
 }
 

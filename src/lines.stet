@@ -38,6 +38,12 @@ pub fn add_up(parts: [Line]) -> List<Line> {
   sums
 }
 
+// Today's lines minus the signed ones, leaving out those that come to nothing.
+pub fn changes(signed: [Line], today: [Line]) -> List<Line> {
+  taken_back = signed.map(line => Line { ..line, loads: -line.loads, tonnes: -line.tonnes })
+  add_up(today + taken_back).filter(line => line.loads != 0 or line.tonnes != 0)
+}
+
 pub data Total { contractor: Text?, loads: Int, tonnes: Tonnes }
 pub Total is Json { writes_null = true }
 

@@ -663,13 +663,20 @@ test "whatever fails while batches race, accepted readings are kept and the load
   })
 }
 
-// A contractor whose truck has a finished load and a settled one in the current shift.
+// A contractor whose truck has a finished load and a settled one in the current shift, and a
+// signed one in the last.
 fn set_up_contractor(name: Str) -> Customer {
   add_zones()
   truck = add_truck("truck-of-{name}", name)
   send(
     truck,
-    Drive { now: night_end }.load("S1").dump("crusher").load("S1").dump("pad").travel(20, 0),
+    Drive { now: night_end - 180 }.load("S1")
+      .dump("crusher")
+      .load("S1")
+      .dump("crusher")
+      .load("S1")
+      .dump("pad")
+      .travel(20, 0),
   )
   (owner, spare_key) = (contractor(name), issue_key("contractor", name))
   expect owner.get("/cycles?truck=truck-of-{name}").int_at("cycles.size") == 2
@@ -682,11 +689,15 @@ fn set_up_contractor(name: Str) -> Customer {
   mistaken = dispatcher().post("/settlements", settlement).text_at("id")
   expect dispatcher().delete("/settlements/{mistaken}").status() == 204
   expect dispatcher().post("/settlements", settlement).status() == 201
+  expect dispatcher().post("/statement/sign", `{"at":"2027-02-28T18:00:00Z"}`).status() == 200
+  expect owner.get("/statement?{night}&revision=1").status() == 200
   revoke = dispatcher().new_request("DELETE", "/keys/{spare_key.text_at("id")}", "")
   Customer {
     people: [owner, truck],
     staff: [dispatcher()],
-    staff_only: ["/zones/*", "PUT /trucks/:id", "/keys/*", "/shovels", "/settlements/*"],
+    staff_only: [
+      "/zones/*", "PUT /trucks/:id", "/keys/*", "/shovels", "/settlements/*", "/statement/sign",
+    ],
     refused: [(owner, "/readings"), (truck, "GET /* except /healthz")],
     leavers: [(bearer("{name}-spare", spare_key.text_at("token")), revoke)],
   }

@@ -3,6 +3,7 @@ import error
 import json
 import server/saved_state { Tx }
 import server/store
+import ./ledger { Ledger }
 import ./logbook { Logbook }
 import ./mine { Name, Truck, Zone }
 import ./settlements { Register }
@@ -26,6 +27,7 @@ pub type State {
   pub keys: store.Table<Text, Key, store.InMemory, KeyIndexes> = store.Table(),
   pub logbook: Logbook = Logbook(),
   pub settlements: Register = Register(),
+  pub ledger: Ledger = Ledger(),
 }
 
 pub State is store.Tables
@@ -46,7 +48,7 @@ pub State is saved_state.Stored {
 
   fn rules(before: State, after: State, edit tx: Tx) {
     // A new table won't compile until it's listed here.
-    State { zones, trucks, keys, logbook, settlements } = after
+    State { zones, trucks, keys, logbook, settlements, ledger } = after
 
     is_dispatcher = tx.role >= dispatcher_role
     set_up_by_dispatcher = zones.all_changes(before.zones, (_, _, _) => is_dispatcher)
@@ -60,5 +62,9 @@ pub State is saved_state.Stored {
 
     settled_by_dispatcher = is_dispatcher or settlements.is_unchanged_since(before.settlements)
     tx.guard_rule("only a dispatcher changes settlements", settled_by_dispatcher)
+
+    signed_by_dispatcher = is_dispatcher or ledger.is_unchanged_since(before.ledger)
+    tx.guard_rule("only a dispatcher signs", signed_by_dispatcher)
+    tx.guard_rule("a signed revision is never lost or changed", ledger.only_adds_to(before.ledger))
   }
 }

@@ -1,5 +1,7 @@
 // These tests break each rule in `State.rules` on purpose, since the routes never do.
 
+import ./spans
+
 // Returns whether the rules let the holder of the key `key_id` make this edit.
 fn is_allowed(key_id: Str, make_edit: fn(edit State)) -> Bool {
   var before = State {}
@@ -51,3 +53,9 @@ const settled = settlements.Settlement {
 test "only a dispatcher changes settlements" {
   expect not is_allowed("k1", state => state.settlements.add("s1", settled))
 }
+
+fn sign(edit state: State) {
+  state.ledger.sign(spans.Span { start: 0, end: 9 }, [], "dee", 20)
+}
+
+test "only a dispatcher signs" { expect not is_allowed("k1", state => sign(edit state)) }

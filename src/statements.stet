@@ -1,18 +1,23 @@
 // The routes for a shift's statement, by which contractors are paid.
+import error
 import json { Json }
 import time { Timestamp }
-import server/http { Request, SignedIn }
+import server/http { Request, Response, SignedIn, Staff }
 import server/verbs { Verbs }
 import ./access { Viewer }
 import ./dockets { Docket, Listing }
+import ./ledger { Revision }
 import ./lines { Line, Total }
 import ./mine { Tonnes }
 import ./reports { ShiftReply }
-import ./spans { Span, timestamp }
+import ./spans { Second, Span, timestamp }
 import ./state { State, database }
 import ./survey
 
-pub fn add_routes(edit router: http.Router<Text>) { router.read("GET /statement", show_statement) }
+pub fn add_routes(edit router: http.Router<Text>) {
+  router.read("GET /statement", show_statement)
+  router.write("POST /statement/sign", sign_statement)
+}
 
 data IncompleteReply {
   counted_at: Timestamp,
@@ -66,15 +71,22 @@ fn SettlementReply.new(listing: Listing) -> SettlementReply {
   }
 }
 
-data Statement is Json {
+data SignedReply { revision: Int, by: Text, at: Timestamp }
+
+data Statement {
   shift: ShiftReply,
   lines: List<Line>,
   totals: List<Total>,
   incomplete: List<IncompleteReply>,
   settlements: List<SettlementReply>,
+  signed: SignedReply? = none,
+  changes: List<Line> = [],
 }
 
-fn unsigned_statement(state: State, viewer: Viewer, shift: Span) -> Statement {
+Statement is Json { writes_null = true }
+
+// The statement as it would be today if the shift had never been signed.
+fn draft_for(state: State, viewer: Viewer, shift: Span) -> Statement {
   found = survey.dockets_in(state, viewer, shift)
   today = dockets.lines_of(found)
   Statement {
@@ -89,12 +101,66 @@ fn unsigned_statement(state: State, viewer: Viewer, shift: Span) -> Statement {
   }
 }
 
-data StatementQuery is http.Query { at: Timestamp? }
+// A signed line stays with the contractor whose name it bears, whoever has its truck now.
+fn as_signed(draft: Statement, viewer: Viewer, number: Int, revision: Revision) -> Statement {
+  own = revision.lines.filter(line => viewer.may_see(line.contractor))
+  Statement {
+    ..draft,
+    lines: own,
+    totals: lines.totals(own),
+    signed: SignedReply { revision: number, by: revision.by, at: timestamp(revision.at) },
+    changes: lines.changes(own, draft.lines),
+  }
+}
+
+data StatementQuery is http.Query { at: Timestamp?, revision: Int? }
 
 fn show_statement(caller: SignedIn<Text>, request: Request, query: StatementQuery) -> Statement {
   shift = reports.shift_at(query.at)
-  database.read(
-    request,
-    state => unsigned_statement(state, access.viewer_for(state, caller), shift),
-  )
+  database.read(request, state => statement_for(state, caller, shift, query.revision))
+}
+
+fn statement_for(state: State, caller: SignedIn<Text>, shift: Span, wanted: Int?) -> Statement {
+  viewer = access.viewer_for(state, caller)
+  number = wanted else state.ledger.latest_number(shift)
+  match state.ledger.revision(shift, number) {
+    some(revision) => as_signed(draft_for(state, viewer, shift), viewer, number, revision)
+    none if wanted is none => draft_for(state, viewer, shift)
+    none => fail error.not_found("there's no such revision")
+  }
+}
+
+data SigningForm is Json { at: Timestamp }
+
+// Reading a whole fleet can take longer than a change may, and trucks' posts would wait for it. So
+// the draft is made first, and whatever arrives before it's saved counts as a change.
+fn sign_statement(caller: Staff<Text>, request: Request, form: SigningForm) -> Response {
+  shift = reports.shift_at(form.at)
+  (first_draft, drafted_after) = database.read(request, state => {
+    (draft_for(state, access.dispatcher_view(caller), shift), state.ledger.latest_number(shift))
+  })
+
+  database.write(request, caller, (state, tx) => {
+    viewer = access.dispatcher_view(caller)
+
+    // Whoever has signed meanwhile may have had newer figures.
+    is_overtaken = state.ledger.latest_number(shift) != drafted_after
+    draft = if is_overtaken { draft_for(state, viewer, shift) } else { first_draft }
+    check_can_sign(draft, shift, tx.now.seconds())
+    state.ledger.sign(shift, draft.lines, tx.user_id, tx.now.seconds())
+
+    number = state.ledger.latest_number(shift)
+    revision = state.ledger.revision(shift, number) else panic("the shift is signed")
+    http.json_of(200, as_signed(draft, viewer, number, revision))
+  })
+}
+
+fn check_can_sign(draft: Statement, shift: Span, now: Second) {
+  if now < shift.end {
+    fail error.conflict("the shift hasn't ended", code: "shift_not_ended")
+  }
+
+  if draft.incomplete.any(load => load.dump is none) {
+    fail error.conflict("a load still lacks its dump", code: "incomplete")
+  }
 }

@@ -1,5 +1,5 @@
 // These tests run the real server. Their trucks carry 220 tonnes, and report on 4 January 2027.
-import server/scenarios { Reply, TestClient }
+import server/scenarios { Reply, TestClient, power_loss, start }
 import ./drives { Drive }
 import ./main { bearer, contractor, dispatcher, issue_key, send, with_server }
 import ./spans { Second }
@@ -113,9 +113,9 @@ test "a contractor's statement has only their own loads, and a truck gets none" 
 
 test "incomplete loads are in order of time and then truck, and leave out those aboard" {
   with_mine(() => {
-    for (truck, start) in [("A", "06:01:00"), ("C", "06:00:00"), ("B", "06:00:00")] {
+    for (truck, clock) in [("A", "06:01:00"), ("C", "06:00:00"), ("B", "06:00:00")] {
       register(truck, "acme")
-      send(as_truck(truck), from(start).trip("S1", 200, "pad").haul("S1", 200))
+      send(as_truck(truck), from(clock).trip("S1", 200, "pad").haul("S1", 200))
     }
 
     expect rows(statement(), "incomplete") == [
@@ -372,5 +372,115 @@ test "none of several settlements applies to one load, until the others are with
     expect withdraw(ids[1]) == 204
     expect statuses(statement()) == ["applied", "withdrawn"]
     expect rows(statement(), "lines") == ["acme A S1 waste 1 200.0"]
+  })
+}
+
+fn sign(at: Str = "06:00:00", by: TestClient = dispatcher()) -> Reply {
+  by.post("/statement/sign", json.object().put("at", on_the_day(at)).finish())
+}
+
+test "a shift isn't signed until it has ended, and each load has a dump" {
+  with_mine(() => {
+    haul_with_outages()
+    expect sign().status() == 409
+    expect statement().json_at("signed") == "null" and rows(statement(), "changes") == []
+    expect statement(more: "&revision=1").status() == 404
+    for (body, status) in [
+      (`{"at":"2027-03-01T09:00:00Z"}`, 409),
+      (`{"at":"9999-01-01T00:00:00Z"}`, 400),
+      (`{}`, 400),
+    ] {
+      expect dispatcher().post("/statement/sign", body).status() == status
+    }
+
+    id = settled("A", "06:21:00", to_waste)
+    reply = sign()
+    expect reply.status() == 200 and reply.body == statement().body
+    expect (reply.int_at("signed.revision"), reply.text_at("signed.by")) == (1, "dee")
+    expect rows(reply, "incomplete") == ["2027-01-04T06:29:30Z A null waste 190.0"]
+
+    expect withdraw(id) == 204
+    expect sign().status() == 409 and rows(statement(), "lines") == rows(reply, "lines")
+  })
+}
+
+// The shift is signed, and then A's second load turns out to have gone to the crusher.
+fn sign_before_late_tip() {
+  haul_with_outages()
+  _ = settle_outages()
+  expect sign().status() == 200
+  send(as_truck("A"), trips_of_a().only("06:18:40", "06:20:50"))
+}
+
+test "signed lines outlast late readings and a restart, and signing again takes in the changes" {
+  with_mine(() => {
+    sign_before_late_tip()
+    power_loss()
+    start([])
+    first = statement()
+    expect first.int_at("signed.revision") == 1 and rows(first, "lines") == settled_lines
+    expect rows(first, "totals") == ["null 1 220.0", "acme 3 600.0", "bolt 1 180.0"]
+    expect statuses(first) == ["lapsed", "applied"]
+    expect rows(first, "changes") == ["acme A S1 crusher 1 210.0", "acme A S1 waste -1 -210.0"]
+
+    revised = sign()
+    expect revised.int_at("signed.revision") == 2 and rows(revised, "changes") == []
+    expect rows(revised, "lines")[1..3] == ["acme A S1 crusher 2 410.0", "acme A S1 waste 1 190.0"]
+    expect sign().body == revised.body and statement().body == revised.body
+    expect statement(more: "&revision=1").body == first.body
+    for number in [3, 0, -1] { expect statement(more: "&revision={number}").status() == 404 }
+  })
+}
+
+test "a void after signing is a change that only its contractor sees, until it's withdrawn" {
+  with_mine(() => {
+    sign_before_late_tip()
+    expect sign().status() == 200
+    id = settled("B", "06:08:30", void)
+    expect rows(statement(), "changes") == ["bolt B S2 waste -1 -180.0"]
+    expect rows(statement(contractor("acme")), "changes") == []
+    expect not statement(contractor("acme")).contains(id)
+
+    for client in [contractor("acme"), as_truck("A")] {
+      expect settle("A", "06:08:30", void, client).status() == 403
+      expect withdraw(id, client) == 403 and sign(by: client).status() == 403
+    }
+
+    expect withdraw(id) == 204
+    expect statuses(statement()) == ["lapsed", "applied", "withdrawn"]
+    expect rows(statement(), "changes") == []
+  })
+}
+
+test "a truck that changes hands leaves its signed lines with the contractor who had it" {
+  with_mine(() => {
+    sign_before_late_tip()
+    expect sign().status() == 200
+    expect withdraw(settled("B", "06:08:30", void)) == 204
+    register("B", "acme")
+    (bolt, acme) = (statement(contractor("bolt")), statement(contractor("acme")))
+    expect rows(bolt, "lines") == ["bolt B S2 waste 1 180.0"]
+    expect rows(bolt, "totals") == ["bolt 1 180.0"]
+    expect rows(bolt, "changes") == ["bolt B S2 waste -1 -180.0"]
+    expect rows(acme, "lines") == ["acme A S1 crusher 2 410.0", "acme A S1 waste 1 190.0"]
+    expect rows(acme, "changes") == ["acme B S2 waste 1 180.0"]
+    expect statuses(bolt) == [] and statuses(acme) == ["lapsed", "applied", "withdrawn"]
+  })
+}
+
+test "a load that moves between signed shifts is a change in each" {
+  with_mine(() => {
+    register("A", "acme")
+    drive = from("17:50:00").trip("S1", 200, "crusher").travel(60, 0)
+    send(as_truck("A"), drive.withholding("17:58:10", "18:00:20"))
+    _ = settled("A", "18:00:30", `"dump":"crusher"`)
+    line = "acme A S1 crusher 1 200.0"
+    expect rows(sign(), "lines") == [] and rows(sign("18:00:00"), "lines") == [line]
+
+    send(as_truck("A"), drive)
+    (day, night) = (statement(), statement(at: "18:00:00"))
+    expect rows(day, "lines") == [] and rows(day, "changes") == [line]
+    expect rows(night, "lines") == [line]
+    expect rows(night, "changes") == ["acme A S1 crusher -1 -200.0"]
   })
 }

@@ -1,0 +1,44 @@
+// The signed revisions of each shift's statement.
+import server/store
+import ./lines { Line }
+import ./spans { Second, Span }
+
+// It has every contractor's lines.
+pub data Revision { shift_end: Second, lines: List<Line>, by: Text, at: Second }
+
+// Revisions go by their shift's start, and are numbered from 1.
+pub type Ledger { revisions: store.Table<(Second, Int), Revision, store.OnDisk> = store.Table() }
+
+pub Ledger is store.Tables
+
+pub fn Ledger.new() -> Ledger { Ledger {} }
+
+pub fn Ledger.revision(self, shift: Span, number: Int) -> Revision? {
+  @revisions.get((shift.start, number))
+}
+
+// That's 0 until the shift is signed.
+pub fn Ledger.latest_number(self, shift: Span) -> Int { @revisions.count_under(shift.start) }
+
+// Adds the shift's next revision, unless its latest has just these lines.
+pub fn Ledger.sign(edit self, shift: Span, today: [Line], by: Str, at: Second) {
+  latest = @latest_number(shift)
+  if @revision(shift, latest) is some(signed) and lines.changes(signed.lines, today).is_empty() {
+    return
+  }
+
+  @revisions.insert((shift.start, latest + 1), Revision {
+    shift_end: shift.end,
+    lines: today,
+    by,
+    at,
+  })
+}
+
+pub fn Ledger.is_unchanged_since(self, before: Ledger) -> Bool {
+  @revisions.all_changes(before.revisions, (_, _, _) => false)
+}
+
+pub fn Ledger.only_adds_to(self, before: Ledger) -> Bool {
+  @revisions.all_old_rows(before.revisions, _ => false)
+}
