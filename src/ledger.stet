@@ -13,6 +13,22 @@ pub Ledger is store.Tables
 
 pub fn Ledger.new() -> Ledger { Ledger {} }
 
+// The shift whose statement has the time `at`, given the roster's. Shift times may have changed, so
+// a signed shift keeps its own, and the roster's is cut short where it meets one.
+pub fn Ledger.shift_at(self, at: Second, rostered: Span) -> Span {
+  var shift = rostered
+  if @revisions.all().through(at).reversed().limit(1).to_list() is [((start, _), last)] {
+    if at < last.shift_end { return Span { start, end: last.shift_end } }
+    shift.start = max(shift.start, last.shift_end)
+  }
+
+  if @revisions.all().after(at).limit(1).keys() is [(next_start, _)] {
+    shift = shift.until(next_start)
+  }
+
+  shift
+}
+
 pub fn Ledger.revision(self, shift: Span, number: Int) -> Revision? {
   @revisions.get((shift.start, number))
 }

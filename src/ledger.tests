@@ -10,3 +10,42 @@ test "a signed revision can't be lost or changed" {
   expect added.only_adds_to(before)
   expect not lost.only_adds_to(before) and not changed.only_adds_to(before)
 }
+
+type Time = Int where 0 <= it < 100
+type Length = Int where 1 <= it <= 40
+
+// A roster whose shifts all have one length.
+data Times { length: Length, offset: Time }
+
+fn Times.shift_in(self, ledger: Ledger, at: Second) -> Span {
+  start = at - (at - @offset).floor_mod(@length)
+  ledger.shift_at(at, Span { start, end: start + @length })
+}
+
+fn Times.all_shifts_in(self, ledger: Ledger) -> List<Span> {
+  List.filled_by(100, at => @shift_in(ledger, at))
+}
+
+test "however shift times change, each second is in one shift, and signed ones keep theirs" (
+  signings: List<(Times, Time)>,
+  today: Times,
+) {
+  var ledger = Ledger(), signed = List<Span>()
+  for (times, at) in signings {
+    before = times.all_shifts_in(ledger)
+    ledger.sign(before[at], [], "dee", 200)
+    signed.push(before[at])
+    expect times.all_shifts_in(ledger) == before
+  }
+
+  shifts = today.all_shifts_in(ledger)
+  for at, shift in shifts {
+    expect shift.has(at)
+    expect shifts[max(shift.start, 0)..min(shift.end, 100)].all(other => other == shift)
+    expect signed.all(span => span == shift or not span.has(at))
+    for edge in [shift.start, shift.end] {
+      is_rostered = (edge - today.offset).floor_mod(today.length) == 0
+      expect is_rostered or signed.any(span => edge == span.start or edge == span.end)
+    }
+  }
+}

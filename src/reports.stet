@@ -26,10 +26,12 @@ pub fn add_routes(edit router: http.Router<Text>) {
 }
 
 // The shift that has the time `at`, or else the one that's under way.
-pub fn shift_at(at: Timestamp?) -> Span {
+fn shift_at(at: Timestamp?) -> Span { settings.Given<Roster>.get().shift_at(time_asked_for(at)) }
+
+pub fn time_asked_for(at: Timestamp?) -> Second {
   second = (at?.moment() else Clock.now()).seconds()
   error.check(earliest_time <= second < latest_time, "at has to be in the years 2000 to 2999")
-  settings.Given<Roster>.get().shift_at(second)
+  second
 }
 
 pub data ShiftReply { start: Timestamp, end: Timestamp }

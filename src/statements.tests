@@ -484,3 +484,27 @@ test "a load that moves between signed shifts is a change in each" {
     expect rows(night, "changes") == ["acme A S1 crusher -1 -200.0"]
   })
 }
+
+test "a signed statement keeps its times when the roster changes, and cuts its neighbors short" {
+  with_mine(() => {
+    sign_before_late_tip()
+    signed = sign()
+    start(["SHIFT_STARTS=07:00,19:00"])
+    for at in ["06:00:00", "06:30:00", "12:00:00", "17:59:59"] {
+      expect statement(at: at).body == signed.body and sign(at).body == signed.body
+    }
+
+    (before, after) = (statement(at: "05:00:00"), statement(at: "18:30:00"))
+    expect before.json_at("shift")
+      == `{"start":"2027-01-03T19:00:00Z","end":"2027-01-04T06:00:00Z"}`
+    expect after.json_at("shift") == `{"start":"2027-01-04T18:00:00Z","end":"2027-01-04T19:00:00Z"}`
+    for reply in [before, after] {
+      expect reply.json_at("signed") == "null" and rows(reply, "lines") == []
+      expect statuses(reply) == []
+    }
+
+    expect sign("18:30:00").json_at("shift") == after.json_at("shift")
+    expect dispatcher().get("/tonnage?at={on_the_day("12:00:00")}").text_at("shift.start")
+      == on_the_day("07:00:00")
+  })
+}
