@@ -51,10 +51,17 @@ pub type Status = applied | lapsed | withdrawn
 pub data Listing { id: Text, settlement: Settlement, status: Status }
 
 // That of each settlement that follows the load.
-pub fn Docket.status(self) -> Status {
+fn Docket.status(self) -> Status {
   if @ruling() is none { :lapsed } else { :applied }
 }
 
 pub fn Docket.listings(self) -> List<Listing> {
   @settlements.map(((id, settlement)) => Listing { id, settlement, status: @status() })
+}
+
+// `dockets` are its truck's, and include any load that it follows.
+pub fn status_among(dockets: [Docket], settlement: Settlement) -> Status {
+  if settlement.is_withdrawn { return :withdrawn }
+  followed = dockets.first_where(docket => docket.load.time_aboard().has(settlement.last_laden_at))
+  followed?.status() else :lapsed
 }

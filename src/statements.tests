@@ -701,3 +701,13 @@ test "whatever arrives or is decided, lines plus changes count each load once, a
     }
   })
 }
+
+test "a settlement lapses if what it was made for turns out not to be a load" {
+  with_mine(() => {
+    haul_with_outages()
+    _ = settle_outages()
+    register("A", "acme", capacity: 1_000)
+    expect statuses(statement()) == ["lapsed", "lapsed"]
+    expect rows(statement(contractor("acme")), "lines") == []
+  })
+}

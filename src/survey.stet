@@ -139,23 +139,28 @@ pub fn dockets_in(state: State, viewer: Viewer, shift: Span) -> List<Docket> {
 pub fn settlements_in(state: State, viewer: Viewer, shift: Span, found: [Docket]) -> List<Listing> {
   var listings = found.flat_map(docket => docket.listings())
   listed = Set.of(listings.map(listing => listing.id))
-  visible = viewer.trucks(state).map(entry => entry.0)
-  for (id, settlement) in state.settlements.made_for(shift) {
-    if listed.has(id) or not visible.has(settlement.truck) { continue }
-    listings.push(Listing { id, settlement, status: status_of(state, settlement) })
+  others = state.settlements.made_for(shift).filter(((id, _)) => not listed.has(id))
+  for (truck, _) in viewer.trucks(state) {
+    listings.append(trace_loads(state, truck, others.filter(entry => entry.1.truck == truck)))
   }
 
   listings.sorted_by(listing => listing.id)
 }
 
-// Its load may have moved to any shift, or have turned out not to be one.
-fn status_of(state: State, settlement: Settlement) -> dockets.Status {
-  if settlement.is_withdrawn { return :withdrawn }
-  at = settlement.last_laden_at
-  dockets_around(state, settlement.truck, at)
-      .first_where(docket => docket.load.time_aboard().has(at))
-      ?.status()
-    else :lapsed
+// Lists some of one truck's settlements, whose loads may have moved to any shift or ceased to be.
+// They share one reading of its logbook, since that can be slow if its sensors flicker.
+fn trace_loads(state: State, truck: Str, made: [(Text, Settlement)]) -> List<Listing> {
+  times = made.filter(entry => not entry.1.is_withdrawn).map(entry => entry.1.last_laden_at)
+  near: List<Docket> = match (times.min(), times.max()) {
+    (some(first), some(last)) => dockets_around(state, truck, Span { start: first, end: last + 1 })
+    else => []
+  }
+
+  made.map(((id, settlement)) => Listing {
+    id,
+    settlement,
+    status: dockets.status_among(near, settlement),
+  })
 }
 
 pub fn dockets_counted_at(
@@ -164,15 +169,15 @@ pub fn dockets_counted_at(
   truck: Str,
   at: Second,
 ) -> List<Docket> {
-  dockets_around(state, truck, at).filter(docket => docket.load.counted_at == at)
+  dockets_around(state, truck, Span { start: at, end: at + 1 })
+    .filter(docket => docket.load.counted_at == at)
 }
 
-// Any load that counted at that time, or was aboard, is among these and is as its shift has it.
-// The others may be cut short.
-fn dockets_around(state: State, truck: Str, at: Second) -> List<Docket> {
+// Any load that counted in the span, or was aboard, is among these and is as its shift has it. The
+// others may be cut short.
+fn dockets_around(state: State, truck: Str, span: Span) -> List<Docket> {
   capacity = state.trucks.get(truck)?.capacity else return []
-  second = Span { start: at, end: at + 1 }
-  History.read(state.logbook, truck, capacity, plan_of(state), second).loads
+  History.read(state.logbook, truck, capacity, plan_of(state), span).loads
     .map(load => docket_for(state, truck, load))
 }
 
