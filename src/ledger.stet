@@ -36,14 +36,21 @@ pub fn Ledger.revision(self, shift: Span, number: Int) -> Revision? {
 // That's 0 until the shift is signed.
 pub fn Ledger.latest_number(self, shift: Span) -> Int { @revisions.count_under(shift.start) }
 
+fn Ledger.is_signed_as(self, shift: Span, today: [Line]) -> Bool {
+  @revision(shift, @latest_number(shift)) is some(signed)
+    and lines.changes(signed.lines, today).is_empty()
+}
+
+// Whether other lines have been signed since revision `drafted_after`. They may be newer than
+// these.
+pub fn Ledger.is_overtaken(self, shift: Span, drafted: [Line], drafted_after: Int) -> Bool {
+  @latest_number(shift) != drafted_after and not @is_signed_as(shift, drafted)
+}
+
 // Adds the shift's next revision, unless its latest has just these lines.
 pub fn Ledger.sign(edit self, shift: Span, today: [Line], by: Str, at: Second) {
-  latest = @latest_number(shift)
-  if @revision(shift, latest) is some(signed) and lines.changes(signed.lines, today).is_empty() {
-    return
-  }
-
-  @revisions.insert((shift.start, latest + 1), Revision {
+  if @is_signed_as(shift, today) { return }
+  @revisions.insert((shift.start, @latest_number(shift) + 1), Revision {
     shift_end: shift.end,
     lines: today,
     by,

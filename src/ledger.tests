@@ -11,6 +11,16 @@ test "a signed revision can't be lost or changed" {
   expect not lost.only_adds_to(before) and not changed.only_adds_to(before)
 }
 
+test "a draft is overtaken only by other lines that were signed after it was made" {
+  line = Line { contractor: none, truck: "A", shovel: none, dump: "waste", loads: 1, tonnes: 200 }
+  var ledger = Ledger()
+  expect not ledger.is_overtaken(day, [], drafted_after: 0)
+  ledger.sign(day, [line], "dee", 2_000)
+  expect ledger.is_overtaken(day, [], drafted_after: 0)
+  expect not ledger.is_overtaken(day, [line], drafted_after: 0)
+  expect not ledger.is_overtaken(day, [], drafted_after: 1)
+}
+
 type Time = Int where 0 <= it < 100
 type Length = Int where 1 <= it <= 40
 

@@ -145,22 +145,20 @@ data SigningForm is Json { at: Timestamp }
 // the draft is made first, and whatever arrives before it's saved counts as a change.
 fn sign_statement(caller: Staff<Text>, request: Request, form: SigningForm) -> Response {
   shift = shift_at(request, form.at)
-  (first_draft, drafted_after) = database.read(request, state => {
+  (draft, drafted_after) = database.read(request, state => {
     (draft_for(state, access.dispatcher_view(caller), shift), state.ledger.latest_number(shift))
   })
 
   database.write(request, caller, (state, tx) => {
     viewer = access.dispatcher_view(caller)
-
-    // Whoever has signed meanwhile may have had newer figures.
-    is_overtaken = state.ledger.latest_number(shift) != drafted_after
-    draft = if is_overtaken { draft_for(state, viewer, shift) } else { first_draft }
-    check_can_sign(draft, shift, tx.now.seconds())
-    state.ledger.sign(shift, draft.lines, tx.user_id, tx.now.seconds())
+    is_stale = state.ledger.is_overtaken(shift, draft.lines, drafted_after)
+    current = if is_stale { draft_for(state, viewer, shift) } else { draft }
+    check_can_sign(current, shift, tx.now.seconds())
+    state.ledger.sign(shift, current.lines, tx.user_id, tx.now.seconds())
 
     number = state.ledger.latest_number(shift)
     revision = state.ledger.revision(shift, number) else panic("the shift is signed")
-    http.json_of(200, as_signed(draft, viewer, number, revision))
+    http.json_of(200, as_signed(current, viewer, number, revision))
   })
 }
 
