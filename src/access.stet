@@ -18,6 +18,14 @@ pub spec fn may_read(state: State, caller: SignedIn<Text>, truck: Str) -> Bool {
       and owner == holder)
 }
 
+// Dispatchers may read every line, and a contractor those that bear their name.
+pub spec fn may_read_line(state: State, caller: SignedIn<Text>, name: Text?) -> Bool {
+  caller.role >= dispatcher_role
+    or (state.keys.row(caller.id)?.holder is some(:contractor(holder))
+      and name is some(owner)
+      and owner == holder)
+}
+
 pub spec fn is_reader(state: State, caller: SignedIn<Text>) -> Bool {
   caller.role >= dispatcher_role or state.keys.row(caller.id)?.holder is some(:contractor(_))
 }

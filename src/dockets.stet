@@ -30,6 +30,38 @@ pub fn Docket.is_incomplete(self) -> Bool {
 }
 
 fn Docket.line(self) -> Line? {
+  // No settlement changes whose load it is or what it weighs, or overrides what was observed.
+  claim if result is some(line) {
+    line.contractor == @contractor
+      and line.truck == @truck
+      and line.loads == 1
+      and line.tonnes == @load.tonnes
+      and (@load.shovel is none or line.shovel == @load.shovel)
+      and (if @load.fate is :dumped(dump) { line.dump == dump })
+  }
+
+  // A load with no observed dump is paid for only if it has gone, and its one settlement gives one.
+  claim if @load.fate is not :dumped(_) {
+    result?.dump
+      == if @load.fate is not :aboard
+          and @settlements is [(_, only)]
+          and only.ruling is :fill_in(given) {
+            given.dump
+          } else {
+            none
+          }
+  }
+
+  // One with an observed dump goes unpaid only if it was voided just as it is now.
+  claim if @load.fate is :dumped(dump) {
+    (result is none)
+      == (@settlements is [(_, only)]
+        and only.ruling is :void(seen)
+        and seen.shovel == @load.shovel
+        and seen.dump == some(dump)
+        and only.counted_at == @load.counted_at)
+  }
+
   if @is_void() { return none }
   Line {
     contractor: @contractor,
@@ -42,6 +74,16 @@ fn Docket.line(self) -> Line? {
 }
 
 pub fn lines_of(dockets: [Docket]) -> List<Line> {
+  spec own_lines = dockets.filter_map(docket => docket.line())
+  claim every like: Line {
+    lines.loads_under(result, like) == lines.loads_under(own_lines, like)
+      and lines.units_under(result, like) == lines.units_under(own_lines, like)
+  }
+
+  claim every line in result {
+    any docket in dockets { docket.contractor == line.contractor }
+  }
+
   lines.add_up(dockets.filter_map(docket => docket.line()))
 }
 

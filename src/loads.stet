@@ -51,6 +51,13 @@ pub fn Load.time_aboard(self) -> Span {
 pub fn find(stints: [Stint], capacity: Capacity, plan: Plan) -> List<Load> {
   require are_in_order(stints)
   claim one_at_a_time(result)
+
+  // So a settlement follows the load that it was made for, and never two.
+  claim every j, load in result {
+    load.carried.start <= load.last_seen_at
+      and every i in 0..j { result[i].last_seen_at < load.carried.start }
+  }
+
   claim every load in result {
     if load.fate is :dumped(dump) { is_observed_dump(dump, stints, plan) }
   }
@@ -62,6 +69,7 @@ pub fn find(stints: [Stint], capacity: Capacity, plan: Plan) -> List<Load> {
     invariant index == all.size or every load in found {
       load.carried.start < stints[all[index].start].first
         and load.carried.end <= stints[all[index].start].first
+        and load.last_seen_at < stints[all[index].start].first
     }
 
     load = load_in(stints, trip, capacity, plan) else continue
@@ -84,6 +92,7 @@ pub spec fn one_at_a_time(loads: [Load]) -> Bool {
 spec fn is_within(load: Load, stints: [Stint], trip: Trip) -> Bool {
   stints[trip.start].first <= load.carried.start <= stints[trip.end - 1].first
     and load.carried.start <= load.counted_at <= load.carried.end
+    and load.carried.start <= load.last_seen_at <= stints[trip.end - 1].last
     and (trip.end == stints.size or load.carried.end <= stints[trip.end].first)
 }
 

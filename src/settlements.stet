@@ -65,12 +65,15 @@ pub fn Register.withdraw(edit self, id: Str) -> Bool {
 
 // A withdrawn settlement follows no load.
 pub fn Register.following(self, truck: Str, load: Load) -> List<(Text, Settlement)> {
+  claim every entry in result { entry.1.truck == truck }
+
   aboard = load.time_aboard()
   @by_id
     .all_by(it => it.last_laden)
     .from((truck, aboard.start))
     .before((truck, aboard.end))
     .to_list()
+    .filter(entry => entry.1.truck == truck)  // A proof can't see into an index on disk.
 }
 
 pub fn Register.made_for(self, shift: Span) -> List<(Text, Settlement)> {

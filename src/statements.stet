@@ -5,10 +5,11 @@ import settings
 import time { Timestamp }
 import server/http { Request, Response, SignedIn, Staff }
 import server/verbs { Verbs }
-import ./access { Viewer }
+import ./access { Viewer, is_reader, may_read, may_read_line }
 import ./dockets { Docket, Listing }
 import ./ledger { Revision }
-import ./lines { Line, Total }
+import ./lines { Line, Total, loads_under, units_under }
+import ./logbook
 import ./mine { Tonnes }
 import ./reports { ShiftReply }
 import ./shifts { Roster }
@@ -89,6 +90,14 @@ Statement is Json { writes_null = true }
 
 // The statement as it would be today if the shift had never been signed.
 fn draft_for(state: State, viewer: Viewer, shift: Span) -> Statement {
+  claim any survey.dockets_in(_, _, span) returned all {
+    span == shift and result.lines == dockets.lines_of(all)
+  }
+
+  claim every line in result.lines { viewer.may_see(line.contractor) }
+  claim lines.are_totals_of(result.totals, result.lines) and result.changes.is_empty()
+  claim every load in result.incomplete { viewer.is_entitled_to(state, load.truck) }
+
   found = survey.dockets_in(state, viewer, shift)
   today = dockets.lines_of(found)
   Statement {
@@ -105,6 +114,21 @@ fn draft_for(state: State, viewer: Viewer, shift: Span) -> Statement {
 
 // A signed line stays with the contractor whose name it bears, whoever has its truck now.
 fn as_signed(draft: Statement, viewer: Viewer, number: Int, revision: Revision) -> Statement {
+  claim result.lines == revision.lines.filter(line => viewer.may_see(line.contractor))
+  claim lines.are_totals_of(result.totals, result.lines)
+  claim result.incomplete == draft.incomplete and result.settlements == draft.settlements
+  claim every change in result.changes {
+    viewer.may_see(change.contractor)
+      or any line in draft.lines { line.contractor == change.contractor }
+  }
+
+  claim every like: Line {
+    loads_under(result.lines, like) + loads_under(result.changes, like)
+        == loads_under(draft.lines, like)
+      and units_under(result.lines, like) + units_under(result.changes, like)
+        == units_under(draft.lines, like)
+  }
+
   own = revision.lines.filter(line => viewer.may_see(line.contractor))
   Statement {
     ..draft,
@@ -130,6 +154,17 @@ fn show_statement(caller: SignedIn<Text>, request: Request, query: StatementQuer
 }
 
 fn statement_for(state: State, caller: SignedIn<Text>, shift: Span, wanted: Int?) -> Statement {
+  claim if succeeds { is_reader(state, caller) }
+  claim if is_reader(state, caller) and wanted is none { succeeds }
+  claim before logbook.Logbook.excerpt(_, truck, _, _, _, _) { may_read(state, caller, truck) }
+  claim if succeeds {
+    every line in result.lines { may_read_line(state, caller, line.contractor) }
+      and every line in result.changes { may_read_line(state, caller, line.contractor) }
+      and lines.are_totals_of(result.totals, result.lines)
+      and every load in result.incomplete { may_read(state, caller, load.truck) }
+      and every settlement in result.settlements { may_read(state, caller, settlement.truck) }
+  }
+
   viewer = access.viewer_for(state, caller)
   number = wanted else state.ledger.latest_number(shift)
   match state.ledger.revision(shift, number) {

@@ -127,16 +127,63 @@ fn hauls_of(entry: (Text, History), shift: Span, now: Second) -> List<Haul> {
 
 // A docket for each load that counts in the shift, even if it's still aboard.
 pub fn dockets_in(state: State, viewer: Viewer, shift: Span) -> List<Docket> {
-  histories_for(state, viewer, plan_of(state), shift).flat_map(((truck, history)) => {
-    history.loads
-      .filter(load => shift.has(load.counted_at))
-      .map(load => docket_for(state, truck, load))
-  })
+  claim every docket in result { is_docket_of(docket, state, docket.truck) }
+  claim every docket in result {
+    viewer.is_entitled_to(state, docket.truck) and viewer.may_see(docket.contractor)
+  }
+
+  claim any histories_for(_, _, _, span) returned histories {
+    span == shift and result.map(haul_on) == histories.flat_map(entry => counted_from(entry, shift))
+  }
+
+  histories = histories_for(state, viewer, plan_of(state), shift)
+  var found = List<Docket>()
+  for done, entry in histories {
+    invariant found.map(haul_on) == histories[..done].flat_map(it => counted_from(it, shift))
+
+    found.append(dockets_of(state, entry, shift))
+  }
+
+  found
+}
+
+spec fn haul_on(docket: Docket) -> Haul { Haul { truck: docket.truck, load: docket.load } }
+
+spec fn counted_from(entry: (Text, History), shift: Span) -> List<Haul> {
+  entry.1.loads
+    .filter(load => shift.start <= load.counted_at < shift.end)
+    .map(load => Haul { truck: entry.0, load })
+}
+
+fn dockets_of(state: State, entry: (Text, History), shift: Span) -> List<Docket> {
+  claim result.map(haul_on) == counted_from(entry, shift)
+  claim every docket in result { is_docket_of(docket, state, entry.0) }
+
+  (truck, history) = entry
+  var found = List<Docket>()
+  for load in history.loads {
+    if shift.has(load.counted_at) { found.push(docket_for(state, truck, load)) }
+  }
+
+  found
+}
+
+spec fn is_docket_of(docket: Docket, state: State, truck: Text) -> Bool {
+  docket.truck == truck
+    and state.trucks.row(truck) is some(row)
+    and docket.contractor == row.contractor
+    and every entry in docket.settlements { entry.1.truck == truck }
 }
 
 // The settlements that follow the shift's loads, which are in `found`, and any others that were
 // made for it. They're oldest first.
 pub fn settlements_in(state: State, viewer: Viewer, shift: Span, found: [Docket]) -> List<Listing> {
+  proved require every docket in found {
+    every entry in docket.settlements { viewer.is_entitled_to(state, entry.1.truck) }
+  }
+
+  claim every listing in result { viewer.is_entitled_to(state, listing.settlement.truck) }
+
   var listings = found.flat_map(docket => docket.listings())
   listed = Set.of(listings.map(listing => listing.id))
   others = state.settlements.made_for(shift).filter(((id, _)) => not listed.has(id))
@@ -150,6 +197,10 @@ pub fn settlements_in(state: State, viewer: Viewer, shift: Span, found: [Docket]
 // Lists some of one truck's settlements, whose loads may have moved to any shift or ceased to be.
 // They share one reading of its logbook, since that can be slow if its sensors flicker.
 fn trace_loads(state: State, truck: Str, made: [(Text, Settlement)]) -> List<Listing> {
+  claim every listing in result {
+    any entry in made { entry.1 == listing.settlement }
+  }
+
   times = made.filter(entry => not entry.1.is_withdrawn).map(entry => entry.1.last_laden_at)
   near: List<Docket> = match (times.min(), times.max()) {
     (some(first), some(last)) => dockets_around(state, truck, Span { start: first, end: last + 1 })
@@ -182,6 +233,8 @@ fn dockets_around(state: State, truck: Str, span: Span) -> List<Docket> {
 }
 
 fn docket_for(state: State, truck: Str, load: Load) -> Docket {
+  claim result.load == load and is_docket_of(result, state, truck)
+
   registered = state.trucks.get(truck) else panic("a truck with a load is registered")
   Docket {
     contractor: registered.contractor,
