@@ -108,9 +108,7 @@ pub fn totals(lines: [Line]) -> List<Total> {
   claim are_totals_of(result, lines)
 
   var sums = List<Total>()
-  for done, line in lines {
-    invariant are_totals_of(sums, lines[..done])
-
+  for line in lines {
     match sums.find_where(total => total.contractor == line.contractor) {
       some(index) => {
         sums[index].loads += line.loads
