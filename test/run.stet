@@ -1,5 +1,6 @@
 // Runs the built server: a fleet posts a whole shift in the largest batches, the server is killed,
-// and the reports still have every load. Two loads in three leave carryback.
+// and the reports still have every load. Two loads in three leave carryback. Then the shift is
+// signed, and every load is voided.
 import exec
 import json { Json }
 import settings
@@ -66,6 +67,28 @@ fn post_shift(api: web.Client, url: Url, name: Str) {
   }
 }
 
+fn void_load(api: web.Client, cycle: json.Node) {
+  form = json.object()
+    .put("truck", cycle.at("truck").text())
+    .put("counted_at", cycle.at("counted_at").text())
+    .put("note", "é".repeat(200))
+    .put("void", true)
+  _ = api.post_json<json.RawJson>("/settlements", form.finish())
+}
+
+fn check_voided_statement(api: web.Client) {
+  statement = json.parse(api.get("/statement?at=2026-01-01T06:00:00Z").body)
+  if statement.at("totals").item(0).at("loads").int() != load_count {
+    panic("the signed total is wrong")
+  }
+
+  changed = statement.at("changes").items().map(line => line.at("loads").int()).sum()
+  if changed != -load_count { panic("the changes are wrong") }
+  if statement.at("settlements").items().count() != load_count {
+    panic("the count of settlements is wrong")
+  }
+}
+
 fn main() {
   url = settings.url("URL") else panic("URL isn't set")
   token: Text = "token-of-dee-for-tests"
@@ -86,6 +109,13 @@ fn main() {
   if cycles.at("cycles").items().count() != load_count { panic("the count of cycles is wrong") }
   shovels = json.parse(api.get("/shovels?at=2026-01-01T06:00:00Z").body)
   if shovels.at("verdict").at("held_up_by").text() != "trucks" { panic("the verdict is wrong") }
+
+  _ = api.post_json<json.RawJson>("/statement/sign", `{"at":"2026-01-01T06:00:00Z"}`)
+  for cycle in cycles.at("cycles").items() { void_load(api, cycle) }
+
+  _ = exec.stop(server, :kill, 0s)
+  server = start(token)
+  check_voided_statement(api)
 
   // On Windows, :term is a kill.
   stopped = exec.stop(server, :term, 10s)
