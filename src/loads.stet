@@ -54,8 +54,8 @@ pub fn find(stints: [Stint], capacity: Capacity, plan: Plan) -> List<Load> {
 
   // So a settlement follows the load that it was made for, and never two.
   claim every j, load in result {
-    load.carried.start <= load.last_seen_at
-      and every i in 0..j { result[i].last_seen_at < load.carried.start }
+    load.time_aboard().has(load.last_seen_at)
+      and every i in 0..j { result[i].time_aboard().end <= load.time_aboard().start }
   }
 
   claim every load in result {
