@@ -2,7 +2,7 @@
 
 ## Open questions
 - Late readings can show that a settled load is still `aboard`. Should its settled dump count meanwhile? For now it doesn't, since rule 1 counts a load in the shift when it was dumped. The settlement is `lapsed` until the load has gone.
-- Two of a truck's loads can have the same `counted_at`, as when it comes out of a long silence already tipping. Should a settlement be able to say which it means? For now it goes to the earlier of those that wouldn't refuse it, so the later can't be voided while the earlier has no settlement.
+- Two of a truck's loads can have the same `counted_at`, as when it comes out of a long silence already tipping. Should a settlement be able to say which it means? For now it goes to the earlier of those that wouldn't refuse it, so the later can't be voided while the earlier has no settlement, and a void that's sent twice voids both.
 
 ## Rules that must always hold
 1. Within the limits that README.md gives, each load counts once, on its own route and in the shift when it was dumped, or is listed once as unresolved, whatever carryback under half of it stays behind.

@@ -1,6 +1,6 @@
 # Haul truck cycle times
 
-An HTTP service that cuts mine truck telemetry into cycles, and shows whether trucks or shovels are holding up production.
+An HTTP service that cuts mine truck telemetry into cycles, and shows whether trucks or shovels are holding up production. Dispatchers settle doubtful loads, and sign off each shift's statement.
 
 ## Running it
 
@@ -45,9 +45,44 @@ The last reply has `"routes":[{"shovel":"S1","dump":"crusher","loads":1,"tonnes"
 | `GET /tonnage` | dispatchers, contractors | Loads and tonnes by route, and the unresolved loads |
 | `GET /cycles` | dispatchers, contractors | Each cycle, with its seconds in each phase. `?truck=T1` picks one truck |
 | `GET /shovels` | dispatchers | Each shovel's periods of loading and waiting, and whether it and the mine are `held_up_by` `trucks`, `shovels` or `neither` |
+| `GET /statement` | dispatchers, contractors | What each contractor hauled, as observed or settled. `&revision=1` picks a signed revision |
+| `POST /settlements`, `DELETE /settlements/:id` | dispatchers | Settles a load, or withdraws a settlement |
+| `POST /statement/sign` | dispatchers | Takes `{"at":…}`, and replies with that shift's statement |
 | `GET /healthz` | anyone | |
 
 A report is for the current shift, or with `?at=` for the shift that has that time. NOTES.md says how phases and loads are inferred.
+
+## Settling and signing
+
+The other reports show only what was observed. A statement adds what dispatchers have settled:
+
+| Part | |
+|-|-|
+| `lines`, `totals` | Loads and tonnes by contractor, truck, shovel and dump, and by contractor. A load is there if it has an observed or settled dump, and isn't void |
+| `incomplete` | The loads that still lack a shovel or a dump, and aren't void or aboard |
+| `settlements` | Those that were made for the shift, or now follow a load in it. Each is `applied`, `lapsed` or `withdrawn` |
+| `signed` | Null, or the `revision`, `by` and `at` |
+| `changes` | Today's lines minus the signed ones |
+
+A settlement names a load by its `truck` and exact `counted_at`. It has a `note` of 1 to 200 characters, and either `"void":true` or one or both of `shovel` and `dump`. It gets a 409 if the load is aboard, already has a settlement, or has an observed value for a field that's given. This voids the load above, and signs its shift:
+
+    call $TOKEN POST /settlements '{"truck":"T1","counted_at":"2027-01-04T08:04:00Z","note":"scale test","void":true}'
+    call $TOKEN POST /statement/sign '{"at":"2027-01-04T08:00:00Z"}'
+
+A shift can be signed once it has ended, and no incomplete load lacks a dump. Its `lines` and `totals` are then fixed, and whatever alters them later is in `changes`. Signing again makes the next revision, if there are any. If shift times change, a signed statement keeps its start and end, and others are cut short where they meet it.
+
+A contractor sees the lines, totals and changes that bear their name, and their present trucks' incomplete loads and settlements. So when a truck changes hands, each signed shift shows its loads as a change from one contractor to the other, and signing again moves them. To avoid that, register it under a new name.
+
+Readings may arrive after a load is settled. These rules then apply, as they do if a zone or a capacity is corrected:
+
+| Rule | Its limit |
+|-|-|
+| **A settlement follows whichever load was aboard** at the time of its own load's last laden reading, even to another shift. | If one load turns out to be two, it follows only the later, and the earlier needs its own. If two turn out to be one, a dump that was settled for the first goes to the whole. It lapses if no load was aboard then, or for as long as that load is still `aboard`. |
+| **An observed shovel or dump outranks a settled one.** | A wrong observation can't be corrected by a settlement, though the load can be voided. |
+| **A void holds only while the load's shovel, dump and `counted_at` are as they were.** | One late reading that moves `counted_at` by a second ends it. The load then counts again, or is incomplete, until the void is withdrawn and made afresh. A change to its weight alone doesn't end it. |
+| **If several settlements come to one load, none applies.** | That's so even if they agree, or one had lapsed. Withdraw all but one, and that one can apply again. |
+
+Nothing announces that a settlement has lapsed, or that a signed shift has changes. They show only in its statement.
 
 ## Material that sticks in the tray
 
@@ -85,9 +120,14 @@ The proofs cover calls that return, and take the store's word for its rows. A *s
 | A shovel's periods fill the span that's studied, and each has the activity that NOTES.md gives for what the trucks were doing at every second of it. The seconds of queuing and waiting add up, and the verdict follows from them. | What the trucks were doing, and putting those figures in the reply, are only tested. |
 | Allowing for carryback can only make a truck count as empty. It never does at a weight of at least 15% of capacity plus half of the most that the truck has weighed. It always does after a plain dump: the truck is heard, and laden, from its last bucket to the end of its tip, with no other shovel or rise in weight on the way. Its next stint is over two minutes of driving outside any dump, with under half of each weight on the haul and under 60% of its capacity. | Every other case is only tested, such as a missed dump, or a truck that lingers in the dump. |
 | `/trucks`, `/cycles` and `/tonnage` answer only dispatchers and contractors, and a contractor's reply is made from their own trucks alone. `/tonnage` doesn't even read another's pages. `/cycles` refuses to pick another's truck, as it does an unknown one. | The proofs are on the functions that make the replies. Signing in, passing them the caller, that a truck's pages are fetched with no other's, and that those two refusals read the same, are only tested. Other trucks do decide which of a contractor's stops were queuing. |
+| A load's time aboard has its own last laden reading, and no other load's. | That a settlement is looked up by that time is only tested. |
+| A settlement never changes a load's weight or contractor, or overrides an observed shovel or dump. A load with no observed dump is on a line just when it has gone and its only settlement gives one. A load with an observed dump is left off just when its only settlement voided it as it is now. | A settled shovel, the refusals, `incomplete` and each settlement's status are only tested. |
+| For each contractor, truck, shovel and dump, today's lines have the loads and tonnes of just those of the shift's loads that count there. The signed lines plus the changes come to today's. Each contractor's total is the sum of their lines. | Picking the shift and the revision, the order of the lines, and that no line is split in two, are only tested. So is that neighboring statements agree on a load. |
+| `/statement` answers only dispatchers and contractors. A contractor's has only lines, totals and changes that bear their name, and their own trucks' incomplete loads and settlements. It doesn't read another's pages. | The proof is on the function that makes the reply, as above. |
 
 **Checked on every write**
-- Only dispatchers change zones, trucks and keys.
+- Only dispatchers change zones, trucks, keys and settlements, and only they sign.
+- A signed revision is never changed or removed.
 - A reading is added by its own truck, and never changed.
 - A page that's written is just what its readings give, none is removed, and no reading is added without its page.
 
@@ -102,4 +142,7 @@ The proofs cover calls that return, and take the store's word for its rows. A *s
 - Missed messages are tolerated, and the order of arrival doesn't matter.
 - No reply to a contractor depends on whether another has a truck, or on what it hauled while theirs weren't waiting for it.
 - Readings stored by an earlier release give today's figures. A test fails if a fixed sample of readings gives other pages and `stints.edition` hasn't gone up.
-- Shifts are right across clock changes, and accepted readings outlast crashes and disk faults.
+- Statements match a plain model through drawn late readings, settlements, withdrawals, signings, changes of hands and changes of shift times. Over them all, lines plus changes count each load once, and signed lines and totals stay as they were.
+- However shift times change, each second is in one statement.
+- Dispatchers who race settle a load once, and make no needless revision.
+- Shifts are right across clock changes, and accepted readings and signed revisions outlast crashes and disk faults.

@@ -1,7 +1,8 @@
 // A service that cuts haul truck telemetry into cycles. NOTES.md has the rules that it keeps.
 //
 // telemetry.stet files each reading in the logbook, which also keeps them condensed into stints.
-// Everything else is worked out when it's asked for, so a late reading has no totals to correct:
+// Settlements and signed revisions are stored too. Everything else is worked out when it's asked
+// for, so a late reading has no totals to correct:
 //
 //     stints -> lost_zones -> carryback -> trips -> loads -> tonnage
 //                                                         -> phases -> queues -> cycles, shovels
