@@ -1,8 +1,7 @@
 # Notes
 
 ## Open questions
-- Late readings can show that a settled load is still `aboard`. Should its settled dump count meanwhile? For now it doesn't, since rule 1 counts a load in the shift when it was dumped. The settlement is `lapsed` until the load has gone.
-- Two of a truck's loads can have the same `counted_at`, as when it comes out of a long silence already tipping. Should a settlement be able to say which it means? For now it goes to the earlier of those that wouldn't refuse it, so the later can't be voided while the earlier has no settlement, and a void that's sent twice voids both.
+- May a contractor see the whole fleet's `route_cycles` and `route_median_seconds`? The ticket for them says "the whole fleet" and doesn't mention contractors, but rule 5 and SPEC.md give a contractor figures only for their own vehicles. The fleet's count would tell them how many loads others hauled, and its median is often the exact time of another's cycle. For now rule 5 wins: a contractor's two figures are from their own trucks' cycles alone, so they can differ from a dispatcher's for the same cycle.
 
 ## Rules that must always hold
 1. Within the limits that README.md gives, each load counts once, on its own route and in the shift when it was dumped, or is listed once as unresolved, whatever carryback under half of it stays behind.
@@ -19,6 +18,8 @@
 12. A signed revision is never lost, and its lines and totals never change.
 13. Over all statements, lines plus changes count each load once if it has an observed or settled dump and isn't void, and otherwise not at all.
 14. Only dispatchers settle, withdraw and sign.
+15. In one reply, all the cycles on a route have the same `route_cycles` and `route_median_seconds`.
+16. A cycle has the same two figures with or without `?truck=`.
 
 ## Other rules
 **Readings**
@@ -38,6 +39,8 @@
 - A settlement's zones are checked when it's made, and it keeps their names if their use changes. A field that's null, or `"void":false`, is taken as left out, and isn't listed.
 - A `counted_at` with a fraction of a second names no load, and nor does an unknown truck.
 - A load is aboard from its first laden reading until its last, or until its tip ends if that's later.
+- A settlement is `lapsed` while its load is `aboard`, as late readings can show it to be.
+- Where two of a truck's loads share a `counted_at`, a settlement goes to the earlier of those that wouldn't refuse it.
 - A lapsed settlement still belongs to the load that it follows, so it has to be withdrawn before that can have another. It applies again if what made it lapse is undone.
 - A settled shovel or dump that's then observed has no effect, even if they agree. A settlement that gives both is `applied` while either has one.
 - Withdrawing a settlement again is a 204 that changes nothing. A withdrawn one is listed only in the shift that it was made for, which is the one that has the `counted_at` that was sent.
@@ -77,6 +80,7 @@
 
 **Cycles**
 - A cycle runs from the end of one dump to the end of the next, and is listed in its load's shift. A truck's first runs from its first reading. A load that's still aboard has none.
+- A cycle is on a route if it's listed with both a shovel and a dump, even a shovel that was credited for a missed loading. Its `route_cycles` and `route_median_seconds` are from all the cycles on that route in its shift that the caller may see, and an even count takes the lower of the middle two. Other cycles have null in both. Settlements, voids and signing don't change them.
 - Loading runs from the first bucket until the truck pulls away, and dumping while the tray is up. Each ends at most 2 minutes after the weight settles. Loading begins again with the next bucket, at whichever shovel gives it.
 - In a clean tray, a first bucket of under 15% of capacity isn't loading. With a small shovel, that bucket's time is `idle_with_trucks`, which leans the verdict toward `shovels`.
 - A shovel or dump is occupied only while a truck is loading or dumping there. So a line at a broken shovel is `stopped`, not `queuing`, though the shovel report counts it as trucks waiting.
