@@ -69,6 +69,8 @@ A settlement names a load by its `truck` and exact `counted_at`. It has a `note`
     call $TOKEN POST /settlements '{"truck":"T1","counted_at":"2027-01-04T08:04:00Z","note":"scale test","void":true}'
     call $TOKEN POST /statement/sign '{"at":"2027-01-04T08:00:00Z"}'
 
+Two of a truck's loads can share a `counted_at`, as when it comes out of a long silence already tipping. A settlement then goes to the earlier of those that wouldn't refuse it. The limit is that it can't say which it means: one that suits both, as a void does, reaches the later only once the earlier has a settlement, and **a void that's sent twice voids both**. To void just the later, send the void twice and withdraw the first.
+
 A shift can be signed once it has ended, and no incomplete load lacks a dump. Its `lines` and `totals` are then fixed, and whatever alters them later is in `changes`. Signing again makes the next revision, if there are any. If shift times change, a signed statement keeps its start and end, and others are cut short where they meet it.
 
 A contractor sees the lines, totals and changes that bear their name, and their present trucks' incomplete loads and settlements. So when a truck changes hands, each signed shift shows its loads as a change from one contractor to the other, and signing again moves them. To avoid that, register it under a new name.

@@ -231,17 +231,39 @@ test "a load that's settled with only a shovel still lacks its dump" {
   })
 }
 
+// A comes out of a long silence already tipping another load, so both count at 07:00:00.
+fn haul_two_in_one_second() {
+  register("A", "acme")
+  back = from("06:00:00").haul("S1", 150).with_gap(3_180).raise_tray(40, "crusher", 210)
+  send(as_truck("A"), back.raise_tray(20, "crusher", 0).travel(60, 0))
+}
+
 test "two loads that count in the same second can both be settled" {
   with_mine(() => {
-    register("A", "acme")
-    back = from("06:00:00").haul("S1", 150).with_gap(3_180).raise_tray(40, "crusher", 210)
-    send(as_truck("A"), back.raise_tray(20, "crusher", 0).travel(60, 0))
+    haul_two_in_one_second()
     expect rows(statement(), "incomplete")
       == ["2027-01-04T07:00:00Z A S1 null 150.0", "2027-01-04T07:00:00Z A null crusher 210.0"]
 
     rulings: List<Str> = [from_s1, to_waste]
     for ruling in each(rulings, rulings.reversed()) { _ = settled("A", "07:00:00", ruling) }
     expect rows(statement(), "lines") == ["acme A S1 crusher 1 210.0", "acme A S1 waste 1 150.0"]
+  })
+}
+
+test "a void goes to the earlier of two loads in one second, and to the later if it's sent again" {
+  with_mine(() => {
+    haul_two_in_one_second()
+    first = settled("A", "07:00:00", void)
+    expect rows(statement(), "incomplete") == ["2027-01-04T07:00:00Z A null crusher 210.0"]
+
+    _ = settled("A", "07:00:00", void)
+    expect rows(statement(), "incomplete") == [] and rows(statement(), "lines") == []
+    expect settle("A", "07:00:00", void).status() == 409
+
+    // That leaves just the later one void.
+    expect withdraw(first) == 204
+    expect rows(statement(), "incomplete") == ["2027-01-04T07:00:00Z A S1 null 150.0"]
+    expect rows(statement(), "lines") == []
   })
 }
 
