@@ -83,6 +83,14 @@ pub fn Drive.haul(take self, shovel: Str, tonnes: Tonnes) -> Drive {
   @stand(30, shovel, aboard).stand(40, shovel, 120).stand(60, shovel, tonnes).travel(300, tonnes)
 }
 
+// A return of 60 seconds, a loading of 130, the haul, and a tip of 140.
+pub fn Drive.trip(take self, shovel: Str, tonnes: Tonnes, dump: Str, haul: Int = 300) -> Drive {
+  half = Tonnes.units(tonnes.units / 2)
+  loaded = @travel(60, 0).stand(30, shovel, 0).stand(40, shovel, half).stand(60, shovel, tonnes)
+  raised = loaded.travel(haul, tonnes).stand(20, dump, tonnes).raise_tray(20, dump, tonnes)
+  raised.raise_tray(20, dump, 0).travel(20, 0, dump).travel(60, 0)
+}
+
 // Loses the readings from `first` to `last`, including both.
 pub fn Drive.without(take self, first: Second, last: Second) -> Drive {
   @readings.retain(((at, _)) => at < first or at > last)

@@ -7,6 +7,7 @@
 //     stints -> lost_zones -> carryback -> trips -> loads -> tonnage
 //                                                         -> phases -> queues -> cycles, shovels
 //                                                         -> dockets -> lines
+//     cycles -> route_times
 //
 // history.stet runs those steps for one truck, survey.stet for the fleet, and reports.stet and
 // statements.stet reply.

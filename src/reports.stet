@@ -8,6 +8,7 @@ import server/verbs { Verbs }
 import ./access { is_reader, may_read }
 import ./cycles { Cycle, PhaseSeconds }
 import ./mine { Tonnes }
+import ./route_times { RouteTimes, Usual }
 import ./shifts { Roster }
 import ./shovels { Activity, Shovel, Verdict }
 import ./spans { Second, Span, earliest_time, timestamp }
@@ -52,11 +53,13 @@ data CycleReply {
   end: Timestamp,
   seconds: Int,
   phase_seconds: PhaseSeconds,
+  route_cycles: Int?,
+  route_median_seconds: Int?,
 }
 
 CycleReply is Json { writes_null = true }
 
-fn CycleReply.new(truck: Str, cycle: Cycle) -> CycleReply {
+fn CycleReply.new(truck: Str, cycle: Cycle, usual: Usual?) -> CycleReply {
   claim result.phase_seconds.total() == result.seconds
 
   CycleReply {
@@ -69,6 +72,8 @@ fn CycleReply.new(truck: Str, cycle: Cycle) -> CycleReply {
     end: timestamp(cycle.span.end),
     seconds: cycle.span.seconds(),
     phase_seconds: cycle.phases,
+    route_cycles: usual?.cycles,
+    route_median_seconds: usual?.median_seconds,
   }
 }
 
@@ -94,18 +99,26 @@ fn cycle_list(state: State, caller: SignedIn<Text>, shift: Span, only: Text?) ->
   claim if succeeds {
     any survey.cycles_in(_, _, span) returned all {
       span == shift
-        and result.cycles
-          == replies_for(all.filter(entry => only is none or only == some(entry.truck)))
+        and result.cycles == replies_for(
+          all.filter(entry => only is none or only == some(entry.truck)),
+          times_of(all),
+        )
     }
   }
 
-  by_truck = survey.cycles_in(state, access.viewer_for(state, caller), shift)
-    .filter(entry => only is none or only == some(entry.truck))
+  // A contractor's route times are from their own trucks. The fleet's would give away others'.
+  visible = survey.cycles_in(state, access.viewer_for(state, caller), shift)
+  times = times_of(visible)
+  by_truck = visible.filter(entry => only is none or only == some(entry.truck))
   if only is not none and by_truck.is_empty() { fail error.not_found("there's no such truck") }
-  CycleList { shift: ShiftReply(shift), cycles: replies_for(by_truck) }
+  CycleList { shift: ShiftReply(shift), cycles: replies_for(by_truck, times) }
 }
 
-fn replies_for(by_truck: [survey.TruckCycles]) -> List<CycleReply> {
+fn times_of(by_truck: [survey.TruckCycles]) -> RouteTimes {
+  RouteTimes(by_truck.flat_map(entry => entry.cycles))
+}
+
+fn replies_for(by_truck: [survey.TruckCycles], times: RouteTimes) -> List<CycleReply> {
   claim result.size == by_truck.sum(entry => entry.cycles.size)
   claim every reply in result {
     any entry in by_truck {
@@ -113,7 +126,9 @@ fn replies_for(by_truck: [survey.TruckCycles]) -> List<CycleReply> {
     }
   }
 
-  by_truck.flat_map(entry => entry.cycles.map(cycle => CycleReply(entry.truck, cycle)))
+  by_truck.flat_map(
+    entry => entry.cycles.map(cycle => CycleReply(entry.truck, cycle, times.usual_for(cycle)))
+  )
 }
 
 spec fn shows(reply: CycleReply, cycle: Cycle) -> Bool {

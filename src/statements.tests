@@ -9,13 +9,13 @@ import ./spans { Second }
 
 with scenarios
 
-fn on_the_day(clock: Str) -> Text { "2027-01-04T{clock}Z" }
+pub fn on_the_day(clock: Str) -> Text { "2027-01-04T{clock}Z" }
 
-fn second(clock: Str) -> Second {
+pub fn second(clock: Str) -> Second {
   (time.parse(on_the_day(clock)) else panic("it's a time")).seconds()
 }
 
-fn with_mine(scene: fn()) {
+pub fn with_mine(scene: fn()) {
   with_server(() => {
     for (name, kind) in [
       ("S1", "shovel"),
@@ -30,22 +30,14 @@ fn with_mine(scene: fn()) {
   })
 }
 
-fn register(truck: Str, owner: Text?, capacity: mine.Capacity = 220) {
+pub fn register(truck: Str, owner: Text?, capacity: mine.Capacity = 220) {
   form = json.object().put("capacity_tonnes", capacity).put("contractor", owner).finish()
   expect dispatcher().put("/trucks/{truck}", form).status() == 200
 }
 
-fn as_truck(name: Str) -> TestClient { bearer(name, issue_key("truck", name).text_at("token")) }
+pub fn as_truck(name: Str) -> TestClient { bearer(name, issue_key("truck", name).text_at("token")) }
 
-fn from(clock: Str) -> Drive { Drive { now: second(clock) } }
-
-// A return of 60 seconds, a loading of 130, the haul, and a tip of 140.
-fn Drive.trip(take self, shovel: Str, tonnes: Tonnes, dump: Str, haul: Int = 300) -> Drive {
-  half = Tonnes.units(tonnes.units / 2)
-  loaded = @travel(60, 0).stand(30, shovel, 0).stand(40, shovel, half).stand(60, shovel, tonnes)
-  raised = loaded.travel(haul, tonnes).stand(20, dump, tonnes).raise_tray(20, dump, tonnes)
-  raised.raise_tray(20, dump, 0).travel(20, 0, dump).travel(60, 0)
-}
+pub fn from(clock: Str) -> Drive { Drive { now: second(clock) } }
 
 fn Drive.withholding(take self, first: Str, last: Str) -> Drive {
   @without(second(first), second(last))
@@ -145,7 +137,7 @@ fn settle(
 }
 
 // Returns the settlement's id.
-fn settled(truck: Str, clock: Str, ruling: Str) -> Text {
+pub fn settled(truck: Str, clock: Str, ruling: Str) -> Text {
   reply = settle(truck, clock, ruling)
   expect reply.status() == 201
   reply.text_at("id")
@@ -400,7 +392,7 @@ test "none of several settlements applies to one load, until the others are with
   })
 }
 
-fn sign(at: Str = "06:00:00", by: TestClient = dispatcher()) -> Reply {
+pub fn sign(at: Str = "06:00:00", by: TestClient = dispatcher()) -> Reply {
   by.post("/statement/sign", json.object().put("at", on_the_day(at)).finish())
 }
 

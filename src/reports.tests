@@ -1,0 +1,110 @@
+// These tests run the real server. Their trucks carry 220 tonnes, and report on 4 January 2027.
+import server/scenarios { Reply, TestClient }
+import ./drives { Drive }
+import ./main { contractor, dispatcher, send }
+import ./statements { as_truck, from, on_the_day, register, second, settled, sign, with_mine }
+
+with scenarios
+
+fn get_cycles(client: TestClient = dispatcher(), at: Str = "06:00:00", more: Str = "") -> Reply {
+  client.get("/cycles?at={on_the_day(at)}{more}")
+}
+
+// Each cycle's truck, its seconds, and its route's count and median.
+fn figures(reply: Reply) -> List<Text> {
+  json.parse(reply.body).at("cycles").items().map(cycle => {
+    numbers = ["seconds", "route_cycles", "route_median_seconds"].map(name => cycle.at(name).json())
+    "{cycle.at("truck").text()} {numbers.join(" ")}"
+  })
+}
+
+fn to_crusher(clock: Str, hauls: [Int]) -> Drive {
+  var drive = from(clock)
+  for haul in hauls { drive = drive.trip("S1", 200, "crusher", haul) }
+  drive
+}
+
+fn add_truck(name: Str, owner: Text?, drive: Drive) {
+  register(name, owner)
+  send(as_truck(name), drive)
+}
+
+fn add_a_and_b() {
+  add_truck("A", "acme", to_crusher("06:00:00", [300, 400, 320]))
+  add_truck("B", "bolt", to_crusher("07:00:00", [500, 900]))
+}
+
+fn add_c() {
+  drive = from("08:00:00").trip("S1", 200, "waste").trip("S2", 200, "crusher")
+  add_truck("C", none, drive.trip("S1", 200, "crusher"))
+}
+
+// A's, B's and C's cycles, when those from S1 to crusher have these figures.
+fn figures_of_three(usual: Str) -> List<Text> {
+  ["A 550", "A 730", "A 650", "B 750", "B 1230"].map(cycle => "{cycle} {usual}")
+    + ["C 550 1 550", "C 630 1 630", "C 630 {usual}"]
+}
+
+test "a cycle is shown beside the whole fleet's on its route, even if one truck is picked" {
+  with_mine(() => {
+    add_a_and_b()
+    expect figures(get_cycles())
+      == ["A 550 5 730", "A 730 5 730", "A 650 5 730", "B 750 5 730", "B 1230 5 730"]
+    expect figures(get_cycles(more: "&truck=B")) == ["B 750 5 730", "B 1230 5 730"]
+  })
+}
+
+test "a route is a shovel and a dump, and an even count takes the lower middle" {
+  with_mine(() => {
+    add_a_and_b()
+    add_c()
+    expect figures(get_cycles()) == figures_of_three("6 650")
+  })
+}
+
+test "late readings put a cycle on a route, and settling, voiding and signing change nothing" {
+  with_mine(() => {
+    add_a_and_b()
+    add_c()
+    whole = to_crusher("09:00:00", [600, 600])
+    no_tip = whole.without(second("09:13:10"), second("09:15:20"))
+    add_truck("D", none, no_tip.without(second("09:16:30"), second("09:18:30")))
+    before = get_cycles()
+    expect figures(before) == figures_of_three("6 650") + ["D 930 null null", "D 850 null null"]
+
+    _ = settled("D", "09:15:30", `"dump":"crusher"`)
+    _ = settled("D", "09:29:00", `"shovel":"S1"`)
+    _ = settled("B", "07:32:20", `"void":true`)
+    expect sign().status() == 200
+    expect get_cycles().body == before.body
+
+    send(as_truck("D"), whole)
+    expect figures(get_cycles()) == figures_of_three("8 730") + ["D 850 8 730", "D 930 8 730"]
+  })
+}
+
+test "a cycle counts in the shift where it's listed, with its unobserved seconds" {
+  with_mine(() => {
+    drive = to_crusher("17:40:00", [700, 300])
+    add_truck("A", "acme", drive.without(second("17:45:00"), second("17:49:50")))
+    expect figures(get_cycles()) == ["A 950 1 950"]
+    expect get_cycles().int_at("cycles.0.phase_seconds.unobserved") == 310
+    expect figures(get_cycles(at: "18:00:00")) == ["A 630 1 630"]
+  })
+}
+
+// The fleet's median is 730, which would tell bolt the time of one of A's cycles.
+test "a contractor's route figures are from all their own trucks, and no others" {
+  with_mine(() => {
+    add_a_and_b()
+    (acme, bolt) = (contractor("acme"), contractor("bolt"))
+    expect figures(get_cycles(acme)) == ["A 550 3 650", "A 730 3 650", "A 650 3 650"]
+    before = get_cycles(bolt)
+    expect figures(before) == ["B 750 2 750", "B 1230 2 750"]
+
+    add_c()
+    add_truck("E", "acme", to_crusher("10:00:00", [310]))
+    expect figures(get_cycles(acme, more: "&truck=E")) == ["E 560 4 560"]
+    expect get_cycles(bolt).body == before.body
+  })
+}
