@@ -1,4 +1,5 @@
 // These tests run the real server. Their trucks carry 220 tonnes, and report on 4 January 2027.
+import random
 import server/scenarios { Reply, TestClient }
 import ./drives { Drive }
 import ./main { contractor, dispatcher, send }
@@ -106,5 +107,62 @@ test "a contractor's route figures are from all their own trucks, and no others"
     add_truck("E", "acme", to_crusher("10:00:00", [310]))
     expect figures(get_cycles(acme, more: "&truck=E")) == ["E 560 4 560"]
     expect get_cycles(bolt).body == before.body
+  })
+}
+
+data Listed is Json {
+  truck: Text,
+  shovel: Text?,
+  dump: Text?,
+  seconds: Int,
+  route_cycles: Int?,
+  route_median_seconds: Int?,
+}
+
+fn listed_in(reply: Reply) -> List<Listed> { json.decode<List<Listed>>(reply.json_at("cycles")) }
+
+// Works out the two figures from the listed cycles, as someone with a spreadsheet would.
+fn expect_spreadsheet_agrees(all: [Listed]) {
+  for cycle in all {
+    if cycle.shovel is none or cycle.dump is none {
+      expect cycle.route_cycles is none and cycle.route_median_seconds is none
+      continue
+    }
+
+    alike = all.filter(other => other.shovel == cycle.shovel and other.dump == cycle.dump)
+    var middle = alike.map(other => other.seconds).sorted()
+    while middle.size > 2 { middle = middle[1..middle.size - 1] }
+    expect cycle.route_cycles == alike.size and cycle.route_median_seconds == middle[0]
+  }
+}
+
+// Trips around the change of shift. Some have the same length, and some lack a shovel or a dump.
+fn drawn_drive(edit rng: random.Rng) -> Drive {
+  var drive = from("17:25:00").silent(rng.below(600))
+  for _ in 0..rng.below(8) {
+    shovel = ["S1", "S1", "S2", "pad"][rng.below(4)]
+    dump = ["crusher", "crusher", "waste", "pad"][rng.below(4)]
+    drive = drive.trip(shovel, 200, dump, haul: 100 + 50 * rng.below(5))
+  }
+
+  lost_at = second("17:25:00") + rng.below(3_600)
+  drive.without(lost_at, lost_at + rng.below(600))
+}
+
+test "whatever is hauled, route figures follow from the caller's own list, whichever truck is picked" (
+  seed: u32,
+) {
+  set_time_limit(5m)
+  with_mine(() => {
+    var rng = random.new(seed)
+    owners: List<(Text, Text?)> = [("A", "acme"), ("B", "acme"), ("C", "bolt"), ("D", none)]
+    for (truck, owner) in owners { add_truck(truck, owner, drawn_drive(edit rng)) }
+    for client in [dispatcher(), contractor("acme")] {
+      for at in ["06:00:00", "18:00:00"] {
+        all = listed_in(get_cycles(client, at))
+        expect_spreadsheet_agrees(all)
+        expect listed_in(get_cycles(client, at, "&truck=B")) == all.filter(it => it.truck == "B")
+      }
+    }
   })
 }

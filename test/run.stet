@@ -76,6 +76,11 @@ fn void_load(api: web.Client, cycle: json.Node) {
   _ = api.post_json<json.RawJson>("/settlements", form.finish())
 }
 
+fn check_route_figures(cycle: json.Node) {
+  if cycle.at("route_cycles").int() != load_count { panic("a route's count of cycles is wrong") }
+  if cycle.at("route_median_seconds").int() != cycle_seconds { panic("a route's median is wrong") }
+}
+
 fn check_voided_statement(api: web.Client) {
   statement = json.parse(api.get("/statement?at=2026-01-01T06:00:00Z").body)
   if statement.at("totals").item(0).at("loads").int() != load_count {
@@ -107,6 +112,8 @@ fn main() {
 
   cycles = json.parse(api.get("/cycles?at=2026-01-01T06:00:00Z").body)
   if cycles.at("cycles").items().count() != load_count { panic("the count of cycles is wrong") }
+  for cycle in cycles.at("cycles").items() { check_route_figures(cycle) }
+
   shovels = json.parse(api.get("/shovels?at=2026-01-01T06:00:00Z").body)
   if shovels.at("verdict").at("held_up_by").text() != "trucks" { panic("the verdict is wrong") }
 
