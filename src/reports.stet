@@ -96,6 +96,29 @@ fn cycle_list(state: State, caller: SignedIn<Text>, shift: Span, only: Text?) ->
     every cycle in result.cycles { may_read(state, caller, cycle.truck) }
   }
 
+  // Route figures are from every truck that the caller may see and no other, whichever is picked.
+  claim if succeeds {
+    any survey.cycles_in(_, _, span) returned all {
+      span == shift
+        and every truck: Text {
+          all.map(entry => entry.truck).has(truck)
+            == (state.trucks.row(truck) is not none and may_read(state, caller, truck))
+        }
+        and every reply in result.cycles { has_route_figures(reply, all.flat_map(it => it.cycles)) }
+    }
+  }
+
+  claim if succeeds {
+    every one in result.cycles {
+      every other in result.cycles {
+        if one.shovel == other.shovel and one.dump == other.dump {
+          one.route_cycles == other.route_cycles
+            and one.route_median_seconds == other.route_median_seconds
+        }
+      }
+    }
+  }
+
   claim if succeeds {
     any survey.cycles_in(_, _, span) returned all {
       span == shift
@@ -111,7 +134,15 @@ fn cycle_list(state: State, caller: SignedIn<Text>, shift: Span, only: Text?) ->
   times = times_of(visible)
   by_truck = visible.filter(entry => only is none or only == some(entry.truck))
   if only is not none and by_truck.is_empty() { fail error.not_found("there's no such truck") }
-  CycleList { shift: ShiftReply(shift), cycles: replies_for(by_truck, times) }
+  replies = replies_for(by_truck, times)
+  spec fleet = visible.flat_map(it => it.cycles)
+  prove times.are_from(fleet)
+  prove every reply in replies {
+    any cycle in fleet { shows(reply, cycle) }
+  }
+
+  prove every reply in replies { has_route_figures(reply, fleet) }
+  CycleList { shift: ShiftReply(shift), cycles: replies }
 }
 
 fn times_of(by_truck: [survey.TruckCycles]) -> RouteTimes {
@@ -120,6 +151,11 @@ fn times_of(by_truck: [survey.TruckCycles]) -> RouteTimes {
 
 fn replies_for(by_truck: [survey.TruckCycles], times: RouteTimes) -> List<CycleReply> {
   claim result.size == by_truck.sum(entry => entry.cycles.size)
+  claim every reply in result {
+    usual = times.on(reply.shovel, reply.dump)
+    reply.route_cycles == usual?.cycles and reply.route_median_seconds == usual?.median_seconds
+  }
+
   claim every reply in result {
     any entry in by_truck {
       entry.truck == reply.truck and any cycle in entry.cycles { shows(reply, cycle) }
@@ -137,6 +173,16 @@ spec fn shows(reply: CycleReply, cycle: Cycle) -> Bool {
     and reply.seconds == cycle.span.end - cycle.span.start
     and reply.tonnes == cycle.load.tonnes
     and reply.phase_seconds == cycle.phases
+}
+
+spec fn has_route_figures(reply: CycleReply, all: [Cycle]) -> Bool {
+  (some(shovel), some(dump)) = (reply.shovel, reply.dump)
+    else return reply.route_cycles is none and reply.route_median_seconds is none
+  lengths = route_times.lengths_on(all, shovel, dump)
+  reply.route_cycles is some(count)
+    and count == lengths.size
+    and reply.route_median_seconds is some(median)
+    and route_times.is_median(median, lengths)
 }
 
 data ShiftQuery is http.Query { at: Timestamp? }
