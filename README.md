@@ -43,7 +43,7 @@ The last reply has `"routes":[{"shovel":"S1","dump":"crusher","loads":1,"tonnes"
 | `POST /readings` | trucks | Up to 1,000, in any order. The reply counts those `accepted` and `repeated`, and lists those `rejected`. A bad one, even if it's `malformed`, costs none of the others |
 | `GET /trucks` | dispatchers, contractors | The trucks that the caller may see |
 | `GET /tonnage` | dispatchers, contractors | Loads and tonnes by route, and the unresolved loads |
-| `GET /cycles` | dispatchers, contractors | Each cycle, with its seconds in each phase. `?truck=T1` picks one truck |
+| `GET /cycles` | dispatchers, contractors | Each cycle, with its seconds in each phase and what's usual for its route. `?truck=T1` picks one truck |
 | `GET /shovels` | dispatchers | Each shovel's periods of loading and waiting, and whether it and the mine are `held_up_by` `trucks`, `shovels` or `neither` |
 | `GET /statement` | dispatchers, contractors | What each contractor hauled, as observed or settled. `&revision=1` picks a signed revision |
 | `POST /settlements`, `DELETE /settlements/:id` | dispatchers | Settles a load, or withdraws a settlement |
@@ -51,6 +51,19 @@ The last reply has `"routes":[{"shovel":"S1","dump":"crusher","loads":1,"tonnes"
 | `GET /healthz` | anyone | |
 
 A report is for the current shift, or with `?at=` for the shift that has that time. NOTES.md says how phases and loads are inferred.
+
+## What's usual for a route
+
+A route is an observed shovel and an observed dump. Each cycle in `/cycles` has two figures to compare its `seconds` with:
+
+| Field | |
+|-|-|
+| `route_cycles` | How many cycles the fleet made on its route in its shift, including this one |
+| `route_median_seconds` | The median of those cycles' `seconds`. For an even count, it's the lower of the middle two |
+
+A cycle that lacks a shovel or a dump has null in both, and counts toward no route. Every other counts, even if it's a truck's first or has long stops or unobserved seconds. Late readings change the figures. Settlements, voids, signing and `?truck=` don't.
+
+**For a contractor, the fleet is just their own trucks,** since they may read no others' figures. So on a shared route, a contractor and a dispatcher can see different figures beside the same cycle, and a contractor with one truck has only its own cycles to compare.
 
 ## Settling and signing
 
@@ -118,6 +131,7 @@ The proofs cover calls that return, and take the store's word for its rows. A *s
 | A load's destination is a registered dump in which its truck was seen, and a load without one is unresolved. | That it's the right dump is only tested. |
 | Restoring a lost zone changes only stints that had none, and only ever puts them at a shovel. | Which stints those are, and which shovel, is only tested. |
 | Each finished load that was found for a shift has one cycle, and a cycle's phases add up to its length in seconds. | Which phase a second belongs to is only tested. |
+| A cycle's route figures are the count and the lower median of the cycles that were found for its shift, from its shovel to its dump, over just the trucks that the caller may see, whichever is picked. They're null if it lacks either. In one reply, cycles on the same route have the same figures. | Finding the cycles is only tested. So is that late readings change the figures, and that settlements, voids and signing don't. |
 | A stop is queuing for just the seconds in which a truck was loading or dumping at the same site. Marking it loses no time, and changes no other phase. | Telling stops, their sites, loading and dumping from the readings is only tested, as is gathering the other trucks' for the right times. |
 | A shovel's periods fill the span that's studied, and each has the activity that NOTES.md gives for what the trucks were doing at every second of it. The seconds of queuing and waiting add up, and the verdict follows from them. | What the trucks were doing, and putting those figures in the reply, are only tested. |
 | Allowing for carryback can only make a truck count as empty. It never does at a weight of at least 15% of capacity plus half of the most that the truck has weighed. It always does after a plain dump: the truck is heard, and laden, from its last bucket to the end of its tip, with no other shovel or rise in weight on the way. Its next stint is over two minutes of driving outside any dump, with under half of each weight on the haul and under 60% of its capacity. | Every other case is only tested, such as a missed dump, or a truck that lingers in the dump. |
