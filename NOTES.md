@@ -80,7 +80,7 @@
 
 **Cycles**
 - A cycle runs from the end of one dump to the end of the next, and is listed in its load's shift. A truck's first runs from its first reading. A load that's still aboard has none.
-- A cycle is on a route if it's listed with both a shovel and a dump, even a shovel that was credited for a missed loading. Its `route_cycles` and `route_median_seconds` are from all the cycles on that route in its shift that the caller may see, and an even count takes the lower of the middle two. Other cycles have null in both. Settlements, voids and signing don't change them.
+- A shovel that's credited for a missed loading counts as observed, so its cycle is on a route.
 - Loading runs from the first bucket until the truck pulls away, and dumping while the tray is up. Each ends at most 2 minutes after the weight settles. Loading begins again with the next bucket, at whichever shovel gives it.
 - In a clean tray, a first bucket of under 15% of capacity isn't loading. With a small shovel, that bucket's time is `idle_with_trucks`, which leans the verdict toward `shovels`.
 - A shovel or dump is occupied only while a truck is loading or dumping there. So a line at a broken shovel is `stopped`, not `queuing`, though the shovel report counts it as trucks waiting.
