@@ -124,22 +124,29 @@ The proofs cover calls that return, and take the store's word for its rows. A *s
 
 **Proved**
 
-| | Where the proof stops |
+Three gaps apply throughout:
+- **Finding the loads is only tested.** The proofs are about the loads that were found in the readings. They don't show that every real load is found, or found once, with the right weight, shovel, dump and times. A load that isn't found is in no report, not even as unresolved. REVIEWS.md has cases.
+- **Each proof is about one shift.** That a request gets the right shift, and that neighboring shifts agree on a load, are only tested.
+- **Signing in is only tested,** as is passing the right caller to the code that makes a reply.
+
+| Rule | What else is only tested |
 |-|-|
-| The loads found in a truck's history are in order and don't overlap, and each counts at a time between its loading and the end of its dumping. | That they're the loads that were really hauled, with the right weights, shovels and times, is only tested. So is that neighboring shifts, which read different parts of the history, agree on them. |
-| A shift's tonnage has each load that was found for it once, for every truck that the caller may see, except those still on their way. Each is on the route from its shovel to its dump, or is listed as unresolved. A route is listed once, with just those loads and their tonnes. | Choosing the shift for a request is only tested. |
-| A load's destination is a registered dump in which its truck was seen, and a load without one is unresolved. | That it's the right dump is only tested. |
-| Restoring a lost zone changes only stints that had none, and only ever puts them at a shovel. | Which stints those are, and which shovel, is only tested. |
-| Each finished load that was found for a shift has one cycle, and a cycle's phases add up to its length in seconds. | Which phase a second belongs to is only tested. |
-| A cycle's route figures are the count and the lower median of the cycles that were found for its shift, from its shovel to its dump, over just the trucks that the caller may see, whichever is picked. They're null if it lacks either. In one reply, cycles on the same route have the same figures. | Finding the cycles is only tested. So is that late readings change the figures, and that settlements, voids and signing don't. |
-| A stop is queuing for just the seconds in which a truck was loading or dumping at the same site. Marking it loses no time, and changes no other phase. | Telling stops, their sites, loading and dumping from the readings is only tested, as is gathering the other trucks' for the right times. |
-| A shovel's periods fill the span that's studied, and each has the activity that NOTES.md gives for what the trucks were doing at every second of it. The seconds of queuing and waiting add up, and the verdict follows from them. | What the trucks were doing, and putting those figures in the reply, are only tested. |
-| Allowing for carryback can only make a truck count as empty. It never does at a weight of at least 15% of capacity plus half of the most that the truck has weighed. It always does after a plain dump: the truck is heard, and laden, from its last bucket to the end of its tip, with no other shovel or rise in weight on the way. Its next stint is over two minutes of driving outside any dump, with under half of each weight on the haul and under 60% of its capacity. | Every other case is only tested, such as a missed dump, or a truck that lingers in the dump. |
-| `/trucks`, `/cycles` and `/tonnage` answer only dispatchers and contractors, and a contractor's reply is made from their own trucks alone. `/tonnage` doesn't even read another's pages. `/cycles` refuses to pick another's truck, as it does an unknown one. | The proofs are on the functions that make the replies. Signing in, passing them the caller, that a truck's pages are fetched with no other's, and that those two refusals read the same, are only tested. Other trucks do decide which of a contractor's stops were queuing. |
-| A load's time aboard has its own last laden reading, and no other load's. | That a settlement is looked up by that time is only tested. |
-| A settlement never changes a load's weight or contractor, or overrides an observed shovel or dump. A load with no observed dump is on a line just when it has gone and its only settlement gives one. A load with an observed dump is left off just when its only settlement voided it as it is now. | A settled shovel, the refusals, `incomplete` and each settlement's status are only tested. |
-| For each contractor, truck, shovel and dump, today's lines have the loads and tonnes of just those of the shift's loads that count there. The signed lines plus the changes come to today's. Each contractor's total is the sum of their lines. | Picking the shift and the revision, the order of the lines, and that no line is split in two, are only tested. So is that neighboring statements agree on a load. |
-| `/statement` answers only dispatchers and contractors. A contractor's has only lines, totals and changes that bear their name, and their own trucks' incomplete loads and settlements. It doesn't read another's pages. | The proof is on the function that makes the reply, as above. |
+| A truck's loads are in order and don't overlap. Each counts at a time between its loading and the end of its dumping. | |
+| A shift's tonnage has each of its loads once, for every truck that the caller may see, except those still on their way. Each is on its own route or is listed as unresolved. A route is listed once, with just its own loads and tonnes. | The details that are shown for an unresolved load. |
+| A load's destination is a registered dump in which its truck was seen. A load without one is unresolved. | That the truck was there when the load went. |
+| Filling in a lost zone never changes a zone that the truck gave, and only ever puts the truck at a shovel. | When a zone is filled in, and with which shovel. |
+| Each finished load has one cycle, and a cycle's phases add up to its length. | Which phase a second belongs to. |
+| `route_cycles` and `route_median_seconds` are the count and the lower median of the shift's cycles on that route. They're from all the trucks that the caller may see and no others, with or without `?truck=`. In one reply, a route's cycles all have the same two figures. A cycle that lacks a shovel or a dump has null in both. | That late readings change the figures, and that settlements, voids and signing don't. |
+| A stop is queuing for just the seconds in which a truck was loading or dumping at the same site. Marking it loses no time, and changes no other phase. | Telling from the readings who was stopped, loading or dumping, and where. Gathering that from the other trucks, and putting the result in the reports. |
+| A shovel's periods cover the time that's reported on, with no gap or overlap. Each has the activity that NOTES.md gives for what the trucks were doing at every second of it. The seconds of queuing and waiting add up, and the verdict follows from them. | What the trucks were doing, and putting those figures in the reply. |
+| Allowing for carryback can only make a truck count as empty. It never does if the truck has at least half of the most that it has weighed, plus 15% of its capacity. It always does as the truck drives off from a *plain dump*, which is defined below. | That the truck stays empty after that first stint, and that its carryback never counts as a load. Every other kind of dump, such as a missed one, or one where the truck lingers. |
+| `/trucks`, `/cycles` and `/tonnage` answer only dispatchers and contractors. A contractor's reply has only their own trucks' figures, though other trucks decide which of their stops were queuing. `/cycles` refuses to pick another's truck, as it does an unknown one. `/tonnage` doesn't even ask for another's pages. | That those two refusals read the same, and that asking for one truck's pages fetches no other's. |
+| A load is aboard at its own last laden reading, and no other load of that truck is aboard then. | That a settlement is matched to the load that was aboard at that time. |
+| A settlement never changes a load's weight or contractor, or overrides an observed shovel or dump. A load with no observed dump is on a line just when it has gone, and its only settlement gives a dump. A load with an observed dump is left off just when its only settlement is a void, and its shovel, dump and `counted_at` haven't changed since. | A settled shovel, the refusals, `incomplete` and each settlement's status. |
+| As a statement is worked out, each load that counts goes once into the lines for its contractor, truck, shovel and dump. The signed lines plus the changes come to today's lines. Each contractor's total is the sum of their lines. | That signing saves today's lines, and that the reply carries these lines and changes, for the right revision. The order of the lines, and that none is split in two. |
+| `/statement` answers only dispatchers and contractors. A contractor's has only the lines, totals and changes that bear their name, and their own trucks' incomplete loads and settlements. It doesn't ask for another's pages. | |
+
+In a *plain dump*, the truck is heard, and laden, from its last bucket to the end of its tip, with no other shovel or rise in weight on the way. Its next stint is over two minutes of driving outside any dump. What it has left is under half of each weight on the haul, and under 60% of its capacity.
 
 **Checked on every write**
 - Only dispatchers change zones, trucks, keys and settlements, and only they sign.
