@@ -54,3 +54,52 @@ README.md or NOTES.md gives each of these rules. Each was tried, and could hurt 
 - The routes with no token, a wrong one, a truck's, a contractor's and a dispatcher's. Odd times, numbers, names and JSON, repeated posts, and an `Idempotency-Key`.
 - Eight callers at once posting, settling and signing, a kill and a restart, and a change of time zone over a signed shift and a clock change.
 - A shift of 100 trucks and 6,000 loads, whose reports took at most 0.15 s, and a batch of 1,000 late readings spread over a week.
+
+## 2027-01-07, of 22a6070
+
+A second review of the same code, which looked where the first didn't. Four more bugs, all seen in the built server. A and its *trip* are as above, so its tray rises at 06:08:30. Unless a case says otherwise, the statement has nothing `incomplete`, and the shift can be signed.
+
+### Bugs, worst first
+
+**4. One wrong zone or tray reading pays for a load twice.**
+- Input: A makes a trip. Its reading at 06:08:40, which has 200 t and the tray up, gives the zone S1 in place of crusher, as it might where a dump is beside a shovel.
+- Right: one load of 200 t, which is what ramp or no zone in that reading gives. Each load counts once, and the weight fell only once.
+- Seen: 2 loads and 400 t from S1 to crusher, counted at 06:08:30 and 06:08:40. The second's cycle is 30 s long. If the three readings from 06:08:30 all say S1, there's no load at all.
+- With every zone right: the haul is 100 s on the ramp, 30 s through waste, 30 s through S2 and 140 s on the ramp, with no stop and always at 200 t. The last reading in waste says that the tray is up. That pays 200 t from S1 to waste, and 200 t from S2 to crusher.
+- If that one reading is on the ramp, just before S2, the extra load is `tipped_outside_dump` and holds up signing. The real one is again credited to S2.
+
+**5. One wild weight sets a load's tonnes, or loses the load, if the haul wasn't heard.**
+- Input: A makes a trip, and its readings from 06:03:10 to 06:08:10 are missed. The one at 06:08:20, as it stands in crusher, says 400 t.
+- Right: 200 t, as the six readings before it and the two after it say. SPEC.md asks for jittery weights and missed messages to be tolerated, and NOTES.md has a load's weight within the scale's jitter.
+- Seen: a line of 400 t, on a truck of 220 t. A settlement can't correct a weight. If that reading says 120 t, the load is 120 t. If it says 40 t, there's no load, counted or unresolved.
+- It's 400 t too if the wild reading is the only one that's heard on the ramp, or one of two as A stands in crusher, or if it's the first to be heard and has the tray up.
+
+**6. A load that's heard for under a minute between two silences vanishes.**
+- Input: A makes a trip and a return, and is silent for 250 s. It drives on the ramp for 60 s at 200 t, is silent for 260 s, and makes another trip.
+- Right: two loads from S1 to crusher, and a `dump_missed` of 200 t, which is what one more laden reading gives. NOTES.md takes a brief weight for jitter only if the truck had no chance to be loaded, or to lose it, and here it had both.
+- Seen: two loads and `"unresolved":[]`, so there's nothing to settle. The second cycle is 1,260 s.
+- It's the same at a reading a second, with 60 in a row at 200 t, or if A was last heard in S1's approach, or if it spent that minute standing in crusher. With radio for only 40 s of each haul and each return, four trips give no load.
+
+**7. A tray that stays up gives a load to the wrong dump.**
+- Input: A's tray sensor sticks up from 06:04:10, on the haul, until the end of its tip. At 06:04:50 A stands in waste for 20 s, and drives on, still at 200 t. It tips at crusher as usual.
+- Right: 200 t to crusher, where the weight went, which is what it gives if A crosses waste without stopping. README.md says that a load whose tip was seen is credited to no other place.
+- Seen: 200 t to waste, counted at 06:04:50, with 260 s of dumping. Settling it with crusher gets a 409 `observed`.
+- The other way round: A tips on the ramp, drives for 60 s at 0 t with its tray still up, and stands in waste for 20 s. That should be `tipped_outside_dump`, as it is without the stop, but it's paid as 200 t to waste.
+
+### For the owner to decide
+Each follows from README.md or NOTES.md, or from how the store recovers. Each was tried, and could hurt a user.
+- **A load that takes two tips can be underpaid.** A tips 80 t of 200 at crusher, waits for 5 minutes in its approach, and tips the other 120 t there. The load is 120 t, since the haul runs to its last visit.
+- **A slow shovel with a small bucket is shown idle as it loads.** With 18 t every 70 s, which is under 9% of capacity, a loading has 480 s of `loading`, and trucks waited for 300 s. With 20 t it has 700 s, and they waited for 100 s.
+- **Two low readings at a shovel split a load.** A laden truck that stands in S2's zone on its haul, and reads 0 t twice, has a `dump_missed` from S1, and its real load is credited to S2. A full truck that's switched off at S1 for an hour, and reads 0 t twice as it wakes, has an extra `dump_missed` too.
+- **One wrong zone can change a route.** Waste in the reading where the tray rises, or S2 in the one at 06:01:40, just after the first bucket, takes the load. Both count as observed, so a settlement can't correct them.
+- **A journal that's cut short after a kill loses what was at its end.** The server starts, says in its log that it removed some bytes, and answers from what's left. After a clean stop, it refuses to start.
+
+### Tried, and found right
+- Upgrades from the data of 16d819c and e75dc56, with a kill just after the first start. All four reports were as for a fresh store. Going back to e75dc56 after signing was refused, and lost nothing.
+- Each data file of a small store cut short, with a byte changed, and removed, after a kill and after a clean stop. Apart from the journal above, the server refused to start or gave the same reports. A linked data folder worked, and a second server on one folder was refused.
+- About 4,000 simulated loads, at a reading every 2 to 60 s, with 3 to 9 buckets, carryback, missed messages and one kind of scattered sensor fault. None was lost, counted twice, or given a wrong weight or place. Some lacked a shovel or a dump, and some with small buckets had the wrong loading time.
+- One gap of every length and place in a trip, in steps of 20 s, and one or three wrong readings at every place. What went wrong was of the kinds above, or a load that was never heard full.
+- Carryback with the scale dropping out as the tray rose, on the return, and after parking. It never became a load.
+- 720 trucks with wholly random readings and capacities of 1 to 1,000 t. No request failed, and their 11,622 cycles were the same under shifts of 12 hours and of 9 minutes.
+- A month of 60 trucks. Reports took under 0.1 s, and `/cycles` took 1 s where a truck had stood in a shovel's approach for 29 days.
+- The current shift, on each side of the 10 minutes for `aboard`, and reports for the years 2000 and 2999.
