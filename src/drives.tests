@@ -140,6 +140,23 @@ pub fn Drive.without_zone(take self, times: [Second]) -> Drive {
   self
 }
 
+// Has the readings from `first` to `last`, including both, give another zone.
+pub fn Drive.with_zone(take self, zone: Text?, first: Second, last: Second) -> Drive {
+  for edit entry in @readings {
+    if first <= entry.0 <= last { entry.1.zone = zone }
+  }
+
+  self
+}
+
+pub fn Drive.with_tray_up(take self, first: Second, last: Second) -> Drive {
+  for edit entry in @readings {
+    if first <= entry.0 <= last { entry.1.is_tray_raised = true }
+  }
+
+  self
+}
+
 fn Drive.stints(self) -> List<stints.Stint> {
   var all = stints.condense(@readings, capacity)
   lost_zones.restore(edit all, capacity, plan)
