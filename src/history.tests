@@ -143,7 +143,7 @@ test "a truck waits for each bucket, and is loading only within two minutes of o
 }
 
 // The loads that hourly reports on the drive would have between them.
-fn counted_hourly(drive: Drive) -> List<Hauled> {
+pub fn counted_hourly(drive: Drive) -> List<Hauled> {
   book = logbook_of(drive)
   var counted = List<Load>()
   for start in 0..drive.now by 3600 {
@@ -205,7 +205,7 @@ test "wild weights that are scattered over a shift change nothing that was haule
 }
 
 // This moves a drive across the edges of pages and hours.
-type Offset = Int where 0 <= it < 3_600
+pub type Offset = Int where 0 <= it < 3_600
 
 type Gap = Int where 121 <= it <= 40_000
 type Change = Int where -180 <= it <= 180  // in tenths of a tonne, up to a bucket

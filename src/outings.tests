@@ -1,0 +1,75 @@
+// Drawn trips from S1 to the crusher, which are heard throughout until a test spoils a sensor.
+import ./drives { Drive }
+import ./history { Offset, counted_hourly }
+import ./mine { Tonnes }
+import ./rounds { LoadTonnes, Share }
+import ./spans { Second }
+
+const zones: List<Text?> = ["S1", "S1-line", "S2", "ramp", "crusher", "waste", none]
+
+type ZoneIndex = Int where 0 <= it < 7
+
+// A zone that the truck crosses on its haul. It may stop there.
+data Crossing { zone: ZoneIndex, stops: Bool }
+
+data Outing {
+  offset: Offset,
+  tonnes: LoadTonnes,
+  crossings: List<Crossing>,
+  tips_slowly: Bool,
+  left_share: Share,
+} where crossings.size <= 3
+
+fn Outing.weight(self) -> Tonnes { Tonnes.units(@tonnes * 10) }
+fn Outing.left(self) -> Tonnes { Tonnes.units(@tonnes * @left_share / 100) }
+
+// Takes on the load, and hauls it to the edge of the crusher.
+fn Outing.haul(self, before: Drive) -> Drive {
+  var drive = before.haul("S1", @weight())
+  for crossing in @crossings {
+    since = drive.now
+    drive = drive.travel(10, @weight()).stand(if crossing.stops { 20 } else { 0 }, "", @weight())
+    drive = drive.travel(10, @weight()).with_zone(zones[crossing.zone], since, since + 30)
+  }
+
+  drive.travel(140, @weight())
+}
+
+// The tray rises after 20 seconds, and is still up at the end.
+fn Outing.tip(self, hauled: Drive, zone: Str) -> Drive {
+  var drive = hauled.stand(20, zone, @weight()).raise_tray(20, zone, @weight())
+  if @tips_slowly {
+    for thirds in [2, 1] {
+      falling = Tonnes.units((@weight() - @left()).units * thirds / 3)
+      drive = drive.raise_tray(10, zone, @left() + falling)
+    }
+  }
+
+  drive.raise_tray(20, zone, @left())
+}
+
+fn Outing.drive_on(self, before: Drive) -> Drive {
+  @tip(@haul(before), "crusher").travel(20, @left(), "crusher").travel(300, @left())
+}
+
+// It makes the trip twice, so the second begins with any carryback.
+fn Outing.twice(self) -> Drive { @drive_on(@drive_on(Drive { now: @offset }.travel(60, 0))) }
+
+// Keeps one reading in each run of this many seconds.
+fn Drive.heard_every(take self, seconds: Int) -> Drive {
+  @readings.retain(((at, _)) => at % seconds < 10)
+  self
+}
+
+test "whichever one reading has a wrong zone or tray, each load counts once" (outing: Outing) {
+  set_time_limit(5m)
+  steady = outing.twice().heard_every(each(10, 60))
+  for index, (at, reading) in steady.readings {
+    flipped = mine.Reading { ..reading, is_tray_raised: not reading.is_tray_raised }
+    for wrong in zones.map(zone => mine.Reading { ..reading, zone }) + [flipped] {
+      var drive = copy steady
+      drive.readings[index].1 = wrong
+      expect (at, wrong, drive.loads().size) == (at, wrong, 2)
+    }
+  }
+}
