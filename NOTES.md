@@ -20,6 +20,7 @@
 14. Only dispatchers settle, withdraw and sign.
 15. In one reply, all the cycles on a route have the same `route_cycles` and `route_median_seconds`.
 16. A cycle has the same two figures with or without `?truck=`.
+17. One wrong zone or tray reading in a fully heard trip never adds a load.
 
 ## Other rules
 **Readings**
@@ -58,6 +59,7 @@
 - Two weights are the same if they're less than a bucket apart, which is 9% of capacity.
 - A weight that drops out and comes back is the same load, unless while it was out the truck lowered its tray, left a dump, fell silent or came to a shovel. One low reading as the tray comes down, or just before a shovel, isn't enough to split it.
 - Whatever the tray, zone or radio did, it's the same load if its weight on the haul is back within 5 minutes of the last laden reading, and stays for a minute, give or take 30 seconds of stray weights. That takes at most three low readings in between, and no reading at a shovel.
+- A truck that's laden with its tray up, and is next heard laden at a shovel, has another load only after a gap. One of over 2 minutes will do. After one of over 30 seconds its tray has to be down, and it has to be a fifth lighter, or heard twice on each side of the gap.
 - It's a new load if the truck had a chance to dump as the weight went, drove empty for over a minute and at least four readings, and had a chance to load as it came back. A gap of over 30 seconds is a chance for either, a dump or a raised tray for the first, and a stop for the second.
 - A weight that lasts under a minute in all is jitter if the truck had no chance to be loaded, or to lose it. So is one that comes and goes, never stays for a minute, and is mostly gone. Once a truck may have dumped, a weight that's back for up to 30 seconds at a later tip is jitter too.
 - A destination is observed if the tray was up, or the weight went, inside a dump. If the weight went in a gap of up to 2 minutes, a dump on either side will do. But after more than 30 seconds it won't if there's another dump on the other side, or if the truck stood tipping somewhere else.

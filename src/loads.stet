@@ -119,7 +119,7 @@ fn load_in(stints: [Stint], trip: Trip, capacity: Capacity, plan: Plan) -> Load?
   if is_jitter(stints, laden, tip, shovel, fate, plan) { return none }
 
   last = stints[laden.last]
-  tonnes = weigh(stints[laden.first..=laden.last], plan)
+  tonnes = weigh(stints[laden.first..=laden.last], capacity, plan)
   dumping = dumping_span(stints, laden, tip, fate)
   gone_by = if trip.is_cut_off { trip.end } else { laden.last + 1 }
   counted_at = dumping?.start else if fate is :aboard { last.last } else { stints[gone_by].first }
@@ -337,9 +337,9 @@ fn laden_spells(stints: [Stint]) -> List<Int> {
 
 // The median weight on the haul. If the haul wasn't seen, it's the most that the truck weighed from
 // its last reading at the shovel on.
-pub fn weigh(carrying: [Stint], plan: Plan) -> Tonnes {
+pub fn weigh(carrying: [Stint], capacity: Capacity, plan: Plan) -> Tonnes {
   laden = carrying.filter(stint => stint.is_laden)
-  hauling = before_tipping(since_filled(laden, plan), plan)
+  hauling = before_tipping(since_filled(laden, capacity, plan), plan)
     .filter(stint => not stint.is_tray_raised and not plan.is_shovel(stint.zone))
   if median(hauling) is some(tonnes) { return tonnes }
 
@@ -348,9 +348,22 @@ pub fn weigh(carrying: [Stint], plan: Plan) -> Tonnes {
 }
 
 // A part load may be driven a long way before it's topped up.
-fn since_filled(laden: [Stint], plan: Plan) -> [Stint] {
-  untipped = laden[..laden.find_where(stint => stint.is_tray_raised) else laden.size]
-  laden[untipped.find_last_where(stint => stint.stands_at_shovel(plan)) else 0..]
+fn since_filled(laden: [Stint], capacity: Capacity, plan: Plan) -> [Stint] {
+  laden[untipped(laden, capacity).find_last_where(stint => stint.stands_at_shovel(plan)) else 0..]
+}
+
+// The stints before the first tip. A tray that comes straight down on the same load isn't one.
+fn untipped(laden: [Stint], capacity: Capacity) -> [Stint] {
+  for index, stint in laden {
+    if not stint.is_tray_raised { continue }
+    (some(last), some(next)) =
+      (laden.get(index - 1), laden.get(index + 1)) else return laden[..index]
+    if next.is_tray_raised or is_bucket_more(last.payload, than: next.payload, capacity) {
+      return laden[..index]
+    }
+  }
+
+  laden
 }
 
 // What sticks between two tips in one visit isn't the load's weight, however long it sits there.

@@ -236,6 +236,21 @@ test "one low weight as a laden truck comes to a shovel doesn't split its load" 
   expect summary(drive.with_weight(0, [each(320, 330, 340, 350)])) == ["200.0 S1 crusher"]
 }
 
+test "one false tray signal doesn't split a load that's then topped up, or make it lighter" {
+  half_full = Drive {}.stand(60, "S1", 100).travel(700, 100)
+  drive = half_full.stand(30, "S2", 100).stand(60, "S2", 200).travel(400, 200).tip("crusher", 0)
+  at = each(300, 750, 760)
+  expect summary(drive.with_tray_up(at, at)) == ["200.0 S1 crusher"]
+}
+
+test "a tip that's cut off by a gap ends its load, if the truck is next heard under a shovel" {
+  for (raised_seconds, gap, tonnes) in [(10, 121, 200), (10, 40, 120), (20, 40, 200)] {
+    back = loaded().raise_tray(raised_seconds, "crusher", 200).with_gap(gap)
+    drive = back.stand(20, "S2", Tonnes.units(tonnes * 10)).stand(60, "S2", 200).travel(300, 200)
+    expect summary(drive.tip("waste", 0)) == two_loads
+  }
+}
+
 test "a dump gets no load that was seen to be tipped somewhere else" {
   for drive in [
     loaded().dump("pad").raise_tray(10, "pad", 0).travel_raised(20, 0, "waste"),

@@ -3,7 +3,6 @@ import ./drives { Drive }
 import ./history { Offset, counted_hourly }
 import ./mine { Tonnes }
 import ./rounds { LoadTonnes, Share }
-import ./spans { Second }
 
 const zones: List<Text?> = ["S1", "S1-line", "S2", "ramp", "crusher", "waste", none]
 

@@ -71,20 +71,31 @@ pub fn ends_trip(stints: [Stint], index: Int, plan: Plan) -> Bool {
 
   comes_unseen = falls_silent and next.is_stopped and plan.site_near(stint.zone) != next.zone
   comes_empty = seems_empty(stints, index) or (next.is_stopped and was_just_empty(stints, index))
-  comes_back_to_shovel =
-    leaves and plan.is_shovel(next.zone) and (comes_empty or stint.is_tray_raised or comes_unseen)
+  comes_back_to_shovel = leaves
+    and plan.is_shovel(next.zone)
+    and (comes_empty or comes_unseen or finishes_tip(stint, next))
 
   // It was being loaded, and after a silence it's at an earlier bucket.
-  is_loading_anew = falls_silent
-    and plan.is_shovel(next.zone)
-    and next.reading_count >= 2
-    and next.payload * 5 < stint.payload * 4
+  is_loading_anew =
+    falls_silent and plan.is_shovel(next.zone) and next.reading_count >= 2 and lightens(stint, next)
 
   is_loading_anew
     or has_lowered_empty_tray
     or is_lost_while_dumping
     or is_ready_to_load
     or comes_back_to_shovel
+}
+
+fn lightens(stint: Stint, next: Stint) -> Bool { next.payload * 5 < stint.payload * 4 }
+
+// A raised tray has dumped nothing while the weight is heard to stay. A lapse leaves little time to
+// dump and load again, so it takes more than one reading's tray or zone to show that.
+fn finishes_tip(stint: Stint, next: Stint) -> Bool {
+  if not stint.is_tray_raised { return false }
+  if not next.is_laden or stint.is_silent_until(next) { return true }
+  stint.has_lapse_until(next)
+    and not next.is_tray_raised
+    and (lightens(stint, next) or min(stint.reading_count, next.reading_count) >= 2)
 }
 
 // Any other end is taken back if the load turns out to be still aboard.
@@ -122,7 +133,7 @@ fn is_still_aboard(
 ) -> Bool {
   if rules_out_dropout(stints, index, plan) { return false }
   last = start + (stints[start..=index].find_last_where(it => it.is_laden) else return false)
-  hauled = weight_aboard(stints[start..=last], plan) else return false
+  hauled = weight_aboard(stints[start..=last], capacity, plan) else return false
 
   var low_readings = 0
   for at in last + 1..stints.size {
@@ -157,9 +168,10 @@ fn shows(stint: Stint, weight: Tonnes, capacity: Capacity) -> Bool {
 }
 
 // What the truck is hauling at the end of these stints. It's none if any weight is only a wild one.
-fn weight_aboard(trip: [Stint], plan: Plan) -> Tonnes? {
+fn weight_aboard(trip: [Stint], capacity: Capacity, plan: Plan) -> Tonnes? {
   latest = trip.last_items(max_weighed_stints)
-  if prevails(latest.reversed(), it => it.is_laden) { loads.weigh(latest, plan) } else { none }
+  if not prevails(latest.reversed(), it => it.is_laden) { return none }
+  loads.weigh(latest, capacity, plan)
 }
 
 pub fn may_hide_dump(last: Stint, next: Stint, plan: Plan) -> Bool {
@@ -223,7 +235,7 @@ fn returns_with_new_load(
 ) -> Bool {
   last = stints[index]
   if not may_hide_cycle(last, stints[index + 1], plan) { return false }
-  hauled = weight_aboard(stints[start..=index], plan) else return false
+  hauled = weight_aboard(stints[start..=index], capacity, plan) else return false
   after = until_tipped(stints, index + 1, hauled, capacity, plan)
   if not prevails(after, it => it.is_laden) { return false }
 
