@@ -3,7 +3,7 @@
 import server/scenarios
 import ./drives { Drive }
 import ./main { dispatcher, send }
-import ./statements { as_truck, from, on_the_day, register, second, with_mine }
+import ./statements { as_truck, from, on_the_day, register, second, settled, sign, with_mine }
 
 with scenarios
 
@@ -65,4 +65,35 @@ test "one false tray signal, just before a truck drives past a shovel, doesn't s
   crossed: Text = each("waste", "ramp")
   drive = trips(1).in_zone(crossed, "06:04:50", "06:05:10").in_zone("S2", "06:05:20", "06:05:40")
   expect_one_load_to_crusher(drive.raised("06:05:10", "06:05:10"))
+}
+
+test "the loads of a truck whose GPS is out are unresolved, and can be settled and paid for" {
+  times: List<Text> = ["06:19:00", "06:29:30", "06:40:00"]
+  after_driving(trips(5).in_zone(none, "06:10:30", "06:41:50"), () => {
+    expect tonnage()
+      == ["S1 crusher 2 400.0"] + times.map(at => "null tipped_outside_dump 200.0 {at}")
+    expect cycle_times().size == 5
+    expect sign().status() == 409
+
+    for at in times { _ = settled("A", at, `"shovel":"S1","dump":"crusher"`) }
+    expect sign().status() == 200
+    expect rows(report("statement").at("lines"), ["shovel", "dump", "loads", "tonnes"])
+      == ["S1 crusher 5 1000.0"]
+  })
+}
+
+test "a load counts though its zone sticks, or it's tipped where it was loaded" {
+  from_s1: Text = "S1 tipped_outside_dump 200.0 06:19:00"
+  cases: List<(Drive, Text)> = [
+    (trips(2).in_zone("S1", "06:10:30", "06:20:50"), from_s1),
+    (trips(1).trip("S1", 200, "S1"), from_s1),
+    (trips(1).trip("ramp", 200, "ramp"), "null tipped_outside_dump 200.0 06:19:00"),
+    (trips(1).trip("crusher", 200, "crusher"), "null crusher 1 200.0"),
+  ]
+
+  (drive, second_load) = cases[each(0..4)]
+  after_driving(drive.trip("S1", 200, "crusher"), () => {
+    expect tonnage() == ["S1 crusher 2 400.0", second_load]
+    expect cycle_times() == ["06:08:30", "06:19:00", "06:29:30"]
+  })
 }
