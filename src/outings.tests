@@ -1,4 +1,5 @@
 // Drawn trips from S1 to the crusher, which are heard throughout until a test spoils a sensor.
+import random
 import ./drives { Drive }
 import ./history { Offset, counted_hourly }
 import ./mine { Tonnes }
@@ -70,5 +71,44 @@ test "whichever one reading has a wrong zone or tray, each load counts once" (ou
       drive.readings[index].1 = wrong
       expect (at, wrong, drive.loads().size) == (at, wrong, 2)
     }
+  }
+}
+
+// Gives each run of up to `longest` readings a zone that has nothing to do with where the truck is.
+fn Drive.with_any_zones(take self, longest: Int, edit rng: random.Rng) -> Drive {
+  var zone: Text? = none, left = 0
+  for edit entry in @readings {
+    if left == 0 {
+      (zone, left) = (zones[rng.below(zones.size)], 1 + rng.below(longest))
+    }
+
+    entry.1.zone = zone
+    left -= 1
+  }
+
+  self
+}
+
+test "whatever zones a truck reports, each load counts once, with its weight and its time" (
+  outing: Outing,
+  seed: u32,
+) {
+  var rng = random.new(seed)
+  steady = outing.twice()
+  real = steady.loads().map(load => (outing.weight(), load.counted_at))
+  for longest in [1, 5, 30, 100, 10_000] {
+    counted = counted_hourly(steady.with_any_zones(longest, edit rng))
+    expect (longest, counted.map(load => (load.tonnes, load.counted_at))) == (longest, real)
+  }
+}
+
+test "a weight that's held for just a minute and tipped is a load, whatever the zones" (seed: u32) {
+  var rng = random.new(seed)
+  empty = Drive {}.travel(100, 0).stand(30, "pad", 0)
+  held = if each(true, false) { empty.stand(50, "pad", 200) } else { empty.travel(50, 200) }
+  drive = held.raise_tray(10, "pad", 200).raise_tray(20, "pad", 0).travel(100, 0)
+  for longest in [1, 5, 10_000] {
+    counted = counted_hourly(drive.with_any_zones(longest, edit rng))
+    expect (longest, counted.map(load => load.tonnes)) == (longest, [200])
   }
 }
