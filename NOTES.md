@@ -21,6 +21,7 @@
 15. In one reply, all the cycles on a route have the same `route_cycles` and `route_median_seconds`.
 16. A cycle has the same two figures with or without `?truck=`.
 17. One wrong zone or tray reading in a fully heard trip never adds a load.
+18. Within the limits that README.md gives, a load that a truck is heard to hold for a minute and then tip counts once, or is listed once as unresolved, whatever zones it reports.
 
 ## Other rules
 **Readings**
@@ -55,24 +56,26 @@
 
 **Loads**
 - A truck is stopped below 2 km/h, and laden from 15% of its capacity. A load is at least 25%. Anything lighter is taken for mud, and is in no report.
-- A load weighs the median of its stints' medians on the haul, which is within the scale's jitter. The haul begins where the truck last stood at a shovel before any tip, and ends at the first tip of its last visit.
+- A load weighs the median of its stints' medians on the haul, which is within the scale's jitter. The haul begins where the truck last stood at a shovel before any tip, and ends at the first tip of its last visit. Buckets that come before the truck first moves aren't part of it, and if it never leaves a shovel's zone, the haul is its last steady drive.
 - Two weights are the same if they're less than a bucket apart, which is 9% of capacity.
 - A weight that drops out and comes back is the same load, unless while it was out the truck lowered its tray, left a dump, fell silent or came to a shovel. One low reading as the tray comes down, or just before a shovel, isn't enough to split it.
 - Whatever the tray, zone or radio did, it's the same load if its weight on the haul is back within 5 minutes of the last laden reading, and stays for a minute, give or take 30 seconds of stray weights. That takes at most three low readings in between, and no reading at a shovel.
 - A truck that's laden with its tray up, and is next heard laden at a shovel, has another load only after a gap. One of over 2 minutes will do. After one of over 30 seconds its tray has to be down, and it has to be a fifth lighter, or heard twice on each side of the gap.
 - It's a new load if the truck had a chance to dump as the weight went, drove empty for over a minute and at least four readings, and had a chance to load as it came back. A gap of over 30 seconds is a chance for either, a dump or a raised tray for the first, and a stop for the second.
+- A weight is held until the next reading, if that's within 30 seconds and it was heard at least four times. It's tipped if the tray is up within 2 minutes of its going, or just as it goes if it came on the move.
+- A weight that's never heard tipped, and never changes zone, is a load only if it's beside a silence, or if it came at a stop, was driven for 30 seconds, and went in a gap of over 30 seconds.
 - A weight that lasts under a minute in all is jitter if the truck had no chance to be loaded, or to lose it. So is one that comes and goes, never stays for a minute, and is mostly gone. Once a truck may have dumped, a weight that's back for up to 30 seconds at a later tip is jitter too.
 - A destination is observed if the tray was up, or the weight went, inside a dump. If the weight went in a gap of up to 2 minutes, a dump on either side will do. But after more than 30 seconds it won't if there's another dump on the other side, or if the truck stood tipping somewhere else.
 - A load counts at the moment its tray rose, or came into its dump already up, or else at its last laden reading. A truck that turns up empty after a gap of over 30 seconds, and tips in another zone, has a `dump_missed`.
 - An unresolved load is `tipped_outside_dump`, `dump_missed`, or still `aboard` a truck that has been silent for 10 minutes. It's listed in the shift when it was tipped, first seen to be gone, or last seen, respectively.
 - A load whose loading was missed is credited to a shovel if the truck was last heard standing there, within 10 minutes. Otherwise its route's shovel is null.
-- A load that two shovels filled is credited to the first, though each is shown loading.
+- A load that two shovels filled is credited to the first, though each is shown loading. A shovel gets no credit for a load that only stops in its zone to tip.
 - A truck that falls silent on the haul for over 15 minutes, and comes back laden, has the same load only if it was last heard standing and has the same weight. Otherwise the first load is `dump_missed` as the silence ends, and the second is one whose loading was missed. That goes for a shovel's approach too, but not for its own zone.
 - If that silence began with the tray up in a dump, the load was dumped there. A truck that's next heard in the same dump has another only if it's a bucket heavier.
-- A standing truck whose zone drops out hasn't left its shovel, for its loading and waiting as well as its load. That lasts until it moves, tips out a bucket or more, or comes out of a gap that much lighter. It outlasts a silence only if the shovel's zone then comes back before anything else changes. Any other reading with no zone is taken to be on a road.
+- A standing truck whose zone drops out hasn't left its shovel, for its loading and waiting as well as its load. That lasts until it moves, tips out a bucket or more, or comes out of a gap that much lighter. It outlasts a silence only if the shovel's zone then comes back before anything else changes. A tray that's up meanwhile is believed only if the weight then falls. Any other reading with no zone is taken to be on a road.
 
 **Carryback**
-- What a truck drives away with is the median of its next 2 minutes of readings. In a dump, it drives away when it leaves the zone or is last heard, so two tips in one visit are one load. The last that lightens the truck decides the shift.
+- What a truck drives away with is the median of its next 2 minutes of readings. In a dump, it drives away when it leaves the zone or is last heard, so two tips in one visit are one load. The last that lightens the truck decides the shift. It has also driven away if it moves, has under half for a minute, and is then loaded without leaving the dump's zone.
 - A load has also gone if its weight falls under half inside a dump, across a gap of over 30 seconds, or by the time that the truck comes to a shovel. If the weight comes back, the rule for one that drops out applies.
 - If under half of a load turns up after missed messages, however long, the load is `dump_missed`. What's then tipped before any shovel is its carryback.
 - A truck with carryback is laden again from a bucket on top of it at a shovel, or from 15% of its capacity elsewhere. One that's left with under 15% is empty, even if that's half of a small load.

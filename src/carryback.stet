@@ -391,9 +391,30 @@ fn Tray.left_by_dump(self, stints: [Stint], index: Int, plan: Plan) -> Tonnes? {
     none => true
   }
 
-  if not (is_last_heard or drives_away(last, stint, plan)) { return none }
-  left = settled_weight(stints, index, plan)
-  if @is_under_half(left) { left } else { none }
+  if is_last_heard or drives_away(last, stint, plan) {
+    left = settled_weight(stints, index, plan)
+    if @is_under_half(left) { return left }
+  }
+
+  kept = try @left_under_next_load(stints, index, plan)
+  if @is_under_half(kept) { kept } else { none }
+}
+
+// A truck whose zone sticks at a dump never seems to leave it. If it has moved, been light for
+// longer than jitter lasts, and is loaded again after this stint, returns what it had.
+fn Tray.left_under_next_load(self, stints: [Stint], index: Int, plan: Plan) -> Tonnes? {
+  proved require @is_valid()
+
+  (stint, next) = (stints[index], try stints.get(index + 1))
+  light = stints[@unseen_from..=index]
+  latest = light.last_items(max_settling_stints)
+  is_reloaded = plan.is_dump(stint.zone)
+    and next.is_stopped
+    and not (stint.is_tray_raised or next.is_tray_raised or @is_under_half(next.payload))
+    and stint.last - light[0].first >= max_jitter_seconds
+    and latest.any(it => not it.is_stopped)
+    and not @is_under_half(settled_weight(stints, index + 1, plan))
+  if is_reloaded { median(latest) } else { none }
 }
 
 // A truck may tip again until it has left the dump.

@@ -151,3 +151,9 @@ test "a load that comes out of a long silence has its own half" {
   lighter = hauling().travel(600, 200).silent(7_200).travel(400, 130)
   expect summary(lighter.tip("waste", 65)) == ["200.0 S1 dump_missed", "130.0 ? aboard"]
 }
+
+test "a truck whose zone sticks at a dump has each of its loads, whatever stays in its tray" {
+  left = Tonnes.units(each(600, 900, 999))
+  drive = hauling().tip("crusher", left).haul("S1", 200).tip("crusher", left)
+  expect summary(drive.with_zone("waste", 0, drive.now)) == ["200.0 ? waste", "200.0 ? waste"]
+}

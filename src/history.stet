@@ -61,7 +61,7 @@ pub fn History.read(
     stints = all[first..end]
 
     starts = sure_trip_starts(stints, plan)
-    if not has_last and not starts.any(start => stints[start - 1].last >= span.end) {
+    if not has_last and not starts.any(start => closes(stints, start, span, plan)) {
       pages_after *= 2
       continue
     }
@@ -91,6 +91,14 @@ fn sure_trip_starts(stints: [Stint], plan: Plan) -> List<Int> {
   }
 
   starts
+}
+
+// Whether the trips before `start` cover the span, and no later stints could change their loads.
+// One low weight can end a trip at a shovel, so there it takes a few more to show that a load had
+// gone.
+fn closes(stints: [Stint], start: Int, span: Span, plan: Plan) -> Bool {
+  stints[start - 1].last >= span.end
+    and (start + trips.stints_needed <= stints.size or not plan.is_shovel(stints[start].zone))
 }
 
 // The span's first cycle, if it has one, begins where the load before it was dumped.

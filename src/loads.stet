@@ -3,7 +3,7 @@ import ./mine { Capacity, Plan, Tonnes }
 import ./spans { Second, Span }
 import ./stints {
   Stint, are_in_order, in_order, is_bucket_more, max_jitter_seconds, max_stray_seconds, median,
-  span_of,
+  span_of, max_burst, outlasts_burst,
 }
 import ./trips { Trip }
 
@@ -116,7 +116,10 @@ fn load_in(stints: [Stint], trip: Trip, capacity: Capacity, plan: Plan) -> Load?
   tip = tip_run(stints, trip, laden)
   shovel = origin(stints, trip, laden, plan)
   fate = fate_of(stints, trip, laden, tip, plan)
-  if is_jitter(stints, laden, tip, shovel, fate, plan) { return none }
+  is_sure = is_tipped(stints, laden, tip, fate)
+    and is_held(stints, trip, laden)
+    and not is_fragment(stints, trip, laden, plan)
+  if not is_sure and is_jitter(stints, laden, tip, shovel, fate, plan) { return none }
 
   last = stints[laden.last]
   tonnes = weigh(stints[laden.first..=laden.last], capacity, plan)
@@ -172,10 +175,29 @@ fn laden_run(stints: [Stint], trip: Trip, plan: Plan) -> Run? {
   before_end = stints[trip.start..=run.last]
   if before_end.find_where(stint => stint.is_laden and stint.stands_at_shovel(plan))
       is some(found) {
-    run.first = trip.start + found
+    // A shovel where the truck only stops to tip hasn't loaded it.
+    at = trip.start + found
+    stop_end = trip.start + stop_around(stints[trip.start..trip.end], found).last
+    only_tips = stop_end >= run.last and stints[at..=stop_end].any(it => it.is_tray_raised)
+    if at < run.first or not only_tips { run.first = at }
   }
 
   run
+}
+
+// The stints in which the truck stands without a break. Its zone may flicker while it's heard.
+fn stop_around(stints: [Stint], index: Int) -> Run {
+  var stop = Run { first: index, last: index }
+  while stands_on(stints, stop.first - 1) { stop.first -= 1 }
+  while stands_on(stints, stop.last) { stop.last += 1 }
+  stop
+}
+
+fn stands_on(stints: [Stint], index: Int) -> Bool {
+  (some(stint), some(next)) = (stints.get(index), stints.get(index + 1)) else return false
+  stint.is_stopped
+    and next.is_stopped
+    and (stint.zone == next.zone or not stint.has_lapse_until(next))
 }
 
 // Whether the weight at `index` is a brief one, on a truck that may have dumped since it was
@@ -272,8 +294,72 @@ fn dump_among(stints: [Stint], plan: Plan) -> Text? {
   (try stints.first_where(stint => plan.is_dump(stint.zone))).zone
 }
 
-// A real load has more than one reading to show for it, and is taken somewhere. If it's brief,
-// the truck also needs to have had a chance to pick it up, and to have kept it.
+// A weight that came on the move may be wild, so then the tray has to be up just as it goes.
+fn is_tipped(stints: [Stint], laden: Run, tip: Run?, fate: Fate) -> Bool {
+  raised = tip else return false
+  fate is :dumped(_) | :tipped_outside_dump
+    and (stints[laden.first].is_stopped or raised.first - 1 <= laden.last <= raised.last)
+}
+
+// Whether the truck was laden for a minute.
+fn is_held(stints: [Stint], trip: Trip, laden: Run) -> Bool {
+  // It may have been laden before it came to a shovel's zone, even in the last stint of the trip
+  // before.
+  var first = laden.first
+  while first > max(trip.start - 1, 0) and stints[first - 1].is_laden {
+    if stints[first - 1].has_lapse_until(stints[first]) { break }
+    first -= 1
+  }
+
+  // A weight holds until the next reading, unless it may be just a burst.
+  (held, last) = (stints[first..=laden.last], stints[laden.last])
+  holds_on = laden_count(held) > max_burst
+    and stints.get(laden.last + 1) is some(next)
+    and not last.has_lapse_until(next)
+  after = if holds_on { span_of(stints, laden.last).end - last.last } else { 0 }
+  laden_spells(held).sum() + after >= max_jitter_seconds and not is_scattered(held)
+}
+
+// Whether this only stood, and may be part of the load before or after it, which wild low weights
+// have cut off. A shovel is the one thing that could have given the truck a new load so soon.
+fn is_fragment(stints: [Stint], trip: Trip, laden: Run, plan: Plan) -> Bool {
+  if is_driven(stints[laden.first..=laden.last]) { return false }
+
+  ahead = stints[trip.end..].first_items(trips.stints_needed)
+  if ahead.find_where(it => it.is_laden) is some(found)
+      and is_dropout(stints[laden.last..=trip.end + found]) {
+    return true
+  }
+
+  from = max(trip.start - trips.stints_needed, 0)
+  earlier = from + (stints[from..trip.start].find_last_where(it => it.is_laden) else return false)
+  is_soon = stints[laden.first].first - stints[earlier].last <= max_jitter_seconds
+  (is_soon or is_dropout(stints[earlier..=laden.first]))
+    and not plan.is_shovel(stints[laden.first].zone)
+}
+
+// Whether there's only a burst of readings between the first stint and the last, and no silence.
+fn is_dropout(stints: [Stint]) -> Bool {
+  stints[1..stints.size - 1].sum(stint => stint.reading_count) <= max_burst
+    and every i in 1..stints.size { not stints[i - 1].is_silent_until(stints[i]) }
+}
+
+// Whether the weight stays aboard on the move for longer than a burst lasts.
+fn is_driven(carrying: [Stint]) -> Bool {
+  var seconds = 0
+  for index, stint in carrying {
+    if stint.is_laden and not stint.is_stopped { seconds += span_of(carrying, index).seconds() }
+  }
+
+  outlasts_burst(laden_count(carrying), seconds)
+}
+
+fn laden_count(stints: [Stint]) -> Int {
+  stints.sum(stint => if stint.is_laden { stint.reading_count } else { 0 })
+}
+
+// Any other real load has more than one reading to show for it, and is taken somewhere. If it's
+// brief, the truck also needs to have had a chance to pick it up, and to have kept it.
 fn is_jitter(
   stints: [Stint],
   laden: Run,
@@ -289,21 +375,27 @@ fn is_jitter(
   came_unseen = not plan.is_shovel(first.zone)
     and (laden.first == 0 or stints[laden.first - 1].is_silent_until(first))
   went_unseen = last == stints.size - 1 or stints[last].is_silent_until(stints[last + 1])
-  spells = laden_spells(stints[laden.first..=laden.last])
-  is_brief = spells.sum() < max_jitter_seconds
-  is_scattered = spells.all(seconds => seconds < max_jitter_seconds)
-    and spells.sum() * 2 < stints[laden.last].last - first.first
+  carrying = stints[laden.first..=laden.last]
+  is_brief = laden_spells(carrying).sum() < max_jitter_seconds
 
   loaded_in = shovel else line_before_lapse(stints, laden.first, plan)
   has_left_shovel = loaded_in is not none and loaded_in != stints[last].zone and not is_brief
-  may_have_moved = first.zone != stints[last].zone or came_unseen or went_unseen or has_left_shovel
+  is_driven_into_lapse = first.is_stopped
+    and is_driven(carrying)
+    and stints.get(last + 1) is some(next)
+    and stints[last].has_lapse_until(next)
+  may_have_moved = first.zone != stints[last].zone
+    or came_unseen
+    or went_unseen
+    or has_left_shovel
+    or is_driven_into_lapse
 
   vanished = fate is :dump_missed and not stints[last].has_lapse_until(stints[last + 1])
   is_explained = (shovel is not none and not vanished)
     or (came_unseen and fate is :dumped(_) | :tipped_outside_dump)
   signs.sum(stint => stint.reading_count) < 2
     or not may_have_moved
-    or is_scattered
+    or is_scattered(carrying)
     or (is_brief and not is_explained)
 }
 
@@ -318,6 +410,13 @@ fn line_before_lapse(stints: [Stint], index: Int, plan: Plan) -> Text? {
   }
 
   none
+}
+
+// Whether the weight comes and goes, never stays for a minute, and is mostly gone.
+fn is_scattered(carrying: [Stint]) -> Bool {
+  spells = laden_spells(carrying)
+  spells.all(seconds => seconds < max_jitter_seconds)
+    and spells.sum() * 2 < carrying[carrying.size - 1].last - carrying[0].first
 }
 
 // For how many seconds the truck was laden, each time that it was. The time in between doesn't
@@ -341,10 +440,28 @@ pub fn weigh(carrying: [Stint], capacity: Capacity, plan: Plan) -> Tonnes {
   laden = carrying.filter(stint => stint.is_laden)
   hauling = before_tipping(since_filled(laden, capacity, plan), plan)
     .filter(stint => not stint.is_tray_raised and not plan.is_shovel(stint.zone))
-  if median(hauling) is some(tonnes) { return tonnes }
+  if median(without_buckets(hauling, capacity)) is some(tonnes) { return tonnes }
+  if haul_in_stuck_zone(laden, capacity, plan) is some(haul) { return haul.payload }
 
-  full_from = laden.find_last_where(stint => plan.is_shovel(stint.zone)) else 0
+  tipping_from = laden.find_last_where(it => not (it.is_stopped and it.is_tray_raised)) else 0
+  full_from = laden[..=tipping_from].find_last_where(stint => plan.is_shovel(stint.zone)) else 0
   laden[full_from..].map(stint => stint.payload).max() else panic("a load has a laden stint")
+}
+
+// A loading that's in no shovel's zone would pass for part of the haul, and may be longer.
+fn without_buckets(hauling: [Stint], capacity: Capacity) -> List<Stint> {
+  steady = hauling.last_where(it => it.is_steady()) else return copy hauling
+  full = min(steady.payload, hauling[hauling.size - 1].payload)
+  set_off = hauling.find_where(it => not it.is_stopped) else hauling.size
+  hauling[..set_off].filter(it => not is_bucket_more(full, than: it.payload, capacity))
+    + hauling[set_off..]
+}
+
+// If a load is tipped without leaving a shovel's zone, its haul is its last steady drive.
+fn haul_in_stuck_zone(laden: [Stint], capacity: Capacity, plan: Plan) -> read Stint? {
+  before = untipped(laden, capacity)
+  if before.size == laden.size or not laden.all(it => plan.is_shovel(it.zone)) { return none }
+  before.last_where(it => not it.is_stopped and it.is_steady())
 }
 
 // A part load may be driven a long way before it's topped up.

@@ -404,3 +404,43 @@ test "one reading with no zone, between two at a shovel, is there whatever the g
   lost = begun.raise_tray(10, "S1", 100).without_zone([begun.now]).silent(each(0, 60, 1_000))
   expect summary(lost.stand(60, "S1", 200).travel(300, 200).tip("waste", 0)) == ["200.0 S1 waste"]
 }
+
+test "a weight that never changes zone is a load only if it's held for a minute and tipped" {
+  zone = each("pad", "S1", "crusher")
+  empty = Drive {}.travel(100, 0, zone).stand(30, zone, 0)
+  for (held, count) in [(50, 0), (60, 1)] {
+    drive = empty.stand(held, zone, 200).raise_tray(20, zone, 0).travel(100, 0, zone)
+    expect (held, drive.loads().size) == (held, count)
+  }
+
+  expect summary(empty.stand(600, zone, 200).stand(60, zone, 0).travel(100, 0, zone)) == []
+  wild = empty.travel(600, 200, zone).travel(60, 0, zone)
+  expect summary(wild.raise_tray(each(0, 20), zone, 0).travel(100, 0, zone)) == []
+}
+
+test "a load that never changes zone is listed if its tip falls in a lapse" {
+  hauled = Drive {}.travel(100, 0).load("ramp").travel(300, 200)
+  expect summary(hauled.silent(80).travel(100, 0)) == ["200.0 ? dump_missed"]
+}
+
+test "wild low weights don't make two loads of one that stands still" {
+  full = Drive {}.travel(60, 0).load("S1").stand(60, "S1", 200)
+  low = full.raise_tray(10, "S1", 0).stand(each(0, 20), "S1", 0).with_gap(each(10, 60))
+  glitched = low.stand(60, "S1", 200).travel(300, 200)
+  expect summary(glitched.tip("waste", 0)) == ["200.0 S1 waste"]
+
+  stuck = loaded().raise_tray(20, "crusher", 200).stand(20, "crusher", 0)
+  expect summary(stuck.stand(90, "crusher", 120).tip("crusher", 0)) == ["200.0 S1 crusher"]
+}
+
+test "a slow loading in no shovel's zone isn't weighed as part of the haul" {
+  zone = each("ramp", "S1")
+  begun = Drive {}.travel(60, 0, zone).stand(900, zone, 100).stand(60, zone, 200)
+  drive = begun.travel(each(0, 100), 200, zone).dump(zone).travel(60, 0, zone)
+  expect drive.loads().map(load => load.tonnes) == [200]
+}
+
+test "a shovel gets no credit for a load that's only tipped in its zone" {
+  drive = Drive {}.travel(60, 0).load("stockpile").travel(300, 200).tip("S1", 0)
+  expect summary(drive) == ["200.0 ? tipped_outside_dump"]
+}

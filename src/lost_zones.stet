@@ -15,8 +15,9 @@ pub fn restore(edit stints: [Stint], capacity: Capacity, plan: Plan) {
     zone = stints[index - 1].zone
     has_stayed = stints[index - 1].is_stopped or stints.get(index + 1)?.zone == zone
     if has_stayed and plan.is_shovel(zone) {
-      // Nothing was tipped, so a raised tray was part of the same fault.
-      stints[index] = Stint { ..stints[index], zone, is_tray_raised: false }
+      // Unless the weight then goes, a raised tray was part of the same fault.
+      is_tray_raised = stints[index].is_tray_raised and is_lighter_after(stints, index, capacity)
+      stints[index] = Stint { ..stints[index], zone, is_tray_raised }
     }
   }
 }
@@ -38,7 +39,11 @@ fn may_have_stayed(stints: [Stint], index: Int, capacity: Capacity, plan: Plan) 
   if is_lighter and last.has_lapse_until(stint) { return false }
 
   next = stints.get(index + 1) else stint
-  tips = stint.is_tray_raised
-    and (is_lighter or is_bucket_more(last.payload, than: next.payload, capacity))
+  tips = stint.is_tray_raised and (is_lighter or is_lighter_after(stints, index, capacity))
   plan.is_shovel(next.zone) or not (tips or last.is_silent_until(stint))
+}
+
+fn is_lighter_after(stints: [Stint], index: Int, capacity: Capacity) -> Bool {
+  next = stints.get(index + 1) else return false
+  is_bucket_more(stints[index - 1].payload, than: next.payload, capacity)
 }

@@ -95,10 +95,16 @@ test "whatever zones a truck reports, each load counts once, with its weight and
 ) {
   var rng = random.new(seed)
   steady = outing.twice()
-  real = steady.loads().map(load => (outing.weight(), load.counted_at))
+  rises = steady.loads().map(load => load.counted_at)
   for longest in [1, 5, 30, 100, 10_000] {
-    counted = counted_hourly(steady.with_any_zones(longest, edit rng))
-    expect (longest, counted.map(load => (load.tonnes, load.counted_at))) == (longest, real)
+    drive = steady.with_any_zones(longest, edit rng)
+    counted = counted_hourly(drive)
+    expect (longest, counted.map(load => load.tonnes)) == (longest, List.filled(2, outing.weight()))
+    for index, rose_at in rises {
+      // A tray that rises with no zone, at what seems a shovel, is believed once the weight falls.
+      is_doubted = drive.readings.any(((at, reading)) => at == rose_at and reading.zone is none)
+      expect rose_at <= counted[index].counted_at <= rose_at + (if is_doubted { 20 } else { 0 })
+    }
   }
 }
 

@@ -56,6 +56,8 @@ fn Stint.new(at: Second, reading: Reading, capacity: Capacity) -> Stint {
 pub fn Stint.is_silent_until(self, next: Stint) -> Bool { next.first - @last > max_gap }
 pub fn Stint.has_lapse_until(self, next: Stint) -> Bool { next.first - @last > max_steady_gap }
 
+pub fn Stint.is_steady(self) -> Bool { outlasts_burst(@reading_count, @last - @first) }
+
 pub fn Stint.stands_at_shovel(self, plan: Plan) -> Bool { @is_stopped and plan.is_shovel(@zone) }
 pub fn Stint.tips_in_dump(self, plan: Plan) -> Bool { @is_tray_raised and plan.is_dump(@zone) }
 

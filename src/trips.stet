@@ -10,7 +10,8 @@ import ./stints {
   Stint, is_bucket_more, is_same_weight, max_burst, max_jitter_seconds, max_stray_seconds, span_of,
 }
 
-// Whether a trip starts at a stint depends on this many before it.
+// Whether a trip starts at a stint depends on this many before it. Whether it has a load depends on
+// as many on each side.
 pub const stints_needed = 3
 
 // A silence of more than this many seconds has room for a dump and another loading.
