@@ -1,16 +1,22 @@
 // Drawn trips from S1 to the crusher, which are heard throughout until a test spoils a sensor.
 import random
-import ./drives { Drive }
+import ./drives { Drive, plan }
 import ./history { Offset, counted_hourly }
 import ./mine { Tonnes }
 import ./rounds { LoadTonnes, Share }
+import ./loads
 
 const zones: List<Text?> = ["S1", "S1-line", "S2", "ramp", "crusher", "waste", none]
 
 type ZoneIndex = Int where 0 <= it < 7
 
-// A zone that the truck crosses on its haul. It may stop there.
+// A zone that the truck crosses. It may stop there.
 data Crossing { zone: ZoneIndex, stops: Bool }
+
+fn Crossing.after(self, before: Drive, payload: Tonnes) -> Drive {
+  entered = before.travel(10, payload).stand(if @stops { 20 } else { 0 }, "", payload)
+  entered.travel(10, payload).with_zone(zones[@zone], before.now, before.now + 30)
+}
 
 data Outing {
   offset: Offset,
@@ -26,12 +32,7 @@ fn Outing.left(self) -> Tonnes { Tonnes.units(@tonnes * @left_share / 100) }
 // Takes on the load, and hauls it to the edge of the crusher.
 fn Outing.haul(self, before: Drive) -> Drive {
   var drive = before.haul("S1", @weight())
-  for crossing in @crossings {
-    since = drive.now
-    drive = drive.travel(10, @weight()).stand(if crossing.stops { 20 } else { 0 }, "", @weight())
-    drive = drive.travel(10, @weight()).with_zone(zones[crossing.zone], since, since + 30)
-  }
-
+  for crossing in @crossings { drive = crossing.after(drive, @weight()) }
   drive.travel(140, @weight())
 }
 
@@ -116,5 +117,43 @@ test "a weight that's held for just a minute and tipped is a load, whatever the 
   for longest in [1, 5, 10_000] {
     counted = counted_hourly(drive.with_any_zones(longest, edit rng))
     expect (longest, counted.map(load => load.tonnes)) == (longest, [200])
+  }
+}
+
+type Few = Int where 0 <= it <= 3
+type Lead = Int where 0 <= it <= 70  // in tens of seconds, as far back as before the loading
+
+// The tray is up from some time before the tip, and stays up as the truck crosses more zones. What
+// it has left may fall out in any of them.
+data Jam { lead: Lead, place: ZoneIndex, after: List<Crossing>, keeps_left_for: Few }
+  where after.size <= 3
+
+test "however long a tray stays up, its load goes where the truck stood as the weight went" (
+  outing: Outing,
+  jam: Jam,
+) {
+  hauled = outing.haul(Drive { now: outing.offset }.travel(60, 0))
+  place = zones[jam.place]
+  tipped = outing.tip(hauled, "").with_zone(place, hauled.now, hauled.now + 80)
+  var drive = tipped.travel(10, outing.left())
+  for index, crossing in jam.after {
+    drive = crossing.after(drive, if index < jam.keeps_left_for { outing.left() } else { 0 })
+  }
+
+  raised = drive.with_tray_up(hauled.now + 20 - jam.lead * 10, drive.now)
+  found = raised.travel(300, raised.payload()).loads()
+  fate: loads.Fate = if place is some(dump) and plan.is_dump(dump) {
+    :dumped(dump)
+  } else {
+    :tipped_outside_dump
+  }
+
+  expect found.map(load => (load.tonnes, load.fate)) == [(outing.weight(), fate)]
+
+  // It's dumping at no other stop.
+  for (at, reading) in raised.readings {
+    if reading.speed == 0 and found[0].dumping is some(dumping) and dumping.has(at) {
+      expect hauled.now <= at < tipped.now
+    }
   }
 }
