@@ -56,7 +56,7 @@
 
 **Loads**
 - A truck is stopped below 2 km/h, and laden from 15% of its capacity. A load is at least 25%. Anything lighter is taken for mud, and is in no report.
-- A load weighs the median of its stints' medians on the haul, which is within the scale's jitter. The haul begins where the truck last stood at a shovel before any tip, and ends at the first tip of its last visit. Buckets that come before the truck first moves aren't part of it, and if it never leaves a shovel's zone, the haul is its last steady drive.
+- A load weighs the median of its stints' medians on the haul, which is within the scale's jitter. The haul begins where the truck last stood at a shovel before any tip, and ends at the first tip of its last visit. Buckets that come before the truck first moves aren't part of it, and if it never leaves a shovel's zone, the haul is its heaviest steady drive.
 - Two weights are the same if they're less than a bucket apart, which is 9% of capacity.
 - A weight that drops out and comes back is the same load, unless while it was out the truck lowered its tray, left a dump, fell silent or came to a shovel. One low reading as the tray comes down, or just before a shovel, isn't enough to split it.
 - Whatever the tray, zone or radio did, it's the same load if its weight on the haul is back within 5 minutes of the last laden reading, and stays for a minute, give or take 30 seconds of stray weights. That takes at most three low readings in between, and no reading at a shovel.
@@ -66,6 +66,8 @@
 - A weight that's never heard tipped, and never changes zone, is a load only if it's beside a silence, or if it came at a stop, was driven for 30 seconds, and went in a gap of over 30 seconds.
 - A weight that lasts under a minute in all is jitter if the truck had no chance to be loaded, or to lose it. So is one that comes and goes, never stays for a minute, and is mostly gone. Once a truck may have dumped, a weight that's back for up to 30 seconds at a later tip is jitter too.
 - A destination is observed if the tray was up, or the weight went, inside a dump. If the weight went in a gap of up to 2 minutes, a dump on either side will do. But after more than 30 seconds it won't if there's another dump on the other side, or if the truck stood tipping somewhere else.
+- For the stop that's a load's tip, the weight goes when it falls under half, and is back if it's then heard four times, or more often than it was low. The truck need only be standing with its tray up on one side of that. If the stop has no zone, a dump that the truck drives straight into or out of with its tray up will do.
+- If a tray was already up at an earlier stop, a load that's tipped outside a dump counts as the truck stops to tip it. Dumping ends at the next stop, unless that's in the same visit to a dump.
 - A load counts at the moment its tray rose, or came into its dump already up, or else at its last laden reading. A truck that turns up empty after a gap of over 30 seconds, and tips in another zone, has a `dump_missed`.
 - An unresolved load is `tipped_outside_dump`, `dump_missed`, or still `aboard` a truck that has been silent for 10 minutes. It's listed in the shift when it was tipped, first seen to be gone, or last seen, respectively.
 - A load whose loading was missed is credited to a shovel if the truck was last heard standing there, within 10 minutes. Otherwise its route's shovel is null.
@@ -75,7 +77,7 @@
 - A standing truck whose zone drops out hasn't left its shovel, for its loading and waiting as well as its load. That lasts until it moves, tips out a bucket or more, or comes out of a gap that much lighter. It outlasts a silence only if the shovel's zone then comes back before anything else changes. A tray that's up meanwhile is believed only if the weight then falls. Any other reading with no zone is taken to be on a road.
 
 **Carryback**
-- What a truck drives away with is the median of its next 2 minutes of readings. In a dump, it drives away when it leaves the zone or is last heard, so two tips in one visit are one load. The last that lightens the truck decides the shift. It has also driven away if it moves, has under half for a minute, and is then loaded without leaving the dump's zone.
+- What a truck drives away with is the median of its next 2 minutes of readings. In a dump, it drives away when it leaves the zone or is last heard, so two tips in one visit are one load. The last that lightens the truck decides the shift. It has also driven away if it moves, has under half for a minute, and is then loaded.
 - A load has also gone if its weight falls under half inside a dump, across a gap of over 30 seconds, or by the time that the truck comes to a shovel. If the weight comes back, the rule for one that drops out applies.
 - If under half of a load turns up after missed messages, however long, the load is `dump_missed`. What's then tipped before any shovel is its carryback.
 - A truck with carryback is laden again from a bucket on top of it at a shovel, or from 15% of its capacity elsewhere. One that's left with under 15% is empty, even if that's half of a small load.

@@ -114,16 +114,17 @@ fn load_in(stints: [Stint], trip: Trip, capacity: Capacity, plan: Plan) -> Load?
 
   laden = try laden_run(stints, trip, plan)
   tip = tip_run(stints, trip, laden)
+  tonnes = weigh(stints[laden.first..=laden.last], capacity, plan)
+  stop = if tip is some(raised) { tipping_stop(stints, raised, tonnes) } else { none }
   shovel = origin(stints, trip, laden, plan)
-  fate = fate_of(stints, trip, laden, tip, plan)
+  fate = fate_of(stints, trip, laden, tip, stop, plan)
   is_sure = is_tipped(stints, laden, tip, fate)
     and is_held(stints, trip, laden)
     and not is_fragment(stints, trip, laden, plan)
   if not is_sure and is_jitter(stints, laden, tip, shovel, fate, plan) { return none }
 
   last = stints[laden.last]
-  tonnes = weigh(stints[laden.first..=laden.last], capacity, plan)
-  dumping = dumping_span(stints, laden, tip, fate)
+  dumping = dumping_span(stints, laden, tip.map(run => only_at(stop, run, stints, plan)), fate)
   gone_by = if trip.is_cut_off { trip.end } else { laden.last + 1 }
   counted_at = dumping?.start else if fate is :aboard { last.last } else { stints[gone_by].first }
   Load {
@@ -245,6 +246,59 @@ fn tip_limit(stints: [Stint], trip: Trip, laden: Run) -> Int {
   next + (moved_on else return trip.end)
 }
 
+// Where the truck stood with its tray up as the weight went, which it did just after `last_full`.
+data TippingStop { standing: Run, last_full: Int }
+
+// This is none if the truck was moving then, or the tray was down.
+fn tipping_stop(stints: [Stint], tip: Run, tonnes: Tonnes) -> TippingStop? {
+  last_full = try last_before_fall(stints, tip, tonnes)
+  raised = stints[tip.first..=tip.last]
+  sides = [last_full - tip.first, last_full + 1 - tip.first].filter(
+    at => raised.get(at) is some(stint) and stint.is_stopped
+  )
+  standing = Run {
+    first: tip.first + stop_around(raised, try sides.first()).first,
+    last: tip.first + stop_around(raised, try sides.last()).last,
+  }
+
+  TippingStop { standing, last_full }
+}
+
+// The stint after which the weight falls under half, if that's during the tip or at either end of
+// it. A weight is back once it outnumbers the low readings before it, or outlasts a burst.
+fn last_before_fall(stints: [Stint], tip: Run, tonnes: Tonnes) -> Int? {
+  var last_full = tip.first - 1, shortfall = 0
+  for index in tip.first..=tip.last {
+    count = stints[index].reading_count
+    if not has_half(stints[index], tonnes) {
+      shortfall = min(shortfall + count, max_burst)
+    } else if count > shortfall {
+      (last_full, shortfall) = (index, 0)
+    } else {
+      shortfall -= count
+    }
+  }
+
+  (last, next) = (try stints.get(last_full), try stints.get(last_full + 1))
+  if has_half(last, tonnes) and not has_half(next, tonnes) { last_full } else { none }
+}
+
+fn has_half(stint: Stint, tonnes: Tonnes) -> Bool { stint.is_laden and stint.payload * 2 >= tonnes }
+
+// The part of `tip` that takes in no stop but this one, or others in the same visit to a dump.
+fn only_at(stop: TippingStop?, tip: Run, stints: [Stint], plan: Plan) -> Run {
+  var run = stop?.standing else return tip
+  while run.first > tip.first and stays_in_dump(stints, run.first - 1, plan) { run.first -= 1 }
+  while run.last < tip.last and stays_in_dump(stints, run.last, plan) { run.last += 1 }
+  while run.last < tip.last and not stints[run.last + 1].is_stopped { run.last += 1 }
+  if not stints[tip.first..run.first].any(stint => stint.is_stopped) { run.first = tip.first }
+  run
+}
+
+fn stays_in_dump(stints: [Stint], index: Int, plan: Plan) -> Bool {
+  plan.is_dump(stints[index].zone) and stints[index + 1].zone == stints[index].zone
+}
+
 fn origin(stints: [Stint], trip: Trip, laden: Run, plan: Plan) -> Text? {
   first = stints[laden.first]
   if plan.is_shovel(first.zone) { return first.zone }
@@ -256,7 +310,14 @@ fn origin(stints: [Stint], trip: Trip, laden: Run, plan: Plan) -> Text? {
   if first.first - earlier[stood].last <= limit { earlier[stood].zone } else { none }
 }
 
-fn fate_of(stints: [Stint], trip: Trip, laden: Run, tip: Run?, plan: Plan) -> Fate {
+fn fate_of(
+  stints: [Stint],
+  trip: Trip,
+  laden: Run,
+  tip: Run?,
+  stop: TippingStop?,
+  plan: Plan,
+) -> Fate {
   if trip.is_cut_off { return :dump_missed }
   is_gone = trip.end < stints.size
     or (tip is some(raised)
@@ -264,13 +325,29 @@ fn fate_of(stints: [Stint], trip: Trip, laden: Run, tip: Run?, plan: Plan) -> Fa
       and plan.is_dump(stints[raised.last].zone))
     or any index in laden.last + 1..trip.end { trips.is_surely_empty(stints, index) }
   if not is_gone { return :aboard }
-  if destination(stints, laden, tip, plan) is some(dump) { return :dumped(dump) }
+  dump = match (tip, stop) {
+    (some(raised), some(stood)) => dump_at(stints, raised, stood, plan)
+    else => destination(stints, laden.last, tip, plan)
+  }
+
+  if dump is some(name) { return :dumped(name) }
   if tip is none { :dump_missed } else { :tipped_outside_dump }
+}
+
+// Only the stop counts, and the way straight in and out, in case it has no zone.
+fn dump_at(stints: [Stint], tip: Run, stop: TippingStop, plan: Plan) -> Text? {
+  claim if result is some(dump) { is_observed_dump(dump, stints, plan) }
+
+  if stays_in_dump(stints, stop.last_full, plan) { return stints[stop.last_full].zone }
+  var near = stop.standing
+  if near.first > tip.first and not stints[near.first - 1].is_stopped { near.first -= 1 }
+  if near.last < tip.last and not stints[near.last + 1].is_stopped { near.last += 1 }
+  destination(stints, stop.last_full, near, plan)
 }
 
 // The dump in which the tray was up, or the weight went. It's never guessed from where the truck
 // was heading.
-fn destination(stints: [Stint], laden: Run, tip: Run?, plan: Plan) -> Text? {
+fn destination(stints: [Stint], last_laden: Int, tip: Run?, plan: Plan) -> Text? {
   claim if result is some(dump) { is_observed_dump(dump, stints, plan) }
 
   // A tray may be up on the way in or out, so where the truck stood says the most.
@@ -279,15 +356,15 @@ fn destination(stints: [Stint], laden: Run, tip: Run?, plan: Plan) -> Text? {
     return stood.zone
   }
 
-  last = stints[laden.last]
-  next = stints.get(laden.last + 1) else return dump_among(raised, plan)
+  last = stints[last_laden]
+  next = stints.get(last_laden + 1) else return dump_among(raised, plan)
   stood_elsewhere = raised.any(stint => stint.is_stopped and stint.zone is not none)
   has_rival = stood_elsewhere or (plan.is_dump(last.zone) and plan.is_dump(next.zone))
   if has_rival and last.has_lapse_until(next) and last.zone != next.zone { return none }
   if not stood_elsewhere and dump_among(raised, plan) is some(dump) { return dump }
 
   if last.is_silent_until(next) and last.zone != next.zone { return none }
-  dump_among(stints[laden.last..=laden.last + 1], plan)
+  dump_among(stints[last_laden..=last_laden + 1], plan)
 }
 
 fn dump_among(stints: [Stint], plan: Plan) -> Text? {
@@ -434,18 +511,28 @@ fn laden_spells(stints: [Stint]) -> List<Int> {
   spells
 }
 
-// The median weight on the haul. If the haul wasn't seen, it's the most that the truck weighed from
-// its last reading at the shovel on.
+// The median weight on the haul.
 pub fn weigh(carrying: [Stint], capacity: Capacity, plan: Plan) -> Tonnes {
   laden = carrying.filter(stint => stint.is_laden)
-  hauling = before_tipping(since_filled(laden, capacity, plan), plan)
-    .filter(stint => not stint.is_tray_raised and not plan.is_shovel(stint.zone))
-  if median(without_buckets(hauling, capacity)) is some(tonnes) { return tonnes }
-  if haul_in_stuck_zone(laden, capacity, plan) is some(haul) { return haul.payload }
+  arrived = laden[..=laden.find_last_where(it => not (it.is_stopped and it.is_tray_raised)) else 0]
 
-  tipping_from = laden.find_last_where(it => not (it.is_stopped and it.is_tray_raised)) else 0
-  full_from = laden[..=tipping_from].find_last_where(stint => plan.is_shovel(stint.zone)) else 0
-  laden[full_from..].map(stint => stint.payload).max() else panic("a load has a laden stint")
+  // A part load may be driven a long way before it's topped up.
+  filled_at = untipped(arrived, capacity).find_last_where(it => it.stands_at_shovel(plan)) else 0
+  hauling = before_tipping(laden[filled_at..], plan)
+    .filter(stint => not stint.is_tray_raised and not plan.is_shovel(stint.zone))
+  median(without_buckets(hauling, capacity)) else weigh_without_haul(laden, arrived, plan)
+}
+
+// The most that the truck weighed from its last reading at a shovel on, or on any steady drive. If
+// its zone is stuck at a shovel, such a drive was the haul.
+fn weigh_without_haul(laden: [Stint], arrived: [Stint], plan: Plan) -> Tonnes {
+  driven = laden.filter(it => not it.is_stopped and it.is_steady()).map(it => it.payload).max()
+  is_stuck = laden.all(it => plan.is_shovel(it.zone)) and laden.any(it => it.is_tray_raised)
+  if is_stuck and driven is some(tonnes) { return tonnes }
+
+  full_from = arrived.find_last_where(stint => plan.is_shovel(stint.zone)) else 0
+  most = laden[full_from..].map(stint => stint.payload).max() else panic("a load has a laden stint")
+  max(most, driven else most)
 }
 
 // A loading that's in no shovel's zone would pass for part of the haul, and may be longer.
@@ -457,27 +544,13 @@ fn without_buckets(hauling: [Stint], capacity: Capacity) -> List<Stint> {
     + hauling[set_off..]
 }
 
-// If a load is tipped without leaving a shovel's zone, its haul is its last steady drive.
-fn haul_in_stuck_zone(laden: [Stint], capacity: Capacity, plan: Plan) -> read Stint? {
-  before = untipped(laden, capacity)
-  if before.size == laden.size or not laden.all(it => plan.is_shovel(it.zone)) { return none }
-  before.last_where(it => not it.is_stopped and it.is_steady())
-}
-
-// A part load may be driven a long way before it's topped up.
-fn since_filled(laden: [Stint], capacity: Capacity, plan: Plan) -> [Stint] {
-  laden[untipped(laden, capacity).find_last_where(stint => stint.stands_at_shovel(plan)) else 0..]
-}
-
-// The stints before the first tip. A tray that comes straight down on the same load isn't one.
+// The stints before the first tip. A tray that's up while the weight stays isn't one.
 fn untipped(laden: [Stint], capacity: Capacity) -> [Stint] {
   for index, stint in laden {
     if not stint.is_tray_raised { continue }
-    (some(last), some(next)) =
-      (laden.get(index - 1), laden.get(index + 1)) else return laden[..index]
-    if next.is_tray_raised or is_bucket_more(last.payload, than: next.payload, capacity) {
-      return laden[..index]
-    }
+    had = max(laden.get(index - 1)?.payload else stint.payload, stint.payload)
+    next = laden.get(index + 1) else return laden[..index]
+    if is_bucket_more(had, than: next.payload, capacity) { return laden[..index] }
   }
 
   laden

@@ -444,3 +444,33 @@ test "a shovel gets no credit for a load that's only tipped in its zone" {
   drive = Drive {}.travel(60, 0).load("stockpile").travel(300, 200).tip("S1", 0)
   expect summary(drive) == ["200.0 ? tipped_outside_dump"]
 }
+
+test "a load that's topped up while the tray stays up weighs what it then hauled" {
+  half_full = Drive {}.stand(60, "S1", 100).travel(700, 100)
+  full = half_full.stand(30, "S2", 100).stand(60, "S2", 200).travel(400, 200)
+  expect summary(full.tip("crusher", 0).with_tray_up(600, full.now + 20)) == ["200.0 S1 crusher"]
+}
+
+// The truck stands for longer than two bursts on each side of the weight's going. With less, a
+// burst can look just like a weight that goes on the move.
+test "no burst of wild weights moves a tip to another stop with the tray up" {
+  paused = loaded().raise_tray(40, "waste", 200).travel_raised(60, 200)
+  tipped = paused.raise_tray(70, "crusher", 200).raise_tray(70, "crusher", 0).travel_raised(40, 0)
+  drive = tipped.raise_tray(40, "waste", 0).travel(60, 0)
+  weight: Tonnes = each(0, 350)
+  for start in 1_000..drive.now by 10 {
+    wild = drive.with_weight(weight, [start, start + 10, start + 20])
+    expect (start, summary(wild)) == (start, ["200.0 S1 crusher"])
+  }
+}
+
+test "a load goes to the first dump where it stood with its tray up, if it's not heard to go" {
+  paused = loaded().raise_tray(20, "waste", 200).travel_raised(60, 200)
+  expect summary(paused.travel_raised(20, 0).travel(60, 0)) == ["200.0 S1 waste"]
+}
+
+test "a tip with no zone is in the dump that the truck came into with its tray up" {
+  tipping = loaded().travel_raised(20, 200, "crusher")
+  drive = tipping.dump("crusher").with_zone(none, tipping.now, tipping.now + 50)
+  expect summary(drive.travel(60, 0)) == ["200.0 S1 crusher"]
+}
