@@ -408,8 +408,7 @@ fn Tray.left_under_next_load(self, stints: [Stint], index: Int, plan: Plan) -> T
   (stint, next) = (stints[index], try stints.get(index + 1))
   light = stints[@unseen_from..=index]
   latest = light.last_items(max_settling_stints)
-  is_reloaded = plan.is_dump(stint.zone)
-    and next.is_stopped
+  is_reloaded = next.is_stopped
     and not (stint.is_tray_raised or next.is_tray_raised or @is_under_half(next.payload))
     and stint.last - light[0].first >= max_jitter_seconds
     and latest.any(it => not it.is_stopped)

@@ -156,4 +156,8 @@ test "a truck whose zone sticks at a dump has each of its loads, whatever stays 
   left = Tonnes.units(each(600, 900, 999))
   drive = hauling().tip("crusher", left).haul("S1", 200).tip("crusher", left)
   expect summary(drive.with_zone("waste", 0, drive.now)) == ["200.0 ? waste", "200.0 ? waste"]
+
+  // It comes unstuck, at a stockpile, just before the first bucket.
+  unstuck = drive.with_zone("waste", 0, 820).with_zone("stockpile", 830, 930)
+  expect summary(unstuck) == ["200.0 ? waste", "200.0 ? crusher"]
 }
