@@ -116,9 +116,18 @@ test "a tray that stays up doesn't give the load to a dump where the truck only 
 }
 
 test "a load that's tipped on the road isn't paid for, though the tray is still up in a dump" {
-  tipped = trips(1).without(second("06:09:10"), second("06:10:20"))
+  tipped = trips(1).missing("06:09:10", "06:10:20")
   drive = Drive { ..tipped.in_zone("ramp", "06:08:10", "06:09:00"), now: second("06:09:10") }
   after_driving(drive.travel_raised(60, 0).raise_tray(20, "waste", 0).travel(60, 0), () => {
     expect tonnage() == ["S1 tipped_outside_dump 200.0 06:08:30"]
   })
+}
+
+fn Drive.missing(take self, first: Str, last: Str) -> Drive {
+  @without(second(first), second(last))
+}
+
+test "one wild weight doesn't set the tonnes of a load whose haul wasn't heard" {
+  unheard = trips(1).missing("06:03:10", "06:08:10")
+  expect_one_load_to_crusher(unheard.with_weight(each(400, 120, 40), [second("06:08:20")]))
 }
