@@ -5,6 +5,7 @@ import ./history { Offset, counted_hourly }
 import ./mine { Tonnes }
 import ./rounds { LoadTonnes, Share }
 import ./loads
+import ./spans
 
 const zones: List<Text?> = ["S1", "S1-line", "S2", "ramp", "crusher", "waste", none]
 
@@ -154,6 +155,40 @@ test "however long a tray stays up, its load goes where the truck stood as the w
   for (at, reading) in raised.readings {
     if reading.speed == 0 and found[0].dumping is some(dumping) and dumping.has(at) {
       expect hauled.now <= at < tipped.now
+    }
+  }
+}
+
+// Of the readings from a truck's last bucket until its tray rises, it keeps only a few short runs.
+fn Drive.glimpsed(take self, unheard: spans.Span, edit rng: random.Rng) -> Drive {
+  heard = List.filled_by(rng.below(4), _ => {
+    start = unheard.start + rng.below(unheard.seconds())
+    spans.Span { start, end: start + 10 + rng.below(30) }
+  })
+
+  @readings.retain(((at, _)) => not unheard.has(at) or heard.any(span => span.has(at)))
+  self
+}
+
+test "however little of a haul is heard, a reading between two of the same weight is outvoted" (
+  outing: Outing,
+  seed: u32,
+) {
+  var rng = random.new(seed)
+  start = Drive { now: outing.offset }.travel(60, 0)
+  unheard = spans.Span {
+    start: start.now + 80 + 10 * rng.below(6),
+    end: outing.haul(start).now + 10 * rng.below(3),
+  }
+
+  drive = outing.drive_on(start).glimpsed(unheard, edit rng)
+  real = counted_hourly(drive)
+  expect real.map(load => load.tonnes) == [outing.weight()]
+  for index in 1..drive.readings.size - 1 {
+    if drive.readings[index - 1..=index + 1].any(it => it.1.payload != outing.weight()) { continue }
+    at = drive.readings[index].0
+    for wild in [0, 40, 90, 110, 230, 400, 2_000].map(tonnes => Tonnes.units(tonnes * 10)) {
+      expect (at, wild, counted_hourly(drive.with_weight(wild, [at]))) == (at, wild, real)
     }
   }
 }
