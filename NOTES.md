@@ -58,6 +58,7 @@
 - A truck is stopped below 2 km/h, and laden from 15% of its capacity. A load is at least 25%. Anything lighter is taken for mud, and is in no report.
 - A load weighs the median of its stints' medians on the haul, which is within the scale's jitter. The haul begins where the truck last stood at a shovel before any tip, and ends at the first tip of its last visit. Buckets that come before the truck first moves aren't part of it, and if it never leaves a shovel's zone, the haul is its heaviest steady drive.
 - Two weights are the same if they're less than a bucket apart, which is 9% of capacity.
+- A reading is outvoted only if it's a bucket away from those on both sides, and they're one load's. So a low one can still end a load as the tray comes up or down, or at a shovel after a chance to dump. A high one of up to 120% of capacity can still be a load, if the truck then had a chance to dump.
 - A weight that drops out and comes back is the same load, unless while it was out the truck lowered its tray, left a dump, fell silent or came to a shovel. One low reading as the tray comes down, or just before a shovel, isn't enough to split it.
 - Whatever the tray, zone or radio did, it's the same load if its weight on the haul is back within 5 minutes of the last laden reading, and stays for a minute, give or take 30 seconds of stray weights. That takes at most three low readings in between, and no reading at a shovel.
 - A truck that's laden with its tray up, and is next heard laden at a shovel, has another load only after a gap. One of over 2 minutes will do. After one of over 30 seconds its tray has to be down, and it has to be a fifth lighter, or heard twice on each side of the gap.

@@ -24,7 +24,7 @@ const max_hauled_weights = 50
 
 // Until a load has been hauled for longer than jitter lasts, it's believed only up to this
 // percentage of the truck's capacity. Beside a wild weight, a real load would look like carryback.
-const max_unconfirmed_percent = 120
+pub const max_unconfirmed_percent = 120
 
 pub fn mark(edit stints: [Stint], capacity: Capacity, plan: Plan) {
   require stints.all(stint => stint.reading_count > 0)

@@ -7,6 +7,7 @@ import ./loads
 import ./lost_zones
 import ./stints
 import ./phases
+import ./wild_weights
 
 pub const capacity: Capacity = 200
 
@@ -159,6 +160,7 @@ pub fn Drive.with_tray_up(take self, first: Second, last: Second) -> Drive {
 
 fn Drive.stints(self) -> List<stints.Stint> {
   var all = stints.condense(@readings, capacity)
+  wild_weights.correct(edit all, capacity, plan)
   lost_zones.restore(edit all, capacity, plan)
   carryback.mark(edit all, capacity, plan)
   all

@@ -10,6 +10,7 @@ import ./spans { Second, Span }
 import ./stints { Stint }
 import ./trips
 import ./queues
+import ./wild_weights
 
 // A truck makes a few thousand stints a day, but one that's parked with a flickering sensor makes
 // them without end. Past this many outside the span, reading stops as if the logbook ended there,
@@ -39,7 +40,12 @@ pub fn History.read(
     has_first = excerpt.has_first or all.count(it => it.last < span.start) > max_stints_outside
     has_last = excerpt.has_last or all.count(it => it.first >= span.end) > max_stints_outside
 
-    // A lost zone is told from the stints on each side, so it isn't known at an excerpt's ends.
+    // A wild weight is told from the stints on each side, so it isn't known at an excerpt's ends.
+    wild_weights.correct(edit all, capacity, plan)
+    if not has_last { all.truncate(all.size - wild_weights.stints_needed) }
+    if not has_first { all.remove_range(0, wild_weights.stints_needed) }
+
+    // Nor is a lost zone.
     unsure = if has_first { 0 } else { lost_zones.unsure_count(all, capacity, plan) }
     lost_zones.restore(edit all, capacity, plan)
     all.remove_range(0, unsure)

@@ -6,6 +6,7 @@ import ./stints {
   span_of, max_burst, outlasts_burst,
 }
 import ./trips { Trip }
+import ./wild_weights
 
 // Anything lighter than this percentage of the truck's capacity is mud or jitter.
 const min_load_percent = 25
@@ -513,7 +514,7 @@ fn laden_spells(stints: [Stint]) -> List<Int> {
 
 // The median weight on the haul.
 pub fn weigh(carrying: [Stint], capacity: Capacity, plan: Plan) -> Tonnes {
-  laden = carrying.filter(stint => stint.is_laden)
+  laden = wild_weights.removed_from(carrying.filter(stint => stint.is_laden), capacity)
   arrived = laden[..=laden.find_last_where(it => not (it.is_stopped and it.is_tray_raised)) else 0]
 
   // A part load may be driven a long way before it's topped up.

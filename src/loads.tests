@@ -474,3 +474,29 @@ test "a tip with no zone is in the dump that the truck came into with its tray u
   drive = tipping.dump("crusher").with_zone(none, tipping.now, tipping.now + 50)
   expect summary(drive.travel(60, 0)) == ["200.0 S1 crusher"]
 }
+
+test "a load that's heard once, on top of carryback, isn't outvoted by that" {
+  waiting = Drive {}.haul("S1", 200).tip("crusher", 60).stand(30, "S2", 60)
+  drive = waiting.stand(10, "S2", 200).silent(300).raise_tray(10, "waste", 60).travel(300, 60)
+  expect summary(drive) == two_loads
+}
+
+test "a scale that flickers on and off doesn't vote itself a load" {
+  empty = Drive {}.travel(60, 0).stand(30, "S1", 0).travel(600, 0).tip("waste", 0)
+  expect summary(empty.with_weight(180, List.filled_by(28, index => 100 + index * 20))) == []
+}
+
+test "a load that's heard just once is outvoted, if a bucket and the middle of its tip agree" {
+  unheard = Drive {}.stand(60, "S1", 100).silent(300).raise_tray(10, "crusher", 200)
+  expect summary(unheard.raise_tray(10, "crusher", 100).travel(60, 0)) == ["100.0 S1 crusher"]
+}
+
+test "readings of two loads don't outvote the one between them" {
+  begun = Drive {}.stand(40, "S1", 100).stand(10, "S1", 200).silent(500)
+  expect summary(begun.stand(40, "S1", 100).stand(60, "S1", 200))
+    == ["200.0 S1 dump_missed", "200.0 S1 aboard"]
+
+  back = loaded().silent(300).stand(10, "S2", 100).silent(300)
+  expect summary(back.travel(300, 200).tip("waste", 0))
+    == ["200.0 S1 dump_missed", "200.0 S2 waste"]
+}

@@ -62,6 +62,7 @@ const fingerprints: List<(Int, Text)> = [
   (3, "a8ee605644cfae20"),
   (4, "9412fa32c97ab54c"),
   (5, "0a79a9786143040a"),
+  (6, "16fe809d3ad0ffff"),
 ]
 
 test "the edition goes up whenever the same readings give other pages" {

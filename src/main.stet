@@ -4,9 +4,10 @@
 // Settlements and signed revisions are stored too. Everything else is worked out when it's asked
 // for, so a late reading has no totals to correct:
 //
-//     stints -> lost_zones -> carryback -> trips -> loads -> tonnage
-//                                                         -> phases -> queues -> cycles, shovels
-//                                                         -> dockets -> lines
+//     stints -> wild_weights -> lost_zones -> carryback -> trips -> loads
+//     loads -> tonnage
+//           -> phases -> queues -> cycles, shovels
+//           -> dockets -> lines
 //     cycles -> route_times
 //
 // history.stet runs those steps for one truck, survey.stet for the fleet, and reports.stet and

@@ -1,11 +1,12 @@
 // Drawn trips from S1 to the crusher, which are heard throughout until a test spoils a sensor.
 import random
-import ./drives { Drive, plan }
+import ./drives { Drive, capacity, plan }
 import ./history { Offset, counted_hourly }
 import ./mine { Tonnes }
 import ./rounds { LoadTonnes, Share }
 import ./loads
 import ./spans
+import ./stints
 
 const zones: List<Text?> = ["S1", "S1-line", "S2", "ramp", "crusher", "waste", none]
 
@@ -171,9 +172,14 @@ fn Drive.glimpsed(take self, unheard: spans.Span, edit rng: random.Rng) -> Drive
 }
 
 test "however little of a haul is heard, a reading between two of the same weight is outvoted" (
-  outing: Outing,
+  drawn: Outing,
   seed: u32,
 ) {
+  // Any lighter, and its last two buckets would have the same weight. A stop at a shovel after a
+  // silence is one of README.md's limits.
+  var outing = Outing { ..drawn, tonnes: max(drawn.tonnes, 140) }
+  outing.crossings.retain(it => not (it.stops and plan.is_shovel(zones[it.zone])))
+
   var rng = random.new(seed)
   start = Drive { now: outing.offset }.travel(60, 0)
   unheard = spans.Span {
@@ -186,8 +192,17 @@ test "however little of a haul is heard, a reading between two of the same weigh
   expect real.map(load => load.tonnes) == [outing.weight()]
   for index in 1..drive.readings.size - 1 {
     if drive.readings[index - 1..=index + 1].any(it => it.1.payload != outing.weight()) { continue }
-    at = drive.readings[index].0
+    [(last_at, _), (at, reading), (next_at, next)] =
+      drive.readings[index - 1..=index + 1] else panic("there are three")
+
+    // A truck that's unheard on its way to a shovel may really have another load.
+    may_be_true = (plan.is_shovel(reading.zone) or plan.is_shovel(next.zone))
+      and max(at - last_at, next_at - at) > 30
     for wild in [0, 40, 90, 110, 230, 400, 2_000].map(tonnes => Tonnes.units(tonnes * 10)) {
+      // If it agrees with a bucket or the middle of the tip, those two outvote a true reading.
+      near = drive.readings[max(index - 2, 0)..].first_items(5).map(it => it.1.payload)
+      if wild > 0 and near.any(it => stints.is_same_weight(it, wild, capacity)) { continue }
+      if may_be_true and wild <= 240 { continue }
       expect (at, wild, counted_hourly(drive.with_weight(wild, [at]))) == (at, wild, real)
     }
   }

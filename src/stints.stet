@@ -4,7 +4,7 @@ import ./spans { Second, Span }
 
 // Stints are stored, so add 1 to this whenever the same readings would give different ones. A
 // test in logbook.tests fails until you do.
-pub const edition = 5
+pub const edition = 6
 
 // A reading holds until the next, unless that's more than this many seconds later. A longer gap is
 // a silence.
@@ -112,7 +112,7 @@ fn Stint.does_same_as(self, next: Stint) -> Bool {
     and not @is_silent_until(next)
 }
 
-fn Stint.is_bucket_from(self, other: Stint, capacity: Capacity) -> Bool {
+pub fn Stint.is_bucket_from(self, other: Stint, capacity: Capacity) -> Bool {
   not is_same_weight(@payload, other.payload, capacity)
 }
 
@@ -175,6 +175,14 @@ fn first_stint(readings: [(Second, Reading)], capacity: Capacity) -> Stint {
     if is_full_at(reading.payload, capacity) { full_count += 1 }
     stint.last = at
     stint.reading_count += 1
+  }
+
+  // Of two weights that disagree, a median would just be the higher. Apart, the wild one can be
+  // outvoted.
+  if stint.is_laden
+      and stint.reading_count == 2
+      and not is_same_weight(stint.payload, readings[1].1.payload, capacity) {
+    return Stint(readings[0].0, readings[0].1, capacity)
   }
 
   Stint { ..stint, payload: median_payload(readings[..stint.reading_count]) }

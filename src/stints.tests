@@ -35,3 +35,8 @@ test "a lapse on the move begins a stint, unless the weight is plainly the same"
   brief = Drive {}.travel(100, 200).silent(80).travel(40, 205).travel(300, 0)
   expect condense(brief.readings, capacity).map(it => it.first) == [0, 180, 220]
 }
+
+test "two laden readings that disagree are two stints, even on the move" {
+  expect condense(Drive {}.travel(10, 200).travel(10, 400).readings, capacity).map(it => it.payload)
+    == [200, 400]
+}
