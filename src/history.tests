@@ -315,7 +315,9 @@ test "a weight that's soon back is the same load, whatever the tray, zone or rad
   dropout: Dropout,
 ) {
   tonnes = mine.Tonnes.units(dropout.tonnes * 10)
-  hauled = Drive { now: dropout.offset }.haul("S1", tonnes)
+
+  // The first weight has to be the median, wherever a page ends.
+  hauled = Drive { now: dropout.offset }.haul("S1", tonnes).travel(500, tonnes)
   var drive = dropout.last_laden.after(hauled, tonnes)
   for glimpse in dropout.low {
     drive = glimpse.after(drive, mine.Tonnes.units(dropout.tonnes * dropout.low_share / 100))
