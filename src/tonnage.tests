@@ -131,3 +131,11 @@ test "one wild weight doesn't set the tonnes of a load whose haul wasn't heard" 
   unheard = trips(1).missing("06:03:10", "06:08:10")
   expect_one_load_to_crusher(unheard.with_weight(each(400, 120, 40), [second("06:08:20")]))
 }
+
+test "a load that's heard in four readings between two silences is unresolved" {
+  (lost_from, is_load) = each(("06:16:40", true), ("06:16:20", true), ("06:16:10", false))
+  after_driving(trips(3).missing("06:11:30", "06:15:30").missing(lost_from, "06:20:50"), () => {
+    missed: List<Text> = if is_load { ["null dump_missed 200.0 06:21:00"] } else { [] }
+    expect tonnage() == ["S1 crusher 2 400.0"] + missed
+  })
+}
