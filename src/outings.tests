@@ -207,3 +207,45 @@ test "however little of a haul is heard, a reading between two of the same weigh
     }
   }
 }
+
+// A reading of a truck that's only heard for a few seconds. A wild one agrees with no other.
+data Blink { zone: ZoneIndex, is_stopped: Bool, is_wild: Bool }
+
+type Silence = Int where 121 <= it <= 5_000
+type Step = Int where 1 <= it <= 5
+
+data Spell { before: Silence, step: Step, blinks: List<Blink>, after: Silence }
+  where blinks.size <= 8 and blinks.count(it => it.is_wild) <= 2
+
+test "between two silences, four readings that agree are a load, and fewer aren't" (
+  outing: Outing,
+  spell: Spell,
+) {
+  var drive = outing.drive_on(Drive { now: outing.offset }.travel(60, 0)).with_gap(spell.before)
+  var wild: List<Tonnes> = [400, each(0, 900)]
+  for blink in spell.blinks
+      + List.filled(each(0, 3), Blink { zone: 3, is_stopped: false, is_wild: false }) {
+    zone = zones[blink.zone]
+    drive.readings.push(
+      (
+        drive.now,
+        mine.Reading {
+          speed: if blink.is_stopped { 0 } else { 30 },
+          payload: if blink.is_wild { wild.pop() else panic("two are wild") } else { 200 },
+          zone: if plan.is_shovel(zone) { none } else { zone },
+          is_tray_raised: false,
+        },
+      )
+    )
+
+    drive.now += spell.step
+  }
+
+  agreeing = drive.readings.count(((at, it)) => at >= drive.now - 60 and it.payload == 200)
+  back = drive.silent(spell.after)
+  counted = counted_hourly(outing.drive_on(back.travel(60, outing.left())))
+  expect counted.filter(load => load.fate is :dumped("crusher")).map(load => load.tonnes)
+    == List.filled(2, outing.weight())
+  expect counted.filter(load => load.fate is not :dumped(_)).map(it => (it.tonnes, it.fate))
+    == if agreeing >= 4 { [(200, :dump_missed)] } else { [] }
+}
