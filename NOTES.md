@@ -65,7 +65,8 @@
 - It's a new load if the truck had a chance to dump as the weight went, drove empty for over a minute and at least four readings, and had a chance to load as it came back. A gap of over 30 seconds is a chance for either, a dump or a raised tray for the first, and a stop for the second.
 - A weight is held until the next reading, if that's within 30 seconds and it was heard at least four times. It's tipped if the tray is up within 2 minutes of its going, or just as it goes if it came on the move.
 - A weight that's never heard tipped, and never changes zone, is a load only if it's beside a silence, or if it came at a stop, was driven for 30 seconds, and went in a gap of over 30 seconds.
-- A weight that lasts under a minute in all is jitter if the truck had no chance to be loaded, or to lose it. So is one that comes and goes, never stays for a minute, and is mostly gone. Once a truck may have dumped, a weight that's back for up to 30 seconds at a later tip is jitter too.
+- Readings between two silences agree if they have the same weight as their median. A truck that hasn't been heard since has that load `aboard`.
+- Any other weight that lasts under a minute in all is jitter if the truck had no chance to be loaded, or to lose it. So is one that comes and goes, never stays for a minute, and is mostly gone. Once a truck may have dumped, a weight that's back for up to 30 seconds at a later tip is jitter too.
 - A destination is observed if the tray was up, or the weight went, inside a dump. If the weight went in a gap of up to 2 minutes, a dump on either side will do. But after more than 30 seconds it won't if there's another dump on the other side, or if the truck stood tipping somewhere else.
 - For the stop that's a load's tip, the weight goes when it falls under half, and is back if it's then heard four times, or more often than it was low. The truck need only be standing with its tray up on one side of that. If the stop has no zone, a dump that the truck drives straight into or out of with its tray up will do.
 - If a tray was already up at an earlier stop, a load that's tipped outside a dump counts as the truck stops to tip it. Dumping ends at the next stop, unless that's in the same visit to a dump.

@@ -2,8 +2,8 @@
 import ./mine { Capacity, Plan, Tonnes }
 import ./spans { Second, Span }
 import ./stints {
-  Stint, are_in_order, in_order, is_bucket_more, max_jitter_seconds, max_stray_seconds, median,
-  span_of, max_burst, outlasts_burst,
+  Stint, are_in_order, in_order, is_bucket_more, is_same_weight, max_jitter_seconds,
+  max_stray_seconds, median, span_of, max_burst, outlasts_burst,
 }
 import ./trips { Trip }
 import ./wild_weights
@@ -119,9 +119,10 @@ fn load_in(stints: [Stint], trip: Trip, capacity: Capacity, plan: Plan) -> Load?
   stop = if tip is some(raised) { tipping_stop(stints, raised, tonnes) } else { none }
   shovel = origin(stints, trip, laden, plan)
   fate = fate_of(stints, trip, laden, tip, stop, plan)
-  is_sure = is_tipped(stints, laden, tip, fate)
+  is_carried = is_tipped(stints, laden, tip, fate)
     and is_held(stints, trip, laden)
     and not is_fragment(stints, trip, laden, plan)
+  is_sure = is_carried or is_glimpsed(stints, trip, laden, capacity)
   if not is_sure and is_jitter(stints, laden, tip, shovel, fate, plan) { return none }
 
   last = stints[laden.last]
@@ -434,6 +435,26 @@ fn is_driven(carrying: [Stint]) -> Bool {
 
 fn laden_count(stints: [Stint]) -> Int {
   stints.sum(stint => if stint.is_laden { stint.reading_count } else { 0 })
+}
+
+// Whether a truck that was empty is heard between two silences, in more than a burst of readings
+// that agree on a weight. The second silence may not be over yet.
+fn is_glimpsed(stints: [Stint], trip: Trip, laden: Run, capacity: Capacity) -> Bool {
+  var heard = laden
+  while not (stints.get(heard.first - 1) else return false).is_silent_until(stints[heard.first]) {
+    if heard.first == trip.start { return false }
+    heard.first -= 1
+  }
+
+  while stints.get(heard.last + 1) is some(next) and not stints[heard.last].is_silent_until(next) {
+    if heard.last == trip.end - 1 { return false }
+    heard.last += 1
+  }
+
+  spell = stints[heard.first..=heard.last]
+  weight = median(spell) else panic("a stint has a reading")
+  agreeing = spell.filter(it => it.is_laden and is_same_weight(it.payload, weight, capacity))
+  agreeing.sum(it => it.agreeing_count()) > max_burst and not stints[heard.first - 1].is_laden
 }
 
 // Any other real load has more than one reading to show for it, and is taken somewhere. If it's

@@ -500,3 +500,21 @@ test "readings of two loads don't outvote the one between them" {
   expect summary(back.travel(300, 200).tip("waste", 0))
     == ["200.0 S1 dump_missed", "200.0 S2 waste"]
 }
+
+test "a brief weight is a load only if the truck was empty, and unheard on both sides of it" {
+  empty = Drive {}.travel(60, 0)
+  for (before, after, count) in [(121, 121, 1), (120, 121, 0), (121, 120, 0)] {
+    drive = empty.with_gap(before).travel(40, 200).with_gap(after).travel(60, 0)
+    expect (before, after, drive.loads().size) == (before, after, count)
+  }
+
+  expect summary(Drive {}.travel(40, 200).silent(300).travel(60, 0)) == []
+  expect summary(empty.silent(300).travel(40, 49.9).silent(300).travel(60, 0)) == []
+  expect summary(empty.silent(300).travel(40, 200).travel(50, 0).silent(300).travel(60, 0)) == []
+  expect summary(empty.silent(300).travel(40, 200)) == ["200.0 ? aboard"]
+}
+
+test "carryback that's heard between two silences isn't a load" {
+  sticky = Drive {}.haul("S1", 200).tip("crusher", 60).travel(each(0, 60), 0).silent(300)
+  expect summary(sticky.travel(40, 60).silent(300).travel(60, 0)) == ["200.0 S1 crusher"]
+}

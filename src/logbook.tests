@@ -63,6 +63,7 @@ const fingerprints: List<(Int, Text)> = [
   (4, "9412fa32c97ab54c"),
   (5, "0a79a9786143040a"),
   (6, "16fe809d3ad0ffff"),
+  (7, "10a3a12ce8854ee9"),
 ]
 
 test "the edition goes up whenever the same readings give other pages" {
@@ -71,10 +72,20 @@ test "the edition goes up whenever the same readings give other pages" {
   for ((_, start), page) in book.pages.all().to_list() {
     for stint in page.stints {
       // A new field won't compile until it's listed here.
-      Stint { first, last, reading_count, zone, is_stopped, is_tray_raised, is_laden, payload } =
-        stint
+      Stint {
+        first,
+        last,
+        reading_count,
+        zone,
+        is_stopped,
+        is_tray_raised,
+        is_laden,
+        payload,
+        stray_count,
+      } = stint
+
       hash.add("{start} {first} {last} {reading_count} {zone else "-"} ")
-      hash.add("{is_stopped} {is_tray_raised} {is_laden} {payload}\n")
+      hash.add("{is_stopped} {is_tray_raised} {is_laden} {payload} {stray_count}\n")
     }
   }
 

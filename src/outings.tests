@@ -2,7 +2,7 @@
 import random
 import ./drives { Drive, capacity, plan }
 import ./history { Offset, counted_hourly }
-import ./mine { Tonnes }
+import ./mine { Reading, Tonnes }
 import ./rounds { LoadTonnes, Share }
 import ./loads
 import ./spans
@@ -68,8 +68,8 @@ test "whichever one reading has a wrong zone or tray, each load counts once" (ou
   set_time_limit(5m)
   steady = outing.twice().heard_every(each(10, 60))
   for index, (at, reading) in steady.readings {
-    flipped = mine.Reading { ..reading, is_tray_raised: not reading.is_tray_raised }
-    for wrong in zones.map(zone => mine.Reading { ..reading, zone }) + [flipped] {
+    flipped = Reading { ..reading, is_tray_raised: not reading.is_tray_raised }
+    for wrong in zones.map(zone => Reading { ..reading, zone }) + [flipped] {
       var drive = copy steady
       drive.readings[index].1 = wrong
       expect (at, wrong, drive.loads().size) == (at, wrong, 2)
@@ -211,6 +211,17 @@ test "however little of a haul is heard, a reading between two of the same weigh
 // A reading of a truck that's only heard for a few seconds. A wild one agrees with no other.
 data Blink { zone: ZoneIndex, is_stopped: Bool, is_wild: Bool }
 
+// At a shovel or a dump, fewer readings can show a load. So those have no zone here.
+fn Blink.reading(self, payload: Tonnes) -> Reading {
+  zone = zones[@zone]
+  Reading {
+    speed: if @is_stopped { 0 } else { 30 },
+    payload,
+    zone: if plan.is_shovel(zone) or plan.is_dump(zone) { none } else { zone },
+    is_tray_raised: false,
+  }
+}
+
 type Silence = Int where 121 <= it <= 5_000
 type Step = Int where 1 <= it <= 5
 
@@ -223,29 +234,17 @@ test "between two silences, four readings that agree are a load, and fewer aren'
 ) {
   var drive = outing.drive_on(Drive { now: outing.offset }.travel(60, 0)).with_gap(spell.before)
   var wild: List<Tonnes> = [400, each(0, 900)]
-  for blink in spell.blinks
-      + List.filled(each(0, 3), Blink { zone: 3, is_stopped: false, is_wild: false }) {
-    zone = zones[blink.zone]
-    drive.readings.push(
-      (
-        drive.now,
-        mine.Reading {
-          speed: if blink.is_stopped { 0 } else { 30 },
-          payload: if blink.is_wild { wild.pop() else panic("two are wild") } else { 200 },
-          zone: if plan.is_shovel(zone) { none } else { zone },
-          is_tray_raised: false,
-        },
-      )
-    )
-
+  on_ramp = Blink { zone: 3, is_stopped: false, is_wild: false }
+  blinks = spell.blinks + List.filled(each(0, 3), on_ramp)
+  for blink in blinks {
+    payload: Tonnes = if blink.is_wild { wild.pop() else panic("two are wild") } else { 200 }
+    drive.readings.push((drive.now, blink.reading(payload)))
     drive.now += spell.step
   }
 
-  agreeing = drive.readings.count(((at, it)) => at >= drive.now - 60 and it.payload == 200)
-  back = drive.silent(spell.after)
-  counted = counted_hourly(outing.drive_on(back.travel(60, outing.left())))
-  expect counted.filter(load => load.fate is :dumped("crusher")).map(load => load.tonnes)
+  counted = counted_hourly(outing.drive_on(drive.silent(spell.after).travel(60, outing.left())))
+  expect counted.filter(load => load.fate is :dumped(_)).map(load => load.tonnes)
     == List.filled(2, outing.weight())
   expect counted.filter(load => load.fate is not :dumped(_)).map(it => (it.tonnes, it.fate))
-    == if agreeing >= 4 { [(200, :dump_missed)] } else { [] }
+    == if blinks.count(it => not it.is_wild) >= 4 { [(200, :dump_missed)] } else { [] }
 }

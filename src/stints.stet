@@ -4,7 +4,7 @@ import ./spans { Second, Span }
 
 // Stints are stored, so add 1 to this whenever the same readings would give different ones. A
 // test in logbook.tests fails until you do.
-pub const edition = 6
+pub const edition = 7
 
 // A reading holds until the next, unless that's more than this many seconds later. A longer gap is
 // a silence.
@@ -37,7 +37,8 @@ pub data Stint {
   is_stopped: Bool,
   is_tray_raised: Bool,
   is_laden: Bool,
-  payload: Tonnes,  // the median
+  payload: Tonnes,       // the median
+  stray_count: Int = 0,  // how many laden readings are a bucket away from that
 }
 
 fn Stint.new(at: Second, reading: Reading, capacity: Capacity) -> Stint {
@@ -56,6 +57,7 @@ fn Stint.new(at: Second, reading: Reading, capacity: Capacity) -> Stint {
 pub fn Stint.is_silent_until(self, next: Stint) -> Bool { next.first - @last > max_gap }
 pub fn Stint.has_lapse_until(self, next: Stint) -> Bool { next.first - @last > max_steady_gap }
 
+pub fn Stint.agreeing_count(self) -> Int { @reading_count - @stray_count }
 pub fn Stint.is_steady(self) -> Bool { outlasts_burst(@reading_count, @last - @first) }
 
 pub fn Stint.stands_at_shovel(self, plan: Plan) -> Bool { @is_stopped and plan.is_shovel(@zone) }
@@ -150,7 +152,7 @@ pub fn condense(readings: [(Second, Reading)], capacity: Capacity) -> List<Stint
     if edit stints.last() is some(last) and last.is_resumed_by(stint, capacity) {
       last.last = stint.last
       last.reading_count += stint.reading_count
-      last.payload = median_payload(readings[start - last.reading_count..start])
+      last.weigh(readings[start - last.reading_count..start], capacity)
     } else {
       stints.push(stint)
     }
@@ -177,15 +179,14 @@ fn first_stint(readings: [(Second, Reading)], capacity: Capacity) -> Stint {
     stint.reading_count += 1
   }
 
-  // Of two weights that disagree, a median would just be the higher. Apart, the wild one can be
+  // A median of a few weights means nothing if no other agrees with it. Apart, the wild ones can be
   // outvoted.
-  if stint.is_laden
-      and stint.reading_count == 2
-      and not is_same_weight(stint.payload, readings[1].1.payload, capacity) {
+  stint.weigh(readings[..stint.reading_count], capacity)
+  if stint.agreeing_count() == 1 and stint.reading_count <= 2 * max_burst {
     return Stint(readings[0].0, readings[0].1, capacity)
   }
 
-  Stint { ..stint, payload: median_payload(readings[..stint.reading_count]) }
+  stint
 }
 
 // Whether the weight goes to the other side of full, and stays there for longer than a burst.
@@ -199,10 +200,11 @@ fn crosses_full(readings: [(Second, Reading)], was_full: Bool, capacity: Capacit
   true
 }
 
-fn median_payload(readings: [(Second, Reading)]) -> Tonnes {
+fn Stint.weigh(edit self, readings: [(Second, Reading)], capacity: Capacity) {
   var payloads = readings.map(((_, reading)) => reading.payload)
   payloads.sort()
-  payloads[payloads.size / 2]
+  @payload = payloads[payloads.size / 2]
+  @stray_count = payloads.count(it => @is_laden and not is_same_weight(it, @payload, capacity))
 }
 
 // The weight at the middle reading.

@@ -16,7 +16,8 @@ pub fn correct(edit stints: [Stint], capacity: Capacity, plan: Plan) {
   }
 
   for index in wild {
-    stints[index] = Stint { ..stints[index], payload: stints[index - 1].payload, is_laden: true }
+    payload = stints[index - 1].payload
+    stints[index] = Stint { ..stints[index], payload, is_laden: true, stray_count: 1 }
   }
 }
 
