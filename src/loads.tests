@@ -518,3 +518,9 @@ test "carryback that's heard between two silences isn't a load" {
   sticky = Drive {}.haul("S1", 200).tip("crusher", 60).travel(each(0, 60), 0).silent(300)
   expect summary(sticky.travel(40, 60).silent(300).travel(60, 0)) == ["200.0 S1 crusher"]
 }
+
+test "a true weight just before two low ones isn't counted as a third" {
+  low = loaded().travel(10, 200, "crusher-line").travel(20, 40, "crusher-line").with_gap(121)
+  back = low.travel(10, 40, "crusher").with_gap(121).travel(60, 200)
+  expect summary(back.tip("waste", 0)) == ["200.0 S1 waste"]
+}
