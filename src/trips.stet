@@ -109,12 +109,12 @@ fn rules_out_dropout(stints: [Stint], index: Int, plan: Plan) -> Bool {
   var low_readings = 0
   for stint in reverse stints[..=index].last_items(max_burst + 1) {
     if stint.is_laden { break }
-    low_readings += stint.reading_count
+    low_readings += stint.agreeing_count()
   }
 
   for stint in stints[index + 1..].first_items(max_burst + 1) {
     if stint.is_laden { break }
-    low_readings += stint.reading_count
+    low_readings += stint.agreeing_count()
   }
 
   next = stints[index + 1]
@@ -142,7 +142,7 @@ fn is_still_aboard(
     is_late = stint.first - stints[last].last > max_dropout_seconds
     if is_late or low_readings > max_burst or rules_out_dropout(stints, at - 1, plan) { break }
     if shows(stint, hauled, capacity) { return stays(stints, at, hauled, capacity, plan) }
-    if stint.payload < hauled { low_readings += stint.reading_count }
+    if stint.payload < hauled { low_readings += stint.agreeing_count() }
   }
 
   false
