@@ -1,12 +1,13 @@
 // Finds the load in each of a truck's trips: its weight, where it came from and where it went.
+import ./jitter
 import ./mine { Capacity, Plan, Tonnes }
 import ./spans { Second, Span }
 import ./stints {
-  Stint, are_in_order, in_order, is_bucket_more, is_same_weight, max_jitter_seconds,
-  max_stray_seconds, median, span_of, max_burst, outlasts_burst,
+  Stint, are_in_order, in_order, is_bucket_more, max_burst, max_jitter_seconds, max_stray_seconds,
+  span_of,
 }
 import ./trips { Trip }
-import ./wild_weights
+import ./weighing
 
 // Anything lighter than this percentage of the truck's capacity is mud or jitter.
 const min_load_percent = 25
@@ -106,7 +107,7 @@ spec fn is_observed_dump(dump: Text, stints: [Stint], plan: Plan) -> Bool {
 }
 
 // The indexes of a run's first and last stints.
-data Run { first: Int, last: Int }
+pub data Run { first: Int, last: Int }
 
 fn load_in(stints: [Stint], trip: Trip, capacity: Capacity, plan: Plan) -> Load? {
   proved require in_order(stints) and 0 <= trip.start < trip.end <= stints.size
@@ -115,15 +116,11 @@ fn load_in(stints: [Stint], trip: Trip, capacity: Capacity, plan: Plan) -> Load?
 
   laden = try laden_run(stints, trip, plan)
   tip = tip_run(stints, trip, laden)
-  tonnes = weigh(stints[laden.first..=laden.last], capacity, plan)
+  tonnes = weighing.weigh(stints[laden.first..=laden.last], capacity, plan)
   stop = if tip is some(raised) { tipping_stop(stints, raised, tonnes) } else { none }
   shovel = origin(stints, trip, laden, plan)
   fate = fate_of(stints, trip, laden, tip, stop, plan)
-  is_carried = is_tipped(stints, laden, tip, fate)
-    and is_held(stints, trip, laden)
-    and not is_fragment(stints, trip, laden, plan)
-  is_sure = is_carried or is_glimpsed(stints, trip, laden, capacity)
-  if not is_sure and is_jitter(stints, laden, tip, shovel, fate, plan) { return none }
+  if jitter.explains(stints, trip, laden, tip, shovel, fate, capacity, plan) { return none }
 
   last = stints[laden.last]
   dumping = dumping_span(stints, laden, tip.map(run => only_at(stop, run, stints, plan)), fate)
@@ -371,223 +368,6 @@ fn destination(stints: [Stint], last_laden: Int, tip: Run?, plan: Plan) -> Text?
 
 fn dump_among(stints: [Stint], plan: Plan) -> Text? {
   (try stints.first_where(stint => plan.is_dump(stint.zone))).zone
-}
-
-// A weight that came on the move may be wild, so then the tray has to be up just as it goes.
-fn is_tipped(stints: [Stint], laden: Run, tip: Run?, fate: Fate) -> Bool {
-  raised = tip else return false
-  fate is :dumped(_) | :tipped_outside_dump
-    and (stints[laden.first].is_stopped or raised.first - 1 <= laden.last <= raised.last)
-}
-
-// Whether the truck was laden for a minute.
-fn is_held(stints: [Stint], trip: Trip, laden: Run) -> Bool {
-  // It may have been laden before it came to a shovel's zone, even in the last stint of the trip
-  // before.
-  var first = laden.first
-  while first > max(trip.start - 1, 0) and stints[first - 1].is_laden {
-    if stints[first - 1].has_lapse_until(stints[first]) { break }
-    first -= 1
-  }
-
-  // A weight holds until the next reading, unless it may be just a burst.
-  (held, last) = (stints[first..=laden.last], stints[laden.last])
-  holds_on = laden_count(held) > max_burst
-    and stints.get(laden.last + 1) is some(next)
-    and not last.has_lapse_until(next)
-  after = if holds_on { span_of(stints, laden.last).end - last.last } else { 0 }
-  laden_spells(held).sum() + after >= max_jitter_seconds and not is_scattered(held)
-}
-
-// Whether this only stood, and may be part of the load before or after it, which wild low weights
-// have cut off. A shovel is the one thing that could have given the truck a new load so soon.
-fn is_fragment(stints: [Stint], trip: Trip, laden: Run, plan: Plan) -> Bool {
-  if is_driven(stints[laden.first..=laden.last]) { return false }
-
-  ahead = stints[trip.end..].first_items(trips.stints_needed)
-  if ahead.find_where(it => it.is_laden) is some(found)
-      and is_dropout(stints[laden.last..=trip.end + found]) {
-    return true
-  }
-
-  from = max(trip.start - trips.stints_needed, 0)
-  earlier = from + (stints[from..trip.start].find_last_where(it => it.is_laden) else return false)
-  is_soon = stints[laden.first].first - stints[earlier].last <= max_jitter_seconds
-  (is_soon or is_dropout(stints[earlier..=laden.first]))
-    and not plan.is_shovel(stints[laden.first].zone)
-}
-
-// Whether there's only a burst of readings between the first stint and the last, and no silence.
-fn is_dropout(stints: [Stint]) -> Bool {
-  stints[1..stints.size - 1].sum(stint => stint.reading_count) <= max_burst
-    and every i in 1..stints.size { not stints[i - 1].is_silent_until(stints[i]) }
-}
-
-// Whether the weight stays aboard on the move for longer than a burst lasts.
-fn is_driven(carrying: [Stint]) -> Bool {
-  var seconds = 0
-  for index, stint in carrying {
-    if stint.is_laden and not stint.is_stopped { seconds += span_of(carrying, index).seconds() }
-  }
-
-  outlasts_burst(laden_count(carrying), seconds)
-}
-
-fn laden_count(stints: [Stint]) -> Int {
-  stints.sum(stint => if stint.is_laden { stint.reading_count } else { 0 })
-}
-
-// Whether a truck that was empty is heard between two silences, in more than a burst of readings
-// that agree on a weight. The second silence may not be over yet.
-fn is_glimpsed(stints: [Stint], trip: Trip, laden: Run, capacity: Capacity) -> Bool {
-  var heard = laden
-  while not (stints.get(heard.first - 1) else return false).is_silent_until(stints[heard.first]) {
-    if heard.first == trip.start { return false }
-    heard.first -= 1
-  }
-
-  while stints.get(heard.last + 1) is some(next) and not stints[heard.last].is_silent_until(next) {
-    if heard.last == trip.end - 1 { return false }
-    heard.last += 1
-  }
-
-  spell = stints[heard.first..=heard.last]
-  weight = median(spell) else panic("a stint has a reading")
-  agreeing = spell.filter(it => it.is_laden and is_same_weight(it.payload, weight, capacity))
-  agreeing.sum(it => it.agreeing_count()) > max_burst and not stints[heard.first - 1].is_laden
-}
-
-// Any other real load has more than one reading to show for it, and is taken somewhere. If it's
-// brief, the truck also needs to have had a chance to pick it up, and to have kept it.
-fn is_jitter(
-  stints: [Stint],
-  laden: Run,
-  tip: Run?,
-  shovel: Text?,
-  fate: Fate,
-  plan: Plan,
-) -> Bool {
-  first = stints[laden.first]
-  last = max(laden.last, tip?.last else laden.last)
-  signs = stints[laden.first..=last].filter(stint => stint.is_laden or stint.is_tray_raised)
-
-  came_unseen = not plan.is_shovel(first.zone)
-    and (laden.first == 0 or stints[laden.first - 1].is_silent_until(first))
-  went_unseen = last == stints.size - 1 or stints[last].is_silent_until(stints[last + 1])
-  carrying = stints[laden.first..=laden.last]
-  is_brief = laden_spells(carrying).sum() < max_jitter_seconds
-
-  loaded_in = shovel else line_before_lapse(stints, laden.first, plan)
-  has_left_shovel = loaded_in is not none and loaded_in != stints[last].zone and not is_brief
-  is_driven_into_lapse = first.is_stopped
-    and is_driven(carrying)
-    and stints.get(last + 1) is some(next)
-    and stints[last].has_lapse_until(next)
-  may_have_moved = first.zone != stints[last].zone
-    or came_unseen
-    or went_unseen
-    or has_left_shovel
-    or is_driven_into_lapse
-
-  vanished = fate is :dump_missed and not stints[last].has_lapse_until(stints[last + 1])
-  is_explained = (shovel is not none and not vanished)
-    or (came_unseen and fate is :dumped(_) | :tipped_outside_dump)
-  signs.sum(stint => stint.reading_count) < 2
-    or not may_have_moved
-    or is_scattered(carrying)
-    or (is_brief and not is_explained)
-}
-
-// The zone near a shovel in which the truck was last heard, if this stint comes just after a lapse.
-fn line_before_lapse(stints: [Stint], index: Int, plan: Plan) -> Text? {
-  for at in reverse 0..index {
-    (before, next) = (stints[at], stints[at + 1])
-    if stints[index].first - next.first > max_stray_seconds { break }
-    if before.has_lapse_until(next) and plan.is_shovel(plan.site_near(before.zone)) {
-      return before.zone
-    }
-  }
-
-  none
-}
-
-// Whether the weight comes and goes, never stays for a minute, and is mostly gone.
-fn is_scattered(carrying: [Stint]) -> Bool {
-  spells = laden_spells(carrying)
-  spells.all(seconds => seconds < max_jitter_seconds)
-    and spells.sum() * 2 < carrying[carrying.size - 1].last - carrying[0].first
-}
-
-// For how many seconds the truck was laden, each time that it was. The time in between doesn't
-// count, or two wild weights would last as long as they're apart.
-fn laden_spells(stints: [Stint]) -> List<Int> {
-  var spells: List<Int> = [0]
-  for index, stint in stints {
-    if stint.is_laden {
-      spells[spells.size - 1] += (stints.get(index + 1)?.first else stint.last) - stint.first
-    } else {
-      spells.push(0)
-    }
-  }
-
-  spells
-}
-
-// The median weight on the haul.
-pub fn weigh(carrying: [Stint], capacity: Capacity, plan: Plan) -> Tonnes {
-  laden = wild_weights.removed_from(carrying.filter(stint => stint.is_laden), capacity)
-  arrived = laden[..=laden.find_last_where(it => not (it.is_stopped and it.is_tray_raised)) else 0]
-
-  // A part load may be driven a long way before it's topped up.
-  filled_at = untipped(arrived, capacity).find_last_where(it => it.stands_at_shovel(plan)) else 0
-  hauling = before_tipping(laden[filled_at..], plan)
-    .filter(stint => not stint.is_tray_raised and not plan.is_shovel(stint.zone))
-  median(without_buckets(hauling, capacity)) else weigh_without_haul(laden, arrived, plan)
-}
-
-// The most that the truck weighed from its last reading at a shovel on, or on any steady drive. If
-// its zone is stuck at a shovel, such a drive was the haul.
-fn weigh_without_haul(laden: [Stint], arrived: [Stint], plan: Plan) -> Tonnes {
-  driven = laden.filter(it => not it.is_stopped and it.is_steady()).map(it => it.payload).max()
-  is_stuck = laden.all(it => plan.is_shovel(it.zone)) and laden.any(it => it.is_tray_raised)
-  if is_stuck and driven is some(tonnes) { return tonnes }
-
-  full_from = arrived.find_last_where(stint => plan.is_shovel(stint.zone)) else 0
-  most = laden[full_from..].map(stint => stint.payload).max() else panic("a load has a laden stint")
-  max(most, driven else most)
-}
-
-// A loading that's in no shovel's zone would pass for part of the haul, and may be longer.
-fn without_buckets(hauling: [Stint], capacity: Capacity) -> List<Stint> {
-  steady = hauling.last_where(it => it.is_steady()) else return copy hauling
-  full = min(steady.payload, hauling[hauling.size - 1].payload)
-  set_off = hauling.find_where(it => not it.is_stopped) else hauling.size
-  hauling[..set_off].filter(it => not is_bucket_more(full, than: it.payload, capacity))
-    + hauling[set_off..]
-}
-
-// The stints before the first tip. A tray that's up while the weight stays isn't one.
-fn untipped(laden: [Stint], capacity: Capacity) -> [Stint] {
-  for index, stint in laden {
-    if not stint.is_tray_raised { continue }
-    had = max(laden.get(index - 1)?.payload else stint.payload, stint.payload)
-    next = laden.get(index + 1) else return laden[..index]
-    if is_bucket_more(had, than: next.payload, capacity) { return laden[..index] }
-  }
-
-  laden
-}
-
-// What sticks between two tips in one visit isn't the load's weight, however long it sits there.
-fn before_tipping(laden: [Stint], plan: Plan) -> [Stint] {
-  zone = laden[laden.size - 1].zone
-  var end = laden.size
-  for index, stint in reverse laden {
-    if stint.zone != zone or not (stint.is_stopped or plan.is_dump(zone)) { break }
-    if stint.is_tray_raised { end = index }
-  }
-
-  laden[..end]
 }
 
 // Each runs from a bucket until the truck pulls away, or the buckets stop coming.

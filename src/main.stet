@@ -4,7 +4,7 @@
 // Settlements and signed revisions are stored too. Everything else is worked out when it's asked
 // for, so a late reading has no totals to correct:
 //
-//     stints -> wild_weights -> lost_zones -> carryback -> trips -> loads
+//     stints -> wild_weights -> lost_zones -> carryback -> trips -> weighing, jitter -> loads
 //     loads -> tonnage
 //           -> phases -> queues -> cycles, shovels
 //           -> dockets -> lines

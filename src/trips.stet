@@ -3,12 +3,12 @@
 // Whether `surely_ends_trip` holds at a stint depends only on the few around it, and no other rule
 // looks past such an end. So between two of them, any part of a truck's history is cut in the same
 // places as all of it, and a report needn't read all of it.
-import ./loads
 import ./mine { Capacity, Plan, Tonnes }
 import ./spans { Second }
 import ./stints {
   Stint, is_bucket_more, is_same_weight, max_burst, max_jitter_seconds, max_stray_seconds, span_of,
 }
+import ./weighing
 
 // Whether a trip starts at a stint depends on this many before it. Whether it has a load depends on
 // as many on each side.
@@ -172,7 +172,7 @@ fn shows(stint: Stint, weight: Tonnes, capacity: Capacity) -> Bool {
 fn weight_aboard(trip: [Stint], capacity: Capacity, plan: Plan) -> Tonnes? {
   latest = trip.last_items(max_weighed_stints)
   if not prevails(latest.reversed(), it => it.is_laden) { return none }
-  loads.weigh(latest, capacity, plan)
+  weighing.weigh(latest, capacity, plan)
 }
 
 pub fn may_hide_dump(last: Stint, next: Stint, plan: Plan) -> Bool {
