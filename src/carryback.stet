@@ -404,6 +404,9 @@ fn Tray.left_by_dump(self, stints: [Stint], index: Int, plan: Plan) -> Tonnes? {
 // longer than jitter lasts, and is loaded again after this stint, returns what it had.
 fn Tray.left_under_next_load(self, stints: [Stint], index: Int, plan: Plan) -> Tonnes? {
   proved require @is_valid()
+  claim if result is some(left) {
+    left >= stints[index].payload and not stints[index].is_tray_raised
+  }
 
   (stint, next) = (stints[index], try stints.get(index + 1))
   light = stints[@unseen_from..=index]
@@ -413,7 +416,7 @@ fn Tray.left_under_next_load(self, stints: [Stint], index: Int, plan: Plan) -> T
     and stint.last - light[0].first >= max_jitter_seconds
     and latest.any(it => not it.is_stopped)
     and not @is_under_half(settled_weight(stints, index + 1, plan))
-  if is_reloaded { median(latest) } else { none }
+  if is_reloaded { max(try median(latest), stint.payload) } else { none }
 }
 
 // A truck may tip again until it has left the dump.

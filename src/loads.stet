@@ -109,6 +109,8 @@ spec fn is_observed_dump(dump: Text, stints: [Stint], plan: Plan) -> Bool {
 // The indexes of a run's first and last stints.
 pub data Run { first: Int, last: Int }
 
+spec fn Run.covers(self, part: Run) -> Bool { @first <= part.first <= part.last <= @last }
+
 fn load_in(stints: [Stint], trip: Trip, capacity: Capacity, plan: Plan) -> Load? {
   proved require in_order(stints) and 0 <= trip.start < trip.end <= stints.size
   claim if result is some(load) { is_within(load, stints, trip) }
@@ -187,6 +189,8 @@ fn laden_run(stints: [Stint], trip: Trip, plan: Plan) -> Run? {
 
 // The stints in which the truck stands without a break. Its zone may flicker while it's heard.
 fn stop_around(stints: [Stint], index: Int) -> Run {
+  claim if 0 <= index < stints.size { 0 <= result.first <= index <= result.last < stints.size }
+
   var stop = Run { first: index, last: index }
   while stands_on(stints, stop.first - 1) { stop.first -= 1 }
   while stands_on(stints, stop.last) { stop.last += 1 }
@@ -250,6 +254,8 @@ data TippingStop { standing: Run, last_full: Int }
 
 // This is none if the truck was moving then, or the tray was down.
 fn tipping_stop(stints: [Stint], tip: Run, tonnes: Tonnes) -> TippingStop? {
+  claim if result is some(stop) { tip.covers(stop.standing) }
+
   last_full = try last_before_fall(stints, tip, tonnes)
   raised = stints[tip.first..=tip.last]
   sides = [last_full - tip.first, last_full + 1 - tip.first].filter(
@@ -286,6 +292,9 @@ fn has_half(stint: Stint, tonnes: Tonnes) -> Bool { stint.is_laden and stint.pay
 
 // The part of `tip` that takes in no stop but this one, or others in the same visit to a dump.
 fn only_at(stop: TippingStop?, tip: Run, stints: [Stint], plan: Plan) -> Run {
+  proved require tip.covers(stop?.standing else tip)
+  claim tip.covers(result)
+
   var run = stop?.standing else return tip
   while run.first > tip.first and stays_in_dump(stints, run.first - 1, plan) { run.first -= 1 }
   while run.last < tip.last and stays_in_dump(stints, run.last, plan) { run.last += 1 }
@@ -317,6 +326,8 @@ fn fate_of(
   stop: TippingStop?,
   plan: Plan,
 ) -> Fate {
+  claim if result is :dumped(dump) { is_observed_dump(dump, stints, plan) }
+
   if trip.is_cut_off { return :dump_missed }
   is_gone = trip.end < stints.size
     or (tip is some(raised)

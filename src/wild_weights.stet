@@ -10,15 +10,28 @@ pub const stints_needed = 2
 // This comes before loads are found, so it leaves any reading that may be all that was heard of a
 // tip or of a load.
 pub fn correct(edit stints: [Stint], capacity: Capacity, plan: Plan) {
+  claim every i in 0..stints.size { is_only_reweighed((old stints)[i], stints[i]) }
+
   var wild = List<Int>()
   for index in 0..stints.size {
+    invariant every at in wild { 0 <= at < stints.size and stints[at].reading_count == 1 }
+
     if is_plainly_wild(stints, index, capacity, plan) { wild.push(index) }
   }
 
   for index in wild {
+    invariant every i in 0..stints.size { is_only_reweighed((old stints)[i], stints[i]) }
+
     payload = stints[index - 1].payload
     stints[index] = Stint { ..stints[index], payload, is_laden: true, stray_count: 1 }
   }
+}
+
+// Only a single reading is changed, and never its time, zone, speed or tray.
+spec fn is_only_reweighed(was: Stint, now: Stint) -> Bool {
+  now == was
+    or (was.reading_count == 1
+      and now == Stint { ..was, payload: now.payload, is_laden: true, stray_count: 1 })
 }
 
 // Leaves out the rest of them, once the stints are known to be one load's.
