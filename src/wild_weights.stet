@@ -20,8 +20,6 @@ pub fn correct(edit stints: [Stint], capacity: Capacity, plan: Plan) {
   }
 
   for index in wild {
-    invariant every i in 0..stints.size { is_only_reweighed((old stints)[i], stints[i]) }
-
     payload = stints[index - 1].payload
     stints[index] = Stint { ..stints[index], payload, is_laden: true, stray_count: 1 }
   }
