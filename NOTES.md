@@ -1,7 +1,7 @@
 # Notes
 
 ## Open questions
-- May a contractor see the whole fleet's `route_cycles` and `route_median_seconds`? The ticket for them says "the whole fleet" and doesn't mention contractors, but rule 5 and SPEC.md give a contractor figures only for their own vehicles. The fleet's count would tell them how many loads others hauled, and its median is often the exact time of another's cycle. For now rule 5 wins: a contractor's two figures are from their own trucks' cycles alone, so they can differ from a dispatcher's for the same cycle.
+None.
 
 ## Rules that must always hold
 1. Within the limits that README.md gives, each load counts once, on its own route and in the shift when it was dumped, or is listed once as unresolved, whatever carryback under half of it stays behind.
@@ -64,10 +64,10 @@
 - A truck that's laden with its tray up, and is next heard laden at a shovel, has another load only after a gap. One of over 2 minutes will do. After one of over 30 seconds its tray has to be down, and it has to be a fifth lighter, or heard twice on each side of the gap.
 - It's a new load if the truck had a chance to dump as the weight went, drove empty for over a minute and at least four readings, and had a chance to load as it came back. A gap of over 30 seconds is a chance for either, a dump or a raised tray for the first, and a stop for the second.
 - A weight is held until the next reading, if that's within 30 seconds and it was heard at least four times. It's tipped if the tray is up within 2 minutes of its going, or just as it goes if it came on the move.
-- A weight that's never heard tipped, and never changes zone, is a load only if it's beside a silence, or if it came at a stop, was driven for 30 seconds, and went in a gap of over 30 seconds.
+- A weight that's never heard tipped, and comes and goes in one zone, is a load only if it's beside a silence, or if it came at a stop, was driven for 30 seconds, and went in a gap of over 30 seconds.
 - Readings between two silences agree if they have the same weight as their median. A truck that hasn't been heard since has that load `aboard`.
 - Any other weight that lasts under a minute in all is jitter if the truck had no chance to be loaded, or to lose it. So is one that comes and goes, never stays for a minute, and is mostly gone. Once a truck may have dumped, a weight that's back for up to 30 seconds at a later tip is jitter too.
-- A destination is observed if the tray was up, or the weight went, inside a dump. If the weight went in a gap of up to 2 minutes, a dump on either side will do. But after more than 30 seconds it won't if there's another dump on the other side, or if the truck stood tipping somewhere else.
+- If the truck isn't heard standing with its tray up as the weight goes, a destination is observed if the tray was up, or the weight went, inside a dump. If the weight went in a gap of up to 2 minutes, a dump on either side will do. But after more than 30 seconds it won't if there's another dump on the other side, or if the truck stood tipping somewhere else.
 - For the stop that's a load's tip, the weight goes when it falls under half, and is back if it's then heard four times, or more often than it was low. The truck need only be standing with its tray up on one side of that. If the stop has no zone, a dump that the truck drives straight into or out of with its tray up will do.
 - If a tray was already up at an earlier stop, a load that's tipped outside a dump counts as the truck stops to tip it. Dumping ends at the next stop, unless that's in the same visit to a dump.
 - A load counts at the moment its tray rose, or came into its dump already up, or else at its last laden reading. A truck that turns up empty after a gap of over 30 seconds, and tips in another zone, has a `dump_missed`.

@@ -117,6 +117,18 @@ The service then goes by a simple rule, and each has its limit. *The same weight
 | **A load that seems dumped.** It's the same load if the same weight is back within 5 minutes of the last laden reading and stays for a minute, with at most three low readings between and none at a shovel. | Past any of those, a load that only seemed dumped counts twice. Within them, a real dump and an equal load from a stockpile count as one. |
 | **A zone that drops out.** A truck that was standing at a shovel is still there, until it moves or tips. | One that drives off unheard, and stands with no zone within 2 minutes, seems to be at the shovel. One that comes out of a silence with no zone has left, unless the shovel's zone comes back before anything else changes. |
 | **A part load.** A truck that stands in a shovel's zone with under 75% of its capacity has buckets to come, so the shovel isn't waiting for trucks. | A shovel that breaks down over a load of 75% or more, with nobody in line, is `waiting_for_trucks` unless another bucket comes. A light load that's finished, and parked there, blames the shovel. |
+| **Zones that are missing, stuck or wrong.** A load that a truck holds for at least a minute and then tips is a load, whatever zones it reports. Outside a dump, it's `tipped_outside_dump`. | A zone that sticks at a dump gives it the load. A wrong weight that lasts a minute, and ends near a raised tray, is a load too. A load that comes and goes in one zone is lost if it's held for less, if the truck is heard throughout and its tray never reads up, or if it's never driven and is within a minute or three readings of another. With no shovel's zone, a load can be underweighed if it's moved part full, or tipped straight after its last bucket. It can be taken for the last one if it adds under 15% of capacity to carryback, or if there's carryback and the tray stays up. |
+| **One wrong zone or tray.** One reading's zone or tray never makes two loads of one, where the truck is heard throughout and its weight falls only once. | It can still give the load a wrong shovel or dump. Beside a silence of over 2 minutes, or together with wild weights, it can still make two. A truck that really dumps and is loaded as heavily again, all within 2 minutes unheard, can have one load for two. |
+| **A tray that stays up.** If a truck is heard standing with its tray up as the weight goes, that stop is its tip, and no other stop is. | If the weight goes on the move, or in a gap with no such stop on either side, the load goes to the first dump where the truck stood with its tray up. A burst of wild weights can make it seem to go so. A haul with the tray up all the way is weighed as one that wasn't heard. |
+| **One wild weight.** If a load's readings on both sides of one reading have the same weight, they outvote it, even across a gap. | If the haul wasn't heard, two wild weights in a row can still set the tonnes, as can a load's first or last reading. So can one of up to 120% of capacity just before a gap, if it makes the real load look like carryback. A load that's heard full just once is outvoted too, if a bucket before it and the middle of its tip happen to agree. |
+| **A load that's heard briefly.** A truck that was empty has a load if it's then heard between two silences in at least four readings, however close together, that agree on a load's weight. If it's next heard empty, and no dump was observed, the load is `dump_missed`. | Four wrong weights that agree are a load. A real one that's heard for under a minute is still lost if it has fewer readings, or a gap of 2 minutes or less on one side, unless its shovel or its tip was seen. |
+
+## Other limits
+
+- After a capacity is corrected, a long-parked truck's settlement can be refused as `over_cpu`. Putting the old capacity back lets it through.
+- A laden truck that stands at a shovel after a silence of over 2 minutes can gain an extra `dump_missed`.
+- A load is underweighed if it's tipped in two visits, or first heard partway through its tip.
+- A scale that's dead, stuck or steadily wrong gives no warning.
 
 ## What's proved, and what isn't
 
@@ -125,7 +137,7 @@ The proofs cover calls that return, and take the store's word for its rows. A *s
 **Proved**
 
 Three gaps apply throughout:
-- **Finding the loads is only tested.** The proofs are about the loads that were found in the readings. They don't show that every real load is found, or found once, with the right weight, shovel, dump and times. A load that isn't found is in no report, not even as unresolved. REVIEWS.md has cases.
+- **Finding the loads is only tested.** The proofs are about the loads that were found in the readings. They don't show that every real load is found, or found once, with the right weight, shovel, dump and times. A load that isn't found is in no report, not even as unresolved. The limits above have cases.
 - **Each proof is about one shift.** That a request gets the right shift, and that neighboring shifts agree on a load, are only tested.
 - **Signing in is only tested,** as is passing the right caller to the code that makes a reply.
 
@@ -134,6 +146,7 @@ Three gaps apply throughout:
 | A truck's loads are in order and don't overlap. Each counts at a time between its loading and the end of its dumping. | |
 | A shift's tonnage has each of its loads once, for every truck that the caller may see, except those still on their way. Each is on its own route or is listed as unresolved. A route is listed once, with just its own loads and tonnes. | The details that are shown for an unresolved load. |
 | A load's destination is a registered dump in which its truck was seen. A load without one is unresolved. | That the truck was there when the load went. |
+| Outvoting a wild weight changes only a single reading, and never its time, zone, speed or tray. | Which readings are outvoted, and with what weight. |
 | Filling in a lost zone never changes a zone that the truck gave, and only ever puts the truck at a shovel. | When a zone is filled in, and with which shovel. |
 | Each finished load has one cycle, and a cycle's phases add up to its length. | Which phase a second belongs to. |
 | `route_cycles` and `route_median_seconds` are the count and the lower median of the shift's cycles on that route. They're from all the trucks that the caller may see and no others, with or without `?truck=`. In one reply, a route's cycles all have the same two figures. A cycle that lacks a shovel or a dump has null in both. | That late readings change the figures, and that settlements, voids and signing don't. |
@@ -146,7 +159,7 @@ Three gaps apply throughout:
 | As a statement is worked out, each load that counts goes once into the lines for its contractor, truck, shovel and dump. The signed lines plus the changes come to today's lines. Each contractor's total is the sum of their lines. | That signing saves today's lines, and that the reply carries these lines and changes, for the right revision. The order of the lines, and that none is split in two. |
 | `/statement` answers only dispatchers and contractors. A contractor's has only the lines, totals and changes that bear their name, and their own trucks' incomplete loads and settlements. It doesn't ask for another's pages. | |
 
-In a *plain dump*, the truck is heard, and laden, from its last bucket to the end of its tip, with no other shovel or rise in weight on the way. Its next stint is over two minutes of driving outside any dump. What it has left is under half of each weight on the haul, and under 60% of its capacity.
+In a *plain dump*, the truck is heard, and laden, from its last bucket to the end of its tip, with no other shovel or rise in weight on the way. Its next stint is over two minutes of driving outside any dump. What it has left is under half of each weight on the haul, and under 60% of its capacity. The proofs on carryback go by the weights as they are once wild ones have been outvoted.
 
 **Checked on every write**
 - Only dispatchers change zones, trucks, keys and settlements, and only they sign.
@@ -158,8 +171,10 @@ In a *plain dump*, the truck is heard, and laden, from its last bucket to the en
 
 **Only tested**
 - Drawn shifts give just what was hauled, whether a loading is interrupted, topped up or unheard, with any carryback under half, and with either constant jitter or single wild weights in one reading of ten. Bursts of up to three wild weights are tried one at a time.
-- A truck is loading at each bucket, and for no more than two minutes after one. A load whose tip was seen is credited to no other place.
-- The four rules for when the readings can't tell, on drawn cases and on each side of their limits. No shovel waits for trucks while one stands in its zone under 75% full, unless that's only a burst of low weights.
+- A truck is loading at each bucket, and for no more than two minutes after one. A load is credited to no other place than where its truck stood with the tray up as the weight went, however long the tray stays up.
+- Drawn trips keep each load once, with its weight, whatever zones they report. No one wrong zone or tray reading in them adds or loses a load.
+- The first four rules for when the readings can't tell, on drawn cases and on each side of their limits. No shovel waits for trucks while one stands in its zone under 75% full, unless that's only a burst of low weights.
+- A wild weight is outvoted on drawn hauls that are barely heard. Between two silences, four readings that agree are a load, and on a road fewer aren't.
 - A malformed reading is never stored, and changes nothing for the others in its batch.
 - A day of flickering sensors doesn't hold up a report.
 - Missed messages are tolerated, and the order of arrival doesn't matter.

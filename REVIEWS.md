@@ -1,5 +1,7 @@
 # Reviews
 
+Each review is of the commit that it names. Bugs 1 and 4 to 7 have since been mended, and README.md lists bugs 2 and 3 as limits.
+
 ## 2027-01-07, of 4bbc902
 
 Three bugs, all seen in the built server. None is in the new route figures.
