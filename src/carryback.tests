@@ -1,6 +1,6 @@
 import random
 import tasks
-import ./drives { Drive, capacity, plan }
+import ./testing/drives { Drive, capacity, plan }
 
 fn summary(drive: Drive) -> List<Text> {
   drive.loads().map(load => "{load.tonnes} {load.shovel else "?"} {load.dump() else "{load.fate}"}")

@@ -1,4 +1,4 @@
-import ./drives { Drive, Step }
+import ./testing/drives { Drive, Step }
 
 fn cycles_of(drive: Drive) -> List<Cycle> { cut(0, drive.loads(), drive.timeline()) }
 

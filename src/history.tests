@@ -1,7 +1,7 @@
 import random
 import tasks
-import ./drives { Drive, Place, Step, Weight, capacity, plan }
-import ./rounds { Hauled, LoadTonnes, Round, Share, work }
+import ./testing/drives { Drive, Place, Step, Weight, capacity, plan }
+import ./testing/rounds { Hauled, LoadTonnes, Round, Share, work }
 
 // Most of a day, so that an excerpt is a small part of it. It has long stops, which take many
 // pages, and times with no zone.

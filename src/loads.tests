@@ -1,6 +1,6 @@
 import random
-import ./drives { Drive }
-import ./rounds
+import ./testing/drives { Drive }
+import ./testing/rounds
 
 fn summary(drive: Drive) -> List<Text> {
   drive.loads().map(load => {

@@ -2,9 +2,9 @@ import codec
 import random
 import sha256
 import server/saved_state
-import ./drives { Drive, capacity }
 import ./mine { Kph, Tonnes }
 import ./state { Key, State }
+import ./testing/drives { Drive, capacity }
 
 // The first edition ran a load together with the carryback that was seen after a lapse.
 fn first_edition_of(drive: Drive) -> Logbook {

@@ -1,45 +1,22 @@
 // These tests run the real server on a simulated network, disk and clock.
 import json
 import tasks
-import time
 import server/access_test { Customer }
 import server/request_search
-import server/scenarios { Reply, TestClient, anonymous, as_user, kill, start, wait }
+import server/scenarios { Reply, TestClient, anonymous, kill, start, wait }
 import server/two_worlds
-import ./drives { Drive }
 import ./mine
-import ./spans
 import ./tonnage
+import ./testing/drives { Drive }
+import ./testing/scenes {
+  add_truck, add_zones, after_driving, bearer, contractor, dispatcher, issue_key, messages_of,
+  post_messages, register, send, with_mine, with_server,
+}
 
 with scenarios
 
-const dispatcher_token: Str = "token-of-dee-for-tests"
-
-pub fn with_server(scene: fn()) {
-  scenarios.run(main, settings: ["DISPATCHERS=dee:{dispatcher_token}"], scene)
-}
-
-pub fn bearer(name: Str, token: Str) -> TestClient {
-  as_user(name).with_header("authorization", "Bearer {token}")
-}
-
-pub fn dispatcher() -> TestClient { bearer("dee", dispatcher_token) }
-
-fn add_zones() {
-  for (name, zone) in [
-    ("S1", `{"kind":"shovel"}`),
-    ("S1-line", `{"kind":"approach","to":"S1"}`),
-    ("ramp", `{"kind":"road"}`),
-    ("crusher", `{"kind":"dump"}`),
-    ("crusher-line", `{"kind":"approach","to":"crusher"}`),
-  ] {
-    expect dispatcher().put("/zones/{name}", zone).status() == 200
-  }
-}
-
 test "zones outlast a crash, and strangers can't see them" {
-  with_server(() => {
-    add_zones()
+  with_mine(() => {
     kill()
     start([])
     expect dispatcher().get("/zones").text_at("zones.S1-line.to") == "S1"
@@ -48,8 +25,7 @@ test "zones outlast a crash, and strangers can't see them" {
 }
 
 test "an approach has to lead to a shovel or a dump" {
-  with_server(() => {
-    add_zones()
+  with_mine(() => {
     for to in ["nowhere", "S1-line", "S1"] {
       approach = json.object().put("kind", "approach").put("to", to).finish()
       expect dispatcher().put("/zones/S1", approach).status() == 400
@@ -57,37 +33,17 @@ test "an approach has to lead to a shovel or a dump" {
   })
 }
 
-// `kind` is "truck" or "contractor".
-pub fn issue_key(kind: Str, name: Str) -> Reply {
-  dispatcher().post("/keys", json.object().object("holder", json.object().put(kind, name)).finish())
-}
-
-pub fn contractor(name: Str) -> TestClient {
-  bearer(name, issue_key("contractor", name).text_at("token"))
-}
-
-fn put_truck(name: Str, owner: Str, capacity: Int = 200) {
-  truck = json.object().put("capacity_tonnes", capacity).put("contractor", owner).finish()
-  expect dispatcher().put("/trucks/{name}", truck).status() == 200
-}
-
-// Registers a truck, and returns a client that has its key.
-fn add_truck(name: Str, owner: Str) -> TestClient {
-  put_truck(name, owner)
-  bearer(name, issue_key("truck", name).text_at("token"))
-}
-
 test "a contractor lists only their own trucks, until their key is revoked" {
   with_server(() => {
     truck = add_truck("T1", "acme")
-    put_truck("T2", "bolt")
+    register("T2", "bolt")
     expect dispatcher().put("/trucks/T3", `{"capacity_tonnes":90.5}`).status() == 200
     key = issue_key("contractor", "acme")
     acme = bearer("acme", key.text_at("token"))
 
     expect dispatcher().get("/trucks").int_at("trucks.size") == 3
     expect acme.get("/trucks").body
-      == `{"trucks":[{"id":"T1","capacity_tonnes":200.0,"contractor":"acme"}]}`
+      == `{"trucks":[{"id":"T1","capacity_tonnes":220.0,"contractor":"acme"}]}`
     expect truck.get("/trucks").status() == 403
     expect acme.put("/trucks/T2", `{"capacity_tonnes":200,"contractor":"acme"}`).status() == 403
     expect not dispatcher().get("/keys").contains(key.text_at("token"))
@@ -108,10 +64,6 @@ fn message(at: Str, payload: F64) -> Text {
     .put("payload_tonnes", payload)
     .put("tray_raised", false)
     .finish()
-}
-
-fn post_messages(truck: TestClient, messages: [Text]) -> Reply {
-  truck.post("/readings", "\{\"readings\":[{messages.join(",")}]}")
 }
 
 // The server's clock starts at 09:00 on 1 March 2027.
@@ -290,30 +242,6 @@ const night: Str = "at=2027-02-28T18:00:00Z"
 const night_start = 1_803_837_600
 const night_end = night_start + 12 * 3600
 
-data Sent is json.Json {
-  at: time.Timestamp,
-  speed_kph: mine.Kph,
-  payload_tonnes: mine.Tonnes,
-  zone: Text?,
-  tray_raised: Bool,
-}
-
-fn messages_of(drive: Drive) -> List<Text> {
-  drive.readings.map(((at, reading)) => json.encode(Sent {
-    at: spans.timestamp(at),
-    speed_kph: reading.speed,
-    payload_tonnes: reading.payload,
-    zone: reading.zone,
-    tray_raised: reading.is_tray_raised,
-  }))
-}
-
-pub fn send(truck: TestClient, drive: Drive) {
-  for batch in messages_of(drive).chunks(1_000) {
-    expect post_messages(truck, batch).int_at("rejected.size") == 0
-  }
-}
-
 // It loads 330 seconds after `from`, and dumps after 1,050.
 fn one_cycle(from: Int) -> Drive {
   Drive { now: from }.fetch("S1").dump("crusher").travel(60, 0)
@@ -325,8 +253,7 @@ fn next_in_line(from: Int) -> Drive {
 }
 
 test "a contractor's cycle shows its queuing, but not the truck that it waited behind" {
-  with_server(() => {
-    add_zones()
+  with_mine(() => {
     send(
       add_truck("T2", "bolt"),
       next_in_line(night_start).travel(600, 200).dump("crusher").travel(10, 0),
@@ -348,8 +275,7 @@ test "a contractor's cycle shows its queuing, but not the truck that it waited b
 }
 
 test "a cycle keeps its queuing when the truck breaks down for days before it dumps" {
-  with_server(() => {
-    add_zones()
+  with_mine(() => {
     days_ago = night_start - 3 * 86_400
     send(add_truck("T1", "acme"), one_cycle(days_ago).travel(20_000, 0).fetch("S1").dump("crusher"))
     broken = next_in_line(days_ago).travel(60, 200).stand(10, "ramp", 200).silent(3 * 86_400)
@@ -361,12 +287,8 @@ test "a cycle keeps its queuing when the truck breaks down for days before it du
 }
 
 test "shifts follow the settings, and a time far outside them is refused" {
-  given = [
-    "DISPATCHERS=dee:{dispatcher_token}",
-    "TIME_ZONE=Australia/Perth",
-    "SHIFT_STARTS=07:00,15:00,23:00",
-  ]
-  scenarios.run(main, settings: given, () => {
+  with_server(() => {
+    start(["TIME_ZONE=Australia/Perth", "SHIFT_STARTS=07:00,15:00,23:00"])
     expect dispatcher().get("/cycles").json_at("shift")
       == `{"start":"2027-03-01T07:00:00Z","end":"2027-03-01T15:00:00Z"}`
     for at in ["0000-01-01T00:00:00Z", "9999-12-31T23:59:59Z"] {
@@ -381,9 +303,7 @@ fn routes_of(client: TestClient, query: Str = night) -> List<Text> {
 }
 
 test "tonnage goes by route, and a contractor's is that of their own trucks" {
-  with_server(() => {
-    add_zones()
-    expect dispatcher().put("/zones/waste", `{"kind":"dump"}`).status() == 200
+  with_mine(() => {
     send(add_truck("T1", "acme"), one_cycle(night_start).fetch("S1").dump("waste"))
     send(add_truck("T2", "bolt"), one_cycle(night_start + 200).fetch("stockpile").dump("waste"))
     expect routes_of(dispatcher()) == ["S1 crusher 2 400.0", "S1 waste 1 200.0", "? waste 1 200.0"]
@@ -394,8 +314,7 @@ test "tonnage goes by route, and a contractor's is that of their own trucks" {
 
 test "a load that's dumped at the change of shift counts in just one" {
   offset = each(-1, 0)
-  with_server(() => {
-    add_zones()
+  with_mine(() => {
     send(add_truck("T1", "acme"), one_cycle(night_end + offset - 1050))
     counts = [routes_of(dispatcher()).size, routes_of(dispatcher(), "").size]
     expect counts == if offset < 0 { [1, 0] } else { [0, 1] }
@@ -403,8 +322,7 @@ test "a load that's dumped at the change of shift counts in just one" {
 }
 
 test "a load is unresolved until the messages from its dump turn up" {
-  with_server(() => {
-    add_zones()
+  with_mine(() => {
     truck = add_truck("T1", "acme")
     send(truck, Drive { now: night_end - 1200 }.fetch("S1").silent(300).travel(60, 0))
     expect routes_of(dispatcher()) == [] and routes_of(dispatcher(), "") == []
@@ -420,8 +338,7 @@ test "a load is unresolved until the messages from its dump turn up" {
 }
 
 test "a load that's tipped in an unknown zone is unresolved until that's made a dump" {
-  with_server(() => {
-    add_zones()
+  with_mine(() => {
     send(add_truck("T1", "acme"), Drive { now: night_start }.fetch("S1").dump("pad").travel(60, 0))
     reply = dispatcher().get("/tonnage?{night}")
     expect reply.text_at("unresolved.0.reason") == "tipped_outside_dump"
@@ -433,8 +350,7 @@ test "a load that's tipped in an unknown zone is unresolved until that's made a 
 }
 
 test "a load on its way becomes unresolved when its truck falls silent" {
-  with_server(() => {
-    add_zones()
+  with_mine(() => {
     send(add_truck("T1", "acme"), Drive { now: night_end + 3 * 3600 - 1050 }.fetch("S1"))
     expect dispatcher().get("/tonnage").int_at("unresolved.size") == 0
     wait(11m)
@@ -443,8 +359,7 @@ test "a load on its way becomes unresolved when its truck falls silent" {
 }
 
 test "dispatchers see who waited for whom, on each side of a change of shift" {
-  with_server(() => {
-    add_zones()
+  with_mine(() => {
     send(add_truck("T1", "acme"), one_cycle(night_end - 700))
     send(add_truck("T2", "bolt"), next_in_line(night_end - 700).travel(610, 200))
 
@@ -464,16 +379,6 @@ test "dispatchers see who waited for whom, on each side of a change of shift" {
   })
 }
 
-// Registers a 220 t truck that makes this drive, in a mine with two shovels and two dumps.
-fn send_sticky(name: Str, drive: Drive) {
-  add_zones()
-  expect dispatcher().put("/zones/S2", `{"kind":"shovel"}`).status() == 200
-  expect dispatcher().put("/zones/waste", `{"kind":"dump"}`).status() == 200
-  truck = add_truck(name, "acme")
-  put_truck(name, "acme", capacity: 220)
-  send(truck, drive)
-}
-
 // The first of two trips leaves `left` in the tray. Each takes 810 seconds.
 fn two_trips(left: mine.Tonnes, from: Int = night_end, first_tip: Str = "crusher") -> Drive {
   Drive { now: from }.haul("S1", 200).tip(first_tip, left).haul("S2", 230).tip("waste", 0)
@@ -489,8 +394,7 @@ fn tonnage_of(query: Str = "") -> List<Text> {
 
 test "a load is dumped though under half of it sticks, and the truck is then empty" {
   left = mine.Tonnes.units(each(300, 400, 600, 999))
-  with_server(() => {
-    send_sticky("T1", two_trips(left))
+  after_driving(two_trips(left), () => {
     expect tonnage_of() == ["S1 crusher 1 200.0", "S2 waste 1 230.0"]
     reply = dispatcher().get("/cycles")
     expect reply.int_at("cycles.1.seconds") == 810
@@ -500,26 +404,19 @@ test "a load is dumped though under half of it sticks, and the truck is then emp
 }
 
 test "a truck that drives away with half of its load still has it aboard" {
-  with_server(() => {
-    send_sticky("T1", two_trips(100))
-    expect tonnage_of() == ["S1 waste 1 200.0"]
-  })
+  after_driving(two_trips(100), () => { expect tonnage_of() == ["S1 waste 1 200.0"] })
 }
 
 test "a truck that's never clean has all its loads counted" {
-  with_server(() => {
-    var drive = Drive { now: night_end }
-    for _ in 0..10 { drive = drive.haul("S1", 200).tip("crusher", 60) }
-    send_sticky("T1", drive)
-    expect tonnage_of() == ["S1 crusher 10 2000.0"]
-  })
+  var drive = Drive { now: night_end }
+  for _ in 0..10 { drive = drive.haul("S1", 200).tip("crusher", 60) }
+  after_driving(drive, () => { expect tonnage_of() == ["S1 crusher 10 2000.0"] })
 }
 
 test "a truck with only carryback queues for a shovel" {
-  with_server(() => {
-    send_sticky("T1", two_trips(40))
-    send_sticky("T2", Drive { now: night_end + 710 }.haul("S2", 200).tip("crusher", 0))
-    reply = dispatcher().get("/cycles?truck=T1")
+  after_driving(two_trips(40), () => {
+    send(add_truck("B", "acme"), Drive { now: night_end + 710 }.haul("S2", 200).tip("crusher", 0))
+    reply = dispatcher().get("/cycles?truck=A")
     expect reply.int_at("cycles.1.phase_seconds.queuing") == 30
     expect reply.int_at("cycles.1.phase_seconds.stopped") == 20
     shovels = dispatcher().get("/shovels")
@@ -529,8 +426,7 @@ test "a truck with only carryback queues for a shovel" {
 }
 
 test "a load that leaves carryback outside a dump is unresolved" {
-  with_server(() => {
-    send_sticky("T1", two_trips(40, first_tip: "pad"))
+  after_driving(two_trips(40, first_tip: "pad"), () => {
     expect tonnage_of() == ["S2 waste 1 230.0", "tipped_outside_dump 200.0"]
   })
 }
@@ -538,15 +434,13 @@ test "a load that leaves carryback outside a dump is unresolved" {
 // The second gap is too short to be a silence, and the truck is on the ramp at both its ends.
 test "a load whose dump was missed is unresolved, though it left carryback" {
   last_lost = each(620, 500)
-  with_server(() => {
-    send_sticky("T1", two_trips(40).without(night_end + 430, night_end + last_lost))
+  after_driving(two_trips(40).without(night_end + 430, night_end + last_lost), () => {
     expect tonnage_of() == ["S2 waste 1 230.0", "dump_missed 200.0"]
   })
 }
 
 test "a load that leaves carryback counts in the shift when it was tipped" {
-  with_server(() => {
-    send_sticky("T1", two_trips(40, from: night_end - 600))
+  after_driving(two_trips(40, from: night_end - 600), () => {
     expect tonnage_of(night) == ["S1 crusher 1 200.0"]
     expect tonnage_of() == ["S2 waste 1 230.0"]
   })
@@ -554,10 +448,10 @@ test "a load that leaves carryback counts in the shift when it was tipped" {
 
 test "carryback that's tipped out later isn't a load" {
   left: mine.Tonnes = each(60, 40)
-  with_server(() => {
-    send_sticky("T1", Drive { now: night_end }.haul("S1", 200).tip("crusher", left).tip("waste", 0))
-    expect tonnage_of() == ["S1 crusher 1 200.0"]
-  })
+  after_driving(
+    Drive { now: night_end }.haul("S1", 200).tip("crusher", left).tip("waste", 0),
+    () => { expect tonnage_of() == ["S1 crusher 1 200.0"] },
+  )
 }
 
 // It has stood empty at S1 for 30 seconds, and the time is 06:01:30.
@@ -569,10 +463,7 @@ fn hauling(tonnes: mine.Tonnes) -> Drive {
 }
 
 fn expect_tonnage(drive: Drive, expected: List<Text>) {
-  with_server(() => {
-    send_sticky("T1", drive)
-    expect tonnage_of() == expected
-  })
+  after_driving(drive, () => { expect tonnage_of() == expected })
 }
 
 test "a truck that's back from a long silence with another weight has another load" {
@@ -621,8 +512,7 @@ test "a reading with no zone, in the middle of a loading, doesn't list the load 
 
 test "a shovel that breaks down over a part load isn't waiting for trucks" {
   tonnes = mine.Tonnes.units(each(1_000, 1_649, 1_650))
-  with_server(() => {
-    send_sticky("T1", under_shovel().stand(1_810, "S1", tonnes))
+  after_driving(under_shovel().stand(1_810, "S1", tonnes), () => {
     reply = dispatcher().get("/shovels")
     expect reply.json_at("shovels.0.periods.2")
       == `{"start":"2027-03-01T06:01:30Z","end":"2027-03-01T06:03:30Z","activity":"loading"}`
@@ -647,8 +537,7 @@ fn post_third(truck: TestClient, which: Int) -> Reply {
 
 test "whatever fails while batches race, accepted readings are kept and the load counts once" {
   set_time_limit(5m)
-  with_server(() => {
-    add_zones()
+  with_mine(() => {
     truck = add_truck("T1", "acme")
     replies = simulate(() => tasks.map_index(3, which => post_third(truck, which)))
     for which, reply in replies {

@@ -1,12 +1,12 @@
 // Drawn trips from S1 to the crusher, which are heard throughout until a test spoils a sensor.
 import random
-import ./drives { Drive, capacity, plan }
 import ./history { Offset, counted_hourly }
-import ./mine { Reading, Tonnes }
-import ./rounds { LoadTonnes, Share }
 import ./loads
+import ./mine { Reading, Tonnes }
 import ./spans
 import ./stints
+import ./testing/drives { Drive, capacity, plan }
+import ./testing/rounds { LoadTonnes, Share }
 
 const zones: List<Text?> = ["S1", "S1-line", "S2", "ramp", "crusher", "waste", none]
 

@@ -1,8 +1,8 @@
 // A slow model of what a statement owes, which reads each truck's whole drive every time. It shares
 // only the finding of loads with the server.
-import ./drives { Drive }
 import ./loads { Load }
 import ./spans { Second, Span, timestamp }
+import ./testing/drives { Drive }
 
 pub data Truck { name: Text, owner: Text?, heard: Drive }
 

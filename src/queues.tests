@@ -1,4 +1,4 @@
-import ./drives { Drive, Step }
+import ./testing/drives { Drive, Step }
 
 fn marked_beside(drive: Drive, others: [Drive]) -> List<Stretch> {
   fleet = drive.timeline() + others.flat_map(other => other.timeline())

@@ -1,9 +1,11 @@
 // These tests run the real server. Their trucks carry 220 tonnes, and report on 4 January 2027.
 import random
 import server/scenarios { Reply, TestClient }
-import ./drives { Drive }
-import ./main { contractor, dispatcher, send }
-import ./statements { as_truck, from, on_the_day, register, second, settled, sign, with_mine }
+import ./statements { settled, sign }
+import ./testing/drives { Drive }
+import ./testing/scenes {
+  add_truck, as_truck, contractor, dispatcher, from, on_the_day, second, send, with_mine,
+}
 
 with scenarios
 
@@ -25,19 +27,14 @@ fn to_crusher(clock: Str, hauls: [Int]) -> Drive {
   drive
 }
 
-fn add_truck(name: Str, owner: Text?, drive: Drive) {
-  register(name, owner)
-  send(as_truck(name), drive)
-}
-
 fn add_a_and_b() {
-  add_truck("A", "acme", to_crusher("06:00:00", [300, 400, 320]))
-  add_truck("B", "bolt", to_crusher("07:00:00", [500, 900]))
+  send(add_truck("A", "acme"), to_crusher("06:00:00", [300, 400, 320]))
+  send(add_truck("B", "bolt"), to_crusher("07:00:00", [500, 900]))
 }
 
 fn add_c() {
   drive = from("08:00:00").trip("S1", 200, "waste").trip("S2", 200, "crusher")
-  add_truck("C", none, drive.trip("S1", 200, "crusher"))
+  send(add_truck("C", none), drive.trip("S1", 200, "crusher"))
 }
 
 // A's, B's and C's cycles, when those from S1 to crusher have these figures.
@@ -69,7 +66,7 @@ test "late readings put a cycle on a route, and settling, voiding and signing ch
     add_c()
     whole = to_crusher("09:00:00", [600, 600])
     no_tip = whole.without(second("09:13:10"), second("09:15:20"))
-    add_truck("D", none, no_tip.without(second("09:16:30"), second("09:18:30")))
+    send(add_truck("D", none), no_tip.without(second("09:16:30"), second("09:18:30")))
     before = get_cycles()
     expect figures(before) == figures_of_three("6 650") + ["D 930 null null", "D 850 null null"]
 
@@ -87,7 +84,7 @@ test "late readings put a cycle on a route, and settling, voiding and signing ch
 test "a cycle counts in the shift where it's listed, with its unobserved seconds" {
   with_mine(() => {
     drive = to_crusher("17:40:00", [700, 300])
-    add_truck("A", "acme", drive.without(second("17:45:00"), second("17:49:50")))
+    send(add_truck("A", "acme"), drive.without(second("17:45:00"), second("17:49:50")))
     expect figures(get_cycles()) == ["A 950 1 950"]
     expect get_cycles().int_at("cycles.0.phase_seconds.unobserved") == 310
     expect figures(get_cycles(at: "18:00:00")) == ["A 630 1 630"]
@@ -104,7 +101,7 @@ test "a contractor's route figures are from all their own trucks, and no others"
     expect figures(before) == ["B 750 2 750", "B 1230 2 750"]
 
     add_c()
-    add_truck("E", "acme", to_crusher("10:00:00", [310]))
+    send(add_truck("E", "acme"), to_crusher("10:00:00", [310]))
     expect figures(get_cycles(acme, more: "&truck=E")) == ["E 560 4 560"]
     expect get_cycles(bolt).body == before.body
   })
@@ -156,7 +153,7 @@ test "whatever is hauled, route figures follow from the caller's own list, which
   with_mine(() => {
     var rng = random.new(seed)
     owners: List<(Text, Text?)> = [("A", "acme"), ("B", "acme"), ("C", "bolt"), ("D", none)]
-    for (truck, owner) in owners { add_truck(truck, owner, drawn_drive(edit rng)) }
+    for (truck, owner) in owners { send(add_truck(truck, owner), drawn_drive(edit rng)) }
     for client in [dispatcher(), contractor("acme")] {
       for at in ["06:00:00", "18:00:00"] {
         all = listed_in(get_cycles(client, at))

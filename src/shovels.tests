@@ -1,6 +1,6 @@
-import ./drives { Drive, Step, capacity }
 import ./mine { Tonnes }
 import ./queues
+import ./testing/drives { Drive, Step }
 
 fn periods_of(trucks: [Drive], end: Int) -> List<Period> {
   fleet = trucks.flat_map(it => it.timeline()).sorted_by(it => it.span.start)

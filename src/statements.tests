@@ -2,42 +2,13 @@
 import random
 import tasks
 import server/scenarios { Reply, TestClient, power_loss, start }
-import ./drives { Drive }
-import ./main { bearer, contractor, dispatcher, issue_key, send, with_server }
 import ./plain_statements { Model, Truck, heading }
-import ./spans { Second }
+import ./testing/drives { Drive }
+import ./testing/scenes {
+  add_truck, as_truck, contractor, dispatcher, from, on_the_day, register, second, send, with_mine,
+}
 
 with scenarios
-
-pub fn on_the_day(clock: Str) -> Text { "2027-01-04T{clock}Z" }
-
-pub fn second(clock: Str) -> Second {
-  (time.parse(on_the_day(clock)) else panic("it's a time")).seconds()
-}
-
-pub fn with_mine(scene: fn()) {
-  with_server(() => {
-    for (name, kind) in [
-      ("S1", "shovel"),
-      ("S2", "shovel"),
-      ("crusher", "dump"),
-      ("waste", "dump"),
-    ] {
-      expect dispatcher().put("/zones/{name}", "\{\"kind\":\"{kind}\"}").status() == 200
-    }
-
-    scene()
-  })
-}
-
-pub fn register(truck: Str, owner: Text?, capacity: mine.Capacity = 220) {
-  form = json.object().put("capacity_tonnes", capacity).put("contractor", owner).finish()
-  expect dispatcher().put("/trucks/{truck}", form).status() == 200
-}
-
-pub fn as_truck(name: Str) -> TestClient { bearer(name, issue_key("truck", name).text_at("token")) }
-
-pub fn from(clock: Str) -> Drive { Drive { now: second(clock) } }
 
 fn Drive.withholding(take self, first: Str, last: Str) -> Drive {
   @without(second(first), second(last))
@@ -49,13 +20,10 @@ fn trips_of_a() -> Drive {
 
 // A's second tip and its third loading are withheld.
 fn haul_with_outages() {
-  register("A", "acme")
-  register("B", "bolt")
-  register("C", none)
   heard = trips_of_a().withholding("06:18:40", "06:20:50").withholding("06:22:00", "06:24:00")
-  send(as_truck("A"), heard)
-  send(as_truck("B"), from("06:00:00").trip("S2", 180, "waste"))
-  send(as_truck("C"), from("07:00:00").trip("S2", 220, "crusher"))
+  send(add_truck("A", "acme"), heard)
+  send(add_truck("B", "bolt"), from("06:00:00").trip("S2", 180, "waste"))
+  send(add_truck("C", none), from("07:00:00").trip("S2", 220, "crusher"))
 }
 
 fn statement(client: TestClient = dispatcher(), at: Str = "06:00:00", more: Str = "") -> Reply {
@@ -109,8 +77,7 @@ test "a contractor's statement has only their own loads, and a truck gets none" 
 test "incomplete loads are in order of time and then truck, and leave out those aboard" {
   with_mine(() => {
     for (truck, clock) in [("A", "06:01:00"), ("C", "06:00:00"), ("B", "06:00:00")] {
-      register(truck, "acme")
-      send(as_truck(truck), from(clock).trip("S1", 200, "pad").haul("S1", 200))
+      send(add_truck(truck, "acme"), from(clock).trip("S1", 200, "pad").haul("S1", 200))
     }
 
     expect rows(statement(), "incomplete") == [
@@ -215,8 +182,7 @@ test "a settlement is refused if it's ill-formed, then for no load, and then for
 
 test "a load that's settled with only a shovel still lacks its dump" {
   with_mine(() => {
-    register("A", "acme")
-    send(as_truck("A"), from("06:00:00").trip("stockpile", 200, "pad"))
+    send(add_truck("A", "acme"), from("06:00:00").trip("stockpile", 200, "pad"))
     _ = settled("A", "06:08:30", from_s1)
     expect rows(statement(), "incomplete") == ["2027-01-04T06:08:30Z A S1 null 200.0"]
     expect rows(statement(), "lines") == []
@@ -225,9 +191,8 @@ test "a load that's settled with only a shovel still lacks its dump" {
 
 // A comes out of a long silence already tipping another load, so both count at 07:00:00.
 fn haul_two_in_one_second() {
-  register("A", "acme")
   back = from("06:00:00").haul("S1", 150).with_gap(3_180).raise_tray(40, "crusher", 210)
-  send(as_truck("A"), back.raise_tray(20, "crusher", 0).travel(60, 0))
+  send(add_truck("A", "acme"), back.raise_tray(20, "crusher", 0).travel(60, 0))
 }
 
 test "two loads that count in the same second can both be settled" {
@@ -307,8 +272,7 @@ fn long_haul() -> Drive { from("06:00:00").trip("S1", 200, "waste", haul: 1_600)
 test "a load that was listed as two counts once when the readings between turn up" {
   settles_both = each(true, false)
   with_mine(() => {
-    register("A", "acme")
-    send(as_truck("A"), long_haul().withholding("06:08:10", "06:24:40"))
+    send(add_truck("A", "acme"), long_haul().withholding("06:08:10", "06:24:40"))
     expect rows(statement(), "incomplete")
       == ["2027-01-04T06:24:50Z A S1 null 200.0", "2027-01-04T06:30:10Z A null waste 200.0"]
 
@@ -326,9 +290,11 @@ test "a load that was listed as two counts once when the readings between turn u
 
 test "a settlement doesn't apply while its load turns out to be still aboard" {
   with_mine(() => {
-    register("A", "acme")
     drive = from("06:00:00").trip("S1", 200, "pad", haul: 1_600)
-    send(as_truck("A"), drive.only("06:00:00", "06:29:00").withholding("06:08:10", "06:24:40"))
+    send(
+      add_truck("A", "acme"),
+      drive.only("06:00:00", "06:29:00").withholding("06:08:10", "06:24:40"),
+    )
     _ = settled("A", "06:24:50", to_waste)
     send(as_truck("A"), drive.only("06:00:00", "06:29:00"))
     expect rows(statement(), "lines") == [] and statuses(statement()) == ["lapsed"]
@@ -340,9 +306,8 @@ test "a settlement doesn't apply while its load turns out to be still aboard" {
 
 test "a settlement is listed for the shift that it was made for, and for its load's" {
   with_mine(() => {
-    register("A", "acme")
     drive = from("17:50:00").trip("S1", 200, "crusher").travel(60, 0)
-    send(as_truck("A"), drive.withholding("17:58:10", "18:00:20"))
+    send(add_truck("A", "acme"), drive.withholding("17:58:10", "18:00:20"))
     _ = settled("A", "18:00:30", to_waste)
     expect statuses(statement()) == []
 
@@ -378,9 +343,8 @@ test "a withdrawn settlement stays listed, and its load can be settled again" {
 
 test "none of several settlements applies to one load, until the others are withdrawn" {
   with_mine(() => {
-    register("A", "acme")
     drive = from("06:00:00").trip("S1", 200, "pad", haul: 1_600)
-    send(as_truck("A"), drive.withholding("06:08:10", "06:24:40"))
+    send(add_truck("A", "acme"), drive.withholding("06:08:10", "06:24:40"))
     ids = [settled("A", "06:24:50", to_waste), settled("A", "06:30:10", `"dump":"crusher"`)]
     send(as_truck("A"), drive)
     expect statuses(statement()) == ["lapsed", "lapsed"]
@@ -487,9 +451,8 @@ test "a truck that changes hands leaves its signed lines with the contractor who
 
 test "a load that moves between signed shifts is a change in each" {
   with_mine(() => {
-    register("A", "acme")
     drive = from("17:50:00").trip("S1", 200, "crusher").travel(60, 0)
-    send(as_truck("A"), drive.withholding("17:58:10", "18:00:20"))
+    send(add_truck("A", "acme"), drive.withholding("17:58:10", "18:00:20"))
     _ = settled("A", "18:00:30", `"dump":"crusher"`)
     line = "acme A S1 crusher 1 200.0"
     expect rows(sign(), "lines") == [] and rows(sign("18:00:00"), "lines") == [line]
@@ -567,7 +530,7 @@ data Trial {
 
 const owners: List<Text?> = ["acme", "bolt", none]
 
-fn Trial.add_truck(edit self, name: Str) {
+fn Trial.add_drawn_truck(edit self, name: Str) {
   var drive = from("17:20:00").silent(@rng.below(600))
   for _ in 0..5 {
     (shovel, dump) =
@@ -707,7 +670,7 @@ test "whatever arrives or is decided, lines plus changes count each load once, a
   set_time_limit(5m)
   with_mine(() => {
     var trial = Trial { rng: random.new(seed) }
-    for name in ["A", "B"] { trial.add_truck(name) }
+    for name in ["A", "B"] { trial.add_drawn_truck(name) }
     acme = contractor("acme")
     for _ in 0..4 {
       for _ in 0..10 { trial.act() }

@@ -1,4 +1,4 @@
-import ./drives { Drive, capacity }
+import ./testing/drives { Drive, capacity }
 
 test "a steady haul is one stint, at its median weight" {
   drive = Drive {}.travel(30, 190).travel(10, 320).travel(30, 204).travel(10, 170)

@@ -1,9 +1,9 @@
 // These tests run the real server. Truck A carries 220 tonnes, and reports on 4 January 2027 from
 // 06:00:00. Its first trip's tray rises at 06:08:30.
 import server/scenarios
-import ./drives { Drive }
-import ./main { dispatcher, send }
-import ./statements { as_truck, from, on_the_day, register, second, settled, sign, with_mine }
+import ./statements { settled, sign }
+import ./testing/drives { Drive }
+import ./testing/scenes { after_driving, dispatcher, from, on_the_day, second }
 
 with scenarios
 
@@ -27,14 +27,6 @@ fn tonnage() -> List<Text> {
 }
 
 fn cycle_times() -> List<Text> { rows(report("cycles").at("cycles"), ["counted_at"]) }
-
-fn after_driving(drive: Drive, scene: fn()) {
-  with_mine(() => {
-    register("A", "acme")
-    send(as_truck("A"), drive)
-    scene()
-  })
-}
 
 fn expect_one_load_to_crusher(drive: Drive, counted_at: Str = "06:08:30") {
   after_driving(drive, () => {

@@ -1,4 +1,4 @@
-import ./drives { Drive, capacity, plan }
+import ./testing/drives { Drive, capacity, plan }
 
 fn trip_starts(drive: Drive) -> List<Int> {
   all = stints.condense(drive.readings, capacity)

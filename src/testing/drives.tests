@@ -1,13 +1,13 @@
 // Made-up telemetry, from a truck that carries 200 tonnes and reports every ten seconds.
 import random
-import ./mine { Capacity, Kph, Plan, Reading, Tonnes, Zone }
-import ./spans { Second }
-import ./carryback
-import ./loads
-import ./lost_zones
-import ./stints
-import ./phases
-import ./wild_weights
+import ../carryback
+import ../loads
+import ../lost_zones
+import ../mine { Capacity, Kph, Plan, Reading, Tonnes, Zone }
+import ../phases
+import ../spans { Second }
+import ../stints
+import ../wild_weights
 
 pub const capacity: Capacity = 200
 

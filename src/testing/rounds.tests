@@ -1,8 +1,8 @@
 // Drawn shifts, which come with a record of what was really hauled in them.
+import ../loads
+import ../mine { Tonnes }
+import ../spans { Second }
 import ./drives { Drive }
-import ./loads
-import ./mine { Tonnes }
-import ./spans { Second }
 
 // One load's trip, and what the truck does before its next.
 pub data Round {

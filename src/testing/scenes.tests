@@ -1,0 +1,109 @@
+// What the tests that run the real server share. It runs on a simulated network, disk and clock,
+// which starts at 09:00 on 1 March 2027. Most trucks report on "the day", which is 4 January.
+import json
+import time
+import server/scenarios { Reply, TestClient, as_user }
+import ../main
+import ../mine
+import ../spans { Second }
+import ./drives { Drive }
+
+const dispatcher_token: Str = "token-of-dee-for-tests"
+
+pub fn with_server(scene: fn()) {
+  scenarios.run(main.main, settings: ["DISPATCHERS=dee:{dispatcher_token}"], scene)
+}
+
+// Any other zone, such as the ramp, is unlisted.
+pub fn add_zones() {
+  for (name, zone) in [
+    ("S1", `{"kind":"shovel"}`),
+    ("S1-line", `{"kind":"approach","to":"S1"}`),
+    ("S2", `{"kind":"shovel"}`),
+    ("yard", `{"kind":"road"}`),
+    ("crusher", `{"kind":"dump"}`),
+    ("crusher-line", `{"kind":"approach","to":"crusher"}`),
+    ("waste", `{"kind":"dump"}`),
+  ] {
+    expect dispatcher().put("/zones/{name}", zone).status() == 200
+  }
+}
+
+pub fn with_mine(scene: fn()) {
+  with_server(() => {
+    add_zones()
+    scene()
+  })
+}
+
+// The mine has just acme's truck A, which has made this drive.
+pub fn after_driving(drive: Drive, scene: fn()) {
+  with_mine(() => {
+    send(add_truck("A", "acme"), drive)
+    scene()
+  })
+}
+
+pub fn bearer(name: Str, token: Str) -> TestClient {
+  as_user(name).with_header("authorization", "Bearer {token}")
+}
+
+// `kind` is "truck" or "contractor".
+pub fn issue_key(kind: Str, name: Str) -> Reply {
+  dispatcher().post("/keys", json.object().object("holder", json.object().put(kind, name)).finish())
+}
+
+pub fn dispatcher() -> TestClient { bearer("dee", dispatcher_token) }
+
+pub fn contractor(name: Str) -> TestClient {
+  bearer(name, issue_key("contractor", name).text_at("token"))
+}
+
+pub fn as_truck(name: Str) -> TestClient { bearer(name, issue_key("truck", name).text_at("token")) }
+
+pub fn register(truck: Str, owner: Text?, capacity: mine.Capacity = 220) {
+  form = json.object().put("capacity_tonnes", capacity).put("contractor", owner).finish()
+  expect dispatcher().put("/trucks/{truck}", form).status() == 200
+}
+
+// Registers a truck of 220 tonnes, and returns a client that has its key.
+pub fn add_truck(name: Str, owner: Text?) -> TestClient {
+  register(name, owner)
+  as_truck(name)
+}
+
+data Sent is json.Json {
+  at: time.Timestamp,
+  speed_kph: mine.Kph,
+  payload_tonnes: mine.Tonnes,
+  zone: Text?,
+  tray_raised: Bool,
+}
+
+pub fn messages_of(drive: Drive) -> List<Text> {
+  drive.readings.map(((at, reading)) => json.encode(Sent {
+    at: spans.timestamp(at),
+    speed_kph: reading.speed,
+    payload_tonnes: reading.payload,
+    zone: reading.zone,
+    tray_raised: reading.is_tray_raised,
+  }))
+}
+
+pub fn post_messages(truck: TestClient, messages: [Text]) -> Reply {
+  truck.post("/readings", "\{\"readings\":[{messages.join(",")}]}")
+}
+
+pub fn send(truck: TestClient, drive: Drive) {
+  for batch in messages_of(drive).chunks(1_000) {
+    expect post_messages(truck, batch).int_at("rejected.size") == 0
+  }
+}
+
+pub fn on_the_day(clock: Str) -> Text { "2027-01-04T{clock}Z" }
+
+pub fn second(clock: Str) -> Second {
+  (time.parse(on_the_day(clock)) else panic("it's a time")).seconds()
+}
+
+pub fn from(clock: Str) -> Drive { Drive { now: second(clock) } }
