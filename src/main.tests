@@ -6,11 +6,11 @@ import server/request_search
 import server/scenarios { Reply, TestClient, anonymous, kill, start, wait }
 import server/two_worlds
 import ./mine
-import ./tonnage
-import ./testing/drives { Drive }
+import ./testing/drives { Drive, from, second }
 import ./testing/scenes {
-  add_truck, add_zones, after_driving, bearer, contractor, dispatcher, issue_key, messages_of,
-  post_messages, register, send, with_mine, with_server,
+  add_truck, add_zones, after_driving, bearer, contractor, current_shift_start, dispatcher,
+  expect_tonnage, issue_key, messages_of, post_messages, register, report, rows, send, tonnage_rows,
+  with_mine, with_server,
 }
 
 with scenarios
@@ -237,50 +237,43 @@ test "only a truck posts readings" {
   })
 }
 
-// The night shift before the server starts. It ends at 06:00 on 1 March.
-const night: Str = "at=2027-02-28T18:00:00Z"
-const night_start = 1_803_837_600
-const night_end = night_start + 12 * 3600
+// It loads 330 seconds after `now`, and dumps after 1,050.
+fn one_cycle(now: Int) -> Drive { Drive { now }.fetch("S1").dump("crusher").travel(60, 0) }
 
-// It loads 330 seconds after `from`, and dumps after 1,050.
-fn one_cycle(from: Int) -> Drive {
-  Drive { now: from }.fetch("S1").dump("crusher").travel(60, 0)
-}
-
-// It waits behind `one_cycle(from)` for all 120 seconds of its loading, and is then loaded.
-fn next_in_line(from: Int) -> Drive {
-  Drive { now: from }.travel(300, 0).stand(180, "S1-line", 0).load("S1")
+// It waits behind `one_cycle(now)` for all 120 seconds of its loading, and is then loaded.
+fn next_in_line(now: Int) -> Drive {
+  Drive { now }.travel(300, 0).stand(180, "S1-line", 0).load("S1")
 }
 
 test "a contractor's cycle shows its queuing, but not the truck that it waited behind" {
   with_mine(() => {
     send(
       add_truck("T2", "bolt"),
-      next_in_line(night_start).travel(600, 200).dump("crusher").travel(10, 0),
+      next_in_line(second("06:00:00")).travel(600, 200).dump("crusher").travel(10, 0),
     )
     bolt = contractor("bolt")
-    expect bolt.get("/cycles?{night}").int_at("cycles.0.phase_seconds.queuing") == 0
+    expect report("cycles", bolt).int_at("cycles.0.phase_seconds.queuing") == 0
 
-    send(add_truck("T1", "acme"), one_cycle(night_start))
-    reply = bolt.get("/cycles?{night}")
+    send(add_truck("T1", "acme"), one_cycle(second("06:00:00")))
+    reply = report("cycles", bolt)
     expect reply.int_at("cycles.size") == 1 and reply.text_at("cycles.0.truck") == "T2"
     expect reply.int_at("cycles.0.seconds") == 1260
     expect reply.json_at("cycles.0.phase_seconds")
       == `{"returning":300,"queuing":120,"loading":120,"hauling":600,"dumping":60,"stopped":60,"unobserved":0}`
 
-    expect bolt.get("/cycles?{night}&truck=T1").status() == 404
-    expect dispatcher().get("/cycles?{night}").int_at("cycles.size") == 2
-    expect dispatcher().get("/cycles?{night}&truck=T1").int_at("cycles.size") == 1
+    expect report("cycles", bolt, more: "&truck=T1").status() == 404
+    expect report("cycles").int_at("cycles.size") == 2
+    expect report("cycles", more: "&truck=T1").int_at("cycles.size") == 1
   })
 }
 
 test "a cycle keeps its queuing when the truck breaks down for days before it dumps" {
   with_mine(() => {
-    days_ago = night_start - 3 * 86_400
+    days_ago = second("06:00:00") - 3 * 86_400
     send(add_truck("T1", "acme"), one_cycle(days_ago).travel(20_000, 0).fetch("S1").dump("crusher"))
     broken = next_in_line(days_ago).travel(60, 200).stand(10, "ramp", 200).silent(3 * 86_400)
     send(add_truck("T2", "acme"), broken.travel(60, 200).dump("crusher").travel(10, 0))
-    reply = dispatcher().get("/cycles?{night}")
+    reply = report("cycles")
     expect reply.int_at("cycles.size") == 1
       and reply.int_at("cycles.0.phase_seconds.queuing") == 120
   })
@@ -297,26 +290,21 @@ test "shifts follow the settings, and a time far outside them is refused" {
   })
 }
 
-fn routes_of(client: TestClient, query: Str = night) -> List<Text> {
-  routes = json.decode<List<tonnage.Route>>(client.get("/tonnage?{query}").json_at("routes"))
-  routes.map(route => "{route.shovel else "?"} {route.dump} {route.loads} {route.tonnes}")
-}
-
 test "tonnage goes by route, and a contractor's is that of their own trucks" {
   with_mine(() => {
-    send(add_truck("T1", "acme"), one_cycle(night_start).fetch("S1").dump("waste"))
-    send(add_truck("T2", "bolt"), one_cycle(night_start + 200).fetch("stockpile").dump("waste"))
-    expect routes_of(dispatcher()) == ["S1 crusher 2 400.0", "S1 waste 1 200.0", "? waste 1 200.0"]
-    expect routes_of(contractor("acme")) == ["S1 crusher 1 200.0", "S1 waste 1 200.0"]
-    expect routes_of(contractor("cole")) == []
+    send(add_truck("T1", "acme"), one_cycle(second("06:00:00")).fetch("S1").dump("waste"))
+    send(add_truck("T2", "bolt"), one_cycle(second("06:03:20")).fetch("stockpile").dump("waste"))
+    expect tonnage_rows() == ["S1 crusher 2 400.0", "S1 waste 1 200.0", "null waste 1 200.0"]
+    expect tonnage_rows(contractor("acme")) == ["S1 crusher 1 200.0", "S1 waste 1 200.0"]
+    expect tonnage_rows(contractor("cole")) == []
   })
 }
 
 test "a load that's dumped at the change of shift counts in just one" {
   offset = each(-1, 0)
   with_mine(() => {
-    send(add_truck("T1", "acme"), one_cycle(night_end + offset - 1050))
-    counts = [routes_of(dispatcher()).size, routes_of(dispatcher(), "").size]
+    send(add_truck("T1", "acme"), one_cycle(second("18:00:00") + offset - 1050))
+    counts = ["06:00:00", "18:00:00"].map(at => report("tonnage", at: at).int_at("routes.size"))
     expect counts == if offset < 0 { [1, 0] } else { [0, 1] }
   })
 }
@@ -324,34 +312,32 @@ test "a load that's dumped at the change of shift counts in just one" {
 test "a load is unresolved until the messages from its dump turn up" {
   with_mine(() => {
     truck = add_truck("T1", "acme")
-    send(truck, Drive { now: night_end - 1200 }.fetch("S1").silent(300).travel(60, 0))
-    expect routes_of(dispatcher()) == [] and routes_of(dispatcher(), "") == []
-    expect dispatcher().get("/tonnage").text_at("unresolved.0.reason") == "dump_missed"
-    expect contractor("bolt").get("/tonnage").int_at("unresolved.size") == 0
+    send(truck, from("17:40:00").fetch("S1").silent(300).travel(60, 0))
+    expect tonnage_rows() == []
+    expect tonnage_rows(at: "18:00:00") == ["S1 dump_missed 200.0 18:02:30"]
+    expect tonnage_rows(contractor("bolt"), "18:00:00") == []
 
-    send(truck, one_cycle(night_end - 1200))
-    expect routes_of(dispatcher()) == ["S1 crusher 1 200.0"]
-    for query in [night, ""] {
-      expect dispatcher().get("/tonnage?{query}").int_at("unresolved.size") == 0
-    }
+    send(truck, one_cycle(second("17:40:00")))
+    expect tonnage_rows() == ["S1 crusher 1 200.0"]
+    expect tonnage_rows(at: "18:00:00") == []
   })
 }
 
 test "a load that's tipped in an unknown zone is unresolved until that's made a dump" {
   with_mine(() => {
-    send(add_truck("T1", "acme"), Drive { now: night_start }.fetch("S1").dump("pad").travel(60, 0))
-    reply = dispatcher().get("/tonnage?{night}")
+    send(add_truck("T1", "acme"), from("06:00:00").fetch("S1").dump("pad").travel(60, 0))
+    reply = report("tonnage")
     expect reply.text_at("unresolved.0.reason") == "tipped_outside_dump"
     expect reply.text_at("unresolved.0.last_seen_in") == "pad"
 
     expect dispatcher().put("/zones/pad", `{"kind":"dump"}`).status() == 200
-    expect routes_of(dispatcher()) == ["S1 pad 1 200.0"]
+    expect tonnage_rows() == ["S1 pad 1 200.0"]
   })
 }
 
 test "a load on its way becomes unresolved when its truck falls silent" {
   with_mine(() => {
-    send(add_truck("T1", "acme"), Drive { now: night_end + 3 * 3600 - 1050 }.fetch("S1"))
+    send(add_truck("T1", "acme"), Drive { now: current_shift_start + 3 * 3600 - 1050 }.fetch("S1"))
     expect dispatcher().get("/tonnage").int_at("unresolved.size") == 0
     wait(11m)
     expect dispatcher().get("/tonnage").text_at("unresolved.0.reason") == "aboard"
@@ -360,10 +346,10 @@ test "a load on its way becomes unresolved when its truck falls silent" {
 
 test "dispatchers see who waited for whom, on each side of a change of shift" {
   with_mine(() => {
-    send(add_truck("T1", "acme"), one_cycle(night_end - 700))
-    send(add_truck("T2", "bolt"), next_in_line(night_end - 700).travel(610, 200))
+    send(add_truck("T1", "acme"), one_cycle(current_shift_start - 700))
+    send(add_truck("T2", "bolt"), next_in_line(current_shift_start - 700).travel(610, 200))
 
-    before = dispatcher().get("/shovels?{night}")
+    before = dispatcher().get("/shovels?at=2027-02-28T18:00:00Z")
     expect before.json_at("verdict")
       == `{"held_up_by":"shovels","loading_seconds":240,"shovel_waited_seconds":100,"trucks_waited_seconds":180}`
     expect before.int_at("shovels.0.truck_seconds_queuing") == 120
@@ -380,23 +366,15 @@ test "dispatchers see who waited for whom, on each side of a change of shift" {
 }
 
 // The first of two trips leaves `left` in the tray. Each takes 810 seconds.
-fn two_trips(left: mine.Tonnes, from: Int = night_end, first_tip: Str = "crusher") -> Drive {
-  Drive { now: from }.haul("S1", 200).tip(first_tip, left).haul("S2", 230).tip("waste", 0)
-}
-
-// A shift's routes, and then its unresolved loads.
-fn tonnage_of(query: Str = "") -> List<Text> {
-  reply = dispatcher().get("/tonnage?{query}")
-  routes_of(dispatcher(), query) + List.filled_by(reply.int_at("unresolved.size"), index => {
-    "{reply.text_at("unresolved.{index}.reason")} {reply.json_at("unresolved.{index}.tonnes")}"
-  })
+fn two_trips(left: mine.Tonnes, clock: Str = "06:00:00", first_tip: Str = "crusher") -> Drive {
+  from(clock).haul("S1", 200).tip(first_tip, left).haul("S2", 230).tip("waste", 0)
 }
 
 test "a load is dumped though under half of it sticks, and the truck is then empty" {
   left = mine.Tonnes.units(each(300, 400, 600, 999))
   after_driving(two_trips(left), () => {
-    expect tonnage_of() == ["S1 crusher 1 200.0", "S2 waste 1 230.0"]
-    reply = dispatcher().get("/cycles")
+    expect tonnage_rows() == ["S1 crusher 1 200.0", "S2 waste 1 230.0"]
+    reply = report("cycles")
     expect reply.int_at("cycles.1.seconds") == 810
     expect reply.json_at("cycles.1.phase_seconds")
       == `{"returning":320,"queuing":0,"loading":100,"hauling":300,"dumping":40,"stopped":50,"unobserved":0}`
@@ -404,22 +382,22 @@ test "a load is dumped though under half of it sticks, and the truck is then emp
 }
 
 test "a truck that drives away with half of its load still has it aboard" {
-  after_driving(two_trips(100), () => { expect tonnage_of() == ["S1 waste 1 200.0"] })
+  after_driving(two_trips(100), () => { expect tonnage_rows() == ["S1 waste 1 200.0"] })
 }
 
 test "a truck that's never clean has all its loads counted" {
-  var drive = Drive { now: night_end }
+  var drive = from("06:00:00")
   for _ in 0..10 { drive = drive.haul("S1", 200).tip("crusher", 60) }
-  after_driving(drive, () => { expect tonnage_of() == ["S1 crusher 10 2000.0"] })
+  after_driving(drive, () => { expect tonnage_rows() == ["S1 crusher 10 2000.0"] })
 }
 
 test "a truck with only carryback queues for a shovel" {
   after_driving(two_trips(40), () => {
-    send(add_truck("B", "acme"), Drive { now: night_end + 710 }.haul("S2", 200).tip("crusher", 0))
-    reply = dispatcher().get("/cycles?truck=A")
+    send(add_truck("B", "acme"), from("06:11:50").haul("S2", 200).tip("crusher", 0))
+    reply = report("cycles", more: "&truck=A")
     expect reply.int_at("cycles.1.phase_seconds.queuing") == 30
     expect reply.int_at("cycles.1.phase_seconds.stopped") == 20
-    shovels = dispatcher().get("/shovels")
+    shovels = report("shovels")
     expect shovels.text_at("shovels.1.id") == "S2"
     expect shovels.int_at("shovels.1.truck_seconds_queuing") == 30
   })
@@ -427,48 +405,47 @@ test "a truck with only carryback queues for a shovel" {
 
 test "a load that leaves carryback outside a dump is unresolved" {
   after_driving(two_trips(40, first_tip: "pad"), () => {
-    expect tonnage_of() == ["S2 waste 1 230.0", "tipped_outside_dump 200.0"]
+    expect tonnage_rows() == ["S2 waste 1 230.0", "S1 tipped_outside_dump 200.0 06:07:30"]
   })
 }
 
 // The second gap is too short to be a silence, and the truck is on the ramp at both its ends.
 test "a load whose dump was missed is unresolved, though it left carryback" {
-  last_lost = each(620, 500)
-  after_driving(two_trips(40).without(night_end + 430, night_end + last_lost), () => {
-    expect tonnage_of() == ["S2 waste 1 230.0", "dump_missed 200.0"]
+  (last_lost, gone_by) = each(("06:10:20", "06:10:30"), ("06:08:20", "06:08:30"))
+  after_driving(two_trips(40).withholding("06:07:10", last_lost), () => {
+    expect tonnage_rows() == ["S2 waste 1 230.0", "S1 dump_missed 200.0 {gone_by}"]
   })
 }
 
 test "a load that leaves carryback counts in the shift when it was tipped" {
-  after_driving(two_trips(40, from: night_end - 600), () => {
-    expect tonnage_of(night) == ["S1 crusher 1 200.0"]
-    expect tonnage_of() == ["S2 waste 1 230.0"]
+  after_driving(two_trips(40, clock: "17:50:00"), () => {
+    expect tonnage_rows() == ["S1 crusher 1 200.0"]
+    expect tonnage_rows(at: "18:00:00") == ["S2 waste 1 230.0"]
   })
 }
 
 test "carryback that's tipped out later isn't a load" {
   left: mine.Tonnes = each(60, 40)
-  after_driving(
-    Drive { now: night_end }.haul("S1", 200).tip("crusher", left).tip("waste", 0),
-    () => { expect tonnage_of() == ["S1 crusher 1 200.0"] },
-  )
+  after_driving(from("06:00:00").haul("S1", 200).tip("crusher", left).tip("waste", 0), () => {
+    expect tonnage_rows() == ["S1 crusher 1 200.0"]
+  })
 }
 
 // It has stood empty at S1 for 30 seconds, and the time is 06:01:30.
-fn under_shovel() -> Drive { Drive { now: night_end }.travel(60, 0).stand(30, "S1", 0) }
+fn under_shovel() -> Drive { from("06:00:00").travel(60, 0).stand(30, "S1", 0) }
 
 fn hauling(tonnes: mine.Tonnes) -> Drive {
   half = mine.Tonnes.units(tonnes.units / 2)
   under_shovel().stand(40, "S1", half).stand(60, "S1", tonnes).travel(300, tonnes)
 }
 
-fn expect_tonnage(drive: Drive, expected: List<Text>) {
-  after_driving(drive, () => { expect tonnage_of() == expected })
-}
-
 test "a truck that's back from a long silence with another weight has another load" {
-  silent = hauling(150).stand(each(0, 60), "ramp", 150).with_gap(7_200)
-  expect_tonnage(silent.travel(300, 210).tip("waste", 0), ["? waste 1 210.0", "dump_missed 150.0"])
+  (standing, back_at) = each((0, "08:08:00"), (60, "08:09:00"))
+  silent = hauling(150).stand(standing, "ramp", 150).with_gap(7_200)
+  expect_tonnage(silent.travel(300, 210).tip("waste", 0), [
+    "null waste 1 210.0",
+    "S1 dump_missed 150.0 {back_at}",
+  ])
 }
 
 test "the same weight is the same load after a long silence only if the truck was standing" {
@@ -476,7 +453,11 @@ test "the same weight is the same load after a long silence only if the truck wa
   silent = hauling(200).stand(standing, "ramp", 200).with_gap(gap)
   expect_tonnage(
     silent.travel(300, 200).tip("waste", 0),
-    if gap == 901 { ["? waste 1 200.0", "dump_missed 200.0"] } else { ["S1 waste 1 200.0"] },
+    if gap == 901 {
+      ["null waste 1 200.0", "S1 dump_missed 200.0 06:23:01"]
+    } else {
+      ["S1 waste 1 200.0"]
+    },
   )
 }
 
@@ -494,7 +475,7 @@ test "a load of the same weight, soon after a real dump, is another load" {
   tipped = hauling(200).stand(20, "crusher", 200).raise_tray(20, "crusher", 200)
   empty = tipped.raise_tray(20, "crusher", 0).travel(20, 0, "crusher").travel(60, 0)
   expect_tonnage(empty.stand(60, "pad", 200).travel(300, 200).tip("waste", 0), [
-    "S1 crusher 1 200.0", "? waste 1 200.0",
+    "S1 crusher 1 200.0", "null waste 1 200.0",
   ])
 }
 
@@ -513,10 +494,10 @@ test "a reading with no zone, in the middle of a loading, doesn't list the load 
 test "a shovel that breaks down over a part load isn't waiting for trucks" {
   tonnes = mine.Tonnes.units(each(1_000, 1_649, 1_650))
   after_driving(under_shovel().stand(1_810, "S1", tonnes), () => {
-    reply = dispatcher().get("/shovels")
+    reply = report("shovels")
     expect reply.json_at("shovels.0.periods.2")
-      == `{"start":"2027-03-01T06:01:30Z","end":"2027-03-01T06:03:30Z","activity":"loading"}`
-    expect reply.text_at("shovels.0.periods.3.end") == "2027-03-01T06:31:30Z"
+      == `{"start":"2027-01-04T06:01:30Z","end":"2027-01-04T06:03:30Z","activity":"loading"}`
+    expect reply.text_at("shovels.0.periods.3.end") == "2027-01-04T06:31:30Z"
     if tonnes < 165 {
       expect reply.text_at("shovels.0.periods.3.activity") == "idle_with_trucks"
       expect reply.json_at("shovels.0.verdict")
@@ -531,7 +512,7 @@ test "a shovel that breaks down over a part load isn't waiting for trucks" {
 
 // A third of a cycle's readings, which are interleaved with the other two thirds.
 fn post_third(truck: TestClient, which: Int) -> Reply {
-  all = messages_of(one_cycle(night_start))
+  all = messages_of(one_cycle(second("06:00:00")))
   post_messages(truck, List.filled_by(all.size / 3, index => all[index * 3 + which]))
 }
 
@@ -546,8 +527,8 @@ test "whatever fails while batches race, accepted readings are kept and the load
       if reply.end is :status(200) { expect retry.int_at("accepted") == 0 }
     }
 
-    expect routes_of(dispatcher()) == ["S1 crusher 1 200.0"]
-    expect dispatcher().get("/cycles?{night}").json_at("cycles.0.phase_seconds")
+    expect tonnage_rows() == ["S1 crusher 1 200.0"]
+    expect report("cycles").json_at("cycles.0.phase_seconds")
       == `{"returning":300,"queuing":0,"loading":120,"hauling":600,"dumping":60,"stopped":30,"unobserved":0}`
   })
 }
@@ -559,7 +540,7 @@ fn set_up_contractor(name: Str) -> Customer {
   truck = add_truck("truck-of-{name}", name)
   send(
     truck,
-    Drive { now: night_end - 180 }.load("S1")
+    Drive { now: current_shift_start - 180 }.load("S1")
       .dump("crusher")
       .load("S1")
       .dump("crusher")
@@ -579,7 +560,7 @@ fn set_up_contractor(name: Str) -> Customer {
   expect dispatcher().delete("/settlements/{mistaken}").status() == 204
   expect dispatcher().post("/settlements", settlement).status() == 201
   expect dispatcher().post("/statement/sign", `{"at":"2027-02-28T18:00:00Z"}`).status() == 200
-  expect owner.get("/statement?{night}&revision=1").status() == 200
+  expect owner.get("/statement?at=2027-02-28T18:00:00Z&revision=1").status() == 200
   revoke = dispatcher().new_request("DELETE", "/keys/{spare_key.text_at("id")}", "")
   Customer {
     people: [owner, truck],
@@ -599,8 +580,8 @@ test "each route keeps contractors apart" {
 
 // A finished load and an unresolved one. Each word that a scene sends is tried in each input, so
 // this has as few readings as it can.
-fn two_brief_loads(from: Int) -> Drive {
-  var drive = Drive { now: from }
+fn two_brief_loads(now: Int) -> Drive {
+  var drive = Drive { now }
   for zone in ["crusher", "pad"] {
     drive = drive.stand(10, "S1", 200).silent(60).raise_tray(10, zone, 200).travel(10, 0)
   }
@@ -614,12 +595,14 @@ test "a contractor can't tell what another's truck hauled" {
   two_worlds.run(with_server, worlds => {
     add_zones()
     (own, other) = (add_truck("T1", "acme"), add_truck("T2", "bolt"))
-    send(own, two_brief_loads(night_end + 1_000))
-    expect tonnage_of() == ["S1 crusher 1 200.0", "tipped_outside_dump 200.0"]
+    send(own, two_brief_loads(current_shift_start + 1_000))
+    reply = dispatcher().get("/tonnage")
+    expect rows(reply, "routes") == ["S1 crusher 1 200.0"]
+    expect rows(reply, "unresolved", ["reason", "tonnes"]) == ["tipped_outside_dump 200.0"]
     _ = worlds.secretly(
       owner: contractor("bolt"),
       outsiders: [contractor("acme")],
-      () => post_messages(other, messages_of(two_brief_loads(night_end))),
+      () => post_messages(other, messages_of(two_brief_loads(current_shift_start))),
     )
 
     worlds.also_get(["/cycles?truck=T1", "/cycles?truck=T2"])
@@ -631,7 +614,7 @@ test "a contractor can't tell that another has a truck" {
   two_worlds.run(with_server, worlds => {
     add_zones()
     own = add_truck("T1", "acme")
-    send(own, two_brief_loads(night_end))
+    send(own, two_brief_loads(current_shift_start))
     _ = worlds.secretly(
       owner: contractor("bolt"),
       outsiders: [contractor("acme")],

@@ -2,23 +2,20 @@
 import random
 import server/scenarios { Reply, TestClient }
 import ./statements { settled, sign }
-import ./testing/drives { Drive }
+import ./testing/drives { Drive, from, second }
 import ./testing/scenes {
-  add_truck, as_truck, contractor, dispatcher, from, on_the_day, second, send, with_mine,
+  add_truck, as_truck, contractor, dispatcher, report, rows, send, with_mine,
 }
 
 with scenarios
 
 fn get_cycles(client: TestClient = dispatcher(), at: Str = "06:00:00", more: Str = "") -> Reply {
-  client.get("/cycles?at={on_the_day(at)}{more}")
+  report("cycles", client, at, more)
 }
 
 // Each cycle's truck, its seconds, and its route's count and median.
 fn figures(reply: Reply) -> List<Text> {
-  json.parse(reply.body).at("cycles").items().map(cycle => {
-    numbers = ["seconds", "route_cycles", "route_median_seconds"].map(name => cycle.at(name).json())
-    "{cycle.at("truck").text()} {numbers.join(" ")}"
-  })
+  rows(reply, "cycles", ["truck", "seconds", "route_cycles", "route_median_seconds"])
 }
 
 fn to_crusher(clock: Str, hauls: [Int]) -> Drive {

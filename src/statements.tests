@@ -3,16 +3,12 @@ import random
 import tasks
 import server/scenarios { Reply, TestClient, power_loss, start }
 import ./plain_statements { Model, Truck, heading }
-import ./testing/drives { Drive }
+import ./testing/drives { Drive, from, on_the_day, second }
 import ./testing/scenes {
-  add_truck, as_truck, contractor, dispatcher, from, on_the_day, register, second, send, with_mine,
+  add_truck, as_truck, briefly, contractor, dispatcher, register, report, rows, send, with_mine,
 }
 
 with scenarios
-
-fn Drive.withholding(take self, first: Str, last: Str) -> Drive {
-  @without(second(first), second(last))
-}
 
 fn trips_of_a() -> Drive {
   from("06:00:00").trip("S1", 200, "crusher").trip("S1", 210, "crusher").trip("S1", 190, "waste")
@@ -27,14 +23,7 @@ fn haul_with_outages() {
 }
 
 fn statement(client: TestClient = dispatcher(), at: Str = "06:00:00", more: Str = "") -> Reply {
-  client.get("/statement?at={on_the_day(at)}{more}")
-}
-
-// Each item of one of a statement's lists, as the values of all its fields.
-fn rows(reply: Reply, list: Str) -> List<Text> {
-  json.parse(reply.body).at(list).items().map(item => {
-    item.entries().map(field => field.value.json().replace("\"", "")).join(" ")
-  })
+  report("statement", client, at, more)
 }
 
 test "a statement has the loads with a dump as lines, and lists the incomplete ones" {
@@ -49,8 +38,7 @@ test "a statement has the loads with a dump as lines, and lists the incomplete o
       "bolt B S2 waste 1 180.0",
     ]
     expect rows(reply, "totals") == ["null 1 220.0", "acme 2 390.0", "bolt 1 180.0"]
-    expect rows(reply, "incomplete")
-      == ["2027-01-04T06:21:00Z A S1 null 210.0", "2027-01-04T06:29:30Z A null waste 190.0"]
+    expect rows(reply, "incomplete") == ["06:21:00 A S1 null 210.0", "06:29:30 A null waste 190.0"]
 
     expect reply.json_at("lines.0")
       == `{"contractor":null,"truck":"C","shovel":"S2","dump":"crusher","loads":1,"tonnes":220.0}`
@@ -80,11 +68,8 @@ test "incomplete loads are in order of time and then truck, and leave out those 
       send(add_truck(truck, "acme"), from(clock).trip("S1", 200, "pad").haul("S1", 200))
     }
 
-    expect rows(statement(), "incomplete") == [
-      "2027-01-04T06:08:30Z B S1 null 200.0",
-      "2027-01-04T06:08:30Z C S1 null 200.0",
-      "2027-01-04T06:09:30Z A S1 null 200.0",
-    ]
+    expect rows(statement(), "incomplete")
+      == ["06:08:30 B S1 null 200.0", "06:08:30 C S1 null 200.0", "06:09:30 A S1 null 200.0"]
   })
 }
 
@@ -122,9 +107,7 @@ const settled_lines: List<Text> = [
 ]
 
 fn observed_reports() -> List<Text> {
-  ["tonnage", "cycles", "shovels"].map(name => {
-    dispatcher().get("/{name}?at={on_the_day("06:00:00")}").body
-  })
+  ["tonnage", "cycles", "shovels"].map(name => report(name).body)
 }
 
 test "settlements complete a statement, and change no other report" {
@@ -184,7 +167,7 @@ test "a load that's settled with only a shovel still lacks its dump" {
   with_mine(() => {
     send(add_truck("A", "acme"), from("06:00:00").trip("stockpile", 200, "pad"))
     _ = settled("A", "06:08:30", from_s1)
-    expect rows(statement(), "incomplete") == ["2027-01-04T06:08:30Z A S1 null 200.0"]
+    expect rows(statement(), "incomplete") == ["06:08:30 A S1 null 200.0"]
     expect rows(statement(), "lines") == []
   })
 }
@@ -199,7 +182,7 @@ test "two loads that count in the same second can both be settled" {
   with_mine(() => {
     haul_two_in_one_second()
     expect rows(statement(), "incomplete")
-      == ["2027-01-04T07:00:00Z A S1 null 150.0", "2027-01-04T07:00:00Z A null crusher 210.0"]
+      == ["07:00:00 A S1 null 150.0", "07:00:00 A null crusher 210.0"]
 
     rulings: List<Str> = [from_s1, to_waste]
     for ruling in each(rulings, rulings.reversed()) { _ = settled("A", "07:00:00", ruling) }
@@ -211,7 +194,7 @@ test "a void goes to the earlier of two loads in one second, and to the later if
   with_mine(() => {
     haul_two_in_one_second()
     first = settled("A", "07:00:00", void)
-    expect rows(statement(), "incomplete") == ["2027-01-04T07:00:00Z A null crusher 210.0"]
+    expect rows(statement(), "incomplete") == ["07:00:00 A null crusher 210.0"]
 
     _ = settled("A", "07:00:00", void)
     expect rows(statement(), "incomplete") == [] and rows(statement(), "lines") == []
@@ -219,28 +202,19 @@ test "a void goes to the earlier of two loads in one second, and to the later if
 
     // That leaves just the later one void.
     expect withdraw(first) == 204
-    expect rows(statement(), "incomplete") == ["2027-01-04T07:00:00Z A S1 null 150.0"]
+    expect rows(statement(), "incomplete") == ["07:00:00 A S1 null 150.0"]
     expect rows(statement(), "lines") == []
   })
 }
 
-fn statuses(reply: Reply) -> List<Text> {
-  List.filled_by(reply.int_at("settlements.size"), index => {
-    reply.text_at("settlements.{index}.status")
-  })
-}
-
-fn Drive.only(take self, first: Str, last: Str) -> Drive {
-  @readings.retain(((at, _)) => second(first) <= at <= second(last))
-  self
-}
+fn statuses(reply: Reply) -> List<Text> { rows(reply, "settlements", ["status"]) }
 
 test "a settlement follows its load to another time, until an observed dump outranks it" {
   with_mine(() => {
     haul_with_outages()
     _ = settle_outages()
     send(as_truck("A"), trips_of_a().only("06:20:50", "06:20:50"))
-    tonnage = dispatcher().get("/tonnage?at={on_the_day("06:00:00")}")
+    tonnage = report("tonnage")
     expect tonnage.text_at("unresolved.0.reason") == "dump_missed"
     expect tonnage.text_at("unresolved.0.counted_at") == on_the_day("06:20:50")
     expect statuses(statement()) == ["applied", "applied"]
@@ -274,7 +248,7 @@ test "a load that was listed as two counts once when the readings between turn u
   with_mine(() => {
     send(add_truck("A", "acme"), long_haul().withholding("06:08:10", "06:24:40"))
     expect rows(statement(), "incomplete")
-      == ["2027-01-04T06:24:50Z A S1 null 200.0", "2027-01-04T06:30:10Z A null waste 200.0"]
+      == ["06:24:50 A S1 null 200.0", "06:30:10 A null waste 200.0"]
 
     _ = settled("A", "06:24:50", void)
     if settles_both {
@@ -333,7 +307,7 @@ test "a withdrawn settlement stays listed, and its load can be settled again" {
     haul_with_outages()
     ids = settle_outages()
     expect [ids[0], ids[0], "unknown"].map(id => withdraw(id)) == [204, 204, 404]
-    expect rows(statement(), "incomplete") == ["2027-01-04T06:21:00Z A S1 null 210.0"]
+    expect rows(statement(), "incomplete") == ["06:21:00 A S1 null 210.0"]
 
     _ = settled("A", "06:21:00", to_waste)
     expect statuses(statement()) == ["withdrawn", "applied", "applied"]
@@ -348,7 +322,7 @@ test "none of several settlements applies to one load, until the others are with
     ids = [settled("A", "06:24:50", to_waste), settled("A", "06:30:10", `"dump":"crusher"`)]
     send(as_truck("A"), drive)
     expect statuses(statement()) == ["lapsed", "lapsed"]
-    expect rows(statement(), "incomplete") == ["2027-01-04T06:30:10Z A S1 null 200.0"]
+    expect rows(statement(), "incomplete") == ["06:30:10 A S1 null 200.0"]
 
     expect withdraw(ids[1]) == 204
     expect statuses(statement()) == ["applied", "withdrawn"]
@@ -378,7 +352,7 @@ test "a shift isn't signed until it has ended, and each load has a dump" {
     reply = sign()
     expect reply.status() == 200 and reply.body == statement().body
     expect (reply.int_at("signed.revision"), reply.text_at("signed.by")) == (1, "dee")
-    expect rows(reply, "incomplete") == ["2027-01-04T06:29:30Z A null waste 190.0"]
+    expect rows(reply, "incomplete") == ["06:29:30 A null waste 190.0"]
 
     expect withdraw(id) == 204
     expect sign().status() == 409 and rows(statement(), "lines") == rows(reply, "lines")
@@ -484,8 +458,7 @@ test "a signed statement keeps its times when the roster changes, and cuts its n
     }
 
     expect sign("18:30:00").json_at("shift") == after.json_at("shift")
-    expect dispatcher().get("/tonnage?at={on_the_day("12:00:00")}").text_at("shift.start")
-      == on_the_day("07:00:00")
+    expect report("tonnage", at: "12:00:00").text_at("shift.start") == on_the_day("07:00:00")
   })
 }
 
@@ -636,7 +609,8 @@ fn expect_owed(reply: Reply, owed: plain_statements.Owed) {
   found.loads.retain((_, count) => count != 0)
   found.tenths.retain((_, tenths) => tenths != 0)
   found.incomplete = rows(reply, "incomplete").sorted()
-  expect found == owed
+  expect found
+    == plain_statements.Owed { ..owed, incomplete: owed.incomplete.map(row => briefly(row)) }
 }
 
 fn Trial.check(self, acme: TestClient) {

@@ -1,5 +1,6 @@
 // Made-up telemetry, from a truck that carries 200 tonnes and reports every ten seconds.
 import random
+import time
 import ../carryback
 import ../loads
 import ../lost_zones
@@ -156,6 +157,39 @@ pub fn Drive.with_tray_up(take self, first: Second, last: Second) -> Drive {
   }
 
   self
+}
+
+// A drive that's sent to the server is mostly on "the day", and its times are given by the clock.
+pub fn on_the_day(clock: Str) -> Text { "2027-01-04T{clock}Z" }
+
+pub fn second(clock: Str) -> Second {
+  (time.parse(on_the_day(clock)) else panic("it's a time")).seconds()
+}
+
+pub fn from(clock: Str) -> Drive { Drive { now: second(clock) } }
+
+// Each takes 200 tonnes from S1 to the crusher in 630 seconds. The first tray rises at 06:08:30.
+pub fn trips_to_crusher(count: Int) -> Drive {
+  var drive = from("06:00:00")
+  for _ in 0..count { drive = drive.trip("S1", 200, "crusher") }
+  drive
+}
+
+pub fn Drive.withholding(take self, first: Str, last: Str) -> Drive {
+  @without(second(first), second(last))
+}
+
+pub fn Drive.only(take self, first: Str, last: Str) -> Drive {
+  @readings.retain(((at, _)) => second(first) <= at <= second(last))
+  self
+}
+
+pub fn Drive.in_zone(take self, zone: Text?, first: Str, last: Str) -> Drive {
+  @with_zone(zone, second(first), second(last))
+}
+
+pub fn Drive.raised(take self, first: Str, last: Str) -> Drive {
+  @with_tray_up(second(first), second(last))
 }
 
 fn Drive.stints(self) -> List<stints.Stint> {

@@ -1,12 +1,15 @@
 // What the tests that run the real server share. It runs on a simulated network, disk and clock,
-// which starts at 09:00 on 1 March 2027. Most trucks report on "the day", which is 4 January.
+// which starts at 09:00 on 1 March 2027.
 import json
 import time
 import server/scenarios { Reply, TestClient, as_user }
 import ../main
 import ../mine
 import ../spans { Second }
-import ./drives { Drive }
+import ./drives { Drive, on_the_day }
+
+// The shift that's under way began at 06:00.
+pub const current_shift_start: Second = 1_803_880_800
 
 const dispatcher_token: Str = "token-of-dee-for-tests"
 
@@ -100,10 +103,43 @@ pub fn send(truck: TestClient, drive: Drive) {
   }
 }
 
-pub fn on_the_day(clock: Str) -> Text { "2027-01-04T{clock}Z" }
-
-pub fn second(clock: Str) -> Second {
-  (time.parse(on_the_day(clock)) else panic("it's a time")).seconds()
+// The report on the shift that has this time on the day.
+pub fn report(
+  name: Str,
+  client: TestClient = dispatcher(),
+  at: Str = "06:00:00",
+  more: Str = "",
+) -> Reply {
+  client.get("/{name}?at={on_the_day(at)}{more}")
 }
 
-pub fn from(clock: Str) -> Drive { Drive { now: second(clock) } }
+// Each item of one of a reply's lists, as the values of these fields, or else of all its fields.
+pub fn rows(reply: Reply, list: Str, fields: [Str] = []) -> List<Text> {
+  json.parse(reply.body).at(list).items().map(item => {
+    values = if fields.is_empty() {
+      item.entries().map(field => field.value.json())
+    } else {
+      fields.map(field => item.at(field).json())
+    }
+
+    briefly(values.join(" ").replace("\"", ""))
+  })
+}
+
+// Cuts each time on the day down to its clock.
+pub fn briefly(row: Str) -> Text {
+  row.split(' ')
+    .map(word => word.strip_prefix("2027-01-04T")?.strip_suffix("Z") else word)
+    .join(" ")
+}
+
+// The routes, and then the unresolved loads.
+pub fn tonnage_rows(client: TestClient = dispatcher(), at: Str = "06:00:00") -> List<Text> {
+  reply = report("tonnage", client, at)
+  rows(reply, "routes", ["shovel", "dump", "loads", "tonnes"])
+    + rows(reply, "unresolved", ["shovel", "reason", "tonnes", "counted_at"])
+}
+
+pub fn expect_tonnage(drive: Drive, expected: List<Text>) {
+  after_driving(drive, () => { expect tonnage_rows() == expected })
+}
