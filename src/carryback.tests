@@ -1,10 +1,6 @@
 import random
 import tasks
-import ./testing/drives { Drive, capacity, plan }
-
-fn summary(drive: Drive) -> List<Text> {
-  drive.loads().map(load => "{load.tonnes} {load.shovel else "?"} {load.dump() else "{load.fate}"}")
-}
+import ./testing/drives { Drive, capacity, plan, summary }
 
 // It has hauled 200 t from S1 for five minutes, and the time is 430.
 fn hauling() -> Drive { Drive {}.haul("S1", 200) }

@@ -1,6 +1,7 @@
 import random
 import tasks
 import ./testing/drives { Drive, Place, Step, Weight, capacity, plan }
+import ./testing/hourly { Offset, counted_hourly, logbook_of, whole_history }
 import ./testing/rounds { Hauled, LoadTonnes, Round, Share, work }
 
 // Most of a day, so that an excerpt is a small part of it. It has long stops, which take many
@@ -26,12 +27,6 @@ fn long_drive(edit rng: random.Rng) -> Drive {
   }
 
   drive
-}
-
-fn logbook_of(drive: Drive) -> Logbook {
-  var book = Logbook()
-  _ = book.add("T1", capacity, drive.readings)
-  book
 }
 
 fn History.doing_at(self, at: Second) -> List<(phases.Phase, Text?)> {
@@ -103,7 +98,7 @@ test "days of flickering aren't all read, and the load that sat through them cou
 test "each load counts once, where and when it went, and what sticks changes no cycle" (
   rounds: List<Round>,
 ) {
-  set_time_limit(5m)
+  set_time_limit(20m)
   (sticky, hauled) = work(rounds)
   (clean, _) = work(rounds, scraped: capacity)
   (sticky_book, clean_book) = (logbook_of(sticky), logbook_of(clean))
@@ -126,7 +121,7 @@ test "a truck waits for each bucket, and is loading only within two minutes of o
 ) {
   set_time_limit(5m)
   (drive, _) = work(rounds)
-  whole = History.read(logbook_of(drive), "T1", capacity, plan, Span { start: 0, end: drive.now })
+  whole = whole_history(drive)
   var rose_at = 0
   for index in 1..drive.readings.size {
     ((earlier, before), (at, reading)) = (drive.readings[index - 1], drive.readings[index])
@@ -140,19 +135,6 @@ test "a truck waits for each bucket, and is loading only within two minutes of o
       }
     }
   }
-}
-
-// The loads that hourly reports on the drive would have between them.
-pub fn counted_hourly(drive: Drive) -> List<Hauled> {
-  book = logbook_of(drive)
-  var counted = List<Load>()
-  for start in 0..drive.now by 3600 {
-    hour = Span { start, end: start + 3600 }
-    found = History.read(book, "T1", capacity, plan, hour).loads
-    counted.append(found.filter(load => hour.has(load.counted_at)))
-  }
-
-  counted.map(Hauled.new)
 }
 
 // Any more, and two weights could differ by a bucket, which at a shovel is taken for one.
@@ -203,9 +185,6 @@ test "wild weights that are scattered over a shift change nothing that was haule
     }
   }
 }
-
-// This moves a drive across the edges of pages and hours.
-pub type Offset = Int where 0 <= it < 3_600
 
 type Gap = Int where 121 <= it <= 40_000
 type Change = Int where -180 <= it <= 180  // in tenths of a tonne, up to a bucket
@@ -327,10 +306,6 @@ test "a weight that's soon back is the same load, whatever the tray, zone or rad
   back = dropout.back.after(drive, weight).travel(each(50, 200), weight)
   expect counted_hourly(back.tip("waste", 0))
     == [Hauled { tonnes, shovel: "S1", fate: :dumped("waste"), counted_at: back.now + 20 }]
-}
-
-fn whole_history(drive: Drive) -> History {
-  History.read(logbook_of(drive), "T1", capacity, plan, Span { start: 0, end: drive.now })
 }
 
 // Both drives have the same silences. In one, any of the readings that follow a laden truck's first

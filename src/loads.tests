@@ -1,13 +1,6 @@
 import random
-import ./testing/drives { Drive }
+import ./testing/drives { Drive, summary }
 import ./testing/rounds
-
-fn summary(drive: Drive) -> List<Text> {
-  drive.loads().map(load => {
-    fate = if load.fate is :dumped(dump) { dump } else { "{load.fate}" }
-    "{load.tonnes} {load.shovel else "?"} {fate}"
-  })
-}
 
 fn loaded() -> Drive { Drive {}.fetch("S1") }
 

@@ -1,10 +1,9 @@
 import codec
 import random
 import sha256
-import server/saved_state
 import ./mine { Kph, Tonnes }
-import ./state { Key, State }
 import ./testing/drives { Drive, capacity }
+import ./testing/writes { is_allowed }
 
 // The first edition ran a load together with the carryback that was seen after a lapse.
 fn first_edition_of(drive: Drive) -> Logbook {
@@ -93,38 +92,34 @@ test "the edition goes up whenever the same readings give other pages" {
   expect every index, (edition, _) in fingerprints { edition == index + 2 }
 }
 
-// Whether the rules on writes let truck T1 make this edit, to a logbook that has two of its pages.
-fn allows(make_edit: fn(edit Logbook)) -> Bool {
-  var before = State {}
-  before.keys.put("k1", Key { hash: "1", holder: :truck("T1") })
-  _ = before.logbook.add("T1", capacity, Drive {}.fetch("S1").readings)
-  var after = copy before, tx = saved_state.fake_tx("k1", Moment.epoch())
-  make_edit(edit after.logbook)
-  saved_state.run_rules(before, after, edit tx)
-  tx.broken_rule is none
-}
-
 test "a page changes with its readings, and in no other way" {
   reading = Reading { speed: 0, payload: 0, zone: none, is_tray_raised: false }
-  expect allows(book => {
-    _ = book.add("T1", capacity, [(5, reading), (5_000, reading)])
+  expect is_allowed("k1", state => {
+    _ = state.logbook.add("T1", capacity, [(5, reading), (5_000, reading)])
   })
 
-  expect allows(book => book.write_page("T1", 900, 0))
+  expect is_allowed("k1", state => state.logbook.write_page("T1", 900, 0))
 
-  expect not allows(book => book.readings.put(("T1", 5), reading))
-  expect not allows(book => book.pages.remove(("T1", 0)))
-  expect not allows(book => book.write_page("T1", capacity, 300))
-  expect not allows(book => {
-    _ = book.pages.update(("T1", 0), page => page.stints.clear())
+  expect not is_allowed("k1", state => state.logbook.readings.put(("T1", 5), reading))
+  expect not is_allowed("k1", state => state.logbook.pages.remove(("T1", 0)))
+  expect not is_allowed("k1", state => state.logbook.write_page("T1", capacity, 300))
+  expect not is_allowed("k1", state => {
+    _ = state.logbook.pages.update(("T1", 0), page => page.stints.clear())
   })
 
-  expect not allows(book => {
-    _ = book.pages.update(("T1", 0), page => page.capacity = 900)
+  expect not is_allowed("k1", state => {
+    _ = state.logbook.pages.update(("T1", 0), page => page.capacity = 900)
   })
 
-  expect not allows(book => { _ = book.pages.update(("T1", 0), page => page.edition = 1) })
-  expect not allows(
-    book => book.pages.put(("T2", 0), book.pages.get(("T1", 0)) else panic("no page"))
+  expect not is_allowed("k1", state => {
+    _ = state.logbook.pages.update(("T1", 0), page => page.edition = 1)
+  })
+
+  expect not is_allowed(
+    "k1",
+    state => state.logbook.pages.put(
+      ("T2", 0),
+      state.logbook.pages.get(("T1", 0)) else panic("no page"),
+    ),
   )
 }

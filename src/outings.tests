@@ -1,11 +1,11 @@
 // Drawn trips from S1 to the crusher, which are heard throughout until a test spoils a sensor.
 import random
-import ./history { Offset, counted_hourly }
 import ./loads
 import ./mine { Reading, Tonnes }
 import ./spans
 import ./stints
 import ./testing/drives { Drive, capacity, plan }
+import ./testing/hourly { Offset, counted_hourly }
 import ./testing/rounds { LoadTonnes, Share }
 
 const zones: List<Text?> = ["S1", "S1-line", "S2", "ramp", "crusher", "waste", none]

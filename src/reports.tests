@@ -1,10 +1,9 @@
 // These tests run the real server. Their trucks carry 220 tonnes, and report on 4 January 2027.
 import random
 import server/scenarios { Reply, TestClient }
-import ./statements { settled, sign }
 import ./testing/drives { Drive, from, second }
 import ./testing/scenes {
-  add_truck, as_truck, contractor, dispatcher, report, rows, send, with_mine,
+  add_truck, as_truck, contractor, dispatcher, report, rows, send, settled, sign, with_mine,
 }
 
 with scenarios

@@ -1,16 +1,7 @@
 // These tests break each rule in `State.rules` on purpose, since the routes never do.
 
 import ./spans
-
-// Returns whether the rules let the holder of the key `key_id` make this edit.
-fn is_allowed(key_id: Str, make_edit: fn(edit State)) -> Bool {
-  var before = State {}
-  before.keys.put("k1", Key { hash: "1", holder: :truck("T1") })
-  var after = copy before, tx = saved_state.fake_tx(key_id, Moment.epoch())
-  make_edit(edit after)
-  saved_state.run_rules(before, after, edit tx)
-  tx.broken_rule is none
-}
+import ./testing/writes { is_allowed }
 
 test "only a dispatcher changes zones, trucks and keys" {
   expect is_allowed("k1", _ => {})

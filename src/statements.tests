@@ -5,7 +5,8 @@ import server/scenarios { Reply, TestClient, power_loss, start }
 import ./plain_statements { Model, Truck, heading }
 import ./testing/drives { Drive, from, on_the_day, second }
 import ./testing/scenes {
-  add_truck, as_truck, briefly, contractor, dispatcher, register, report, rows, send, with_mine,
+  add_truck, as_truck, briefly, contractor, dispatcher, register, report, rows, send, settle,
+  settled, sign, with_mine, withdraw,
 }
 
 with scenarios
@@ -76,24 +77,6 @@ test "incomplete loads are in order of time and then truck, and leave out those 
 const void: Str = `"void":true`
 const to_waste: Str = `"dump":"waste"`
 const from_s1: Str = `"shovel":"S1"`
-
-fn settle(
-  truck: Str,
-  clock: Str,
-  ruling: Str,
-  by: TestClient = dispatcher(),
-  note: Str = "radioed",
-) -> Reply {
-  load = "\"truck\":\"{truck}\",\"counted_at\":\"{on_the_day(clock)}\""
-  by.post("/settlements", "\{{load},\"note\":\"{note}\",{ruling}}")
-}
-
-// Returns the settlement's id.
-pub fn settled(truck: Str, clock: Str, ruling: Str) -> Text {
-  reply = settle(truck, clock, ruling)
-  expect reply.status() == 201
-  reply.text_at("id")
-}
 
 fn settle_outages() -> List<Text> {
   [settled("A", "06:21:00", to_waste), settled("A", "06:29:30", from_s1)]
@@ -298,10 +281,6 @@ test "a settlement is listed for the shift that it was made for, and for its loa
   })
 }
 
-fn withdraw(id: Str, by: TestClient = dispatcher()) -> Int {
-  by.delete("/settlements/{id}").status()
-}
-
 test "a withdrawn settlement stays listed, and its load can be settled again" {
   with_mine(() => {
     haul_with_outages()
@@ -328,10 +307,6 @@ test "none of several settlements applies to one load, until the others are with
     expect statuses(statement()) == ["applied", "withdrawn"]
     expect rows(statement(), "lines") == ["acme A S1 waste 1 200.0"]
   })
-}
-
-pub fn sign(at: Str = "06:00:00", by: TestClient = dispatcher()) -> Reply {
-  by.post("/statement/sign", json.object().put("at", on_the_day(at)).finish())
 }
 
 test "a shift isn't signed until it has ended, and each load has a dump" {

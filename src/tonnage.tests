@@ -1,9 +1,8 @@
 // These tests run the real server. Truck A carries 220 tonnes, and reports on 4 January 2027 from
 // 06:00:00. Its first trip's tray rises at 06:08:30.
 import server/scenarios
-import ./statements { settled, sign }
 import ./testing/drives { Drive, from, second, trips_to_crusher }
-import ./testing/scenes { after_driving, report, rows, tonnage_rows }
+import ./testing/scenes { after_driving, report, rows, settled, sign, tonnage_rows }
 
 with scenarios
 

@@ -192,6 +192,7 @@ pub fn Drive.raised(take self, first: Str, last: Str) -> Drive {
   @with_tray_up(second(first), second(last))
 }
 
+// This reads the whole drive at once, apart from the server's own way of running the steps.
 fn Drive.stints(self) -> List<stints.Stint> {
   var all = stints.condense(@readings, capacity)
   wild_weights.correct(edit all, capacity, plan)
@@ -201,6 +202,11 @@ fn Drive.stints(self) -> List<stints.Stint> {
 }
 
 pub fn Drive.loads(self) -> List<loads.Load> { loads.find(@stints(), capacity, plan) }
+
+// Each load's tonnes, its shovel, and its dump or else its fate.
+pub fn summary(drive: Drive) -> List<Text> {
+  drive.loads().map(load => "{load.tonnes} {load.shovel else "?"} {load.dump() else "{load.fate}"}")
+}
 
 pub fn Drive.timeline(self) -> List<phases.Stretch> {
   phases.timeline(@stints(), @loads(), capacity, plan)

@@ -143,3 +143,29 @@ pub fn tonnage_rows(client: TestClient = dispatcher(), at: Str = "06:00:00") -> 
 pub fn expect_tonnage(drive: Drive, expected: List<Text>) {
   after_driving(drive, () => { expect tonnage_rows() == expected })
 }
+
+pub fn settle(
+  truck: Str,
+  clock: Str,
+  ruling: Str,
+  by: TestClient = dispatcher(),
+  note: Str = "radioed",
+) -> Reply {
+  load = "\"truck\":\"{truck}\",\"counted_at\":\"{on_the_day(clock)}\""
+  by.post("/settlements", "\{{load},\"note\":\"{note}\",{ruling}}")
+}
+
+// Returns the settlement's id.
+pub fn settled(truck: Str, clock: Str, ruling: Str) -> Text {
+  reply = settle(truck, clock, ruling)
+  expect reply.status() == 201
+  reply.text_at("id")
+}
+
+pub fn withdraw(id: Str, by: TestClient = dispatcher()) -> Int {
+  by.delete("/settlements/{id}").status()
+}
+
+pub fn sign(at: Str = "06:00:00", by: TestClient = dispatcher()) -> Reply {
+  by.post("/statement/sign", json.object().put("at", on_the_day(at)).finish())
+}
