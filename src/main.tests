@@ -1,249 +1,14 @@
 // These tests run the real server on a simulated network, disk and clock.
-import json
 import tasks
-import server/access_test { Customer }
-import server/request_search
-import server/scenarios { Reply, TestClient, anonymous, kill, start, wait }
-import server/two_worlds
+import server/scenarios { start, wait }
 import ./mine
-import ./testing/drives { Drive, from, second }
+import ./testing/drives { Drive, from, next_in_line, one_cycle, second }
 import ./testing/scenes {
-  add_truck, add_zones, after_driving, bearer, contractor, current_shift_start, dispatcher,
-  expect_tonnage, issue_key, messages_of, post_messages, register, report, rows, send, tonnage_rows,
-  with_mine, with_server,
+  add_truck, after_driving, contractor, current_shift_start, dispatcher, expect_tonnage, report,
+  send, tonnage_rows, with_mine, with_server,
 }
 
 with scenarios
-
-test "zones outlast a crash, and strangers can't see them" {
-  with_mine(() => {
-    kill()
-    start([])
-    expect dispatcher().get("/zones").text_at("zones.S1-line.to") == "S1"
-    expect anonymous().get("/zones").status() == 401
-  })
-}
-
-test "an approach has to lead to a shovel or a dump" {
-  with_mine(() => {
-    for to in ["nowhere", "S1-line", "S1"] {
-      approach = json.object().put("kind", "approach").put("to", to).finish()
-      expect dispatcher().put("/zones/S1", approach).status() == 400
-    }
-  })
-}
-
-test "a contractor lists only their own trucks, until their key is revoked" {
-  with_server(() => {
-    truck = add_truck("T1", "acme")
-    register("T2", "bolt")
-    expect dispatcher().put("/trucks/T3", `{"capacity_tonnes":90.5}`).status() == 200
-    key = issue_key("contractor", "acme")
-    acme = bearer("acme", key.text_at("token"))
-
-    expect dispatcher().get("/trucks").int_at("trucks.size") == 3
-    expect acme.get("/trucks").body
-      == `{"trucks":[{"id":"T1","capacity_tonnes":220.0,"contractor":"acme"}]}`
-    expect truck.get("/trucks").status() == 403
-    expect acme.put("/trucks/T2", `{"capacity_tonnes":200,"contractor":"acme"}`).status() == 403
-    expect not dispatcher().get("/keys").contains(key.text_at("token"))
-
-    expect dispatcher().delete("/keys/{key.text_at("id")}").status() == 204
-    expect acme.get("/trucks").status() == 401
-  })
-}
-
-test "an unregistered truck gets no key" {
-  with_server(() => { expect issue_key("truck", "T9").status() == 400 })
-}
-
-fn message(at: Str, payload: F64) -> Text {
-  json.object()
-    .put("at", at)
-    .put("speed_kph", 0)
-    .put("payload_tonnes", payload)
-    .put("tray_raised", false)
-    .finish()
-}
-
-// The server's clock starts at 09:00 on 1 March 2027.
-test "bad readings are rejected one by one, and the rest outlast a crash" {
-  with_server(() => {
-    truck = add_truck("T1", "acme")
-    good = message("2027-03-01T08:00:00Z", 12.34)
-    reply = post_messages(truck, [
-      message("2027-03-01T10:00:00Z", 0.0),
-      message("1970-01-01T00:00:09Z", 0.0),
-      message("2027-03-01T08:00:01Z", -9999.0),
-      good,
-      message("2027-03-01T08:00:00.5Z", 50.0),
-    ])
-    expect reply.int_at("accepted") == 1
-    expect List.filled_by(4, i => reply.text_at("rejected.{i}.reason"))
-      == ["wrong_clock", "wrong_clock", "out_of_range", "conflicting"]
-
-    kill()
-    start([])
-    expect post_messages(truck, [good]).body == `{"accepted":0,"repeated":1,"rejected":[]}`
-  })
-}
-
-test "a malformed reading is rejected by itself, each time that it's sent" {
-  batch: List<Text> = [
-    `{"at":"2027-03-01T06:00:00Z","speed_kph":0,"payload_tonnes":0,"tray_raised":false}`,
-    `{"at":"2027-03-01T06:00:10Z","speed_kph":0,"payload_tonnes":0,"zone":"Haul Road 3","tray_raised":false}`,
-    `{"at":"2027-03-01T06:00:20Z","speed_kph":0,"payload_tonnes":null,"tray_raised":false}`,
-    `{"at":"soon","speed_kph":0,"payload_tonnes":0,"tray_raised":false}`,
-    `{"at":"2027-03-01T06:00:40Z","speed_kph":0,"payload_tonnes":0,"tray_raised":false}`,
-  ]
-  rejected = `[{"at":"2027-03-01T06:00:10Z","reason":"malformed"},`
-    + `{"at":"2027-03-01T06:00:20Z","reason":"malformed"},{"at":null,"reason":"malformed"}]`
-  with_server(() => {
-    truck = add_truck("T1", "acme")
-    for counts in [(2, 0), (0, 2)] {
-      reply = post_messages(truck, batch)
-      expect reply.status() == 200
-      expect (reply.int_at("accepted"), reply.int_at("repeated")) == counts
-      expect reply.json_at("rejected") == rejected
-    }
-  })
-}
-
-// Each field of a reading, with a value that's right for it and one that's nearly so.
-table Field      | good: Str                | near_miss: Str {
-  at             | `"2027-03-01T06:00:09Z"` | `"2027-02-30T06:00:09Z"`
-  speed_kph      | "0"                      | `"NaN"`
-  payload_tonnes | "0"                      | `"12"`
-  zone           | `"S1"`                   | `"S1 "`
-  tray_raised    | "false"                  | "0"
-}
-
-type Flaw = left_out | null | misspelled | twice | near_miss | junk(Junk)
-type Junk = blank | huge | list | object | half_a_character | deep
-
-fn Junk.written(self) -> Text {
-  match self {
-    :blank => `""`
-    :huge => "1e999"
-    :list => "[0]"
-    :object => `{"a":1,"a":2}`
-    :half_a_character => `"\ud800"`
-    :deep => "[".repeat(300) + "]".repeat(300)
-  }
-}
-
-fn Field.with_flaw(self, flaw: Flaw) -> List<Text> {
-  match flaw {
-    :left_out | :null if self is :zone => [`"zone":7`]  // A reading needn't have a zone.
-    :left_out => []
-    :null => ["\"{@name}\":null"]
-    :misspelled => ["\"{@name}s\":{@good}"]
-    :twice => List.filled(2, "\"{@name}\":{@good}")
-    :near_miss => ["\"{@name}\":{@near_miss}"]
-    :junk(junk) => ["\"{@name}\":{junk.written()}"]
-  }
-}
-
-fn reading_with(member: fn(Field) -> List<Text>?) -> Text {
-  members = Field.all.flat_map(field => member(field) else ["\"{field.name}\":{field.good}"])
-  "\{{members.join(",")}}"
-}
-
-// With so few times and weights, well-formed readings often repeat, conflict or are out of range.
-type Few = Int where 0 <= it <= 2
-type Entry = well_formed(Few, Few) | flawed(Field, Flaw) | not_a_reading(Junk)
-
-fn Entry.written(self) -> Text {
-  match self {
-    :well_formed(second, size) => message("2027-03-01T06:00:0{second}Z", F64(size) * 1_500.0)
-    :flawed(field, flaw) => reading_with(it => if it == field { it.with_flaw(flaw) } else { none })
-    :not_a_reading(junk) => junk.written()
-  }
-}
-
-data Rejected is json.Json { at: Text?, reason: Text }
-
-// One truck sends the entries, and another just those that are well formed.
-fn expect_only_malformed_lost(entries: [Entry]) {
-  with_server(() => {
-    (truck, other) = (add_truck("T1", "acme"), add_truck("T2", "acme"))
-    good = entries.filter(entry => entry is :well_formed(_, _)).map(entry => entry.written())
-    mixed = post_messages(truck, entries.map(entry => entry.written()))
-    clean = post_messages(other, good)
-    expect mixed.status() == 200
-    for count in ["accepted", "repeated"] { expect mixed.int_at(count) == clean.int_at(count) }
-
-    rejected = json.decode<List<Rejected>>(mixed.json_at("rejected"))
-    expect rejected.filter(it => it.reason != "malformed")
-      == json.decode<List<Rejected>>(clean.json_at("rejected"))
-    expect rejected.filter(it => it.reason == "malformed").map(it => it.at is not none)
-      == entries
-        .filter(entry => entry is not :well_formed(_, _))
-        .map(entry => entry is :flawed(field, flaw) and (field is not :at or flaw is :twice))
-
-    // The same readings were stored for both, and none at the malformed ones' time.
-    expect post_messages(truck, good).body == post_messages(other, good).body
-    expect post_messages(truck, [reading_with(_ => none)]).int_at("accepted") == 1
-  })
-}
-
-test "no malformed reading is stored, or changes what becomes of the others" (
-  entries: List<Entry>,
-) {
-  expect_only_malformed_lost(entries)
-}
-
-test "each flaw in each field makes a reading malformed" {
-  var flaws: List<Flaw> = [:left_out, :null, :misspelled, :twice, :near_miss]
-  var entries: List<Entry> = [:well_formed(0, 0)]
-  for junk in Junk.all {
-    flaws.push(:junk(junk))
-    entries.push(:not_a_reading(junk))
-  }
-
-  for field in Field.all { entries.append(flaws.map(flaw => Entry.flawed(field, flaw))) }
-
-  expect_only_malformed_lost(entries + [:well_formed(1, 0)])
-}
-
-test "a batch that's malformed as a whole, or too long, is refused" {
-  with_server(() => {
-    truck = add_truck("T1", "acme")
-    for body in [
-      "",
-      `{"readings":[{]}`,
-      "[]",
-      `{}`,
-      `{"readings":null}`,
-      `{"readings":{}}`,
-      `{"readings":[],"readings":[]}`,
-      `{"readings":[],"truck":"T1"}`,
-    ] {
-      expect (body, truck.post("/readings", body).status()) == (body, 400)
-    }
-
-    expect truck.post("/readings", `{"reading":[]}`).text_at("error") == "unknown_name"
-    most = List.filled(1_000, message("2027-03-01T06:00:00Z", 0.0))
-    expect post_messages(truck, most + ["null"]).status() == 400
-    expect post_messages(truck, most).body == `{"accepted":1,"repeated":999,"rejected":[]}`
-  })
-}
-
-test "only a truck posts readings" {
-  with_server(() => {
-    for client in [dispatcher(), contractor("acme")] {
-      expect post_messages(client, [message("2027-03-01T08:00:00Z", 0.0)]).status() == 403
-    }
-  })
-}
-
-// It loads 330 seconds after `now`, and dumps after 1,050.
-fn one_cycle(now: Int) -> Drive { Drive { now }.fetch("S1").dump("crusher").travel(60, 0) }
-
-// It waits behind `one_cycle(now)` for all 120 seconds of its loading, and is then loaded.
-fn next_in_line(now: Int) -> Drive {
-  Drive { now }.travel(300, 0).stand(180, "S1-line", 0).load("S1")
-}
 
 test "a contractor's cycle shows its queuing, but not the truck that it waited behind" {
   with_mine(() => {
@@ -508,123 +273,4 @@ test "a shovel that breaks down over a part load isn't waiting for trucks" {
         == `{"held_up_by":"trucks","loading_seconds":120,"shovel_waited_seconds":1680,"trucks_waited_seconds":30}`
     }
   })
-}
-
-// A third of a cycle's readings, which are interleaved with the other two thirds.
-fn post_third(truck: TestClient, which: Int) -> Reply {
-  all = messages_of(one_cycle(second("06:00:00")))
-  post_messages(truck, List.filled_by(all.size / 3, index => all[index * 3 + which]))
-}
-
-test "whatever fails while batches race, accepted readings are kept and the load counts once" {
-  set_time_limit(5m)
-  with_mine(() => {
-    truck = add_truck("T1", "acme")
-    replies = simulate(() => tasks.map_index(3, which => post_third(truck, which)))
-    for which, reply in replies {
-      retry = post_third(truck, which)
-      expect retry.status() == 200
-      if reply.end is :status(200) { expect retry.int_at("accepted") == 0 }
-    }
-
-    expect tonnage_rows() == ["S1 crusher 1 200.0"]
-    expect report("cycles").json_at("cycles.0.phase_seconds")
-      == `{"returning":300,"queuing":0,"loading":120,"hauling":600,"dumping":60,"stopped":30,"unobserved":0}`
-  })
-}
-
-// A contractor whose truck has a finished load and a settled one in the current shift, and a
-// signed one in the last.
-fn set_up_contractor(name: Str) -> Customer {
-  add_zones()
-  truck = add_truck("truck-of-{name}", name)
-  send(
-    truck,
-    Drive { now: current_shift_start - 180 }.load("S1")
-      .dump("crusher")
-      .load("S1")
-      .dump("crusher")
-      .load("S1")
-      .dump("pad")
-      .travel(20, 0),
-  )
-  (owner, spare_key) = (contractor(name), issue_key("contractor", name))
-  expect owner.get("/cycles?truck=truck-of-{name}").int_at("cycles.size") == 2
-  settlement = json.object()
-    .put("truck", "truck-of-{name}")
-    .put("counted_at", owner.get("/tonnage").text_at("unresolved.0.counted_at"))
-    .put("note", "radioed in by {name}")
-    .put("dump", "crusher")
-    .finish()
-  mistaken = dispatcher().post("/settlements", settlement).text_at("id")
-  expect dispatcher().delete("/settlements/{mistaken}").status() == 204
-  expect dispatcher().post("/settlements", settlement).status() == 201
-  expect dispatcher().post("/statement/sign", `{"at":"2027-02-28T18:00:00Z"}`).status() == 200
-  expect owner.get("/statement?at=2027-02-28T18:00:00Z&revision=1").status() == 200
-  revoke = dispatcher().new_request("DELETE", "/keys/{spare_key.text_at("id")}", "")
-  Customer {
-    people: [owner, truck],
-    staff: [dispatcher()],
-    staff_only: [
-      "/zones/*", "PUT /trucks/:id", "/keys/*", "/shovels", "/settlements/*", "/statement/sign",
-    ],
-    refused: [(owner, "/readings"), (truck, "GET /* except /healthz")],
-    leavers: [(bearer("{name}-spare", spare_key.text_at("token")), revoke)],
-  }
-}
-
-test "each route keeps contractors apart" {
-  set_time_limit(5m)
-  access_test.run(with_server, set_up_contractor)
-}
-
-// A finished load and an unresolved one. Each word that a scene sends is tried in each input, so
-// this has as few readings as it can.
-fn two_brief_loads(now: Int) -> Drive {
-  var drive = Drive { now }
-  for zone in ["crusher", "pad"] {
-    drive = drive.stand(10, "S1", 200).silent(60).raise_tray(10, zone, 200).travel(10, 0)
-  }
-
-  drive
-}
-
-// The loads share a route and a shift, but no truck waits for the other, which it would be told.
-test "a contractor can't tell what another's truck hauled" {
-  set_time_limit(5m)
-  two_worlds.run(with_server, worlds => {
-    add_zones()
-    (own, other) = (add_truck("T1", "acme"), add_truck("T2", "bolt"))
-    send(own, two_brief_loads(current_shift_start + 1_000))
-    reply = dispatcher().get("/tonnage")
-    expect rows(reply, "routes") == ["S1 crusher 1 200.0"]
-    expect rows(reply, "unresolved", ["reason", "tonnes"]) == ["tipped_outside_dump 200.0"]
-    _ = worlds.secretly(
-      owner: contractor("bolt"),
-      outsiders: [contractor("acme")],
-      () => post_messages(other, messages_of(two_brief_loads(current_shift_start))),
-    )
-
-    worlds.also_get(["/cycles?truck=T1", "/cycles?truck=T2"])
-  })
-}
-
-test "a contractor can't tell that another has a truck" {
-  set_time_limit(5m)
-  two_worlds.run(with_server, worlds => {
-    add_zones()
-    own = add_truck("T1", "acme")
-    send(own, two_brief_loads(current_shift_start))
-    _ = worlds.secretly(
-      owner: contractor("bolt"),
-      outsiders: [contractor("acme")],
-      () => dispatcher().put("/trucks/T2", `{"capacity_tonnes":200,"contractor":"bolt"}`),
-    )
-
-    worlds.also_get(["/cycles?truck=T2"])
-  })
-}
-
-test "no sequence of requests breaks a rule" (seed: request_search.Seed) {
-  request_search.run(with_server, seed, set_up_contractor)
 }

@@ -159,6 +159,14 @@ pub fn Drive.with_tray_up(take self, first: Second, last: Second) -> Drive {
   self
 }
 
+// It loads 330 seconds after `now`, and dumps after 1,050.
+pub fn one_cycle(now: Int) -> Drive { Drive { now }.fetch("S1").dump("crusher").travel(60, 0) }
+
+// It waits behind `one_cycle(now)` for all 120 seconds of its loading, and is then loaded.
+pub fn next_in_line(now: Int) -> Drive {
+  Drive { now }.travel(300, 0).stand(180, "S1-line", 0).load("S1")
+}
+
 // A drive that's sent to the server is mostly on "the day", and its times are given by the clock.
 pub fn on_the_day(clock: Str) -> Text { "2027-01-04T{clock}Z" }
 

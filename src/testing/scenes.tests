@@ -52,17 +52,19 @@ pub fn bearer(name: Str, token: Str) -> TestClient {
 }
 
 // `kind` is "truck" or "contractor".
-pub fn issue_key(kind: Str, name: Str) -> Reply {
+pub fn request_key(kind: Str, name: Str) -> Reply {
   dispatcher().post("/keys", json.object().object("holder", json.object().put(kind, name)).finish())
 }
 
 pub fn dispatcher() -> TestClient { bearer("dee", dispatcher_token) }
 
 pub fn contractor(name: Str) -> TestClient {
-  bearer(name, issue_key("contractor", name).text_at("token"))
+  bearer(name, request_key("contractor", name).text_at("token"))
 }
 
-pub fn as_truck(name: Str) -> TestClient { bearer(name, issue_key("truck", name).text_at("token")) }
+pub fn as_truck(name: Str) -> TestClient {
+  bearer(name, request_key("truck", name).text_at("token"))
+}
 
 pub fn register(truck: Str, owner: Text?, capacity: mine.Capacity = 220) {
   form = json.object().put("capacity_tonnes", capacity).put("contractor", owner).finish()
