@@ -1,4 +1,7 @@
-import ./testing/drives { Drive, Step }
+import server/scenarios
+import ./testing/drives { Drive, Step, trips_to_crusher }
+import ./testing/scenes { after_driving, report, rows }
+import ./mine
 
 fn cycles_of(drive: Drive) -> List<Cycle> { cut(0, drive.loads(), drive.timeline()) }
 
@@ -33,4 +36,17 @@ test "whatever a truck reports, its stretches are in order and each dump is in i
   for cycle in cycles_of(drive) {
     expect cycle.span.start <= cycle.load.carried.start <= cycle.load.counted_at <= cycle.span.end
   }
+}
+
+test "a truck is stopped below 2 km/h, forward or in reverse" with scenarios {
+  (tenths, hauling, stopped) = each((19, 240, 110), (20, 300, 50), (-20, 300, 50))
+  after_driving(
+    trips_to_crusher(1).at_speed(mine.Kph.units(tenths), "06:05:00", "06:05:50"),
+    () => {
+      reply = report("cycles")
+      expect rows(reply, "cycles", ["seconds"]) == ["550"]
+      expect json.decode<PhaseSeconds>(reply.json_at("cycles.0.phase_seconds"))
+        == PhaseSeconds { returning: 60, loading: 100, hauling, dumping: 40, stopped }
+    },
+  )
 }

@@ -1,6 +1,8 @@
 import random
-import ./testing/drives { Drive, summary }
+import server/scenarios
+import ./testing/drives { Drive, from, summary }
 import ./testing/rounds
+import ./testing/scenes { after_driving, expect_tonnage, report, rows, tonnage_rows }
 
 fn loaded() -> Drive { Drive {}.fetch("S1") }
 
@@ -516,4 +518,20 @@ test "a true weight just before two low ones isn't counted as a third" {
   low = loaded().travel(10, 200, "crusher-line").travel(20, 40, "crusher-line").with_gap(121)
   back = low.travel(10, 40, "crusher").with_gap(121).travel(60, 200)
   expect summary(back.tip("waste", 0)) == ["200.0 S1 waste"]
+}
+
+test "a load is at least a quarter of its truck's capacity" with scenarios {
+  expect_tonnage(from("06:00:00").trip("S1", 55, "crusher"), ["S1 crusher 1 55.0"])
+}
+
+test "anything lighter is in no report" with scenarios {
+  after_driving(from("06:00:00").trip("S1", 54.9, "crusher"), () => {
+    expect tonnage_rows() == [] and rows(report("cycles"), "cycles") == []
+  })
+}
+
+test "a shovel is credited for a missed loading for just ten minutes" with scenarios {
+  (gap, shovel) = each((600, "S1"), (601, "null"))
+  unheard = from("06:00:00").travel(60, 0).stand(30, "S1", 0).with_gap(gap)
+  expect_tonnage(unheard.travel(300, 200).tip("crusher", 0), ["{shovel} crusher 1 200.0"])
 }

@@ -1,5 +1,6 @@
 import server/scenarios { anonymous, kill, start }
-import ./testing/scenes { dispatcher, request_key, with_mine, with_server }
+import ./testing/drives { trips_to_crusher }
+import ./testing/scenes { after_driving, dispatcher, report, request_key, with_mine, with_server }
 
 with scenarios
 
@@ -23,4 +24,14 @@ test "an approach has to lead to a shovel or a dump" {
 
 test "an unregistered truck gets no key" {
   with_server(() => { expect request_key("truck", "T9").status() == 400 })
+}
+
+test "a zone that's listed as a road is like one that isn't listed" {
+  drive = trips_to_crusher(1).trip("ramp", 200, "ramp").stand(60, "ramp", 0)
+  after_driving(drive, () => {
+    names: List<Str> = ["tonnage", "cycles", "shovels"]
+    unlisted = names.map(name => report(name).body)
+    expect dispatcher().put("/zones/ramp", `{"kind":"road"}`).status() == 200
+    expect names.map(name => report(name).body) == unlisted
+  })
 }

@@ -5,8 +5,8 @@ import server/scenarios { Reply, TestClient, power_loss, start }
 import ./plain_statements { Model, Truck, heading }
 import ./testing/drives { Drive, from, on_the_day, second }
 import ./testing/scenes {
-  add_truck, as_truck, briefly, contractor, dispatcher, register, report, rows, send, settle,
-  settled, sign, with_mine, withdraw,
+  add_truck, after_driving, as_truck, briefly, contractor, dispatcher, register, report, rows, send,
+  settle, settled, sign, with_mine, withdraw,
 }
 
 with scenarios
@@ -153,6 +153,21 @@ test "a load that's settled with only a shovel still lacks its dump" {
     expect rows(statement(), "incomplete") == ["06:08:30 A S1 null 200.0"]
     expect rows(statement(), "lines") == []
   })
+}
+
+test "a settlement's dump is checked when it's made, and kept if that zone's use changes" {
+  after_driving(
+    from("06:00:00").trip("S1", 200, "crusher-line").trip("S1", 200, "crusher-line"),
+    () => {
+      expect settle("A", "06:08:30", to_waste).status() == 201
+      expect dispatcher().put("/zones/waste", `{"kind":"road"}`).status() == 200
+      expect settle("A", "06:19:00", to_waste).status() == 400
+
+      reply = statement()
+      expect rows(reply, "lines") == ["acme A S1 waste 1 200.0"] and statuses(reply) == ["applied"]
+      expect rows(reply, "incomplete") == ["06:19:00 A S1 null 200.0"]
+    },
+  )
 }
 
 // A comes out of a long silence already tipping another load, so both count at 07:00:00.

@@ -1,16 +1,16 @@
 import tasks
 import server/scenarios { Reply, TestClient, kill, start }
-import ./testing/drives { one_cycle, second }
+import ./testing/drives { on_the_day, one_cycle, second }
 import ./testing/scenes {
-  add_truck, messages_of, post_messages, report, tonnage_rows, with_mine, with_server,
+  add_truck, messages_of, post_messages, report, rows, tonnage_rows, with_mine, with_server,
 }
 
 with scenarios
 
-fn message(at: Str, payload: F64) -> Text {
+fn message(at: Str, payload: F64, speed: F64 = 0.0) -> Text {
   json.object()
     .put("at", at)
-    .put("speed_kph", 0)
+    .put("speed_kph", speed)
     .put("payload_tonnes", payload)
     .put("tray_raised", false)
     .finish()
@@ -34,6 +34,35 @@ test "bad readings are rejected one by one, and the rest outlast a crash" {
     kill()
     start([])
     expect post_messages(truck, [good]).body == `{"accepted":0,"repeated":1,"rejected":[]}`
+  })
+}
+
+test "a speed may be up to 200 km/h either way, and a weight up to 2,000 tonnes" {
+  with_server(() => {
+    reply = post_messages(add_truck("A", "acme"), [
+      message(on_the_day("06:00:00"), 0.0, speed: 200.0),
+      message(on_the_day("06:00:10"), 0.0, speed: -200.0),
+      message(on_the_day("06:00:20"), 0.0, speed: 200.1),
+      message(on_the_day("06:00:30"), 2_000.0),
+      message(on_the_day("06:00:40"), 2_000.1),
+    ])
+    expect reply.int_at("accepted") == 3
+    expect rows(reply, "rejected") == ["06:00:20 out_of_range", "06:00:40 out_of_range"]
+  })
+}
+
+test "a reading is repeated if its weight is the same to a tenth, and otherwise conflicts" {
+  with_server(() => {
+    truck = add_truck("A", "acme")
+    replies = [12.34, 12.3, 12.4].map(payload => {
+      post_messages(truck, [message(on_the_day("06:00:00"), payload)]).body
+    })
+
+    expect replies == [
+      `{"accepted":1,"repeated":0,"rejected":[]}`,
+      `{"accepted":0,"repeated":1,"rejected":[]}`,
+      `{"accepted":0,"repeated":0,"rejected":[{"at":"2027-01-04T06:00:00Z","reason":"conflicting"}]}`,
+    ]
   })
 }
 

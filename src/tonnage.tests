@@ -98,3 +98,15 @@ test "a load that's heard in four readings between two silences is unresolved" {
     },
   )
 }
+
+test "a load that's tipped in a dump's approach is unresolved" {
+  after_driving(
+    from("06:00:00").trip("S1", 200, "crusher-line").trip("S1", 200, "crusher-line"),
+    () => {
+      expect tonnage_rows()
+        == ["S1 tipped_outside_dump 200.0 06:08:30", "S1 tipped_outside_dump 200.0 06:19:00"]
+      expect rows(report("tonnage"), "unresolved", ["last_seen_in"])
+        == ["crusher-line", "crusher-line"]
+    },
+  )
+}

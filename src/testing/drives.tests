@@ -196,6 +196,14 @@ pub fn Drive.in_zone(take self, zone: Text?, first: Str, last: Str) -> Drive {
   @with_zone(zone, second(first), second(last))
 }
 
+pub fn Drive.at_speed(take self, speed: Kph, first: Str, last: Str) -> Drive {
+  for edit entry in @readings {
+    if second(first) <= entry.0 <= second(last) { entry.1.speed = speed }
+  }
+
+  self
+}
+
 pub fn Drive.raised(take self, first: Str, last: Str) -> Drive {
   @with_tray_up(second(first), second(last))
 }
