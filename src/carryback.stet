@@ -5,13 +5,13 @@
 // fresh starts, where nothing earlier matters, and each part is marked by itself.
 part proofs/carryback
 
-import ./loads
+import ./gaps
 import ./mine { Capacity, Plan, Tonnes }
 import ./stints {
-  Stint, is_bucket_more, is_laden_at, is_same_weight, max_jitter_seconds, max_stray_seconds, median,
-  span_of,
+  Stint, is_bucket_more, is_heavy_enough, is_laden_at, is_same_weight, max_jitter_seconds,
+  max_stray_seconds, max_unconfirmed_percent, median, span_of,
 }
-import ./trips
+import ./trip_ends
 
 // A weight is judged by this many seconds of readings, so that jitter is outvoted. Fewer will do
 // once they've made this many stints, which keeps a flickering sensor from slowing a report.
@@ -21,10 +21,6 @@ const max_settling_stints = 16
 // A haul's median is taken from its stints until they've had this many different weights. Each
 // later stint is compared with them all, so without a limit a broken scale would slow every report.
 const max_hauled_weights = 50
-
-// Until a load has been hauled for longer than jitter lasts, it's believed only up to this
-// percentage of the truck's capacity. Beside a wild weight, a real load would look like carryback.
-pub const max_unconfirmed_percent = 120
 
 pub fn mark(edit stints: [Stint], capacity: Capacity, plan: Plan) {
   require stints.all(stint => stint.reading_count > 0)
@@ -131,7 +127,7 @@ pub fn fresh_starts(stints: [Stint], capacity: Capacity, plan: Plan) -> List<Int
   }
 
   var starts = List<Int>()
-  for index in trips.stints_needed..stints.size {
+  for index in trip_ends.stints_needed..stints.size {
     if is_clean(stints, index, plan) or is_topped_up(stints, index, capacity, plan) {
       starts.push(index)
     }
@@ -143,7 +139,7 @@ pub fn fresh_starts(stints: [Stint], capacity: Capacity, plan: Plan) -> List<Int
 // A trip has just ended with nothing in the tray.
 fn is_clean(stints: [Stint], index: Int, plan: Plan) -> Bool {
   not stints[index - 1].is_laden
-    and trips.ends_trip(stints, index - 1, plan)
+    and trip_ends.ends_trip(stints, index - 1, plan)
     and just_before(stints, index) is some(before)
     and before.all(stint => not stint.is_laden)
 }
@@ -200,7 +196,7 @@ fn only_carryback(stints: [Stint], capacity: Capacity, plan: Plan) -> List<Int> 
       }
     }
 
-    if index > 0 and trips.may_hide_dump(stints[index - 1], stint, plan) {
+    if index > 0 and gaps.may_hide_dump(stints[index - 1], stint, plan) {
       tray.may_have_dumped = true
     }
 
@@ -338,7 +334,7 @@ fn Tray.follow_load(edit self, stints: [Stint], index: Int, plan: Plan) {
 
   is_under_bucket = stint.stands_at_shovel(plan)
   if @is_under_half(weight) or @is_carryback(weight, is_under_bucket) { return }
-  if not loads.is_heavy_enough(weight, @capacity) { return }
+  if not is_heavy_enough(weight, @capacity) { return }
 
   @heaviest = max(@heaviest else weight, weight)
   @unseen_from = index + 1
@@ -365,7 +361,7 @@ fn Tray.has_another_load(self, stints: [Stint], index: Int, plan: Plan) -> Bool 
   }
 
   last = stints.get(index - 1) else return false
-  if not trips.may_hide_cycle(last, stints[index], plan) { return false }
+  if not gaps.may_hide_cycle(last, stints[index], plan) { return false }
   weight = settled_weight(stints, index, plan)
   is_kept = last.is_stopped and is_same_weight(weight, last.payload, @capacity)
   not (is_kept or @is_under_half(weight))

@@ -1,7 +1,7 @@
 import server/scenarios
+import ./mine
 import ./testing/drives { Drive, Step, trips_to_crusher }
 import ./testing/scenes { after_driving, report, rows }
-import ./mine
 
 fn cycles_of(drive: Drive) -> List<Cycle> { cut(0, drive.loads(), drive.timeline()) }
 

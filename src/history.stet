@@ -8,7 +8,7 @@ import ./mine { Capacity, Plan }
 import ./phases { Stretch }
 import ./spans { Second, Span }
 import ./stints { Stint }
-import ./trips
+import ./trip_ends
 import ./queues
 import ./wild_weights
 
@@ -92,8 +92,8 @@ pub fn History.read(
 // Whether a trip ends at an excerpt's first stints depends on earlier ones, which it doesn't have.
 fn sure_trip_starts(stints: [Stint], plan: Plan) -> List<Int> {
   var starts = List<Int>()
-  for start in trips.stints_needed..stints.size {
-    if trips.surely_ends_trip(stints, start - 1, plan) { starts.push(start) }
+  for start in trip_ends.stints_needed..stints.size {
+    if trip_ends.surely_ends_trip(stints, start - 1, plan) { starts.push(start) }
   }
 
   starts
@@ -104,7 +104,7 @@ fn sure_trip_starts(stints: [Stint], plan: Plan) -> List<Int> {
 // gone.
 fn closes(stints: [Stint], start: Int, span: Span, plan: Plan) -> Bool {
   stints[start - 1].last >= span.end
-    and (start + trips.stints_needed <= stints.size or not plan.is_shovel(stints[start].zone))
+    and (start + trip_ends.stints_needed <= stints.size or not plan.is_shovel(stints[start].zone))
 }
 
 // The span's first cycle, if it has one, begins where the load before it was dumped.

@@ -5,6 +5,7 @@ import ./stints {
   Stint, is_same_weight, max_burst, max_jitter_seconds, max_stray_seconds, median, outlasts_burst,
   span_of,
 }
+import ./trip_ends
 import ./trips { Trip }
 
 // Whether jitter explains the trip's `laden` run, so that it's no load.
@@ -56,13 +57,13 @@ fn is_held(stints: [Stint], trip: Trip, laden: Run) -> Bool {
 fn is_fragment(stints: [Stint], trip: Trip, laden: Run, plan: Plan) -> Bool {
   if is_driven(stints[laden.first..=laden.last]) { return false }
 
-  ahead = stints[trip.end..].first_items(trips.stints_needed)
+  ahead = stints[trip.end..].first_items(trip_ends.stints_needed)
   if ahead.find_where(it => it.is_laden) is some(found)
       and is_dropout(stints[laden.last..=trip.end + found]) {
     return true
   }
 
-  from = max(trip.start - trips.stints_needed, 0)
+  from = max(trip.start - trip_ends.stints_needed, 0)
   earlier = from + (stints[from..trip.start].find_last_where(it => it.is_laden) else return false)
   is_soon = stints[laden.first].first - stints[earlier].last <= max_jitter_seconds
   (is_soon or is_dropout(stints[earlier..=laden.first]))

@@ -3,14 +3,12 @@ import ./jitter
 import ./mine { Capacity, Plan, Tonnes }
 import ./spans { Second, Span }
 import ./stints {
-  Stint, are_in_order, in_order, is_bucket_more, max_burst, max_jitter_seconds, max_stray_seconds,
-  span_of,
+  Stint, are_in_order, in_order, is_bucket_more, is_heavy_enough, max_burst, max_jitter_seconds,
+  max_stray_seconds, span_of,
 }
+import ./trip_ends
 import ./trips { Trip }
 import ./weighing
-
-// Anything lighter than this percentage of the truck's capacity is mud or jitter.
-const min_load_percent = 25
 
 // Loading and dumping go on for at most this many seconds after the weight has settled, so a truck
 // that's parked full, under a broken shovel or with its tray up doesn't occupy a site.
@@ -96,10 +94,6 @@ spec fn is_within(load: Load, stints: [Stint], trip: Trip) -> Bool {
     and load.carried.start <= load.counted_at <= load.carried.end
     and load.carried.start <= load.last_seen_at <= stints[trip.end - 1].last
     and (trip.end == stints.size or load.carried.end <= stints[trip.end].first)
-}
-
-pub fn is_heavy_enough(tonnes: Tonnes, capacity: Capacity) -> Bool {
-  tonnes * 100 >= capacity * min_load_percent
 }
 
 spec fn is_observed_dump(dump: Text, stints: [Stint], plan: Plan) -> Bool {
@@ -243,7 +237,7 @@ fn tip_limit(stints: [Stint], trip: Trip, laden: Run) -> Int {
   next = laden.last + 1
   turns_up_empty = next < trip.end
     and stints[laden.last].has_lapse_until(stints[next])
-    and trips.is_surely_empty(stints, next)
+    and trip_ends.is_surely_empty(stints, next)
   if not turns_up_empty { return trip.end }
   moved_on = stints[next..trip.end].find_where(stint => stint.zone != stints[next].zone)
   next + (moved_on else return trip.end)
@@ -333,7 +327,7 @@ fn fate_of(
     or (tip is some(raised)
       and raised.last >= laden.last
       and plan.is_dump(stints[raised.last].zone))
-    or any index in laden.last + 1..trip.end { trips.is_surely_empty(stints, index) }
+    or any index in laden.last + 1..trip.end { trip_ends.is_surely_empty(stints, index) }
   if not is_gone { return :aboard }
   dump = match (tip, stop) {
     (some(raised), some(stood)) => dump_at(stints, raised, stood, plan)

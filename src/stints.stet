@@ -27,7 +27,12 @@ const stopped_below: Kph = 2
 // These are percentages of a truck's capacity. An empty tray still has jitter and caked-on mud.
 const laden_from_percent = 15
 const bucket_percent = 9
+const min_load_percent = 25  // Anything lighter is mud or jitter.
 const full_from_percent = 75
+
+// Until a load has been hauled for longer than jitter lasts, it's believed only up to this
+// percentage of the truck's capacity. Beside a wild weight, a real load would look like carryback.
+pub const max_unconfirmed_percent = 120
 
 pub data Stint {
   first: Second,  // the times of its first and last readings
@@ -65,6 +70,10 @@ pub fn Stint.tips_in_dump(self, plan: Plan) -> Bool { @is_tray_raised and plan.i
 
 pub fn is_laden_at(weight: Tonnes, capacity: Capacity) -> Bool {
   weight * 100 >= capacity * laden_from_percent
+}
+
+pub fn is_heavy_enough(load: Tonnes, capacity: Capacity) -> Bool {
+  load * 100 >= capacity * min_load_percent
 }
 
 pub fn is_full_at(weight: Tonnes, capacity: Capacity) -> Bool {

@@ -1,8 +1,7 @@
 // Outvotes a single wild weight by the readings on both sides of it, however far off those are.
-import ./carryback { max_unconfirmed_percent }
+import ./gaps
 import ./mine { Capacity, Plan }
-import ./stints { Stint }
-import ./trips
+import ./stints { Stint, max_unconfirmed_percent }
 
 // Whether a stint's weight is corrected depends on this many on each side of it.
 pub const stints_needed = 2
@@ -70,7 +69,7 @@ fn is_plainly_wild(stints: [Stint], index: Int, capacity: Capacity, plan: Plan) 
 fn may_be_between_loads(last: Stint, low: Stint, next: Stint, plan: Plan) -> Bool {
   is_tipped = (last.is_tray_raised or low.is_tray_raised)
     and (low.payload * 2 < last.payload or not low.is_laden)
-  is_reloaded = trips.may_hide_dump(last, low, plan)
+  is_reloaded = gaps.may_hide_dump(last, low, plan)
     and (plan.is_shovel(low.zone) or (plan.is_shovel(next.zone) and low.has_lapse_until(next)))
   is_tipped or is_reloaded
 }
@@ -78,5 +77,5 @@ fn may_be_between_loads(last: Stint, low: Stint, next: Stint, plan: Plan) -> Boo
 // The next weight would then be part of its tip, its carryback, or a bucket of another load.
 fn may_be_full_load(high: Stint, next: Stint, capacity: Capacity, plan: Plan) -> Bool {
   high.payload * 100 <= capacity * max_unconfirmed_percent
-    and (next.is_tray_raised or trips.may_hide_dump(high, next, plan))
+    and (next.is_tray_raised or gaps.may_hide_dump(high, next, plan))
 }
