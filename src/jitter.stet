@@ -1,40 +1,31 @@
 // Tells a load from a weight that's only a scale's jitter.
-import ./loads { Fate, Run }
-import ./mine { Capacity, Plan }
+import ./laden_trips { LadenTrip, Run }
+import ./loads { Fate }
+import ./mine { Plan }
 import ./stints {
   Stint, is_same_weight, max_burst, max_jitter_seconds, max_stray_seconds, median, outlasts_burst,
   span_of,
 }
 import ./trip_ends
-import ./trips { Trip }
 
-// Whether jitter explains the trip's `laden` run, so that it's no load.
-pub fn explains(
-  stints: [Stint],
-  trip: Trip,
-  laden: Run,
-  tip: Run?,
-  shovel: Text?,
-  fate: Fate,
-  capacity: Capacity,
-  plan: Plan,
-) -> Bool {
-  is_held_and_tipped = is_tipped(stints, laden, tip, fate)
-    and is_held(stints, trip, laden)
-    and not is_fragment(stints, trip, laden, plan)
-  if is_held_and_tipped or is_glimpsed(stints, trip, laden, capacity) { return false }
-  lacks_signs(stints, laden, tip, shovel, fate, plan)
+// Whether jitter explains the trip's weight, so that it's no load.
+pub fn explains(trip: LadenTrip, shovel: Text?, tip: Run?, fate: Fate) -> Bool {
+  is_held_and_tipped = is_tipped(trip, tip, fate) and is_held(trip) and not is_fragment(trip)
+  if is_held_and_tipped or is_glimpsed(trip) { return false }
+  lacks_signs(trip, shovel, tip, fate)
 }
 
 // A weight that came on the move may be wild, so then the tray has to be up just as it goes.
-fn is_tipped(stints: [Stint], laden: Run, tip: Run?, fate: Fate) -> Bool {
-  raised = tip else return false
+fn is_tipped(trip: LadenTrip, tip: Run?, fate: Fate) -> Bool {
+  (raised, laden) = (tip else return false, trip.laden)
   fate is :dumped(_) | :tipped_outside_dump
-    and (stints[laden.first].is_stopped or raised.first - 1 <= laden.last <= raised.last)
+    and (trip.stints[laden.first].is_stopped or raised.first - 1 <= laden.last <= raised.last)
 }
 
 // Whether the truck was laden for a minute.
-fn is_held(stints: [Stint], trip: Trip, laden: Run) -> Bool {
+fn is_held(trip: LadenTrip) -> Bool {
+  (stints, laden) = (trip.stints, trip.laden)
+
   // It may have been laden before it came to a shovel's zone, even in the last stint of the trip
   // before.
   var first = laden.first
@@ -54,8 +45,9 @@ fn is_held(stints: [Stint], trip: Trip, laden: Run) -> Bool {
 
 // Whether this only stood, and may be part of the load before or after it, which wild low weights
 // have cut off. A shovel is the one thing that could have given the truck a new load so soon.
-fn is_fragment(stints: [Stint], trip: Trip, laden: Run, plan: Plan) -> Bool {
-  if is_driven(stints[laden.first..=laden.last]) { return false }
+fn is_fragment(trip: LadenTrip) -> Bool {
+  (stints, laden) = (trip.stints, trip.laden)
+  if is_driven(trip.stints_in(laden)) { return false }
 
   ahead = stints[trip.end..].first_items(trip_ends.stints_needed)
   if ahead.find_where(it => it.is_laden) is some(found)
@@ -67,7 +59,7 @@ fn is_fragment(stints: [Stint], trip: Trip, laden: Run, plan: Plan) -> Bool {
   earlier = from + (stints[from..trip.start].find_last_where(it => it.is_laden) else return false)
   is_soon = stints[laden.first].first - stints[earlier].last <= max_jitter_seconds
   (is_soon or is_dropout(stints[earlier..=laden.first]))
-    and not plan.is_shovel(stints[laden.first].zone)
+    and not trip.plan.is_shovel(stints[laden.first].zone)
 }
 
 // Whether there's only a burst of readings between the first stint and the last, and no silence.
@@ -92,8 +84,9 @@ fn laden_count(stints: [Stint]) -> Int {
 
 // Whether a truck that was empty is heard between two silences, in more than a burst of readings
 // that agree on a weight. The second silence may not be over yet.
-fn is_glimpsed(stints: [Stint], trip: Trip, laden: Run, capacity: Capacity) -> Bool {
-  var heard = laden
+fn is_glimpsed(trip: LadenTrip) -> Bool {
+  stints = trip.stints
+  var heard = trip.laden
   while not (stints.get(heard.first - 1) else return false).is_silent_until(stints[heard.first]) {
     if heard.first == trip.start { return false }
     heard.first -= 1
@@ -104,33 +97,27 @@ fn is_glimpsed(stints: [Stint], trip: Trip, laden: Run, capacity: Capacity) -> B
     heard.last += 1
   }
 
-  spell = stints[heard.first..=heard.last]
+  spell = trip.stints_in(heard)
   weight = median(spell) else panic("a stint has a reading")
-  agreeing = spell.filter(it => it.is_laden and is_same_weight(it.payload, weight, capacity))
+  agreeing = spell.filter(it => it.is_laden and is_same_weight(it.payload, weight, trip.capacity))
   agreeing.sum(it => it.agreeing_count()) > max_burst and not stints[heard.first - 1].is_laden
 }
 
 // Any other real load has more than one reading to show for it, and is taken somewhere. If it's
 // brief, the truck also needs to have had a chance to pick it up, and to have kept it.
-fn lacks_signs(
-  stints: [Stint],
-  laden: Run,
-  tip: Run?,
-  shovel: Text?,
-  fate: Fate,
-  plan: Plan,
-) -> Bool {
+fn lacks_signs(trip: LadenTrip, shovel: Text?, tip: Run?, fate: Fate) -> Bool {
+  (stints, laden) = (trip.stints, trip.laden)
   first = stints[laden.first]
   last = max(laden.last, tip?.last else laden.last)
   signs = stints[laden.first..=last].filter(stint => stint.is_laden or stint.is_tray_raised)
 
-  came_unseen = not plan.is_shovel(first.zone)
+  came_unseen = not trip.plan.is_shovel(first.zone)
     and (laden.first == 0 or stints[laden.first - 1].is_silent_until(first))
   went_unseen = last == stints.size - 1 or stints[last].is_silent_until(stints[last + 1])
-  carrying = stints[laden.first..=laden.last]
+  carrying = trip.stints_in(laden)
   is_brief = laden_spells(carrying).sum() < max_jitter_seconds
 
-  loaded_in = shovel else line_before_lapse(stints, laden.first, plan)
+  loaded_in = shovel else line_before_lapse(stints, laden.first, trip.plan)
   has_left_shovel = loaded_in is not none and loaded_in != stints[last].zone and not is_brief
   is_driven_into_lapse = first.is_stopped
     and is_driven(carrying)

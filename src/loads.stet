@@ -1,30 +1,18 @@
 // Finds the load in each of a truck's trips: its weight, where it came from and where it went.
 import ./jitter
+import ./laden_trips { LadenTrip, Run, max_finishing_seconds, stop_around }
+import ./loadings { Loading }
 import ./mine { Capacity, Plan, Tonnes }
 import ./spans { Second, Span }
-import ./stints {
-  Stint, are_in_order, in_order, is_bucket_more, is_heavy_enough, max_burst, max_jitter_seconds,
-  max_stray_seconds, span_of,
-}
+import ./stints { Stint, are_in_order, in_order, is_heavy_enough, max_burst, span_of }
 import ./trip_ends
 import ./trips { Trip }
-import ./weighing
-
-// Loading and dumping go on for at most this many seconds after the weight has settled, so a truck
-// that's parked full, under a broken shovel or with its tray up doesn't occupy a site.
-const max_finishing_seconds = 120
-
-// A truck that turns up loaded within this many seconds of standing at a shovel was loaded there.
-const max_unseen_loading_seconds = 600
 
 pub type Fate =
   | dumped(Text)
   | tipped_outside_dump
   | dump_missed  // The truck was next seen empty, loading again, or with another load.
   | aboard       // as of the truck's last reading
-
-// A time in which a shovel was filling the truck. A breakdown or a top-up makes more than one.
-pub data Loading { shovel: Text, span: Span }
 
 pub data Load {
   tonnes: Tonnes,
@@ -100,23 +88,18 @@ spec fn is_observed_dump(dump: Text, stints: [Stint], plan: Plan) -> Bool {
   plan.zones.get(dump) is some(:dump) and any stint in stints { stint.zone == some(dump) }
 }
 
-// The indexes of a run's first and last stints.
-pub data Run { first: Int, last: Int }
-
-spec fn Run.covers(self, part: Run) -> Bool { @first <= part.first <= part.last <= @last }
-
 fn load_in(stints: [Stint], trip: Trip, capacity: Capacity, plan: Plan) -> Load? {
   proved require in_order(stints) and 0 <= trip.start < trip.end <= stints.size
   claim if result is some(load) { is_within(load, stints, trip) }
   claim if result?.fate is some(:dumped(dump)) { is_observed_dump(dump, stints, plan) }
 
-  laden = try laden_run(stints, trip, plan)
+  laden_trip = try LadenTrip.of(trip, stints, capacity, plan)
+  (laden, tonnes) = (laden_trip.laden, laden_trip.tonnes)
   tip = tip_run(stints, trip, laden)
-  tonnes = weighing.weigh(stints[laden.first..=laden.last], capacity, plan)
   stop = if tip is some(raised) { tipping_stop(stints, raised, tonnes) } else { none }
-  shovel = origin(stints, trip, laden, plan)
+  shovel = loadings.origin(laden_trip)
   fate = fate_of(stints, trip, laden, tip, stop, plan)
-  if jitter.explains(stints, trip, laden, tip, shovel, fate, capacity, plan) { return none }
+  if jitter.explains(laden_trip, shovel, tip, fate) { return none }
 
   last = stints[laden.last]
   dumping = dumping_span(stints, laden, tip.map(run => only_at(stop, run, stints, plan)), fate)
@@ -126,90 +109,12 @@ fn load_in(stints: [Stint], trip: Trip, capacity: Capacity, plan: Plan) -> Load?
     tonnes,
     shovel,
     carried: Span { start: stints[laden.first].first, end: dumping?.end else counted_at },
-    loadings: loadings(stints, laden, tonnes, capacity, plan),
+    loadings: loadings.find(laden_trip),
     dumping,
     counted_at,
     fate,
     last_seen_at: last.last,
     last_seen_in: last.zone,
-  }
-}
-
-// The run in which laden readings outnumber empty ones by the most. That bridges the weights that
-// dropped out, and leaves out the ones that jumped.
-fn mostly_laden_run(stints: [Stint], trip: Trip) -> Run? {
-  claim if result is some(run) { trip.start <= run.first <= run.last < trip.end }
-
-  var best: Run? = none
-  var best_lead = 0, lead = 0, first = trip.start
-  for index in trip.start..trip.end {
-    stint = stints[index]
-    if lead <= 0 { (lead, first) = (0, index) }
-    lead += if stint.is_laden { stint.reading_count } else { -stint.reading_count }
-    if lead > best_lead {
-      best = Run { first, last: index }
-      best_lead = lead
-    }
-  }
-
-  best
-}
-
-// Where the load was aboard. A weight under a shovel, or as the tray rises, is believed even if
-// it's outnumbered.
-fn laden_run(stints: [Stint], trip: Trip, plan: Plan) -> Run? {
-  claim if result is some(run) { trip.start <= run.first <= run.last < trip.end }
-
-  var run = try mostly_laden_run(stints, trip)
-  for index in run.last + 1..trip.end {
-    is_tipping = stints[index..trip.end].first_items(2).any(stint => stint.is_tray_raised)
-    if stints[index].is_laden and is_tipping and not is_stray(stints, run, index) {
-      run.last = index
-    }
-  }
-
-  before_end = stints[trip.start..=run.last]
-  if before_end.find_where(stint => stint.is_laden and stint.stands_at_shovel(plan))
-      is some(found) {
-    // A shovel where the truck only stops to tip hasn't loaded it.
-    at = trip.start + found
-    stop_end = trip.start + stop_around(stints[trip.start..trip.end], found).last
-    only_tips = stop_end >= run.last and stints[at..=stop_end].any(it => it.is_tray_raised)
-    if at < run.first or not only_tips { run.first = at }
-  }
-
-  run
-}
-
-// The stints in which the truck stands without a break. Its zone may flicker while it's heard.
-fn stop_around(stints: [Stint], index: Int) -> Run {
-  claim if 0 <= index < stints.size { 0 <= result.first <= index <= result.last < stints.size }
-
-  var stop = Run { first: index, last: index }
-  while stands_on(stints, stop.first - 1) { stop.first -= 1 }
-  while stands_on(stints, stop.last) { stop.last += 1 }
-  stop
-}
-
-fn stands_on(stints: [Stint], index: Int) -> Bool {
-  (some(stint), some(next)) = (stints.get(index), stints.get(index + 1)) else return false
-  stint.is_stopped
-    and next.is_stopped
-    and (stint.zone == next.zone or not stint.has_lapse_until(next))
-}
-
-// Whether the weight at `index` is a brief one, on a truck that may have dumped since it was
-// last seen with its load. That may be a little before the run ends, if it ends with wild weights.
-fn is_stray(stints: [Stint], laden: Run, index: Int) -> Bool {
-  dropped = stints[laden.last..index].find_last_where(stint => not stint.is_laden) else return false
-  back_at = stints[laden.last + dropped + 1].first
-  if span_of(stints, index).end - back_at > max_stray_seconds { return false }
-
-  doubtful_from = stints[laden.last].last - max_jitter_seconds
-  sure = stints[laden.first..laden.last].find_last_where(stint => stint.last < doubtful_from) else 0
-  any at in laden.first + sure..index {
-    stints[at].has_lapse_until(stints[at + 1])
-      or (stints[at].is_tray_raised and not stints[at + 1].is_tray_raised)
   }
 }
 
@@ -301,17 +206,6 @@ fn stays_in_dump(stints: [Stint], index: Int, plan: Plan) -> Bool {
   plan.is_dump(stints[index].zone) and stints[index + 1].zone == stints[index].zone
 }
 
-fn origin(stints: [Stint], trip: Trip, laden: Run, plan: Plan) -> Text? {
-  first = stints[laden.first]
-  if plan.is_shovel(first.zone) { return first.zone }
-
-  // Standing empty at a shovel ends a trip, so the stint before this trip counts too.
-  earlier = stints[max(trip.start - 1, 0)..laden.first]
-  stood = try earlier.find_last_where(stint => stint.stands_at_shovel(plan))
-  limit = if stood == earlier.size - 1 { max_unseen_loading_seconds } else { max_jitter_seconds }
-  if first.first - earlier[stood].last <= limit { earlier[stood].zone } else { none }
-}
-
 fn fate_of(
   stints: [Stint],
   trip: Trip,
@@ -373,48 +267,6 @@ fn destination(stints: [Stint], last_laden: Int, tip: Run?, plan: Plan) -> Text?
 
 fn dump_among(stints: [Stint], plan: Plan) -> Text? {
   (try stints.first_where(stint => plan.is_dump(stint.zone))).zone
-}
-
-// Each runs from a bucket until the truck pulls away, or the buckets stop coming.
-fn loadings(
-  stints: [Stint],
-  laden: Run,
-  tonnes: Tonnes,
-  capacity: Capacity,
-  plan: Plan,
-) -> List<Loading> {
-  var found = List<Loading>(), filled_to: Tonnes = 0
-  var ends_by = stints[laden.first].first
-  for index in laden.first..=laden.last {
-    stint = stints[index]
-    is_bucket = stint.stands_at_shovel(plan)
-      and is_bucket_more(min(stint.payload, tonnes), than: filled_to, capacity)
-    filled_to = max(filled_to, sure_weight(stints, index))
-    if is_bucket {
-      shovel = stint.zone else panic("a shovel has a name")
-      if stint.first >= ends_by or found.last()?.shovel != some(shovel) {
-        found.push(Loading { shovel, span: Span { start: stint.first, end: stint.first } })
-      }
-
-      ends_by = stint.first + max_finishing_seconds
-    }
-
-    edit last = found.last() else continue
-    is_at_shovel = stint.zone == some(last.shovel)
-    if not (stint.is_stopped or is_at_shovel) { ends_by = stint.first }
-    if stint.is_stopped and is_at_shovel and stint.first < ends_by {
-      last.span.end = min(span_of(stints, index).end, ends_by)
-    }
-  }
-
-  found
-}
-
-// One high weight may be jitter, so it's believed only as far as the next bears it out.
-fn sure_weight(stints: [Stint], index: Int) -> Tonnes {
-  stint = stints[index]
-  if stint.reading_count >= 2 { return stint.payload }
-  min(stint.payload, stints.get(index + 1)?.payload else stint.payload)
 }
 
 // While the tray was up. If that was missed, it's between the readings on either side.
