@@ -1,24 +1,24 @@
 // Tells a load from a weight that's only a scale's jitter.
-import ./laden_trips { LadenTrip, Run }
-import ./loads { Fate }
+import ./laden_trips { LadenTrip }
 import ./mine { Plan }
 import ./stints {
   Stint, is_same_weight, max_burst, max_jitter_seconds, max_stray_seconds, median, outlasts_burst,
   span_of,
 }
 import ./trip_ends
+import ./unloadings { Unloading }
 
 // Whether jitter explains the trip's weight, so that it's no load.
-pub fn explains(trip: LadenTrip, shovel: Text?, tip: Run?, fate: Fate) -> Bool {
-  is_held_and_tipped = is_tipped(trip, tip, fate) and is_held(trip) and not is_fragment(trip)
+pub fn explains(trip: LadenTrip, shovel: Text?, unloading: Unloading) -> Bool {
+  is_held_and_tipped = is_tipped(trip, unloading) and is_held(trip) and not is_fragment(trip)
   if is_held_and_tipped or is_glimpsed(trip) { return false }
-  lacks_signs(trip, shovel, tip, fate)
+  lacks_signs(trip, shovel, unloading)
 }
 
 // A weight that came on the move may be wild, so then the tray has to be up just as it goes.
-fn is_tipped(trip: LadenTrip, tip: Run?, fate: Fate) -> Bool {
-  (raised, laden) = (tip else return false, trip.laden)
-  fate is :dumped(_) | :tipped_outside_dump
+fn is_tipped(trip: LadenTrip, unloading: Unloading) -> Bool {
+  (raised, laden) = (unloading.tip?.raised else return false, trip.laden)
+  unloading.fate is :dumped(_) | :tipped_outside_dump
     and (trip.stints[laden.first].is_stopped or raised.first - 1 <= laden.last <= raised.last)
 }
 
@@ -105,10 +105,10 @@ fn is_glimpsed(trip: LadenTrip) -> Bool {
 
 // Any other real load has more than one reading to show for it, and is taken somewhere. If it's
 // brief, the truck also needs to have had a chance to pick it up, and to have kept it.
-fn lacks_signs(trip: LadenTrip, shovel: Text?, tip: Run?, fate: Fate) -> Bool {
-  (stints, laden) = (trip.stints, trip.laden)
+fn lacks_signs(trip: LadenTrip, shovel: Text?, unloading: Unloading) -> Bool {
+  (stints, laden, fate) = (trip.stints, trip.laden, unloading.fate)
   first = stints[laden.first]
-  last = max(laden.last, tip?.last else laden.last)
+  last = max(laden.last, unloading.tip?.raised.last else laden.last)
   signs = stints[laden.first..=last].filter(stint => stint.is_laden or stint.is_tray_raised)
 
   came_unseen = not trip.plan.is_shovel(first.zone)

@@ -1,9 +1,9 @@
 // Drawn trips from S1 to the crusher, which are heard throughout until a test spoils a sensor.
 import random
-import ./loads
 import ./mine { Reading, Tonnes }
 import ./spans
 import ./stints
+import ./unloadings
 import ./testing/drives { Drive, capacity, plan }
 import ./testing/hourly { Offset, counted_hourly }
 import ./testing/rounds { LoadTonnes, Share }
@@ -144,7 +144,7 @@ test "however long a tray stays up, its load goes where the truck stood as the w
 
   raised = drive.with_tray_up(hauled.now + 20 - jam.lead * 10, drive.now)
   found = raised.travel(300, raised.payload()).loads()
-  fate: loads.Fate = if place is some(dump) and plan.is_dump(dump) {
+  fate: unloadings.Fate = if place is some(dump) and plan.is_dump(dump) {
     :dumped(dump)
   } else {
     :tipped_outside_dump

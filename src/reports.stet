@@ -15,7 +15,7 @@ import ./spans { Second, Span, earliest_time, timestamp }
 import ./state { State, database }
 import ./survey
 import ./tonnage { Haul, Route }
-import ./loads
+import ./unloadings { Fate }
 import ./logbook
 
 const latest_time = 32_503_680_000  // the start of 3000
@@ -191,7 +191,7 @@ data UnresolvedReply {
   truck: Text,
   shovel: Text?,
   tonnes: Tonnes,
-  reason: loads.Fate,
+  reason: Fate,
   counted_at: Timestamp,
   last_seen_at: Timestamp,
   last_seen_in: Text?,

@@ -2,6 +2,7 @@
 import ../loads
 import ../mine { Tonnes }
 import ../spans { Second }
+import ../unloadings { Fate }
 import ./drives { Drive }
 
 // One load's trip, and what the truck does before its next.
@@ -61,7 +62,7 @@ fn Round.fill_and_haul(self, before: Drive) -> Drive {
 }
 
 // Returns the drive, and its load's fate and when that counts.
-fn Round.drive_on(self, before: Drive, left: Tonnes) -> (Drive, loads.Fate, Second) {
+fn Round.drive_on(self, before: Drive, left: Tonnes) -> (Drive, Fate, Second) {
   hauled = @fill_and_haul(before)
   at = hauled.now
   match @ending {
@@ -87,7 +88,7 @@ fn Round.idle_after(self, drive: Drive, left: Tonnes) -> Drive {
   }
 }
 
-pub data Hauled { tonnes: Tonnes, shovel: Text?, fate: loads.Fate, counted_at: Second }
+pub data Hauled { tonnes: Tonnes, shovel: Text?, fate: Fate, counted_at: Second }
 
 pub fn Hauled.new(load: loads.Load) -> Hauled {
   Hauled { tonnes: load.tonnes, shovel: load.shovel, fate: load.fate, counted_at: load.counted_at }
