@@ -2,14 +2,14 @@
 import ./carryback
 import ./cycles { Cycle }
 import ./loads { Load }
-import ./logbook { Logbook }
+import ./logbook { Excerpt, Logbook }
 import ./lost_zones
 import ./mine { Capacity, Plan }
 import ./phases { Stretch }
+import ./queues
 import ./spans { Second, Span }
 import ./stints { Stint }
 import ./trip_ends
-import ./queues
 import ./wild_weights
 
 // A truck makes a few thousand stints a day, but one that's parked with a flickering sensor makes
@@ -32,61 +32,89 @@ pub fn History.read(
   var pages_before = 8, pages_after = 4
   loop {
     excerpt = logbook.excerpt(truck, capacity, span, pages_before, pages_after)
-    var all = take excerpt.stints
-    if all.is_empty() {
-      return History { since: span.start, loads: [], timeline: [] }
-    }
-
-    has_first = excerpt.has_first or all.count(it => it.last < span.start) > max_stints_outside
-    has_last = excerpt.has_last or all.count(it => it.first >= span.end) > max_stints_outside
-
-    // A wild weight is told from the stints on each side, so it isn't known at an excerpt's ends.
-    wild_weights.correct(edit all, capacity, plan)
-    if not has_last { all.truncate(all.size - wild_weights.stints_needed) }
-    if not has_first { all.remove_range(0, wild_weights.stints_needed) }
-
-    // Nor is a lost zone.
-    unsure = if has_first { 0 } else { lost_zones.unsure_count(all, capacity, plan) }
-    lost_zones.restore(edit all, capacity, plan)
-    all.remove_range(0, unsure)
-    if not has_last { _ = all.pop() }
-
-    // Carryback is only known between fresh starts, so it takes one on each side of the span.
-    fresh = carryback.fresh_starts(all, capacity, plan)
-    from: Int? = if has_first { 0 } else { fresh.first_where(at => all[at].first < span.start) }
-    until: Int? = if has_last {
-      all.size
-    } else {
-      fresh.last_where(at => all[at].first >= span.end)
-    }
-
-    if from is none { pages_before *= 2 }
-    if until is none { pages_after *= 2 }
-    (some(first), some(end)) = (from, until) else continue
-    carryback.mark(edit all, capacity, plan)
-    stints = all[first..end]
-
-    starts = sure_trip_starts(stints, plan)
-    if not has_last and not starts.any(start => closes(stints, start, span, plan)) {
-      pages_after *= 2
+    return History.of(excerpt, capacity, plan, span) catch TooShort(needs) {
+      if needs.earlier { pages_before *= 2 }
+      if needs.later { pages_after *= 2 }
       continue
     }
-
-    first_whole_trip: Int? = if has_first { 0 } else { starts.first() }
-    if first_whole_trip is some(start) {
-      since = stints[start].first
-      found = loads.find(stints, capacity, plan).filter(load => load.carried.start >= since)
-      if has_first or goes_back_far_enough(since, found, span) {
-        return History {
-          since,
-          timeline: phases.timeline(stints[start..], found, capacity, plan),
-          loads: found,
-        }
-      }
-    }
-
-    pages_before *= 2
   }
+}
+
+// An excerpt needs more pages on one side or both, to be sure of its span.
+data TooShort { earlier: Bool = false, later: Bool = false }
+
+// Runs the steps in order. Each goes by the stints around, so it can't be sure of those at an end
+// of the excerpt where the logbook goes on, and they're trimmed off.
+fn History.of(take excerpt: Excerpt, capacity: Capacity, plan: Plan, span: Span) -> History {
+  if excerpt.stints.is_empty() {
+    return History { since: span.start, loads: [], timeline: [] }
+  }
+
+  end_if_too_long(edit excerpt, span)
+  correct_wild_weights(edit excerpt, capacity, plan)
+  restore_lost_zones(edit excerpt, capacity, plan)
+  mark_carryback(edit excerpt, capacity, plan, span)
+
+  stints = excerpt.stints
+  start = first_whole_trip(excerpt, plan, span)
+  since = stints[start].first
+  found = loads.find(stints, capacity, plan).filter(load => load.carried.start >= since)
+  if not (excerpt.has_first or goes_back_far_enough(since, found, span)) {
+    fail TooShort { earlier: true }
+  }
+
+  History { since, timeline: phases.timeline(stints[start..], found, capacity, plan), loads: found }
+}
+
+fn end_if_too_long(edit excerpt: Excerpt, span: Span) {
+  stints = excerpt.stints
+  has_first = excerpt.has_first or stints.count(it => it.last < span.start) > max_stints_outside
+  has_last = excerpt.has_last or stints.count(it => it.first >= span.end) > max_stints_outside
+  (excerpt.has_first, excerpt.has_last) = (has_first, has_last)
+}
+
+fn correct_wild_weights(edit excerpt: Excerpt, capacity: Capacity, plan: Plan) {
+  wild_weights.correct(edit excerpt.stints, capacity, plan)
+  excerpt.trim(from_start: wild_weights.stints_needed, from_end: wild_weights.stints_needed)
+}
+
+fn restore_lost_zones(edit excerpt: Excerpt, capacity: Capacity, plan: Plan) {
+  unsure = lost_zones.unsure_count(excerpt.stints, capacity, plan)
+  lost_zones.restore(edit excerpt.stints, capacity, plan)
+  excerpt.trim(from_start: unsure, from_end: lost_zones.stints_needed_after)
+}
+
+// Carryback is only known between fresh starts, so it takes one on each side of the span.
+fn mark_carryback(edit excerpt: Excerpt, capacity: Capacity, plan: Plan, span: Span) {
+  stints = excerpt.stints
+  fresh = carryback.fresh_starts(stints, capacity, plan)
+  from: Int? = if excerpt.has_first {
+    0
+  } else {
+    fresh.first_where(at => stints[at].first < span.start)
+  }
+
+  until: Int? = if excerpt.has_last {
+    stints.size
+  } else {
+    fresh.last_where(at => stints[at].first >= span.end)
+  }
+
+  (some(first), some(end)) = (from, until)
+    else fail TooShort { earlier: from is none, later: until is none }
+  carryback.mark(edit excerpt.stints, capacity, plan)
+  excerpt.trim(from_start: first, from_end: excerpt.stints.size - end)
+}
+
+// The stint at which the excerpt's first whole trip starts. Its last has to reach past the span.
+fn first_whole_trip(excerpt: Excerpt, plan: Plan, span: Span) -> Int {
+  starts = sure_trip_starts(excerpt.stints, plan)
+  if not (excerpt.has_last or starts.any(start => closes(excerpt.stints, start, span, plan))) {
+    fail TooShort { later: true }
+  }
+
+  if excerpt.has_first { return 0 }
+  starts.first() else fail TooShort { earlier: true }
 }
 
 // Whether a trip ends at an excerpt's first stints depends on earlier ones, which it doesn't have.

@@ -83,6 +83,12 @@ fn Logbook.condense(self, truck: Str, capacity: Capacity, start: Second) -> List
 // Part of a truck's stints, and whether it's known to have the first and the last of them.
 pub data Excerpt { stints: List<Stint>, has_first: Bool, has_last: Bool }
 
+// Drops stints at each end where the logbook may go on.
+pub fn Excerpt.trim(edit self, from_start: Int, from_end: Int) {
+  if not @has_first { @stints.remove_range(0, from_start) }
+  if not @has_last { @stints.truncate(max(@stints.size - from_end, 0)) }
+}
+
 // The pages that `span` touches, and some more on each side, however far off those are.
 pub fn Logbook.excerpt(
   self,

@@ -3,6 +3,9 @@
 import ./mine { Capacity, Plan }
 import ./stints { Stint, is_bucket_more }
 
+// Whether a stint's zone is restored depends on this many after it.
+pub const stints_needed_after = 1
+
 pub fn restore(edit stints: [Stint], capacity: Capacity, plan: Plan) {
   // It never makes up a visit to a dump, or changes a zone that the truck gave.
   claim every i in 0..stints.size {
