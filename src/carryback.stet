@@ -200,7 +200,7 @@ fn only_carryback(stints: [Stint], capacity: Capacity, plan: Plan) -> List<Int> 
       tray.may_have_dumped = true
     }
 
-    if tray.has_another_load(stints, index, plan) {
+    if tray.needs_new_half(stints, index, plan) {
       tray = Tray { capacity, carryback: tray.carryback }
     }
 
@@ -353,8 +353,9 @@ fn Tray.follow_load(edit self, stints: [Stint], index: Int, plan: Plan) {
   }
 }
 
-// Whether the truck is back from a long silence with a load that needs a half of its own.
-fn Tray.has_another_load(self, stints: [Stint], index: Int, plan: Plan) -> Bool {
+// Whether the truck is back from a long silence with a load that needs a half of its own. Under
+// half of the old load is taken for what that left in the tray.
+fn Tray.needs_new_half(self, stints: [Stint], index: Int, plan: Plan) -> Bool {
   proved require @is_valid()
   claim if result {
     index > 0 and stints[index].first - stints[index - 1].last > 120
@@ -363,7 +364,7 @@ fn Tray.has_another_load(self, stints: [Stint], index: Int, plan: Plan) -> Bool 
   last = stints.get(index - 1) else return false
   if not gaps.may_hide_cycle(last, stints[index], plan) { return false }
   weight = settled_weight(stints, index, plan)
-  is_kept = last.is_stopped and is_same_weight(weight, last.payload, @capacity)
+  is_kept = gaps.keeps_load(last, is_same_weight(weight, last.payload, @capacity))
   not (is_kept or @is_under_half(weight))
 }
 

@@ -113,14 +113,14 @@ pub fn stop_around(stints: [Stint], index: Int) -> Run {
   claim if 0 <= index < stints.size { 0 <= result.first <= index <= result.last < stints.size }
 
   var stop = Run { first: index, last: index }
-  while stands_on(stints, stop.first - 1) { stop.first -= 1 }
-  while stands_on(stints, stop.last) { stop.last += 1 }
+  while stays_put(stints, stop.first - 1) { stop.first -= 1 }
+  while stays_put(stints, stop.last) { stop.last += 1 }
   stop
 }
 
 // Only a sign that the truck has moved ends a stop. A zone that flickers while it's heard isn't
 // one, and nor is a silence with the same zone on both sides.
-fn stands_on(stints: [Stint], index: Int) -> Bool {
+fn stays_put(stints: [Stint], index: Int) -> Bool {
   (some(stint), some(next)) = (stints.get(index), stints.get(index + 1)) else return false
   stint.is_stopped
     and next.is_stopped

@@ -535,3 +535,22 @@ test "a shovel is credited for a missed loading for just ten minutes" with scena
   unheard = from("06:00:00").travel(60, 0).stand(30, "S1", 0).with_gap(gap)
   expect_tonnage(unheard.travel(300, 200).tip("crusher", 0), ["{shovel} crusher 1 200.0"])
 }
+
+test "a truck that's heard to leave a shovel empty has a minute to show a load from it" {
+  (seconds, shovel) = each((50, "S1"), (60, "?"))
+  drive = Drive {}.stand(30, "S1", 0).travel(seconds, 0).travel(300, 200)
+  expect summary(drive.tip("waste", 0)) == ["200.0 {shovel} waste"]
+}
+
+test "a zone that flickers, or a silence in one zone, doesn't end the stop for a tip" {
+  flickering = loaded().raise_tray(20, "crusher", 200).raise_tray(20, "pad", 200)
+  expect summary(flickering.raise_tray(20, "pad", 0).travel(60, 0)) == ["200.0 S1 crusher"]
+
+  silent = loaded().raise_tray(20, "pad", 200).silent(130).dump("pad").travel(60, 0)
+  expect silent.loads().map(load => load.counted_at) == [1_050]
+}
+
+test "the dump in which the weight falls outweighs another that flickered in the same stop" {
+  drive = loaded().raise_tray(20, "waste", 200).dump("crusher").travel(60, 0)
+  expect summary(drive) == ["200.0 S1 crusher"]
+}

@@ -43,21 +43,21 @@ pub fn timeline(stints: [Stint], loads: [Load], capacity: Capacity, plan: Plan) 
 fn stands_with_room(stints: [Stint], index: Int, capacity: Capacity, plan: Plan) -> Bool {
   stint = stints[index]
   if not stint.stands_at_shovel(plan) { return false }
-  around = stop_around(stints, index)
-  for run in around.chunks_by(it => is_full_at(it.payload, capacity)) {
+  voters = voters_on(stints, index)
+  for run in voters.chunks_by(it => is_full_at(it.payload, capacity)) {
     if run.has(stint) and is_steady(run) { return not is_full_at(stint.payload, capacity) }
   }
 
-  full = around.sum(it => if is_full_at(it.payload, capacity) { it.reading_count } else { 0 })
-  full * 2 <= around.sum(it => it.reading_count)
+  full = voters.sum(it => if is_full_at(it.payload, capacity) { it.reading_count } else { 0 })
+  full * 2 <= voters.sum(it => it.reading_count)
 }
 
 // The stint at `index`, and the rest of the same stop as far as a steady one on each side.
-fn stop_around(stints: [Stint], index: Int) -> [Stint] {
+fn voters_on(stints: [Stint], index: Int) -> [Stint] {
   var first = index, last = index
   for _ in 0..max_voting_stints {
-    if not is_steady(stints[first..=first]) and stands_on(stints, first - 1) { first -= 1 }
-    if not is_steady(stints[last..=last]) and stands_on(stints, last) { last += 1 }
+    if not is_steady(stints[first..=first]) and is_heard_staying(stints, first - 1) { first -= 1 }
+    if not is_steady(stints[last..=last]) and is_heard_staying(stints, last) { last += 1 }
   }
 
   stints[first..=last]
@@ -67,7 +67,9 @@ fn is_steady(run: [Stint]) -> Bool {
   outlasts_burst(run.sum(it => it.reading_count), run[run.size - 1].last - run[0].first)
 }
 
-fn stands_on(stints: [Stint], index: Int) -> Bool {
+// A vote is on how full the truck is at one shovel, at one time. So a silence or another zone ends
+// it, though neither need end the stop that `laden_trips.stop_around` finds.
+fn is_heard_staying(stints: [Stint], index: Int) -> Bool {
   (some(stint), some(next)) = (stints.get(index), stints.get(index + 1)) else return false
   stint.is_stopped
     and next.is_stopped

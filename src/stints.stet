@@ -42,8 +42,8 @@ pub data Stint {
   is_stopped: Bool,
   is_tray_raised: Bool,
   is_laden: Bool,
-  payload: Tonnes,       // the median
-  stray_count: Int = 0,  // how many laden readings are a bucket away from that
+  payload: Tonnes,       // the median, unless wild_weights.stet has corrected it
+  stray_count: Int = 0,  // how many of a laden stint's readings are a bucket away from that
 }
 
 fn Stint.new(at: Second, reading: Reading, capacity: Capacity) -> Stint {

@@ -126,9 +126,9 @@ fn returns_with_new_load(
   }
 
   // It may have been topped up where it stood, as at a stockpile.
-  is_kept = has_weight(after, hauled, capacity)
+  has_same_weight = has_weight(after, hauled, capacity)
     or (last.reading_count >= 2 and has_weight(after, last.payload, capacity))
-  not (last.is_stopped and is_kept)
+  not gaps.keeps_load(last, has_same_weight)
 }
 
 // The stint at `first`, and those after it until the trip ends or a tip may have changed `weight`.

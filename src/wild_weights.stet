@@ -18,6 +18,8 @@ pub fn correct(edit stints: [Stint], capacity: Capacity, plan: Plan) {
     if is_plainly_wild(stints, index, capacity, plan) { wild.push(index) }
   }
 
+  // The reading is a bucket away from its new weight, so it's a stray one. That keeps it from
+  // counting among the readings that agree on a load, or the low ones in a dropout.
   for index in wild {
     payload = stints[index - 1].payload
     stints[index] = Stint { ..stints[index], payload, is_laden: true, stray_count: 1 }
