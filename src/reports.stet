@@ -241,8 +241,7 @@ fn tonnage_reply(state: State, caller: SignedIn<Text>, shift: Span, now: Second)
   }
 
   hauls = survey.hauls_in(state, access.viewer_for(state, caller), shift, now)
-  tally = tonnage.tally(hauls, shift)
-  proof filter_all(hauls, haul => shift.start <= haul.load.counted_at < shift.end)
+  tally = tonnage.tally(hauls)
   TonnageReply {
     shift: ShiftReply(shift),
     routes: tally.routes,

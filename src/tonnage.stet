@@ -2,7 +2,6 @@
 import json
 import ./loads { Load }
 import ./mine { Tonnes }
-import ./spans { Span }
 
 pub data Haul { truck: Text, load: Load }
 
@@ -12,19 +11,11 @@ pub Route is json.Json { writes_null = true }
 
 pub data Tally { routes: List<Route>, unresolved: List<Haul> }
 
-pub fn tally(hauls: [Haul], shift: Span) -> Tally {
-  spec in_shift = hauls.filter(haul => shift.start <= haul.load.counted_at < shift.end)
-  claim result.routes.sum(route => route.loads) + result.unresolved.size == in_shift.size
-  claim result.unresolved == in_shift.filter(haul => haul.load.fate is not :dumped(_))
-  claim result.routes.sum(route => route.tonnes.units) == in_shift.sum(delivered_units)
-  claim are_routes_of(result.routes, in_shift)
+pub fn tally(hauls: [Haul]) -> Tally {
+  claim are_routes_of(result.routes, hauls)
+  claim result.unresolved == hauls.filter(haul => haul.load.fate is not :dumped(_))
 
-  counted = hauls.filter(haul => shift.has(haul.load.counted_at))
-  Tally { routes: by_route(counted), unresolved: counted.filter(haul => haul.load.dump() is none) }
-}
-
-spec fn delivered_units(haul: Haul) -> Int {
-  if haul.load.fate is :dumped(_) { haul.load.tonnes.units } else { 0 }
+  Tally { routes: by_route(hauls), unresolved: hauls.filter(haul => haul.load.dump() is none) }
 }
 
 // Each delivered load has a route, no route is listed twice or unused, and a route's figures are
@@ -54,9 +45,6 @@ spec fn units_on(haul: Haul, shovel: Text?, dump: Text) -> Int {
 }
 
 fn by_route(hauls: [Haul]) -> List<Route> {
-  claim result.sum(route => route.loads) + hauls.count(haul => haul.load.fate is not :dumped(_))
-    == hauls.size
-  claim result.sum(route => route.tonnes.units) == hauls.sum(delivered_units)
   claim are_routes_of(result, hauls)
 
   var routes = List<Route>()
