@@ -4,14 +4,16 @@
 // Settlements and signed revisions are stored too. Everything else is worked out when it's asked
 // for, so a late reading has no totals to correct:
 //
-//     stints -> wild_weights -> lost_zones -> carryback -> trips -> weighing, jitter -> loads
+//     stints -> wild_weights -> lost_zones -> carryback -> trips -> laden_trips
+//     laden_trips -> loadings, tips -> unloadings -> jitter -> loads
 //     loads -> tonnage
 //           -> phases -> queues -> cycles, shovels
 //           -> dockets -> lines
 //     cycles -> route_times
 //
-// history.stet runs those steps for one truck, survey.stet for the fleet, and reports.stet and
-// statements.stet reply.
+// No step imports a later one. The rules that several of them share are in stints, gaps, trip_ends
+// and weighing. history.stet runs the steps for one truck, and survey.stet for the fleet. The three
+// `_report` modules and statements.stet reply.
 
 import codec
 import cores
@@ -22,18 +24,22 @@ import server/config
 import server/http
 import server/saved_state
 import server/saved_state_disk
+import ./cycle_report
 import ./settling
 import ./setup
-import ./state { database, dispatcher_role }
-import ./telemetry
-import ./reports
 import ./shifts
+import ./shovel_report
+import ./state { database, dispatcher_role }
 import ./statements
+import ./telemetry
+import ./tonnage_report
 
 fn add_routes(edit router: http.Router<Text>) {
   setup.add_routes(edit router)
   telemetry.add_routes(edit router)
-  reports.add_routes(edit router)
+  cycle_report.add_routes(edit router)
+  tonnage_report.add_routes(edit router)
+  shovel_report.add_routes(edit router)
   settling.add_routes(edit router)
   statements.add_routes(edit router)
   router.health("/healthz", () => true)

@@ -1,7 +1,6 @@
 // The routes for a shift's statement, by which contractors are paid.
 import error
 import json { Json }
-import settings
 import time { Timestamp }
 import server/http { Request, Response, SignedIn, Staff }
 import server/verbs { Verbs }
@@ -11,8 +10,7 @@ import ./ledger { Revision }
 import ./lines { Line, Total, loads_under, units_under }
 import ./logbook
 import ./mine { Tonnes }
-import ./reports { ShiftReply }
-import ./shifts { Roster }
+import ./shift_requests { ShiftReply, rostered_shift, time_asked_for }
 import ./spans { Second, Span, timestamp }
 import ./state { State, database }
 import ./survey
@@ -140,16 +138,16 @@ fn as_signed(draft: Statement, viewer: Viewer, number: Int, revision: Revision) 
 }
 
 // The answer holds for as long as the server runs, since signing a shift moves no shift's ends.
-fn shift_at(request: Request, at: Timestamp?) -> Span {
-  second = reports.time_asked_for(at)
-  rostered = settings.Given<Roster>.get().shift_at(second)
+fn statement_shift(request: Request, at: Timestamp?) -> Span {
+  second = time_asked_for(at)
+  rostered = rostered_shift(second)
   database.read(request, state => state.ledger.shift_at(second, rostered))
 }
 
 data StatementQuery is http.Query { at: Timestamp?, revision: Int? }
 
 fn show_statement(caller: SignedIn<Text>, request: Request, query: StatementQuery) -> Statement {
-  shift = shift_at(request, query.at)
+  shift = statement_shift(request, query.at)
   database.read(request, state => statement_for(state, caller, shift, query.revision))
 }
 
@@ -179,7 +177,7 @@ data SigningForm is Json { at: Timestamp }
 // Reading a whole fleet can take longer than a change may, and trucks' posts would wait for it. So
 // the draft is made first, and whatever arrives before it's saved counts as a change.
 fn sign_statement(caller: Staff<Text>, request: Request, form: SigningForm) -> Response {
-  shift = shift_at(request, form.at)
+  shift = statement_shift(request, form.at)
   (draft, drafted_after) = database.read(request, state => {
     (draft_for(state, access.dispatcher_view(caller), shift), state.ledger.latest_number(shift))
   })

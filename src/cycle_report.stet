@@ -1,45 +1,19 @@
-// The routes that give a shift's figures.
+// The route that lists a shift's cycles.
 import error
 import json { Json }
-import settings
 import time { Timestamp }
-import server/http { Request, SignedIn, Staff }
+import server/http { Request, SignedIn }
 import server/verbs { Verbs }
 import ./access { is_reader, may_read }
 import ./cycles { Cycle, PhaseSeconds }
 import ./mine { Tonnes }
 import ./route_times { RouteTimes, Usual }
-import ./shifts { Roster }
-import ./shovels { Activity, Shovel, Verdict }
-import ./spans { Second, Span, earliest_time, timestamp }
+import ./shift_requests { ShiftReply, shift_asked_for }
+import ./spans { Span, timestamp }
 import ./state { State, database }
 import ./survey
-import ./tonnage { Haul, Route }
-import ./unloadings { Fate }
-import ./logbook
 
-const latest_time = 32_503_680_000  // the start of 3000
-
-pub fn add_routes(edit router: http.Router<Text>) {
-  router.read("GET /cycles", list_cycles)
-  router.read("GET /tonnage", show_tonnage)
-  router.read("GET /shovels", show_shovels)
-}
-
-// The shift that has the time `at`, or else the one that's under way.
-fn shift_at(at: Timestamp?) -> Span { settings.Given<Roster>.get().shift_at(time_asked_for(at)) }
-
-pub fn time_asked_for(at: Timestamp?) -> Second {
-  second = (at?.moment() else Clock.now()).seconds()
-  error.check(earliest_time <= second < latest_time, "at has to be in the years 2000 to 2999")
-  second
-}
-
-pub data ShiftReply { start: Timestamp, end: Timestamp }
-
-pub fn ShiftReply.new(shift: Span) -> ShiftReply {
-  ShiftReply { start: timestamp(shift.start), end: timestamp(shift.end) }
-}
+pub fn add_routes(edit router: http.Router<Text>) { router.read("GET /cycles", list_cycles) }
 
 data CycleQuery is http.Query { at: Timestamp?, truck: Text? }
 
@@ -80,7 +54,7 @@ fn CycleReply.new(truck: Str, cycle: Cycle, usual: Usual?) -> CycleReply {
 data CycleList is Json { shift: ShiftReply, cycles: List<CycleReply> }
 
 fn list_cycles(caller: SignedIn<Text>, request: Request, query: CycleQuery) -> CycleList {
-  shift = shift_at(query.at)
+  shift = shift_asked_for(query.at)
   database.read(request, state => cycle_list(state, caller, shift, query.truck))
 }
 
@@ -183,105 +157,4 @@ spec fn has_route_figures(reply: CycleReply, all: [Cycle]) -> Bool {
     and count == lengths.size
     and reply.route_median_seconds is some(median)
     and route_times.is_median(median, lengths)
-}
-
-data ShiftQuery is http.Query { at: Timestamp? }
-
-data UnresolvedReply {
-  truck: Text,
-  shovel: Text?,
-  tonnes: Tonnes,
-  reason: Fate,
-  counted_at: Timestamp,
-  last_seen_at: Timestamp,
-  last_seen_in: Text?,
-}
-
-UnresolvedReply is Json { writes_null = true }
-
-fn UnresolvedReply.new(haul: Haul) -> UnresolvedReply {
-  UnresolvedReply {
-    truck: haul.truck,
-    shovel: haul.load.shovel,
-    tonnes: haul.load.tonnes,
-    reason: haul.load.fate,
-    counted_at: timestamp(haul.load.counted_at),
-    last_seen_at: timestamp(haul.load.last_seen_at),
-    last_seen_in: haul.load.last_seen_in,
-  }
-}
-
-data TonnageReply is Json {
-  shift: ShiftReply,
-  routes: List<Route>,
-  unresolved: List<UnresolvedReply>,
-}
-
-fn show_tonnage(caller: SignedIn<Text>, request: Request, query: ShiftQuery) -> TonnageReply {
-  (shift, now) = (shift_at(query.at), Clock.now().seconds())
-  database.read(request, state => tonnage_reply(state, caller, shift, now))
-}
-
-fn tonnage_reply(state: State, caller: SignedIn<Text>, shift: Span, now: Second) -> TonnageReply {
-  claim succeeds == is_reader(state, caller)
-
-  // Nothing is even read of another contractor's trucks, so no total can include them.
-  claim before logbook.Logbook.excerpt(_, truck, _, _, _, _) { may_read(state, caller, truck) }
-  claim if succeeds {
-    every load in result.unresolved { may_read(state, caller, load.truck) }
-  }
-
-  claim if succeeds {
-    any survey.hauls_in(_, _, span, _) returned hauls {
-      span == shift
-        and tonnage.are_routes_of(result.routes, hauls)
-        and result.unresolved
-          == hauls.filter(haul => haul.load.fate is not :dumped(_)).map(UnresolvedReply.new)
-    }
-  }
-
-  hauls = survey.hauls_in(state, access.viewer_for(state, caller), shift, now)
-  tally = tonnage.tally(hauls)
-  TonnageReply {
-    shift: ShiftReply(shift),
-    routes: tally.routes,
-    unresolved: tally.unresolved.map(UnresolvedReply.new),
-  }
-}
-
-data PeriodReply { start: Timestamp, end: Timestamp, activity: Activity }
-
-data ShovelReply {
-  id: Text,
-  verdict: Verdict,
-  truck_seconds_queuing: Int,
-  periods: List<PeriodReply>,
-}
-
-fn ShovelReply.new(shovel: Shovel) -> ShovelReply {
-  ShovelReply {
-    id: shovel.name,
-    verdict: shovels.judge(shovel.periods),
-    truck_seconds_queuing: shovel.truck_seconds_queuing,
-    periods: shovel.periods.map(period => PeriodReply {
-      start: timestamp(period.span.start),
-      end: timestamp(period.span.end),
-      activity: period.activity,
-    }),
-  }
-}
-
-data ShovelList is Json { shift: ShiftReply, verdict: Verdict, shovels: List<ShovelReply> }
-
-fn show_shovels(caller: Staff<Text>, request: Request, query: ShiftQuery) -> ShovelList {
-  shift = shift_at(query.at)
-  so_far = shift.until(max(Clock.now().seconds(), shift.start))
-  database.read(request, state => {
-    found = survey.shovels_in(state, caller, so_far)
-    ShovelList {
-      shift: ShiftReply(shift),
-      verdict: shovels.judge(found.flat_map(shovel => shovel.periods)),
-      shovels: found.map(ShovelReply.new),
-    }
-  })
 }

@@ -1,4 +1,4 @@
-// These tests run the real server. Their trucks carry 220 tonnes, and report on 4 January 2027.
+import json { Json }
 import random
 import server/scenarios { Reply, TestClient }
 import ./testing/drives { Drive, from, second }
