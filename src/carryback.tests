@@ -1,6 +1,8 @@
 import random
 import tasks
-import ./testing/drives { Drive, capacity, plan, summary }
+import server/scenarios
+import ./testing/drives { Drive, capacity, from, plan, summary }
+import ./testing/scenes { add_truck, after_driving, report, send, tonnage_rows }
 
 // It has hauled 200 t from S1 for five minutes, and the time is 430.
 fn hauling() -> Drive { Drive {}.haul("S1", 200) }
@@ -156,4 +158,70 @@ test "a truck whose zone sticks at a dump has each of its loads, whatever stays 
   // It comes unstuck, at a stockpile, just before the first bucket.
   unstuck = drive.with_zone("waste", 0, 820).with_zone("stockpile", 830, 930)
   expect summary(unstuck) == ["200.0 ? waste", "200.0 ? crusher"]
+}
+
+// The first of two trips leaves `left` in the tray. Each takes 810 seconds.
+fn two_trips(left: mine.Tonnes, clock: Str = "06:00:00", first_tip: Str = "crusher") -> Drive {
+  from(clock).haul("S1", 200).tip(first_tip, left).haul("S2", 230).tip("waste", 0)
+}
+
+test "a load is dumped though under half of it sticks, and the truck is then empty" with scenarios {
+  left = mine.Tonnes.units(each(300, 400, 600, 999))
+  after_driving(two_trips(left), () => {
+    expect tonnage_rows() == ["S1 crusher 1 200.0", "S2 waste 1 230.0"]
+    reply = report("cycles")
+    expect reply.int_at("cycles.1.seconds") == 810
+    expect reply.json_at("cycles.1.phase_seconds")
+      == `{"returning":320,"queuing":0,"loading":100,"hauling":300,"dumping":40,"stopped":50,"unobserved":0}`
+  })
+}
+
+test "a truck that drives away with half of its load still has it aboard" with scenarios {
+  after_driving(two_trips(100), () => { expect tonnage_rows() == ["S1 waste 1 200.0"] })
+}
+
+test "a truck that's never clean has all its loads counted" with scenarios {
+  var drive = from("06:00:00")
+  for _ in 0..10 { drive = drive.haul("S1", 200).tip("crusher", 60) }
+  after_driving(drive, () => { expect tonnage_rows() == ["S1 crusher 10 2000.0"] })
+}
+
+test "a truck with only carryback queues for a shovel" with scenarios {
+  after_driving(two_trips(40), () => {
+    send(add_truck("B", "acme"), from("06:11:50").haul("S2", 200).tip("crusher", 0))
+    reply = report("cycles", more: "&truck=A")
+    expect reply.int_at("cycles.1.phase_seconds.queuing") == 30
+    expect reply.int_at("cycles.1.phase_seconds.stopped") == 20
+    shovels = report("shovels")
+    expect shovels.text_at("shovels.1.id") == "S2"
+    expect shovels.int_at("shovels.1.truck_seconds_queuing") == 30
+  })
+}
+
+test "a load that leaves carryback outside a dump is unresolved" with scenarios {
+  after_driving(two_trips(40, first_tip: "pad"), () => {
+    expect tonnage_rows() == ["S2 waste 1 230.0", "S1 tipped_outside_dump 200.0 06:07:30"]
+  })
+}
+
+// The second gap is too short to be a silence, and the truck is on the ramp at both its ends.
+test "a load whose dump was missed is unresolved, though it left carryback" with scenarios {
+  (last_lost, gone_by) = each(("06:10:20", "06:10:30"), ("06:08:20", "06:08:30"))
+  after_driving(two_trips(40).withholding("06:07:10", last_lost), () => {
+    expect tonnage_rows() == ["S2 waste 1 230.0", "S1 dump_missed 200.0 {gone_by}"]
+  })
+}
+
+test "a load that leaves carryback counts in the shift when it was tipped" with scenarios {
+  after_driving(two_trips(40, clock: "17:50:00"), () => {
+    expect tonnage_rows() == ["S1 crusher 1 200.0"]
+    expect tonnage_rows(at: "18:00:00") == ["S2 waste 1 230.0"]
+  })
+}
+
+test "carryback that's tipped out later isn't a load" with scenarios {
+  left: mine.Tonnes = each(60, 40)
+  after_driving(from("06:00:00").haul("S1", 200).tip("crusher", left).tip("waste", 0), () => {
+    expect tonnage_rows() == ["S1 crusher 1 200.0"]
+  })
 }

@@ -176,6 +176,14 @@ pub fn second(clock: Str) -> Second {
 
 pub fn from(clock: Str) -> Drive { Drive { now: second(clock) } }
 
+// It has stood empty at S1 for 30 seconds, and the time is 06:01:30.
+pub fn under_shovel() -> Drive { from("06:00:00").travel(60, 0).stand(30, "S1", 0) }
+
+pub fn on_first_haul(tonnes: mine.Tonnes) -> Drive {
+  half = mine.Tonnes.units(tonnes.units / 2)
+  under_shovel().stand(40, "S1", half).stand(60, "S1", tonnes).travel(300, tonnes)
+}
+
 // Each takes 200 tonnes from S1 to the crusher in 630 seconds. The first tray rises at 06:08:30.
 pub fn trips_to_crusher(count: Int) -> Drive {
   var drive = from("06:00:00")

@@ -171,3 +171,12 @@ pub fn withdraw(id: Str, by: TestClient = dispatcher()) -> Int {
 pub fn sign(at: Str = "06:00:00", by: TestClient = dispatcher()) -> Reply {
   by.post("/statement/sign", json.object().put("at", on_the_day(at)).finish())
 }
+
+pub fn cycle_times() -> List<Text> { rows(report("cycles"), "cycles", ["counted_at"]) }
+
+pub fn expect_one_load_to_crusher(drive: Drive, counted_at: Str = "06:08:30") {
+  after_driving(drive, () => {
+    expect tonnage_rows() == ["S1 crusher 1 200.0"]
+    expect cycle_times() == [counted_at]
+  })
+}
