@@ -1,5 +1,5 @@
 import server/scenarios
-import ./testing/drives { Drive, trips_to_crusher }
+import ./testing/drives { Drive, loaded, summary, trips_to_crusher }
 import ./testing/scenes { after_driving, cycle_times, report, rows, settled, sign, tonnage_rows }
 
 test "the loads of a truck whose GPS is out are unresolved, and can be settled and paid for"
@@ -43,4 +43,57 @@ test "a load that's heard in four readings between two silences is unresolved" w
       expect tonnage_rows() == ["S1 crusher 2 400.0"] + missed
     },
   )
+}
+
+test "wild weights aren't a load for an empty truck to tip, however many or far apart they are" {
+  empty = Drive {}.travel(30, 0).stand(30, each("S1", "yard"), 0).travel(600, 0).tip("waste", 0)
+  for times in [[690], [50, 680], [580, 690], List.filled_by(22, index => 50 + index * 30)] {
+    expect (times, summary(empty.with_weight(180, times))) == (times, [])
+  }
+}
+
+test "a load counts though both its loading and its dump are in lapses" {
+  drive = Drive {}.stand(30, "S1", 0).silent(90).travel(300, 200).silent(90).travel(60, 0)
+  expect summary(drive) == ["200.0 S1 dump_missed"]
+}
+
+test "a weight that never changes zone is a load only if it's held for a minute and tipped" {
+  zone = each("pad", "S1", "crusher")
+  empty = Drive {}.travel(100, 0, zone).stand(30, zone, 0)
+  for (held, count) in [(50, 0), (60, 1)] {
+    drive = empty.stand(held, zone, 200).raise_tray(20, zone, 0).travel(100, 0, zone)
+    expect (held, drive.loads().size) == (held, count)
+  }
+
+  expect summary(empty.stand(600, zone, 200).stand(60, zone, 0).travel(100, 0, zone)) == []
+  wild = empty.travel(600, 200, zone).travel(60, 0, zone)
+  expect summary(wild.raise_tray(each(0, 20), zone, 0).travel(100, 0, zone)) == []
+}
+
+test "a load that never changes zone is listed if its tip falls in a lapse" {
+  hauled = Drive {}.travel(100, 0).load("ramp").travel(300, 200)
+  expect summary(hauled.silent(80).travel(100, 0)) == ["200.0 ? dump_missed"]
+}
+
+test "wild low weights don't make two loads of one that stands still" {
+  full = Drive {}.travel(60, 0).load("S1").stand(60, "S1", 200)
+  low = full.raise_tray(10, "S1", 0).stand(each(0, 20), "S1", 0).with_gap(each(10, 60))
+  glitched = low.stand(60, "S1", 200).travel(300, 200)
+  expect summary(glitched.tip("waste", 0)) == ["200.0 S1 waste"]
+
+  stuck = loaded().raise_tray(20, "crusher", 200).stand(20, "crusher", 0)
+  expect summary(stuck.stand(90, "crusher", 120).tip("crusher", 0)) == ["200.0 S1 crusher"]
+}
+
+test "a brief weight is a load only if the truck was empty, and unheard on both sides of it" {
+  empty = Drive {}.travel(60, 0)
+  for (before, after, count) in [(121, 121, 1), (120, 121, 0), (121, 120, 0)] {
+    drive = empty.with_gap(before).travel(40, 200).with_gap(after).travel(60, 0)
+    expect (before, after, drive.loads().size) == (before, after, count)
+  }
+
+  expect summary(Drive {}.travel(40, 200).silent(300).travel(60, 0)) == []
+  expect summary(empty.silent(300).travel(40, 49.9).silent(300).travel(60, 0)) == []
+  expect summary(empty.silent(300).travel(40, 200).travel(50, 0).silent(300).travel(60, 0)) == []
+  expect summary(empty.silent(300).travel(40, 200)) == ["200.0 ? aboard"]
 }

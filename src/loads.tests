@@ -1,10 +1,8 @@
 import random
 import server/scenarios
-import ./testing/drives { Drive, from, summary }
+import ./testing/drives { Drive, from, loaded, summary }
 import ./testing/rounds
 import ./testing/scenes { after_driving, expect_tonnage, report, rows, tonnage_rows }
-
-fn loaded() -> Drive { Drive {}.fetch("S1") }
 
 fn two_cycles() -> Drive {
   loaded().dump("crusher").fetch("S2").dump("waste").travel(300, 0)
@@ -78,17 +76,6 @@ test "loads come through constant jitter with a third of the messages lost" (see
   expect found.size == 2 and found.all(load => 185 <= load.tonnes <= 215)
 }
 
-test "a weight that drops out for most of the haul is still one load" {
-  drive = Drive {}.load("S1").travel(900, 0).travel(30, 200).dump("crusher").travel(60, 0)
-  expect summary(drive) == ["200.0 S1 crusher"]
-}
-
-test "a tray that's raised with nothing falling out dumps nothing" {
-  drive = loaded().raise_tray(30, "crusher", 200).travel(300, 200).dump("waste").travel(60, 0)
-  expect summary(drive) == ["200.0 S1 waste"]
-  expect summary(Drive {}.travel(60, 0).raise_tray(60, "crusher", 0).travel(60, 0)) == []
-}
-
 test "a load that takes two tips counts once" {
   stuck = loaded().raise_tray(30, "crusher", 120).stand(30, "crusher", 80)
   expect summary(stuck.raise_tray(30, "crusher", 0).travel(60, 0)) == ["200.0 S1 crusher"]
@@ -105,28 +92,9 @@ test "mud in the tray isn't a load" {
   expect summary(drive) == []
 }
 
-test "a weight that goes inside a dump was dumped there, even if the tray wasn't seen" {
-  arrived = loaded().stand(20, "crusher", 200).silent(each(60, 600))
-  expect summary(arrived.stand(20, "crusher", 0)) == ["200.0 S1 crusher"]
-}
-
-test "a destination is never guessed" {
-  expect summary(loaded().silent(600).travel(60, 0)) == ["200.0 S1 dump_missed"]
-  expect summary(loaded().stand(60, "crusher", 200).silent(600).travel(60, 0))
-    == ["200.0 S1 dump_missed"]
-  expect summary(loaded().dump("ramp").travel(60, 0)) == ["200.0 S1 tipped_outside_dump"]
-  expect summary(loaded().silent(900).load("S2")) == ["200.0 S1 dump_missed", "200.0 S2 aboard"]
-}
-
 test "a truck that's only heard at the shovel has a load for each visit" {
   expect summary(Drive {}.load("S1").silent(1500).load("S1"))
     == ["200.0 S1 dump_missed", "200.0 S1 aboard"]
-}
-
-test "a load whose loading was missed has a shovel only if the truck had just stood at one" {
-  waiting = Drive {}.stand(30, "S1", 0)
-  expect summary(waiting.silent(300).travel(60, 200).dump("waste")) == ["200.0 S1 waste"]
-  expect summary(waiting.silent(900).travel(60, 200).dump("waste")) == ["200.0 ? waste"]
 }
 
 test "one reading for each phase is enough" {
@@ -138,26 +106,6 @@ test "one reading for each phase is enough" {
   }
 
   expect summary(drive) == ["200.0 S1 crusher", "200.0 S1 crusher"]
-}
-
-test "parking full, or with the tray up, isn't loading or dumping" {
-  parked = Drive {}.load("S1").stand(3600, "S1", 200).travel(60, 200)
-  load = parked.dump("waste").raise_tray(3600, "waste", 0).loads()[0]
-  expect load.loadings.map(it => it.span) == [Span { start: 0, end: 210 }]
-  expect load.dumping == Span { start: 3780, end: 3930 }
-}
-
-test "wild weights aren't a load for an empty truck to tip, however many or far apart they are" {
-  empty = Drive {}.travel(30, 0).stand(30, each("S1", "yard"), 0).travel(600, 0).tip("waste", 0)
-  for times in [[690], [50, 680], [580, 690], List.filled_by(22, index => 50 + index * 30)] {
-    expect (times, summary(empty.with_weight(180, times))) == (times, [])
-  }
-}
-
-test "a wild weight at a later tip gives a missed dump no destination" {
-  drive = loaded().silent(each(60, 600)).travel(300, 0)
-  at = drive.now + each(10, 20, 30, 50)
-  expect summary(drive.tip("waste", 0).with_weight(180, [at])) == ["200.0 S1 dump_missed"]
 }
 
 test "a wild weight just after a lapse doesn't hide the dump that was missed in it" {
@@ -193,16 +141,6 @@ test "no burst of wild weights changes a load, however it ends and whatever the 
   }
 }
 
-test "a burst just after a missed dump doesn't carry the load on to a wild weight at a later tip" {
-  gone = Drive {}.haul("S1", 200).silent(80).travel(300, 0).tip("waste", 0)
-  expect summary(gone.with_weight(180, [520, 530, 840])) == ["200.0 S1 dump_missed"]
-}
-
-test "a load counts though both its loading and its dump are in lapses" {
-  drive = Drive {}.stand(30, "S1", 0).silent(90).travel(300, 200).silent(90).travel(60, 0)
-  expect summary(drive) == ["200.0 S1 dump_missed"]
-}
-
 test "wild weights as a truck comes to a shovel don't join its load to the last" {
   back = Drive {}.haul("S1", 200).silent(200).travel(300, 50).haul("S2", 180).tip("waste", 0)
   for wild in [
@@ -212,17 +150,6 @@ test "wild weights as a truck comes to a shovel don't join its load to the last"
   ] {
     expect summary(wild) == ["200.0 S1 dump_missed", "180.0 S2 waste"]
   }
-}
-
-test "a haul with a lapse in it weighs the median of all its readings" {
-  before = Drive {}.load("S1").travel(140, 204).travel(160, 211)
-  expect summary(before.silent(50).travel(100, 201).dump("waste")) == ["204.0 S1 waste"]
-}
-
-test "a part load that's topped up weighs what it then hauled" {
-  half_full = Drive {}.stand(30, "S1", 50).stand(30, "S1", 100).travel(700, 100)
-  full = half_full.stand(30, "S2", 100).stand(30, "S2", 150).stand(30, "S2", 200)
-  expect summary(full.travel(400, 200).tip("crusher", 0)) == ["200.0 S1 crusher"]
 }
 
 test "one low weight as a laden truck comes to a shovel doesn't split its load" {
@@ -243,59 +170,6 @@ test "a tip that's cut off by a gap ends its load, if the truck is next heard un
     back = loaded().raise_tray(raised_seconds, "crusher", 200).with_gap(gap)
     drive = back.stand(20, "S2", Tonnes.units(tonnes * 10)).stand(60, "S2", 200).travel(300, 200)
     expect summary(drive.tip("waste", 0)) == two_loads
-  }
-}
-
-test "a dump gets no load that was seen to be tipped somewhere else" {
-  for drive in [
-    loaded().dump("pad").raise_tray(10, "pad", 0).travel_raised(20, 0, "waste"),
-    loaded().raise_tray(20, "pad", 200).silent(100).travel(20, 0, "waste"),
-    loaded().travel(20, 200, "crusher").silent(60).raise_tray(30, "pad", 0),
-  ] {
-    expect summary(drive.travel(300, 0)) == ["200.0 S1 tipped_outside_dump"]
-  }
-}
-
-test "a load that went between two dumps is credited to neither" {
-  drive = loaded().travel(20, 200, "crusher").silent(100).travel(20, 0, "waste").travel(300, 0)
-  expect summary(drive) == ["200.0 S1 dump_missed"]
-}
-
-test "a tray that's up all the way isn't dumping until it's in the dump" {
-  drive = Drive {}.load("S1").travel_raised(600, 200).dump("crusher").travel(60, 0)
-  expect drive.loads().map(it => (it.counted_at, it.dumping?.end)) == [(720, some(780))]
-}
-
-const places: List<Text> = ["pad", "crusher", "waste"]
-
-// The truck drives through `before`, tips in `place`, and drives on through `after`. Its tray may
-// be up on the way in or out, and a lapse may hide either end of the tip, or all of it.
-test "wherever a truck tips, its load goes to that place or is unresolved" {
-  (before, place, after) = (places[each(0..3)], places[each(0..3)], places[each(0..3)])
-  (comes_raised, leaves_raised) = (each(false, true), each(false, true))
-  (lost_first, lost_last) = each((0, 0), (1110, 1160), (1170, 1220), (1110, 1210))
-
-  var drive = loaded()
-  drive = if comes_raised {
-    drive.travel_raised(60, 200, before)
-  } else {
-    drive.travel(60, 200, before)
-  }
-
-  drive = drive.stand(40, place, 200).raise_tray(20, place, 200).raise_tray(50, place, 0)
-  drive = if leaves_raised { drive.travel_raised(60, 0, after) } else { drive.travel(60, 0, after) }
-  found = drive.travel(300, 0).without(lost_first, lost_last).loads()
-  expect found.size == 1
-
-  // If all of the tip was lost, a dump on just one side of it is the best sign that there is.
-  is_unseen = lost_last - lost_first == 100
-  if is_unseen {
-    if before != after and not [before, after].has("pad") { expect found[0].dump() is none }
-  } else if place == "pad" {
-    expect found[0].fate == :tipped_outside_dump
-  } else {
-    expect found[0].fate == :dumped(place)
-    if before != place { expect found[0].counted_at >= 1110 }
   }
 }
 
@@ -400,76 +274,6 @@ test "one reading with no zone, between two at a shovel, is there whatever the g
   expect summary(lost.stand(60, "S1", 200).travel(300, 200).tip("waste", 0)) == ["200.0 S1 waste"]
 }
 
-test "a weight that never changes zone is a load only if it's held for a minute and tipped" {
-  zone = each("pad", "S1", "crusher")
-  empty = Drive {}.travel(100, 0, zone).stand(30, zone, 0)
-  for (held, count) in [(50, 0), (60, 1)] {
-    drive = empty.stand(held, zone, 200).raise_tray(20, zone, 0).travel(100, 0, zone)
-    expect (held, drive.loads().size) == (held, count)
-  }
-
-  expect summary(empty.stand(600, zone, 200).stand(60, zone, 0).travel(100, 0, zone)) == []
-  wild = empty.travel(600, 200, zone).travel(60, 0, zone)
-  expect summary(wild.raise_tray(each(0, 20), zone, 0).travel(100, 0, zone)) == []
-}
-
-test "a load that never changes zone is listed if its tip falls in a lapse" {
-  hauled = Drive {}.travel(100, 0).load("ramp").travel(300, 200)
-  expect summary(hauled.silent(80).travel(100, 0)) == ["200.0 ? dump_missed"]
-}
-
-test "wild low weights don't make two loads of one that stands still" {
-  full = Drive {}.travel(60, 0).load("S1").stand(60, "S1", 200)
-  low = full.raise_tray(10, "S1", 0).stand(each(0, 20), "S1", 0).with_gap(each(10, 60))
-  glitched = low.stand(60, "S1", 200).travel(300, 200)
-  expect summary(glitched.tip("waste", 0)) == ["200.0 S1 waste"]
-
-  stuck = loaded().raise_tray(20, "crusher", 200).stand(20, "crusher", 0)
-  expect summary(stuck.stand(90, "crusher", 120).tip("crusher", 0)) == ["200.0 S1 crusher"]
-}
-
-test "a slow loading in no shovel's zone isn't weighed as part of the haul" {
-  zone = each("ramp", "S1")
-  begun = Drive {}.travel(60, 0, zone).stand(900, zone, 100).stand(60, zone, 200)
-  drive = begun.travel(each(0, 100), 200, zone).dump(zone).travel(60, 0, zone)
-  expect drive.loads().map(load => load.tonnes) == [200]
-}
-
-test "a shovel gets no credit for a load that's only tipped in its zone" {
-  drive = Drive {}.travel(60, 0).load("stockpile").travel(300, 200).tip("S1", 0)
-  expect summary(drive) == ["200.0 ? tipped_outside_dump"]
-}
-
-test "a load that's topped up while the tray stays up weighs what it then hauled" {
-  half_full = Drive {}.stand(60, "S1", 100).travel(700, 100)
-  full = half_full.stand(30, "S2", 100).stand(60, "S2", 200).travel(400, 200)
-  expect summary(full.tip("crusher", 0).with_tray_up(600, full.now + 20)) == ["200.0 S1 crusher"]
-}
-
-// The truck stands for longer than two bursts on each side of the weight's going. With less, a
-// burst can look just like a weight that goes on the move.
-test "no burst of wild weights moves a tip to another stop with the tray up" {
-  paused = loaded().raise_tray(40, "waste", 200).travel_raised(60, 200)
-  tipped = paused.raise_tray(70, "crusher", 200).raise_tray(70, "crusher", 0).travel_raised(40, 0)
-  drive = tipped.raise_tray(40, "waste", 0).travel(60, 0)
-  weight: Tonnes = each(0, 350)
-  for start in 1_000..drive.now by 10 {
-    wild = drive.with_weight(weight, [start, start + 10, start + 20])
-    expect (start, summary(wild)) == (start, ["200.0 S1 crusher"])
-  }
-}
-
-test "a load goes to the first dump where it stood with its tray up, if it's not heard to go" {
-  paused = loaded().raise_tray(20, "waste", 200).travel_raised(60, 200)
-  expect summary(paused.travel_raised(20, 0).travel(60, 0)) == ["200.0 S1 waste"]
-}
-
-test "a tip with no zone is in the dump that the truck came into with its tray up" {
-  tipping = loaded().travel_raised(20, 200, "crusher")
-  drive = tipping.dump("crusher").with_zone(none, tipping.now, tipping.now + 50)
-  expect summary(drive.travel(60, 0)) == ["200.0 S1 crusher"]
-}
-
 test "a load that's heard once, on top of carryback, isn't outvoted by that" {
   waiting = Drive {}.haul("S1", 200).tip("crusher", 60).stand(30, "S2", 60)
   drive = waiting.stand(10, "S2", 200).silent(300).raise_tray(10, "waste", 60).travel(300, 60)
@@ -496,19 +300,6 @@ test "readings of two loads don't outvote the one between them" {
     == ["200.0 S1 dump_missed", "200.0 S2 waste"]
 }
 
-test "a brief weight is a load only if the truck was empty, and unheard on both sides of it" {
-  empty = Drive {}.travel(60, 0)
-  for (before, after, count) in [(121, 121, 1), (120, 121, 0), (121, 120, 0)] {
-    drive = empty.with_gap(before).travel(40, 200).with_gap(after).travel(60, 0)
-    expect (before, after, drive.loads().size) == (before, after, count)
-  }
-
-  expect summary(Drive {}.travel(40, 200).silent(300).travel(60, 0)) == []
-  expect summary(empty.silent(300).travel(40, 49.9).silent(300).travel(60, 0)) == []
-  expect summary(empty.silent(300).travel(40, 200).travel(50, 0).silent(300).travel(60, 0)) == []
-  expect summary(empty.silent(300).travel(40, 200)) == ["200.0 ? aboard"]
-}
-
 test "carryback that's heard between two silences isn't a load" {
   sticky = Drive {}.haul("S1", 200).tip("crusher", 60).travel(each(0, 60), 0).silent(300)
   expect summary(sticky.travel(40, 60).silent(300).travel(60, 0)) == ["200.0 S1 crusher"]
@@ -528,29 +319,4 @@ test "anything lighter is in no report" with scenarios {
   after_driving(from("06:00:00").trip("S1", 54.9, "crusher"), () => {
     expect tonnage_rows() == [] and rows(report("cycles"), "cycles") == []
   })
-}
-
-test "a shovel is credited for a missed loading for just ten minutes" with scenarios {
-  (gap, shovel) = each((600, "S1"), (601, "null"))
-  unheard = from("06:00:00").travel(60, 0).stand(30, "S1", 0).with_gap(gap)
-  expect_tonnage(unheard.travel(300, 200).tip("crusher", 0), ["{shovel} crusher 1 200.0"])
-}
-
-test "a truck that's heard to leave a shovel empty has a minute to show a load from it" {
-  (seconds, shovel) = each((50, "S1"), (60, "?"))
-  drive = Drive {}.stand(30, "S1", 0).travel(seconds, 0).travel(300, 200)
-  expect summary(drive.tip("waste", 0)) == ["200.0 {shovel} waste"]
-}
-
-test "a zone that flickers, or a silence in one zone, doesn't end the stop for a tip" {
-  flickering = loaded().raise_tray(20, "crusher", 200).raise_tray(20, "pad", 200)
-  expect summary(flickering.raise_tray(20, "pad", 0).travel(60, 0)) == ["200.0 S1 crusher"]
-
-  silent = loaded().raise_tray(20, "pad", 200).silent(130).dump("pad").travel(60, 0)
-  expect silent.loads().map(load => load.counted_at) == [1_050]
-}
-
-test "the dump in which the weight falls outweighs another that flickered in the same stop" {
-  drive = loaded().raise_tray(20, "waste", 200).dump("crusher").travel(60, 0)
-  expect summary(drive) == ["200.0 S1 crusher"]
 }

@@ -1,9 +1,9 @@
 import server/scenarios
+import ./mine
 import ./testing/drives { next_in_line, one_cycle, under_shovel }
 import ./testing/scenes {
   add_truck, after_driving, contractor, current_shift_start, dispatcher, report, send, with_mine,
 }
-import ./mine
 
 with scenarios
 

@@ -1,5 +1,5 @@
 import server/scenarios
-import ./testing/drives { Drive, from, second, trips_to_crusher }
+import ./testing/drives { Drive, from, loaded, second, summary, trips_to_crusher }
 import ./testing/scenes { after_driving, expect_one_load_to_crusher, tonnage_rows }
 
 test "a tray that stays up doesn't give the load to a dump where the truck only paused"
@@ -27,4 +27,47 @@ test "a load that's tipped on the road isn't paid for, though the tray is still 
   after_driving(drive.travel_raised(60, 0).raise_tray(20, "waste", 0).travel(60, 0), () => {
     expect tonnage_rows() == ["S1 tipped_outside_dump 200.0 06:08:30"]
   })
+}
+
+test "a tray that's raised with nothing falling out dumps nothing" {
+  drive = loaded().raise_tray(30, "crusher", 200).travel(300, 200).dump("waste").travel(60, 0)
+  expect summary(drive) == ["200.0 S1 waste"]
+  expect summary(Drive {}.travel(60, 0).raise_tray(60, "crusher", 0).travel(60, 0)) == []
+}
+
+test "a load goes to the first dump where it stood with its tray up, if it's not heard to go" {
+  paused = loaded().raise_tray(20, "waste", 200).travel_raised(60, 200)
+  expect summary(paused.travel_raised(20, 0).travel(60, 0)) == ["200.0 S1 waste"]
+}
+
+test "a tip with no zone is in the dump that the truck came into with its tray up" {
+  tipping = loaded().travel_raised(20, 200, "crusher")
+  drive = tipping.dump("crusher").with_zone(none, tipping.now, tipping.now + 50)
+  expect summary(drive.travel(60, 0)) == ["200.0 S1 crusher"]
+}
+
+test "a zone that flickers, or a silence in one zone, doesn't end the stop for a tip" {
+  flickering = loaded().raise_tray(20, "crusher", 200).raise_tray(20, "pad", 200)
+  expect summary(flickering.raise_tray(20, "pad", 0).travel(60, 0)) == ["200.0 S1 crusher"]
+
+  silent = loaded().raise_tray(20, "pad", 200).silent(130).dump("pad").travel(60, 0)
+  expect silent.loads().map(load => load.counted_at) == [1_050]
+}
+
+test "the dump in which the weight falls outweighs another that flickered in the same stop" {
+  drive = loaded().raise_tray(20, "waste", 200).dump("crusher").travel(60, 0)
+  expect summary(drive) == ["200.0 S1 crusher"]
+}
+
+// The truck stands for longer than two bursts on each side of the weight's going. With less, a
+// burst can look just like a weight that goes on the move.
+test "no burst of wild weights moves a tip to another stop with the tray up" {
+  paused = loaded().raise_tray(40, "waste", 200).travel_raised(60, 200)
+  tipped = paused.raise_tray(70, "crusher", 200).raise_tray(70, "crusher", 0).travel_raised(40, 0)
+  drive = tipped.raise_tray(40, "waste", 0).travel(60, 0)
+  weight: Tonnes = each(0, 350)
+  for start in 1_000..drive.now by 10 {
+    wild = drive.with_weight(weight, [start, start + 10, start + 20])
+    expect (start, summary(wild)) == (start, ["200.0 S1 crusher"])
+  }
 }

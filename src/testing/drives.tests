@@ -159,6 +159,9 @@ pub fn Drive.with_tray_up(take self, first: Second, last: Second) -> Drive {
   self
 }
 
+// It has hauled 200 tonnes from S1, and the time is 1,050.
+pub fn loaded() -> Drive { Drive {}.fetch("S1") }
+
 // It loads 330 seconds after `now`, and dumps after 1,050.
 pub fn one_cycle(now: Int) -> Drive { Drive { now }.fetch("S1").dump("crusher").travel(60, 0) }
 
