@@ -225,3 +225,13 @@ test "carryback that's tipped out later isn't a load" with scenarios {
     expect tonnage_rows() == ["S1 crusher 1 200.0"]
   })
 }
+
+test "carryback that's heard between two silences isn't a load" {
+  sticky = Drive {}.haul("S1", 200).tip("crusher", 60).travel(each(0, 60), 0).silent(300)
+  expect summary(sticky.travel(40, 60).silent(300).travel(60, 0)) == ["200.0 S1 crusher"]
+}
+
+test "a wild weight just after a lapse doesn't hide the dump that was missed in it" {
+  drive = Drive {}.haul("S1", 200).silent(80).travel(10, 200).travel(100, 60).tip("waste", 0)
+  expect summary(drive) == ["200.0 S1 dump_missed"]
+}

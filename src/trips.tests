@@ -1,5 +1,5 @@
 import server/scenarios
-import ./testing/drives { Drive, capacity, on_first_haul, plan }
+import ./testing/drives { Drive, capacity, loaded, on_first_haul, plan, summary }
 import ./testing/scenes { expect_tonnage }
 
 fn trip_starts(drive: Drive) -> List<Int> {
@@ -44,4 +44,61 @@ test "a load of the same weight, soon after a real dump, is another load" with s
   expect_tonnage(empty.stand(60, "pad", 200).travel(300, 200).tip("waste", 0), [
     "S1 crusher 1 200.0", "null waste 1 200.0",
   ])
+}
+
+test "a truck that drives back empty from a missed dump has a new load, wherever it gets it" {
+  back = loaded().silent(each(80, 300)).travel(600, 0)
+  for reloaded in [back.stand(300, "S1-line", 0).silent(100), back.load("stockpile")] {
+    expect summary(reloaded.travel(400, 180).tip("waste", 0))
+      == ["200.0 S1 dump_missed", "180.0 ? waste"]
+  }
+}
+
+test "a weight that drops out for minutes is one load, unless the truck could both dump and load" {
+  for drive in [
+    loaded().silent(80).travel(300, 0).travel(60, 200),
+    loaded().travel(300, 0).silent(80).travel(60, 200),
+    loaded().travel(300, 0).stand(60, "ramp", 200),
+  ] {
+    expect summary(drive.tip("waste", 0)) == ["200.0 S1 waste"]
+  }
+}
+
+test "a load that seems dumped was dumped, past any of the limits on its coming back" {
+  one: List<Text> = ["200.0 S1 waste"]
+  two: List<Text> = ["200.0 S1 crusher", "200.0 ? waste"]
+  raised = loaded().raise_tray(20, "crusher", 200)
+  for (low_seconds, gap, is_same) in [
+    (30, 10, true),
+    (40, 10, false),
+    (20, 280, true),
+    (20, 281, false),
+  ] {
+    drive = raised.stand(low_seconds, "crusher", 0).with_gap(gap).travel(300, 200).tip("waste", 0)
+    expect summary(drive) == if is_same { one } else { two }
+  }
+
+  low = raised.stand(20, "crusher", 0)
+  expect summary(low.travel(300, 182.1).tip("waste", 0)) == one
+  expect summary(low.travel(300, 182).tip("waste", 0)) == ["200.0 S1 crusher", "182.0 ? waste"]
+  expect summary(low.travel(30, 200).travel(30, 200, "waste").raise_tray(20, "waste", 0)) == one
+  expect summary(low.travel(20, 200).travel(30, 200, "waste").raise_tray(20, "waste", 0))
+    == ["200.0 S1 crusher"]
+  expect summary(low.travel(10, 0, "S2").travel(300, 200).tip("waste", 0)) == two
+}
+
+test "a wild weight doesn't bring back a load that has gone, nor hide one that's back" {
+  gone = loaded().silent(80).travel(50, 0).travel(10, 200).travel(20, 0).silent(150)
+  expect summary(gone.travel(300, 200).tip("waste", 0)) == ["200.0 S1 dump_missed", "200.0 ? waste"]
+
+  low = loaded().raise_tray(20, "crusher", 200).stand(20, "crusher", 0)
+  drive = low.stand(90, "crusher", 200).travel(300, 200).tip("waste", 0)
+  expect summary(drive.with_weight(each(0, 120, 350), [low.now + 10 * each(-6..9)]))
+    == ["200.0 S1 waste"]
+}
+
+test "a true weight just before two low ones isn't counted as a third" {
+  low = loaded().travel(10, 200, "crusher-line").travel(20, 40, "crusher-line").with_gap(121)
+  back = low.travel(10, 40, "crusher").with_gap(121).travel(60, 200)
+  expect summary(back.tip("waste", 0)) == ["200.0 S1 waste"]
 }
