@@ -1,7 +1,12 @@
 import random
 import tasks
 import server/scenarios
+import ./history { History }
+import ./loads { Load }
+import ./spans { Span }
 import ./testing/drives { Drive, capacity, from, plan, summary }
+import ./testing/hourly { logbook_of }
+import ./testing/rounds { Hauled, Round, work }
 import ./testing/scenes { add_truck, after_driving, report, send, tonnage_rows }
 
 // It has hauled 200 t from S1 for five minutes, and the time is 430.
@@ -234,4 +239,25 @@ test "carryback that's heard between two silences isn't a load" {
 test "a wild weight just after a lapse doesn't hide the dump that was missed in it" {
   drive = Drive {}.haul("S1", 200).silent(80).travel(10, 200).travel(100, 60).tip("waste", 0)
   expect summary(drive) == ["200.0 S1 dump_missed"]
+}
+
+test "each load counts once, where and when it went, and what sticks changes no cycle" (
+  rounds: List<Round>,
+) {
+  set_time_limit(20m)
+  (sticky, hauled) = work(rounds)
+  (clean, _) = work(rounds, scraped: capacity)
+  (sticky_book, clean_book) = (logbook_of(sticky), logbook_of(clean))
+  var counted = List<Load>()
+  for start in 0..sticky.now by 3600 {
+    hour = Span { start, end: start + 3600 }
+    found = History.read(sticky_book, "T1", capacity, plan, hour)
+    as_if_clean = History.read(clean_book, "T1", capacity, plan, hour)
+    counted.append(found.loads.filter(load => hour.has(load.counted_at)))
+    expect found.cycles_in(hour, []).map(cycle => (cycle.span, cycle.phases))
+      == as_if_clean.cycles_in(hour, []).map(cycle => (cycle.span, cycle.phases))
+    expect found.during(hour) == as_if_clean.during(hour)
+  }
+
+  expect counted.map(Hauled.new) == hauled
 }

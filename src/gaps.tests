@@ -1,5 +1,7 @@
 import server/scenarios
-import ./testing/drives { Drive, loaded, on_first_haul, summary }
+import ./testing/drives { Drive, Place, loaded, on_first_haul, summary }
+import ./testing/hourly { Offset, counted_hourly }
+import ./testing/rounds { Change, Hauled, LoadTonnes, Share }
 import ./testing/scenes { expect_tonnage }
 
 test "a truck that's back from a long silence with another weight has another load" with scenarios {
@@ -58,4 +60,78 @@ test "a parked load that's tipped as soon as it's heard again isn't split by a w
   silent = loaded().stand(60, "ramp", 200).silent(7_200)
   drive = silent.travel(20, 200, "waste").dump("waste").travel(60, 0)
   expect summary(drive.with_weight(each(0, 350), [silent.now + each(0, 10)])) == ["200.0 S1 waste"]
+}
+
+type Gap = Int where 121 <= it <= 40_000
+
+type Return = near(Change) | other(LoadTonnes)
+
+// A truck falls silent on the haul, and comes back laden.
+data Outage {
+  offset: Offset,
+  tonnes: LoadTonnes,
+  from: Place,
+  was_standing: Bool,
+  gap: Gap,
+  to: Place,
+  weight: Return,
+  left_share: Share,
+} where from is not :shovel and to is not :shovel
+
+fn Outage.work(self) -> (Drive, List<Hauled>) {
+  first = mine.Tonnes.units(@tonnes * 10)
+  second = match @weight {
+    :near(change) => first + mine.Tonnes.units(change)
+    :other(tonnes) => mine.Tonnes.units(tonnes * 10)
+  }
+
+  heard = Drive { now: @offset }.haul("S1", first).travel(60, first, @from.zone)
+  silent = heard.stand(if @was_standing { 60 } else { 0 }, @from.zone, first).with_gap(@gap)
+  back = silent.travel(60, second, @to.zone).travel(120, second)
+  drive = back.tip("waste", mine.Tonnes.units(second.units * @left_share / 1_000))
+
+  tipped = Hauled {
+    tonnes: second,
+    shovel: none,
+    fate: :dumped("waste"),
+    counted_at: back.now + 20,
+  }
+
+  missed = Hauled { tonnes: first, shovel: "S1", fate: :dump_missed, counted_at: silent.now }
+  if @gap <= 900 or (@was_standing and (second - first).abs() < 18) {
+    (back.tip("waste", 0), [Hauled { ..tipped, tonnes: first, shovel: "S1" }])
+  } else {
+    (drive, [missed, tipped])
+  }
+}
+
+test "a load outlasts a long silence only if it was parked, and each has its own figures" (
+  outage: Outage,
+) {
+  (drive, hauled) = Outage { ..outage, gap: each(outage.gap, 900, 901) }.work()
+  expect counted_hourly(drive) == hauled
+}
+
+test "no burst of wild weights beside a long silence joins two loads, or splits one" {
+  set_time_limit(2m)
+  outage = Outage {
+    offset: 0,
+    tonnes: 150,
+    from: each(Place.ramp, :dump_line),
+    was_standing: each(false, true),
+    gap: 1_000,
+    to: :ramp,
+    weight: :other(each(150, 200)),
+    left_share: 0,
+  }
+
+  (steady, hauled) = outage.work()
+  back = steady.readings.partition_point(((at, _)) => at < outage.gap)
+  (wild, length) = (mine.Tonnes.units(each(0, 600, 3_500)), each(1..=3))
+  for start in back - 6..back + 6 {
+    // Two low weights before any silence say that the truck was empty.
+    if wild == 0 and length > 1 and start < back <= start + length { continue }
+    times = steady.readings[start..start + length].map(((at, _)) => at)
+    expect (times, counted_hourly(steady.with_weight(wild, times))) == (times, hauled)
+  }
 }

@@ -1,5 +1,10 @@
+import random
 import server/scenarios
-import ./testing/drives { Drive, loaded, summary, trips_to_crusher }
+import ./mine { Reading, Tonnes }
+import ./testing/drives { Drive, loaded, plan, summary, trips_to_crusher }
+import ./testing/hourly { counted_hourly }
+import ./testing/outings { Outing, ZoneIndex, drawn_zones }
+import ./testing/rounds { Hauled, Round, work }
 import ./testing/scenes { after_driving, cycle_times, report, rows, settled, sign, tonnage_rows }
 
 test "the loads of a truck whose GPS is out are unresolved, and can be settled and paid for"
@@ -96,4 +101,113 @@ test "a brief weight is a load only if the truck was empty, and unheard on both 
   expect summary(empty.silent(300).travel(40, 49.9).silent(300).travel(60, 0)) == []
   expect summary(empty.silent(300).travel(40, 200).travel(50, 0).silent(300).travel(60, 0)) == []
   expect summary(empty.silent(300).travel(40, 200)) == ["200.0 ? aboard"]
+}
+
+// Any more, and two weights could differ by a bucket, which at a shovel is taken for one.
+const max_jitter: mine.Tonnes = 8.9
+
+// This keeps carryback under half of its load, if jitter raises the one and lowers the other.
+const jitter_margin: mine.Tonnes = 13.4
+
+test "constant jitter changes nothing that was hauled, but each weight by as much" (
+  rounds: List<Round>,
+  seed: u32,
+) {
+  set_time_limit(5m)
+  var rng = random.new(seed)
+  (steady, hauled) = work(rounds, scraped: jitter_margin)
+  counted = counted_hourly(steady.with_jitter(max_jitter, edit rng))
+  expect counted.size == hauled.size
+  for index, load in counted {
+    real = hauled[index]
+    expect (load.tonnes - real.tonnes).abs() <= max_jitter
+    expect Hauled { ..load, tonnes: real.tonnes } == real
+  }
+}
+
+// Gives each run of up to `longest` readings a zone that has nothing to do with where the truck is.
+fn Drive.with_any_zones(take self, longest: Int, edit rng: random.Rng) -> Drive {
+  var zone: Text? = none, left = 0
+  for edit entry in @readings {
+    if left == 0 {
+      (zone, left) = (drawn_zones[rng.below(drawn_zones.size)], 1 + rng.below(longest))
+    }
+
+    entry.1.zone = zone
+    left -= 1
+  }
+
+  self
+}
+
+test "whatever zones a truck reports, each load counts once, with its weight and its time" (
+  outing: Outing,
+  seed: u32,
+) {
+  var rng = random.new(seed)
+  steady = outing.twice()
+  rises = steady.loads().map(load => load.counted_at)
+  for longest in [1, 5, 30, 100, 10_000] {
+    drive = steady.with_any_zones(longest, edit rng)
+    counted = counted_hourly(drive)
+    expect (longest, counted.map(load => load.tonnes)) == (longest, List.filled(2, outing.weight()))
+    for index, rose_at in rises {
+      // A tray that rises with no zone, at what seems a shovel, is believed once the weight falls.
+      is_doubted = drive.readings.any(((at, reading)) => at == rose_at and reading.zone is none)
+      expect rose_at <= counted[index].counted_at <= rose_at + (if is_doubted { 20 } else { 0 })
+    }
+  }
+}
+
+test "a weight that's held for just a minute and tipped is a load, whatever the zones" (seed: u32) {
+  var rng = random.new(seed)
+  empty = Drive {}.travel(100, 0).stand(30, "pad", 0)
+  held = if each(true, false) { empty.stand(50, "pad", 200) } else { empty.travel(50, 200) }
+  drive = held.raise_tray(10, "pad", 200).raise_tray(20, "pad", 0).travel(100, 0)
+  for longest in [1, 5, 10_000] {
+    counted = counted_hourly(drive.with_any_zones(longest, edit rng))
+    expect (longest, counted.map(load => load.tonnes)) == (longest, [200])
+  }
+}
+
+// A reading of a truck that's only heard for a few seconds. A wild one agrees with no other.
+data Blink { zone: ZoneIndex, is_stopped: Bool, is_wild: Bool }
+
+// At a shovel or a dump, fewer readings can show a load. So those have no zone here.
+fn Blink.reading(self, payload: Tonnes) -> Reading {
+  zone = drawn_zones[@zone]
+  Reading {
+    speed: if @is_stopped { 0 } else { 30 },
+    payload,
+    zone: if plan.is_shovel(zone) or plan.is_dump(zone) { none } else { zone },
+    is_tray_raised: false,
+  }
+}
+
+type Silence = Int where 121 <= it <= 5_000
+
+type Interval = Int where 1 <= it <= 5
+
+data Spell { before: Silence, interval: Interval, blinks: List<Blink>, after: Silence }
+  where blinks.size <= 8 and blinks.count(it => it.is_wild) <= 2
+
+test "between two silences, four readings that agree are a load, and fewer aren't" (
+  outing: Outing,
+  spell: Spell,
+) {
+  var drive = outing.drive_on(Drive { now: outing.offset }.travel(60, 0)).with_gap(spell.before)
+  var wild: List<Tonnes> = [400, each(0, 900)]
+  on_ramp = Blink { zone: 3, is_stopped: false, is_wild: false }
+  blinks = spell.blinks + List.filled(each(0, 3), on_ramp)
+  for blink in blinks {
+    payload: Tonnes = if blink.is_wild { wild.pop() else panic("two are wild") } else { 200 }
+    drive.readings.push((drive.now, blink.reading(payload)))
+    drive.now += spell.interval
+  }
+
+  counted = counted_hourly(outing.drive_on(drive.silent(spell.after).travel(60, outing.left())))
+  expect counted.filter(load => load.fate is :dumped(_)).map(load => load.tonnes)
+    == List.filled(2, outing.weight())
+  expect counted.filter(load => load.fate is not :dumped(_)).map(it => (it.tonnes, it.fate))
+    == if blinks.count(it => not it.is_wild) >= 4 { [(200, :dump_missed)] } else { [] }
 }

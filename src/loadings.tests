@@ -1,5 +1,7 @@
 import server/scenarios
-import ./testing/drives { Drive, from, summary }
+import ./testing/drives { Drive, capacity, from, plan, summary }
+import ./testing/hourly { doing_at, whole_history }
+import ./testing/rounds { Round, work }
 import ./testing/scenes { expect_tonnage }
 
 test "a load whose loading was missed has a shovel only if the truck had just stood at one" {
@@ -30,4 +32,25 @@ test "parking full, or with the tray up, isn't loading or dumping" {
   load = parked.dump("waste").raise_tray(3600, "waste", 0).loads()[0]
   expect load.loadings.map(it => it.span) == [Span { start: 0, end: 210 }]
   expect load.dumping == Span { start: 3780, end: 3930 }
+}
+
+test "a truck waits for each bucket, and is loading only within two minutes of one" (
+  rounds: List<Round>,
+) {
+  set_time_limit(5m)
+  (drive, _) = work(rounds)
+  whole = whole_history(drive)
+  var rose_at = 0
+  for index in 1..drive.readings.size {
+    ((earlier, before), (at, reading)) = (drive.readings[index - 1], drive.readings[index])
+    if not plan.is_shovel(reading.zone) { continue }
+    if reading.payload > before.payload { rose_at = at }
+    if at - rose_at >= 120 { expect doing_at(whole, at).map(it => it.0) == [:stopped] }
+    if (reading.payload - before.payload) * 100 >= capacity * 9 {
+      expect doing_at(whole, at) == [(:loading, reading.zone)]
+      if before.speed == 0 {
+        expect doing_at(whole, earlier).map(it => it.1) == [reading.zone]
+      }
+    }
+  }
 }

@@ -1,5 +1,7 @@
 import server/scenarios
-import ./testing/drives { Drive, from, loaded, second, summary, trips_to_crusher }
+import ./unloadings { Fate }
+import ./testing/drives { Drive, from, loaded, plan, second, summary, trips_to_crusher }
+import ./testing/outings { Crossing, Outing, ZoneIndex, drawn_zones }
 import ./testing/scenes { after_driving, expect_one_load_to_crusher, tonnage_rows }
 
 test "a tray that stays up doesn't give the load to a dump where the truck only paused"
@@ -69,5 +71,44 @@ test "no burst of wild weights moves a tip to another stop with the tray up" {
   for start in 1_000..drive.now by 10 {
     wild = drive.with_weight(weight, [start, start + 10, start + 20])
     expect (start, summary(wild)) == (start, ["200.0 S1 crusher"])
+  }
+}
+
+type Few = Int where 0 <= it <= 3
+
+type Lead = Int where 0 <= it <= 70  // in tens of seconds, as far back as before the loading
+
+// The tray is up from some time before the tip, and stays up as the truck crosses more zones. What
+// it has left may fall out in any of them.
+data Jam { lead: Lead, place: ZoneIndex, after: List<Crossing>, keeps_left_for: Few }
+  where after.size <= 3
+
+test "however long a tray stays up, its load goes where the truck stood as the weight went" (
+  outing: Outing,
+  jam: Jam,
+) {
+  hauled = outing.haul(Drive { now: outing.offset }.travel(60, 0))
+  place = drawn_zones[jam.place]
+  tipped = outing.tip(hauled, "").with_zone(place, hauled.now, hauled.now + 80)
+  var drive = tipped.travel(10, outing.left())
+  for index, crossing in jam.after {
+    drive = crossing.after(drive, if index < jam.keeps_left_for { outing.left() } else { 0 })
+  }
+
+  raised = drive.with_tray_up(hauled.now + 20 - jam.lead * 10, drive.now)
+  found = raised.travel(300, raised.payload()).loads()
+  fate: Fate = if place is some(dump) and plan.is_dump(dump) {
+    :dumped(dump)
+  } else {
+    :tipped_outside_dump
+  }
+
+  expect found.map(load => (load.tonnes, load.fate)) == [(outing.weight(), fate)]
+
+  // It's dumping at no other stop.
+  for (at, reading) in raised.readings {
+    if reading.speed == 0 and found[0].dumping is some(dumping) and dumping.has(at) {
+      expect hauled.now <= at < tipped.now
+    }
   }
 }

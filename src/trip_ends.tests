@@ -1,6 +1,7 @@
 import server/scenarios
-import ./mine { Tonnes }
+import ./mine { Reading, Tonnes }
 import ./testing/drives { Drive, loaded, summary, trips_to_crusher }
+import ./testing/outings { Outing, drawn_zones }
 import ./testing/scenes { expect_one_load_to_crusher }
 
 test "a shovel's zone in one reading of a tip doesn't pay for the load twice" with scenarios {
@@ -67,5 +68,24 @@ test "a tip that's cut off by a gap ends its load, if the truck is next heard un
     back = loaded().raise_tray(raised_seconds, "crusher", 200).with_gap(gap)
     drive = back.stand(20, "S2", Tonnes.units(tonnes * 10)).stand(60, "S2", 200).travel(300, 200)
     expect summary(drive.tip("waste", 0)) == ["200.0 S1 crusher", "200.0 S2 waste"]
+  }
+}
+
+// Keeps one reading in each run of this many seconds.
+fn Drive.heard_every(take self, seconds: Int) -> Drive {
+  @readings.retain(((at, _)) => at % seconds < 10)
+  self
+}
+
+test "whichever one reading has a wrong zone or tray, each load counts once" (outing: Outing) {
+  set_time_limit(5m)
+  steady = outing.twice().heard_every(each(10, 60))
+  for index, (at, reading) in steady.readings {
+    flipped = Reading { ..reading, is_tray_raised: not reading.is_tray_raised }
+    for wrong in drawn_zones.map(zone => Reading { ..reading, zone }) + [flipped] {
+      var drive = copy steady
+      drive.readings[index].1 = wrong
+      expect (at, wrong, drive.loads().size) == (at, wrong, 2)
+    }
   }
 }

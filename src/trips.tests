@@ -1,5 +1,7 @@
 import server/scenarios
-import ./testing/drives { Drive, capacity, loaded, on_first_haul, plan, summary }
+import ./testing/drives { Drive, Place, capacity, loaded, on_first_haul, plan, summary }
+import ./testing/hourly { Offset, counted_hourly }
+import ./testing/rounds { Change, Hauled, LoadTonnes, Share }
 import ./testing/scenes { expect_tonnage }
 
 fn trip_starts(drive: Drive) -> List<Int> {
@@ -101,4 +103,52 @@ test "a true weight just before two low ones isn't counted as a third" {
   low = loaded().travel(10, 200, "crusher-line").travel(20, 40, "crusher-line").with_gap(121)
   back = low.travel(10, 40, "crusher").with_gap(121).travel(60, 200)
   expect summary(back.tip("waste", 0)) == ["200.0 S1 waste"]
+}
+
+// A reading with any tray, speed and zone, which comes some seconds after the one before.
+data Glimpse { wait: Wait, place: Place, is_stopped: Bool, is_tray_raised: Bool }
+  where place is not :shovel
+
+table Wait | seconds: Int {
+  steady   | 10
+  lapse    | 40
+  silence  | 121
+}
+
+fn Glimpse.after(self, drive: Drive, payload: mine.Tonnes) -> Drive {
+  speed: mine.Kph = if @is_stopped { 0 } else { 30 }
+  reading = mine.Reading { speed, payload, zone: @place.zone, is_tray_raised: @is_tray_raised }
+  drive.with_gap(@wait.seconds).report(10, reading)
+}
+
+// On the way to waste, a load's weight drops out. It's back within five minutes.
+data Dropout {
+  offset: Offset,
+  tonnes: LoadTonnes,
+  last_laden: Glimpse,
+  low: List<Glimpse>,
+  low_share: Share,
+  back: Glimpse,
+  change: Change,
+}
+  where low.size <= 3
+    and low.sum(it => it.wait.seconds) + back.wait.seconds <= 300
+    and change.abs() < 180
+
+test "a weight that's soon back is the same load, whatever the tray, zone or radio did" (
+  dropout: Dropout,
+) {
+  tonnes = mine.Tonnes.units(dropout.tonnes * 10)
+
+  // The first weight has to be the median, wherever a page ends.
+  hauled = Drive { now: dropout.offset }.haul("S1", tonnes).travel(500, tonnes)
+  var drive = dropout.last_laden.after(hauled, tonnes)
+  for glimpse in dropout.low {
+    drive = glimpse.after(drive, mine.Tonnes.units(dropout.tonnes * dropout.low_share / 100))
+  }
+
+  weight = tonnes + mine.Tonnes.units(dropout.change)
+  back = dropout.back.after(drive, weight).travel(each(50, 200), weight)
+  expect counted_hourly(back.tip("waste", 0))
+    == [Hauled { tonnes, shovel: "S1", fate: :dumped("waste"), counted_at: back.now + 20 }]
 }

@@ -2,7 +2,8 @@
 import ../history { History }
 import ../loads { Load }
 import ../logbook { Logbook }
-import ../spans { Span }
+import ../phases { Phase }
+import ../spans { Second, Span }
 import ./drives { Drive, capacity, plan }
 import ./rounds { Hauled }
 
@@ -31,3 +32,8 @@ pub fn counted_hourly(drive: Drive) -> List<Hauled> {
 
 // This moves a drive across the edges of pages and hours.
 pub type Offset = Int where 0 <= it < 3_600
+
+// The phase and site of each stretch that has this time.
+pub fn doing_at(history: History, at: Second) -> List<(Phase, Text?)> {
+  history.during(Span { start: at, end: at + 1 }).map(it => (it.phase, it.site))
+}

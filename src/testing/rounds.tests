@@ -16,7 +16,8 @@ pub data Round {
 }
 
 pub type LoadTonnes = Int where 130 <= it <= 200
-pub type Share = Int where 0 <= it <= 499  // in thousandths of the load
+pub type Share = Int where 0 <= it <= 499      // in thousandths of the load
+pub type Change = Int where -180 <= it <= 180  // in tenths of a tonne, up to a bucket
 
 pub type Filling =
   | at_once
