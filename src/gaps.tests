@@ -1,3 +1,4 @@
+// Long silences, as trips.stet and carryback.stet decide them.
 import server/scenarios
 import ./testing/drives { Drive, Place, loaded, on_first_haul, summary }
 import ./testing/hourly { Offset, counted_hourly }

@@ -24,10 +24,10 @@ test "the loads of a truck whose GPS is out are unresolved, and can be settled a
 }
 
 test "a load counts though its zone sticks, or it's tipped where it was loaded" with scenarios {
-  from_s1: Text = "S1 tipped_outside_dump 200.0 06:19:00"
+  tipped_at_s1: Text = "S1 tipped_outside_dump 200.0 06:19:00"
   cases: List<(Drive, Text)> = [
-    (trips_to_crusher(2).in_zone("S1", "06:10:30", "06:20:50"), from_s1),
-    (trips_to_crusher(1).trip("S1", 200, "S1"), from_s1),
+    (trips_to_crusher(2).in_zone("S1", "06:10:30", "06:20:50"), tipped_at_s1),
+    (trips_to_crusher(1).trip("S1", 200, "S1"), tipped_at_s1),
     (trips_to_crusher(1).trip("ramp", 200, "ramp"), "null tipped_outside_dump 200.0 06:19:00"),
     (trips_to_crusher(1).trip("crusher", 200, "crusher"), "null crusher 1 200.0"),
   ]

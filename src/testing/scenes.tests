@@ -146,6 +146,17 @@ pub fn expect_tonnage(drive: Drive, expected: List<Text>) {
   after_driving(drive, () => { expect tonnage_rows() == expected })
 }
 
+pub fn statement(client: TestClient = dispatcher(), at: Str = "06:00:00", more: Str = "") -> Reply {
+  report("statement", client, at, more)
+}
+
+pub fn statuses(reply: Reply) -> List<Text> { rows(reply, "settlements", ["status"]) }
+
+// Rulings, as fields of a settlement.
+pub const void: Str = `"void":true`
+pub const to_waste: Str = `"dump":"waste"`
+pub const from_s1: Str = `"shovel":"S1"`
+
 pub fn settle(
   truck: Str,
   clock: Str,
